@@ -1,0 +1,164 @@
+"""Reads a LIFT dictionary into the records that lift.stet declares."""
+import unicodedata
+from xml.etree import ElementTree
+from xml.parsers import expat
+
+from stet import Entry, Example, Form, Label, Relation, Sense, Unreadable, Variant
+
+DIALECT_TRAITS = {"dialect", "dialects", "dialect-label", "dialect-labels"}
+VARIANT_RELATIONS = {"variant-of", "main", "main-entry"}
+
+# FieldWorks links both a variant to its main entry and a compound to its parts with this relation.
+COMPONENT = "_component-lexeme"
+
+
+def parse(xml):
+    try:
+        root = ElementTree.fromstring(xml)
+    except ElementTree.ParseError as error:
+        line, column = error.position
+        raise Unreadable(f"line {line}, column {column + 1}: {expat.ErrorString(error.code)}")
+    except (LookupError, ValueError):
+        raise Unreadable("its encoding isn't supported, so save it as UTF-8")
+    if root.tag != "lift":
+        raise Unreadable("it's XML, but not a LIFT dictionary")
+    return [read_entry(element) for element in root.findall("entry")]
+
+
+def read_entry(entry):
+    stems = read_forms(entry.findall("lexical-unit/form"))
+    relations = entry.findall("relation")
+    main_links = [relation for relation in relations if is_main_link(relation)]
+    return Entry(
+        ids=read_ids(entry),
+        order=read_order(entry),
+        is_deleted=bool(attribute(entry, "dateDeleted")),
+        headwords=read_forms(entry.findall("citation/form")) or stems,
+        stems=stems,
+        dialects=read_dialects(entry, *main_links),
+        variant_of=[attribute(link, "ref") for link in main_links],
+        variants=[read_variant(variant) for variant in entry.findall("variant")],
+        senses=read_senses(entry),
+        relations=[read_relation(relation) for relation in relations if not is_main_link(relation)],
+        labels=read_labels(entry, apart_from={"sense", "variant"}),
+    )
+
+
+def read_variant(variant):
+    return Variant(
+        forms=read_forms(variant.findall("form")),
+        target=attribute(variant, "ref") or None,
+        dialects=read_dialects(variant),
+        labels=read_labels(variant),
+    )
+
+
+def read_senses(entry):
+    """Lists the senses in the file's order, each followed by its subsenses."""
+    senses = []
+    waiting = [(element, Sense()) for element in reversed(entry.findall("sense"))]
+    while waiting:
+        element, parent = waiting.pop()
+        sense = read_sense(element, parent)
+        senses.append(sense)
+        waiting.extend((child, sense) for child in reversed(element.findall("subsense")))
+    return senses
+
+
+def read_sense(sense, parent):
+    grammar = sense.find("grammatical-info")
+    return Sense(
+        ids=read_ids(sense),
+        word_class=parent.word_class if grammar is None else attribute(grammar, "value"),
+        dialects=read_dialects(sense) or parent.dialects,
+        glosses=read_forms(sense.findall("gloss")),
+        definitions=read_forms(sense.findall("definition/form")),
+        examples=[read_example(example) for example in sense.findall("example")],
+        relations=[read_relation(relation) for relation in sense.findall("relation")],
+        labels=parent.labels + read_labels(sense, apart_from={"subsense", "example"}),
+    )
+
+
+def read_example(example):
+    return Example(
+        forms=read_forms(example.findall("form")),
+        translations=read_forms(example.findall("translation/form")),
+        labels=read_labels(example),
+    )
+
+
+def read_relation(relation):
+    kind = attribute(relation, "type")
+    return Relation("made from" if kind == COMPONENT else kind or "see", attribute(relation, "ref"))
+
+
+def is_main_link(relation):
+    """Whether the relation says that its entry is a variant of its target."""
+    kind = attribute(relation, "type")
+    if kind == COMPONENT:
+        return relation.find("trait[@name='complex-form-type']") is None
+    return keyword(kind) in VARIANT_RELATIONS
+
+
+def read_forms(elements):
+    """Leaves out blank forms and recordings' file names, and phonetics unless there's nothing else."""
+    forms = [Form(attribute(element, "lang"), text_of(element)) for element in elements]
+    forms = [form for form in forms if form.text and not has_subtag(form, "audio")]
+    return [form for form in forms if not has_subtag(form, "fonipa")] or forms
+
+
+def read_labels(owner, apart_from=()):
+    """Finds the labels at any depth, since a mark on any part of a word restricts the word."""
+    labels = []
+    for child in owner:
+        if child.tag in apart_from:
+            continue
+        for element in child.iter():
+            if element.tag in ("trait", "annotation"):
+                labels.append(Label(attribute(element, "name"), attribute(element, "value")))
+            elif element.tag in ("note", "field"):
+                name = attribute(element, "type") or attribute(element, "name")
+                texts = [text_of(form) for form in element.findall("form")] or [text_of(element)]
+                labels.extend(Label(name, text) for text in texts)
+    return labels
+
+
+def read_dialects(*owners):
+    traits = (trait for owner in owners for trait in owner.findall("trait"))
+    return distinct(attribute(trait, "value") for trait in traits if keyword(attribute(trait, "name")) in DIALECT_TRAITS)
+
+
+def read_ids(element):
+    return distinct([attribute(element, "id"), attribute(element, "guid")])
+
+
+def read_order(entry):
+    order = attribute(entry, "order") or "0"
+    if not (order.isascii() and order.isdigit() and len(order) <= 18):
+        raise Unreadable("an entry's order isn't a whole number of up to 18 digits")
+    return int(order)
+
+
+def has_subtag(form, subtag):
+    return subtag in form.language.lower().split("-")
+
+
+def text_of(form):
+    text = form.find("text")
+    return tidy(form.text or "" if text is None else "".join(text.itertext()))
+
+
+def attribute(element, name):
+    return tidy(element.get(name, ""))
+
+
+def keyword(name):
+    return name.lower().replace(" ", "-").replace("_", "-")
+
+
+def tidy(text):
+    return unicodedata.normalize("NFC", " ".join(text.split()))
+
+
+def distinct(texts):
+    return [text for text in dict.fromkeys(texts) if text]

@@ -1,0 +1,55 @@
+// The parts of a LIFT file that the book needs. lift.py reads them with Python's ElementTree.
+// All text arrives in NFC, with each run of whitespace made one space.
+
+// A text in one language or writing system. It's never blank.
+pub data Form { language: Text, text: Text }
+
+// A trait, an annotation, a note or a field. Any of them may be a mark of restriction.
+pub data Label { name: Text, value: Text }
+
+// A cross-reference to the entry or the sense whose id is `target`.
+pub data Relation { kind: Text, target: Text }
+
+// Another way to say or spell an entry's word. It's written out, or is the entry named by `target`.
+pub data Variant {
+  forms: List<Form> = [],
+  target: Text? = none,
+  dialects: List<Text> = [],
+  labels: List<Label> = [],
+}
+
+pub data Example { forms: List<Form>, translations: List<Form> = [], labels: List<Label> = [] }
+
+// A subsense follows its parent as a sense of its own. It has all of its parent's labels, and its
+// parent's dialects and word class unless it gives its own.
+pub data Sense {
+  ids: List<Text> = [],
+  word_class: Text = "",
+  dialects: List<Text> = [],
+  glosses: List<Form> = [],
+  definitions: List<Form> = [],
+  examples: List<Example> = [],
+  relations: List<Relation> = [],
+  labels: List<Label> = [],
+}
+
+pub data Entry {
+  ids: List<Text> = [],  // its id and its guid
+  order: Int = 0,        // its place among the entries that are spelled the same
+  is_deleted: Bool = false,
+  headwords: List<Form> = [],  // the citation form, or else the lexical unit
+  stems: List<Form> = [],      // the lexical unit
+  dialects: List<Text> = [],
+  variant_of: List<Text> = [],  // the ids of its main entries or senses
+  variants: List<Variant> = [],
+  senses: List<Sense> = [],
+  relations: List<Relation> = [],
+  labels: List<Label> = [],  // from anywhere in the entry but its senses and variants
+}
+
+// The reason never quotes the file, whose words may be restricted.
+pub data Unreadable { reason: Text }
+
+pub port Lift {
+  parse(xml: [u8]) readonly -> List<Entry> fails Unreadable
+}

@@ -1,0 +1,101 @@
+fn parse_entry(xml: Str) -> Entry { Lift.parse("<lift version='0.13'>{xml}</lift>")[0] }
+
+fn form(language: Str, text: Str) -> Text { "<form lang='{language}'><text>{text}</text></form>" }
+
+test "an entry is read with its ids, its order and its sense" {
+  entry = parse_entry("""
+    <entry id="nasi_1" guid="1" order="2">
+      <lexical-unit>{form("qaa", "nasi")}</lexical-unit>
+      <sense id="s1">
+        <grammatical-info value="Noun"/>
+        <gloss lang="en"><text>fish</text></gloss>
+        <definition>{form("en", " any <span lang='la'>reef</span>\n fish ")}</definition>
+        <relation type="synonym" ref="ika_2"/>
+      </sense>
+    </entry>
+    """)
+  expect entry.ids == ["nasi_1", "1"] and entry.order == 2 and not entry.is_deleted
+  expect entry.headwords == [Form { language: "qaa", text: "nasi" }]
+  expect entry.senses == [
+    Sense {
+      ids: ["s1"],
+      word_class: "Noun",
+      glosses: [Form { language: "en", text: "fish" }],
+      definitions: [Form { language: "en", text: "any reef fish" }],
+      relations: [Relation { kind: "synonym", target: "ika_2" }],
+    },
+  ]
+}
+
+test "the citation form is the headword, without recordings or phonetics" {
+  entry = parse_entry("""
+    <entry>
+      <lexical-unit>{form("qaa-fonipa", "mata")}</lexical-unit>
+      <citation>
+        {form("qaa-Zxxx-x-audio", "1.wav")}{form("qaa-fonipa", "ma:tan")}{form("qaa", "ma\u{304}tan")}
+      </citation>
+    </entry>
+    """)
+  expect entry.headwords == [Form { language: "qaa", text: "m\u{101}tan" }]
+  expect entry.stems == [Form { language: "qaa-fonipa", text: "mata" }]
+}
+
+test "a subsense has its parent's labels, and its dialects unless it gives its own" {
+  senses = parse_entry("""
+    <entry>
+      <sense id="a">
+        <trait name="dialect" value="North"/>
+        <subsense id="b"/>
+        <subsense id="c"><trait name="dialect-labels" value="South"/></subsense>
+      </sense>
+      <sense id="d"/>
+    </entry>
+    """).senses
+  expect senses.map(sense => sense.ids[0]).join(" ") == "a b c d"
+  expect senses.map(sense => sense.dialects.join("+")) == ["North", "North", "South", ""]
+  expect senses.map(sense => sense.labels.size) == [1, 1, 2, 0]
+}
+
+test "a label belongs to the nearest entry, sense, variant or example" {
+  entry = parse_entry("""
+    <entry>
+      <etymology><field type="a">{form("en", "1")}</field></etymology>
+      <variant><trait name="b" value="2"/></variant>
+      <sense>
+        <gloss lang="en"><text>fish</text><annotation name="c" value="3"/></gloss>
+        <example><note type="d"/></example>
+      </sense>
+    </entry>
+    """)
+  expect entry.labels == [Label { name: "a", value: "1" }]
+  expect entry.variants[0].labels == [Label { name: "b", value: "2" }]
+  expect entry.senses[0].labels == [Label { name: "c", value: "3" }]
+  expect entry.senses[0].examples[0].labels == [Label { name: "d", value: "" }]
+}
+
+test "a variant's link to its main entry is told from a compound's link to its part" {
+  entry = parse_entry("""
+    <entry>
+      <relation type="_component-lexeme" ref="a"><trait name="variant-type" value="Free"/></relation>
+      <relation type="Variant of" ref="b"><trait name="dialect" value="South"/></relation>
+      <relation type="_component-lexeme" ref="c"><trait name="complex-form-type" value=""/></relation>
+      <relation type="synonym" ref="d"><trait name="dialect" value="North"/></relation>
+    </entry>
+    """)
+  expect entry.variant_of == ["a", "b"] and entry.dialects == ["South"]
+  expect entry.relations.map(relation => relation.kind) == ["made from", "synonym"]
+}
+
+table Damaged | xml: Str                            | reason: Str {
+  empty       | ""                                  | "line 1, column 1: no element found"
+  unclosed    | "<lift>\n<entry></lift>"            | "line 2, column 10: mismatched tag"
+  entity      | "<lift>&nakur;</lift>"              | "line 1, column 7: undefined entity"
+  other_xml   | "<html/>"                           | "it's XML, but not a LIFT dictionary"
+  encoding    | "<?xml version='1.0' encoding='x'?><lift/>" | "its encoding isn't supported, so save it as UTF-8"
+  order       | "<lift><entry order='two'/></lift>" | "an entry's order isn't a whole number of up to 18 digits"
+}
+
+test "a damaged file is refused with a reason that doesn't quote it" {
+  damaged = each(Damaged.all)
+  expect Lift.parse(damaged.xml) fails Unreadable { reason: damaged.reason }
+}
