@@ -1,0 +1,130 @@
+// Alphabetical order, in which a letter may be written with several characters, as ng is.
+import unicode
+import ./spelling
+
+// One character with its accents, folded.
+type Symbol = Text
+
+// One way to write the letter at position `rank` of the alphabet.
+data Letter { symbols: List<Symbol>, rank: Size }
+
+pub type Alphabet {
+  names: List<Text>,  // each letter as the community wrote it, by rank
+  letters: List<Letter>,
+  accented: Set<Symbol>,  // the letters' symbols that have accents, with each accent added in turn
+}
+
+pub type BadAlphabet = empty | blank_letter(Text) | repeated(Text)
+
+pub BadAlphabet is Shown {
+  fn text(self) -> Text {
+    match self {
+      :empty => "the alphabet has no letters"
+      :blank_letter(name) => "a letter is missing in \"{name}\""
+      :repeated(name) => "the letter \"{name}\" is in the alphabet twice"
+    }
+  }
+}
+
+// Compare two keys with <. A key has the ranks of a text's letters, and then the folded text, which
+// settles a tie between spellings such as a and á.
+pub type SortKey = (List<Int>, Text)
+
+const space_rank = -1
+
+// Reads letters with spaces between them. Those that share a place are joined by /, as in "a/ā b".
+pub fn Alphabet.parse(declaration: Str) -> Alphabet {
+  names = unicode.words(declaration).map(name => copy name)
+  if names.is_empty() { fail BadAlphabet.empty }
+
+  var letters = List<Letter>(), accented = Set<Symbol>()
+  for rank, name in names {
+    for written in name.split('/') {
+      symbols = split_symbols(written, symbol => {
+        accented.add(symbol)
+        true
+      })
+
+      if symbols.is_empty() { fail BadAlphabet.blank_letter(name) }
+      if letters.any(letter => letter.symbols == symbols and letter.rank != rank) {
+        fail BadAlphabet.repeated(written)
+      }
+
+      letters.push(Letter { symbols, rank })
+    }
+  }
+
+  Alphabet { names, letters, accented }
+}
+
+pub fn Alphabet.a_to_z() -> Alphabet {
+  Alphabet.parse("a b c d e f g h i j k l m n o p q r s t u v w x y z") catch _ {
+    panic("a to z is an alphabet")
+  }
+}
+
+// Keeps an accent only if `is_letter` accepts the symbol that it would make.
+fn split_symbols(text: Str, is_letter: fn(Str) -> Bool) -> List<Symbol> {
+  var symbols = List<Symbol>()
+  for c in spelling.fold(text).chars {
+    if spelling.is_accent(c) and edit symbols.last() is some(last) {
+      if is_letter("{last}{c}") { last.push_char(c) }
+    } else {
+      symbols.push("{c}")
+    }
+  }
+
+  symbols
+}
+
+// The letter that `symbols` begin with.
+fn Alphabet.first_letter(self, symbols: [Symbol]) -> Letter? {
+  claim (result is none) == @letters.all(letter => not begins_with(symbols, letter))
+  claim if result is some(found) { @letters.has(found) and begins_with(symbols, found) }
+
+  // A declared pair is never read as the shorter letter that it starts with.
+  claim if result is some(found) {
+    every letter in @letters {
+      if begins_with(symbols, letter) { letter.symbols.size <= found.symbols.size }
+    }
+  }
+
+  @letters.filter(letter => begins_with(symbols, letter)).max_by(letter => letter.symbols.size)
+}
+
+fn begins_with(symbols: [Symbol], letter: Letter) -> Bool {
+  letter.symbols.size <= symbols.size and symbols[..letter.symbols.size] == letter.symbols
+}
+
+// A space comes before every letter, and a letter or a digit that the alphabet lacks comes after.
+// Other punctuation has no rank, but it keeps the letters on either side of it apart.
+fn Alphabet.ranks(self, text: Str) -> List<Int> {
+  symbols = split_symbols(text, symbol => @accented.has(symbol))
+  var ranks = List<Int>(), at = 0
+  while at < symbols.size {
+    if @first_letter(symbols[at..]) is some(letter) {
+      ranks.push(letter.rank)
+      at += letter.symbols.size
+      continue
+    }
+
+    c = symbols[at].chars.first() else panic("a symbol has a character")
+    if spelling.is_letter_or_digit(c) {
+      ranks.push(@names.size + Int(c))
+    } else if c == ' ' and not ranks.is_empty() {
+      ranks.push(space_rank)
+    }
+
+    at += 1
+  }
+
+  ranks
+}
+
+pub fn Alphabet.sort_key(self, text: Str) -> SortKey { (@ranks(text), spelling.fold(text)) }
+
+// The letter that `text` is filed under. It's empty if the text is all punctuation.
+pub fn Alphabet.initial(self, text: Str) -> Text {
+  rank = @ranks(text).first() else return ""
+  if rank < @names.size { @names[rank] } else { "{Char(u32(rank - @names.size))}" }
+}

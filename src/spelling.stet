@@ -1,0 +1,32 @@
+// When two pieces of text count as the same spelling.
+import unicode
+
+// Removes the differences that come from typing: case, how an accent was entered, the shape of an
+// apostrophe, and invisible characters. Each accent becomes a character of its own.
+pub fn fold(text: Str) -> Text {
+  var folded = ""
+  for c in unicode.nfd(unicode.fold_full(unicode.nfd(text))).chars {
+    if is_apostrophe(c) {
+      folded.push('\'')
+    } else if not unicode.is_default_ignorable(c) {
+      folded.push_char(c)
+    }
+  }
+
+  folded
+}
+
+// These include the modifier letter and the saltillo, which are used for a glottal stop.
+pub fn is_apostrophe(c: Char) -> Bool {
+  c is '\'' | '‘' | '’' | '\u{2bb}' | '\u{2bc}' | '\u{a78b}' | '\u{a78c}'
+}
+
+pub fn is_accent(c: Char) -> Bool {
+  unicode.category(c) is :nonspacing_mark | :spacing_mark | :enclosing_mark
+}
+
+pub fn is_letter_or_digit(c: Char) -> Bool {
+  (unicode.is_letter(c) or unicode.is_digit(c)) and not is_apostrophe(c)
+}
+
+expect fold("Na’Ā\u{ad}") == "na'a\u{304}"
