@@ -33,6 +33,11 @@ pub data Sense {
   labels: List<Label> = [],
 }
 
+// Editors often leave a blank sense behind, such as on a variant's entry.
+pub fn Sense.is_blank(self) -> Bool {
+  @glosses.is_empty() and @definitions.is_empty() and @examples.is_empty()
+}
+
 pub data Entry {
   ids: List<Text> = [],  // its id and its guid
   order: Int = 0,        // its place among the entries that are spelled the same

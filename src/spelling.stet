@@ -16,6 +16,31 @@ pub fn fold(text: Str) -> Text {
   folded
 }
 
+// Splits folded text into runs of letters, runs of digits and apostrophes, and drops the rest.
+pub fn pieces(text: Str) -> List<Text> {
+  var found = List<Text>(), previous = CharKind.other
+  for c in fold(text).chars {
+    kind = kind_of(c)
+    if kind == previous and kind is :letter | :digit {
+      found[found.size - 1].push_char(c)
+    } else if kind is not :other {
+      found.push("{c}")
+    }
+
+    previous = kind
+  }
+
+  found
+}
+
+type CharKind = letter | digit | apostrophe | other
+
+fn kind_of(c: Char) -> CharKind {
+  if is_apostrophe(c) { return :apostrophe }
+  if unicode.is_letter(c) or is_accent(c) { return :letter }
+  if unicode.is_digit(c) { :digit } else { :other }
+}
+
 // These include the modifier letter and the saltillo, which are used for a glottal stop.
 pub fn is_apostrophe(c: Char) -> Bool {
   c is '\'' | '‘' | '’' | '\u{2bb}' | '\u{2bc}' | '\u{a78b}' | '\u{a78c}'
@@ -30,3 +55,4 @@ pub fn is_letter_or_digit(c: Char) -> Bool {
 }
 
 expect fold("Na’Ā\u{ad}") == "na'a\u{304}"
+expect pieces("‘Nakur2_lap-é.") == ["'", "nakur", "2", "lap", "e\u{301}"]

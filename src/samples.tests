@@ -1,0 +1,22 @@
+// Short ways to write LIFT records in tests.
+import ./lift { Entry, Form, Label, Relation, Sense }
+
+pub fn local(text: Str) -> List<Form> { [Form { language: "qaa", text }] }
+
+pub fn english(text: Str) -> List<Form> { [Form { language: "en", text }] }
+
+pub fn restricted() -> List<Label> { [Label { name: "restricted", value: "true" }] }
+
+pub fn see(target: Str) -> List<Relation> { [Relation { kind: "see", target }] }
+
+// The sense's id is its gloss.
+pub fn sense(gloss: Str) -> Sense { Sense { ids: [gloss], glosses: english(gloss) } }
+
+// The entry's id is its headword.
+pub fn word(headword: Str, glosses: [Text] = []) -> Entry {
+  Entry { ids: [headword], headwords: local(headword), senses: glosses.map(gloss => sense(gloss)) }
+}
+
+pub fn variant_of(main: Str, headword: Str) -> Entry {
+  Entry { ..word(headword), variant_of: [main] }
+}
