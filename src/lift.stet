@@ -52,6 +52,8 @@ pub data Entry {
   labels: List<Label> = [],  // from anywhere in the entry but its senses and variants
 }
 
+pub fn Entry.is_printable(self) -> Bool { not @is_deleted and not @headwords.is_empty() }
+
 // The reason never quotes the file, whose words may be restricted.
 pub data Unreadable { reason: Text }
 
