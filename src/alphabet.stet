@@ -14,13 +14,14 @@ pub type Alphabet {
   accented: Set<Symbol>,  // the letters' symbols that have accents, with each accent added in turn
 }
 
-pub type BadAlphabet = empty | blank_letter(Text) | repeated(Text)
+pub type BadAlphabet = empty | blank_letter(Text) | comma(Text) | repeated(Text)
 
 pub BadAlphabet is Shown {
   fn text(self) -> Text {
     match self {
       :empty => "the alphabet has no letters"
       :blank_letter(name) => "a letter is missing in \"{name}\""
+      :comma(name) => "put only spaces after a letter, and not the comma in \"{name}\""
       :repeated(name) => "the letter \"{name}\" is in the alphabet twice"
     }
   }
@@ -39,6 +40,7 @@ pub fn Alphabet.parse(declaration: Str) -> Alphabet {
 
   var letters = List<Letter>(), accented = Set<Symbol>()
   for rank, name in names {
+    if name.has(',') { fail BadAlphabet.comma(name) }
     for written in name.split('/') {
       symbols = split_symbols(written, symbol => {
         accented.add(symbol)

@@ -1,0 +1,60 @@
+// The community's settings, from a text file with lines such as "alphabet: a b d e".
+import unicode
+import ./alphabet { Alphabet }
+
+pub data Community {
+  title: Text = "Dictionary",
+  alphabet: Alphabet,
+  marks: List<Text> = [],  // its own marks of restriction
+}
+
+table Setting | label: Str {
+  title       | "title"
+  alphabet    | "alphabet"
+  marks       | "restricted marks"
+}
+
+pub type BadSettings { pub readonly reason: Text }
+
+pub fn Community.parse(text: Str) -> Community {
+  values = read_values(text)
+  var community = Community { alphabet: read_alphabet(:alphabet, values.get(:alphabet) else "") }
+  for setting, value in values {
+    match setting {
+      :title => community.title = value
+      :alphabet => {}
+      :marks => community.marks = read_list(value)
+    }
+  }
+
+  community
+}
+
+// An unknown line is refused, since a misspelled setting could publish restricted words.
+fn read_values(text: Str) -> Map<Setting, Text> {
+  var values = Map<Setting, Text>()
+  for index, untrimmed in text.trim_prefix("\u{feff}").lines() {
+    line = unicode.trim(untrimmed)
+    if line.is_empty() or line.starts_with("#") { continue }
+
+    (label, some(value)) = line.cut(':')
+      else fail BadSettings { reason: "line {index + 1}: expected a name, a colon and a value" }
+    setting = Setting.all.first_where(known => known.label == unicode.name_key(label))
+      else fail BadSettings { reason: "line {index + 1}: there's no setting named \"{label}\"" }
+    if values.has(setting) {
+      fail BadSettings { reason: "line {index + 1}: \"{setting.label}\" is set twice" }
+    }
+
+    values[setting] = unicode.trim(value)
+  }
+
+  values
+}
+
+fn read_alphabet(setting: Setting, value: Str) -> Alphabet {
+  Alphabet.parse(value) catch e { fail BadSettings { reason: "{setting.label}: {e}" } }
+}
+
+fn read_list(value: Str) -> List<Text> {
+  value.split(',').map(item => copy unicode.trim(item)).filter(item => not item.is_empty())
+}

@@ -1,0 +1,21 @@
+test "settings are read from a file that Notepad saved" {
+  community = Community.parse(
+    "\u{feff}Title: Words: a start\r\n\r\n# ours\r\nalphabet: ng a\r\nrestricted marks: tabu, men only,"
+  )
+  expect community.title == "Words: a start" and community.marks == ["tabu", "men only"]
+  expect community.alphabet.initial("nga") == "ng"
+}
+
+table Mistake | text: Str                  | reason: Str {
+  no_alphabet | "title: Words"             | "alphabet: the alphabet has no letters"
+  repeated    | "alphabet: a b a"          | "alphabet: the letter \"a\" is in the alphabet twice"
+  commas      | "alphabet: a, b, ng"       | "alphabet: put only spaces after a letter, and not the comma in \"a,\""
+  no_colon    | "alphabet: a\nb"           | "line 2: expected a name, a colon and a value"
+  misspelled  | "restricted mark: tabu"    | "line 1: there's no setting named \"restricted mark\""
+  twice       | "alphabet: a\nalphabet: b" | "line 2: \"alphabet\" is set twice"
+}
+
+test "a mistake is refused" {
+  mistake = each(Mistake.all)
+  expect Community.parse(mistake.text) fails BadSettings { reason: mistake.reason }
+}
