@@ -14,6 +14,19 @@ pub fn screen(entries: [Entry], marks: Marks) -> Screened {
   Screened { entries: kept.map(entry => public_part(entry, marks, hidden)) }
 }
 
+// Whether anything in the file has this mark.
+pub fn is_used(mark: Text, entries: [Entry]) -> Bool {
+  marks = Marks.only([mark])
+  entries.any(entry => {
+    marks.found_in(entry.labels)
+      or entry.variants.any(variant => marks.found_in(variant.labels))
+      or entry.senses.any(sense => {
+        marks.found_in(sense.labels)
+          or sense.examples.any(example => marks.found_in(example.labels))
+      })
+  })
+}
+
 // Marking all of an entry's meanings restricts the word itself.
 fn is_marked(entry: Entry, marks: Marks) -> Bool {
   marks.found_in(entry.labels) or loses_every_meaning(entry, sense => marks.found_in(sense.labels))

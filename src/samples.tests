@@ -1,4 +1,5 @@
-// Short ways to write LIFT records in tests.
+// Short ways to write LIFT records in tests, and to read the book.
+import html
 import ./lift { Entry, Form, Label, Relation, Sense }
 
 pub fn local(text: Str) -> List<Form> { [Form { language: "qaa", text }] }
@@ -19,4 +20,14 @@ pub fn word(headword: Str, glosses: [Text] = []) -> Entry {
 
 pub fn variant_of(main: Str, headword: Str) -> Entry {
   Entry { ..word(headword), variant_of: [main] }
+}
+
+// The lines that a reader sees on a page.
+pub fn visible_lines(page: Str) -> List<Text> {
+  var text = ""
+  for token in html.tokens(page.cut_text("<body>").1 else page) {
+    if token is :text(words) { text.add(words) }
+  }
+
+  text.lines().map(line => line.words().list().join(" ")).filter(line => not line.is_empty())
 }

@@ -1,0 +1,90 @@
+// Lays the book out as one HTML page, to print from a browser.
+import markup
+import ./community { Community }
+import ./dictionary { Article, Dictionary, Meaning }
+import ./language { Language }
+import ./lift { Example, Form }
+
+const style: Html = embed "style.html"
+
+// A paragraph, and the letter that it's filed under.
+data Filed { initial: Text, html: Html }
+
+pub fn render(community: Community, dictionary: Dictionary) -> Html {
+  var articles = List<Filed>()
+  for at, article in dictionary.articles {
+    initial = community.alphabet.initial(article.headword)
+    articles.push(Filed { initial, html: article_html(article, at) })
+  }
+
+  """
+    <!doctype html>
+    <html><head><meta charset="utf-8"><title>{community.title}</title>
+    {style}</head><body>
+    <h1>{community.title}</h1>
+    <section id="dictionary">
+    {under_letters(articles)}</section>
+    </body></html>
+
+    """
+}
+
+fn under_letters(paragraphs: [Filed]) -> Html {
+  var html: Html = "<div class='columns'>\n"
+  for run in paragraphs.chunks_by(paragraph => paragraph.initial[..]) {
+    if not run[0].initial.is_empty() { html.add("<h3>{run[0].initial}</h3>\n") }
+    for paragraph in run { html.add("{paragraph.html}\n") }
+  }
+
+  html.add("</div>")
+  html
+}
+
+fn article_html(article: Article, at: Size) -> Html {
+  var html: Html = "<p id='a{at}'><b>{headword_html(article)}</b>{dialects_html(article.dialects)}"
+  for index, meaning in article.meanings {
+    number: Html = if article.meanings.size > 1 { "<b>{index + 1}.</b>" } else { "" }
+    html.add(" <span class='meaning' id='a{at}-{index + 1}'>{number}{meaning_html(meaning)}</span>")
+  }
+
+  html.add("</p>")
+  html
+}
+
+fn headword_html(article: Article) -> Html {
+  if article.homograph is some(number) { return "{article.headword}<sub>{number}</sub>" }
+  "{article.headword}"
+}
+
+fn dialects_html(dialects: [Text]) -> Html {
+  if dialects.is_empty() { return "" }
+  " <span class='dialects'>[{dialects.join(", ")}]</span>"
+}
+
+fn word_class_html(meaning: Meaning) -> Html {
+  if meaning.word_class.is_empty() { "" } else { " <i>{meaning.word_class}</i>" }
+}
+
+fn meaning_html(meaning: Meaning) -> Html {
+  var html: Html = "{word_class_html(meaning)}{dialects_html(meaning.dialects)}"
+  forms = meaning.translations + meaning.definitions
+  for label, in_language in forms.group_by(form => language_label(form)) {
+    var texts = List<Text>()
+    for form in in_language { texts.push_unique(form.text) }
+    html.add(" <small>{label}</small> {texts.join("; ")}")
+  }
+
+  for example in meaning.examples { html.add(example_html(example)) }
+  html
+}
+
+fn language_label(form: Form) -> Text {
+  if Language.of_tag(form.language) is some(known) { known.short_title } else { form.language }
+}
+
+fn example_html(example: Example) -> Html {
+  if example.forms.is_empty() { return "" }
+  var html: Html = " • <i>{example.forms.map(form => form.text).join(" / ")}</i>"
+  for translation in example.translations { html.add(" ‘{translation.text}’") }
+  html
+}
