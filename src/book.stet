@@ -1,9 +1,10 @@
 // Lays the book out as one HTML page, to print from a browser.
 import markup
 import ./community { Community }
-import ./dictionary { Article, Dictionary, Meaning }
+import ./dictionary { Article, Dictionary, Meaning, Reference }
 import ./language { Language }
 import ./lift { Example, Form }
+import ./links { Place }
 
 const style: Html = embed "style.html"
 
@@ -14,7 +15,7 @@ pub fn render(community: Community, dictionary: Dictionary) -> Html {
   var articles = List<Filed>()
   for at, article in dictionary.articles {
     initial = community.alphabet.initial(article.headword)
-    articles.push(Filed { initial, html: article_html(article, at) })
+    articles.push(Filed { initial, html: article_html(dictionary, at) })
   }
 
   """
@@ -40,15 +41,50 @@ fn under_letters(paragraphs: [Filed]) -> Html {
   html
 }
 
-fn article_html(article: Article, at: Size) -> Html {
-  var html: Html = "<p id='a{at}'><b>{headword_html(article)}</b>{dialects_html(article.dialects)}"
+fn article_html(dictionary: Dictionary, at: Size) -> Html {
+  article = dictionary.articles[at]
+  var html: Html = "<p id='{anchor(Place { article: at })}'><b>{headword_html(article)}</b>"
+  html.add(dialects_html(article.dialects))
   for index, meaning in article.meanings {
-    number: Html = if article.meanings.size > 1 { "<b>{index + 1}.</b>" } else { "" }
-    html.add(" <span class='meaning' id='a{at}-{index + 1}'>{number}{meaning_html(meaning)}</span>")
+    place = Place { article: at, meaning: index }
+    number: Html = if article.meaning_number(place) is some(n) { "<b>{n}.</b>" } else { "" }
+    body: Html = "{number}{meaning_html(meaning)}{references_html(dictionary, meaning.references)}"
+    html.add(" <span class='meaning' id='{anchor(place)}'>{body}</span>")
+  }
+
+  // These get a line of their own, or they'd seem to belong to the last meaning.
+  if not article.references.is_empty() {
+    html.add("<span class='references'>{references_html(dictionary, article.references)}</span>")
   }
 
   html.add("</p>")
   html
+}
+
+// The file's own ids aren't used, since they may spell out a restricted word.
+fn anchor(place: Place) -> Text {
+  if place.meaning is some(at) { "a{place.article}-{at + 1}" } else { "a{place.article}" }
+}
+
+// On paper, the headword and the two numbers are all that lead the reader to the place.
+fn link_html(dictionary: Dictionary, place: Place) -> Html {
+  article = dictionary.articles[place.article]
+  number: Html = if article.meaning_number(place) is some(n) { " {n}" } else { "" }
+  "<a href='#{anchor(place)}'>{headword_html(article)}{number}</a>"
+}
+
+fn references_html(dictionary: Dictionary, references: [Reference]) -> Html {
+  var html: Html = ""
+  for reference in references {
+    html.add(" <small>{reference.kind}</small> {word_html(dictionary, reference.place)}")
+  }
+
+  html
+}
+
+// A link to a place, with the dialects that it's used in.
+fn word_html(dictionary: Dictionary, place: Place) -> Html {
+  "{link_html(dictionary, place)}{dialects_html(dictionary.dialects_at(place))}"
 }
 
 fn headword_html(article: Article) -> Html {

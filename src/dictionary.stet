@@ -1,8 +1,11 @@
 // The dictionary as it's printed: articles in alphabetical order, with numbered meanings.
 import unicode
 import ./alphabet { Alphabet }
-import ./lift { Entry, Example, Form, Sense }
+import ./lift { Entry, Example, Form, Relation, Sense }
+import ./links { Broken, Links, Place }
 import ./restriction { Screened }
+
+pub data Reference { kind: Text, place: Place }
 
 pub data Meaning {
   word_class: Text,
@@ -10,6 +13,7 @@ pub data Meaning {
   translations: List<Form>,
   definitions: List<Form>,
   examples: List<Example>,
+  references: List<Reference> = [],
 }
 
 pub data Article {
@@ -17,17 +21,77 @@ pub data Article {
   homograph: Int? = none,  // counts from 1 among the articles that have this headword
   dialects: List<Text>,
   meanings: List<Meaning> = [],
+  references: List<Reference> = [],
 }
 
-pub data Dictionary { articles: List<Article> }
+// The number that's printed for the meaning at `place`. An article's only meaning has none.
+pub fn Article.meaning_number(self, place: Place) -> Int? {
+  if @meanings.size > 1 { (try place.meaning) + 1 } else { none }
+}
+
+pub data Dictionary { articles: List<Article>, broken: List<Broken> }
+
+// A meaning's own dialects, or else its word's. It's empty if neither names any.
+pub fn Dictionary.dialects_at(self, place: Place) -> [Text] {
+  article = @articles[place.article]
+  if place.meaning is some(at) and not article.meanings[at].dialects.is_empty() {
+    return article.meanings[at].dialects
+  }
+
+  article.dialects
+}
 
 pub fn compile(screened: Screened, alphabet: Alphabet) -> Dictionary {
-  entries = screened.entries.filter(entry => entry.is_printable())
-  var articles = entries
+  entries = screened.entries
+    .filter(entry => entry.is_printable())
     .sorted_by(entry => (alphabet.sort_key(headword(entry)), headword(entry), entry.order))
-    .map(entry => article_for(entry))
+  var articles = entries.map(entry => article_for(entry))
   number_homographs(edit articles)
-  Dictionary { articles }
+
+  var links = Links.new()
+  for at, entry in entries {
+    for part in parts_of(entry, at) { links.define(part.ids, part.place) }
+  }
+
+  for at, entry in entries {
+    for part in parts_of(entry, at) { add_references(edit articles[at], part, edit links) }
+  }
+
+  Dictionary { articles, broken: links.broken }
+}
+
+// An entry or one of its senses, and where it's printed.
+data Part { place: Place, ids: [Text], relations: [Relation] }
+
+// A blank sense has no meaning of its own, so its article stands for it.
+fn parts_of(entry: Entry, article: Size) -> List<Part> {
+  whole = Place { article }
+  var parts: List<Part> = [Part { place: whole, ids: entry.ids, relations: entry.relations }]
+  var meaning: Size = 0
+  for sense in entry.senses {
+    place = if sense.is_blank() { whole } else { Place { article, meaning } }
+    parts.push(Part { place, ids: sense.ids, relations: sense.relations })
+    if not sense.is_blank() { meaning += 1 }
+  }
+
+  parts
+}
+
+fn add_references(edit article: Article, part: Part, edit links: Links) {
+  edit references = if part.place.meaning is some(at) {
+    article.meanings[at].references
+  } else {
+    article.references
+  }
+
+  for relation in part.relations {
+    place = links.resolve(part.place, relation.kind, relation.target) else continue
+
+    // FieldWorks lists a whole set of synonyms on each of its members, including that member.
+    if place != part.place {
+      references.push_unique(Reference { kind: relation.kind, place })
+    }
+  }
 }
 
 fn headword(entry: Entry) -> Text { entry.headwords[0].text }

@@ -1,6 +1,6 @@
 import ./marks { Marks }
 import ./restriction
-import ./samples { english, restricted, sense, word }
+import ./samples { english, restricted, see, sense, word }
 
 fn compiled(entries: [Entry]) -> Dictionary {
   screened = restriction.screen(entries, Marks.usual_and([]))
@@ -35,4 +35,27 @@ test "each sense that isn't blank is a meaning, with each of its translations on
   meanings = compiled([Entry { ..word("kasi"), senses }]).articles[0].meanings
   expect meanings.map(meaning => meaning.translations)
     == [english("cut (rope; vine)") + english("chop"), english("chop")]
+}
+
+test "a reference leads to an article, or to the right meaning past a blank sense" {
+  senses = [Sense { ids: ["blank"] }, sense("fish"), sense("meat")]
+  relations = see("nasi") + see("meat") + see("blank") + see("ika")
+  dictionary = compiled([Entry { ..word("nasi"), senses }, Entry { ..word("ika"), relations }])
+  expect dictionary.articles[0].references.map(reference => reference.place)
+    == [Place { article: 1 }, Place { article: 1, meaning: 1 }]
+  expect dictionary.broken.is_empty()
+}
+
+test "a reference to a missing, deleted or repeated id is broken, and isn't printed" {
+  relations = see("gone") + see("") + see("nu") + see("oa")
+  dictionary = compiled([
+    Entry { ..word("ika"), senses: [Sense { ..sense("fish"), relations }] },
+    Entry { ..word("nu"), is_deleted: true },
+    word("oa"),
+    word("oa"),
+  ])
+  expect dictionary.articles[0].meanings[0].references.is_empty()
+  expect dictionary.broken.map(broken => "{broken.target} {broken.fault}")
+    == ["gone missing", " missing", "nu missing", "oa ambiguous"]
+  expect dictionary.broken.all(broken => broken.source == Place { article: 0, meaning: 0 })
 }

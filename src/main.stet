@@ -7,9 +7,10 @@ import ./community { Community }
 import ./dictionary
 import ./lift { Entry, Lift }
 import ./marks { Marks }
+import ./report
 import ./restriction
 
-// Makes a printable dictionary from a LIFT file.
+// Makes a printable dictionary from a LIFT file, and prints its broken cross-references.
 data Options {
   lift: cli.File,
   settings: cli.File,  // the community's alphabet and other settings
@@ -51,6 +52,7 @@ fn run(options: Options) {
   screened = restriction.screen(entries, Marks.usual_and(settings.marks))
   compiled = dictionary.compile(screened, settings.alphabet)
   io.save(out, book.render(settings, compiled).text())
+  io.write_stdout(report.broken_references(compiled))
 }
 
 fn main() -> u8 {

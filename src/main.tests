@@ -23,7 +23,9 @@ const words = """
     </entry>
     <entry id="nu">
       <lexical-unit><form lang="qaa"><text>nu</text></form></lexical-unit>
-      <sense><gloss lang="en"><text>water</text></gloss></sense>
+      <sense><gloss lang="en"><text>water</text></gloss><relation type="cf" ref="gone"/></sense>
+      <relation type="see" ref="tree"/>
+      <relation type="see" ref="nakur"/>
     </entry>
     <entry id="nakur">
       <lexical-unit><form lang="qaa"><text>nakur</text></form></lexical-unit>
@@ -49,11 +51,14 @@ fn expect_refusal(arguments: Str, message: Str) {
 
 test "the book has what isn't restricted, in the community's order" with scenarios {
   with_tool(() => {
-    expect run_command(command) == CommandResult {}
+    expect run_command(command) == CommandResult {
+      stdout: "Broken cross-references: 1\nnu: cf \"gone\": no entry or sense has this id\n",
+    }
+
     expect book_lines() == [
       "Our words",
       "n",
-      "nu Eng water",
+      "nu Eng water see ngai 1 [North]",
       "ng",
       "ngai [North] 1. n Bis tri Eng tree; wood; any <b> tall plant • Ngai lap. ‘A big tree.’ 2. [Hills] fr canot",
     ]

@@ -1,0 +1,33 @@
+// Turns the ids that references name into places in the printed dictionary.
+
+// An article, or one of its meanings. Both count from 0.
+pub data Place { article: Size, meaning: Size? = none }
+
+pub table Fault | explanation: Str {
+  missing       | "no entry or sense has this id"
+  ambiguous     | "more than one entry or sense has this id"
+}
+
+pub data Broken { source: Place, kind: Text, target: Text, fault: Fault }
+
+pub type Links { places: Map<Text, List<Place>>, pub readonly broken: List<Broken> }
+
+pub fn Links.new() -> Links { Links { places: Map(), broken: [] } }
+
+pub fn Links.define(edit self, ids: [Text], place: Place) {
+  for id in ids { @places.get_or_insert(id, []).push_unique(place) }
+}
+
+// A reference that doesn't lead to exactly one place is recorded as broken.
+pub fn Links.resolve(edit self, source: Place, kind: Str, target: Str) -> Place? {
+  claim (result is none) == (@broken.size == (old @broken).size + 1)
+
+  fault: Fault = match @places.get(target) {
+    some([place]) => return place
+    some(_) => :ambiguous
+    none => :missing
+  }
+
+  @broken.push(Broken { source, kind, target, fault })
+  none
+}
