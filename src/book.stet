@@ -1,7 +1,7 @@
 // Lays the book out as one HTML page, to print from a browser.
 import markup
 import ./community { Community }
-import ./dictionary { Article, Dictionary, Meaning, Reference }
+import ./dictionary { Article, Dictionary, Meaning, Reference, Variant }
 import ./language { Language }
 import ./lift { Example, Form }
 import ./links { Place }
@@ -45,10 +45,16 @@ fn article_html(dictionary: Dictionary, at: Size) -> Html {
   article = dictionary.articles[at]
   var html: Html = "<p id='{anchor(Place { article: at })}'><b>{headword_html(article)}</b>"
   html.add(dialects_html(article.dialects))
+  html.add(mains_html(dictionary, article))
+  html.add(variants_html(dictionary, article.variants.filter(variant => variant.meaning is none)))
   for index, meaning in article.meanings {
     place = Place { article: at, meaning: index }
     number: Html = if article.meaning_number(place) is some(n) { "<b>{n}.</b>" } else { "" }
-    body: Html = "{number}{meaning_html(meaning)}{references_html(dictionary, meaning.references)}"
+    var body: Html = "{number}{meaning_html(meaning)}"
+    body.add(
+      variants_html(dictionary, article.variants.filter(variant => variant.meaning == index))
+    )
+    body.add(references_html(dictionary, meaning.references))
     html.add(" <span class='meaning' id='{anchor(place)}'>{body}</span>")
   }
 
@@ -75,8 +81,26 @@ fn link_html(dictionary: Dictionary, place: Place) -> Html {
 
 fn references_html(dictionary: Dictionary, references: [Reference]) -> Html {
   var html: Html = ""
-  for reference in references {
-    html.add(" <small>{reference.kind}</small> {word_html(dictionary, reference.place)}")
+  for kind, of_kind in references.group_by(reference => reference.kind) {
+    html.add(words_html(dictionary, kind, of_kind.map(reference => reference.place)))
+  }
+
+  html
+}
+
+fn mains_html(dictionary: Dictionary, article: Article) -> Html {
+  words_html(dictionary, "variant of", article.mains)
+}
+
+fn variants_html(dictionary: Dictionary, variants: [Variant]) -> Html {
+  words_html(dictionary, "also", variants.map(variant => Place { article: variant.article }))
+}
+
+fn words_html(dictionary: Dictionary, label: Str, places: [Place]) -> Html {
+  var html: Html = ""
+  for index, place in places {
+    before: Html = if index == 0 { " <small>{label}</small> " } else { ", " }
+    html.add("{before}{word_html(dictionary, place)}")
   }
 
   html

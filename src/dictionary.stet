@@ -5,7 +5,12 @@ import ./lift { Entry, Example, Form, Relation, Sense }
 import ./links { Broken, Links, Place }
 import ./restriction { Screened }
 
+part variants
+
 pub data Reference { kind: Text, place: Place }
+
+// The article of a variant. It's a variant for just one meaning of the main word, if that's given.
+pub data Variant { article: Size, meaning: Size? }
 
 pub data Meaning {
   word_class: Text,
@@ -21,6 +26,8 @@ pub data Article {
   homograph: Int? = none,  // counts from 1 among the articles that have this headword
   dialects: List<Text>,
   meanings: List<Meaning> = [],
+  mains: List<Place> = [],  // what it's a variant of
+  variants: List<Variant> = [],
   references: List<Reference> = [],
 }
 
@@ -42,22 +49,24 @@ pub fn Dictionary.dialects_at(self, place: Place) -> [Text] {
 }
 
 pub fn compile(screened: Screened, alphabet: Alphabet) -> Dictionary {
-  entries = screened.entries
-    .filter(entry => entry.is_printable())
-    .sorted_by(entry => (alphabet.sort_key(headword(entry)), headword(entry), entry.order))
-  var articles = entries.map(entry => article_for(entry))
+  rows = rows_for(screened.entries.filter(entry => entry.is_printable())).sorted_by(row => {
+    (alphabet.sort_key(headword(row.entry)), headword(row.entry), row.is_pointer, row.entry.order)
+  })
+
+  var articles = rows.map(row => article_for(row.entry))
   number_homographs(edit articles)
 
   var links = Links.new()
-  for at, entry in entries {
-    for part in parts_of(entry, at) { links.define(part.ids, part.place) }
+  for at, row in rows {
+    for part in parts_of(row.entry, at) { links.define(part.ids, part.place) }
   }
 
-  for at, entry in entries {
-    for part in parts_of(entry, at) { add_references(edit articles[at], part, edit links) }
+  for at, row in rows {
+    for part in parts_of(row.entry, at) { add_references(edit articles[at], part, edit links) }
   }
 
-  Dictionary { articles, broken: links.broken }
+  join_variants(rows, edit articles, edit links)
+  Dictionary { articles, broken: links.broken.sorted_by(broken => broken.source.article) }
 }
 
 // An entry or one of its senses, and where it's printed.

@@ -1,6 +1,7 @@
+import ./lift
 import ./marks { Marks }
 import ./restriction
-import ./samples { english, restricted, see, sense, word }
+import ./samples { english, local, restricted, see, sense, variant_of, word }
 
 fn compiled(entries: [Entry]) -> Dictionary {
   screened = restriction.screen(entries, Marks.usual_and([]))
@@ -58,4 +59,71 @@ test "a reference to a missing, deleted or repeated id is broken, and isn't prin
   expect dictionary.broken.map(broken => "{broken.target} {broken.fault}")
     == ["gone missing", " missing", "nu missing", "oa ambiguous"]
   expect dictionary.broken.all(broken => broken.source == Place { article: 0, meaning: 0 })
+}
+
+// Writes each variant as "nesi[South]>nasi".
+fn pointers(dictionary: Dictionary) -> Text {
+  var lines = List<Text>()
+  for article in dictionary.articles {
+    for main in article.mains {
+      main_name = name(dictionary.articles[main.article])
+      lines.push("{name(article)}[{article.dialects.join(",")}]>{main_name}")
+    }
+  }
+
+  lines.join(" ")
+}
+
+fn southern(text: Str) -> lift.Variant { lift.Variant { forms: local(text), dialects: ["South"] } }
+
+test "each spelling that's written in an entry gets an article that points to it" {
+  dictionary = compiled([
+    Entry {
+      ..word("nasi", ["fish"]),
+      headwords: local("nasi") + [Form { language: "qaa-x-old", text: "nassi" }],
+      variants: [southern("nesi"), southern("nesi"), lift.Variant { forms: local("nasi") }],
+    },
+  ])
+  expect pointers(dictionary) == "nassi[qaa-x-old]>nasi nesi[South]>nasi"
+  expect dictionary.articles[0].variants.map(variant => variant.article) == [1, 2]
+}
+
+test "a variant that's also an entry is printed once" {
+  main = Entry { ..word("nasi", ["fish"]), variants: [southern("nesi")] }
+  minor = Entry { ..variant_of("nasi", "nesi"), dialects: ["South"] }
+  expect pointers(compiled([main, minor])) == "nesi[South]>nasi"
+}
+
+test "a chain of variants is followed to the main entry, and keeps its dialect" {
+  main = Entry {
+    ..word("nasi", ["fish"]),
+    variants: [lift.Variant { target: "nesi", dialects: ["South"] }],
+  }
+
+  expect pointers(compiled([variant_of("nesi", "nisi"), word("nesi"), main]))
+    == "nesi[South]>nasi nisi[South]>nasi"
+}
+
+test "a chain stops at a variant that has meanings of its own" {
+  middle = Entry { ..variant_of("nasi", "nesi"), senses: [sense("eel")] }
+  expect pointers(compiled([variant_of("nesi", "nisi"), middle, word("nasi", ["fish"])]))
+    == "nesi[]>nasi nisi[]>nesi"
+}
+
+test "a variant can belong to one meaning" {
+  dictionary = compiled([word("nasi", ["fish", "meat"]), variant_of("meat", "nesi")])
+  expect dictionary.articles[0].variants == [Variant { article: 1, meaning: 1 }]
+}
+
+test "variants that go in a circle or lead nowhere are broken" {
+  dictionary = compiled([
+    variant_of("e", "a"),
+    variant_of("a", "e"),
+    variant_of("i", "i"),
+    variant_of("gone", "o"),
+    variant_of("o", "u"),
+  ])
+  expect pointers(dictionary) == ""
+  expect dictionary.broken.map(broken => "{broken.target} {broken.fault}")
+    == ["e dead_end", "a dead_end", "i dead_end", "gone missing", "o dead_end"]
 }

@@ -29,6 +29,12 @@ def read_entry(entry):
     stems = read_forms(entry.findall("lexical-unit/form"))
     relations = entry.findall("relation")
     main_links = [relation for relation in relations if is_main_link(relation)]
+    senses = read_senses(entry)
+    variants = entry.findall("variant")
+
+    # An entry with no meanings can't be the main one, so the entry that it names is.
+    back_links = [] if senses else [variant for variant in variants if attribute(variant, "ref")]
+    main_links += back_links
     return Entry(
         ids=read_ids(entry),
         order=read_order(entry),
@@ -37,10 +43,11 @@ def read_entry(entry):
         stems=stems,
         dialects=read_dialects(entry, *main_links),
         variant_of=[attribute(link, "ref") for link in main_links],
-        variants=[read_variant(variant) for variant in entry.findall("variant")],
-        senses=read_senses(entry),
+        variants=[read_variant(variant) for variant in variants if variant not in back_links],
+        senses=senses,
         relations=[read_relation(relation) for relation in relations if not is_main_link(relation)],
-        labels=read_labels(entry, apart_from={"sense", "variant"}),
+        labels=read_labels(entry, apart_from={"sense", "variant"})
+        + [label for link in back_links for label in read_labels(link)],
     )
 
 

@@ -86,6 +86,15 @@ test "a variant's link to its main entry is told from a compound's link to its p
   expect entry.relations.map(relation => relation.kind) == ["made from", "synonym"]
 }
 
+test "a variant's ref names the variant, unless its own entry has no meanings" {
+  variant = "<variant ref='a'><trait name='dialect' value='South'/></variant>"
+  main = parse_entry("<entry>{variant}<sense/></entry>")
+  expect main.variant_of.is_empty() and main.variants[0].target == "a"
+  minor = parse_entry("<entry>{variant}</entry>")
+  expect minor.variant_of == ["a"] and minor.variants.is_empty()
+  expect minor.dialects == ["South"] and minor.labels.size == 1
+}
+
 table Damaged | xml: Str                            | reason: Str {
   empty       | ""                                  | "line 1, column 1: no element found"
   unclosed    | "<lift>\n<entry></lift>"            | "line 2, column 10: mismatched tag"

@@ -6,6 +6,7 @@ pub data Place { article: Size, meaning: Size? = none }
 pub table Fault | explanation: Str {
   missing       | "no entry or sense has this id"
   ambiguous     | "more than one entry or sense has this id"
+  dead_end      | "following it never reaches a main entry"
 }
 
 pub data Broken { source: Place, kind: Text, target: Text, fault: Fault }
@@ -30,4 +31,9 @@ pub fn Links.resolve(edit self, source: Place, kind: Str, target: Str) -> Place?
 
   @broken.push(Broken { source, kind, target, fault })
   none
+}
+
+// Records a variant whose link leads only to other variants. `through` is the first of those.
+pub fn Links.add_dead_end(edit self, source: Place, through: Str) {
+  @broken.push(Broken { source, kind: "variant of", target: through, fault: :dead_end })
 }

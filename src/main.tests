@@ -24,6 +24,7 @@ const words = """
     <entry id="nu">
       <lexical-unit><form lang="qaa"><text>nu</text></form></lexical-unit>
       <sense><gloss lang="en"><text>water</text></gloss><relation type="cf" ref="gone"/></sense>
+      <variant><form lang="qaa"><text>niu</text></form><trait name="dialect" value="South"/></variant>
       <relation type="see" ref="tree"/>
       <relation type="see" ref="nakur"/>
     </entry>
@@ -58,7 +59,8 @@ test "the book has what isn't restricted, in the community's order" with scenari
     expect book_lines() == [
       "Our words",
       "n",
-      "nu Eng water see ngai 1 [North]",
+      "niu [South] variant of nu",
+      "nu also niu [South] Eng water see ngai 1 [North]",
       "ng",
       "ngai [North] 1. n Bis tri Eng tree; wood; any <b> tall plant • Ngai lap. ‘A big tree.’ 2. [Hills] fr canot",
     ]
