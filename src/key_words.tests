@@ -1,0 +1,27 @@
+import ./language { Language }
+
+fn filed_under(translation: Str, language: Language = :english) -> Text {
+  choose(translation, SmallWords.of(language.small_words())).join("|")
+}
+
+expect filed_under("coconut crab") == "coconut|crab"
+expect filed_under("To cut a vine (with a knife (or shell))") == "cut|vine"
+expect filed_under("go.down, go_Down") == "go|down"
+expect filed_under("father’s mother-in-law") == "father|mother-in-law"
+expect filed_under("'ill' - can't") == "ill|can't"
+expect filed_under("wan kaen fis blong rif", :bislama) == "fis|rif"
+
+test "a small phrase is left out only when it's whole" {
+  expect filed_under(each("kind of fish", "k.o. fish", "fish sp.")) == "fish"
+  expect filed_under("be kind") == "kind"
+}
+
+test "a translation with no key word is still filed" {
+  expect filed_under("to be") == "to|be"
+  expect filed_under("(plural)") == "plural"
+  expect filed_under("?") == "?"
+}
+
+test "a key word is always part of its translation" (translation: Text) {
+  expect choose(translation, SmallWords.of(["a"])).all(word => translation.contains(word))
+}
