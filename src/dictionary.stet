@@ -1,6 +1,7 @@
 // The dictionary as it's printed: articles in alphabetical order, with numbered meanings.
 import unicode
 import ./alphabet { Alphabet }
+import ./language { Language }
 import ./lift { Entry, Example, Form, Relation, Sense }
 import ./links { Broken, Links, Place }
 import ./restriction { Screened }
@@ -14,8 +15,8 @@ pub data Variant { article: Size, meaning: Size? }
 
 pub data Meaning {
   word_class: Text,
-  dialects: List<Text>,  // empty if it's used wherever its word is
-  translations: List<Form>,
+  dialects: List<Text>,      // empty if it's used wherever its word is
+  translations: List<Form>,  // a Bislama or English one has its Language's tag
   definitions: List<Form>,
   examples: List<Example>,
   references: List<Reference> = [],
@@ -113,7 +114,8 @@ fn article_for(entry: Entry) -> Article {
 fn meaning_for(sense: Sense) -> Meaning {
   var translations = List<Form>()
   for gloss in sense.glosses {
-    for text in split_gloss(gloss.text) { translations.push_unique(Form { ..gloss, text }) }
+    tag = Language.of_tag(gloss.language)?.tag else gloss.language
+    for text in split_gloss(gloss.text) { translations.push_unique(Form { language: tag, text }) }
   }
 
   Meaning {

@@ -1,12 +1,5 @@
 import ./lift
-import ./marks { Marks }
-import ./restriction
-import ./samples { english, local, restricted, see, sense, variant_of, word }
-
-fn compiled(entries: [Entry]) -> Dictionary {
-  screened = restriction.screen(entries, Marks.usual_and([]))
-  compile(screened, Alphabet.parse("a e i k n ng o s u"))
-}
+import ./samples { compiled, english, local, restricted, see, sense, variant_of, word }
 
 fn name(article: Article) -> Text {
   if article.homograph is some(number) { "{article.headword}{number}" } else { article.headword }

@@ -1,6 +1,10 @@
 // Short ways to write LIFT records in tests, and to read the book.
 import html
+import ./alphabet { Alphabet }
+import ./dictionary { Dictionary }
 import ./lift { Entry, Form, Label, Relation, Sense }
+import ./marks { Marks }
+import ./restriction
 
 pub fn local(text: Str) -> List<Form> { [Form { language: "qaa", text }] }
 
@@ -20,6 +24,11 @@ pub fn word(headword: Str, glosses: [Text] = []) -> Entry {
 
 pub fn variant_of(main: Str, headword: Str) -> Entry {
   Entry { ..word(headword), variant_of: [main] }
+}
+
+pub fn compiled(entries: [Entry]) -> Dictionary {
+  screened = restriction.screen(entries, Marks.usual_and([]))
+  dictionary.compile(screened, Alphabet.parse("a e i k n ng o s u"))
 }
 
 // The lines that a reader sees on a page.

@@ -1,0 +1,59 @@
+import ./lift { Entry, Form, Sense, Variant }
+import ./samples { compiled, local, sense, variant_of, word }
+
+// Writes each heading as "crab: coconut crab>nalau.1".
+fn listed(entries: [Entry], language: Language = :english) -> List<Text> {
+  articles = compiled(entries).articles
+  items = reverse_index(articles, Rules.usual(language))
+  headings(items).map(heading => {
+    lines = heading.items.map(item => {
+      "{item.translation}>{articles[item.article].headword}.{item.meaning + 1}"
+    })
+
+    "{heading.word}: {lines.join(", ")}"
+  })
+}
+
+test "phrases are grouped under their key words, after the word itself" {
+  expect listed([word("nalau", ["coconut crab"]), word("kape", ["Crab; to pinch"])]) == [
+    "coconut: coconut crab>nalau.1",
+    "crab: Crab>kape.1, coconut crab>nalau.1",
+    "pinch: to pinch>kape.1",
+  ]
+}
+
+test "each meaning has its own item, and local words are in the community's order" {
+  expect listed([word("nga", ["bank", "bank"]), word("nu", ["Vila", "bank"])])
+    == ["bank: bank>nu.2, bank>nga.1, bank>nga.2", "Vila: Vila>nu.1"]
+}
+
+test "each language has its own list" {
+  glosses = [("bis", "fis"), ("en", "fish"), ("en-AU", "fish"), ("fr", "poisson")].map(
+    ((language, text)) => Form { language, text }
+  )
+  entries = [Entry { ..word("nasi"), senses: [Sense { glosses }] }]
+  expect listed(entries, :bislama) == ["fis: fis>nasi.1"]
+  expect listed(entries, :english) == ["fish: fish>nasi.1"]
+}
+
+test "a variant is offered only for the meanings and dialects that have it" {
+  dictionary = compiled([
+    Entry {
+      ..word("nasi"),
+      senses: [sense("fish"), Sense { ..sense("meat"), dialects: ["North", "Hills"] }],
+      variants: [
+        Variant { forms: local("nesi"), dialects: ["South"] },
+        Variant { forms: local("nisi"), dialects: ["South", "Hills"] },
+      ],
+    },
+    variant_of("meat", "nosi"),
+    Entry { ..variant_of("nasi", "nusi"), senses: [sense("eel")] },
+  ])
+  offered = [0, 1].map(meaning => {
+    alternatives(dictionary, Item { key_word: "", translation: "", article: 0, meaning })
+      .map(other => "{dictionary.articles[other.article].headword}[{other.dialects.join(",")}]")
+      .join(" ")
+  })
+
+  expect offered == ["nesi[South] nisi[South,Hills]", "nisi[Hills] nosi[]"]
+}
