@@ -2,6 +2,7 @@
 import markup
 import ./community { Community }
 import ./dictionary { Article, Dictionary, Meaning, Reference, Variant }
+import ./finder { Alternative, Heading, Item, Rules }
 import ./language { Language }
 import ./lift { Example, Form }
 import ./links { Place }
@@ -18,14 +19,23 @@ pub fn render(community: Community, dictionary: Dictionary) -> Html {
     articles.push(Filed { initial, html: article_html(dictionary, at) })
   }
 
+  var contents: Html = "<a href='#dictionary'>Dictionary</a>", finders: Html = ""
+  for rules in [community.bislama, community.english] {
+    items = finder.reverse_index(dictionary.articles, rules)
+    if items.is_empty() { continue }
+    contents.add(" · <a href='#{rules.language.name}'>{rules.language.title} finder</a>")
+    finders.add(finder_html(dictionary, items, rules))
+  }
+
   """
     <!doctype html>
     <html><head><meta charset="utf-8"><title>{community.title}</title>
     {style}</head><body>
     <h1>{community.title}</h1>
+    <nav>{contents}</nav>
     <section id="dictionary">
     {under_letters(articles)}</section>
-    </body></html>
+    {finders}</body></html>
 
     """
 }
@@ -67,6 +77,48 @@ fn article_html(dictionary: Dictionary, at: Size) -> Html {
   html
 }
 
+fn finder_html(dictionary: Dictionary, items: [Item], rules: Rules) -> Html {
+  headings = finder.headings(items).map(heading => {
+    Filed { initial: rules.alphabet.initial(heading.word), html: heading_html(dictionary, heading) }
+  })
+
+  """
+    <section id="{rules.language.name}"><h2>{rules.language.title} finder</h2>
+    {under_letters(headings)}</section>
+
+    """
+}
+
+fn heading_html(dictionary: Dictionary, heading: Heading) -> Html {
+  var html: Html = "<p><b>{heading.word}</b>"
+  for item in heading.items {
+    if item.translation == heading.word {
+      html.add("\n<span class='item'>{item_html(dictionary, item)}</span>")
+    } else {
+      html.add(
+        "\n<span class='item phrase'>{item.translation}: {item_html(dictionary, item)}</span>"
+      )
+    }
+  }
+
+  html.add("</p>")
+  html
+}
+
+fn item_html(dictionary: Dictionary, item: Item) -> Html {
+  article = dictionary.articles[item.article]
+  var html = word_html(dictionary, Place { article: item.article, meaning: item.meaning })
+  html.add(word_class_html(article.meanings[item.meaning]))
+  html.add(mains_html(dictionary, article))
+  others = finder.alternatives(dictionary, item).map(other => alternative_html(dictionary, other))
+  html.add(labeled("also", others))
+  html
+}
+
+fn alternative_html(dictionary: Dictionary, other: Alternative) -> Html {
+  "{link_html(dictionary, Place { article: other.article })}{dialects_html(other.dialects)}"
+}
+
 // The file's own ids aren't used, since they may spell out a restricted word.
 fn anchor(place: Place) -> Text {
   if place.meaning is some(at) { "a{place.article}-{at + 1}" } else { "a{place.article}" }
@@ -97,10 +149,14 @@ fn variants_html(dictionary: Dictionary, variants: [Variant]) -> Html {
 }
 
 fn words_html(dictionary: Dictionary, label: Str, places: [Place]) -> Html {
+  labeled(label, places.map(place => word_html(dictionary, place)))
+}
+
+fn labeled(label: Str, words: [Html]) -> Html {
   var html: Html = ""
-  for index, place in places {
+  for index, word in words {
     before: Html = if index == 0 { " <small>{label}</small> " } else { ", " }
-    html.add("{before}{word_html(dictionary, place)}")
+    html.add("{before}{word}")
   }
 
   html

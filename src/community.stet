@@ -1,29 +1,46 @@
 // The community's settings, from a text file with lines such as "alphabet: a b d e".
 import unicode
 import ./alphabet { Alphabet }
+import ./finder { Rules }
+import ./key_words { SmallWords }
 
 pub data Community {
   title: Text = "Dictionary",
   alphabet: Alphabet,
+  bislama: Rules,
+  english: Rules,
   marks: List<Text> = [],  // its own marks of restriction
 }
 
-table Setting | label: Str {
-  title       | "title"
-  alphabet    | "alphabet"
-  marks       | "restricted marks"
+table Setting         | label: Str {
+  title               | "title"
+  alphabet            | "alphabet"
+  marks               | "restricted marks"
+  bislama_alphabet    | "bislama alphabet"
+  english_alphabet    | "english alphabet"
+  bislama_small_words | "bislama small words"
+  english_small_words | "english small words"
 }
 
 pub type BadSettings { pub readonly reason: Text }
 
 pub fn Community.parse(text: Str) -> Community {
   values = read_values(text)
-  var community = Community { alphabet: read_alphabet(:alphabet, values.get(:alphabet) else "") }
+  var community = Community {
+    alphabet: read_alphabet(:alphabet, values.get(:alphabet) else ""),
+    bislama: Rules.usual(:bislama),
+    english: Rules.usual(:english),
+  }
+
   for setting, value in values {
     match setting {
       :title => community.title = value
       :alphabet => {}
       :marks => community.marks = read_list(value)
+      :bislama_alphabet => community.bislama.alphabet = read_alphabet(setting, value)
+      :english_alphabet => community.english.alphabet = read_alphabet(setting, value)
+      :bislama_small_words => community.bislama.small_words = SmallWords.of(read_list(value))
+      :english_small_words => community.english.small_words = SmallWords.of(read_list(value))
     }
   }
 

@@ -6,6 +6,13 @@ test "settings are read from a file that Notepad saved" {
   expect community.alphabet.initial("nga") == "ng"
 }
 
+test "a finder list can have its own alphabet and small words" {
+  community = Community.parse("alphabet: a\nbislama alphabet: a ng\nenglish small words: big")
+  expect community.bislama.alphabet.initial("nga") == "ng"
+  expect community.english.alphabet.initial("nga") == "n"
+  expect key_words.choose("a big dog", community.english.small_words) == ["a", "dog"]
+}
+
 table Mistake | text: Str                  | reason: Str {
   no_alphabet | "title: Words"             | "alphabet: the alphabet has no letters"
   repeated    | "alphabet: a b a"          | "alphabet: the letter \"a\" is in the alphabet twice"

@@ -10,7 +10,8 @@ import ./marks { Marks }
 import ./report
 import ./restriction
 
-// Makes a printable dictionary from a LIFT file, and prints its broken cross-references.
+// Makes a printable dictionary and finder lists from a LIFT file, and prints its broken
+// cross-references.
 data Options {
   lift: cli.File,
   settings: cli.File,  // the community's alphabet and other settings

@@ -58,11 +58,25 @@ test "the book has what isn't restricted, in the community's order" with scenari
 
     expect book_lines() == [
       "Our words",
+      "Dictionary · Bislama finder · English finder",
       "n",
       "niu [South] variant of nu",
       "nu also niu [South] Eng water see ngai 1 [North]",
       "ng",
       "ngai [North] 1. n Bis tri Eng tree; wood; any <b> tall plant • Ngai lap. ‘A big tree.’ 2. [Hills] fr canot",
+      "Bislama finder",
+      "t",
+      "tri",
+      "ngai 1 [North] n",
+      "English finder",
+      "t",
+      "tree",
+      "ngai 1 [North] n",
+      "w",
+      "water",
+      "nu also niu [South]",
+      "wood",
+      "ngai 1 [North] n",
     ]
   })
 }
