@@ -9,13 +9,15 @@ pub data Community {
   alphabet: Alphabet,
   bislama: Rules,
   english: Rules,
-  marks: List<Text> = [],  // its own marks of restriction
+  marks: List<Text> = [],           // its own marks of restriction
+  ordinary_words: List<Text> = [],  // printed even if a restricted word is spelled the same
 }
 
 table Setting         | label: Str {
   title               | "title"
   alphabet            | "alphabet"
   marks               | "restricted marks"
+  ordinary_words      | "ordinary words"
   bislama_alphabet    | "bislama alphabet"
   english_alphabet    | "english alphabet"
   bislama_small_words | "bislama small words"
@@ -37,6 +39,7 @@ pub fn Community.parse(text: Str) -> Community {
       :title => community.title = value
       :alphabet => {}
       :marks => community.marks = read_list(value)
+      :ordinary_words => community.ordinary_words = read_list(value)
       :bislama_alphabet => community.bislama.alphabet = read_alphabet(setting, value)
       :english_alphabet => community.english.alphabet = read_alphabet(setting, value)
       :bislama_small_words => community.bislama.small_words = SmallWords.of(read_list(value))

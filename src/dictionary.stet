@@ -50,7 +50,7 @@ pub fn Dictionary.dialects_at(self, place: Place) -> [Text] {
 }
 
 pub fn compile(screened: Screened, alphabet: Alphabet) -> Dictionary {
-  rows = rows_for(screened.entries.filter(entry => entry.is_printable())).sorted_by(row => {
+  rows = rows_for(screened.entries).sorted_by(row => {
     (alphabet.sort_key(headword(row.entry)), headword(row.entry), row.is_pointer, row.entry.order)
   })
 

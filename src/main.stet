@@ -50,10 +50,13 @@ fn run(options: Options) {
     fail Failure { message: "nothing is marked \"{mark}\", so correct that mark or remove it" }
   }
 
-  screened = restriction.screen(entries, Marks.usual_and(settings.marks))
+  screened = restriction.screen(entries, Marks.usual_and(settings.marks), settings.ordinary_words)
   compiled = dictionary.compile(screened, settings.alphabet)
   io.save(out, book.render(settings, compiled).text())
-  io.write_stdout(report.broken_references(compiled))
+  io.write_stdout(report.broken_references(compiled, screened))
+  for warning in report.warnings(entries, screened, compiled) {
+    io.print_error("reverser: {warning}")
+  }
 }
 
 fn main() -> u8 {

@@ -54,6 +54,7 @@ test "the book has what isn't restricted, in the community's order" with scenari
   with_tool(() => {
     expect run_command(command) == CommandResult {
       stdout: "Broken cross-references: 1\nnu: cf \"gone\": no entry or sense has this id\n",
+      stderr: "reverser: the finder lists leave out 1 meaning with no Bislama or English gloss\n",
     }
 
     expect book_lines() == [
@@ -78,6 +79,31 @@ test "the book has what isn't restricted, in the community's order" with scenari
       "wood",
       "ngai 1 [North] n",
     ]
+  })
+}
+
+test "a restricted word isn't shown in an example, a phrase or a broken reference" with scenarios {
+  with_tool(() => {
+    phrase = "<entry><lexical-unit><form><text>nu nakur</text></form></lexical-unit></entry>"
+    write_file(
+      "words.lift",
+      words
+        .replace("Ngai lap", "Ngai Nakur")
+        .replace("gone", "nakur2_9f")
+        .replace("</lift>", "{phrase}<entry/></lift>"),
+    )
+    result = run_command(command)
+    expect result.stdout.lines()[1] == "nu: cf (not shown): no entry or sense has this id"
+    expect result.stderr.lines()[..3] == [
+      "reverser: part of ngai is left out, since it has a restricted word",
+      "reverser: entry 4 of the file is left out, since it would show a restricted word",
+      "reverser: entry 5 of the file is left out, since it has no headword",
+    ]
+    expect read_file("book.html") is some(page) and not page.lower_ascii().contains("nakur")
+
+    write_file("settings", "{settings}ordinary words: nakur")
+    expect run_command(command).exit_code == 0 and book_lines().has("nu nakur")
+    expect not book_lines().any(line => line.contains("mask"))
   })
 }
 

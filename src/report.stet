@@ -1,17 +1,46 @@
-// The list of broken cross-references, for the dictionary's editors.
+// What the dictionary's editors are told: its broken cross-references, and what was left out.
 import printf
 import ./dictionary { Dictionary }
+import ./language { Language }
+import ./lift { Entry }
 import ./links { Place }
+import ./restriction { Screened }
 
-pub fn broken_references(dictionary: Dictionary) -> Text {
+pub fn broken_references(dictionary: Dictionary, screened: Screened) -> Text {
   var report = "Broken cross-references: {dictionary.broken.size}\n"
   for broken in dictionary.broken {
     source = describe(dictionary, broken.source)
-    line = "{source}: {broken.kind} \"{broken.target}\": {broken.fault.explanation}"
+    target = if screened.is_secret(broken.target) { "(not shown)" } else { "\"{broken.target}\"" }
+    line = "{source}: {broken.kind} {target}: {broken.fault.explanation}"
     report.add("{printf.replace_control_chars(line)}\n")
   }
 
   report
+}
+
+// Says what's missing from the book, apart from what the community has restricted.
+pub fn warnings(entries: [Entry], screened: Screened, dictionary: Dictionary) -> List<Text> {
+  var lines = screened.omissions.map(omission => match omission {
+    :entry(at) => "entry {at + 1} of the file is left out, since it would show a restricted word"
+    :part_of(headword) => "part of {headword} is left out, since it has a restricted word"
+  })
+
+  for at, entry in entries {
+    if entry.headwords.is_empty() and not entry.is_deleted {
+      lines.push("entry {at + 1} of the file is left out, since it has no headword")
+    }
+  }
+
+  unlisted = dictionary.articles.sum(article => article.meanings.count(meaning => {
+    meaning.translations.all(form => Language.of_tag(form.language) is none)
+  }))
+
+  if unlisted > 0 {
+    count = unlisted.with_noun("meaning", "meanings")
+    lines.push("the finder lists leave out {count} with no Bislama or English gloss")
+  }
+
+  lines
 }
 
 fn describe(dictionary: Dictionary, place: Place) -> Text {

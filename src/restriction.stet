@@ -1,17 +1,83 @@
 // Removes what the community has restricted. The rest of the program sees only what's left.
-import ./lift { Entry, Sense, Variant }
+import ./lift { Entry, Form, Sense, Variant }
 import ./marks { Marks }
+import ./secrets { Secrets }
+
+// Something that wasn't marked, but was left out because it has a restricted word.
+pub type Omission = entry(position: Size) | part_of(headword: Text)
 
 // Only `screen` can make one, so a book can't be made from entries that haven't been screened.
-pub type Screened { pub readonly entries: List<Entry> }
+pub type Screened {
+  pub readonly entries: List<Entry>,
+  pub readonly omissions: List<Omission>,
+  secrets: Secrets,
+}
 
-pub fn screen(entries: [Entry], marks: Marks) -> Screened {
-  var hidden = Set<Text>()
-  for entry in entries { hidden.extend(marked_ids(entry, marks)) }
+// The entries' ids aren't screened, so ask this before printing one.
+pub fn Screened.is_secret(self, text: Str) -> Bool { @secrets.found_in(text) }
+
+// `ordinary` lists the spellings that may be printed even though a restricted entry has them too.
+pub fn screen(entries: [Entry], marks: Marks, ordinary: [Text] = []) -> Screened {
+  var hidden = Set.of(entries.flat_map(entry => marked_ids(entry, marks)))
+  spread(entries, edit hidden)
+  is_restricted = entries.map(entry => is_marked(entry, marks) or is_tied(entry, hidden))
+  secrets = find_secrets(entries, is_restricted, marks, ordinary)
+
+  // An entry that would give a restricted word away is hidden in the same way.
+  known_ids =
+    Set.of(entries.flat_map(entry => entry.ids + entry.senses.flat_map(sense => sense.ids)))
+  is_revealing = entries.map(entry => reveals(entry, secrets, known_ids))
+  for at, entry in entries {
+    if is_revealing[at] { hidden.extend(owned_ids(entry)) }
+  }
+
   spread(entries, edit hidden)
 
-  kept = entries.filter(entry => not is_marked(entry, marks) and not is_tied(entry, hidden))
-  Screened { entries: kept.map(entry => public_part(entry, marks, hidden)) }
+  var kept = List<Entry>(), omissions = List<Omission>()
+  for at, entry in entries {
+    if is_restricted[at] or not entry.is_printable() { continue }
+    if is_revealing[at] or is_tied(entry, hidden) {
+      omissions.push(:entry(at))
+      continue
+    }
+
+    unmarked = public_part(entry, marks, hidden)
+    cleaned = secrets.removed_from(unmarked)
+    if cleaned != unmarked { omissions.push(:part_of(entry.headwords[0].text)) }
+    kept.push(cleaned)
+  }
+
+  Screened { entries: kept, omissions, secrets }
+}
+
+// The headword of an unrestricted entry is an ordinary word, if that entry has a meaning of its
+// own.
+fn find_secrets(
+  entries: [Entry],
+  is_restricted: [Bool],
+  marks: Marks,
+  ordinary: [Text],
+) -> Secrets {
+  var secret = List<Form>(), public = List<Form>()
+  for at, entry in entries {
+    if is_restricted[at] {
+      secret.extend(entry.headwords + entry.stems)
+    } else if entry.is_printable() and entry.senses.any(sense => not sense.is_blank()) {
+      public.extend(entry.headwords)
+    }
+
+    for variant in entry.variants {
+      if is_restricted[at] or marks.found_in(variant.labels) { secret.extend(variant.forms) }
+    }
+  }
+
+  Secrets.of(secret.map(form => form.text), ordinary + public.map(form => form.text))
+}
+
+// An id usually spells its headword, so a variant's broken link can still show whose variant it is.
+fn reveals(entry: Entry, secrets: Secrets, known_ids: Set<Text>) -> Bool {
+  secrets.in_frame_of(entry)
+    or entry.variant_of.any(id => not known_ids.has(id) and secrets.found_in(id))
 }
 
 // Whether anything in the file has this mark.

@@ -1,5 +1,5 @@
 import ./lift { Example }
-import ./samples { local, restricted, see, sense, variant_of, word }
+import ./samples { english, local, restricted, see, sense, variant_of, word }
 
 fn screened(entries: [Entry]) -> List<Entry> { screen(entries, Marks.usual_and([])).entries }
 
@@ -57,4 +57,44 @@ test "a marked sense, variant or example goes alone" {
 
 test "an entry goes if all of its meanings are marked" {
   expect screened([Entry { ..word("nakur"), senses: [secret_sense(), Sense {}] }]).is_empty()
+}
+
+test "text that has any spelling of a restricted word goes" {
+  secret = Entry {
+    ..secret_word(),
+    stems: local("kur"),
+    variants: [Variant { forms: local("nikur") }],
+  }
+
+  text = each("nakur", "a kur", "Nikur.", "nokur")
+  mentions = Sense {
+    ..sense("fish"),
+    glosses: english("fish") + english(text),
+    definitions: english(text),
+    examples: [
+      Example { forms: local(text) },
+      Example { forms: local("lap"), translations: english(text) },
+    ],
+  }
+
+  fish = Entry { ..word("nasi"), senses: [mentions], variants: [Variant { forms: local(text) }] }
+  result = screen([fish, secret, variant_of("nakur", "nokur")], Marks.usual_and([]))
+  expect result.entries == [word("nasi", ["fish"])] and result.omissions == [:part_of("nasi")]
+}
+
+test "an entry that would give a restricted word away goes, with what leads to it" {
+  revealing = each(
+    Entry { ..word("lap"), headwords: local("nakur lap") },
+    Entry { ..word("lap"), dialects: ["Nakur"] },
+    Entry { ..word("lap"), headwords: local("Nakur") },
+    variant_of("nakur_old", "lap"),
+  )
+  fish = Entry { ..word("nasi"), relations: see("lap") }
+  result = screen([fish, revealing, variant_of("lap", "lep"), secret_word()], Marks.usual_and([]))
+  expect result.entries == [word("nasi")] and result.omissions == [:entry(1), :entry(2)]
+}
+
+test "an ordinary word that's spelled like a restricted one stays" {
+  homograph = Entry { ..word("nakur", ["a nakur tree"]), ids: ["2"] }
+  expect screened([secret_word(), homograph]) == [homograph]
 }

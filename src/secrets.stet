@@ -1,0 +1,67 @@
+// Finds restricted words where other entries spell them out, as an example sentence may.
+import ./lift { Entry, Example, Form, Sense, Variant }
+import ./spelling
+
+// Each restricted word or phrase is kept as its pieces, and filed under the first of them.
+pub type Secrets { by_first_piece: Map<Text, List<List<Text>>> }
+
+// A spelling that's also an ordinary word isn't secret, since nobody could tell which was meant.
+pub fn Secrets.of(restricted: [Text], ordinary: [Text]) -> Secrets {
+  exempt = Set.of(ordinary.map(word => spelling.pieces(word)))
+  phrases = restricted
+    .map(word => spelling.pieces(word))
+    .filter(phrase => not phrase.is_empty() and not exempt.has(phrase))
+  Secrets { by_first_piece: phrases.group_by(phrase => phrase[0]) }
+}
+
+// Only whole words count, whatever their case and the punctuation around them.
+pub fn Secrets.found_in(self, text: Str) -> Bool {
+  if @by_first_piece.is_empty() { return false }
+  pieces = spelling.pieces(text)
+  for at, piece in pieces {
+    phrases = @by_first_piece.get(piece) else continue
+    if phrases.any(phrase => pieces[at..].first_items(phrase.size) == phrase) { return true }
+  }
+
+  false
+}
+
+fn Secrets.in_texts(self, texts: [Text]) -> Bool { texts.any(text => @found_in(text)) }
+
+fn Secrets.in_forms(self, forms: [Form]) -> Bool { forms.any(form => @found_in(form.text)) }
+
+// Whether a secret is in a part that the entry can't be printed without. Dropping a dialect's name,
+// for instance, would offer the word for every dialect.
+pub fn Secrets.in_frame_of(self, entry: Entry) -> Bool {
+  @in_forms(entry.headwords)
+    or @in_texts(entry.dialects)
+    or entry.senses.any(sense => @found_in(sense.word_class) or @in_texts(sense.dialects))
+}
+
+// Removes every other part that has a secret.
+pub fn Secrets.removed_from(self, entry: Entry) -> Entry {
+  Entry {
+    ..entry,
+    variants: entry.variants.filter(variant => not @in_variant(variant)),
+    senses: entry.senses.map(sense => @removed_from_sense(sense)),
+    relations: entry.relations.filter(relation => not @found_in(relation.kind)),
+  }
+}
+
+fn Secrets.removed_from_sense(self, sense: Sense) -> Sense {
+  Sense {
+    ..sense,
+    glosses: sense.glosses.filter(form => not @found_in(form.text)),
+    definitions: sense.definitions.filter(form => not @found_in(form.text)),
+    examples: sense.examples.filter(example => not @in_example(example)),
+    relations: sense.relations.filter(relation => not @found_in(relation.kind)),
+  }
+}
+
+fn Secrets.in_variant(self, variant: Variant) -> Bool {
+  @in_forms(variant.forms) or @in_texts(variant.dialects)
+}
+
+fn Secrets.in_example(self, example: Example) -> Bool {
+  @in_forms(example.forms) or @in_forms(example.translations)
+}
