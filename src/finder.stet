@@ -16,9 +16,37 @@ pub fn Rules.usual(language: Language) -> Rules {
 // One line of the list. Each meaning has its own, so two meanings are never run together.
 pub data Item { key_word: Text, translation: Text, article: Size, meaning: Size }
 
+// Whether the item leads to a meaning that has the item's translation, in this language.
+spec fn is_carried(item: Item, articles: [Article], language: Language) -> Bool {
+  item.article < articles.size
+    and item.meaning < articles[item.article].meanings.size
+    and any form in articles[item.article].meanings[item.meaning].translations {
+      form.language == language.tag and form.text == item.translation
+    }
+}
+
+spec fn is_listed(items: [Item], article: Int, meaning: Int, translation: Text) -> Bool {
+  any item in items {
+    item.article == article and item.meaning == meaning and item.translation == translation
+  }
+}
+
+spec fn lists_every_translation(items: [Item], articles: [Article], language: Language) -> Bool {
+  every at, article in articles {
+    every index, meaning in article.meanings {
+      every form in meaning.translations {
+        if form.language == language.tag { is_listed(items, at, index, form.text) }
+      }
+    }
+  }
+}
+
 // The items are in order of their key words. Under each, the word by itself comes before its
 // phrases, and the local words for one translation stay in the dictionary's order.
 pub fn reverse_index(articles: [Article], rules: Rules) -> List<Item> {
+  claim every item in result { is_carried(item, articles, rules.language) }
+  claim lists_every_translation(result, articles, rules.language)
+
   collect(articles, rules).sorted_by(item => {
     word = rules.alphabet.sort_key(item.key_word)
     translation = rules.alphabet.sort_key(item.translation)
@@ -28,6 +56,9 @@ pub fn reverse_index(articles: [Article], rules: Rules) -> List<Item> {
 }
 
 fn collect(articles: [Article], rules: Rules) -> List<Item> {
+  claim every item in result { is_carried(item, articles, rules.language) }
+  claim lists_every_translation(result, articles, rules.language)
+
   var items = List<Item>()
   for article in 0..articles.size {
     for meaning in 0..articles[article].meanings.size {
@@ -71,6 +102,18 @@ pub fn alternatives(dictionary: Dictionary, item: Item) -> List<Alternative> {
 // The dialects that have both a variant and a meaning, or none if they have no dialect in common.
 // An empty list means that no dialect was named.
 fn offered_for(variant: [Text], meaning: [Text]) -> List<Text>? {
+  claim if result is some(offered) {
+    every dialect in offered {
+      variant.has(dialect) and (meaning.is_empty() or meaning.has(dialect))
+    }
+  }
+
+  // Dropping all of a variant's dialects would offer it for every dialect.
+  claim if result is some(offered) { offered.is_empty() == variant.is_empty() }
+  claim if result is none {
+    every dialect in variant { not meaning.has(dialect) }
+  }
+
   if variant.is_empty() or meaning.is_empty() { return copy variant }
   common = variant.filter(dialect => meaning.has(dialect))
   if common.is_empty() { none } else { common }
