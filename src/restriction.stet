@@ -10,28 +10,75 @@ pub type Omission = entry(position: Size) | part_of(headword: Text)
 pub type Screened {
   pub readonly entries: List<Entry>,
   pub readonly omissions: List<Omission>,
+  hidden: Set<Text>,  // the ids of what was removed
   secrets: Secrets,
 }
 
 // The entries' ids aren't screened, so ask this before printing one.
 pub fn Screened.is_secret(self, text: Str) -> Bool { @secrets.found_in(text) }
 
+spec fn has_no_mark(entry: Entry, marks: Marks) -> Bool {
+  not marks.found_in(entry.labels)
+    and every variant in entry.variants { not marks.found_in(variant.labels) }
+    and every sense in entry.senses {
+      not marks.found_in(sense.labels)
+        and every example in sense.examples { not marks.found_in(example.labels) }
+    }
+}
+
+// Whether the entry uses none of these ids as its own, as its main entry's or in a reference.
+spec fn avoids(entry: Entry, ids: Set<Text>) -> Bool {
+  every id in entry.ids { not ids.has(id) }
+    and every id in entry.variant_of { not ids.has(id) }
+    and every variant in entry.variants {
+      if variant.target is some(id) { not ids.has(id) }
+    }
+    and every relation in entry.relations { not ids.has(relation.target) }
+    and every sense in entry.senses {
+      every id in sense.ids { not ids.has(id) }
+        and every relation in sense.relations { not ids.has(relation.target) }
+    }
+}
+
+// Whether `ids` has the ids of every marked entry, of its senses, and of every marked sense.
+spec fn has_every_marked_id(ids: Set<Text>, entries: [Entry], marks: Marks) -> Bool {
+  every entry in entries {
+    every id in entry.ids {
+      if marks.found_in(entry.labels) { ids.has(id) }
+    }
+      and every sense in entry.senses {
+        every id in sense.ids {
+          if marks.found_in(entry.labels) or marks.found_in(sense.labels) { ids.has(id) }
+        }
+      }
+  }
+}
+
+// Whether `ids` has the variants of all that it has.
+spec fn has_every_variant(ids: Set<Text>, entries: [Entry]) -> Bool {
+  every entry in entries {
+    if any main in entry.variant_of { ids.has(main) } {
+      every id in entry.ids { ids.has(id) }
+    }
+  }
+}
+
 // `ordinary` lists the spellings that may be printed even though a restricted entry has them too.
 pub fn screen(entries: [Entry], marks: Marks, ordinary: [Text] = []) -> Screened {
-  var hidden = Set.of(entries.flat_map(entry => marked_ids(entry, marks)))
+  claim every kept in result.entries { has_no_mark(kept, marks) }
+
+  claim every kept in result.entries { avoids(kept, result.hidden) }
+  claim has_every_marked_id(result.hidden, entries, marks)
+  claim has_every_variant(result.hidden, entries)
+  claim every kept in result.entries { result.secrets.are_absent_from(kept) }
+
+  var hidden = all_marked_ids(entries, marks)
   spread(entries, edit hidden)
   is_restricted = entries.map(entry => is_marked(entry, marks) or is_tied(entry, hidden))
   secrets = find_secrets(entries, is_restricted, marks, ordinary)
 
-  // An entry that would give a restricted word away is hidden in the same way.
-  known_ids =
-    Set.of(entries.flat_map(entry => entry.ids + entry.senses.flat_map(sense => sense.ids)))
-  is_revealing = entries.map(entry => reveals(entry, secrets, known_ids))
-  for at, entry in entries {
-    if is_revealing[at] { hidden.extend(owned_ids(entry)) }
-  }
-
-  spread(entries, edit hidden)
+  is_revealing = find_revealing(entries, secrets)
+  hide_chosen(entries, is_revealing, edit hidden)
 
   var kept = List<Entry>(), omissions = List<Omission>()
   for at, entry in entries {
@@ -41,13 +88,12 @@ pub fn screen(entries: [Entry], marks: Marks, ordinary: [Text] = []) -> Screened
       continue
     }
 
-    unmarked = public_part(entry, marks, hidden)
-    cleaned = secrets.removed_from(unmarked)
-    if cleaned != unmarked { omissions.push(:part_of(entry.headwords[0].text)) }
+    (cleaned, had_secret) = clean(entry, marks, hidden, secrets)
+    if had_secret { omissions.push(:part_of(entry.headwords[0].text)) }
     kept.push(cleaned)
   }
 
-  Screened { entries: kept, omissions, secrets }
+  Screened { entries: kept, omissions, hidden, secrets }
 }
 
 // The headword of an unrestricted entry is an ordinary word, if that entry has a meaning of its
@@ -74,10 +120,42 @@ fn find_secrets(
   Secrets.of(secret.map(form => form.text), ordinary + public.map(form => form.text))
 }
 
-// An id usually spells its headword, so a variant's broken link can still show whose variant it is.
-fn reveals(entry: Entry, secrets: Secrets, known_ids: Set<Text>) -> Bool {
-  secrets.in_frame_of(entry)
-    or entry.variant_of.any(id => not known_ids.has(id) and secrets.found_in(id))
+// Says of each entry whether printing it would give a restricted word away. An id usually spells
+// its headword, so even a variant's broken link can show whose variant it is.
+fn find_revealing(entries: [Entry], secrets: Secrets) -> List<Bool> {
+  claim result.size == entries.size
+  claim every at, entry in entries { result[at] or secrets.are_absent_from_frame(entry) }
+
+  known = Set.of(entries.flat_map(entry => entry.ids + entry.senses.flat_map(sense => sense.ids)))
+  entries.map(entry => {
+    secrets.in_frame_of(entry)
+      or entry.variant_of.any(id => not known.has(id) and secrets.found_in(id))
+  })
+}
+
+fn hide_chosen(entries: [Entry], is_chosen: [Bool], edit hidden: Set<Text>) {
+  claim hidden.has_all(old hidden)
+  claim has_every_variant(hidden, entries)
+
+  for at, entry in entries {
+    if is_chosen[at] { hidden.extend(owned_ids(entry)) }
+  }
+
+  spread(entries, edit hidden)
+}
+
+// Returns what may be printed of an entry, and whether an unmarked part of it had a secret.
+fn clean(entry: Entry, marks: Marks, hidden: Set<Text>, secrets: Secrets) -> (Entry, Bool) {
+  proved require not marks.found_in(entry.labels), secrets.are_absent_from_frame(entry)
+  proved require not has_any(hidden, entry.ids), not has_any(hidden, entry.variant_of)
+  claim has_no_mark(result.0, marks)
+  claim avoids(result.0, hidden)
+  claim secrets.are_absent_from(result.0)
+
+  unmarked = public_part(entry, marks, hidden)
+  cleaned = secrets.removed_from(unmarked)
+  has_changed = cleaned != unmarked
+  (cleaned, has_changed)
 }
 
 // Whether anything in the file has this mark.
@@ -100,6 +178,12 @@ fn is_marked(entry: Entry, marks: Marks) -> Bool {
 
 fn loses_every_meaning(entry: Entry, is_hidden: fn(Sense) -> Bool) -> Bool {
   entry.senses.any(is_hidden) and entry.senses.all(sense => is_hidden(sense) or sense.is_blank())
+}
+
+fn all_marked_ids(entries: [Entry], marks: Marks) -> Set<Text> {
+  claim has_every_marked_id(result, entries, marks)
+
+  Set.of(entries.flat_map(entry => marked_ids(entry, marks)))
 }
 
 // The ids that this entry's own marks hide.
@@ -129,6 +213,9 @@ fn has_any(hidden: Set<Text>, ids: [Text]) -> Bool { ids.any(id => hidden.has(id
 
 // Hides the variants of what's hidden, then their variants, and so on.
 fn spread(entries: [Entry], edit hidden: Set<Text>) {
+  claim hidden.has_all(old hidden)
+  claim has_every_variant(hidden, entries)
+
   loop {
     reached = entries.flat_map(entry => if is_tied(entry, hidden) { owned_ids(entry) } else { [] })
     if reached.all(id => hidden.has(id)) { return }

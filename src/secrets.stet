@@ -30,16 +30,47 @@ fn Secrets.in_texts(self, texts: [Text]) -> Bool { texts.any(text => @found_in(t
 
 fn Secrets.in_forms(self, forms: [Form]) -> Bool { forms.any(form => @found_in(form.text)) }
 
+pub spec fn Secrets.are_absent_from_frame(self, entry: Entry) -> Bool {
+  every form in entry.headwords { not @found_in(form.text) }
+    and every dialect in entry.dialects { not @found_in(dialect) }
+    and every sense in entry.senses {
+      not @found_in(sense.word_class) and every dialect in sense.dialects { not @found_in(dialect) }
+    }
+}
+
 // Whether a secret is in a part that the entry can't be printed without. Dropping a dialect's name,
 // for instance, would offer the word for every dialect.
 pub fn Secrets.in_frame_of(self, entry: Entry) -> Bool {
+  claim result or @are_absent_from_frame(entry)
+
   @in_forms(entry.headwords)
     or @in_texts(entry.dialects)
     or entry.senses.any(sense => @found_in(sense.word_class) or @in_texts(sense.dialects))
 }
 
+// This covers all the text that the book takes from an entry, apart from its language tags.
+pub spec fn Secrets.are_absent_from(self, entry: Entry) -> Bool {
+  @are_absent_from_frame(entry)
+    and every relation in entry.relations { not @found_in(relation.kind) }
+    and every variant in entry.variants {
+      every form in variant.forms { not @found_in(form.text) }
+        and every dialect in variant.dialects { not @found_in(dialect) }
+    }
+    and every sense in entry.senses {
+      every form in sense.glosses { not @found_in(form.text) }
+        and every form in sense.definitions { not @found_in(form.text) }
+        and every relation in sense.relations { not @found_in(relation.kind) }
+        and every example in sense.examples {
+          every form in example.forms { not @found_in(form.text) }
+            and every form in example.translations { not @found_in(form.text) }
+        }
+    }
+}
+
 // Removes every other part that has a secret.
 pub fn Secrets.removed_from(self, entry: Entry) -> Entry {
+  claim if @are_absent_from_frame(entry) { @are_absent_from(result) }
+
   Entry {
     ..entry,
     variants: entry.variants.filter(variant => not @in_variant(variant)),
