@@ -8,6 +8,9 @@ from stet import Entry, Example, Form, Label, Relation, Sense, Unreadable, Varia
 DIALECT_TRAITS = {"dialect", "dialects", "dialect-label", "dialect-labels"}
 VARIANT_RELATIONS = {"variant-of", "main", "main-entry"}
 
+# Any other attribute was added by hand, and may be a mark such as restricted="true".
+LIFT_ATTRIBUTES = {"id", "guid", "ref", "order", "source", "dateCreated", "dateModified", "dateDeleted"}
+
 # FieldWorks links both a variant to its main entry and a compound to its parts with this relation.
 COMPONENT = "_component-lexeme"
 
@@ -116,7 +119,7 @@ def read_forms(elements):
 
 def read_labels(owner, apart_from=()):
     """Finds the labels at any depth, since a mark on any part of a word restricts the word."""
-    labels = []
+    labels = [Label(name, tidy(value)) for name, value in owner.items() if name not in LIFT_ATTRIBUTES]
     for child in owner:
         if child.tag in apart_from:
             continue

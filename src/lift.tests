@@ -73,6 +73,11 @@ test "a label belongs to the nearest entry, sense, variant or example" {
   expect entry.senses[0].examples[0].labels == [Label { name: "d", value: "" }]
 }
 
+test "an attribute that LIFT doesn't have is a label" {
+  expect parse_entry("<entry id='a' restricted='true'/>").labels
+    == [Label { name: "restricted", value: "true" }]
+}
+
 test "a variant's link to its main entry is told from a compound's link to its part" {
   entry = parse_entry("""
     <entry>

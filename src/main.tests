@@ -54,7 +54,8 @@ test "the book has what isn't restricted, in the community's order" with scenari
   with_tool(() => {
     expect run_command(command) == CommandResult {
       stdout: "Broken cross-references: 1\nnu: cf \"gone\": no entry or sense has this id\n",
-      stderr: "reverser: the finder lists leave out 1 meaning with no Bislama or English gloss\n",
+      stderr: "reverser: the finder lists leave out 1 meaning with no Bislama or English gloss\n"
+        + "reverser: entries left out as restricted: 1\n",
     }
 
     expect book_lines() == [

@@ -18,7 +18,8 @@ pub fn broken_references(dictionary: Dictionary, screened: Screened) -> Text {
   report
 }
 
-// Says what's missing from the book, apart from what the community has restricted.
+// Says what's missing from the book. The count of restricted entries is given even when it's 0,
+// since that's how an editor would learn that the file's marks weren't recognized.
 pub fn warnings(entries: [Entry], screened: Screened, dictionary: Dictionary) -> List<Text> {
   var lines = screened.omissions.map(omission => match omission {
     :entry(at) => "entry {at + 1} of the file is left out, since it would show a restricted word"
@@ -40,6 +41,7 @@ pub fn warnings(entries: [Entry], screened: Screened, dictionary: Dictionary) ->
     lines.push("the finder lists leave out {count} with no Bislama or English gloss")
   }
 
+  lines.push("entries left out as restricted: {screened.restricted_count}")
   lines
 }
 

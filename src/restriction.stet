@@ -10,7 +10,8 @@ pub type Omission = entry(position: Size) | part_of(headword: Text)
 pub type Screened {
   pub readonly entries: List<Entry>,
   pub readonly omissions: List<Omission>,
-  hidden: Set<Text>,  // the ids of what was removed
+  pub readonly restricted_count: Int,  // of whole entries
+  hidden: Set<Text>,                   // the ids of what was removed
   secrets: Secrets,
 }
 
@@ -93,7 +94,8 @@ pub fn screen(entries: [Entry], marks: Marks, ordinary: [Text] = []) -> Screened
     kept.push(cleaned)
   }
 
-  Screened { entries: kept, omissions, hidden, secrets }
+  restricted_count = is_restricted.count(flag => flag)
+  Screened { entries: kept, omissions, restricted_count, hidden, secrets }
 }
 
 // The headword of an unrestricted entry is an ordinary word, if that entry has a meaning of its
