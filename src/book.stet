@@ -199,7 +199,6 @@ fn language_label(form: Form) -> Text {
 }
 
 fn example_html(example: Example) -> Html {
-  if example.forms.is_empty() { return "" }
   var html: Html = " • <i>{example.forms.map(form => form.text).join(" / ")}</i>"
   for translation in example.translations { html.add(" ‘{translation.text}’") }
   html

@@ -25,10 +25,10 @@ def parse(xml):
         raise Unreadable("its encoding isn't supported, so save it as UTF-8")
     if root.tag != "lift":
         raise Unreadable("it's XML, but not a LIFT dictionary")
-    return [read_entry(element) for element in root.findall("entry")]
+    return [read_entry(entry, number) for number, entry in enumerate(root.findall("entry"), 1)]
 
 
-def read_entry(entry):
+def read_entry(entry, number):
     stems = read_forms(entry.findall("lexical-unit/form"))
     relations = entry.findall("relation")
     main_links = [relation for relation in relations if is_main_link(relation)]
@@ -40,7 +40,7 @@ def read_entry(entry):
     main_links += back_links
     return Entry(
         ids=read_ids(entry),
-        order=read_order(entry),
+        order=read_order(entry, number),
         is_deleted=bool(attribute(entry, "dateDeleted")),
         headwords=read_forms(entry.findall("citation/form")) or stems,
         stems=stems,
@@ -142,10 +142,10 @@ def read_ids(element):
     return distinct([attribute(element, "id"), attribute(element, "guid")])
 
 
-def read_order(entry):
+def read_order(entry, number):
     order = attribute(entry, "order") or "0"
     if not (order.isascii() and order.isdigit() and len(order) <= 18):
-        raise Unreadable("an entry's order isn't a whole number of up to 18 digits")
+        raise Unreadable(f"entry {number}'s order isn't a whole number of up to 18 digits")
     return int(order)
 
 

@@ -106,7 +106,7 @@ table Damaged | xml: Str                            | reason: Str {
   entity      | "<lift>&nakur;</lift>"              | "line 1, column 7: undefined entity"
   other_xml   | "<html/>"                           | "it's XML, but not a LIFT dictionary"
   encoding    | "<?xml version='1.0' encoding='x'?><lift/>" | "its encoding isn't supported, so save it as UTF-8"
-  order       | "<lift><entry order='two'/></lift>" | "an entry's order isn't a whole number of up to 18 digits"
+  order       | "<lift><entry order='two'/></lift>" | "entry 1's order isn't a whole number of up to 18 digits"
 }
 
 test "a damaged file is refused with a reason that doesn't quote it" {
