@@ -77,13 +77,14 @@ def read_senses(entry):
 
 def read_sense(sense, parent):
     grammar = sense.find("grammatical-info")
+    examples = [read_example(example) for example in sense.findall("example")]
     return Sense(
         ids=read_ids(sense),
         word_class=parent.word_class if grammar is None else attribute(grammar, "value"),
         dialects=read_dialects(sense) or parent.dialects,
         glosses=read_forms(sense.findall("gloss")),
         definitions=read_forms(sense.findall("definition/form")),
-        examples=[read_example(example) for example in sense.findall("example")],
+        examples=[example for example in examples if example.forms or example.translations],
         relations=[read_relation(relation) for relation in sense.findall("relation")],
         labels=parent.labels + read_labels(sense, apart_from={"subsense", "example"}),
     )

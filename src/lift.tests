@@ -63,7 +63,7 @@ test "a label belongs to the nearest entry, sense, variant or example" {
       <variant><trait name="b" value="2"/></variant>
       <sense>
         <gloss lang="en"><text>fish</text><annotation name="c" value="3"/></gloss>
-        <example><note type="d"/></example>
+        <example>{form("qaa", "Nasi.")}<note type="d"/></example>
       </sense>
     </entry>
     """)
@@ -72,6 +72,9 @@ test "a label belongs to the nearest entry, sense, variant or example" {
   expect entry.senses[0].labels == [Label { name: "c", value: "3" }]
   expect entry.senses[0].examples[0].labels == [Label { name: "d", value: "" }]
 }
+
+expect parse_entry("<entry><sense><example>{form("qaa", " ")}</example></sense></entry>").senses[0]
+  .is_blank()
 
 test "an attribute that LIFT doesn't have is a label" {
   expect parse_entry("<entry id='a' restricted='true'/>").labels
