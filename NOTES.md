@@ -6,6 +6,9 @@
 - **Does the community's alphabet order the Bislama and English headings too?** We assume not, since
   it may lack letters that they need. It orders all local words, and each finder list runs from a to
   z unless the community gives that list an alphabet.
+- **Is a restricted word's spelling secret, or only its entry?** We assume the spelling is. If an
+  unrestricted entry with a meaning of its own has the same headword, the spelling is an ordinary
+  word, and only the restricted entry is left out.
 
 ## Rules that must always hold
 1. A restricted entry appears nowhere: not as an entry, a variant, a cross-reference, a finder item
@@ -16,3 +19,49 @@
 5. Letters that the community declares to be one letter sort as one.
 6. Every printed cross-reference leads to something that's printed. One that leads nowhere is listed
    as broken.
+
+## Other rules
+### Restrictions
+- A label that's named with a mark doesn't restrict if its whole value is `no`, `false` or `0`.
+- An attribute that LIFT doesn't define counts as a label, as in `<entry restricted="true">`.
+- `do-not-publish-in` restricts whichever publication it names.
+- A mark on any other part, such as a pronunciation, restricts the entry or meaning that it's in.
+- A mark on a meaning covers its subsenses. Marking every meaning restricts the entry.
+- An entry that shares an id with a restricted one is restricted.
+- A variant is restricted if any of its main entries is. Restricting a variant leaves its main entry.
+- A mark in the settings that nothing in the file has stops the run, since it may be misspelled.
+- Restricted spellings are matched as whole words, in any case and any language. One that's inside a
+  longer word, as with an affix, isn't found. The title and language tags aren't searched.
+- An entry is left out whole if its headword, a dialect or a word class has a restricted spelling.
+- A reference to something restricted isn't listed as broken. A broken id that has a restricted
+  spelling is listed as `(not shown)`.
+- Homographs and meanings are numbered after the restricted ones are removed, so there are no gaps.
+
+### The dictionary
+- The headword is the citation form, or else the lexical unit. Its other writing systems are printed
+  as variants, labeled with their tags. Phonetic forms are used only if there's no other.
+- Glosses, definitions and examples are printed in every language. Notes, pronunciations,
+  etymologies, pictures and LIFT's own reversals aren't used.
+- A subsense is numbered as a meaning of its own. A sense with no text isn't printed.
+- Dialects come from `dialect` and `dialect-labels` traits. A meaning with none has its entry's.
+- A deleted entry, or one with no headword, isn't printed, and a reference to it is broken.
+- A reference to an id that two entries or senses have is broken.
+
+### Variants
+- An entry is a variant if it has a `variant-of` or `main` relation, or a `_component-lexeme` one with
+  no `complex-form-type`. `<variant ref>` names a variant, or the main entry if its own has no senses.
+- Every variant has a line in the dictionary that points to its main entry. A chain is followed until
+  it reaches an entry that has meanings or isn't a variant. One that never does is broken.
+- A variant with no dialect takes that of the variant that it's reached through.
+- A variant with meanings of its own is in the finder lists under those, and names its main entry.
+
+### The finder lists
+- Only glosses are translations. A semicolon separates two, except in parentheses.
+- Bislama is tagged `bi` or `bis`, and English `en` or `eng`. A list with no items isn't printed.
+- A phrase is filed under each of its words but small words and remarks in parentheses. If that
+  leaves none, it's filed under those.
+
+### Sorting
+- Case, the shape of an apostrophe and accents that the alphabet lacks don't change a letter.
+- A space sorts first, and letters that the alphabet lacks sort last. Other punctuation is ignored,
+  but it splits a pair, so n-g is two letters.
