@@ -18,11 +18,13 @@ pub data Item { key_word: Text, translation: Text, article: Size, meaning: Size 
 
 // Whether the item leads to a meaning that has the item's translation, in this language.
 spec fn is_carried(item: Item, articles: [Article], language: Language) -> Bool {
-  item.article < articles.size
-    and item.meaning < articles[item.article].meanings.size
-    and any form in articles[item.article].meanings[item.meaning].translations {
-      form.language == language.tag and form.text == item.translation
-    }
+  item.article < articles.size and is_carried_by(item, articles[item.article], language)
+}
+
+spec fn is_carried_by(item: Item, article: Article, language: Language) -> Bool {
+  item.meaning < article.meanings.size and any form in article.meanings[item.meaning].translations {
+    form.language == language.tag and form.text == item.translation
+  }
 }
 
 spec fn is_listed(items: [Item], article: Int, meaning: Int, translation: Text) -> Bool {
@@ -32,11 +34,13 @@ spec fn is_listed(items: [Item], article: Int, meaning: Int, translation: Text) 
 }
 
 spec fn lists_every_translation(items: [Item], articles: [Article], language: Language) -> Bool {
-  every at, article in articles {
-    every index, meaning in article.meanings {
-      every form in meaning.translations {
-        if form.language == language.tag { is_listed(items, at, index, form.text) }
-      }
+  every at, article in articles { lists_article(items, article, at, language) }
+}
+
+spec fn lists_article(items: [Item], article: Article, at: Int, language: Language) -> Bool {
+  every index, meaning in article.meanings {
+    every form in meaning.translations {
+      if form.language == language.tag { is_listed(items, at, index, form.text) }
     }
   }
 }
@@ -60,13 +64,29 @@ fn collect(articles: [Article], rules: Rules) -> List<Item> {
   claim lists_every_translation(result, articles, rules.language)
 
   var items = List<Item>()
-  for article in 0..articles.size {
-    for meaning in 0..articles[article].meanings.size {
-      for form in articles[article].meanings[meaning].translations {
-        if form.language != rules.language.tag { continue }
-        for key_word in key_words.choose(form.text, rules.small_words) {
-          items.push(Item { key_word, translation: form.text, article, meaning })
-        }
+  for at, article in articles {
+    invariant every item in items { is_carried(item, articles, rules.language) }
+    invariant every done in 0..at { lists_article(items, articles[done], done, rules.language) }
+
+    items.extend(items_of_article(article, at, rules))
+  }
+
+  items
+}
+
+fn items_of_article(article: Article, at: Size, rules: Rules) -> List<Item> {
+  claim every item in result {
+    item.article == at and is_carried_by(item, article, rules.language)
+  }
+
+  claim lists_article(result, article, at, rules.language)
+
+  var items = List<Item>()
+  for index, meaning in article.meanings {
+    for form in meaning.translations {
+      if form.language != rules.language.tag { continue }
+      for key_word in key_words.choose(form.text, rules.small_words) {
+        items.push(Item { key_word, translation: form.text, article: at, meaning: index })
       }
     }
   }
