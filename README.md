@@ -62,12 +62,12 @@ gloss, definition or phrase that spells it out. NOTES.md has the details.
 - The entries that the book is made from have no part that was recognized as marked. None of them is
   a variant of a marked entry or meaning, even through other variants, or refers to one by its id.
   None of their text has a spelling that was recognized as restricted.
-- Wherever the sort reads a letter, it takes the longest declared one that fits, so it never reads
-  ng as n.
+- The step of the sort that reads one letter takes the longest declared one that fits, so it never
+  reads a declared ng as n.
 
 ## What's only tested
 Reading the XML, recognizing marks, collecting and matching restricted spellings, and that nothing
-else is left out. The rest of the sort, choosing key words, following variants and cross-references,
-the list of broken ones, and the HTML itself. Tests compare whole books with a plain model on
-generated files, and check one of 30,000 entries, which takes about 7 seconds to make. How the pages
-look in a browser or on paper hasn't been checked.
+else is left out. The rest of the sort, turning entries into numbered meanings, choosing key words
+and headings, following variants and cross-references, the list of broken ones, and the HTML itself.
+Tests compare whole books with a plain model on generated files, and check one of 30,000 entries,
+which takes about 7 seconds to make. How the pages look in a browser or on paper hasn't been checked.

@@ -109,6 +109,14 @@ pub data Alternative { article: Size, dialects: List<Text> }
 
 // A variant that has meanings of its own is left out, since it's listed under those.
 pub fn alternatives(dictionary: Dictionary, item: Item) -> List<Alternative> {
+  claim every other in result {
+    every dialect in other.dialects {
+      allowed = dictionary.articles[item.article].meanings[item.meaning].dialects
+      dictionary.articles[other.article].dialects.has(dialect)
+        and (allowed.is_empty() or allowed.has(dialect))
+    }
+  }
+
   main = dictionary.articles[item.article]
   main.variants.filter_map(variant => {
     article = dictionary.articles[variant.article]

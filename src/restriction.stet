@@ -41,25 +41,32 @@ spec fn avoids(entry: Entry, ids: Set<Text>) -> Bool {
     }
 }
 
-// Whether `ids` has the ids of every marked entry, of its senses, and of every marked sense.
+// Whether `ids` has the entry's ids, those of its senses, and those of the variants that it names.
+spec fn covers(ids: Set<Text>, entry: Entry) -> Bool {
+  every id in entry.ids { ids.has(id) }
+    and every sense in entry.senses {
+      every id in sense.ids { ids.has(id) }
+    }
+    and every variant in entry.variants {
+      if variant.target is some(id) { ids.has(id) }
+    }
+}
+
 spec fn has_every_marked_id(ids: Set<Text>, entries: [Entry], marks: Marks) -> Bool {
   every entry in entries {
-    every id in entry.ids {
-      if marks.found_in(entry.labels) { ids.has(id) }
-    }
-      and every sense in entry.senses {
-        every id in sense.ids {
-          if marks.found_in(entry.labels) or marks.found_in(sense.labels) { ids.has(id) }
-        }
+    (not marks.found_in(entry.labels) or covers(ids, entry)) and every sense in entry.senses {
+      every id in sense.ids {
+        if marks.found_in(sense.labels) { ids.has(id) }
       }
+    }
   }
 }
 
-// Whether `ids` has the variants of all that it has.
+// Whether `ids` has the variants of all that it has, whichever end the link is written at.
 spec fn has_every_variant(ids: Set<Text>, entries: [Entry]) -> Bool {
   every entry in entries {
-    if any main in entry.variant_of { ids.has(main) } {
-      every id in entry.ids { ids.has(id) }
+    if any id in entry.variant_of { ids.has(id) } or any id in entry.ids { ids.has(id) } {
+      covers(ids, entry)
     }
   }
 }
