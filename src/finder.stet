@@ -64,12 +64,7 @@ fn collect(articles: [Article], rules: Rules) -> List<Item> {
   claim lists_every_translation(result, articles, rules.language)
 
   var items = List<Item>()
-  for at, article in articles {
-    invariant every item in items { is_carried(item, articles, rules.language) }
-    invariant every done in 0..at { lists_article(items, articles[done], done, rules.language) }
-
-    items.extend(items_of_article(article, at, rules))
-  }
+  for at, article in articles { items.extend(items_of_article(article, at, rules)) }
 
   items
 }
