@@ -6,13 +6,14 @@ import ./spelling
 type Symbol = Text
 
 // One way to write the letter at position `rank` of the alphabet.
-data Letter { symbols: List<Symbol>, rank: Size }
+data Letter { symbols: List<Symbol>, rank: Size } where not symbols.is_empty()
 
 pub type Alphabet {
   names: List<Text>,  // each letter as the community wrote it, by rank
   letters: List<Letter>,
   accented: Set<Symbol>,  // the letters' symbols that have accents, with each accent added in turn
 }
+  claim every letter in @letters { letter.rank < @names.size }
 
 pub type BadAlphabet = empty | blank_letter(Text) | comma(Text) | repeated(Text)
 
@@ -98,32 +99,63 @@ fn begins_with(symbols: [Symbol], letter: Letter) -> Bool {
   letter.symbols.size <= symbols.size and symbols[..letter.symbols.size] == letter.symbols
 }
 
-// A space comes before every letter, and a letter or a digit that the alphabet lacks comes after.
-// Other punctuation has no rank, but it keeps the letters on either side of it apart.
+fn Alphabet.symbols(self, text: Str) -> List<Symbol> {
+  split_symbols(text, symbol => @accented.has(symbol))
+}
+
+// The ranks of the symbols from `at` on. A declared letter has one rank however many symbols it
+// takes, and none of those symbols is read again.
+spec fn Alphabet.reading(self, symbols: [Symbol], at: Int, is_first: Bool) -> [Int] {
+  decreases symbols.size - at
+
+  if not (0 <= at < symbols.size) { return [] }
+  if @first_letter(symbols[at..]) is some(letter) {
+    return [letter.rank] + @reading(symbols, at + letter.symbols.size, false)
+  }
+
+  match @undeclared_rank(symbols[at], is_first) {
+    some(rank) => [rank] + @reading(symbols, at + 1, false)
+    none => @reading(symbols, at + 1, is_first)
+  }
+}
+
 fn Alphabet.ranks(self, text: Str) -> List<Int> {
-  symbols = split_symbols(text, symbol => @accented.has(symbol))
+  claim result == @reading(@symbols(text), 0, true)
+
+  symbols = @symbols(text)
   var ranks = List<Int>(), at = 0
   while at < symbols.size {
+    invariant ranks + @reading(symbols, at, ranks.is_empty()) == @reading(symbols, 0, true)
+
     if @first_letter(symbols[at..]) is some(letter) {
       ranks.push(letter.rank)
       at += letter.symbols.size
       continue
     }
 
-    c = symbols[at].chars.first() else panic("a symbol has a character")
-    if spelling.is_letter_or_digit(c) {
-      ranks.push(@names.size + Int(c))
-    } else if c == ' ' and not ranks.is_empty() {
-      ranks.push(space_rank)
-    }
-
+    if @undeclared_rank(symbols[at], ranks.is_empty()) is some(rank) { ranks.push(rank) }
     at += 1
   }
 
   ranks
 }
 
-pub fn Alphabet.sort_key(self, text: Str) -> SortKey { (@ranks(text), spelling.fold(text)) }
+// A space comes before every letter, and a letter or a digit that the alphabet lacks comes after.
+// Other punctuation has no rank, but it keeps the letters on either side of it apart.
+fn Alphabet.undeclared_rank(self, symbol: Symbol, is_first: Bool) -> Int? {
+  // Nothing else is ever taken for a declared letter.
+  claim if result is some(rank) { not (0 <= rank < @names.size) }
+
+  c = symbol.chars.first() else panic("a symbol has a character")
+  if spelling.is_letter_or_digit(c) { return @names.size + Int(c) }
+  if c == ' ' and not is_first { space_rank } else { none }
+}
+
+pub fn Alphabet.sort_key(self, text: Str) -> SortKey {
+  claim result.0 == @reading(@symbols(text), 0, true)
+
+  (@ranks(text), spelling.fold(text))
+}
 
 // The letter that `text` is filed under. It's empty if the text is all punctuation.
 pub fn Alphabet.initial(self, text: Str) -> Text {

@@ -10,6 +10,13 @@ test "a declared pair sorts as one letter, at the start of a word or inside it" 
   expect sorted("tanga,tanu,tao") == "tanu,tanga,tao"
 }
 
+test "where two pairs overlap, the first takes the character that they share" {
+  alphabet = Alphabet.parse("a g gh h i n ng")
+  expect alphabet.ranks("ngh") == [6, 3]
+  expect ["ngi", "ngh", "nggh", "ngg"].sorted_by(word => alphabet.sort_key(word))
+    == ["ngg", "nggh", "ngh", "ngi"]
+}
+
 test "case and the way that a character was typed make no difference" {
   expect sorted("NGa,Nu,nGe") == "Nu,NGa,nGe"
   expect sorted("a’a,au,a'e,aʼi") == "au,a’a,a'e,aʼi"
@@ -68,6 +75,22 @@ test "words sort as they would if each letter were one character" (a: List<Key>,
   second = b.map(key => key.name).join("")
   expect (alphabet.sort_key(first) < alphabet.sort_key(second))
     == (as_digits(first) < as_digits(second))
+}
+
+// Each of these pairs overlaps another, and one overlaps itself.
+const overlapping: List<Text> = ["ga", "o", "ng", "n", "aa", "a", "ngg", "g", "an"]
+
+test "a word is read from the left, by the longest letter each time" (keys: List<Key>) {
+  word = keys.map(key => key.name).join("")
+  var rest = word[..]
+  for rank in Alphabet.parse(overlapping.join(" ")).ranks(word) {
+    letter = overlapping[rank]
+    expect overlapping.all(other => other.size <= letter.size or not rest.starts_with(other))
+    expect rest.starts_with(letter)
+    rest = rest[letter.size..]
+  }
+
+  expect rest == ""
 }
 
 test "any text has a key and an initial" (text: Text) {
