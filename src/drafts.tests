@@ -1,0 +1,97 @@
+// Small random LIFT files. They have so few words that homographs, chains and circles are common.
+import random { Rng }
+import ./language { Language }
+
+// Words and key words are declared in the order that they should be printed in.
+pub const settings = "alphabet: a i n ng o t u"
+pub type Word = nu | nga | tanu | tangi
+pub type KeyWord = crab | fish | reef
+
+// An entry or one of its senses, by position. The file may have no such thing.
+pub data Id { entry: Size, sense: Size? = none }
+
+pub fn Id.text(self) -> Text {
+  if @sense is some(at) { "e{@entry}s{at}" } else { "e{@entry}" }
+}
+
+pub data Gloss { language: Language, words: List<KeyWord> }
+
+pub fn Gloss.text(self) -> Text { @words.map(word => word.name).join(" ") }
+
+// It's blank if it has no glosses.
+pub data DraftSense { glosses: List<Gloss>, see: Id? }
+
+pub data Draft {
+  word: Word,
+  senses: List<DraftSense>,
+  see: Id?,
+  mains: List<Id>,
+  variant: Id?,     // one that has an entry of its own
+  spelling: Word?,  // a variant that's written out here
+}
+
+pub fn random_drafts(edit rng: Rng) -> List<Draft> {
+  size = rng.between(1, 8)
+  List.filled_by(size, _ => {
+    senses = List.filled_by(pick([0, 0, 1, 1, 2, 3], edit rng), _ => random_sense(size, edit rng))
+    Draft {
+      word: pick(Word.all, edit rng),
+      see: maybe_id(size, edit rng),
+      mains: [maybe_id(size, edit rng), maybe_id(size, edit rng)].filter_map(id => id),
+      variant: if senses.is_empty() { none } else { maybe_id(size, edit rng) },
+      spelling: if rng.chance(0.3) { pick(Word.all, edit rng) } else { none },
+      senses,
+    }
+  })
+}
+
+fn random_sense(size: Size, edit rng: Rng) -> DraftSense {
+  var glosses = List<Gloss>()
+  for _ in 0..rng.below(4) {
+    count = rng.between(1, 2)
+    words = rng.sample(KeyWord.all, count)
+    glosses.push_unique(Gloss { language: pick(Language.all, edit rng), words })
+  }
+
+  DraftSense { glosses, see: maybe_id(size, edit rng) }
+}
+
+fn maybe_id(size: Size, edit rng: Rng) -> Id? {
+  if rng.chance(0.6) { return none }
+  Id { entry: rng.below(size + 1), sense: if rng.chance(0.4) { rng.below(2) } else { none } }
+}
+
+pub fn pick<T: Copy>(choices: [T], edit rng: Rng) -> T {
+  rng.choice(choices) else panic("no choice")
+}
+
+pub fn lift_file(drafts: [Draft]) -> Text {
+  var xml = "<lift>\n"
+  for entry, draft in drafts {
+    xml.add(
+      "<entry id='{Id { entry }.text()}'><lexical-unit>{form(draft.word.name)}</lexical-unit>"
+    )
+    xml.add(see_xml(draft.see))
+    for main in draft.mains { xml.add("<relation type='main' ref='{main.text()}'/>") }
+    if draft.variant is some(variant) { xml.add("<variant ref='{variant.text()}'/>") }
+    if draft.spelling is some(word) { xml.add("<variant>{form(word.name)}</variant>") }
+    for at, sense in draft.senses { xml.add(sense_xml(sense, Id { entry, sense: at })) }
+    xml.add("</entry>\n")
+  }
+
+  xml + "</lift>"
+}
+
+fn sense_xml(sense: DraftSense, id: Id) -> Text {
+  glosses = sense.glosses.map(gloss => {
+    "<gloss lang='{gloss.language.tag}'><text>{gloss.text()}</text></gloss>"
+  })
+
+  "<sense id='{id.text()}'>{glosses.join("")}{see_xml(sense.see)}</sense>"
+}
+
+fn see_xml(target: Id?) -> Text {
+  if target is some(id) { "<relation type='see' ref='{id.text()}'/>" } else { "" }
+}
+
+pub fn form(text: Str) -> Text { "<form lang='qaa'><text>{text}</text></form>" }

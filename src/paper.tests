@@ -1,0 +1,323 @@
+// Reads a book as it's seen on paper, and compares every line with a plain model of its LIFT file.
+import html
+import random
+import ./book
+import ./community { Community }
+import ./dictionary
+import ./drafts { Draft, DraftSense, Gloss, Id, KeyWord, Word }
+import ./language { Language }
+import ./lift { Lift }
+import ./marks { Marks }
+import ./report
+import ./restriction
+
+data Printed { page: Text, broken: Text }
+
+fn print(xml: Str) -> Printed {
+  community = Community.parse(drafts.settings)
+  screened = restriction.screen(Lift.parse(xml), Marks.usual_and([]))
+  compiled = dictionary.compile(screened, community.alphabet)
+  page = book.render(community, compiled).into_text()
+  Printed { page, broken: report.broken_references(compiled, screened) }
+}
+
+fn body_tokens(page: Str) -> List<html.Token> {
+  html.tokens(page.cut_text("</nav>").1 else panic("no contents"))
+}
+
+// The order of the labeled facts in a line isn't compared, as in "nu2 | also nga | also tanu".
+fn line(head: Str, facts: [Text] = []) -> Text {
+  ([head.words().list().join(" ")] + facts.sorted()).join(" | ")
+}
+
+// There's a line for each article, meaning, finder heading and item.
+fn read_lines(page: Str) -> List<Text> {
+  var text = ""
+  for token in body_tokens(page) {
+    match token {
+      :start(tag) => match (tag.name[..], tag.get("class") else "") {
+        ("p" | "h2", _) => text.add("\n")
+        ("h3", _) => text.add("\n#")
+        ("span", "dialects") => {}
+        ("span", class) => text.add("\n{class.cut(' ').0} ")
+        ("small", _) => text.add("|")
+        ("a", _) => text.add("@")
+        else => {}
+      }
+      :text(words) => text.add(words)
+      else => {}
+    }
+  }
+
+  text.lines().filter(each => not each.is_blank() and not each.starts_with("#")).map(each => {
+    fields = each.split('|').list()
+    line(fields[0].replace("@", ""), fields[1..].flat_map(field => read_facts(field)))
+  })
+}
+
+// Reads "also @nga, @tanu" as two facts.
+fn read_facts(field: Str) -> List<Text> {
+  (label, some(words)) = field.cut('@') else return [field.trim()]
+  words.split('@').map(word => "{label}{word.trim().trim_suffix(",")}")
+}
+
+// A link has to open the place that its text would lead to on paper.
+fn expect_links_to_agree(page: Str) {
+  var names = Map<Text, Text>(), links = List<(Text, Text)>()
+  var id = "", href = "", headword = "", text = ""
+  for token in body_tokens(page) {
+    match token {
+      :start(tag) => {
+        if tag.name == "p" { headword = "" }
+        if tag.name == "p" or tag.get("class") == "meaning" {
+          id = tag.get("id") else ""
+          expect id == "" or not names.has(id)
+          names[id] = headword
+        }
+
+        if tag.name is "a" | "b" { text = "" }
+        if tag.get("href") is some(target) { href = target.trim_prefix("#") }
+      }
+      :text(words) => text.add(words)
+      :end("a") => links.push((href, text))
+      :end("b") => {
+        names[id] = if headword == "" { text } else { "{headword} {text.trim_suffix(".")}" }
+        if headword == "" { headword = text }
+      }
+      else => {}
+    }
+  }
+
+  for (target, shown) in links { expect names.get(target) == shown }
+}
+
+// The model shares no code with the program. An article that isn't an entry is a spelling.
+data Article { word: Word, entry: Size, is_entry: Bool, meanings: List<DraftSense> }
+data Spot { article: Size, meaning: Size? = none }
+
+// The article `variant` is a variant of `main`, which is none if the file has no such id.
+data Link { variant: Size, main: Spot? }
+
+data Model { drafts: List<Draft>, articles: List<Article> }
+
+fn Model.new(take all: List<Draft>) -> Model {
+  var articles = List<Article>(), spellings = List<Article>()
+  for entry, draft in all {
+    meanings = draft.senses.filter(sense => not sense.glosses.is_empty())
+    articles.push(Article { word: draft.word, entry, is_entry: true, meanings })
+
+    word = draft.spelling else continue
+    has_own_entry = all.any(other => other.word == word and other.mains.has(Id { entry }))
+    if word != draft.word and not has_own_entry {
+      spellings.push(Article { word, entry, is_entry: false, meanings: [] })
+    }
+  }
+
+  Model { drafts: all, articles: (articles + spellings).sorted_by(article => Int(article.word)) }
+}
+
+fn Model.find(self, id: Id) -> Spot? {
+  article = try @articles.find_where(each => each.is_entry and each.entry == id.entry)
+  at = id.sense else return Spot { article }
+  senses = @drafts[id.entry].senses
+  if (try senses.get(at)).glosses.is_empty() { return Spot { article } }
+  Spot { article, meaning: senses[..at].count(sense => not sense.glosses.is_empty()) }
+}
+
+fn Model.links(self) -> List<Link> {
+  var links = List<Link>()
+  for at, article in @articles {
+    draft = @drafts[article.entry]
+    if not article.is_entry {
+      links.push(Link { variant: at, main: @find(Id { entry: article.entry }) })
+      continue
+    }
+
+    for main in draft.mains { links.push(Link { variant: at, main: @find(main) }) }
+    if draft.variant is some(id) and @find(id) is some(named) {
+      links.push(Link { variant: named.article, main: Spot { article: at } })
+    }
+  }
+
+  links
+}
+
+fn Model.only_points_on(self, article: Size) -> Bool {
+  @articles[article].meanings.is_empty() and @links().any(link => link.variant == article)
+}
+
+// The links from the same variant to each main entry that `first` leads to in the end.
+fn Model.follow(self, first: Link) -> List<Link> {
+  links = @links()
+  var found: List<Link> = [first], at = 0
+  while found.get(at) is some(link) {
+    at += 1
+    main = link.main else continue
+    if not @only_points_on(main.article) { continue }
+    for next in links.filter(next => next.variant == main.article) {
+      found.push_unique(Link { ..next, variant: first.variant })
+    }
+  }
+
+  found.filter(link => {
+    link.main is some(main) and main.article != first.variant and not @only_points_on(main.article)
+  })
+}
+
+fn Model.joins(self) -> List<Link> {
+  var joins = List<Link>()
+  for link in @links().flat_map(first => @follow(first)) { joins.push_unique(link) }
+  joins
+}
+
+// As in "nu2 1", for the first meaning of the second nu.
+fn Model.name(self, spot: Spot) -> Text {
+  "{@articles[spot.article].word}{@homograph(spot) else ""}{@number(spot).map(n => " {n}") else ""}"
+}
+
+fn Model.homograph(self, spot: Spot) -> Text? {
+  word = @articles[spot.article].word
+  if @articles.count(article => article.word == word) == 1 { return none }
+  "{@articles[..=spot.article].count(article => article.word == word)}"
+}
+
+fn Model.number(self, spot: Spot) -> Int? {
+  if @articles[spot.article].meanings.size == 1 { none } else { (try spot.meaning) + 1 }
+}
+
+fn Model.mains_of(self, article: Size) -> List<Text> {
+  @joins()
+    .filter(link => link.variant == article)
+    .filter_map(link => { "variant of {@name(try link.main)}" })
+}
+
+fn Model.variants_of(self, spot: Spot) -> List<Text> {
+  @joins()
+    .filter(link => link.main == spot)
+    .map(link => { "also {@name(Spot { article: link.variant })}" })
+}
+
+// The references that are written at a place. Those of a blank sense are its article's.
+fn Model.references(self, spot: Spot) -> List<Id> {
+  article = @articles[spot.article]
+  if not article.is_entry { return [] }
+  if spot.meaning is some(at) { return [article.meanings[at].see].filter_map(id => id) }
+  draft = @drafts[article.entry]
+  blank = draft.senses.filter(sense => sense.glosses.is_empty())
+  [draft.see].filter_map(id => id) + blank.filter_map(sense => sense.see)
+}
+
+fn Model.printed_references(self, spot: Spot) -> List<Text> {
+  targets = Set.of(@references(spot).filter_map(id => @find(id))).keys()
+  targets.filter(target => target != spot).map(target => "see {@name(target)}")
+}
+
+fn Model.spots(self, article: Size) -> List<Spot> {
+  List.filled_by(@articles[article].meanings.size, meaning => Spot { article, meaning })
+}
+
+fn Model.glosses(self, spot: Spot) -> List<Gloss> {
+  @articles[spot.article].meanings[spot.meaning else panic("not a meaning")].glosses
+}
+
+fn Model.article_lines(self, article: Size) -> List<Text> {
+  whole = Spot { article }
+  var lines: List<Text> = [line(@name(whole), @mains_of(article) + @variants_of(whole))]
+  for spot in @spots(article) {
+    var facts = @variants_of(spot) + @printed_references(spot)
+    for language, glosses in @glosses(spot).group_by(gloss => gloss.language) {
+      facts.push("{language.short_title} {glosses.map(gloss => gloss.text()).join("; ")}")
+    }
+
+    lines.push(line("meaning {@number(spot).map(n => "{n}.") else ""}", facts))
+  }
+
+  references = @printed_references(whole)
+  if not references.is_empty() { lines.push(line("references", references)) }
+  lines
+}
+
+fn Model.finder_lines(self, language: Language) -> List<Text> {
+  var items = List<(Gloss, Spot)>()
+  for article in 0..@articles.size {
+    for spot in @spots(article) {
+      for gloss in @glosses(spot) {
+        if gloss.language == language { items.push((gloss, spot)) }
+      }
+    }
+  }
+
+  if items.is_empty() { return [] }
+  items.sort_by(((gloss, _)) => (gloss.words.size, gloss.text()))
+  var lines: List<Text> = ["{language.title} finder"]
+  for key_word in KeyWord.all {
+    filed = items.filter(((gloss, _)) => gloss.words.has(key_word))
+    if not filed.is_empty() { lines.push(key_word.name) }
+    for (gloss, spot) in filed {
+      phrase = if gloss.words.size > 1 { "{gloss.text()}:" } else { "" }
+      lines.push(line("item {phrase} {@name(spot)}", @mains_of(spot.article) + @offers(spot)))
+    }
+  }
+
+  lines
+}
+
+// The variants beside a finder item.
+fn Model.offers(self, spot: Spot) -> List<Text> {
+  @joins().filter_map(link => {
+    if link.main != spot and link.main != Spot { article: spot.article } { return none }
+    if not @articles[link.variant].meanings.is_empty() { return none }
+    "also {@name(Spot { article: link.variant })}"
+  })
+}
+
+fn Model.lines(self) -> List<Text> {
+  List.filled_by(@articles.size, at => @article_lines(at)).flat_map(lines => lines)
+    + Language.all.flat_map(language => @finder_lines(language))
+}
+
+fn Model.source(self, spot: Spot) -> Text {
+  homograph = @homograph(spot).map(n => " ({n})") else ""
+  "{@articles[spot.article].word}{homograph}{@number(spot).map(n => ", meaning {n}") else ""}"
+}
+
+fn Model.broken(self) -> Set<Text> {
+  var written = List<(Spot, Text, Id)>()
+  for at, article in @articles {
+    if not article.is_entry { continue }
+    whole = Spot { article: at }
+    draft = @drafts[article.entry]
+    for id in draft.mains { written.push((whole, "variant of", id)) }
+    if draft.variant is some(id) { written.push((whole, "variant", id)) }
+    for spot in @spots(at) + [whole] {
+      for id in @references(spot) { written.push((spot, "see", id)) }
+    }
+  }
+
+  var lines = Set<Text>()
+  for (spot, kind, id) in written.filter(each => @find(each.2) is none) {
+    lines.add("{@source(spot)}: {kind} \"{id.text()}\": no entry or sense has this id")
+  }
+
+  for link in @links().filter(link => @follow(link).is_empty()) {
+    through = @articles[(link.main else continue).article].word
+    source = @source(Spot { article: link.variant })
+    lines.add("{source}: variant of \"{through}\": following it never reaches a main entry")
+  }
+
+  lines
+}
+
+test "every line of the book and of the broken list is the model's" (seed: u64) {
+  var rng = random.new(seed)
+  for _ in 0..5 {
+    model = Model.new(drafts.random_drafts(edit rng))
+    printed = print(drafts.lift_file(model.drafts))
+    expect read_lines(printed.page) == model.lines()
+    expect_links_to_agree(printed.page)
+
+    broken = printed.broken.lines().map(each => copy each)
+    expect broken[0] == "Broken cross-references: {broken.size - 1}"
+    expect Set.of(broken[1..]) == model.broken()
+  }
+}
