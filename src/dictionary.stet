@@ -5,6 +5,7 @@ import ./language { Language }
 import ./lift { Entry, Example, Form, Relation, Sense }
 import ./links { Broken, Links, Place }
 import ./restriction { Screened }
+import ./spelling
 
 part variants
 
@@ -34,6 +35,9 @@ pub data Article {
 
 // The number that's printed for the meaning at `place`. An article's only meaning has none.
 pub fn Article.meaning_number(self, place: Place) -> Int? {
+  // Two meanings of one article never have the same number.
+  claim if @meanings.size > 1 and place.meaning is some(at) { result is some(n) and n == at + 1 }
+
   if @meanings.size > 1 { (try place.meaning) + 1 } else { none }
 }
 
@@ -49,14 +53,31 @@ pub fn Dictionary.dialects_at(self, place: Place) -> [Text] {
   article.dialects
 }
 
+// Whether articles whose headwords look the same all have numbers, and different ones.
+spec fn can_be_told_apart(articles: [Article]) -> Bool {
+  every later in 0..articles.size {
+    every earlier in 0..later {
+      if spelling.on_paper(articles[earlier].headword)
+          == spelling.on_paper(articles[later].headword) {
+        are_rising(articles[earlier].homograph, articles[later].homograph)
+      }
+    }
+  }
+}
+
+spec fn are_rising(first: Int?, second: Int?) -> Bool {
+  first is some(low) and second is some(high) and low < high
+}
+
 pub fn compile(screened: Screened, alphabet: Alphabet) -> Dictionary {
+  claim can_be_told_apart(result.articles)
+
   rows = rows_for(screened.entries).sorted_by(row => {
-    (alphabet.sort_key(headword(row.entry)), headword(row.entry), row.is_pointer, row.entry.order)
+    word = headword(row.entry)
+    (alphabet.sort_key(word), spelling.on_paper(word), row.is_pointer, row.entry.order)
   })
 
   var articles = rows.map(row => article_for(row.entry))
-  number_homographs(edit articles)
-
   var links = Links.new()
   for at, row in rows {
     for part in parts_of(row.entry, at) { links.define(part.ids, part.place) }
@@ -67,6 +88,7 @@ pub fn compile(screened: Screened, alphabet: Alphabet) -> Dictionary {
   }
 
   join_variants(rows, edit articles, edit links)
+  number_homographs(edit articles)
   Dictionary { articles, broken: links.broken.sorted_by(broken => broken.source.article) }
 }
 
@@ -141,10 +163,35 @@ fn split_gloss(gloss: Str) -> List<Text> {
 
 // The file's own numbers aren't used, since a gap in them would show where a word was restricted.
 fn number_homographs(edit articles: List<Article>) {
-  for at in 1..articles.size {
-    if articles[at].headword != articles[at - 1].headword { continue }
-    previous = articles[at - 1].homograph else 1
-    articles[at - 1].homograph = previous
-    articles[at].homograph = previous + 1
+  claim can_be_told_apart(articles)
+
+  numbers = homograph_numbers(articles.map(article => spelling.on_paper(article.headword)))
+  for at, number in numbers { articles[at].homograph = number }
+}
+
+fn homograph_numbers(words: [Text]) -> List<Int?> {
+  claim result.size == words.size
+  claim every later in 0..words.size {
+    every earlier in 0..later {
+      if words[earlier] == words[later] { are_rising(result[earlier], result[later]) }
+    }
   }
+
+  var counts = Map<Text, Int>(), numbers = List<Int>()
+  for at, word in words {
+    invariant numbers.size == at
+    invariant every _, count in counts { count >= 1 }
+    invariant every done in 0..at { 1 <= numbers[done] <= (counts.get(words[done]) else 0) }
+    invariant every later in 0..at {
+      every earlier in 0..later {
+        if words[earlier] == words[later] { numbers[earlier] < numbers[later] }
+      }
+    }
+
+    number = (counts.get(word) else 0) + 1
+    counts[word] = number
+    numbers.push(number)
+  }
+
+  List.filled_by(words.size, at => if counts[words[at]] > 1 { numbers[at] } else { none })
 }

@@ -24,6 +24,11 @@ test "homographs keep their order, and their numbers leave no gap for a restrict
   expect names([second, third]) == "nasi"
 }
 
+test "headwords that only look the same are numbered too" {
+  expect names([word("na\u{200b}si"), word("nasi")]) == "na\u{200b}si1 nasi2"
+  expect names([word("na\u{2bc}i"), word("na’i"), word("nai")]) == "na\u{2bc}i1 na’i2 nai"
+}
+
 test "each sense that isn't blank is a meaning, with each of its translations once" {
   senses = [sense("cut (rope; vine) ; chop;; chop"), Sense {}, sense("chop")]
   meanings = compiled([Entry { ..word("kasi"), senses }]).articles[0].meanings

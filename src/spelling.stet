@@ -3,17 +3,20 @@ import unicode
 
 // Removes the differences that come from typing: case, how an accent was entered, the shape of an
 // apostrophe, and invisible characters. Each accent becomes a character of its own.
-pub fn fold(text: Str) -> Text {
-  var folded = ""
-  for c in unicode.nfd(unicode.fold_full(unicode.nfd(text))).chars {
+pub fn fold(text: Str) -> Text { on_paper(unicode.fold_full(unicode.nfd(text))) }
+
+// Removes the differences that a reader can't go by. Those are the same, except for case.
+pub fn on_paper(text: Str) -> Text {
+  var seen = ""
+  for c in unicode.nfd(text).chars {
     if is_apostrophe(c) {
-      folded.push('\'')
+      seen.push('\'')
     } else if not unicode.is_default_ignorable(c) {
-      folded.push_char(c)
+      seen.push_char(c)
     }
   }
 
-  folded
+  seen
 }
 
 // Splits folded text into runs of letters, runs of digits and apostrophes, and drops the rest.
