@@ -52,7 +52,10 @@
   no `complex-form-type`. `<variant ref>` names a variant, or the main entry if its own has no senses.
 - Every variant has a line in the dictionary that points to its main entry. A chain is followed until
   it reaches an entry that has meanings or isn't a variant. One that never does is broken.
-- A variant with no dialect takes that of the variant that it's reached through.
+- A word is a variant in the dialects that its link names, or else in its entry's, or else in those
+  of the variant that it's reached through. Where those aren't the ones after its headword, its line
+  says so, as in `variant [South] of nasi`.
+- A variant whose entry names no dialect has those of all its links.
 - A variant with meanings of its own is in the finder lists under those, and names its main entry.
 
 ### The finder lists

@@ -110,9 +110,12 @@ fn item_html(dictionary: Dictionary, item: Item) -> Html {
   var html = word_html(dictionary, Place { article: item.article, meaning: item.meaning })
   html.add(word_class_html(article.meanings[item.meaning]))
   html.add(mains_html(dictionary, article))
-  others = finder.alternatives(dictionary, item).map(other => alternative_html(dictionary, other))
-  html.add(labeled("also", others))
+  html.add(alternatives_html(dictionary, finder.alternatives(dictionary, item)))
   html
+}
+
+fn alternatives_html(dictionary: Dictionary, others: [Alternative]) -> Html {
+  labeled("also", others.map(other => alternative_html(dictionary, other)))
 }
 
 fn alternative_html(dictionary: Dictionary, other: Alternative) -> Html {
@@ -140,12 +143,22 @@ fn references_html(dictionary: Dictionary, references: [Reference]) -> Html {
   html
 }
 
+// A link's dialects are printed unless they're the ones that follow the headword.
 fn mains_html(dictionary: Dictionary, article: Article) -> Html {
-  words_html(dictionary, "variant of", article.mains)
+  var html: Html = ""
+  for dialects, mains in article.mains.group_by(main => main.dialects) {
+    is_everywhere = Set.of(dialects) == Set.of(article.dialects)
+    label = if is_everywhere { "variant of" } else { "variant [{dialects.join(", ")}] of" }
+    html.add(words_html(dictionary, label, mains.map(main => main.place)))
+  }
+
+  html
 }
 
 fn variants_html(dictionary: Dictionary, variants: [Variant]) -> Html {
-  words_html(dictionary, "also", variants.map(variant => Place { article: variant.article }))
+  others =
+    variants.map(variant => Alternative { article: variant.article, dialects: variant.dialects })
+  alternatives_html(dictionary, others)
 }
 
 fn words_html(dictionary: Dictionary, label: Str, places: [Place]) -> Html {

@@ -12,7 +12,10 @@ part variants
 pub data Reference { kind: Text, place: Place }
 
 // The article of a variant. It's a variant for just one meaning of the main word, if that's given.
-pub data Variant { article: Size, meaning: Size? }
+pub data Variant { article: Size, meaning: Size?, dialects: List<Text> = [] }
+
+// What an article is a variant of. One word may stand for different words in different dialects.
+pub data Main { place: Place, dialects: List<Text> }
 
 pub data Meaning {
   word_class: Text,
@@ -28,7 +31,7 @@ pub data Article {
   homograph: Int? = none,  // counts from 1 among the articles that have this headword
   dialects: List<Text>,
   meanings: List<Meaning> = [],
-  mains: List<Place> = [],  // what it's a variant of
+  mains: List<Main> = [],
   variants: List<Variant> = [],
   references: List<Reference> = [],
 }

@@ -64,8 +64,8 @@ fn pointers(dictionary: Dictionary) -> Text {
   var lines = List<Text>()
   for article in dictionary.articles {
     for main in article.mains {
-      main_name = name(dictionary.articles[main.article])
-      lines.push("{name(article)}[{article.dialects.join(",")}]>{main_name}")
+      main_name = name(dictionary.articles[main.place.article])
+      lines.push("{name(article)}[{main.dialects.join(",")}]>{main_name}")
     }
   }
 
@@ -100,6 +100,45 @@ test "a chain of variants is followed to the main entry, and keeps its dialect" 
 
   expect pointers(compiled([variant_of("nesi", "nisi"), word("nesi"), main]))
     == "nesi[South]>nasi nisi[South]>nasi"
+}
+
+fn link_in(dialect: Str, target: Str) -> lift.MainLink {
+  lift.MainLink { target, dialects: [dialect] }
+}
+
+fn naming(headword: Str, target: Str, dialect: Str) -> Entry {
+  Entry { ..word(headword, [dialect]), variants: [lift.Variant { target, dialects: [dialect] }] }
+}
+
+test "a variant of two words is each one's only in that link's dialect" {
+  mains = [word("nasi", ["fish"]), word("nosi", ["rope"])]
+  at_variant = Entry {
+    ..word("nesi"),
+    variant_of: [link_in("South", "nasi"), link_in("North", "nosi")],
+  }
+
+  dictionary = compiled(each(mains + [at_variant], [
+    naming("nasi", "nesi", "South"),
+    naming("nosi", "nesi", "North"),
+    word("nesi"),
+  ]))
+  expect pointers(dictionary) == "nesi[South]>nasi nesi[North]>nosi"
+  expect dictionary.articles.map(
+    article => article.variants.flat_map(variant => variant.dialects).join(",")
+  ) == ["South", "", "North"]
+  expect dictionary.articles[1].dialects == ["South", "North"]
+}
+
+test "a link's dialect isn't given to the meanings of a variant that has its own" {
+  eel = Entry {
+    ..word("nesi", ["eel"]),
+    dialects: ["North"],
+    variant_of: [link_in("South", "nasi")],
+  }
+
+  dictionary = compiled([word("nasi", ["fish"]), eel])
+  expect pointers(dictionary) == "nesi[South]>nasi"
+  expect dictionary.dialects_at(Place { article: 1, meaning: 0 }) == ["North"]
 }
 
 test "a chain stops at a variant that has meanings of its own" {

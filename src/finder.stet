@@ -105,10 +105,18 @@ pub data Alternative { article: Size, dialects: List<Text> }
 // A variant that has meanings of its own is left out, since it's listed under those.
 pub fn alternatives(dictionary: Dictionary, item: Item) -> List<Alternative> {
   claim every other in result {
+    any variant in dictionary.articles[item.article].variants {
+      variant.article == other.article
+        and (variant.meaning is none or variant.meaning == item.meaning)
+        and other.dialects.is_empty() == variant.dialects.is_empty()
+        and every dialect in other.dialects { variant.dialects.has(dialect) }
+    }
+  }
+
+  claim every other in result {
     every dialect in other.dialects {
       allowed = dictionary.articles[item.article].meanings[item.meaning].dialects
-      dictionary.articles[other.article].dialects.has(dialect)
-        and (allowed.is_empty() or allowed.has(dialect))
+      allowed.is_empty() or allowed.has(dialect)
     }
   }
 
@@ -117,7 +125,7 @@ pub fn alternatives(dictionary: Dictionary, item: Item) -> List<Alternative> {
     article = dictionary.articles[variant.article]
     if variant.meaning is some(only) and only != item.meaning { return none }
     if not article.meanings.is_empty() { return none }
-    dialects = try offered_for(article.dialects, main.meanings[item.meaning].dialects)
+    dialects = try offered_for(variant.dialects, main.meanings[item.meaning].dialects)
     Alternative { article: variant.article, dialects }
   })
 }

@@ -3,7 +3,7 @@ import unicodedata
 from xml.etree import ElementTree
 from xml.parsers import expat
 
-from stet import Entry, Example, Form, Label, Relation, Sense, Unreadable, Variant
+from stet import Entry, Example, Form, Label, MainLink, Relation, Sense, Unreadable, Variant
 
 DIALECT_TRAITS = {"dialect", "dialects", "dialect-label", "dialect-labels"}
 VARIANT_RELATIONS = {"variant-of", "main", "main-entry"}
@@ -44,8 +44,8 @@ def read_entry(entry, number):
         is_deleted=bool(attribute(entry, "dateDeleted")),
         headwords=read_forms(entry.findall("citation/form")) or stems,
         stems=stems,
-        dialects=read_dialects(entry, *main_links),
-        variant_of=[attribute(link, "ref") for link in main_links],
+        dialects=read_dialects(entry),
+        variant_of=[MainLink(attribute(link, "ref"), read_dialects(link)) for link in main_links],
         variants=[read_variant(variant) for variant in variants if variant not in back_links],
         senses=senses,
         relations=[read_relation(relation) for relation in relations if not is_main_link(relation)],
@@ -134,8 +134,8 @@ def read_labels(owner, apart_from=()):
     return labels
 
 
-def read_dialects(*owners):
-    traits = (trait for owner in owners for trait in owner.findall("trait"))
+def read_dialects(owner):
+    traits = owner.findall("trait")
     return distinct(attribute(trait, "value") for trait in traits if keyword(attribute(trait, "name")) in DIALECT_TRAITS)
 
 

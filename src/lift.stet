@@ -11,6 +11,9 @@ pub data Label { name: Text, value: Text }
 // A cross-reference to the entry or the sense whose id is `target`.
 pub data Relation { kind: Text, target: Text }
 
+// Says that an entry is a variant of the entry or the sense `target`, in these dialects if any.
+pub data MainLink { target: Text, dialects: List<Text> = [] }
+
 // Another way to say or spell an entry's word. It's written out, or is the entry named by `target`.
 pub data Variant {
   forms: List<Form> = [],
@@ -46,12 +49,14 @@ pub data Entry {
   headwords: List<Form> = [],  // the citation form, or else the lexical unit
   stems: List<Form> = [],      // the lexical unit
   dialects: List<Text> = [],
-  variant_of: List<Text> = [],  // the ids of its main entries or senses
+  variant_of: List<MainLink> = [],
   variants: List<Variant> = [],
   senses: List<Sense> = [],
   relations: List<Relation> = [],
   labels: List<Label> = [],  // from anywhere in the entry but its senses and variants
 }
+
+pub fn Entry.main_ids(self) -> List<Text> { @variant_of.map(link => link.target) }
 
 pub fn Entry.is_printable(self) -> Bool { not @is_deleted and not @headwords.is_empty() }
 

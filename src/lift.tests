@@ -90,7 +90,9 @@ test "a variant's link to its main entry is told from a compound's link to its p
       <relation type="synonym" ref="d"><trait name="dialect" value="North"/></relation>
     </entry>
     """)
-  expect entry.variant_of == ["a", "b"] and entry.dialects == ["South"]
+  expect entry.variant_of
+    == [MainLink { target: "a" }, MainLink { target: "b", dialects: ["South"] }]
+  expect entry.dialects.is_empty()
   expect entry.relations.map(relation => relation.kind) == ["made from", "synonym"]
 }
 
@@ -99,8 +101,8 @@ test "a variant's ref names the variant, unless its own entry has no meanings" {
   main = parse_entry("<entry>{variant}<sense/></entry>")
   expect main.variant_of.is_empty() and main.variants[0].target == "a"
   minor = parse_entry("<entry>{variant}</entry>")
-  expect minor.variant_of == ["a"] and minor.variants.is_empty()
-  expect minor.dialects == ["South"] and minor.labels.size == 1
+  expect minor.variant_of == [MainLink { target: "a", dialects: ["South"] }]
+  expect minor.variants.is_empty() and minor.labels.size == 1
 }
 
 table Damaged | xml: Str                            | reason: Str {

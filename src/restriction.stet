@@ -30,7 +30,7 @@ spec fn has_no_mark(entry: Entry, marks: Marks) -> Bool {
 // Whether the entry uses none of these ids as its own, as its main entry's or in a reference.
 spec fn avoids(entry: Entry, ids: Set<Text>) -> Bool {
   every id in entry.ids { not ids.has(id) }
-    and every id in entry.variant_of { not ids.has(id) }
+    and every link in entry.variant_of { not ids.has(link.target) }
     and every variant in entry.variants {
       if variant.target is some(id) { not ids.has(id) }
     }
@@ -65,7 +65,8 @@ spec fn has_every_marked_id(ids: Set<Text>, entries: [Entry], marks: Marks) -> B
 // Whether `ids` has the variants of all that it has, whichever end the link is written at.
 spec fn has_every_variant(ids: Set<Text>, entries: [Entry]) -> Bool {
   every entry in entries {
-    if any id in entry.variant_of { ids.has(id) } or any id in entry.ids { ids.has(id) } {
+    if any link in entry.variant_of { ids.has(link.target) }
+        or any id in entry.ids { ids.has(id) } {
       covers(ids, entry)
     }
   }
@@ -138,7 +139,7 @@ fn find_revealing(entries: [Entry], secrets: Secrets) -> List<Bool> {
   known = Set.of(entries.flat_map(entry => entry.ids + entry.senses.flat_map(sense => sense.ids)))
   entries.map(entry => {
     secrets.in_frame_of(entry)
-      or entry.variant_of.any(id => not known.has(id) and secrets.found_in(id))
+      or entry.main_ids().any(id => not known.has(id) and secrets.found_in(id))
   })
 }
 
@@ -156,7 +157,7 @@ fn hide_chosen(entries: [Entry], is_chosen: [Bool], edit hidden: Set<Text>) {
 // Returns what may be printed of an entry, and whether an unmarked part of it had a secret.
 fn clean(entry: Entry, marks: Marks, hidden: Set<Text>, secrets: Secrets) -> (Entry, Bool) {
   proved require not marks.found_in(entry.labels), secrets.are_absent_from_frame(entry)
-  proved require not has_any(hidden, entry.ids), not has_any(hidden, entry.variant_of)
+  proved require not has_any(hidden, entry.ids), not has_any(hidden, entry.main_ids())
   claim has_no_mark(result.0, marks)
   claim avoids(result.0, hidden)
   claim secrets.are_absent_from(result.0)
@@ -214,7 +215,7 @@ fn variant_targets(variants: [Variant]) -> List<Text> {
 // Whether this is the same word as something hidden: a copy with the same id, or a variant of it.
 fn is_tied(entry: Entry, hidden: Set<Text>) -> Bool {
   has_any(hidden, entry.ids)
-    or has_any(hidden, entry.variant_of)
+    or has_any(hidden, entry.main_ids())
     or loses_every_meaning(entry, sense => has_any(hidden, sense.ids))
 }
 

@@ -1,4 +1,4 @@
-import ./lift { Example }
+import ./lift { Example, MainLink }
 import ./samples { english, local, restricted, see, sense, variant_of, word }
 
 fn screened(entries: [Entry]) -> List<Entry> { screen(entries, Marks.usual_and([])).entries }
@@ -86,6 +86,7 @@ test "an entry that would give a restricted word away goes, with what leads to i
   revealing = each(
     Entry { ..word("lap"), headwords: local("nakur lap") },
     Entry { ..word("lap"), dialects: ["Nakur"] },
+    Entry { ..word("lap"), variant_of: [MainLink { target: "nasi", dialects: ["Nakur"] }] },
     Entry { ..word("lap"), headwords: local("Nakur") },
     variant_of("nakur_old", "lap"),
   )

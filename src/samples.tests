@@ -2,7 +2,7 @@
 import html
 import ./alphabet { Alphabet }
 import ./dictionary { Dictionary }
-import ./lift { Entry, Form, Label, Relation, Sense }
+import ./lift { Entry, Form, Label, MainLink, Relation, Sense }
 import ./marks { Marks }
 import ./restriction
 
@@ -23,7 +23,7 @@ pub fn word(headword: Str, glosses: [Text] = []) -> Entry {
 }
 
 pub fn variant_of(main: Str, headword: Str) -> Entry {
-  Entry { ..word(headword), variant_of: [main] }
+  Entry { ..word(headword), variant_of: [MainLink { target: main }] }
 }
 
 pub fn compiled(entries: [Entry]) -> Dictionary {

@@ -33,6 +33,9 @@ fn Secrets.in_forms(self, forms: [Form]) -> Bool { forms.any(form => @found_in(f
 pub spec fn Secrets.are_absent_from_frame(self, entry: Entry) -> Bool {
   every form in entry.headwords { not @found_in(form.text) }
     and every dialect in entry.dialects { not @found_in(dialect) }
+    and every link in entry.variant_of {
+      every dialect in link.dialects { not @found_in(dialect) }
+    }
     and every sense in entry.senses {
       not @found_in(sense.word_class) and every dialect in sense.dialects { not @found_in(dialect) }
     }
@@ -45,6 +48,7 @@ pub fn Secrets.in_frame_of(self, entry: Entry) -> Bool {
 
   @in_forms(entry.headwords)
     or @in_texts(entry.dialects)
+    or entry.variant_of.any(link => @in_texts(link.dialects))
     or entry.senses.any(sense => @found_in(sense.word_class) or @in_texts(sense.dialects))
 }
 

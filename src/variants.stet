@@ -8,8 +8,8 @@ data Row { entry: Entry, source: Size, is_pointer: Bool = false }
 fn rows_for(entries: [Entry]) -> List<Row> {
   var with_own_entry = Set<(Text, Text, List<Text>)>()
   for entry in entries {
-    for id in entry.variant_of {
-      with_own_entry.add((id, headword(entry), copy entry.dialects))
+    for link in entry.variant_of {
+      with_own_entry.add((link.target, headword(entry), named_or(link.dialects, entry.dialects)))
     }
   }
 
@@ -48,38 +48,44 @@ fn other_spellings(entry: Entry) -> List<Entry> {
   pointers
 }
 
-// For each article, the places that the file says it's a variant of.
-fn direct_mains(rows: [Row], edit articles: List<Article>, edit links: Links) -> List<List<Place>> {
+// For each article, what the file says it's a variant of. A link that names no dialect has its
+// variant's.
+fn direct_mains(rows: [Row], edit links: Links) -> List<List<Main>> {
   var article_of_source = Map<Size, Size>()
   for at, row in rows {
     if not row.is_pointer { article_of_source[row.source] = at }
   }
 
-  var mains = List.filled(rows.size, List<Place>())
+  var mains = List.filled(rows.size, List<Main>())
   for at, row in rows {
     here = Place { article: at }
     if row.is_pointer {
-      mains[at].push(Place { article: article_of_source[row.source] })
+      place = Place { article: article_of_source[row.source] }
+      mains[at].push(Main { place, dialects: row.entry.dialects })
     }
 
-    for id in row.entry.variant_of {
-      if links.resolve(here, "variant of", id) is some(main) { mains[at].push_unique(main) }
+    for link in row.entry.variant_of {
+      place = links.resolve(here, "variant of", link.target) else continue
+      mains[at].push_unique(Main { place, dialects: named_or(link.dialects, row.entry.dialects) })
     }
 
     for variant in row.entry.variants {
       id = variant.target else continue
       named = links.resolve(here, "variant", id) else continue
-      mains[named.article].push_unique(here)
-      edit dialects = articles[named.article].dialects
-      if dialects.is_empty() { dialects = variant.dialects }
+      dialects = named_or(variant.dialects, rows[named.article].entry.dialects)
+      mains[named.article].push_unique(Main { place: here, dialects })
     }
   }
 
   mains
 }
 
+fn named_or(dialects: [Text], otherwise: [Text]) -> List<Text> {
+  if dialects.is_empty() { otherwise } else { dialects }
+}
+
 fn join_variants(rows: [Row], edit articles: List<Article>, edit links: Links) {
-  direct = direct_mains(rows, edit articles, edit links)
+  direct = direct_mains(rows, edit links)
 
   // A reader who's sent to such an article would only be sent on again.
   is_passed_over = List.filled_by(rows.size, at => {
@@ -88,40 +94,50 @@ fn join_variants(rows: [Row], edit articles: List<Article>, edit links: Links) {
   })
 
   for at, starts in direct {
+    var reached = List<Main>()
     for start in starts {
-      reached = follow(start, direct, is_passed_over).filter(place => place.article != at)
-      for place in reached {
-        if not is_passed_over[place.article] {
-          join(edit articles, at, place)
-        } else if articles[at].dialects.is_empty() {
-          articles[at].dialects = articles[place.article].dialects
-        }
+      steps = follow(start, direct, is_passed_over).filter(step => step.place.article != at)
+      if steps.all(step => is_passed_over[step.place.article]) {
+        links.add_dead_end(Place { article: at }, articles[start.place.article].headword)
       }
 
-      if reached.all(place => is_passed_over[place.article]) {
-        links.add_dead_end(Place { article: at }, articles[start.article].headword)
-      }
+      reached.append(steps)
+    }
+
+    // Even a broken link says where its variant is used.
+    if articles[at].dialects.is_empty() {
+      written = rows[at].entry.variant_of.flat_map(link => link.dialects)
+      articles[at].dialects = Set.of(written + dialects_of(reached)).keys()
+    }
+
+    for place, ways in reached.group_by(step => step.place) {
+      if is_passed_over[place.article] { continue }
+      dialects = named_or(dialects_of(ways), articles[at].dialects)
+      articles[at].mains.push(Main { place, dialects })
+      articles[place.article].variants.push(Variant {
+        article: at,
+        meaning: place.meaning,
+        dialects,
+      })
     }
   }
 }
 
-// Every place on the way from `start` to its main articles, nearest first. Circles end the search.
-fn follow(start: Place, direct: [List<Place>], is_passed_over: [Bool]) -> List<Place> {
-  var reached: List<Place> = [start], seen = Set.of([start]), next = 0
+fn dialects_of(steps: [Main]) -> List<Text> { Set.of(steps.flat_map(step => step.dialects)).keys() }
+
+// Every step on the way from `start` to its main articles, nearest first, with the first dialects
+// that were named on the way there. Circles end the search.
+fn follow(start: Main, direct: [List<Main>], is_passed_over: [Bool]) -> List<Main> {
+  var reached: List<Main> = [start], seen = Set.of([start]), next = 0
   while next < reached.size {
-    article = reached[next].article
+    from = reached[next]
     next += 1
-    if not is_passed_over[article] { continue }
-    for main in direct[article] {
-      if seen.add(main) { reached.push(main) }
+    if not is_passed_over[from.place.article] { continue }
+    for main in direct[from.place.article] {
+      step = Main { ..main, dialects: named_or(from.dialects, main.dialects) }
+      if seen.add(step) { reached.push(step) }
     }
   }
 
   reached
-}
-
-fn join(edit articles: List<Article>, variant: Size, main: Place) {
-  if articles[variant].mains.has(main) { return }
-  articles[variant].mains.push(main)
-  articles[main.article].variants.push(Variant { article: variant, meaning: main.meaning })
 }
