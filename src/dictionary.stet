@@ -48,6 +48,16 @@ pub data Dictionary { articles: List<Article>, broken: List<Broken> }
 
 // A meaning's own dialects, or else its word's. It's empty if neither names any.
 pub fn Dictionary.dialects_at(self, place: Place) -> [Text] {
+  claim if place.meaning is some(at)
+      and not @articles[place.article].meanings[at].dialects.is_empty() {
+    result == @articles[place.article].meanings[at].dialects
+  } else {
+    result == @articles[place.article].dialects
+  }
+
+  // A word without a label would be offered for every dialect.
+  claim if result.is_empty() { @articles[place.article].dialects.is_empty() }
+
   article = @articles[place.article]
   if place.meaning is some(at) and not article.meanings[at].dialects.is_empty() {
     return article.meanings[at].dialects

@@ -19,15 +19,19 @@ pub data Gloss { language: Language, words: List<KeyWord> }
 pub fn Gloss.text(self) -> Text { @words.map(word => word.name).join(" ") }
 
 // It's blank if it has no glosses.
-pub data DraftSense { glosses: List<Gloss>, see: Id? }
+pub data DraftSense { glosses: List<Gloss>, dialects: List<Text>, see: Id? }
+
+pub data DraftLink { id: Id, dialects: List<Text> }
+pub data Spelling { word: Word, dialects: List<Text> }
 
 pub data Draft {
   word: Word,
+  dialects: List<Text>,
   senses: List<DraftSense>,
   see: Id?,
-  mains: List<Id>,
-  variant: Id?,     // one that has an entry of its own
-  spelling: Word?,  // a variant that's written out here
+  mains: List<DraftLink>,
+  variant: DraftLink?,  // one that has an entry of its own
+  spelling: Spelling?,  // a variant that's written out here
 }
 
 pub fn random_drafts(edit rng: Rng) -> List<Draft> {
@@ -36,10 +40,11 @@ pub fn random_drafts(edit rng: Rng) -> List<Draft> {
     senses = List.filled_by(pick([0, 0, 1, 1, 2, 3], edit rng), _ => random_sense(size, edit rng))
     Draft {
       word: pick(Word.all, edit rng),
+      dialects: random_dialects(edit rng),
       see: maybe_id(size, edit rng),
-      mains: [maybe_id(size, edit rng), maybe_id(size, edit rng)].filter_map(id => id),
-      variant: if senses.is_empty() { none } else { maybe_id(size, edit rng) },
-      spelling: if rng.chance(0.3) { pick(Word.all, edit rng) } else { none },
+      mains: [maybe_link(size, edit rng), maybe_link(size, edit rng)].filter_map(link => link),
+      variant: if senses.is_empty() { none } else { maybe_link(size, edit rng) },
+      spelling: maybe_spelling(edit rng),
       senses,
     }
   })
@@ -53,7 +58,22 @@ fn random_sense(size: Size, edit rng: Rng) -> DraftSense {
     glosses.push_unique(Gloss { language: pick(Language.all, edit rng), words })
   }
 
-  DraftSense { glosses, see: maybe_id(size, edit rng) }
+  DraftSense { glosses, dialects: random_dialects(edit rng), see: maybe_id(size, edit rng) }
+}
+
+// They're always in alphabetical order.
+fn random_dialects(edit rng: Rng) -> List<Text> {
+  count = pick([0, 0, 1, 2], edit rng)
+  rng.sample<Text>(["Hills", "North", "South"], count).sorted()
+}
+
+fn maybe_spelling(edit rng: Rng) -> Spelling? {
+  if rng.chance(0.7) { return none }
+  Spelling { word: pick(Word.all, edit rng), dialects: random_dialects(edit rng) }
+}
+
+fn maybe_link(size: Size, edit rng: Rng) -> DraftLink? {
+  DraftLink { id: try maybe_id(size, edit rng), dialects: random_dialects(edit rng) }
 }
 
 fn maybe_id(size: Size, edit rng: Rng) -> Id? {
@@ -71,10 +91,21 @@ pub fn lift_file(drafts: [Draft]) -> Text {
     xml.add(
       "<entry id='{Id { entry }.text()}'><lexical-unit>{form(draft.word.name)}</lexical-unit>"
     )
-    xml.add(see_xml(draft.see))
-    for main in draft.mains { xml.add("<relation type='main' ref='{main.text()}'/>") }
-    if draft.variant is some(variant) { xml.add("<variant ref='{variant.text()}'/>") }
-    if draft.spelling is some(word) { xml.add("<variant>{form(word.name)}</variant>") }
+    xml.add(dialects_xml(draft.dialects) + see_xml(draft.see))
+    for main in draft.mains {
+      xml.add(
+        "<relation type='main' ref='{main.id.text()}'>{dialects_xml(main.dialects)}</relation>"
+      )
+    }
+
+    if draft.variant is some(variant) {
+      xml.add("<variant ref='{variant.id.text()}'>{dialects_xml(variant.dialects)}</variant>")
+    }
+
+    if draft.spelling is some(spelling) {
+      xml.add("<variant>{form(spelling.word.name)}{dialects_xml(spelling.dialects)}</variant>")
+    }
+
     for at, sense in draft.senses { xml.add(sense_xml(sense, Id { entry, sense: at })) }
     xml.add("</entry>\n")
   }
@@ -87,7 +118,11 @@ fn sense_xml(sense: DraftSense, id: Id) -> Text {
     "<gloss lang='{gloss.language.tag}'><text>{gloss.text()}</text></gloss>"
   })
 
-  "<sense id='{id.text()}'>{glosses.join("")}{see_xml(sense.see)}</sense>"
+  "<sense id='{id.text()}'>{glosses.join("")}{dialects_xml(sense.dialects)}{see_xml(sense.see)}</sense>"
+}
+
+fn dialects_xml(dialects: [Text]) -> Text {
+  dialects.map(dialect => "<trait name='dialect' value='{dialect}'/>").join("")
 }
 
 fn see_xml(target: Id?) -> Text {

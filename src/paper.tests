@@ -4,7 +4,7 @@ import random
 import ./book
 import ./community { Community }
 import ./dictionary
-import ./drafts { Draft, DraftSense, Gloss, Id, KeyWord, Word }
+import ./drafts { Draft, DraftSense, Gloss, Id, KeyWord, Spelling, Word }
 import ./language { Language }
 import ./lift { Lift }
 import ./marks { Marks }
@@ -44,7 +44,7 @@ fn read_lines(page: Str) -> List<Text> {
         ("a", _) => text.add("@")
         else => {}
       }
-      :text(words) => text.add(words)
+      :text(words) => text.add(with_sorted_dialects(words))
       else => {}
     }
   }
@@ -55,10 +55,16 @@ fn read_lines(page: Str) -> List<Text> {
   })
 }
 
+fn with_sorted_dialects(text: Str) -> Text {
+  (before, some(rest)) = text.cut('[') else return text
+  (dialects, some(after)) = rest.cut(']') else return text
+  "{before}[{dialects.split_text(", ").list().sorted().join(", ")}]{after}"
+}
+
 // Reads "also @nga, @tanu" as two facts.
 fn read_facts(field: Str) -> List<Text> {
-  (label, some(words)) = field.cut('@') else return [field.trim()]
-  words.split('@').map(word => "{label}{word.trim().trim_suffix(",")}")
+  (kind, some(words)) = field.cut('@') else return [field.trim()]
+  words.split('@').map(word => "{kind}{word.trim().trim_suffix(",")}")
 }
 
 // A link has to open the place that its text would lead to on paper.
@@ -92,11 +98,30 @@ fn expect_links_to_agree(page: Str) {
 }
 
 // The model shares no code with the program. An article that isn't an entry is a spelling.
-data Article { word: Word, entry: Size, is_entry: Bool, meanings: List<DraftSense> }
+data Article {
+  word: Word,
+  entry: Size,
+  is_entry: Bool,
+  dialects: List<Text>,
+  meanings: List<DraftSense>,
+}
+
 data Spot { article: Size, meaning: Size? = none }
 
 // The article `variant` is a variant of `main`, which is none if the file has no such id.
-data Link { variant: Size, main: Spot? }
+data Link { variant: Size, main: Spot?, dialects: List<Text> }
+
+fn either(dialects: [Text], otherwise: [Text]) -> List<Text> {
+  if dialects.is_empty() { otherwise } else { dialects }
+}
+
+fn all_dialects(links: [Link]) -> List<Text> {
+  Set.of(links.flat_map(link => link.dialects)).keys().sorted()
+}
+
+fn label(dialects: [Text]) -> Text {
+  if dialects.is_empty() { "" } else { " [{dialects.join(", ")}]" }
+}
 
 data Model { drafts: List<Draft>, articles: List<Article> }
 
@@ -104,12 +129,23 @@ fn Model.new(take all: List<Draft>) -> Model {
   var articles = List<Article>(), spellings = List<Article>()
   for entry, draft in all {
     meanings = draft.senses.filter(sense => not sense.glosses.is_empty())
-    articles.push(Article { word: draft.word, entry, is_entry: true, meanings })
+    articles.push(Article {
+      word: draft.word,
+      entry,
+      is_entry: true,
+      dialects: draft.dialects,
+      meanings,
+    })
 
-    word = draft.spelling else continue
-    has_own_entry = all.any(other => other.word == word and other.mains.has(Id { entry }))
-    if word != draft.word and not has_own_entry {
-      spellings.push(Article { word, entry, is_entry: false, meanings: [] })
+    Spelling { word, dialects } = draft.spelling else continue
+    has_own_entry = all.any(
+      other => other.word == word and other.mains.any(main => {
+        main.id == Id { entry } and either(main.dialects, other.dialects) == dialects
+      })
+    )
+
+    if not (has_own_entry or word == draft.word and dialects.is_empty()) {
+      spellings.push(Article { word, entry, is_entry: false, dialects, meanings: [] })
     }
   }
 
@@ -129,46 +165,87 @@ fn Model.links(self) -> List<Link> {
   for at, article in @articles {
     draft = @drafts[article.entry]
     if not article.is_entry {
-      links.push(Link { variant: at, main: @find(Id { entry: article.entry }) })
+      links.push(Link { variant: at, main: @find(Id { entry: article.entry }), dialects: [] })
       continue
     }
 
-    for main in draft.mains { links.push(Link { variant: at, main: @find(main) }) }
-    if draft.variant is some(id) and @find(id) is some(named) {
-      links.push(Link { variant: named.article, main: Spot { article: at } })
+    for main in draft.mains {
+      links.push(Link { variant: at, main: @find(main.id), dialects: main.dialects })
+    }
+
+    if draft.variant is some(link) and @find(link.id) is some(named) {
+      links.push(Link {
+        variant: named.article,
+        main: Spot { article: at },
+        dialects: link.dialects,
+      })
     }
   }
 
-  links
+  links.map(link => Link {
+    ..link,
+    dialects: either(link.dialects, @articles[link.variant].dialects),
+  })
 }
 
 fn Model.only_points_on(self, article: Size) -> Bool {
   @articles[article].meanings.is_empty() and @links().any(link => link.variant == article)
 }
 
-// The links from the same variant to each main entry that `first` leads to in the end.
-fn Model.follow(self, first: Link) -> List<Link> {
+// A link from the same variant to each place that `first` leads to or through.
+fn Model.walk(self, first: Link) -> List<Link> {
   links = @links()
   var found: List<Link> = [first], at = 0
-  while found.get(at) is some(link) {
+  while at < found.size {
+    link = copy found[at]
     at += 1
     main = link.main else continue
     if not @only_points_on(main.article) { continue }
-    for next in links.filter(next => next.variant == main.article) {
-      found.push_unique(Link { ..next, variant: first.variant })
+    for next in links.filter(next => next.variant == main.article and next.main is not none) {
+      found.push_unique(Link {
+        ..link,
+        main: next.main,
+        dialects: either(link.dialects, next.dialects),
+      })
     }
   }
 
-  found.filter(link => {
-    link.main is some(main) and main.article != first.variant and not @only_points_on(main.article)
+  found.filter(link => link.main?.article != first.variant)
+}
+
+fn Model.follow(self, first: Link) -> List<Link> {
+  @walk(first).filter(link => link.main is some(main) and not @only_points_on(main.article))
+}
+
+// There's one for each variant and each of its main entries.
+fn Model.joins(self) -> List<Link> {
+  ways = @links().flat_map(first => @follow(first))
+  ways.group_by(link => (link.variant, link.main)).values().map(same => {
+    Link {
+      ..same[0],
+      dialects: either(all_dialects(same), @dialects(Spot { article: same[0].variant })),
+    }
   })
 }
 
-fn Model.joins(self) -> List<Link> {
-  var joins = List<Link>()
-  for link in @links().flat_map(first => @follow(first)) { joins.push_unique(link) }
-  joins
+fn Model.dialects(self, spot: Spot) -> List<Text> {
+  article = @articles[spot.article]
+  if spot.meaning is some(at) {
+    return either(article.meanings[at].dialects, @dialects(Spot { article: spot.article }))
+  }
+
+  own_links = @links().filter(link => link.variant == spot.article)
+  written = if article.is_entry {
+    @drafts[article.entry].mains.flat_map(main => main.dialects)
+  } else {
+    []
+  }
+
+  walked = all_dialects(own_links.flat_map(link => @walk(link)))
+  either(article.dialects, Set.of(written + walked).keys().sorted())
 }
+
+fn Model.labeled(self, spot: Spot) -> Text { @name(spot) + label(@dialects(spot)) }
 
 // As in "nu2 1", for the first meaning of the second nu.
 fn Model.name(self, spot: Spot) -> Text {
@@ -186,15 +263,16 @@ fn Model.number(self, spot: Spot) -> Int? {
 }
 
 fn Model.mains_of(self, article: Size) -> List<Text> {
-  @joins()
-    .filter(link => link.variant == article)
-    .filter_map(link => { "variant of {@name(try link.main)}" })
+  @joins().filter(link => link.variant == article).filter_map(link => {
+    only = if link.dialects == @dialects(Spot { article }) { "" } else { label(link.dialects) }
+    "variant{only} of {@labeled(try link.main)}"
+  })
 }
 
 fn Model.variants_of(self, spot: Spot) -> List<Text> {
-  @joins()
-    .filter(link => link.main == spot)
-    .map(link => { "also {@name(Spot { article: link.variant })}" })
+  @joins().filter(link => link.main == spot).map(link => {
+    "also {@name(Spot { article: link.variant })}{label(link.dialects)}"
+  })
 }
 
 // The references that are written at a place. Those of a blank sense are its article's.
@@ -209,27 +287,32 @@ fn Model.references(self, spot: Spot) -> List<Id> {
 
 fn Model.printed_references(self, spot: Spot) -> List<Text> {
   targets = Set.of(@references(spot).filter_map(id => @find(id))).keys()
-  targets.filter(target => target != spot).map(target => "see {@name(target)}")
+  targets.filter(target => target != spot).map(target => "see {@labeled(target)}")
 }
 
 fn Model.spots(self, article: Size) -> List<Spot> {
   List.filled_by(@articles[article].meanings.size, meaning => Spot { article, meaning })
 }
 
-fn Model.glosses(self, spot: Spot) -> List<Gloss> {
-  @articles[spot.article].meanings[spot.meaning else panic("not a meaning")].glosses
+fn Model.meaning(self, spot: Spot) -> DraftSense {
+  @articles[spot.article].meanings[spot.meaning else panic("not a meaning")]
 }
 
 fn Model.article_lines(self, article: Size) -> List<Text> {
   whole = Spot { article }
-  var lines: List<Text> = [line(@name(whole), @mains_of(article) + @variants_of(whole))]
+  var lines: List<Text> = [line(@labeled(whole), @mains_of(article) + @variants_of(whole))]
   for spot in @spots(article) {
     var facts = @variants_of(spot) + @printed_references(spot)
-    for language, glosses in @glosses(spot).group_by(gloss => gloss.language) {
+    for language, glosses in @meaning(spot).glosses.group_by(gloss => gloss.language) {
       facts.push("{language.short_title} {glosses.map(gloss => gloss.text()).join("; ")}")
     }
 
-    lines.push(line("meaning {@number(spot).map(n => "{n}.") else ""}", facts))
+    lines.push(
+      line(
+        "meaning {@number(spot).map(n => "{n}.") else ""}{label(@meaning(spot).dialects)}",
+        facts,
+      )
+    )
   }
 
   references = @printed_references(whole)
@@ -241,7 +324,7 @@ fn Model.finder_lines(self, language: Language) -> List<Text> {
   var items = List<(Gloss, Spot)>()
   for article in 0..@articles.size {
     for spot in @spots(article) {
-      for gloss in @glosses(spot) {
+      for gloss in @meaning(spot).glosses {
         if gloss.language == language { items.push((gloss, spot)) }
       }
     }
@@ -255,7 +338,7 @@ fn Model.finder_lines(self, language: Language) -> List<Text> {
     if not filed.is_empty() { lines.push(key_word.name) }
     for (gloss, spot) in filed {
       phrase = if gloss.words.size > 1 { "{gloss.text()}:" } else { "" }
-      lines.push(line("item {phrase} {@name(spot)}", @mains_of(spot.article) + @offers(spot)))
+      lines.push(line("item {phrase} {@labeled(spot)}", @mains_of(spot.article) + @offers(spot)))
     }
   }
 
@@ -267,7 +350,10 @@ fn Model.offers(self, spot: Spot) -> List<Text> {
   @joins().filter_map(link => {
     if link.main != spot and link.main != Spot { article: spot.article } { return none }
     if not @articles[link.variant].meanings.is_empty() { return none }
-    "also {@name(Spot { article: link.variant })}"
+    allowed = @meaning(spot).dialects
+    shared = link.dialects.filter(dialect => allowed.is_empty() or allowed.has(dialect))
+    if shared.is_empty() and not link.dialects.is_empty() { return none }
+    "also {@name(Spot { article: link.variant })}{label(shared)}"
   })
 }
 
@@ -287,8 +373,8 @@ fn Model.broken(self) -> Set<Text> {
     if not article.is_entry { continue }
     whole = Spot { article: at }
     draft = @drafts[article.entry]
-    for id in draft.mains { written.push((whole, "variant of", id)) }
-    if draft.variant is some(id) { written.push((whole, "variant", id)) }
+    for main in draft.mains { written.push((whole, "variant of", main.id)) }
+    if draft.variant is some(link) { written.push((whole, "variant", link.id)) }
     for spot in @spots(at) + [whole] {
       for id in @references(spot) { written.push((spot, "see", id)) }
     }
