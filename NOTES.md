@@ -56,6 +56,7 @@
   of the variant that it's reached through. Where those aren't the ones after its headword, its line
   says so, as in `variant [South] of nasi`.
 - A variant whose entry names no dialect has those of all its links.
+- A variant of a sense that isn't printed points to the word, but isn't offered for its meanings.
 - A variant with meanings of its own is in the finder lists under those, and names its main entry.
 
 ### The finder lists

@@ -1,5 +1,5 @@
 import ./lift { Entry, Form, Sense, Variant }
-import ./samples { compiled, local, sense, variant_of, word }
+import ./samples { compiled, local, restricted, sense, variant_of, word }
 
 // Writes each heading as "crab: coconut crab>nalau.1".
 fn listed(entries: [Entry], language: Language = :english) -> List<Text> {
@@ -56,4 +56,16 @@ test "a variant is offered only for the meanings and dialects that have it" {
   })
 
   expect offered == ["nesi[South] nisi[South,Hills]", "nisi[Hills] nosi[]"]
+}
+
+test "a variant of a meaning that was left out isn't offered for the word's other meanings" {
+  dictionary = compiled([
+    word("nasi", ["fish", "nakur mask"]),
+    variant_of("nakur mask", "nesi"),
+    variant_of("nesi", "nisi"),
+    Entry { ..word("nakur"), labels: restricted() },
+  ])
+  expect dictionary.articles.map(article => article.mains.size) == [0, 1, 1]
+  expect alternatives(dictionary, Item { key_word: "", translation: "", article: 0, meaning: 0 })
+    == []
 }

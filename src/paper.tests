@@ -109,7 +109,7 @@ data Article {
 data Spot { article: Size, meaning: Size? = none }
 
 // The article `variant` is a variant of `main`, which is none if the file has no such id.
-data Link { variant: Size, main: Spot?, dialects: List<Text> }
+data Link { variant: Size, main: Spot?, dialects: List<Text>, names_a_sense: Bool = false }
 
 fn either(dialects: [Text], otherwise: [Text]) -> List<Text> {
   if dialects.is_empty() { otherwise } else { dialects }
@@ -170,7 +170,12 @@ fn Model.links(self) -> List<Link> {
     }
 
     for main in draft.mains {
-      links.push(Link { variant: at, main: @find(main.id), dialects: main.dialects })
+      links.push(Link {
+        variant: at,
+        main: @find(main.id),
+        dialects: main.dialects,
+        names_a_sense: main.id.sense is not none,
+      })
     }
 
     if draft.variant is some(link) and @find(link.id) is some(named) {
@@ -203,8 +208,8 @@ fn Model.walk(self, first: Link) -> List<Link> {
     if not @only_points_on(main.article) { continue }
     for next in links.filter(next => next.variant == main.article and next.main is not none) {
       found.push_unique(Link {
-        ..link,
-        main: next.main,
+        ..next,
+        variant: first.variant,
         dialects: either(link.dialects, next.dialects),
       })
     }
@@ -217,9 +222,20 @@ fn Model.follow(self, first: Link) -> List<Link> {
   @walk(first).filter(link => link.main is some(main) and not @only_points_on(main.article))
 }
 
-// There's one for each variant and each of its main entries.
-fn Model.joins(self) -> List<Link> {
-  ways = @links().flat_map(first => @follow(first))
+fn Model.ways(self) -> List<Link> { @links().flat_map(first => @follow(first)) }
+
+// The links that a main entry shows. One to a blank sense isn't for any of its meanings.
+fn Model.shown(self) -> List<Link> {
+  @merged(@ways().filter(link => {
+    main = link.main else return false
+    not link.names_a_sense
+      or main.meaning is not none
+      or @articles[main.article].meanings.is_empty()
+  }))
+}
+
+// Makes one link for each variant and each of its main entries.
+fn Model.merged(self, ways: [Link]) -> List<Link> {
   ways.group_by(link => (link.variant, link.main)).values().map(same => {
     Link {
       ..same[0],
@@ -263,14 +279,14 @@ fn Model.number(self, spot: Spot) -> Int? {
 }
 
 fn Model.mains_of(self, article: Size) -> List<Text> {
-  @joins().filter(link => link.variant == article).filter_map(link => {
+  @merged(@ways()).filter(link => link.variant == article).filter_map(link => {
     only = if link.dialects == @dialects(Spot { article }) { "" } else { label(link.dialects) }
     "variant{only} of {@labeled(try link.main)}"
   })
 }
 
 fn Model.variants_of(self, spot: Spot) -> List<Text> {
-  @joins().filter(link => link.main == spot).map(link => {
+  @shown().filter(link => link.main == spot).map(link => {
     "also {@name(Spot { article: link.variant })}{label(link.dialects)}"
   })
 }
@@ -347,7 +363,7 @@ fn Model.finder_lines(self, language: Language) -> List<Text> {
 
 // The variants beside a finder item.
 fn Model.offers(self, spot: Spot) -> List<Text> {
-  @joins().filter_map(link => {
+  @shown().filter_map(link => {
     if link.main != spot and link.main != Spot { article: spot.article } { return none }
     if not @articles[link.variant].meanings.is_empty() { return none }
     allowed = @meaning(spot).dialects

@@ -48,32 +48,40 @@ fn other_spellings(entry: Entry) -> List<Entry> {
   pointers
 }
 
+// A link from a variant. One to a blank sense has that sense's article as its place.
+data Step { place: Place, dialects: List<Text>, is_to_blank_sense: Bool = false }
+
 // For each article, what the file says it's a variant of. A link that names no dialect has its
 // variant's.
-fn direct_mains(rows: [Row], edit links: Links) -> List<List<Main>> {
+fn direct_mains(rows: [Row], edit links: Links) -> List<List<Step>> {
   var article_of_source = Map<Size, Size>()
   for at, row in rows {
     if not row.is_pointer { article_of_source[row.source] = at }
   }
 
-  var mains = List.filled(rows.size, List<Main>())
+  var mains = List.filled(rows.size, List<Step>())
   for at, row in rows {
     here = Place { article: at }
     if row.is_pointer {
       place = Place { article: article_of_source[row.source] }
-      mains[at].push(Main { place, dialects: row.entry.dialects })
+      mains[at].push(Step { place, dialects: row.entry.dialects })
     }
 
     for link in row.entry.variant_of {
       place = links.resolve(here, "variant of", link.target) else continue
-      mains[at].push_unique(Main { place, dialects: named_or(link.dialects, row.entry.dialects) })
+      mains[at].push_unique(Step {
+        place,
+        dialects: named_or(link.dialects, row.entry.dialects),
+        is_to_blank_sense: place.meaning is none
+          and not rows[place.article].entry.ids.has(link.target),
+      })
     }
 
     for variant in row.entry.variants {
       id = variant.target else continue
       named = links.resolve(here, "variant", id) else continue
       dialects = named_or(variant.dialects, rows[named.article].entry.dialects)
-      mains[named.article].push_unique(Main { place: here, dialects })
+      mains[named.article].push_unique(Step { place: here, dialects })
     }
   }
 
@@ -94,7 +102,7 @@ fn join_variants(rows: [Row], edit articles: List<Article>, edit links: Links) {
   })
 
   for at, starts in direct {
-    var reached = List<Main>()
+    var reached = List<Step>()
     for start in starts {
       steps = follow(start, direct, is_passed_over).filter(step => step.place.article != at)
       if steps.all(step => is_passed_over[step.place.article]) {
@@ -112,29 +120,35 @@ fn join_variants(rows: [Row], edit articles: List<Article>, edit links: Links) {
 
     for place, ways in reached.group_by(step => step.place) {
       if is_passed_over[place.article] { continue }
-      dialects = named_or(dialects_of(ways), articles[at].dialects)
-      articles[at].mains.push(Main { place, dialects })
-      articles[place.article].variants.push(Variant {
-        article: at,
-        meaning: place.meaning,
-        dialects,
-      })
+      join(edit articles, at, place, ways)
     }
   }
 }
 
-fn dialects_of(steps: [Main]) -> List<Text> { Set.of(steps.flat_map(step => step.dialects)).keys() }
+fn join(edit articles: List<Article>, variant: Size, place: Place, ways: [Step]) {
+  usual = copy articles[variant].dialects
+  articles[variant].mains.push(Main { place, dialects: named_or(dialects_of(ways), usual) })
+
+  // A variant of a sense that isn't printed doesn't have the word's other meanings.
+  edit main = articles[place.article]
+  offered = ways.filter(way => main.meanings.is_empty() or not way.is_to_blank_sense)
+  if offered.is_empty() { return }
+  dialects = named_or(dialects_of(offered), usual)
+  main.variants.push(Variant { article: variant, meaning: place.meaning, dialects })
+}
+
+fn dialects_of(steps: [Step]) -> List<Text> { Set.of(steps.flat_map(step => step.dialects)).keys() }
 
 // Every step on the way from `start` to its main articles, nearest first, with the first dialects
 // that were named on the way there. Circles end the search.
-fn follow(start: Main, direct: [List<Main>], is_passed_over: [Bool]) -> List<Main> {
-  var reached: List<Main> = [start], seen = Set.of([start]), next = 0
+fn follow(start: Step, direct: [List<Step>], is_passed_over: [Bool]) -> List<Step> {
+  var reached: List<Step> = [start], seen = Set.of([start]), next = 0
   while next < reached.size {
     from = reached[next]
     next += 1
     if not is_passed_over[from.place.article] { continue }
     for main in direct[from.place.article] {
-      step = Main { ..main, dialects: named_or(from.dialects, main.dialects) }
+      step = Step { ..main, dialects: named_or(from.dialects, main.dialects) }
       if seen.add(step) { reached.push(step) }
     }
   }
