@@ -56,6 +56,8 @@
   of the variant that it's reached through. Where those aren't the ones after its headword, its line
   says so, as in `variant [South] of nasi`.
 - A variant whose entry names no dialect has those of all its links.
+- At a meaning that names dialects, a variant is offered only for those. An entry's own dialects
+  don't limit its variants, since they say where that spelling is used.
 - A variant of a sense that isn't printed points to the word, but isn't offered for its meanings.
 - A variant with meanings of its own is in the finder lists under those, and names its main entry.
 

@@ -61,9 +61,8 @@ fn article_html(dictionary: Dictionary, at: Size) -> Html {
     place = Place { article: at, meaning: index }
     number: Html = if article.meaning_number(place) is some(n) { "<b>{n}.</b>" } else { "" }
     var body: Html = "{number}{meaning_html(meaning)}"
-    body.add(
-      variants_html(dictionary, article.variants.filter(variant => variant.meaning == index))
-    )
+    variants = article.variants.filter(variant => variant.meaning == index)
+    body.add(variants_html(dictionary, variants, meaning.dialects))
     body.add(references_html(dictionary, meaning.references))
     html.add(" <span class='meaning' id='{anchor(place)}'>{body}</span>")
   }
@@ -155,9 +154,13 @@ fn mains_html(dictionary: Dictionary, article: Article) -> Html {
   html
 }
 
-fn variants_html(dictionary: Dictionary, variants: [Variant]) -> Html {
-  others =
-    variants.map(variant => Alternative { article: variant.article, dialects: variant.dialects })
+// `allowed` has the dialects of the meaning that they're printed under, if it names any.
+fn variants_html(dictionary: Dictionary, variants: [Variant], allowed: [Text] = []) -> Html {
+  others = variants.filter_map(variant => {
+    dialects = try finder.offered_for(variant.dialects, allowed)
+    Alternative { article: variant.article, dialects }
+  })
+
   alternatives_html(dictionary, others)
 }
 

@@ -132,7 +132,7 @@ pub fn alternatives(dictionary: Dictionary, item: Item) -> List<Alternative> {
 
 // The dialects that have both a variant and a meaning, or none if they have no dialect in common.
 // An empty list means that no dialect was named.
-fn offered_for(variant: [Text], meaning: [Text]) -> List<Text>? {
+pub fn offered_for(variant: [Text], meaning: [Text]) -> List<Text>? {
   claim if result is some(offered) {
     every dialect in offered {
       variant.has(dialect) and (meaning.is_empty() or meaning.has(dialect))

@@ -286,9 +286,15 @@ fn Model.mains_of(self, article: Size) -> List<Text> {
 }
 
 fn Model.variants_of(self, spot: Spot) -> List<Text> {
-  @shown().filter(link => link.main == spot).map(link => {
-    "also {@name(Spot { article: link.variant })}{label(link.dialects)}"
-  })
+  @shown().filter(link => link.main == spot).filter_map(link => @offer(link, spot))
+}
+
+// A variant is offered at a meaning only for the dialects that both have.
+fn Model.offer(self, link: Link, spot: Spot) -> Text? {
+  allowed: List<Text> = if spot.meaning is none { [] } else { @meaning(spot).dialects }
+  shared = link.dialects.filter(dialect => allowed.is_empty() or allowed.has(dialect))
+  if shared.is_empty() and not link.dialects.is_empty() { return none }
+  "also {@name(Spot { article: link.variant })}{label(shared)}"
 }
 
 // The references that are written at a place. Those of a blank sense are its article's.
@@ -366,10 +372,7 @@ fn Model.offers(self, spot: Spot) -> List<Text> {
   @shown().filter_map(link => {
     if link.main != spot and link.main != Spot { article: spot.article } { return none }
     if not @articles[link.variant].meanings.is_empty() { return none }
-    allowed = @meaning(spot).dialects
-    shared = link.dialects.filter(dialect => allowed.is_empty() or allowed.has(dialect))
-    if shared.is_empty() and not link.dialects.is_empty() { return none }
-    "also {@name(Spot { article: link.variant })}{label(shared)}"
+    @offer(link, spot)
   })
 }
 
