@@ -10,6 +10,22 @@ VARIANT_RELATIONS = {"variant-of", "main", "main-entry"}
 
 # Any other attribute was added by hand, and may be a mark such as restricted="true".
 LIFT_ATTRIBUTES = {"id", "guid", "ref", "order", "source", "dateCreated", "dateModified", "dateDeleted"}
+ATTRIBUTES_BY_TAG = {
+    "annotation": {"name", "value", "who", "when"},
+    "etymology": {"type"},
+    "field": {"type", "name"},
+    "form": {"lang"},
+    "gloss": {"lang"},
+    "grammatical-info": {"value"},
+    "illustration": {"href"},
+    "media": {"href"},
+    "note": {"type"},
+    "relation": {"type"},
+    "reversal": {"type"},
+    "span": {"lang", "href"},
+    "trait": {"name", "value"},
+    "translation": {"type"},
+}
 
 # FieldWorks links both a variant to its main entry and a compound to its parts with this relation.
 COMPONENT = "_component-lexeme"
@@ -120,11 +136,12 @@ def read_forms(elements):
 
 def read_labels(owner, apart_from=()):
     """Finds the labels at any depth, since a mark on any part of a word restricts the word."""
-    labels = [Label(name, tidy(value)) for name, value in owner.items() if name not in LIFT_ATTRIBUTES]
+    labels = added_attributes(owner)
     for child in owner:
         if child.tag in apart_from:
             continue
         for element in child.iter():
+            labels.extend(added_attributes(element))
             if element.tag in ("trait", "annotation"):
                 labels.append(Label(attribute(element, "name"), attribute(element, "value")))
             elif element.tag in ("note", "field"):
@@ -132,6 +149,11 @@ def read_labels(owner, apart_from=()):
                 texts = [text_of(form) for form in element.findall("form")] or [text_of(element)]
                 labels.extend(Label(name, text) for text in texts)
     return labels
+
+
+def added_attributes(element):
+    own = ATTRIBUTES_BY_TAG.get(element.tag, ())
+    return [Label(name, tidy(value)) for name, value in element.items() if name not in own and name not in LIFT_ATTRIBUTES]
 
 
 def read_dialects(owner):

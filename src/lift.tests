@@ -81,6 +81,57 @@ test "an attribute that LIFT doesn't have is a label" {
     == [Label { name: "restricted", value: "true" }]
 }
 
+// A mark can be put at each # of this, as an attribute or as the first thing inside the element.
+const every_part = """
+  <entry id="a" guid="b" order="1" dateCreated="2020" #>
+    <lexical-unit #><form lang="qaa" #><text #>na<span lang="bi" #>si</span></text></form></lexical-unit>
+    <citation #><form lang="qaa" #><text>nasi</text></form></citation>
+    <pronunciation #><media href="a.wav" #></media></pronunciation>
+    <etymology type="loan" source="bi" #><gloss lang="en" #><text>fish</text></gloss></etymology>
+    <relation type="see" ref="c" #></relation>
+    <relation type="main" ref="d" #></relation>
+    <variant #><form lang="qaa" #><text>nesi</text></form></variant>
+    <sense id="e" #>
+      <grammatical-info value="n" #></grammatical-info>
+      <gloss lang="en" #><text>fish</text></gloss>
+      <definition #><form lang="en" #><text>a fish</text></form></definition>
+      <reversal type="en" #></reversal>
+      <illustration href="a.png" #></illustration>
+      <example source="Tom" #>
+        <form lang="qaa" #><text>Nasi.</text></form>
+        <translation type="free" #><form lang="en" #><text>A fish.</text></form></translation>
+      </example>
+      <subsense #><gloss lang="en" #><text>meat</text></gloss></subsense>
+    </sense>
+  </entry>
+  """
+
+fn all_labels(entry: Entry) -> List<Label> {
+  entry.labels
+    + entry.variants.flat_map(variant => variant.labels)
+    + entry.senses.flat_map(sense => sense.labels + sense.examples.flat_map(each => each.labels))
+}
+
+test "LIFT's own attributes aren't labels" {
+  expect all_labels(parse_entry(every_part.replace("#", ""))) == []
+}
+
+test "a mark is read on any part of an entry" {
+  mark = each(
+    "tabu='yes'>",
+    "><trait name='tabu' value='yes'/>",
+    "><annotation name='tabu' value='yes'/>",
+    "><note type='tabu'>{form("en", "yes")}</note>",
+    "><field name='tabu'>yes</field>",
+    "><note type='usage' tabu='yes'/>",
+  )
+  pieces = every_part.split_text("#>").list()
+  for at in 1..pieces.size {
+    xml = pieces[..at].join(">") + mark + pieces[at..].join(">")
+    expect all_labels(parse_entry(xml)).has(Label { name: "tabu", value: "yes" })
+  }
+}
+
 test "a variant's link to its main entry is told from a compound's link to its part" {
   entry = parse_entry("""
     <entry>
