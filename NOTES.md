@@ -29,6 +29,8 @@
 - A mark on a meaning covers its subsenses. Marking every meaning restricts the entry.
 - An entry that shares an id with a restricted one is restricted.
 - A variant is restricted if any of its main entries is. Restricting a variant leaves its main entry.
+- An entry with only blank senses is restricted if its `<variant ref>` names something restricted.
+- If a restricted entry's `<variant ref>` names one sense of another entry, only that sense goes.
 - A mark in the settings that nothing in the file has stops the run, since it may be misspelled.
 - Restricted spellings are matched as whole words, in any case and any language. One that's inside a
   longer word, as with an affix, isn't found. The title and language tags aren't searched.

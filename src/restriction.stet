@@ -84,7 +84,7 @@ pub fn screen(entries: [Entry], marks: Marks, ordinary: [Text] = []) -> Screened
   var hidden = all_marked_ids(entries, marks)
   spread(entries, edit hidden)
   is_restricted = entries.map(entry => is_marked(entry, marks) or is_tied(entry, hidden))
-  secrets = find_secrets(entries, is_restricted, marks, ordinary)
+  secrets = find_secrets(entries, is_restricted, hidden, marks, ordinary)
 
   is_revealing = find_revealing(entries, secrets)
   hide_chosen(entries, is_revealing, edit hidden)
@@ -111,6 +111,7 @@ pub fn screen(entries: [Entry], marks: Marks, ordinary: [Text] = []) -> Screened
 fn find_secrets(
   entries: [Entry],
   is_restricted: [Bool],
+  hidden: Set<Text>,
   marks: Marks,
   ordinary: [Text],
 ) -> Secrets {
@@ -123,7 +124,7 @@ fn find_secrets(
     }
 
     for variant in entry.variants {
-      if is_restricted[at] or marks.found_in(variant.labels) { secret.extend(variant.forms) }
+      if is_restricted[at] or is_withheld(variant, marks, hidden) { secret.extend(variant.forms) }
     }
   }
 
@@ -217,6 +218,13 @@ fn is_tied(entry: Entry, hidden: Set<Text>) -> Bool {
   has_any(hidden, entry.ids)
     or has_any(hidden, entry.main_ids())
     or loses_every_meaning(entry, sense => has_any(hidden, sense.ids))
+    or only_points_to(entry, hidden)
+}
+
+// A link between variants may be written at either end. If this end has only blank senses, the
+// other may be the main entry.
+fn only_points_to(entry: Entry, hidden: Set<Text>) -> Bool {
+  entry.senses.all(sense => sense.is_blank()) and has_any(hidden, variant_targets(entry.variants))
 }
 
 fn has_any(hidden: Set<Text>, ids: [Text]) -> Bool { ids.any(id => hidden.has(id)) }
@@ -233,6 +241,10 @@ fn spread(entries: [Entry], edit hidden: Set<Text>) {
   }
 }
 
+fn is_withheld(variant: Variant, marks: Marks, hidden: Set<Text>) -> Bool {
+  marks.found_in(variant.labels) or variant.target is some(id) and hidden.has(id)
+}
+
 fn public_part(entry: Entry, marks: Marks, hidden: Set<Text>) -> Entry {
   senses = entry.senses
     .filter(sense => not marks.found_in(sense.labels) and not has_any(hidden, sense.ids))
@@ -242,10 +254,7 @@ fn public_part(entry: Entry, marks: Marks, hidden: Set<Text>) -> Entry {
       relations: sense.relations.filter(relation => not hidden.has(relation.target)),
     })
 
-  variants = entry.variants.filter(variant => {
-    not marks.found_in(variant.labels) and not (variant.target is some(id) and hidden.has(id))
-  })
-
+  variants = entry.variants.filter(variant => not is_withheld(variant, marks, hidden))
   relations = entry.relations.filter(relation => not hidden.has(relation.target))
   Entry { ..entry, senses, variants, relations }
 }

@@ -35,6 +35,21 @@ test "its variants go, however they're linked and in whatever order" {
   ]) == [word("nasi")]
 }
 
+test "an entry with no meanings goes if it names a marked entry as a variant" {
+  pointer = Entry { ..word("nikur"), senses: [Sense {}], variants: [Variant { target: "nakur" }] }
+  expect screened([pointer, secret_word(), word("nasi")]) == [word("nasi")]
+}
+
+test "the spelling in a link to a marked entry is restricted too" {
+  fish = Entry {
+    ..word("nasi"),
+    variants: [Variant { forms: local("nikur"), target: "nakur" }],
+    senses: [Sense { ..sense("fish"), examples: [Example { forms: local("ko nikur") }] }],
+  }
+
+  expect screened([fish, secret_word()]) == [word("nasi", ["fish"])]
+}
+
 test "a marked variant doesn't take its main entry with it" {
   expect screened([word("nasi"), Entry { ..variant_of("nasi", "nesi"), labels: restricted() }])
     == [word("nasi")]
