@@ -1,7 +1,8 @@
 // Removes what the community has restricted. The rest of the program sees only what's left.
 import ./lift { Entry, Form, Sense, Variant }
 import ./marks { Marks }
-import ./secrets { Secrets }
+import ./secrets { Secrets, is_exempt }
+import ./spelling
 
 // Something that wasn't marked, but was left out because it has a restricted word.
 pub type Omission = entry(position: Size) | part_of(headword: Text)
@@ -54,12 +55,28 @@ spec fn covers(ids: Set<Text>, entry: Entry) -> Bool {
 
 spec fn has_every_marked_id(ids: Set<Text>, entries: [Entry], marks: Marks) -> Bool {
   every entry in entries {
-    (not marks.found_in(entry.labels) or covers(ids, entry)) and every sense in entry.senses {
-      every id in sense.ids {
-        if marks.found_in(sense.labels) { ids.has(id) }
-      }
+    every id: Text {
+      if is_marked_id(id, entry, marks) { ids.has(id) }
     }
   }
+}
+
+// Whether the id is that of a marked entry, sense or variant, or of a part of a marked entry.
+spec fn is_marked_id(id: Text, entry: Entry, marks: Marks) -> Bool {
+  is_whole = is_marked_whole(entry, marks)
+  is_whole and entry.ids.has(id)
+    or any sense in entry.senses {
+      (is_whole or marks.found_in(sense.labels)) and sense.ids.has(id)
+    }
+    or any variant in entry.variants {
+      (is_whole or marks.found_in(variant.labels)) and variant.target == id
+    }
+}
+
+// Whether the entry has a mark itself, or on each of its senses.
+spec fn is_marked_whole(entry: Entry, marks: Marks) -> Bool {
+  marks.found_in(entry.labels)
+    or not entry.senses.is_empty() and every sense in entry.senses { marks.found_in(sense.labels) }
 }
 
 // Whether `ids` has the variants of all that it has, whichever end the link is written at.
@@ -72,6 +89,40 @@ spec fn has_every_variant(ids: Set<Text>, entries: [Entry]) -> Bool {
   }
 }
 
+// Whether the text is one of the spellings of a marked entry or of a marked variant.
+spec fn is_marked_spelling(text: Text, entry: Entry, marks: Marks) -> Bool {
+  is_marked_whole(entry, marks)
+      and (any form in entry.headwords { form.text == text }
+        or any form in entry.stems { form.text == text })
+    or any variant in entry.variants {
+      (is_marked_whole(entry, marks) or marks.found_in(variant.labels))
+        and any form in variant.forms { form.text == text }
+    }
+}
+
+// Whether the text is spelled like the headword of an unmarked entry that has a meaning.
+spec fn is_public_word(text: Text, entries: [Entry], marks: Marks) -> Bool {
+  any entry in entries {
+    not is_marked_whole(entry, marks)
+      and entry.is_printable()
+      and any sense in entry.senses { not sense.is_blank() }
+      and any form in entry.headwords { spelling.pieces(form.text) == spelling.pieces(text) }
+  }
+}
+
+spec fn has_every_marked_spelling(
+  found: Secrets,
+  entries: [Entry],
+  marks: Marks,
+  ordinary: [Text],
+) -> Bool {
+  every text: Text {
+    if any entry in entries { is_marked_spelling(text, entry, marks) } {
+      found.has(text) or is_exempt(text, ordinary) or is_public_word(text, entries, marks)
+    }
+  }
+}
+
 // `ordinary` lists the spellings that may be printed even though a restricted entry has them too.
 pub fn screen(entries: [Entry], marks: Marks, ordinary: [Text] = []) -> Screened {
   claim every kept in result.entries { has_no_mark(kept, marks) }
@@ -79,6 +130,7 @@ pub fn screen(entries: [Entry], marks: Marks, ordinary: [Text] = []) -> Screened
   claim every kept in result.entries { avoids(kept, result.hidden) }
   claim has_every_marked_id(result.hidden, entries, marks)
   claim has_every_variant(result.hidden, entries)
+  claim has_every_marked_spelling(result.secrets, entries, marks, ordinary)
   claim every kept in result.entries { result.secrets.are_absent_from(kept) }
 
   var hidden = all_marked_ids(entries, marks)
@@ -115,20 +167,89 @@ fn find_secrets(
   marks: Marks,
   ordinary: [Text],
 ) -> Secrets {
-  var secret = List<Form>(), public = List<Form>()
-  for at, entry in entries {
-    if is_restricted[at] {
-      secret.extend(entry.headwords + entry.stems)
-    } else if entry.is_printable() and entry.senses.any(sense => not sense.is_blank()) {
-      public.extend(entry.headwords)
-    }
+  proved require is_restricted.size == entries.size
+  proved require every at, entry in entries {
+    is_restricted[at] or not is_marked_whole(entry, marks)
+  }
 
-    for variant in entry.variants {
-      if is_restricted[at] or is_withheld(variant, marks, hidden) { secret.extend(variant.forms) }
+  claim has_every_marked_spelling(result, entries, marks, ordinary)
+
+  secret = secret_spellings(entries, is_restricted, hidden, marks)
+  Secrets.of(secret, ordinary + public_words(entries, is_restricted))
+}
+
+fn secret_spellings(
+  entries: [Entry],
+  is_restricted: [Bool],
+  hidden: Set<Text>,
+  marks: Marks,
+) -> List<Text> {
+  proved require is_restricted.size == entries.size
+  proved require every at, entry in entries {
+    is_restricted[at] or not is_marked_whole(entry, marks)
+  }
+
+  claim every entry in entries {
+    every text: Text {
+      if is_marked_spelling(text, entry, marks) { result.has(text) }
     }
   }
 
-  Secrets.of(secret.map(form => form.text), ordinary + public.map(form => form.text))
+  var spellings = List<Text>()
+  for at, entry in entries {
+    spellings.extend(spellings_in(entry, is_restricted[at], hidden, marks))
+  }
+
+  spellings
+}
+
+fn spellings_in(entry: Entry, is_restricted: Bool, hidden: Set<Text>, marks: Marks) -> List<Text> {
+  proved require is_restricted or not is_marked_whole(entry, marks)
+  claim every text: Text {
+    if is_marked_spelling(text, entry, marks) { result.has(text) }
+  }
+
+  var spellings = List<Text>()
+  if is_restricted {
+    spellings = texts_of(entry.headwords) + texts_of(entry.stems)
+  }
+
+  for variant in entry.variants {
+    if is_restricted or is_withheld(variant, marks, hidden) {
+      spellings.extend(texts_of(variant.forms))
+    }
+  }
+
+  spellings
+}
+
+fn texts_of(forms: [Form]) -> List<Text> {
+  claim every form in forms { result.has(form.text) }
+
+  forms.map(form => form.text)
+}
+
+fn public_words(entries: [Entry], is_restricted: [Bool]) -> List<Text> {
+  proved require is_restricted.size == entries.size
+  claim every word in result {
+    any at, entry in entries {
+      not is_restricted[at]
+        and entry.is_printable()
+        and any sense in entry.senses { not sense.is_blank() }
+        and any form in entry.headwords { form.text == word }
+    }
+  }
+
+  var words = List<Text>()
+  for at, entry in entries {
+    if not is_restricted[at]
+        and entry.is_printable()
+        and entry.senses.any(sense => not sense.is_blank()) {
+      words.extend(texts_of(entry.headwords))
+    }
+  }
+
+  words
 }
 
 // Says of each entry whether printing it would give a restricted word away. An id usually spells
@@ -184,6 +305,8 @@ pub fn is_used(mark: Text, entries: [Entry]) -> Bool {
 
 // Marking all of an entry's meanings restricts the word itself.
 fn is_marked(entry: Entry, marks: Marks) -> Bool {
+  claim result or not is_marked_whole(entry, marks)
+
   marks.found_in(entry.labels) or loses_every_meaning(entry, sense => marks.found_in(sense.labels))
 }
 
@@ -199,6 +322,10 @@ fn all_marked_ids(entries: [Entry], marks: Marks) -> Set<Text> {
 
 // The ids that this entry's own marks hide.
 fn marked_ids(entry: Entry, marks: Marks) -> List<Text> {
+  claim every id: Text {
+    if is_marked_id(id, entry, marks) { result.has(id) }
+  }
+
   if is_marked(entry, marks) { return owned_ids(entry) }
   entry.senses.filter(sense => marks.found_in(sense.labels)).flat_map(sense => sense.ids)
     + variant_targets(entry.variants.filter(variant => marks.found_in(variant.labels)))
@@ -246,6 +373,11 @@ fn is_withheld(variant: Variant, marks: Marks, hidden: Set<Text>) -> Bool {
 }
 
 fn public_part(entry: Entry, marks: Marks, hidden: Set<Text>) -> Entry {
+  claim if not marks.found_in(entry.labels) { has_no_mark(result, marks) }
+  claim if not (has_any(hidden, entry.ids) or has_any(hidden, entry.main_ids())) {
+    avoids(result, hidden)
+  }
+
   senses = entry.senses
     .filter(sense => not marks.found_in(sense.labels) and not has_any(hidden, sense.ids))
     .map(sense => Sense {

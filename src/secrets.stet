@@ -5,8 +5,23 @@ import ./spelling
 // Each restricted word or phrase is kept as its pieces, and filed under the first of them.
 pub type Secrets { by_first_piece: Map<Text, List<List<Text>>> }
 
+// Whether `word` is one of the secrets.
+pub spec fn Secrets.has(self, word: Str) -> Bool { @has_phrase(spelling.pieces(word)) }
+
+spec fn Secrets.has_phrase(self, phrase: List<Text>) -> Bool {
+  not phrase.is_empty() and @by_first_piece.get(phrase[0]) is some(filed) and filed.has(phrase)
+}
+
+// Whether `word` is spelled like one of `ordinary`, or is all punctuation.
+pub spec fn is_exempt(word: Str, ordinary: [Text]) -> Bool {
+  spelling.pieces(word).is_empty()
+    or any other in ordinary { spelling.pieces(other) == spelling.pieces(word) }
+}
+
 // A spelling that's also an ordinary word isn't secret, since nobody could tell which was meant.
 pub fn Secrets.of(restricted: [Text], ordinary: [Text]) -> Secrets {
+  claim every word in restricted { result.has(word) or is_exempt(word, ordinary) }
+
   exempt = Set.of(ordinary.map(word => spelling.pieces(word)))
   phrases = restricted
     .map(word => spelling.pieces(word))
@@ -16,6 +31,13 @@ pub fn Secrets.of(restricted: [Text], ordinary: [Text]) -> Secrets {
 
 // Only whole words count, whatever their case and the punctuation around them.
 pub fn Secrets.found_in(self, text: Str) -> Bool {
+  // No secret is missed, wherever it is in the text.
+  claim result or every from in 0..spelling.pieces(text).size {
+    every phrase: List<Text> {
+      not (@has_phrase(phrase) and spelling.pieces(text)[from..].first_items(phrase.size) == phrase)
+    }
+  }
+
   if @by_first_piece.is_empty() { return false }
   pieces = spelling.pieces(text)
   for at, piece in pieces {
