@@ -81,9 +81,7 @@ fn maybe_id(size: Size, edit rng: Rng) -> Id? {
   Id { entry: rng.below(size + 1), sense: if rng.chance(0.4) { rng.below(2) } else { none } }
 }
 
-pub fn pick<T: Copy>(choices: [T], edit rng: Rng) -> T {
-  rng.choice(choices) else panic("no choice")
-}
+fn pick<T: Copy>(choices: [T], edit rng: Rng) -> T { rng.choice(choices) else panic("no choice") }
 
 pub fn lift_file(drafts: [Draft]) -> Text {
   var xml = "<lift>\n"
@@ -113,6 +111,55 @@ pub fn lift_file(drafts: [Draft]) -> Text {
   xml + "</lift>"
 }
 
+// Adds restricted words, meanings, variants and examples to a file, and mentions of those words.
+pub fn with_restricted(drafts: [Draft], edit rng: Rng) -> Text {
+  mark = "<trait name='status' value='restricted'/>"
+  gloss = "<gloss lang='en'><text>crab</text></gloss>"
+  entry = "<entry id='x'><lexical-unit>{form("ata")}</lexical-unit>"
+  var xml = pick(
+    [
+      "<lift>{entry}{mark}<sense id='xs'>{gloss}</sense><relation type='main' ref='e0'/></entry>",
+      "<lift>{entry}<sense id='xs'>{gloss}{mark}</sense><relation type='see' ref='gone'/></entry>",
+    ],
+    edit rng,
+  )
+  xml.add("<entry id='xv'><lexical-unit>{form("ito")}</lexical-unit>")
+  xml.add("<relation type='main' ref='{pick(["x", "xs"], edit rng)}'/></entry>")
+
+  lines = lift_file(drafts).lines().map(line => copy line)
+  for at, draft in drafts {
+    var line = copy lines[at + 1]
+    id = pick(["x", "xs", "xv"], edit rng)
+    see = "<relation type='see' ref='{id}'/>"
+    var extras: List<Text> = [
+      see,
+      "<variant>{form("ito")}</variant>",
+      "<variant>{form("ua")}{mark}</variant>",
+    ]
+    if draft.senses.any(sense => not sense.glosses.is_empty()) {
+      extras.extend(["<sense>{gloss}{mark}</sense>", "<variant ref='{id}'/>"])
+      if rng.chance(0.5) {
+        xml.add("<entry><lexical-unit>{form(draft.word.name)}</lexical-unit>{mark}</entry>")
+      }
+    }
+
+    in_sense = [
+      see,
+      "<example>{form("ko Ata.")}</example>",
+      "<example>{form("ko")}{mark}</example>",
+      "<gloss lang='bi'><text>reef ito</text></gloss>",
+      "<subsense>{gloss}{mark}</subsense>",
+    ]
+    if line.contains("<gloss") {
+      line = line.replace("</sense>", pick(in_sense, edit rng) + "</sense>")
+    }
+
+    xml.add(line.replace("</lexical-unit>", "</lexical-unit>" + rng.sample(extras, 2).join("")))
+  }
+
+  xml + "</lift>"
+}
+
 fn sense_xml(sense: DraftSense, id: Id) -> Text {
   glosses = sense.glosses.map(gloss => {
     "<gloss lang='{gloss.language.tag}'><text>{gloss.text()}</text></gloss>"
@@ -129,4 +176,4 @@ fn see_xml(target: Id?) -> Text {
   if target is some(id) { "<relation type='see' ref='{id.text()}'/>" } else { "" }
 }
 
-pub fn form(text: Str) -> Text { "<form lang='qaa'><text>{text}</text></form>" }
+fn form(text: Str) -> Text { "<form lang='qaa'><text>{text}</text></form>" }

@@ -426,3 +426,10 @@ test "every line of the book and of the broken list is the model's" (seed: u64) 
     expect Set.of(broken[1..]) == model.broken()
   }
 }
+
+// So nothing gives a restricted word away, not even a gap in the numbers or in the page's ids.
+test "a book is the same as if what's restricted had never been written down" (seed: u64) {
+  var rng = random.new(seed)
+  public = drafts.random_drafts(edit rng)
+  expect print(drafts.with_restricted(public, edit rng)) == print(drafts.lift_file(public))
+}
