@@ -96,6 +96,8 @@ fn Alphabet.first_letter(self, symbols: [Symbol]) -> Letter? {
 }
 
 fn begins_with(symbols: [Symbol], letter: Letter) -> Bool {
+  claim result == letter.symbols.is_prefix_of(symbols)
+
   letter.symbols.size <= symbols.size and symbols[..letter.symbols.size] == letter.symbols
 }
 

@@ -93,7 +93,19 @@ pub data Heading { word: Text, items: [Item] }
 
 // A heading has a capital only if all of its items do, as a name does.
 pub fn headings(items: [Item]) -> List<Heading> {
-  items.chunks_by(item => spelling.fold(item.key_word)).map(run => {
+  claim every item in items {
+    any heading in result { heading.items.has(item) }
+  }
+
+  claim every heading in result {
+    every item in heading.items {
+      items.has(item) and spelling.fold(item.key_word) == spelling.fold(heading.word)
+    }
+  }
+
+  runs = items.chunks_by(item => spelling.fold(item.key_word))
+  prove runs.flat_map(run => run) == items
+  runs.map(run => {
     word = run.map(item => item.key_word).max() else panic("a run has an item")
     Heading { word, items: run }
   })
