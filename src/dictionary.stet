@@ -110,6 +110,22 @@ data Part { place: Place, ids: [Text], relations: [Relation] }
 
 // A blank sense has no meaning of its own, so its article stands for it.
 fn parts_of(entry: Entry, article: Size) -> List<Part> {
+  claim result.size == entry.senses.size + 1 and result[0].place == Place { article }
+
+  // A sense's place counts only the senses before it that are printed.
+  claim every at, sense in entry.senses {
+    part = result[at + 1]
+    part.ids == sense.ids
+      and part.relations == sense.relations
+      and part.place.article == article
+      and if part.place.meaning is some(meaning) {
+        not sense.is_blank()
+          and meaning == entry.senses[..at].count(earlier => not earlier.is_blank())
+      } else {
+        sense.is_blank()
+      }
+  }
+
   whole = Place { article }
   var parts: List<Part> = [Part { place: whole, ids: entry.ids, relations: entry.relations }]
   var meaning: Size = 0
@@ -129,14 +145,35 @@ fn add_references(edit article: Article, part: Part, edit links: Links) {
     article.references
   }
 
+  for reference in resolve_references(part, edit links) { references.push_unique(reference) }
+}
+
+fn resolve_references(part: Part, edit links: Links) -> List<Reference> {
+  claim links.extends(old links)
+  claim every reference in result {
+    any relation in part.relations {
+      relation.kind == reference.kind and links.names(relation.target, reference.place)
+    }
+  }
+
+  // None is dropped without a word, unless it leads back to where it's written.
+  claim every relation in part.relations {
+    links.lists(part.place, relation.kind, relation.target)
+      or links.names(relation.target, part.place)
+      or any reference in result {
+        relation.kind == reference.kind and links.names(relation.target, reference.place)
+      }
+  }
+
+  var references = List<Reference>()
   for relation in part.relations {
     place = links.resolve(part.place, relation.kind, relation.target) else continue
 
     // FieldWorks lists a whole set of synonyms on each of its members, including that member.
-    if place != part.place {
-      references.push_unique(Reference { kind: relation.kind, place })
-    }
+    if place != part.place { references.push(Reference { kind: relation.kind, place }) }
   }
+
+  references
 }
 
 fn headword(entry: Entry) -> Text { entry.headwords[0].text }

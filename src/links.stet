@@ -13,6 +13,22 @@ pub data Broken { source: Place, kind: Text, target: Text, fault: Fault }
 
 pub type Links { places: Map<Text, List<Place>>, pub readonly broken: List<Broken> }
 
+// Whether something at `place` has this id.
+pub spec fn Links.names(self, id: Str, place: Place) -> Bool {
+  @places.get(id) is some(named) and named.has(place)
+}
+
+pub spec fn Links.lists(self, source: Place, kind: Str, target: Str) -> Bool {
+  any each in @broken {
+    each.source == source and each.kind == kind and each.target == target
+  }
+}
+
+// Whether this has the same ids as `before`, and all of its broken references.
+pub spec fn Links.extends(self, before: Links) -> Bool {
+  identical(@places, before.places) and before.broken.is_prefix_of(@broken)
+}
+
 pub fn Links.new() -> Links { Links { places: Map(), broken: [] } }
 
 pub fn Links.define(edit self, ids: [Text], place: Place) {
@@ -22,6 +38,12 @@ pub fn Links.define(edit self, ids: [Text], place: Place) {
 // A reference that doesn't lead to exactly one place is recorded as broken.
 pub fn Links.resolve(edit self, source: Place, kind: Str, target: Str) -> Place? {
   claim (result is none) == (@broken.size == (old @broken).size + 1)
+  claim @extends(old self)
+  claim if result is some(found) {
+    every place: Place { @names(target, place) == (place == found) }
+  } else {
+    @lists(source, kind, target)
+  }
 
   fault: Fault = match @places.get(target) {
     some([place]) => return place
