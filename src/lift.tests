@@ -56,6 +56,18 @@ test "a subsense has its parent's labels, and its dialects unless it gives its o
   expect senses.map(sense => sense.labels.size) == [1, 1, 2, 0]
 }
 
+test "a subsense of a subsense has the labels and the word class of the sense above both" {
+  senses = parse_entry("""
+    <entry><sense>
+      <grammatical-info value="n"/><trait name="restricted" value="true"/>
+      <subsense><subsense/></subsense>
+    </sense></entry>
+    """).senses
+  expect senses.map(sense => (sense.word_class[..], sense.labels.size)) == List.filled(3, ("n", 1))
+}
+
+expect parse_entry("<entry dateDeleted='2020-01-01'/>").is_deleted
+
 test "a label belongs to the nearest entry, sense, variant or example" {
   entry = parse_entry("""
     <entry>

@@ -108,6 +108,25 @@ test "a restricted word isn't shown in an example, a phrase or a broken referenc
   })
 }
 
+test "the usual marks restrict, whether or not the community has its own" with scenarios {
+  mark = each(
+    `<trait name="restricted" value="true"/>`,
+    `<trait name="status" value="restricted"/>`,
+    `<trait name="do-not-publish-in" value="Main Dictionary"/>`,
+    `<trait name="DoNotPublishIn" value="Main Dictionary"/>`,
+    `<note type="restrictions"><form lang="en"><text>Chiefs only</text></form></note>`,
+    `<note><form lang="bi"><text>Jif nomo</text></form><form lang="en"><text>Restricted</text></form></note>`,
+  )
+  with_tool(() => {
+    write_file("words.lift", words.replace(`<entry id="nu">`, `<entry id="nu">` + mark))
+    for (text, count) in [(settings, 2), ("alphabet: a n", 1)] {
+      write_file("settings", text)
+      expect run_command(command).stderr.ends_with("left out as restricted: {count}\n")
+      expect not book_lines().any(line => line.contains("water") or line.contains("niu"))
+    }
+  })
+}
+
 test "bad input is refused, and no book is saved" with scenarios {
   with_tool(() => {
     expect_refusal("none -s settings -o book.html", "none: no such file or folder")

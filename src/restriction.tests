@@ -114,3 +114,33 @@ test "an ordinary word that's spelled like a restricted one stays" {
   homograph = Entry { ..word("nakur", ["a nakur tree"]), ids: ["2"] }
   expect screened([secret_word(), homograph]) == [homograph]
 }
+
+test "a deleted entry doesn't make a restricted spelling ordinary" {
+  deleted = Entry { ..word("nakur", ["tree"]), ids: ["2"], is_deleted: true }
+  expect screened([secret_word(), deleted, word("nasi", ["a nakur"])])[0].senses[0].is_blank()
+}
+
+test "an entry goes if each of its meanings is a copy of a marked one" {
+  result = screen(
+    [word("nikur", ["mask"]), variant_of("nakur", "nokur"), secret_word()],
+    Marks.usual_and([]),
+  )
+  expect result.entries == [] and result.restricted_count == 3
+}
+
+test "a reference to a meaning of an entry that's left out goes too" {
+  fish = Entry { ..word("nasi"), relations: see("big") }
+  revealing = Entry { ..word("nakur lap", ["big"]), ids: [] }
+  expect screened([fish, revealing, secret_word()]) == [word("nasi")]
+}
+
+test "a mark counts as used on any part of an entry" {
+  example = Example { forms: local("lap"), labels: restricted() }
+  entry = each(
+    secret_word(),
+    Entry { variants: [Variant { labels: restricted() }] },
+    Entry { senses: [secret_sense()] },
+    Entry { senses: [Sense { examples: [example] }] },
+  )
+  expect is_used("restricted", [word("nasi"), entry]) and not is_used("tabu", [entry])
+}
