@@ -36,6 +36,7 @@ test "a space sorts first, a hyphen splits a pair, and a foreign letter sorts la
   expect sorted("taa,ta u,ta") == "ta,ta u,taa"
   expect sorted("nu,n-ga,-ni,na") == "na,n-ga,-ni,nu"
   expect sorted("za,ba,u,'a") == "u,'a,ba,za"
+  expect sorted("ŋa,ŋu,ðu,za") == "za,ðu,ŋa,ŋu"
 }
 
 test "a word is filed under its first letter" {

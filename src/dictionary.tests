@@ -45,6 +45,11 @@ test "a reference leads to an article, or to the right meaning past a blank sens
   expect dictionary.broken.is_empty()
 }
 
+test "an id that an entry shares with its own blank sense isn't ambiguous" {
+  shared = Entry { ..word("nasi"), senses: [Sense { ids: ["nasi"] }] }
+  expect compiled([shared, Entry { ..word("ika"), relations: see("nasi") }]).broken == []
+}
+
 test "a reference to a missing, deleted or repeated id is broken, and isn't printed" {
   relations = see("gone") + see("") + see("nu") + see("oa")
   dictionary = compiled([
@@ -87,8 +92,8 @@ test "each spelling that's written in an entry gets an article that points to it
 }
 
 test "a variant that's also an entry is printed once" {
-  main = Entry { ..word("nasi", ["fish"]), variants: [southern("nesi")] }
-  minor = Entry { ..variant_of("nasi", "nesi"), dialects: ["South"] }
+  main = Entry { ..word("nasi", ["fish"]), ids: ["nasi", "guid"], variants: [southern("nesi")] }
+  minor = Entry { ..variant_of(each("nasi", "guid"), "nesi"), dialects: ["South"] }
   expect pointers(compiled([main, minor])) == "nesi[South]>nasi"
 }
 

@@ -36,6 +36,12 @@ test "each language has its own list" {
   expect listed(entries, :english) == ["fish: fish>nasi.1"]
 }
 
+test "a phrase is under every key word, and its own language says which words are small" {
+  glosses = [Form { language: "bi", text: "smol fis blong rif" }]
+  expect listed([Entry { ..word("nasi"), senses: [Sense { glosses }] }], :bislama)
+    == ["fis", "rif", "smol"].map(key_word => "{key_word}: smol fis blong rif>nasi.1")
+}
+
 test "a variant is offered only for the meanings and dialects that have it" {
   dictionary = compiled([
     Entry {

@@ -159,6 +159,15 @@ test "a variant's link to its main entry is told from a compound's link to its p
   expect entry.relations.map(relation => relation.kind) == ["made from", "synonym"]
 }
 
+test "each name for a dialect and for a variant's link is read" {
+  dialect = each("dialect", "Dialects", "dialect_label", "Dialect Labels")
+  kind = each("variant_of", "main", "Main Entry")
+  entry = parse_entry(
+    "<entry><trait name='{dialect}' value='South'/><relation type='{kind}' ref='a'/></entry>"
+  )
+  expect entry.dialects == ["South"] and entry.main_ids() == ["a"]
+}
+
 test "a variant's ref names the variant, unless its own entry has no meanings" {
   variant = "<variant ref='a'><trait name='dialect' value='South'/></variant>"
   main = parse_entry("<entry>{variant}<sense/></entry>")

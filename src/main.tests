@@ -127,6 +127,50 @@ test "the usual marks restrict, whether or not the community has its own" with s
   })
 }
 
+fn entry_xml(headword: Str, inside: Str) -> Text {
+  "<entry id='{headword}'><lexical-unit><form><text>{headword}</text></form></lexical-unit>{inside}</entry>"
+}
+
+fn sense_xml(word_class: Str, language: Str, gloss: Str) -> Text {
+  "<sense><grammatical-info value='{word_class}'/><gloss lang='{language}'><text>{gloss}</text></gloss></sense>"
+}
+
+test "each finder list sorts a pair of its own as one letter, and has its own small words"
+    with scenarios {
+  (language, tag) = each(("bislama", "bi"), ("english", "en"))
+  with_tool(() => {
+    senses = sense_xml("n", tag, "nga; a nga; a nu ko") + sense_xml("v", tag, "Nga; nu")
+    write_file("words.lift", "<lift>{entry_xml("ta", senses)}</lift>")
+    write_file(
+      "settings",
+      "alphabet: a t\n{language} alphabet: a k n ng o u\n{language} small words: ko",
+    )
+    expect run_command(command).exit_code == 0
+    expect book_lines()[5..] == [
+      "a", "a", "a nu ko: ta 1 n", "a nga: ta 1 n",
+      "n", "nu", "ta 2 v", "a nu ko: ta 1 n",
+      "ng", "nga", "ta 1 n", "Nga: ta 2 v", "a nga: ta 1 n",
+    ]
+  })
+}
+
+test "each reference keeps its kind, and each broken one has a line of its own" with scenarios {
+  with_tool(() => {
+    relations = [("synonym", "nu"), ("antonym", "ta"), ("see", "u"), ("see", "x&#x9b;")].map(
+      ((kind, id)) => "<relation type='{kind}' ref='{id}'/>"
+    )
+    others = ["nu", "ta", "u", "u"].map(headword => entry_xml(headword, ""))
+    write_file("words.lift", "<lift>{entry_xml("a", relations.join(""))}{others.join("")}</lift>")
+    write_file("settings", "alphabet: a n t u")
+    expect run_command(command).stdout.lines() == [
+      "Broken cross-references: 2",
+      "a: see \"u\": more than one entry or sense has this id",
+      "a: see \"x\u{fffd}\": no entry or sense has this id",
+    ]
+    expect book_lines().has("a synonym nu antonym ta")
+  })
+}
+
 test "bad input is refused, and no book is saved" with scenarios {
   with_tool(() => {
     expect_refusal("none -s settings -o book.html", "none: no such file or folder")
