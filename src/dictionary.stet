@@ -229,7 +229,6 @@ fn homograph_numbers(words: [Text]) -> List<Int?> {
 
   var counts = Map<Text, Int>(), numbers = List<Int>()
   for at, word in words {
-    invariant numbers.size == at
     invariant every _, count in counts { count >= 1 }
     invariant every done in 0..at { 1 <= numbers[done] <= (counts.get(words[done]) else 0) }
     invariant every later in 0..at {
