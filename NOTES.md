@@ -9,6 +9,9 @@
 - **Is a restricted word's spelling secret, or only its entry?** We assume the spelling is. If an
   unrestricted entry with a meaning of its own has the same headword, the spelling is an ordinary
   word, and only the restricted entry is left out.
+- **If a variant is marked in its main entry, but also has an unmarked entry with a meaning of its
+  own, is it restricted?** We assume not, by the rule above, so it's still printed as that word's
+  variant. Mark its own entry too.
 
 ## Rules that must always hold
 1. A restricted entry appears nowhere: not as an entry, a variant, a cross-reference, a finder item
@@ -44,6 +47,7 @@
   as variants, labeled with their tags. Phonetic forms are used only if there's no other.
 - Glosses, definitions and examples are printed in every language. Notes, pronunciations,
   etymologies, pictures and LIFT's own reversals aren't used.
+- Headwords that differ only by an invisible character or the shape of an apostrophe are homographs.
 - A subsense is numbered as a meaning of its own. A sense with no text isn't printed.
 - Dialects come from `dialect` and `dialect-labels` traits. A meaning with none has its entry's.
 - A deleted entry, or one with no headword, isn't printed, and a reference to it is broken.

@@ -55,19 +55,50 @@ A restricted entry's variants and the references to it are left out too, and so 
 gloss, definition or phrase that spells it out. NOTES.md has the details.
 
 ## What's proved
-- Every finder item names a meaning of the dictionary that has that translation, in that language.
-  Every Bislama or English translation of those meanings has an item.
-- Beside an item, a variant is labeled only with dialects that it has and, if the meaning names
-  dialects, that the meaning has too.
-- The entries that the book is made from have no part that was recognized as marked. None of them is
-  a variant of a marked entry or meaning, even through other variants, or refers to one by its id.
-  None of their text has a spelling that was recognized as restricted.
-- The step of the sort that reads one letter takes the longest declared one that fits, so it never
-  reads a declared ng as n.
+No proof reaches the XML that's read or the HTML that's written. They're about the steps between.
 
-## What's only tested
-Reading the XML, recognizing marks, collecting and matching restricted spellings, and that nothing
-else is left out. The rest of the sort, turning entries into numbered meanings, choosing key words
-and headings, following variants and cross-references, the list of broken ones, and the HTML itself.
-Tests compare whole books with a plain model on generated files, and check one of 30,000 entries,
-which takes about 7 seconds to make. How the pages look in a browser or on paper hasn't been checked.
+**Restricted words**
+- The entries that the book is made from have no part that was recognized as marked. None of them is
+  a variant of a marked entry or meaning, even through other variants, or refers by its id to one, to
+  a marked variant, or to an entry whose senses are all marked.
+- Every spelling of a marked entry or variant is a secret, unless it's an ordinary word or all
+  punctuation. None of the remaining text has a secret as whole words, apart from language tags and
+  ids.
+- Recognizing a mark and splitting text into words are only tested. So are the spellings of a word
+  that's restricted only as a variant of a marked one, and that nothing else is left out.
+
+**Finder lists**
+- Every finder item names a meaning of the dictionary that has that translation, in that language.
+  Every Bislama or English translation of those meanings has an item, under its key word's heading.
+- Headwords that look the same have different homograph numbers, and an article's meanings have
+  different numbers too.
+- Turning glosses into translations, choosing key words, and which differences can't be seen on
+  paper are only tested.
+
+**Dialects**
+- The dialects that are worked out for a meaning are its own, or else its word's.
+- A variant that's chosen for an item is one of that word or that meaning. It has only dialects that
+  its link has and, if the meaning names dialects, that the meaning has too. It never loses them all.
+- Following variants, and working out each link's dialects, are only tested.
+
+**Sorting**
+- A word's sort key reads it from left to right, taking the longest declared letter that fits each
+  time, and never reading a character twice. So a declared ng is one letter, even in "ngh" where gh
+  is declared too. No other character is taken for a declared letter.
+- Reading the alphabet, folding case and accents, and sorting by those keys are only tested.
+
+**Cross-references**
+- A reference of an entry or a sense leads to the one place that's recorded for its id, or is recorded
+  as broken, or leads back to where it's written. A sense's place counts only the printed senses.
+- Recording the ids, putting the references in their articles, and printing the list of broken ones
+  are only tested.
+
+## How the rest is tested
+- Random LIFT files, with homographs, dialects, both languages and chains of variants, are made into
+  books. Each article, meaning, finder item and broken reference is compared with a plain model, and
+  each link has to open the place that its text names on paper.
+- Adding restricted words, and mentions of them, to such a file has to leave the book and the broken
+  list exactly as they were. A second model checks which words the marks restrict.
+- The built program makes a book of 30,000 entries, in about 10 seconds, and its order is checked.
+
+How the pages look in a browser or on paper hasn't been checked, and nor has a real LIFT export.
