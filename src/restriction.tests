@@ -144,3 +144,13 @@ test "a mark counts as used on any part of an entry" {
   )
   expect is_used("restricted", [word("nasi"), entry]) and not is_used("tabu", [entry])
 }
+
+test "an entry that only says to see a restricted word doesn't make its spelling ordinary" {
+  secret = Entry { ..secret_word(), variants: [Variant { forms: local("nikur") }] }
+  fish = Entry {
+    ..word("nasi"),
+    senses: [Sense { ..sense("fish"), examples: [Example { forms: local("ko nikur") }] }],
+  }
+
+  expect screened([secret, word("nikur", ["see nakur"]), fish]) == [word("nasi", ["fish"])]
+}
