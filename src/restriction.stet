@@ -123,6 +123,31 @@ spec fn has_every_marked_spelling(
   }
 }
 
+// Whether the text is spelled like the headword of a kept entry that has a gloss or a definition.
+spec fn is_defined_word(text: Text, kept: [Entry]) -> Bool {
+  any entry in kept {
+    any sense in entry.senses {
+      not (sense.glosses.is_empty() and sense.definitions.is_empty())
+    } and any form in entry.headwords { spelling.pieces(form.text) == spelling.pieces(text) }
+  }
+}
+
+// A marked spelling may be shown only if it's listed as ordinary, or the book gives it a meaning.
+spec fn keeps_marked_spellings(
+  screened: Screened,
+  entries: [Entry],
+  marks: Marks,
+  ordinary: [Text],
+) -> Bool {
+  every text: Text {
+    if any entry in entries { is_marked_spelling(text, entry, marks) } {
+      screened.secrets.has(text)
+        or is_exempt(text, ordinary)
+        or is_defined_word(text, screened.entries)
+    }
+  }
+}
+
 // `ordinary` lists the spellings that may be printed even though a restricted entry has them too.
 pub fn screen(entries: [Entry], marks: Marks, ordinary: [Text] = []) -> Screened {
   claim every kept in result.entries { has_no_mark(kept, marks) }
@@ -131,6 +156,7 @@ pub fn screen(entries: [Entry], marks: Marks, ordinary: [Text] = []) -> Screened
   claim has_every_marked_id(result.hidden, entries, marks)
   claim has_every_variant(result.hidden, entries)
   claim has_every_marked_spelling(result.secrets, entries, marks, ordinary)
+  claim keeps_marked_spellings(result, entries, marks, ordinary)
   claim every kept in result.entries { result.secrets.are_absent_from(kept) }
 
   var hidden = all_marked_ids(entries, marks)
