@@ -7,8 +7,8 @@
   it may lack letters that they need. It orders all local words, and each finder list runs from a to
   z unless the community gives that list an alphabet.
 - **Is a restricted word's spelling secret, or only its entry?** We assume the spelling is. If an
-  unrestricted entry with a meaning of its own has the same headword, the spelling is an ordinary
-  word, and only the restricted entry is left out.
+  unrestricted entry has the same headword, and is printed with a gloss or a definition, the spelling
+  is an ordinary word, and only the restricted entry is left out.
 - **If a variant is marked in its main entry, but also has an unmarked entry with a meaning of its
   own, is it restricted?** We assume not, by the rule above, so it's still printed as that word's
   variant. Mark its own entry too.

@@ -37,10 +37,10 @@ pub data Sense {
   labels: List<Label> = [],
 }
 
+pub fn Sense.is_defined(self) -> Bool { not (@glosses.is_empty() and @definitions.is_empty()) }
+
 // Editors often leave a blank sense behind, such as on a variant's entry.
-pub fn Sense.is_blank(self) -> Bool {
-  @glosses.is_empty() and @definitions.is_empty() and @examples.is_empty()
-}
+pub fn Sense.is_blank(self) -> Bool { not @is_defined() and @examples.is_empty() }
 
 pub data Entry {
   ids: List<Text> = [],  // its id and its guid

@@ -100,29 +100,6 @@ spec fn is_marked_spelling(text: Text, entry: Entry, marks: Marks) -> Bool {
     }
 }
 
-// Whether the text is spelled like the headword of an unmarked entry that has a meaning.
-spec fn is_public_word(text: Text, entries: [Entry], marks: Marks) -> Bool {
-  any entry in entries {
-    not is_marked_whole(entry, marks)
-      and entry.is_printable()
-      and any sense in entry.senses { not sense.is_blank() }
-      and any form in entry.headwords { spelling.pieces(form.text) == spelling.pieces(text) }
-  }
-}
-
-spec fn has_every_marked_spelling(
-  found: Secrets,
-  entries: [Entry],
-  marks: Marks,
-  ordinary: [Text],
-) -> Bool {
-  every text: Text {
-    if any entry in entries { is_marked_spelling(text, entry, marks) } {
-      found.has(text) or is_exempt(text, ordinary) or is_public_word(text, entries, marks)
-    }
-  }
-}
-
 // Whether the text is spelled like the headword of a kept entry that has a gloss or a definition.
 spec fn is_defined_word(text: Text, kept: [Entry]) -> Bool {
   any entry in kept {
@@ -155,15 +132,80 @@ pub fn screen(entries: [Entry], marks: Marks, ordinary: [Text] = []) -> Screened
   claim every kept in result.entries { avoids(kept, result.hidden) }
   claim has_every_marked_id(result.hidden, entries, marks)
   claim has_every_variant(result.hidden, entries)
-  claim has_every_marked_spelling(result.secrets, entries, marks, ordinary)
   claim keeps_marked_spellings(result, entries, marks, ordinary)
   claim every kept in result.entries { result.secrets.are_absent_from(kept) }
 
   var hidden = all_marked_ids(entries, marks)
   spread(entries, edit hidden)
   is_restricted = entries.map(entry => is_marked(entry, marks) or is_tied(entry, hidden))
-  secrets = find_secrets(entries, is_restricted, hidden, marks, ordinary)
+  spellings = secret_spellings(entries, is_restricted, hidden, marks)
 
+  // A restricted spelling is an ordinary word if the book gives it a meaning. Keeping one spelling
+  // secret may take away the meaning of another, so this goes on until none is lost.
+  var shared = look_alikes(entries, is_restricted, Secrets.of(spellings, ordinary))
+  loop {
+    secrets = Secrets.of(spellings, ordinary + copy shared)
+    screened = leave_out(entries, is_restricted, marks, hidden, secrets)
+    defined = defined_among(shared, screened.entries)
+    if defined == shared {
+      prove every text in spellings {
+        secrets.has(text) or is_exempt(text, ordinary) or is_defined_word(text, screened.entries)
+      }
+
+      return screened
+    }
+
+    shared = defined
+  }
+}
+
+fn defined_among(words: [Text], kept: [Entry]) -> List<Text> {
+  claim every word in result { is_defined_word(word, kept) }
+
+  defined = Set.of(kept.flat_map(entry => defined_words(entry)))
+  words.filter(word => defined.has(word))
+}
+
+// The headwords of unrestricted entries that have a restricted spelling.
+fn look_alikes(entries: [Entry], is_restricted: [Bool], restricted: Secrets) -> List<Text> {
+  var words = List<Text>()
+  for at, entry in entries {
+    if not is_restricted[at] { words.extend(defined_words(entry)) }
+  }
+
+  words.filter(word => restricted.found_in(word))
+}
+
+// An entry's headwords, unless nothing in it says what they mean.
+fn defined_words(entry: Entry) -> List<Text> {
+  claim every word in result {
+    any sense in entry.senses { sense.is_defined() }
+      and any form in entry.headwords { form.text == word }
+  }
+
+  if entry.senses.any(sense => sense.is_defined()) { texts_of(entry.headwords) } else { [] }
+}
+
+// Leaves out the restricted entries, and all that would show a mark, a hidden id or a secret.
+fn leave_out(
+  entries: [Entry],
+  is_restricted: [Bool],
+  marks: Marks,
+  restricted_ids: Set<Text>,
+  secrets: Secrets,
+) -> Screened {
+  proved require is_restricted.size == entries.size
+  proved require every at, entry in entries {
+    is_restricted[at] or not is_marked_whole(entry, marks)
+  }
+
+  claim identical(result.secrets, secrets) and result.hidden.has_all(restricted_ids)
+  claim has_every_variant(result.hidden, entries)
+  claim every kept in result.entries { has_no_mark(kept, marks) }
+  claim every kept in result.entries { avoids(kept, result.hidden) }
+  claim every kept in result.entries { secrets.are_absent_from(kept) }
+
+  var hidden = restricted_ids
   is_revealing = find_revealing(entries, secrets)
   hide_chosen(entries, is_revealing, edit hidden)
 
@@ -182,26 +224,6 @@ pub fn screen(entries: [Entry], marks: Marks, ordinary: [Text] = []) -> Screened
 
   restricted_count = is_restricted.count(flag => flag)
   Screened { entries: kept, omissions, restricted_count, hidden, secrets }
-}
-
-// The headword of an unrestricted entry is an ordinary word, if that entry has a meaning of its
-// own.
-fn find_secrets(
-  entries: [Entry],
-  is_restricted: [Bool],
-  hidden: Set<Text>,
-  marks: Marks,
-  ordinary: [Text],
-) -> Secrets {
-  proved require is_restricted.size == entries.size
-  proved require every at, entry in entries {
-    is_restricted[at] or not is_marked_whole(entry, marks)
-  }
-
-  claim has_every_marked_spelling(result, entries, marks, ordinary)
-
-  secret = secret_spellings(entries, is_restricted, hidden, marks)
-  Secrets.of(secret, ordinary + public_words(entries, is_restricted))
 }
 
 fn secret_spellings(
@@ -253,29 +275,6 @@ fn texts_of(forms: [Form]) -> List<Text> {
   claim every form in forms { result.has(form.text) }
 
   forms.map(form => form.text)
-}
-
-fn public_words(entries: [Entry], is_restricted: [Bool]) -> List<Text> {
-  proved require is_restricted.size == entries.size
-  claim every word in result {
-    any at, entry in entries {
-      not is_restricted[at]
-        and entry.is_printable()
-        and any sense in entry.senses { not sense.is_blank() }
-        and any form in entry.headwords { form.text == word }
-    }
-  }
-
-  var words = List<Text>()
-  for at, entry in entries {
-    if not is_restricted[at]
-        and entry.is_printable()
-        and entry.senses.any(sense => not sense.is_blank()) {
-      words.extend(texts_of(entry.headwords))
-    }
-  }
-
-  words
 }
 
 // Says of each entry whether printing it would give a restricted word away. An id usually spells

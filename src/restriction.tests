@@ -154,3 +154,13 @@ test "an entry that only says to see a restricted word doesn't make its spelling
 
   expect screened([secret, word("nikur", ["see nakur"]), fish]) == [word("nasi", ["fish"])]
 }
+
+test "a look-alike that's explained only by another one goes with it" {
+  spellings = ["nikur", "nokur"].map(text => Variant { forms: local(text) })
+  secret = Entry { ..secret_word(), variants: spellings }
+  result = screen(
+    [word("nokur", ["see nikur"]), word("nikur", ["see nakur"]), secret],
+    Marks.usual_and([]),
+  )
+  expect result.entries == [] and result.omissions == [:entry(0), :entry(1)]
+}
