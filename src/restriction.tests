@@ -164,3 +164,17 @@ test "a look-alike that's explained only by another one goes with it" {
   )
   expect result.entries == [] and result.omissions == [:entry(0), :entry(1)]
 }
+
+test "a variant that's marked in its main entry goes, even if its own entry has a meaning" {
+  marked = Variant { forms: local("nesi"), labels: restricted() }
+  own = Entry { ..variant_of("nasi", "nesi"), senses: [sense("eel")] }
+  expect screened([Entry { ..word("nasi", ["fish"]), variants: [marked] }, own])
+    == [word("nasi", ["fish"])]
+}
+
+test "a variant whose own entry is marked isn't shown in its main entry, even if it has a homograph" {
+  main = Entry { ..word("nasi", ["fish"]), variants: [Variant { forms: local("nesi") }] }
+  own = Entry { ..variant_of("nasi", "nesi"), labels: restricted() }
+  rope = Entry { ..word("nesi", ["rope"]), ids: ["2"] }
+  expect screened([main, own, rope]) == [word("nasi", ["fish"]), rope]
+}
