@@ -433,3 +433,63 @@ test "a book is the same as if what's restricted had never been written down" (s
   public = drafts.random_drafts(edit rng)
   expect print(drafts.with_restricted(public, edit rng)) == print(drafts.lift_file(public))
 }
+
+fn entry_xml(id: Str, headword: Str, inside: Str) -> Text {
+  "<entry id='{id}'><lexical-unit><form><text>{headword}</text></form></lexical-unit>{inside}</entry>"
+}
+
+fn sense_xml(id: Str, gloss: Str, inside: Str = "") -> Text {
+  "<sense id='{id}'><gloss lang='en'><text>{gloss}</text></gloss>{inside}</sense>"
+}
+
+const mark = "<trait name='restricted' value='true'/>"
+
+// The ways to write down a variant of the entry "main", which has a sense "fish" and a variant
+// "middle".
+type Way =
+  | in_main
+  | in_middle
+  | named_by_main
+  | naming_main
+  | of_main
+  | of_sense
+  | of_middle
+  | with_meaning
+
+// What a variant adds to the main entry, to the middle one and to the file.
+data Written { main: Text = "", middle: Text = "", file: Text = "" }
+
+fn write_variant(way: Way, id: Str, spelling: Str, labels: Str) -> Written {
+  inline = "<variant><form><text>{spelling}</text></form>{labels}</variant>"
+  inside = match way {
+    :in_main => return Written { main: inline }
+    :in_middle => return Written { middle: inline }
+    :named_by_main => ""
+    :naming_main => "<variant ref='main'/>"
+    :of_main => "<relation type='_component-lexeme' ref='main'/>"
+    :of_sense => "<relation type='variant-of' ref='fish'/>"
+    :of_middle => "<relation type='main' ref='middle'/>"
+    :with_meaning => "<relation type='main' ref='main'/>{sense_xml("{id}s", "crab")}"
+  }
+
+  main = if way is :named_by_main { "<variant ref='{id}'/>" } else { "" }
+  Written { main, file: entry_xml(id, spelling, inside + labels) }
+}
+
+fn family_file(variants: [Written], others: Str) -> Text {
+  in_main = variants.map(each => each.main).join("") + sense_xml("fish", "fish")
+  in_middle = variants.map(each => each.middle).join("") + "<relation type='main' ref='main'/>"
+  family = entry_xml("main", "tanu", in_main) + entry_xml("middle", "tinu", in_middle)
+  "<lift>{family}{variants.map(each => each.file).join("")}{others}</lift>"
+}
+
+test "a variant that's written down twice stays out, whichever is marked" {
+  marked = write_variant(each(Way.all), "1", "ota", mark)
+  unmarked = write_variant(each(Way.all), "2", "Ota", "")
+
+  // An unrelated word with that spelling is printed, and so is its variant.
+  homograph = entry_xml("3", "ota", sense_xml("3s", "reef"))
+    + entry_xml("4", "OTA", "<relation type='main' ref='3'/>")
+  others = each("", homograph)
+  expect print(family_file([marked, unmarked], others)) == print(family_file([], others))
+}
