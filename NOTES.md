@@ -9,9 +9,6 @@
 - **Is a restricted word's spelling secret, or only its entry?** We assume the spelling is. If an
   unrestricted entry has the same headword, and is printed with a gloss or a definition, the spelling
   is an ordinary word, and only the restricted entry is left out.
-- **If a variant is marked in its main entry, but also has an unmarked entry with a meaning of its
-  own, is it restricted?** We assume not, by the rule above, so it's still printed as that word's
-  variant. Mark its own entry too.
 
 ## Rules that must always hold
 1. A restricted entry appears nowhere: not as an entry, a variant, a cross-reference, a finder item
@@ -32,6 +29,8 @@
 - A mark on a meaning covers its subsenses. Marking every meaning restricts the entry.
 - An entry that shares an id with a restricted one is restricted.
 - A variant is restricted if any of its main entries is. Restricting a variant leaves its main entry.
+- A restricted variant is left out wherever it's written as a variant of the same word, even with a
+  meaning of its own or a homograph.
 - An entry with only blank senses is restricted if its `<variant ref>` names something restricted.
 - If a restricted entry's `<variant ref>` names one sense of another entry, only that sense goes.
 - A mark in the settings that nothing in the file has stops the run, since it may be misspelled.

@@ -56,6 +56,9 @@ pub data Entry {
   labels: List<Label> = [],  // from anywhere in the entry but its senses and variants
 }
 
+// Its own ids and its senses'.
+pub fn Entry.all_ids(self) -> List<Text> { @ids + @senses.flat_map(sense => sense.ids) }
+
 pub fn Entry.main_ids(self) -> List<Text> { @variant_of.map(link => link.target) }
 
 pub fn Entry.is_printable(self) -> Bool { not @is_deleted and not @headwords.is_empty() }

@@ -1,4 +1,5 @@
 // Removes what the community has restricted. The rest of the program sees only what's left.
+import ./copies { Copies }
 import ./lift { Entry, Form, Sense, Variant }
 import ./marks { Marks }
 import ./secrets { Secrets, is_exempt }
@@ -139,13 +140,18 @@ pub fn screen(entries: [Entry], marks: Marks, ordinary: [Text] = []) -> Screened
   spread(entries, edit hidden)
   is_restricted = entries.map(entry => is_marked(entry, marks) or is_tied(entry, hidden))
   spellings = secret_spellings(entries, is_restricted, hidden, marks)
+  restricted = Secrets.of(spellings, ordinary)
+  copies = Copies.of(entries, List.filled_by(entries.size, at => {
+    spellings_in(entries[at], is_restricted[at], hidden, marks)
+      .filter(word => restricted.found_in(word))
+  }))
 
   // A restricted spelling is an ordinary word if the book gives it a meaning. Keeping one spelling
   // secret may take away the meaning of another, so this goes on until none is lost.
-  var shared = look_alikes(entries, is_restricted, Secrets.of(spellings, ordinary))
+  var shared = look_alikes(entries, is_restricted, restricted)
   loop {
     secrets = Secrets.of(spellings, ordinary + copy shared)
-    screened = leave_out(entries, is_restricted, marks, hidden, secrets)
+    screened = leave_out(entries, is_restricted, marks, hidden, secrets, copies)
     defined = defined_among(shared, screened.entries)
     if defined == shared {
       prove every text in spellings {
@@ -193,6 +199,7 @@ fn leave_out(
   marks: Marks,
   restricted_ids: Set<Text>,
   secrets: Secrets,
+  copies: Copies,
 ) -> Screened {
   proved require is_restricted.size == entries.size
   proved require every at, entry in entries {
@@ -206,7 +213,7 @@ fn leave_out(
   claim every kept in result.entries { secrets.are_absent_from(kept) }
 
   var hidden = restricted_ids
-  is_revealing = find_revealing(entries, secrets)
+  is_revealing = find_revealing(entries, secrets, copies)
   hide_chosen(entries, is_revealing, edit hidden)
 
   var kept = List<Entry>(), omissions = List<Omission>()
@@ -217,7 +224,7 @@ fn leave_out(
       continue
     }
 
-    (cleaned, had_secret) = clean(entry, marks, hidden, secrets)
+    (cleaned, had_secret) = clean(at, entry, marks, hidden, secrets, copies)
     if had_secret { omissions.push(:part_of(entry.headwords[0].text)) }
     kept.push(cleaned)
   }
@@ -279,13 +286,15 @@ fn texts_of(forms: [Form]) -> List<Text> {
 
 // Says of each entry whether printing it would give a restricted word away. An id usually spells
 // its headword, so even a variant's broken link can show whose variant it is.
-fn find_revealing(entries: [Entry], secrets: Secrets) -> List<Bool> {
+fn find_revealing(entries: [Entry], secrets: Secrets, copies: Copies) -> List<Bool> {
   claim result.size == entries.size
   claim every at, entry in entries { result[at] or secrets.are_absent_from_frame(entry) }
 
-  known = Set.of(entries.flat_map(entry => entry.ids + entry.senses.flat_map(sense => sense.ids)))
-  entries.map(entry => {
+  known = Set.of(entries.flat_map(entry => entry.all_ids()))
+  List.filled_by(entries.size, at => {
+    entry = entries[at]
     secrets.in_frame_of(entry)
+      or copies.has_entry(at, entry)
       or entry.main_ids().any(id => not known.has(id) and secrets.found_in(id))
   })
 }
@@ -302,7 +311,14 @@ fn hide_chosen(entries: [Entry], is_chosen: [Bool], edit hidden: Set<Text>) {
 }
 
 // Returns what may be printed of an entry, and whether an unmarked part of it had a secret.
-fn clean(entry: Entry, marks: Marks, hidden: Set<Text>, secrets: Secrets) -> (Entry, Bool) {
+fn clean(
+  at: Size,
+  entry: Entry,
+  marks: Marks,
+  hidden: Set<Text>,
+  secrets: Secrets,
+  copies: Copies,
+) -> (Entry, Bool) {
   proved require not marks.found_in(entry.labels), secrets.are_absent_from_frame(entry)
   proved require not has_any(hidden, entry.ids), not has_any(hidden, entry.main_ids())
   claim has_no_mark(result.0, marks)
@@ -310,7 +326,7 @@ fn clean(entry: Entry, marks: Marks, hidden: Set<Text>, secrets: Secrets) -> (En
   claim secrets.are_absent_from(result.0)
 
   unmarked = public_part(entry, marks, hidden)
-  cleaned = secrets.removed_from(unmarked)
+  cleaned = secrets.removed_from(copies.removed_from(at, unmarked))
   has_changed = cleaned != unmarked
   (cleaned, has_changed)
 }
@@ -357,9 +373,7 @@ fn marked_ids(entry: Entry, marks: Marks) -> List<Text> {
 }
 
 // The ids that are hidden along with this entry.
-fn owned_ids(entry: Entry) -> List<Text> {
-  entry.ids + entry.senses.flat_map(sense => sense.ids) + variant_targets(entry.variants)
-}
+fn owned_ids(entry: Entry) -> List<Text> { entry.all_ids() + variant_targets(entry.variants) }
 
 fn variant_targets(variants: [Variant]) -> List<Text> {
   variants.filter_map(variant => variant.target)

@@ -178,3 +178,9 @@ test "a variant whose own entry is marked isn't shown in its main entry, even if
   rope = Entry { ..word("nesi", ["rope"]), ids: ["2"] }
   expect screened([main, own, rope]) == [word("nasi", ["fish"]), rope]
 }
+
+test "a copy of a restricted variant stays if its spelling is listed as ordinary" {
+  main = Entry { ..word("nasi", ["fish"]), variants: [Variant { forms: local("nesi") }] }
+  own = Entry { ..variant_of("nasi", "nesi"), labels: restricted() }
+  expect screen([main, own], Marks.usual_and([]), ordinary: ["nesi"]).entries == [main]
+}
