@@ -493,3 +493,13 @@ test "a variant that's written down twice stays out, whichever is marked" {
   others = each("", homograph)
   expect print(family_file([marked, unmarked], others)) == print(family_file([], others))
 }
+
+test "a variant of a restricted word stays out if its link is in a sense, or to a deleted copy" {
+  secret = entry_xml("ata_2", "ata", mark + sense_xml("mask", "mask"))
+  variant = each(
+    entry_xml("1", "ito", sense_xml("1s", "mask", "<relation type='variant-of' ref='ata_2'/>")),
+    entry_xml("1", "ito", "<relation type='main' ref='ata_1'/>")
+      + "<entry id='ata_1' dateDeleted='2020-01-01'/>",
+  )
+  expect print("<lift>{secret}{variant}</lift>") == print("<lift/>")
+}
