@@ -455,6 +455,9 @@ type Way =
   | of_sense
   | of_middle
   | with_meaning
+  | in_meaning
+  | with_subsense
+  | in_blank_sense
 
 // What a variant adds to the main entry, to the middle one and to the file.
 data Written { main: Text = "", middle: Text = "", file: Text = "" }
@@ -470,6 +473,13 @@ fn write_variant(way: Way, id: Str, spelling: Str, labels: Str) -> Written {
     :of_sense => "<relation type='variant-of' ref='fish'/>"
     :of_middle => "<relation type='main' ref='middle'/>"
     :with_meaning => "<relation type='main' ref='main'/>{sense_xml("{id}s", "crab")}"
+    :in_meaning => sense_xml("{id}s", "crab", "<relation type='main' ref='fish'/>")
+    :with_subsense => sense_xml(
+      "{id}s",
+      "crab",
+      "<relation type='main' ref='main'/><subsense id='{id}t'><gloss lang='en'><text>reef</text></gloss></subsense>",
+    )
+    :in_blank_sense => "<sense><relation type='main' ref='middle'/></sense>"
   }
 
   main = if way is :named_by_main { "<variant ref='{id}'/>" } else { "" }
@@ -502,4 +512,22 @@ test "a variant of a restricted word stays out if its link is in a sense, or to 
       + "<entry id='ata_1' dateDeleted='2020-01-01'/>",
   )
   expect print("<lift>{secret}{variant}</lift>") == print("<lift/>")
+}
+
+test "however a restricted word's variant is linked, neither it nor a mention of it is printed" {
+  variant = write_variant(each(Way.all), "1", "ota", "")
+  mention = "<example><form><text>ko ota</text></form></example><relation type='see' ref='1'/>"
+  file = family_file([variant], entry_xml("2", "nu", sense_xml("2s", "reef", mention)))
+  printed = print(file.replace("<entry id='main'>", "<entry id='main'>{mark}"))
+  expect printed.page == print("<lift>{entry_xml("2", "nu", sense_xml("2s", "reef"))}</lift>").page
+}
+
+test "a broken link that spells a restricted word takes its variant out, whatever broke it" {
+  variant = write_variant(each(Way.all), "1", "ota", "")
+  if not variant.file.contains("ref='main'") { return }
+
+  secret = entry_xml("ata_2", "ata", mark)
+  stale = each("", "<entry id='ata_1'/>", "<entry id='ata_1' dateDeleted='2020-01-01'/>")
+  file = variant.file.replace("ref='main'", "ref='ata_1'")
+  expect print("<lift>{secret}{stale}{file}</lift>") == print("<lift/>")
 }
