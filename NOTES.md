@@ -29,6 +29,8 @@
 - A mark on a meaning covers its subsenses. Marking every meaning restricts the entry.
 - An entry that shares an id with a restricted one is restricted.
 - A variant is restricted if any of its main entries is. Restricting a variant leaves its main entry.
+- A meaning is restricted if a relation in it says that it's a variant of something restricted.
+- A variant is left out if its link is broken and the id has a restricted spelling.
 - A restricted variant is left out wherever it's written as a variant of the same word, even with a
   meaning of its own or a homograph.
 - An entry with only blank senses is restricted if its `<variant ref>` names something restricted.

@@ -50,7 +50,7 @@ fn direct_mains(entries: [Entry]) -> List<List<Size>> {
 
   var mains = List.filled(entries.size, List<Size>())
   for at, entry in entries {
-    for id in entry.main_ids() { mains[at].extend(owners.get(id) else continue) }
+    for id in entry.all_main_ids() { mains[at].extend(owners.get(id) else continue) }
     for id in entry.variants.filter_map(variant => variant.target) {
       named = owners.get(id) else continue
       for variant in named { mains[variant].push(at) }

@@ -94,6 +94,7 @@ def read_senses(entry):
 def read_sense(sense, parent):
     grammar = sense.find("grammatical-info")
     examples = [read_example(example) for example in sense.findall("example")]
+    relations = sense.findall("relation")
     return Sense(
         ids=read_ids(sense),
         word_class=parent.word_class if grammar is None else attribute(grammar, "value"),
@@ -101,7 +102,8 @@ def read_sense(sense, parent):
         glosses=read_forms(sense.findall("gloss")),
         definitions=read_forms(sense.findall("definition/form")),
         examples=[example for example in examples if example.forms or example.translations],
-        relations=[read_relation(relation) for relation in sense.findall("relation")],
+        relations=[read_relation(relation) for relation in relations],
+        main_ids=parent.main_ids + [attribute(relation, "ref") for relation in relations if is_main_link(relation)],
         labels=parent.labels + read_labels(sense, apart_from={"subsense", "example"}),
     )
 
@@ -120,7 +122,7 @@ def read_relation(relation):
 
 
 def is_main_link(relation):
-    """Whether the relation says that its entry is a variant of its target."""
+    """Whether the relation says that its entry or sense is a variant of its target."""
     kind = attribute(relation, "type")
     if kind == COMPONENT:
         return relation.find("trait[@name='complex-form-type']") is None

@@ -24,8 +24,8 @@ pub data Variant {
 
 pub data Example { forms: List<Form>, translations: List<Form> = [], labels: List<Label> = [] }
 
-// A subsense follows its parent as a sense of its own. It has all of its parent's labels, and its
-// parent's dialects and word class unless it gives its own.
+// A subsense follows its parent as a sense of its own. It has all of its parent's labels and main
+// ids, and its parent's dialects and word class unless it gives its own.
 pub data Sense {
   ids: List<Text> = [],
   word_class: Text = "",
@@ -34,6 +34,7 @@ pub data Sense {
   definitions: List<Form> = [],
   examples: List<Example> = [],
   relations: List<Relation> = [],
+  main_ids: List<Text> = [],  // what its relations say that it's a variant of
   labels: List<Label> = [],
 }
 
@@ -60,6 +61,11 @@ pub data Entry {
 pub fn Entry.all_ids(self) -> List<Text> { @ids + @senses.flat_map(sense => sense.ids) }
 
 pub fn Entry.main_ids(self) -> List<Text> { @variant_of.map(link => link.target) }
+
+// What the entry or any of its senses is a variant of.
+pub fn Entry.all_main_ids(self) -> List<Text> {
+  @main_ids() + @senses.flat_map(sense => sense.main_ids)
+}
 
 pub fn Entry.is_printable(self) -> Bool { not @is_deleted and not @headwords.is_empty() }
 

@@ -39,6 +39,7 @@ spec fn avoids(entry: Entry, ids: Set<Text>) -> Bool {
     and every relation in entry.relations { not ids.has(relation.target) }
     and every sense in entry.senses {
       every id in sense.ids { not ids.has(id) }
+        and every id in sense.main_ids { not ids.has(id) }
         and every relation in sense.relations { not ids.has(relation.target) }
     }
 }
@@ -82,10 +83,17 @@ spec fn is_marked_whole(entry: Entry, marks: Marks) -> Bool {
 
 // Whether `ids` has the variants of all that it has, whichever end the link is written at.
 spec fn has_every_variant(ids: Set<Text>, entries: [Entry]) -> Bool {
-  every entry in entries {
-    if any link in entry.variant_of { ids.has(link.target) }
-        or any id in entry.ids { ids.has(id) } {
-      covers(ids, entry)
+  every entry in entries { has_variants_in(ids, entry) }
+}
+
+spec fn has_variants_in(ids: Set<Text>, entry: Entry) -> Bool {
+  if any link in entry.variant_of { ids.has(link.target) } or any id in entry.ids { ids.has(id) } {
+    covers(ids, entry)
+  } else {
+    every sense in entry.senses {
+      if any main in sense.main_ids { ids.has(main) } {
+        every id in sense.ids { ids.has(id) }
+      }
     }
   }
 }
@@ -290,12 +298,12 @@ fn find_revealing(entries: [Entry], secrets: Secrets, copies: Copies) -> List<Bo
   claim result.size == entries.size
   claim every at, entry in entries { result[at] or secrets.are_absent_from_frame(entry) }
 
-  known = Set.of(entries.flat_map(entry => entry.all_ids()))
+  known = Set.of(entries.flat_map(entry => if entry.is_printable() { entry.all_ids() } else { [] }))
   List.filled_by(entries.size, at => {
     entry = entries[at]
     secrets.in_frame_of(entry)
       or copies.has_entry(at, entry)
-      or entry.main_ids().any(id => not known.has(id) and secrets.found_in(id))
+      or entry.all_main_ids().any(id => not known.has(id) and secrets.found_in(id))
   })
 }
 
@@ -383,8 +391,12 @@ fn variant_targets(variants: [Variant]) -> List<Text> {
 fn is_tied(entry: Entry, hidden: Set<Text>) -> Bool {
   has_any(hidden, entry.ids)
     or has_any(hidden, entry.main_ids())
-    or loses_every_meaning(entry, sense => has_any(hidden, sense.ids))
+    or loses_every_meaning(entry, sense => is_tied_sense(sense, hidden))
     or only_points_to(entry, hidden)
+}
+
+fn is_tied_sense(sense: Sense, hidden: Set<Text>) -> Bool {
+  has_any(hidden, sense.ids) or has_any(hidden, sense.main_ids)
 }
 
 // A link between variants may be written at either end. If this end has only blank senses, the
@@ -401,10 +413,17 @@ fn spread(entries: [Entry], edit hidden: Set<Text>) {
   claim has_every_variant(hidden, entries)
 
   loop {
-    reached = entries.flat_map(entry => if is_tied(entry, hidden) { owned_ids(entry) } else { [] })
+    reached = entries.flat_map(entry => tied_ids(entry, hidden))
     if reached.all(id => hidden.has(id)) { return }
     hidden.extend(reached)
   }
+}
+
+fn tied_ids(entry: Entry, hidden: Set<Text>) -> List<Text> {
+  claim if every id in result { hidden.has(id) } { has_variants_in(hidden, entry) }
+
+  if is_tied(entry, hidden) { return owned_ids(entry) }
+  entry.senses.filter(sense => is_tied_sense(sense, hidden)).flat_map(sense => sense.ids)
 }
 
 fn is_withheld(variant: Variant, marks: Marks, hidden: Set<Text>) -> Bool {
@@ -418,7 +437,7 @@ fn public_part(entry: Entry, marks: Marks, hidden: Set<Text>) -> Entry {
   }
 
   senses = entry.senses
-    .filter(sense => not marks.found_in(sense.labels) and not has_any(hidden, sense.ids))
+    .filter(sense => not marks.found_in(sense.labels) and not is_tied_sense(sense, hidden))
     .map(sense => Sense {
       ..sense,
       examples: sense.examples.filter(example => not marks.found_in(example.labels)),

@@ -184,3 +184,14 @@ test "a copy of a restricted variant stays if its spelling is listed as ordinary
   own = Entry { ..variant_of("nasi", "nesi"), labels: restricted() }
   expect screen([main, own], Marks.usual_and([]), ordinary: ["nesi"]).entries == [main]
 }
+
+test "a meaning that's a variant of a restricted word goes alone, with what leads to it" {
+  both = Entry {
+    ..word("nasi"),
+    senses: [Sense { ..sense("face"), main_ids: ["nakur"] }, sense("fish")],
+  }
+
+  rope = Entry { ..word("nosi"), relations: see("face") }
+  expect screened([variant_of("face", "nesi"), both, rope, secret_word()])
+    == [word("nasi", ["fish"]), word("nosi")]
+}
