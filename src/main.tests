@@ -116,6 +116,8 @@ test "the usual marks restrict, whether or not the community has its own" with s
     `<trait name="DoNotPublishIn" value="Main Dictionary"/>`,
     `<note type="restrictions"><form lang="en"><text>Chiefs only</text></form></note>`,
     `<note><form lang="bi"><text>Jif nomo</text></form><form lang="en"><text>Restricted</text></form></note>`,
+    `<trait name="access" value="sacred, restricted"/>`,
+    `<restricted>true</restricted>`,
   )
   with_tool(() => {
     write_file("words.lift", words.replace(`<entry id="nu">`, `<entry id="nu">` + mark))
