@@ -136,6 +136,8 @@ test "a mark is read on any part of an entry" {
     "><note type='tabu'>{form("en", "yes")}</note>",
     "><field name='tabu'>yes</field>",
     "><note type='usage' tabu='yes'/>",
+    "><tabu>yes</tabu>",
+    "><tabu>{form("en", "yes")}</tabu>",
   )
   pieces = every_part.split_text("#>").list()
   for at in 1..pieces.size {

@@ -15,3 +15,17 @@ test "other labels don't" {
   expect not restricts("status", each("unrestricted", "confirmed", "men", ""))
   expect not restricts("", "Its use is restricted to the coast")
 }
+
+test "a mark that stands alone in a value restricts, whatever is around it" (
+  before: Text,
+  after: Text,
+) {
+  mark = each("restricted", "Men-only")
+  (opening, closing) =
+    each((", ", ","), ("; ", ";"), (". ", "."), (": ", "!"), ("/", "/"), (" (", ")"))
+  expect restricts("access", "sacred {before}{opening}{mark}{closing}{after}")
+}
+
+test "a later part of a value that only uses the word doesn't restrict" {
+  expect not restricts("usage", each("Rare; restricted to the coast", "open, not restricted"))
+}
