@@ -23,7 +23,8 @@
 ## Other rules
 ### Restrictions
 - A label that's named with a mark doesn't restrict if its whole value is `no`, `false` or `0`.
-- An attribute that LIFT doesn't define counts as a label on any part, as in `<gloss restricted="true">`.
+- An attribute or an element that LIFT doesn't define counts as a label on any part, as in
+  `<gloss restricted="true">` or `<restricted/>`.
 - `do-not-publish-in` restricts whichever publication it names.
 - A mark on any other part, such as a pronunciation, restricts the entry or meaning that it's in.
 - A mark on a meaning covers its subsenses. Marking every meaning restricts the entry.

@@ -43,11 +43,13 @@ alphabet is required.
 
 ## Restricted words
 An entry, a meaning, a variant or an example is restricted if it has a trait, note, field or
-annotation that's named with a mark, or whose value begins with one. `restricted`, `restriction`,
-`restrictions` and `do-not-publish` are always marks. So each of these works:
+annotation that's named with a mark, or whose value begins with one, or has one by itself as an item
+or a sentence. `restricted`, `restriction`, `restrictions` and `do-not-publish` are always marks. So
+each of these works:
 
     <trait name="restricted" value="true"/>
     <trait name="status" value="restricted"/>
+    <trait name="access" value="sacred, restricted"/>
     <trait name="do-not-publish-in" value="Main Dictionary"/>
     <note type="restrictions"><form lang="en"><text>Chiefs only</text></form></note>
 

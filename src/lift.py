@@ -8,7 +8,13 @@ from stet import Entry, Example, Form, Label, MainLink, Relation, Sense, Unreada
 DIALECT_TRAITS = {"dialect", "dialects", "dialect-label", "dialect-labels"}
 VARIANT_RELATIONS = {"variant-of", "main", "main-entry"}
 
-# Any other attribute was added by hand, and may be a mark such as restricted="true".
+# Any other element or attribute was added by hand, and may be a mark such as restricted="true".
+LIFT_ELEMENTS = {
+    "annotation", "citation", "definition", "etymology", "example", "field", "form", "gloss",
+    "grammatical-info", "illustration", "label", "lexical-unit", "main", "media", "note",
+    "pronunciation", "relation", "reversal", "sense", "span", "subsense", "text", "trait",
+    "translation", "variant",
+}
 LIFT_ATTRIBUTES = {"id", "guid", "ref", "order", "source", "dateCreated", "dateModified", "dateDeleted"}
 ATTRIBUTES_BY_TAG = {
     "annotation": {"name", "value", "who", "when"},
@@ -148,9 +154,14 @@ def read_labels(owner, apart_from=()):
                 labels.append(Label(attribute(element, "name"), attribute(element, "value")))
             elif element.tag in ("note", "field"):
                 name = attribute(element, "type") or attribute(element, "name")
-                texts = [text_of(form) for form in element.findall("form")] or [text_of(element)]
-                labels.extend(Label(name, text) for text in texts)
+                labels.extend(labels_of_text(name, element))
+            elif element.tag not in LIFT_ELEMENTS:
+                labels.extend(labels_of_text(element.tag, element))
     return labels
+
+
+def labels_of_text(name, element):
+    return [Label(name, text_of(form)) for form in element.findall("form") or [element]]
 
 
 def added_attributes(element):

@@ -4,8 +4,8 @@
 // A text in one language or writing system. It's never blank.
 pub data Form { language: Text, text: Text }
 
-// A trait, an annotation, a note, a field or an extra attribute. Any of them may be a mark of
-// restriction.
+// A trait, an annotation, a note, a field, or an extra element or attribute. Any of them may be a
+// mark of restriction.
 pub data Label { name: Text, value: Text }
 
 // A cross-reference to the entry or the sense whose id is `target`.

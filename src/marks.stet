@@ -20,12 +20,23 @@ pub fn Marks.usual_and(names: [Text]) -> Marks { Marks.only(usual_marks + names)
 
 pub fn Marks.found_in(self, labels: [Label]) -> Bool { labels.any(label => @matches(label)) }
 
-// A mark may be anywhere in a label's name, but has to begin its value, since a note can use the
-// same word in passing.
+// What separates a value's items or sentences.
+const separators = ascii_set(",;:.!?/()")
+
+// A mark may be anywhere in a label's name. But a note can use the same word in passing, so in a
+// value it has to come first, or to stand alone as it does in "sacred, restricted".
 fn Marks.matches(self, label: Label) -> Bool {
   name = spelling.pieces(label.name)
   value = spelling.pieces(label.value)
-  @phrases.any(phrase => begins_with(value, phrase) or contains(name, phrase) and not is_no(value))
+  @phrases.any(phrase => {
+    begins_with(value, phrase)
+      or contains(value, phrase) and stands_alone(label.value, phrase)
+      or contains(name, phrase) and not is_no(value)
+  })
+}
+
+fn stands_alone(value: Str, phrase: [Text]) -> Bool {
+  value.split_in(separators).any(item => spelling.pieces(item) == phrase)
 }
 
 // A longer value, such as "no women", is a restriction.
