@@ -26,3 +26,7 @@ test "a mistake is refused" {
   mistake = each(Mistake.all)
   expect Community.parse(mistake.text) fails BadSettings { reason: mistake.reason }
 }
+
+test "marks aren't read as letters in a file whose lines end with a carriage return" {
+  expect Community.parse("alphabet: a n\rrestricted marks: tabu\r").marks == ["tabu"]
+}
