@@ -30,3 +30,14 @@ test "a mistake is refused" {
 test "marks aren't read as letters in a file whose lines end with a carriage return" {
   expect Community.parse("alphabet: a n\rrestricted marks: tabu\r").marks == ["tabu"]
 }
+
+test "settings mean the same however their lines end, whichever comes first" {
+  ending = each("\r\n", "\r", "\u{b}", "\u{c}", "\u{85}", "\u{2028}", "\u{2029}")
+  lines: List<Text> = ["alphabet: a n", "# ours", "title: Words", "restricted marks: tabu"]
+  first = each(0..lines.size)
+  text = (lines[first..] + lines[..first]).join("\n")
+  expect Community.parse(text.replace("\n", ending)) == Community.parse(text)
+  expect Community.parse("{text}\nb".replace("\n", ending)) fails BadSettings {
+    reason: "line 5: expected a name, a colon and a value",
+  }
+}
