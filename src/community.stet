@@ -53,7 +53,7 @@ pub fn Community.parse(text: Str) -> Community {
 // An unknown line is refused, since a misspelled setting could publish restricted words.
 fn read_values(text: Str) -> Map<Setting, Text> {
   var values = Map<Setting, Text>()
-  for index, untrimmed in text.trim_prefix("\u{feff}").lines() {
+  for index, untrimmed in split_lines(text.trim_prefix("\u{feff}")) {
     line = unicode.trim(untrimmed)
     if line.is_empty() or line.starts_with("#") { continue }
 
@@ -69,6 +69,16 @@ fn read_values(text: Str) -> Map<Setting, Text> {
   }
 
   values
+}
+
+// Editors on a Mac may end a line with a carriage return or one of Unicode's own line breaks.
+fn split_lines(text: Str) -> List<Text> {
+  unicode
+    .split_where(
+      text.replace("\r\n", "\n"),
+      c => c is '\n'..='\r' | '\u{85}' | '\u{2028}' | '\u{2029}',
+    )
+    .map(line => copy line)
 }
 
 fn read_alphabet(setting: Setting, value: Str) -> Alphabet {
