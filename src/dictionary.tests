@@ -169,3 +169,14 @@ test "variants that go in a circle or lead nowhere are broken" {
   expect dictionary.broken.map(broken => "{broken.target} {broken.fault}")
     == ["e dead_end", "a dead_end", "i dead_end", "gone missing", "o dead_end"]
 }
+
+test "references to and from a meaning that was left out don't pass to the word's other meanings" {
+  canoe = Sense { ..sense("canoe for nakur"), relations: see("oka") }
+  dictionary = compiled([
+    Entry { ..word("ngai"), senses: [sense("tree"), canoe] },
+    Entry { ..word("oka", ["canoe"]), relations: see("canoe for nakur") },
+    Entry { ..word("nakur"), labels: restricted() },
+  ])
+  expect dictionary.articles.map(article => article.references.size) == [0, 0]
+  expect dictionary.broken == []
+}
