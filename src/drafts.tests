@@ -127,10 +127,11 @@ pub fn with_restricted(drafts: [Draft], edit rng: Rng) -> Text {
   xml.add("<relation type='main' ref='{pick(["x", "xs"], edit rng)}'/></entry>")
 
   lines = lift_file(drafts).lines().map(line => copy line)
+  var left_out: List<Text> = ["x", "xs", "xv"]
   for at, draft in drafts {
     var line = copy lines[at + 1]
     id = pick(["x", "xs", "xv"], edit rng)
-    see = "<relation type='see' ref='{id}'/>"
+    see = "<relation type='see' ref='{pick(left_out, edit rng)}'/>"
     var extras: List<Text> = [
       see,
       "<variant>{form("ito")}</variant>",
@@ -154,10 +155,28 @@ pub fn with_restricted(drafts: [Draft], edit rng: Rng) -> Text {
       line = line.replace("</sense>", pick(in_sense, edit rng) + "</sense>")
     }
 
+    if line.contains("<gloss") and rng.chance(0.5) {
+      line = line.replace("</entry>", revealing_sense("y{at}", edit rng) + "</entry>")
+      left_out.push("y{at}")
+    }
+
     xml.add(line.replace("</lexical-unit>", "</lexical-unit>" + rng.sample(extras, 2).join("")))
   }
 
   xml + "</lift>"
+}
+
+// An unmarked meaning, all of whose text has a restricted word.
+fn revealing_sense(id: Str, edit rng: Rng) -> Text {
+  text = pick(
+    [
+      "<gloss lang='en'><text>crab for ata</text></gloss>",
+      "<definition>{form("a small ito")}</definition>",
+      "<example>{form("ko ata")}</example>",
+    ],
+    edit rng,
+  )
+  "<sense id='{id}'>{text}<relation type='see' ref='e{rng.below(3)}'/></sense>"
 }
 
 fn sense_xml(sense: DraftSense, id: Id) -> Text {
