@@ -40,6 +40,7 @@
 - Restricted spellings are matched as whole words, in any case and any language. One that's inside a
   longer word, as with an affix, isn't found. The title and language tags aren't searched.
 - An entry is left out whole if its headword, a dialect or a word class has a restricted spelling.
+- A meaning that loses all its text for restricted spellings loses the references to and from it too.
 - A reference to something restricted isn't listed as broken. A broken id that has a restricted
   spelling is listed as `(not shown)`.
 - Homographs and meanings are numbered after the restricted ones are removed, so there are no gaps.
@@ -50,7 +51,8 @@
 - Glosses, definitions and examples are printed in every language. Notes, pronunciations,
   etymologies, pictures and LIFT's own reversals aren't used.
 - Headwords that differ only by an invisible character or the shape of an apostrophe are homographs.
-- A subsense is numbered as a meaning of its own. A sense with no text isn't printed.
+- A subsense is numbered as a meaning of its own. A sense with no text isn't printed, and the
+  references to and from it are its word's.
 - Dialects come from `dialect` and `dialect-labels` traits. A meaning with none has its entry's.
 - A deleted entry, or one with no headword, isn't printed, and a reference to it is broken.
 - A reference to an id that two entries or senses have is broken.

@@ -151,8 +151,20 @@ pub fn with_restricted(drafts: [Draft], edit rng: Rng) -> Text {
       "<gloss lang='bi'><text>reef ito</text></gloss>",
       "<subsense>{gloss}{mark}</subsense>",
     ]
+
+    // Adding a restricted word to a blank sense would make it a revealing one, as is done below.
     if line.contains("<gloss") {
-      line = line.replace("</sense>", pick(in_sense, edit rng) + "</sense>")
+      extra = pick(in_sense, edit rng)
+      is_mention = extra.contains("Ata") or extra.contains("ito")
+      parts = line.split_text("</sense>").list()
+      line = parts[..parts.size - 1]
+          .map(part => if is_mention and not part.contains("<gloss") {
+            "{part}</sense>"
+          } else {
+            "{part}{extra}</sense>"
+          })
+          .join("")
+        + parts[parts.size - 1]
     }
 
     if line.contains("<gloss") and rng.chance(0.5) {

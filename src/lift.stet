@@ -36,6 +36,7 @@ pub data Sense {
   relations: List<Relation> = [],
   main_ids: List<Text> = [],  // what its relations say that it's a variant of
   labels: List<Label> = [],
+  is_emptied: Bool = false,  // it's blank only because all of its text had a restricted word
 }
 
 pub fn Sense.is_defined(self) -> Bool { not (@glosses.is_empty() and @definitions.is_empty()) }

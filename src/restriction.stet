@@ -237,8 +237,45 @@ fn leave_out(
     kept.push(cleaned)
   }
 
+  emptied = Set.of(kept.flat_map(entry => emptied_ids(entry)))
+  var unlinked = List<Entry>()
+  for entry in kept {
+    prove has_no_mark(entry, marks) and avoids(entry, hidden) and secrets.are_absent_from(entry)
+    unlinked.push(without_emptied_references(entry, emptied))
+  }
+
   restricted_count = is_restricted.count(flag => flag)
-  Screened { entries: kept, omissions, restricted_count, hidden, secrets }
+  Screened { entries: unlinked, omissions, restricted_count, hidden, secrets }
+}
+
+fn emptied_ids(entry: Entry) -> List<Text> {
+  entry.senses.filter(sense => sense.is_emptied).flat_map(sense => sense.ids)
+}
+
+// The references to and from a meaning that has lost all its text would pass to its word, and so
+// seem to be about the word's other meanings.
+fn without_emptied_references(entry: Entry, emptied: Set<Text>) -> Entry {
+  claim every marks: Marks {
+    if has_no_mark(entry, marks) { has_no_mark(result, marks) }
+  }
+
+  claim every ids: Set<Text> {
+    if avoids(entry, ids) { avoids(result, ids) }
+  }
+
+  claim every secrets: Secrets {
+    if secrets.are_absent_from(entry) { secrets.are_absent_from(result) }
+  }
+
+  senses = entry.senses.map(sense => Sense {
+    ..sense,
+    relations: sense.relations.filter(
+      relation => not (sense.is_emptied or emptied.has(relation.target))
+    ),
+  })
+
+  relations = entry.relations.filter(relation => not emptied.has(relation.target))
+  Entry { ..entry, senses, relations }
 }
 
 fn secret_spellings(

@@ -106,13 +106,15 @@ pub fn Secrets.removed_from(self, entry: Entry) -> Entry {
 }
 
 fn Secrets.removed_from_sense(self, sense: Sense) -> Sense {
-  Sense {
+  rest = Sense {
     ..sense,
     glosses: sense.glosses.filter(form => not @found_in(form.text)),
     definitions: sense.definitions.filter(form => not @found_in(form.text)),
     examples: sense.examples.filter(example => not @in_example(example)),
     relations: sense.relations.filter(relation => not @found_in(relation.kind)),
   }
+
+  Sense { ..rest, is_emptied: rest.is_blank() and not sense.is_blank() }
 }
 
 fn Secrets.in_variant(self, variant: Variant) -> Bool {
