@@ -531,3 +531,9 @@ test "a broken link that spells a restricted word takes its variant out, whateve
   file = variant.file.replace("ref='main'", "ref='ata_1'")
   expect print("<lift>{secret}{stale}{file}</lift>") == print("<lift/>")
 }
+
+test "a variant with a blank sense isn't taken for the main entry that it names" {
+  link = "<variant ref='1'><trait name='dialect' value='South'/></variant>"
+  file = entry_xml("1", "nu", sense_xml("1s", "fish")) + entry_xml("2", "nga", "{link}<sense/>")
+  expect read_lines(print("<lift>{file}</lift>").page).last() == "item nu | also nga [South]"
+}
