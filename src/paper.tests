@@ -451,6 +451,8 @@ type Way =
   | in_middle
   | named_by_main
   | naming_main
+  | naming_sense
+  | naming_middle
   | of_main
   | of_sense
   | of_middle
@@ -462,13 +464,15 @@ type Way =
 // What a variant adds to the main entry, to the middle one and to the file.
 data Written { main: Text = "", middle: Text = "", file: Text = "" }
 
-fn write_variant(way: Way, id: Str, spelling: Str, labels: Str) -> Written {
-  inline = "<variant><form><text>{spelling}</text></form>{labels}</variant>"
+fn write_variant(way: Way, id: Str, spelling: Str, extra: Str) -> Written {
+  inline = "<variant><form><text>{spelling}</text></form>{extra}</variant>"
   inside = match way {
     :in_main => return Written { main: inline }
     :in_middle => return Written { middle: inline }
     :named_by_main => ""
     :naming_main => "<variant ref='main'/>"
+    :naming_sense => "<variant ref='fish'/>"
+    :naming_middle => "<variant ref='middle'><trait name='dialect' value='South'/></variant>"
     :of_main => "<relation type='_component-lexeme' ref='main'/>"
     :of_sense => "<relation type='variant-of' ref='fish'/>"
     :of_middle => "<relation type='main' ref='middle'/>"
@@ -483,7 +487,7 @@ fn write_variant(way: Way, id: Str, spelling: Str, labels: Str) -> Written {
   }
 
   main = if way is :named_by_main { "<variant ref='{id}'/>" } else { "" }
-  Written { main, file: entry_xml(id, spelling, inside + labels) }
+  Written { main, file: entry_xml(id, spelling, inside + extra) }
 }
 
 fn family_file(variants: [Written], others: Str) -> Text {
@@ -495,7 +499,7 @@ fn family_file(variants: [Written], others: Str) -> Text {
 
 test "a variant that's written down twice stays out, whichever is marked" {
   marked = write_variant(each(Way.all), "1", "ota", mark)
-  unmarked = write_variant(each(Way.all), "2", "Ota", "")
+  unmarked = write_variant(each(Way.all), "2", "Ota", each("", "<sense/>"))
 
   // An unrelated word with that spelling is printed, and so is its variant.
   homograph = entry_xml("3", "ota", sense_xml("3s", "reef"))
@@ -523,7 +527,7 @@ test "however a restricted word's variant is linked, neither it nor a mention of
 }
 
 test "a broken link that spells a restricted word takes its variant out, whatever broke it" {
-  variant = write_variant(each(Way.all), "1", "ota", "")
+  variant = write_variant(each(Way.all), "1", "ota", each("", "<sense/>"))
   if not variant.file.contains("ref='main'") { return }
 
   secret = entry_xml("ata_2", "ata", mark)
@@ -536,4 +540,10 @@ test "a variant with a blank sense isn't taken for the main entry that it names"
   link = "<variant ref='1'><trait name='dialect' value='South'/></variant>"
   file = entry_xml("1", "nu", sense_xml("1s", "fish")) + entry_xml("2", "nga", "{link}<sense/>")
   expect read_lines(print("<lift>{file}</lift>").page).last() == "item nu | also nga [South]"
+}
+
+test "a blank sense in a variant's entry changes nothing, however the variant is linked" {
+  way = each(Way.all)
+  expect print(family_file([write_variant(way, "1", "ota", "<sense/>")], ""))
+    == print(family_file([write_variant(way, "1", "ota", "")], ""))
 }
