@@ -34,7 +34,7 @@
 - A variant is left out if its link is broken and the id has a restricted spelling.
 - A restricted variant is left out wherever it's written as a variant of the same word, even with a
   meaning of its own or a homograph.
-- An entry with only blank senses is restricted if its `<variant ref>` names something restricted.
+- If an entry with only blank senses has a `<variant ref>`, restricting either end restricts both.
 - If a restricted entry's `<variant ref>` names one sense of another entry, only that sense goes.
 - A mark in the settings that nothing in the file has stops the run, since it may be misspelled.
 - Restricted spellings are matched as whole words, in any case and any language. One that's inside a
@@ -60,6 +60,7 @@
 ### Variants
 - An entry is a variant if it has a `variant-of` or `main` relation, or a `_component-lexeme` one with
   no `complex-form-type`. `<variant ref>` names a variant, or the main entry if its own has no senses.
+  Blank senses count as none, unless the named entry says that it's the variant.
 - Every variant has a line in the dictionary that points to its main entry. A chain is followed until
   it reaches an entry that has meanings or isn't a variant. One that never does is broken.
 - A word is a variant in the dialects that its link names, or else in its entry's, or else in those

@@ -2,7 +2,7 @@
 import unicode
 import ./alphabet { Alphabet }
 import ./language { Language }
-import ./lift { Entry, Example, Form, Relation, Sense }
+import ./lift { Entry, Example, Form, MainLink, Relation, Sense }
 import ./links { Broken, Links, Place }
 import ./restriction { Screened }
 import ./spelling

@@ -180,3 +180,9 @@ test "references to and from a meaning that was left out don't pass to the word'
   expect dictionary.articles.map(article => article.references.size) == [0, 0]
   expect dictionary.broken == []
 }
+
+test "a main entry whose meaning was left out is still the main entry" {
+  main = Entry { ..word("nasi", ["a nakur"]), variants: [lift.Variant { target: "nesi" }] }
+  secret = Entry { ..word("nakur"), labels: restricted() }
+  expect pointers(compiled([main, word("nesi", ["eel"]), secret])) == "nesi[]>nasi"
+}

@@ -63,9 +63,16 @@ pub fn Entry.all_ids(self) -> List<Text> { @ids + @senses.flat_map(sense => sens
 
 pub fn Entry.main_ids(self) -> List<Text> { @variant_of.map(link => link.target) }
 
-// What the entry or any of its senses is a variant of.
+// A link between variants may be written at either end. If this end has only blank senses, the
+// other may be the main entry.
+pub fn Entry.pointed_ids(self) -> List<Text> {
+  if @senses.any(sense => sense.is_emptied or not sense.is_blank()) { return [] }
+  @variants.filter_map(variant => variant.target)
+}
+
+// All that the entry or one of its senses may be a variant of.
 pub fn Entry.all_main_ids(self) -> List<Text> {
-  @main_ids() + @senses.flat_map(sense => sense.main_ids)
+  @main_ids() + @pointed_ids() + @senses.flat_map(sense => sense.main_ids)
 }
 
 pub fn Entry.is_printable(self) -> Bool { not @is_deleted and not @headwords.is_empty() }

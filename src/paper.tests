@@ -179,11 +179,19 @@ fn Model.links(self) -> List<Link> {
     }
 
     if draft.variant is some(link) and @find(link.id) is some(named) {
-      links.push(Link {
-        variant: named.article,
-        main: Spot { article: at },
-        dialects: link.dialects,
-      })
+      links_back = @drafts[link.id.entry].mains.any(main => @find(main.id)?.article == at)
+      links.push(
+        if article.meanings.is_empty() and not links_back {
+          Link {
+            variant: at,
+            main: named,
+            dialects: link.dialects,
+            names_a_sense: link.id.sense is not none,
+          }
+        } else {
+          Link { variant: named.article, main: Spot { article: at }, dialects: link.dialects }
+        }
+      )
     }
   }
 
@@ -499,13 +507,25 @@ fn family_file(variants: [Written], others: Str) -> Text {
 
 test "a variant that's written down twice stays out, whichever is marked" {
   marked = write_variant(each(Way.all), "1", "ota", mark)
-  unmarked = write_variant(each(Way.all), "2", "Ota", each("", "<sense/>"))
+  way = each(Way.all)
+  blank = each("", "<sense/>")
+  unmarked = write_variant(way, "2", "Ota", blank)
 
   // An unrelated word with that spelling is printed, and so is its variant.
   homograph = entry_xml("3", "ota", sense_xml("3s", "reef"))
     + entry_xml("4", "OTA", "<relation type='main' ref='3'/>")
   others = each("", homograph)
-  expect print(family_file([marked, unmarked], others)) == print(family_file([], others))
+
+  // With a blank sense, a <variant ref> also takes out what it names, as it would if it were
+  // marked.
+  is_doubtful = blank != "" and way is :naming_main | :naming_sense | :naming_middle
+  expected: List<Written> = if is_doubtful {
+    [write_variant(way, "2", "Ota", blank + mark)]
+  } else {
+    []
+  }
+
+  expect print(family_file([marked, unmarked], others)) == print(family_file(expected, others))
 }
 
 test "a variant of a restricted word stays out if its link is in a sense, or to a deleted copy" {

@@ -429,17 +429,11 @@ fn is_tied(entry: Entry, hidden: Set<Text>) -> Bool {
   has_any(hidden, entry.ids)
     or has_any(hidden, entry.main_ids())
     or loses_every_meaning(entry, sense => is_tied_sense(sense, hidden))
-    or only_points_to(entry, hidden)
+    or has_any(hidden, entry.pointed_ids())
 }
 
 fn is_tied_sense(sense: Sense, hidden: Set<Text>) -> Bool {
   has_any(hidden, sense.ids) or has_any(hidden, sense.main_ids)
-}
-
-// A link between variants may be written at either end. If this end has only blank senses, the
-// other may be the main entry.
-fn only_points_to(entry: Entry, hidden: Set<Text>) -> Bool {
-  entry.senses.all(sense => sense.is_blank()) and has_any(hidden, variant_targets(entry.variants))
 }
 
 fn has_any(hidden: Set<Text>, ids: [Text]) -> Bool { ids.any(id => hidden.has(id)) }

@@ -69,23 +69,36 @@ fn direct_mains(rows: [Row], edit links: Links) -> List<List<Step>> {
 
     for link in row.entry.variant_of {
       place = links.resolve(here, "variant of", link.target) else continue
-      mains[at].push_unique(Step {
-        place,
-        dialects: named_or(link.dialects, row.entry.dialects),
-        is_to_blank_sense: place.meaning is none
-          and not rows[place.article].entry.ids.has(link.target),
-      })
+      mains[at].push_unique(step_to(place, link, row.entry, rows))
     }
 
     for variant in row.entry.variants {
       id = variant.target else continue
       named = links.resolve(here, "variant", id) else continue
-      dialects = named_or(variant.dialects, rows[named.article].entry.dialects)
-      mains[named.article].push_unique(Step { place: here, dialects })
+      other = rows[named.article].entry
+      if row.entry.pointed_ids().has(id) and not is_variant_of(other, row.entry) {
+        link = MainLink { target: id, dialects: variant.dialects }
+        mains[at].push_unique(step_to(named, link, row.entry, rows))
+      } else {
+        dialects = named_or(variant.dialects, other.dialects)
+        mains[named.article].push_unique(Step { place: here, dialects })
+      }
     }
   }
 
   mains
+}
+
+fn step_to(place: Place, link: MainLink, variant: Entry, rows: [Row]) -> Step {
+  Step {
+    place,
+    dialects: named_or(link.dialects, variant.dialects),
+    is_to_blank_sense: place.meaning is none and not rows[place.article].entry.ids.has(link.target),
+  }
+}
+
+fn is_variant_of(variant: Entry, main: Entry) -> Bool {
+  variant.main_ids().any(id => main.all_ids().has(id))
 }
 
 fn named_or(dialects: [Text], otherwise: [Text]) -> List<Text> {
