@@ -186,3 +186,15 @@ test "a main entry whose meaning was left out is still the main entry" {
   secret = Entry { ..word("nakur"), labels: restricted() }
   expect pointers(compiled([main, word("nesi", ["eel"]), secret])) == "nesi[]>nasi"
 }
+
+test "a link that names no dialect doesn't get the dialect of its variant's other link" {
+  northern = Entry { ..word("nasi", ["fish"]), dialects: ["North"] }
+  both = Entry {
+    ..word("nesi"),
+    variant_of: [lift.MainLink { target: "nasi" }, link_in("South", "nosi")],
+  }
+
+  dictionary = compiled([northern, both, word("nosi", ["rope"])])
+  expect pointers(dictionary) == "nesi[]>nasi nesi[South]>nosi"
+  expect dictionary.articles[1].dialects == []
+}
