@@ -4,7 +4,7 @@ import random
 import ./book
 import ./community { Community }
 import ./dictionary
-import ./drafts { Draft, DraftSense, Gloss, Id, KeyWord, Spelling, Word }
+import ./drafts { Draft, DraftLink, DraftSense, Gloss, Id, KeyWord, Spelling, Word }
 import ./language { Language }
 import ./lift { Lift }
 import ./marks { Marks }
@@ -440,6 +440,35 @@ test "a book is the same as if what's restricted had never been written down" (s
   var rng = random.new(seed)
   public = drafts.random_drafts(edit rng)
   expect print(drafts.with_restricted(public, edit rng)) == print(drafts.lift_file(public))
+}
+
+test "a dialect that's named only on a link to one word is never offered for another" (seed: u64) {
+  var rng = random.new(seed)
+  var all = drafts.random_drafts(edit rng)
+  sense = DraftSense {
+    glosses: [Gloss { language: :english, words: [:reef] }],
+    dialects: [],
+    see: none,
+  }
+
+  link = DraftLink { id: Id { entry: all.size }, dialects: ["Islet"] }
+  variant = rng.below(all.size)
+  all[variant].mains.push(link)
+  all.push(Draft {
+    word: :nu,
+    dialects: ["New"],
+    senses: [sense],
+    see: none,
+    mains: [],
+    variant: none,
+    spelling: none,
+  })
+
+  screened = restriction.screen(Lift.parse(drafts.lift_file(all)), Marks.usual_and([]))
+  for article in dictionary.compile(screened, Community.parse(drafts.settings).alphabet).articles {
+    if article.dialects == ["New"] { continue }
+    expect article.variants.all(offered => not offered.dialects.has("Islet"))
+  }
 }
 
 fn entry_xml(id: Str, headword: Str, inside: Str) -> Text {
