@@ -66,7 +66,9 @@
 - A word is a variant in the dialects that its link names, or else in its entry's, or else in those
   of the variant that it's reached through. Where those aren't the ones after its headword, its line
   says so, as in `variant [South] of nasi`.
-- A variant whose entry names no dialect has those of all its links.
+- A link that still has no dialect has those of the variant's other links to the same word.
+- A variant whose entry names no dialect has those of all its links, unless it's a variant of some
+  word with no dialect named.
 - At a meaning that names dialects, a variant is offered only for those. An entry's own dialects
   don't limit its variants, since they say where that spelling is used.
 - A variant of a sense that isn't printed points to the word, but isn't offered for its meanings.

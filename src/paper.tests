@@ -245,10 +245,10 @@ fn Model.shown(self) -> List<Link> {
 // Makes one link for each variant and each of its main entries.
 fn Model.merged(self, ways: [Link]) -> List<Link> {
   ways.group_by(link => (link.variant, link.main)).values().map(same => {
-    Link {
-      ..same[0],
-      dialects: either(all_dialects(same), @dialects(Spot { article: same[0].variant })),
-    }
+    to_word = @ways().filter(
+      link => link.variant == same[0].variant and link.main?.article == same[0].main?.article
+    )
+    Link { ..same[0], dialects: either(all_dialects(same), all_dialects(to_word)) }
   })
 }
 
@@ -256,6 +256,14 @@ fn Model.dialects(self, spot: Spot) -> List<Text> {
   article = @articles[spot.article]
   if spot.meaning is some(at) {
     return either(article.meanings[at].dialects, @dialects(Spot { article: spot.article }))
+  }
+
+  ways = @ways().filter(link => link.variant == spot.article)
+  if ways
+      .group_by(link => link.main?.article)
+      .values()
+      .any(to_word => all_dialects(to_word).is_empty()) {
+    return article.dialects
   }
 
   own_links = @links().filter(link => link.variant == spot.article)

@@ -125,21 +125,23 @@ fn join_variants(rows: [Row], edit articles: List<Article>, edit links: Links) {
       reached.append(steps)
     }
 
-    // Even a broken link says where its variant is used.
-    if articles[at].dialects.is_empty() {
-      written = rows[at].entry.variant_of.flat_map(link => link.dialects)
-      articles[at].dialects = Set.of(written + dialects_of(reached)).keys()
-    }
-
     for place, ways in reached.group_by(step => step.place) {
       if is_passed_over[place.article] { continue }
-      join(edit articles, at, place, ways)
+      usual = dialects_of(reached.filter(step => step.place.article == place.article))
+      join(edit articles, at, place, ways, usual)
+    }
+
+    // Even a broken link says where its variant is used, but one with no dialect leaves that open.
+    edit article = articles[at]
+    if article.dialects.is_empty() and article.mains.all(main => not main.dialects.is_empty()) {
+      written = rows[at].entry.variant_of.flat_map(link => link.dialects)
+      article.dialects = Set.of(written + dialects_of(reached)).keys()
     }
   }
 }
 
-fn join(edit articles: List<Article>, variant: Size, place: Place, ways: [Step]) {
-  usual = copy articles[variant].dialects
+// Ways that name no dialect have the `usual` ones, which are those of all the links to that word.
+fn join(edit articles: List<Article>, variant: Size, place: Place, ways: [Step], usual: [Text]) {
   articles[variant].mains.push(Main { place, dialects: named_or(dialects_of(ways), usual) })
 
   // A variant of a sense that isn't printed doesn't have the word's other meanings.
