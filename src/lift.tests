@@ -192,3 +192,13 @@ test "a damaged file is refused with a reason that doesn't quote it" {
   damaged = each(Damaged.all)
   expect Lift.parse(damaged.xml) fails Unreadable { reason: damaged.reason }
 }
+
+test "a phonetic citation form doesn't replace the word's spelling" {
+  entry = parse_entry("""
+    <entry>
+      <lexical-unit>{form("qaa", "nasi")}</lexical-unit>
+      <citation>{form("qaa-fonipa", "ˈnaʃi")}</citation>
+    </entry>
+    """)
+  expect entry.headwords == [Form { language: "qaa", text: "nasi" }]
+}
