@@ -202,3 +202,22 @@ test "a phonetic citation form doesn't replace the word's spelling" {
     """)
   expect entry.headwords == [Form { language: "qaa", text: "nasi" }]
 }
+
+test "the headword is the best form that there is, and a citation form is never lost" {
+  // In order of preference.
+  choices = [
+    ("citation", "qaa"),
+    ("lexical-unit", "qaa"),
+    ("citation", "qaa-fonipa"),
+    ("lexical-unit", "qaa-fonipa"),
+  ]
+  bits = each(1..16)
+  present = [3, 2, 1, 0].filter(at => (bits >> at) & 1 == 1)
+  xml = present.map(at => "<{choices[at].0}>{form(choices[at].1, "{at}")}</{choices[at].0}>")
+  entry = parse_entry("<entry>{xml.join("")}</entry>")
+  expect entry.headwords.map(each => each.text) == ["{present[present.size - 1]}"]
+
+  // These are the spellings that are kept secret if the entry is restricted.
+  cited = present.last_where(at => choices[at].0 == "citation") else return
+  expect (entry.headwords + entry.stems).any(each => each.text == "{cited}")
+}
