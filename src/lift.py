@@ -51,7 +51,7 @@ def parse(xml):
 
 
 def read_entry(entry, number):
-    stems = read_forms(entry.findall("lexical-unit/form"))
+    headwords, stems = read_headwords(entry)
     relations = entry.findall("relation")
     main_links = [relation for relation in relations if is_main_link(relation)]
     senses = read_senses(entry)
@@ -64,7 +64,7 @@ def read_entry(entry, number):
         ids=read_ids(entry),
         order=read_order(entry, number),
         is_deleted=bool(attribute(entry, "dateDeleted")),
-        headwords=read_forms(entry.findall("citation/form")) or stems,
+        headwords=headwords,
         stems=stems,
         dialects=read_dialects(entry),
         variant_of=[MainLink(attribute(link, "ref"), read_dialects(link)) for link in main_links],
@@ -74,6 +74,19 @@ def read_entry(entry, number):
         labels=read_labels(entry, apart_from={"sense", "variant"})
         + [label for link in back_links for label in read_labels(link)],
     )
+
+
+def read_headwords(entry):
+    """Returns the forms to print, and the stems. A phonetic citation form gives way to a spelling."""
+    citations = read_forms(entry.findall("citation/form"))
+    stems = read_forms(entry.findall("lexical-unit/form"))
+    if has_spelling(stems) and not has_spelling(citations):
+        return stems, stems + citations
+    return citations or stems, stems
+
+
+def has_spelling(forms):
+    return any(not has_subtag(form, "fonipa") for form in forms)
 
 
 def read_variant(variant):

@@ -49,7 +49,7 @@ pub data Entry {
   order: Int = 0,        // its place among the entries that are spelled the same
   is_deleted: Bool = false,
   headwords: List<Form> = [],  // the citation form, or else the lexical unit
-  stems: List<Form> = [],      // the lexical unit
+  stems: List<Form> = [],      // the lexical unit, and a citation form that gave way to it
   dialects: List<Text> = [],
   variant_of: List<MainLink> = [],
   variants: List<Variant> = [],
