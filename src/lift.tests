@@ -221,3 +221,10 @@ test "the headword is the best form that there is, and a citation form is never 
   cited = present.last_where(at => choices[at].0 == "citation") else return
   expect (entry.headwords + entry.stems).any(each => each.text == "{cited}")
 }
+
+test "a gloss with no <text> element isn't cut off at a span" {
+  entry = parse_entry(
+    "<entry><sense><gloss lang='en'>not <span>edible</span> fish</gloss></sense></entry>"
+  )
+  expect entry.senses[0].glosses == [Form { language: "en", text: "not edible fish" }]
+}
