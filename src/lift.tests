@@ -228,3 +228,12 @@ test "a gloss with no <text> element isn't cut off at a span" {
   )
   expect entry.senses[0].glosses == [Form { language: "en", text: "not edible fish" }]
 }
+
+test "every part reads the same with or without its <text> element" {
+  words = each("a b", "<span>a</span> b", "a <span>b <span>c</span></span> d <i>e</i>")
+  beside = each("", "<annotation name='checked'>{form("en", "by Tom")}</annotation>")
+  xml = every_part.replace("#", "").replace("<span lang=\"bi\" >si</span>", "")
+  expect parse_entry(
+    xml.replace("<text>", "").replace("<text >", "").replace("</text>", " {words}{beside}")
+  ) == parse_entry(xml.replace("</text>", " {words}</text>{beside}"))
+}
