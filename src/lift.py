@@ -203,8 +203,19 @@ def has_subtag(form, subtag):
 
 
 def text_of(form):
+    """A form that was written by hand may have its words outside of any <text>, beside its labels."""
     text = form.find("text")
-    return tidy(form.text or "" if text is None else "".join(text.itertext()))
+    if text is not None:
+        return tidy("".join(text.itertext()))
+    parts = [form.text or ""]
+    for child in form:
+        words = "".join(child.itertext())
+        if child.tag == "span":
+            parts.append(words)
+        else:
+            parts.append(" " if child.tag in LIFT_ELEMENTS else f" {words} ")
+        parts.append(child.tail or "")
+    return tidy("".join(parts))
 
 
 def attribute(element, name):

@@ -237,3 +237,6 @@ test "every part reads the same with or without its <text> element" {
     xml.replace("<text>", "").replace("<text >", "").replace("</text>", " {words}{beside}")
   ) == parse_entry(xml.replace("</text>", " {words}</text>{beside}"))
 }
+
+expect parse_entry("<entry><note>Restricted<by>Tom</by></note></entry>").labels[0].value
+  == "Restricted Tom"
