@@ -198,3 +198,9 @@ test "a link that names no dialect doesn't get the dialect of its variant's othe
   expect pointers(dictionary) == "nesi[]>nasi nesi[South]>nosi"
   expect dictionary.articles[1].dialects == []
 }
+
+test "an entry comes before a variant's line with the same headword, whatever its order" {
+  main = Entry { ..word("nasi", ["fish"]), variants: [southern("nesi")] }
+  expect pointers(compiled([main, Entry { ..word("nesi", ["rope"]), order: 2 }]))
+    == "nesi2[South]>nasi"
+}

@@ -604,3 +604,12 @@ test "a blank sense in a variant's entry changes nothing, however the variant is
   expect print(family_file([write_variant(way, "1", "ota", "<sense/>")], ""))
     == print(family_file([write_variant(way, "1", "ota", "")], ""))
 }
+
+test "an example is printed in each of its writing systems, with every translation" {
+  forms = "<form lang='qaa'><text>Nu.</text></form><form lang='qaa-x-old'><text>Nuu.</text></form>"
+  translations = "<form lang='bi'><text>Fis.</text></form><form lang='en'><text>Fish.</text></form>"
+  example = "<example>{forms}<translation>{translations}</translation></example>"
+  expect read_lines(
+    print("<lift>{entry_xml("1", "nu", sense_xml("1s", "fish", example))}</lift>").page
+  )[1] == "meaning | Eng fish • Nu. / Nuu. ‘Fis.’ ‘Fish.’"
+}
