@@ -2,13 +2,27 @@
 
 ## Open questions
 - **How does the community mark an entry as restricted?** LIFT has no one way. We accept the usual
-  ones, and the community can name its own. Where a mark is doubtful, the entry is left out.
+  ones, and the community can name its own. Where a mark is doubtful, the entry is left out. But
+  `highly restricted` and `isRestricted` count only once they're named in the settings, and a trait
+  such as `publish` set to `false` can't be named at all. Those entries are printed with no warning.
 - **Does the community's alphabet order the Bislama and English headings too?** We assume not, since
   it may lack letters that they need. It orders all local words, and each finder list runs from a to
   z unless the community gives that list an alphabet.
 - **Is a restricted word's spelling secret, or only its entry?** We assume the spelling is. If an
   unrestricted entry has the same headword, and is printed with a gloss or a definition, the spelling
-  is an ordinary word, and only the restricted entry is left out.
+  is an ordinary word, and only the restricted entry is left out. So an unmarked duplicate with an id
+  of its own is printed, restricted meaning and all. Should a look-alike need to be listed instead?
+- **Are other forms of a restricted word secret too?** We assume not, since short words are inside
+  many others. With nakur restricted, the book still prints `nakurku`, `nákur`, `na-kur`, its phonetic
+  form, and the compound `nakurlap`, even if that's linked to nakur. Mark those, or their examples.
+- **How does the community link variants?** Only the links under Variants below are followed. One
+  that's named `variant` or `Dialectal Variant` is a plain reference, so a restricted word's variant
+  that's linked that way is printed. So is one that's named only by the `<variant ref>` of a
+  restricted entry with no senses, since it's taken for the main entry.
+- **Does the community use writing systems for dialects?** We assume not. A headword's first form and
+  a variant's forms have no label, so a word that's only in `qaa-x-south` seems to be used everywhere.
+- **Does a link's dialect limit a variant's own meanings?** We assume so, if its entry names none. So
+  if nesi is the Southern form of nasi and also means "eel", the finder list has `nesi [South]` there.
 
 ## Rules that must always hold
 1. A restricted entry appears nowhere: not as an entry, a variant, a cross-reference, a finder item
@@ -40,7 +54,7 @@
 - Restricted spellings are matched as whole words, in any case and any language. One that's inside a
   longer word, as with an affix, isn't found. The title and language tags aren't searched.
 - An entry is left out whole if its headword, a dialect or a word class has a restricted spelling.
-- A meaning that loses all its text for restricted spellings loses the references to and from it too.
+- A meaning whose text all has restricted spellings goes, with the references to and from it.
 - A reference to something restricted isn't listed as broken. A broken id that has a restricted
   spelling is listed as `(not shown)`.
 - Homographs and meanings are numbered after the restricted ones are removed, so there are no gaps.
@@ -54,7 +68,9 @@
 - A subsense is numbered as a meaning of its own. A sense with no text isn't printed, and the
   references to and from it are its word's.
 - Dialects come from `dialect` and `dialect-labels` traits. A meaning with none has its entry's.
+  Their names have to match exactly, so South and south are two dialects.
 - A deleted entry, or one with no headword, isn't printed, and a reference to it is broken.
+- A relation inside a `<variant>` is neither printed nor checked.
 - A reference to an id that two entries or senses have is broken.
 
 ### Variants
@@ -82,5 +98,6 @@
 
 ### Sorting
 - Case, the shape of an apostrophe and accents that the alphabet lacks don't change a letter.
+- An accented character that's declared only in a pair, as in m̃w, sorts last when it's alone.
 - A space sorts first, and letters that the alphabet lacks sort last. Other punctuation is ignored,
   but it splits a pair, so n-g is two letters.

@@ -60,14 +60,15 @@ gloss, definition or phrase that spells it out. NOTES.md has the details.
 No proof reaches the XML that's read or the HTML that's written. They're about the steps between.
 
 **Restricted words**
-- The entries that the book is made from have no part that was recognized as marked. None of them is
-  a variant of a marked entry or meaning, even through other variants, or refers by its id to one, to
-  a marked variant, or to an entry whose senses are all marked.
-- Every spelling of a marked entry or variant is a secret, unless it's an ordinary word or all
-  punctuation. None of the remaining text has a secret as whole words, apart from language tags and
-  ids.
-- Recognizing a mark and splitting text into words are only tested. So are the spellings of a word
-  that's restricted only as a variant of a marked one, and that nothing else is left out.
+- The entries that the book is made from have no part that was recognized as marked. None of them, or
+  of their meanings, is a variant of a marked entry or meaning, even through other variants. None
+  refers by its id to one, to a marked variant, or to an entry whose senses are all marked.
+- Every spelling of a marked entry or variant is a secret, unless it's in `ordinary words`, is all
+  punctuation, or is also the headword of an entry that's kept with a gloss or a definition. None of
+  the remaining text has a secret as whole words, apart from language tags and ids.
+- Recognizing a mark or a variant's link, and splitting text into words, are only tested. So are
+  finding an unmarked copy of a marked variant, the spellings of a word that's restricted only as a
+  variant, and that nothing else is left out.
 
 **Finder lists**
 - Every finder item names a meaning of the dictionary that has that translation, in that language.
@@ -81,7 +82,7 @@ No proof reaches the XML that's read or the HTML that's written. They're about t
 - The dialects that are worked out for a meaning are its own, or else its word's.
 - A variant that's chosen for an item is one of that word or that meaning. It has only dialects that
   its link has and, if the meaning names dialects, that the meaning has too. It never loses them all.
-- Following variants, and working out each link's dialects, are only tested.
+- Following variants, working out each link's dialects, and that no variant is missed are only tested.
 
 **Sorting**
 - A word's sort key reads it from left to right, taking the longest declared letter that fits each
@@ -101,6 +102,7 @@ No proof reaches the XML that's read or the HTML that's written. They're about t
   each link has to open the place that its text names on paper.
 - Adding restricted words, and mentions of them, to such a file has to leave the book and the broken
   list exactly as they were. A second model checks which words the marks restrict.
+- Each way of linking a variant is tried with a restricted main entry, and with a restricted copy.
 - The built program makes a book of 30,000 entries, in about 10 seconds, and its order is checked.
 
 How the pages look in a browser or on paper hasn't been checked, and nor has a real LIFT export.
