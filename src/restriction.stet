@@ -371,9 +371,22 @@ fn clean(
   claim secrets.are_absent_from(result.0)
 
   unmarked = public_part(entry, marks, hidden)
-  cleaned = secrets.removed_from(copies.removed_from(at, unmarked))
+  cleaned = without_secrets(copies.removed_from(at, unmarked), secrets)
   has_changed = cleaned != unmarked
   (cleaned, has_changed)
+}
+
+fn without_secrets(entry: Entry, secrets: Secrets) -> Entry {
+  claim if secrets.are_absent_from_frame(entry) { secrets.are_absent_from(result) }
+  claim every marks: Marks {
+    if has_no_mark(entry, marks) { has_no_mark(result, marks) }
+  }
+
+  claim every ids: Set<Text> {
+    if avoids(entry, ids) { avoids(result, ids) }
+  }
+
+  secrets.removed_from(entry)
 }
 
 // Whether anything in the file has this mark.
