@@ -200,3 +200,73 @@ test "whatever fails, the book is the old one or the new one" with scenarios {
     check_all_or_nothing(command)
   })
 }
+
+fn gloss_xml(gloss: Str, inside: Str = "") -> Text {
+  "<sense><gloss lang='en'><text>{gloss}</text></gloss>{inside}</sense>"
+}
+
+fn trait_xml(name: Str, value: Str) -> Text { "<trait name='{name}' value='{value}'/>" }
+
+// It has a broken reference, so the broken list shows whether it's printed.
+fn word_xml(headword: Str, gloss: Str, inside: Str = "") -> Text {
+  entry_xml(headword, "{inside}<relation type='see' ref='gone'/>{gloss_xml(gloss)}")
+}
+
+fn write_inputs(entries: [Text], more_settings: Str = "") {
+  write_file("words.lift", "<lift>{entries.join("")}</lift>")
+  write_file("settings", "alphabet: a b d e i k l m n ng o p r s t u v w\n{more_settings}")
+}
+
+// The book has just these headwords, each with its broken reference.
+fn expect_book(headwords: [Text], restricted: Int) {
+  broken = headwords.map(word => "{word}: see \"gone\": no entry or sense has this id\n")
+  result = run_command(command)
+  expect result.exit_code == 0
+  expect result.stdout == "Broken cross-references: {headwords.size}\n{broken.join("")}"
+  expect result.stderr.ends_with("reverser: entries left out as restricted: {restricted}\n")
+
+  page = read_file("book.html") else panic("no book")
+  articles = page.split_text("<p id=").list()[1..]
+  expect articles.map(text => copy (text.cut_text("<b>").1 else "").cut('<').0) == headwords
+}
+
+test "a mark restricts later in a trait, after a capital, and as publish = false" with scenarios {
+  with_tool(() => {
+    write_inputs([
+      word_xml("ata", "spirit", trait_xml("status", "highly restricted")),
+      word_xml("bibi", "rite", trait_xml("isRestricted", "true")),
+      word_xml("dule", "grade", trait_xml("publish", "false")),
+      word_xml("kape", "crab", trait_xml("status", "not restricted")),
+      word_xml("lap", "big", trait_xml("isRestricted", "false")),
+      word_xml("matu", "coconut", trait_xml("publish", "true")),
+      word_xml("ngai", "tree", "<note><form>Its use is restricted to the north</form></note>"),
+    ])
+    expect_book(["kape", "lap", "matu", "ngai"], restricted: 3)
+  })
+}
+
+test "the community's own mark may be a name and a value" with scenarios {
+  with_tool(() => {
+    write_inputs(
+      [
+        word_xml("ata", "spirit", trait_xml("Access", "2")),
+        word_xml("bibi", "uncle", trait_xml("access", "2 or 3")),
+        word_xml("dule", "earring", trait_xml("level", "2")),
+        word_xml("kape", "rite", trait_xml("status", "bigfala tabu tumas")),
+        word_xml("lap", "big", trait_xml("status", "i no tabu")),
+      ],
+      "restricted marks: access = 2, tabu",
+    )
+    expect_book(["bibi", "dule", "lap"], restricted: 2)
+  })
+}
+
+test "a name and a value that no label has stop the book" with scenarios {
+  with_tool(() => {
+    write_inputs(
+      [word_xml("ata", "spirit", trait_xml("access", "2"))],
+      "restricted marks: access = 3",
+    )
+    expect_refusal(command, "nothing is marked \"access = 3\", so correct that mark or remove it")
+  })
+}
