@@ -1,3 +1,5 @@
+import ./lift { Lift }
+
 fn restricts(name: Str, value: Str) -> Bool {
   Marks.usual_and(["tabu", "men only"]).found_in([Label { name, value }])
 }
@@ -28,4 +30,96 @@ test "a mark that stands alone in a value restricts, whatever is around it" (
 
 test "a later part of a value that only uses the word doesn't restrict" {
   expect not restricts("usage", each("Rare; restricted to the coast", "open, not restricted"))
+}
+
+type Holder = in_trait | in_annotation | in_note | in_field
+
+fn xml_restricts(holder: Holder, name: Str, value: Str, own: [Text] = ["men only"]) -> Bool {
+  label = match holder {
+    :in_trait => "<trait name='{name}' value='{value}'/>"
+    :in_annotation => "<annotation name='{name}' value='{value}'/>"
+    :in_note => "<note type='{name}'><form><text>{value}</text></form></note>"
+    :in_field => "<field type='{name}'><form><text>{value}</text></form></field>"
+  }
+
+  Marks.usual_and(own).found_in(Lift.parse("<lift><entry>{label}</entry></lift>")[0].labels)
+}
+
+table Word    | text: Str        | is_mark: Bool | is_denial: Bool {
+  usual       | "Restricted"     | true          | false
+  own         | "men only"       | true          | false
+  with_denial | "do not publish" | true          | false
+  english_not | "NOT"            | false         | true
+  bislama_no  | "no"             | false         | true
+  prefix      | "non"            | false         | true
+  longer      | "unrestricted"   | false         | false
+  near_denial | "knot"           | false         | false
+  half_a_mark | "men"            | false         | false
+}
+
+test "a trait's value restricts just when it has a mark that isn't denied, and others if it's first" {
+  words = [each(Word.all), each(Word.all), each(Word.all)]
+  value = words.map(word => word.text).join(each(" ", "-"))
+  has_mark = words[0].is_mark or [1, 2].any(at => words[at].is_mark and not words[at - 1].is_denial)
+  for holder in Holder.all {
+    expect xml_restricts(holder, "status", value)
+      == if holder is :in_trait { has_mark } else { words[0].is_mark }
+  }
+}
+
+test "a denial doesn't reach past punctuation" {
+  separator = each(", ", "; ", ". ", ": ", "/", " (")
+  expect xml_restricts(each(Holder.all), "public", "no{separator}restricted")
+  expect xml_restricts(:in_trait, "public", "no{separator}restricted to chiefs")
+}
+
+test "a mark in a name restricts however its words are joined, unless the value says no" {
+  mark = each("Restricted", "RESTRICTED", "Men Only", "Do Not Publish")
+  words = "{each("", "is ", "SIL ", "é ")}{mark}{each("", " In Print")}"
+  joint = each("", " ", "-", "_")
+
+  // Nothing shows where one word in capitals ends and the next begins.
+  if joint == "" and words.starts_with("SIL RESTRICTED") { return }
+  for holder in Holder.all {
+    expect xml_restricts(holder, words.replace(" ", joint), "true")
+    expect not xml_restricts(holder, words.replace(" ", joint), "False")
+  }
+}
+
+test "a name is still read as it's written" {
+  expect xml_restricts(:in_trait, each("reSTRicted", "DoNotPublishIn", "donotpublishin"), "yes")
+  expect not xml_restricts(:in_trait, each("isUnrestricted", "UNRESTRICTED"), "yes")
+}
+
+test "a name and a value restrict just the labels that have both, whole" {
+  (name, has_name) = each(
+    ("access level", true),
+    ("ACCESS-LEVEL", true),
+    ("accessLevel", true),
+    ("access", false),
+    ("old access level", false),
+  )
+  (value, has_value) = each(
+    ("grade 2", true),
+    ("Grade 2", true),
+    ("grade", false),
+    ("grade 2+", false),
+    ("grade 2 or 3", false),
+    ("", false),
+  )
+  mark = each("Access level = GRADE  2", "access level=grade 2")
+  for holder in Holder.all {
+    expect xml_restricts(holder, name, value, [mark]) == (has_name and has_value)
+  }
+}
+
+test "publish is a mark just when its value says no" {
+  holder = each(Holder.all)
+  expect xml_restricts(holder, each("publish", "Publish"), each("no", "FALSE", "0"))
+  expect not xml_restricts(holder, "publish", each("yes", "true", "1", "no doubt", ""))
+  expect not xml_restricts(holder, each("published", "do-not-publish"), "no")
+}
+
+test "a mark with an equals sign also restricts what spells it out" {
+  expect xml_restricts(each(Holder.all), "status", "Access = 2", ["access = 2"])
 }
