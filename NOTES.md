@@ -1,10 +1,6 @@
 # Notes
 
 ## Open questions
-- **How does the community mark an entry as restricted?** LIFT has no one way. We accept the usual
-  ones, and the community can name its own. Where a mark is doubtful, the entry is left out. But
-  `highly restricted` and `isRestricted` count only once they're named in the settings, and a trait
-  such as `publish` set to `false` can't be named at all. Those entries are printed with no warning.
 - **Does the community's alphabet order the Bislama and English headings too?** We assume not, since
   it may lack letters that they need. It orders all local words, and each finder list runs from a to
   z unless the community gives that list an alphabet.
@@ -36,6 +32,11 @@
 
 ## Other rules
 ### Restrictions
+- LIFT has no one way to mark an entry, so where a mark is doubtful, the entry is left out.
+- A `not`, `no` or `non` doesn't deny a mark across punctuation, as in `no; restricted to chiefs`.
+- An annotation, an attribute or an added element has the same rule for its value as a note.
+- A name isn't split inside a word that's all in capitals, so `isRESTRICTED` has a mark.
+- A mark such as `access = 2` also matches as the phrase "access 2", as in a note that says so.
 - A label that's named with a mark doesn't restrict if its whole value is `no`, `false` or `0`.
 - An attribute or an element that LIFT doesn't define counts as a label on any part, as in
   `<gloss restricted="true">` or `<restricted/>`.

@@ -36,7 +36,7 @@ alphabet is required.
 |-|-|
 | `alphabet` | The letters in order, with spaces between them, as in `a/ā b m m̃ n ng`. Here ng is one letter, and a and ā share a place. |
 | `title` | The book's title. |
-| `restricted marks` | The community's own marks, with commas between them, as in `tabu, men only`. |
+| `restricted marks` | The community's own marks, with commas between them, as in `tabu, men only, access = 2`. |
 | `ordinary words` | Spellings that may be printed even though a restricted word has them too, with commas. |
 | `bislama alphabet`, `english alphabet` | The order of that finder list, in place of a to z. |
 | `bislama small words`, `english small words` | Words that phrases aren't filed under, with commas. They replace the usual ones, such as `blong` and `kind of`. |
@@ -44,12 +44,16 @@ alphabet is required.
 ## Restricted words
 An entry, a meaning, a variant or an example is restricted if it has a trait, note, field or
 annotation that's named with a mark, or whose value begins with one, or has one by itself as an item
-or a sentence. `restricted`, `restriction`, `restrictions` and `do-not-publish` are always marks. So
-each of these works:
+or a sentence. In a trait's value, a mark counts wherever it stands as whole words, unless it's
+straight after `not`, `no` or `non`. A name is also read as if it were split before its capitals. A
+mark such as `access = 2` matches a label with that name and that whole value, in any case.
 
-    <trait name="restricted" value="true"/>
-    <trait name="status" value="restricted"/>
-    <trait name="access" value="sacred, restricted"/>
+`restricted`, `restriction`, `restrictions`, `do-not-publish`, `publish = no`, `publish = false` and
+`publish = 0` are always marks. So each of these works:
+
+    <trait name="isRestricted" value="true"/>
+    <trait name="status" value="highly restricted"/>
+    <trait name="publish" value="false"/>
     <trait name="do-not-publish-in" value="Main Dictionary"/>
     <note type="restrictions"><form lang="en"><text>Chiefs only</text></form></note>
 

@@ -164,7 +164,7 @@ def read_labels(owner, apart_from=()):
         for element in child.iter():
             labels.extend(added_attributes(element))
             if element.tag in ("trait", "annotation"):
-                labels.append(Label(attribute(element, "name"), attribute(element, "value")))
+                labels.append(Label(attribute(element, "name"), attribute(element, "value"), element.tag == "trait"))
             elif element.tag in ("note", "field"):
                 name = attribute(element, "type") or attribute(element, "name")
                 labels.extend(labels_of_text(name, element))

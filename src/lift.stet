@@ -6,7 +6,7 @@ pub data Form { language: Text, text: Text }
 
 // A trait, an annotation, a note, a field, or an extra element or attribute. Any of them may be a
 // mark of restriction.
-pub data Label { name: Text, value: Text }
+pub data Label { name: Text, value: Text, is_trait: Bool = false }
 
 // A cross-reference to the entry or the sense whose id is `target`.
 pub data Relation { kind: Text, target: Text }

@@ -80,7 +80,7 @@ test "a label belongs to the nearest entry, sense, variant or example" {
     </entry>
     """)
   expect entry.labels == [Label { name: "a", value: "1" }]
-  expect entry.variants[0].labels == [Label { name: "b", value: "2" }]
+  expect entry.variants[0].labels == [Label { name: "b", value: "2", is_trait: true }]
   expect entry.senses[0].labels == [Label { name: "c", value: "3" }]
   expect entry.senses[0].examples[0].labels == [Label { name: "d", value: "" }]
 }
@@ -142,7 +142,8 @@ test "a mark is read on any part of an entry" {
   pieces = every_part.split_text("#>").list()
   for at in 1..pieces.size {
     xml = pieces[..at].join(">") + mark + pieces[at..].join(">")
-    expect all_labels(parse_entry(xml)).has(Label { name: "tabu", value: "yes" })
+    expect all_labels(parse_entry(xml))
+      .has(Label { name: "tabu", value: "yes", is_trait: mark.contains("<trait") })
   }
 }
 

@@ -1,46 +1,103 @@
 // Which labels in a LIFT file are marks of restriction.
+import unicode
 import ./lift { Label }
 import ./spelling
 
-// Each mark is a word or a phrase, kept as its pieces.
-pub type Marks { phrases: List<List<Text>> }
+// A mark is a word or a phrase, kept as its pieces, or a label's name and whole value.
+pub type Marks { phrases: List<List<Text>>, pairs: List<Pair> }
+
+// The name is kept as its pieces, and the value is folded.
+data Pair { name: List<Text>, value: Text }
 
 // The last two are how FieldWorks keeps an entry out of a publication.
 const usual_marks: List<Text> = [
   "restricted", "restriction", "restrictions", "do-not-publish", "DoNotPublishIn",
 ]
 
+const usual_pairs: List<Text> = ["publish = no", "publish = false", "publish = 0"]
+
+// One that's written as "access = 2" is also a phrase, since a note may say just that.
 pub fn Marks.only(names: [Text]) -> Marks {
   Marks {
     phrases: names.map(name => spelling.pieces(name)).filter(phrase => not phrase.is_empty()),
+    pairs: read_pairs(names),
   }
 }
 
-pub fn Marks.usual_and(names: [Text]) -> Marks { Marks.only(usual_marks + names) }
+pub fn Marks.usual_and(names: [Text]) -> Marks {
+  Marks { ..Marks.only(usual_marks + names), pairs: read_pairs(usual_pairs + names) }
+}
 
-pub fn Marks.found_in(self, labels: [Label]) -> Bool { labels.any(label => @matches(label)) }
+fn read_pairs(marks: [Text]) -> List<Pair> {
+  marks.filter_map(mark => {
+    (name, value) = mark.cut('=')
+    Pair { name: spelling.pieces(name), value: spelling.fold(unicode.words(try value).join(" ")) }
+  })
+}
+
+pub fn Marks.found_in(self, labels: [Label]) -> Bool {
+  labels.any(
+    label => @in_value(label) or @in_name(label.name, label.value) or @in_split_name(label)
+  )
+}
 
 // What separates a value's items or sentences.
 const separators = ascii_set(",;:.!?/()")
 
-// A mark may be anywhere in a label's name. But a note can use the same word in passing, so in a
-// value it has to come first, or to stand alone as it does in "sacred, restricted".
-fn Marks.matches(self, label: Label) -> Bool {
-  name = spelling.pieces(label.name)
+// A note can use a mark's word in passing, so in any value but a trait's the mark has to come
+// first, or to stand alone as it does in "sacred, restricted".
+fn Marks.in_value(self, label: Label) -> Bool {
   value = spelling.pieces(label.value)
   @phrases.any(phrase => {
-    begins_with(value, phrase)
-      or contains(value, phrase) and stands_alone(label.value, phrase)
-      or contains(name, phrase) and not is_no(value)
+    if not contains(value, phrase) { return false }
+    items = label.value.split_in(separators).map(item => spelling.pieces(item))
+    if label.is_trait {
+      affirms(value, phrase) or items.any(item => begins_with(item, phrase))
+    } else {
+      begins_with(value, phrase) or items.has(phrase)
+    }
   })
 }
 
-fn stands_alone(value: Str, phrase: [Text]) -> Bool {
-  value.split_in(separators).any(item => spelling.pieces(item) == phrase)
+fn Marks.in_name(self, name: Str, value: Str) -> Bool {
+  words = spelling.pieces(name)
+  @phrases.any(phrase => contains(words, phrase)) and not is_no(spelling.pieces(value))
+    or @pairs.any(pair => pair.name == words and pair.value == spelling.fold(value))
+}
+
+fn Marks.in_split_name(self, label: Label) -> Bool {
+  split = split_before_capitals(label.name)
+  split != label.name and @in_name(split, label.value)
+}
+
+// A word that's all in capitals stays whole, so "isTABUHere" is "is TABU Here".
+fn split_before_capitals(name: Str) -> Text {
+  chars = name.char_list()
+  var split = ""
+  for at, c in chars {
+    if at > 0 and unicode.is_upper(c) {
+      starts_word = chars.get(at + 1) is some(next) and unicode.is_lower(next)
+      if starts_word or not unicode.is_upper(chars[at - 1]) { split.push(' ') }
+    }
+
+    split.push_char(c)
+  }
+
+  split
 }
 
 // A longer value, such as "no women", is a restriction.
 fn is_no(value: [Text]) -> Bool { value is [word] and word is "no" | "false" | "0" }
+
+// Whether the phrase is anywhere but straight after a word that denies it.
+fn affirms(pieces: [Text], phrase: [Text]) -> Bool {
+  for at in 0..pieces.size {
+    is_denied = at > 0 and pieces[at - 1] is "not" | "no" | "non"
+    if not is_denied and begins_with(pieces[at..], phrase) { return true }
+  }
+
+  false
+}
 
 fn begins_with(pieces: [Text], phrase: [Text]) -> Bool { pieces.first_items(phrase.size) == phrase }
 
