@@ -270,3 +270,32 @@ test "a name and a value that no label has stop the book" with scenarios {
     expect_refusal(command, "nothing is marked \"access = 3\", so correct that mark or remove it")
   })
 }
+
+fn marked(headword: Str, gloss: Str, inside: Str = "") -> Text {
+  entry_xml(headword, trait_xml("restricted", "true") + inside + gloss_xml(gloss))
+}
+
+// Gives an entry an id that isn't its headword.
+fn as_copy(entry: Str) -> Text { entry.replace("<entry id='", "<entry id='copy of ") }
+
+test "an unmarked duplicate is restricted, and so its spelling is secret" with scenarios {
+  with_tool(() => {
+    write_inputs([
+      marked("nakur", "mask; spirit"),
+      as_copy(word_xml("nakur", "Mask")),
+      word_xml("nakur lap", "big mask"),
+      word_xml("ngai", "tree"),
+    ])
+    expect_book(["ngai"], restricted: 2)
+  })
+}
+
+test "a duplicate's other meanings stay" with scenarios {
+  with_tool(() => {
+    senses = gloss_xml("mask", "<relation type='see' ref='lost'/>")
+      + gloss_xml("drum", "<relation type='see' ref='gone'/>")
+    write_inputs([marked("nakur", "mask"), as_copy(entry_xml("nakur", senses))])
+    expect_book(["nakur"], restricted: 1)
+    expect not book_lines().any(line => line.contains("mask"))
+  })
+}
