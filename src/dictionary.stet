@@ -1,7 +1,5 @@
 // The dictionary as it's printed: articles in alphabetical order, with numbered meanings.
-import unicode
 import ./alphabet { Alphabet }
-import ./language { Language }
 import ./lift { Entry, Example, Form, MainLink, Relation, Sense }
 import ./links { Broken, Links, Place }
 import ./restriction { Screened }
@@ -184,31 +182,13 @@ fn article_for(entry: Entry) -> Article {
 }
 
 fn meaning_for(sense: Sense) -> Meaning {
-  var translations = List<Form>()
-  for gloss in sense.glosses {
-    tag = Language.of_tag(gloss.language)?.tag else gloss.language
-    for text in split_gloss(gloss.text) { translations.push_unique(Form { language: tag, text }) }
-  }
-
   Meaning {
     word_class: sense.word_class,
     dialects: sense.dialects,
-    translations,
+    translations: sense.translations(),
     definitions: sense.definitions,
     examples: sense.examples,
   }
-}
-
-// A gloss may hold several translations, with semicolons between them. One in parentheses is part
-// of a remark.
-fn split_gloss(gloss: Str) -> List<Text> {
-  var parts: List<Text> = [""], depth = 0
-  for c in gloss.chars {
-    if c == '(' { depth += 1 } else if c == ')' and depth > 0 { depth -= 1 }
-    if c == ';' and depth == 0 { parts.push("") } else { parts[parts.size - 1].push_char(c) }
-  }
-
-  parts.map(part => copy unicode.trim(part)).filter(part => not part.is_empty())
 }
 
 // The file's own numbers aren't used, since a gap in them would show where a word was restricted.

@@ -1,5 +1,7 @@
 // The parts of a LIFT file that the book needs. lift.py reads them with Python's ElementTree.
 // All text arrives in NFC, with each run of whitespace made one space.
+import unicode
+import ./language { Language }
 
 // A text in one language or writing system. It's never blank.
 pub data Form { language: Text, text: Text }
@@ -43,6 +45,29 @@ pub fn Sense.is_defined(self) -> Bool { not (@glosses.is_empty() and @definition
 
 // Editors often leave a blank sense behind, such as on a variant's entry.
 pub fn Sense.is_blank(self) -> Bool { not @is_defined() and @examples.is_empty() }
+
+// A Bislama or English one has its Language's tag.
+pub fn Sense.translations(self) -> List<Form> {
+  var translations = List<Form>()
+  for gloss in @glosses {
+    tag = Language.of_tag(gloss.language)?.tag else gloss.language
+    for text in split_gloss(gloss.text) { translations.push_unique(Form { language: tag, text }) }
+  }
+
+  translations
+}
+
+// A gloss may hold several translations, with semicolons between them. One in parentheses is part
+// of a remark.
+fn split_gloss(gloss: Str) -> List<Text> {
+  var parts: List<Text> = [""], depth = 0
+  for c in gloss.chars {
+    if c == '(' { depth += 1 } else if c == ')' and depth > 0 { depth -= 1 }
+    if c == ';' and depth == 0 { parts.push("") } else { parts[parts.size - 1].push_char(c) }
+  }
+
+  parts.map(part => copy unicode.trim(part)).filter(part => not part.is_empty())
+}
 
 pub data Entry {
   ids: List<Text> = [],  // its id and its guid
