@@ -4,10 +4,6 @@
 - **Does the community's alphabet order the Bislama and English headings too?** We assume not, since
   it may lack letters that they need. It orders all local words, and each finder list runs from a to
   z unless the community gives that list an alphabet.
-- **Is a restricted word's spelling secret, or only its entry?** We assume the spelling is. If an
-  unrestricted entry has the same headword, and is printed with a gloss or a definition, the spelling
-  is an ordinary word, and only the restricted entry is left out. So an unmarked duplicate with an id
-  of its own is printed, restricted meaning and all. Should a look-alike need to be listed instead?
 - **Are other forms of a restricted word secret too?** We assume not, since short words are inside
   many others. With nakur restricted, the book still prints `nakurku`, `nákur`, `na-kur`, its phonetic
   form, and the compound `nakurlap`, even if that's linked to nakur. Mark those, or their examples.
@@ -42,7 +38,10 @@
   `<gloss restricted="true">` or `<restricted/>`.
 - `do-not-publish-in` restricts whichever publication it names.
 - A mark on any other part, such as a pronunciation, restricts the entry or meaning that it's in.
-- A mark on a meaning covers its subsenses. Marking every meaning restricts the entry.
+- A restricted meaning covers its subsenses. An entry is restricted if all of its meanings are.
+- In finding duplicates, a translation also matches a definition with the same words. A headword
+  matches in any of its writing systems, whatever its case and punctuation, and a language whatever
+  its region or script.
 - An entry that shares an id with a restricted one is restricted.
 - A variant is restricted if any of its main entries is. Restricting a variant leaves its main entry.
 - A meaning is restricted if a relation in it says that it's a variant of something restricted.
@@ -52,6 +51,8 @@
 - If an entry with only blank senses has a `<variant ref>`, restricting either end restricts both.
 - If a restricted entry's `<variant ref>` names one sense of another entry, only that sense goes.
 - A mark in the settings that nothing in the file has stops the run, since it may be misspelled.
+- A restricted word's spelling is secret, unless an unrestricted entry with the same headword is
+  printed with a gloss or a definition.
 - Restricted spellings are matched as whole words, in any case and any language. One that's inside a
   longer word, as with an affix, isn't found. The title and language tags aren't searched.
 - An entry is left out whole if its headword, a dialect or a word class has a restricted spelling.

@@ -58,7 +58,12 @@ mark such as `access = 2` matches a label with that name and that whole value, i
     <note type="restrictions"><form lang="en"><text>Chiefs only</text></form></note>
 
 A restricted entry's variants and the references to it are left out too, and so is any example,
-gloss, definition or phrase that spells it out. NOTES.md has the details.
+gloss, definition or phrase that spells it out.
+
+A meaning is also restricted if it shares a translation or a definition, in the same language and in
+any case, with a restricted meaning of another entry that has the same headword. That entry's other
+meanings stay. **So a true homograph with the same translation goes too.** To keep it, reword its
+translation. NOTES.md has the details.
 
 ## What's proved
 No proof reaches the XML that's read or the HTML that's written. They're about the steps between.

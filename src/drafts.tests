@@ -114,7 +114,9 @@ pub fn lift_file(drafts: [Draft]) -> Text {
 // Adds restricted words, meanings, variants and examples to a file, and mentions of those words.
 pub fn with_restricted(drafts: [Draft], edit rng: Rng) -> Text {
   mark = "<trait name='status' value='restricted'/>"
-  gloss = "<gloss lang='en'><text>crab</text></gloss>"
+
+  // It shares a key word with the file's own glosses, but would restrict them if it were the same.
+  gloss = "<gloss lang='en'><text>crab mask</text></gloss>"
   entry = "<entry id='x'><lexical-unit>{form("ata")}</lexical-unit>"
   var xml = pick(
     [

@@ -116,6 +116,7 @@ def read_sense(sense, parent):
     relations = sense.findall("relation")
     return Sense(
         ids=read_ids(sense),
+        depth=parent.depth + 1 if sense.tag == "subsense" else 0,
         word_class=parent.word_class if grammar is None else attribute(grammar, "value"),
         dialects=read_dialects(sense) or parent.dialects,
         glosses=read_forms(sense.findall("gloss")),

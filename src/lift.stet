@@ -30,6 +30,7 @@ pub data Example { forms: List<Form>, translations: List<Form> = [], labels: Lis
 // ids, and its parent's dialects and word class unless it gives its own.
 pub data Sense {
   ids: List<Text> = [],
+  depth: Int = 0,  // how many senses it's inside
   word_class: Text = "",
   dialects: List<Text> = [],
   glosses: List<Form> = [],

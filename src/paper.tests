@@ -521,12 +521,12 @@ fn write_variant(way: Way, id: Str, spelling: Str, extra: Str) -> Written {
     :of_main => "<relation type='_component-lexeme' ref='main'/>"
     :of_sense => "<relation type='variant-of' ref='fish'/>"
     :of_middle => "<relation type='main' ref='middle'/>"
-    :with_meaning => "<relation type='main' ref='main'/>{sense_xml("{id}s", "crab")}"
-    :in_meaning => sense_xml("{id}s", "crab", "<relation type='main' ref='fish'/>")
+    :with_meaning => "<relation type='main' ref='main'/>{sense_xml("{id}s", "crab {id}")}"
+    :in_meaning => sense_xml("{id}s", "crab {id}", "<relation type='main' ref='fish'/>")
     :with_subsense => sense_xml(
       "{id}s",
-      "crab",
-      "<relation type='main' ref='main'/><subsense id='{id}t'><gloss lang='en'><text>reef</text></gloss></subsense>",
+      "crab {id}",
+      "<relation type='main' ref='main'/><subsense id='{id}t'><gloss lang='en'><text>reef {id}</text></gloss></subsense>",
     )
     :in_blank_sense => "<sense><relation type='main' ref='middle'/></sense>"
   }

@@ -4,6 +4,7 @@ import ./lift { Entry, Form, Sense, Variant }
 import ./marks { Marks }
 import ./secrets { Secrets, is_exempt }
 import ./spelling
+import ./ties { Part, Restricted }
 
 // Something that wasn't marked, but was left out because it has a restricted word.
 pub type Omission = entry(position: Size) | part_of(headword: Text)
@@ -145,21 +146,20 @@ pub fn screen(entries: [Entry], marks: Marks, ordinary: [Text] = []) -> Screened
   claim every kept in result.entries { result.secrets.are_absent_from(kept) }
 
   var hidden = all_marked_ids(entries, marks)
-  spread(entries, edit hidden)
-  is_restricted = entries.map(entry => is_marked(entry, marks) or is_tied(entry, hidden))
-  spellings = secret_spellings(entries, is_restricted, hidden, marks)
-  restricted = Secrets.of(spellings, ordinary)
+  restricted = find_restricted(entries, marks, edit hidden)
+  spellings = secret_spellings(entries, restricted, hidden, marks)
+  restricted_words = Secrets.of(spellings, ordinary)
   copies = Copies.of(entries, List.filled_by(entries.size, at => {
-    spellings_in(entries[at], is_restricted[at], hidden, marks)
-      .filter(word => restricted.found_in(word))
+    spellings_in(entries[at], restricted.has_entry(at), hidden, marks)
+      .filter(word => restricted_words.found_in(word))
   }))
 
   // A restricted spelling is an ordinary word if the book gives it a meaning. Keeping one spelling
   // secret may take away the meaning of another, so this goes on until none is lost.
-  var shared = look_alikes(entries, is_restricted, restricted)
+  var shared = look_alikes(entries, restricted, restricted_words)
   loop {
     secrets = Secrets.of(spellings, ordinary + copy shared)
-    screened = leave_out(entries, is_restricted, marks, hidden, secrets, copies)
+    screened = leave_out(entries, restricted, marks, hidden, secrets, copies)
     defined = defined_among(shared, screened.entries)
     if defined == shared {
       prove every text in spellings {
@@ -173,6 +173,33 @@ pub fn screen(entries: [Entry], marks: Marks, ordinary: [Text] = []) -> Screened
   }
 }
 
+// Restricts what's marked or has a hidden id, and hides the ids of what's restricted, until neither
+// finds any more.
+fn find_restricted(entries: [Entry], marks: Marks, edit hidden: Set<Text>) -> Restricted {
+  var restricted = Restricted.new(entries)
+  for at, entry in entries {
+    if is_marked(entry, marks) { restricted.add(Part { entry: at }, entries) }
+    for index, sense in entry.senses {
+      if marks.found_in(sense.labels) { restricted.add(Part { entry: at, sense: index }, entries) }
+    }
+  }
+
+  loop {
+    for at, entry in entries {
+      if is_tied(entry, hidden) { restricted.add(Part { entry: at }, entries) }
+      for index, sense in entry.senses {
+        if is_tied_sense(sense, hidden) {
+          restricted.add(Part { entry: at, sense: index }, entries)
+        }
+      }
+    }
+
+    reached = restricted.parts.keys().flat_map(part => ids_of(part, entries))
+    if reached.all(id => hidden.has(id)) { return restricted }
+    hidden.extend(reached)
+  }
+}
+
 fn defined_among(words: [Text], kept: [Entry]) -> List<Text> {
   claim every word in result { is_defined_word(word, kept) }
 
@@ -181,13 +208,13 @@ fn defined_among(words: [Text], kept: [Entry]) -> List<Text> {
 }
 
 // The headwords of unrestricted entries that have a restricted spelling.
-fn look_alikes(entries: [Entry], is_restricted: [Bool], restricted: Secrets) -> List<Text> {
+fn look_alikes(entries: [Entry], restricted: Restricted, restricted_words: Secrets) -> List<Text> {
   var words = List<Text>()
   for at, entry in entries {
-    if not is_restricted[at] { words.extend(defined_words(entry)) }
+    if not restricted.has_entry(at) { words.extend(defined_words(entry)) }
   }
 
-  words.filter(word => restricted.found_in(word))
+  words.filter(word => restricted_words.found_in(word))
 }
 
 // An entry's headwords, unless nothing in it says what they mean.
@@ -203,15 +230,14 @@ fn defined_words(entry: Entry) -> List<Text> {
 // Leaves out the restricted entries, and all that would show a mark, a hidden id or a secret.
 fn leave_out(
   entries: [Entry],
-  is_restricted: [Bool],
+  restricted: Restricted,
   marks: Marks,
   restricted_ids: Set<Text>,
   secrets: Secrets,
   copies: Copies,
 ) -> Screened {
-  proved require is_restricted.size == entries.size
   proved require every at, entry in entries {
-    is_restricted[at] or not is_marked_whole(entry, marks)
+    restricted.has_entry(at) or not is_marked_whole(entry, marks)
   }
 
   claim identical(result.secrets, secrets) and result.hidden.has_all(restricted_ids)
@@ -226,13 +252,14 @@ fn leave_out(
 
   var kept = List<Entry>(), omissions = List<Omission>()
   for at, entry in entries {
-    if is_restricted[at] or not entry.is_printable() { continue }
+    if restricted.has_entry(at) or not entry.is_printable() { continue }
     if is_revealing[at] or is_tied(entry, hidden) {
       omissions.push(:entry(at))
       continue
     }
 
-    (cleaned, had_secret) = clean(at, entry, marks, hidden, secrets, copies)
+    (cleaned, had_secret) =
+      clean(at, restricted.removed_from(at, entry), marks, hidden, secrets, copies)
     if had_secret { omissions.push(:part_of(entry.headwords[0].text)) }
     kept.push(cleaned)
   }
@@ -244,7 +271,7 @@ fn leave_out(
     unlinked.push(without_emptied_references(entry, emptied))
   }
 
-  restricted_count = is_restricted.count(flag => flag)
+  restricted_count = restricted.entry_count()
   Screened { entries: unlinked, omissions, restricted_count, hidden, secrets }
 }
 
@@ -280,13 +307,12 @@ fn without_emptied_references(entry: Entry, emptied: Set<Text>) -> Entry {
 
 fn secret_spellings(
   entries: [Entry],
-  is_restricted: [Bool],
+  restricted: Restricted,
   hidden: Set<Text>,
   marks: Marks,
 ) -> List<Text> {
-  proved require is_restricted.size == entries.size
   proved require every at, entry in entries {
-    is_restricted[at] or not is_marked_whole(entry, marks)
+    restricted.has_entry(at) or not is_marked_whole(entry, marks)
   }
 
   claim every entry in entries {
@@ -297,7 +323,7 @@ fn secret_spellings(
 
   var spellings = List<Text>()
   for at, entry in entries {
-    spellings.extend(spellings_in(entry, is_restricted[at], hidden, marks))
+    spellings.extend(spellings_in(entry, restricted.has_entry(at), hidden, marks))
   }
 
   spellings
@@ -432,6 +458,11 @@ fn marked_ids(entry: Entry, marks: Marks) -> List<Text> {
 
 // The ids that are hidden along with this entry.
 fn owned_ids(entry: Entry) -> List<Text> { entry.all_ids() + variant_targets(entry.variants) }
+
+fn ids_of(part: Part, entries: [Entry]) -> List<Text> {
+  entry = entries[part.entry]
+  if part.sense is some(at) { entry.senses[at].ids } else { owned_ids(entry) }
+}
 
 fn variant_targets(variants: [Variant]) -> List<Text> {
   variants.filter_map(variant => variant.target)

@@ -1,0 +1,94 @@
+// Works out what else is restricted along with an entry or a meaning.
+import ./language { Language }
+import ./lift { Entry, Form, Sense }
+import ./spelling
+
+// An entry or one of its senses, by its position in the file, since it may have no id.
+pub data Part { entry: Size, sense: Size? = none }
+
+// `ties` says what each part takes with it, apart from the rest of its own entry.
+pub type Restricted { pub readonly parts: Set<Part>, ties: Map<Part, List<Part>> }
+
+// Nothing is restricted at first.
+pub fn Restricted.new(entries: [Entry]) -> Restricted {
+  var ties = Map<Part, List<Part>>()
+  for (from, to) in duplicate_ties(entries) { ties.get_or_insert(from, []).push(to) }
+  Restricted { parts: Set(), ties }
+}
+
+pub fn Restricted.has_entry(self, at: Size) -> Bool { @parts.has(Part { entry: at }) }
+
+pub fn Restricted.entry_count(self) -> Int { @parts.count(part => part.sense is none) }
+
+// Restricts a part, then all that goes with it, and so on.
+pub fn Restricted.add(edit self, start: Part, entries: [Entry]) {
+  var waiting: List<Part> = [start]
+  while waiting.pop() is some(part) {
+    if not @parts.add(part) { continue }
+    waiting.extend(@within_entry(part, entries[part.entry].senses))
+    if @ties.get(part) is some(tied) { waiting.extend(tied) }
+  }
+}
+
+// An entry takes its senses with it, and a sense its subsenses. The last meaning takes its entry.
+fn Restricted.within_entry(self, part: Part, senses: [Sense]) -> List<Part> {
+  all = List.filled_by(senses.size, sense => Part { ..part, sense })
+  at = part.sense else return all
+  if every index, sense in senses { sense.is_blank() or @parts.has(all[index]) } {
+    return [Part { entry: part.entry }]
+  }
+
+  next = senses[at + 1..].find_where(sense => sense.depth <= senses[at].depth)
+  all[at + 1..].first_items(next else senses.size)
+}
+
+// Removes the restricted senses of the entry at `at`.
+pub fn Restricted.removed_from(self, at: Size, entry: Entry) -> Entry {
+  var senses = List<Sense>()
+  for index, sense in entry.senses {
+    if not @parts.has(Part { entry: at, sense: index }) { senses.push(sense) }
+  }
+
+  Entry { ..entry, senses }
+}
+
+// Ties together the meanings of entries with one headword that share a translation or a definition.
+fn duplicate_ties(entries: [Entry]) -> List<(Part, Part)> {
+  var homographs = Map<List<Text>, List<Size>>()
+  for at, entry in entries {
+    for form in entry.headwords {
+      homographs.get_or_insert(spelling.pieces(form.text), []).push(at)
+    }
+  }
+
+  var ties = List<(Part, Part)>()
+  for _, positions in homographs {
+    if positions.size == 1 { continue }
+    for _, same in meanings_by_text(entries, positions) {
+      if same.all(part => part.entry == same[0].entry) { continue }
+
+      // In a ring, each one reaches all the others.
+      for at, part in same { ties.push((part, same[(at + 1) % same.size])) }
+    }
+  }
+
+  ties
+}
+
+fn meanings_by_text(entries: [Entry], positions: [Size]) -> Map<Form, List<Part>> {
+  var meanings = Map<Form, List<Part>>()
+  for entry in positions {
+    for index, sense in entries[entry].senses {
+      for form in sense.translations() + sense.definitions {
+        meanings.get_or_insert(folded(form), []).push(Part { entry, sense: index })
+      }
+    }
+  }
+
+  meanings
+}
+
+fn folded(form: Form) -> Form {
+  language = Language.of_tag(form.language)?.tag else form.language.cut('-').0
+  Form { language: language.lower_ascii(), text: spelling.fold(form.text) }
+}
