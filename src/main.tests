@@ -299,3 +299,38 @@ test "a duplicate's other meanings stay" with scenarios {
     expect not book_lines().any(line => line.contains("mask"))
   })
 }
+
+fn relation_xml(kind: Str, target: Str) -> Text { "<relation type='{kind}' ref='{target}'/>" }
+
+test "a link that's named as a variant's restricts both of its ends" with scenarios {
+  with_tool(() => {
+    south = trait_xml("dialect", "South")
+    write_inputs([
+      marked("nakur", "mask", relation_xml("Dialectal Variant", "nikur")),
+      word_xml("nikur", "mask", south),
+      word_xml("nokur", "mask", relation_xml("variant", "nakur")),
+      word_xml("ngai", "tree", relation_xml("Dialectal Variant", "ngei")),
+      word_xml("ngei", "tree", south),
+    ])
+    expect_book(["ngai", "ngei"], restricted: 3)
+    expect book_lines().has("ngai Eng tree Dialectal Variant ngei [South]")
+  })
+}
+
+fn compound_of(parts: [Text]) -> Text {
+  kind = trait_xml("complex-form-type", "Compound")
+  parts.map(part => "<relation type='_component-lexeme' ref='{part}'>{kind}</relation>").join("")
+}
+
+test "a restricted word's compound is restricted, but not its other parts" with scenarios {
+  with_tool(() => {
+    write_inputs([
+      marked("nakur", "mask"),
+      word_xml("nakurlap", "big mask", compound_of(["nakur", "lap"])),
+      word_xml("lap", "big"),
+      word_xml("ngai", "tree"),
+      word_xml("ngailap", "banyan", compound_of(["ngai", "lap"])),
+    ])
+    expect_book(["lap", "ngai", "ngailap"], restricted: 2)
+  })
+}
