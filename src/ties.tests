@@ -28,6 +28,9 @@ table Saying | xml: Str                                   | texts: Str {
 table Kind   | xml: Str {
   see        | "<relation type='see' ref='#'/>"
   variant_of | "<relation type='Variant of' ref='#'/>"
+  component  | "<relation type='_component-lexeme' ref='#'/>"
+  dialectal  | "<relation type='Dialectal Variant' ref='#'/>"
+  compound   | "<relation type='_component-lexeme' ref='#'><trait name='complex-form-type'/></relation>"
 }
 
 // An entry or a sense. A sense is inside the last one before it that's less deep.
@@ -108,13 +111,22 @@ fn must_go(item: Item, items: [Item], restricted: Set<Id>) -> Bool {
   earlier = items[..items.find(item) else panic("not in the file")]
   gone = items.filter(other => restricted.has(other.id))
   senses = items.filter(other => other.id.entry == item.id.entry and other.depth > 0)
+
+  // The references to and from a blank sense are its word's.
+  ends = [item] + senses.filter(sense => item.depth == 0 and sense.saying is :blank)
   item.is_marked
     or earlier.last_where(other => other.depth < item.depth) is some(outer)
       and restricted.has(outer.id)
     or item.depth == 0
       and senses.any(sense => restricted.has(sense.id))
       and senses.all(sense => restricted.has(sense.id) or sense.saying is :blank)
-    or gone.any(other => links(item, :variant_of, other) or is_duplicate(item, other))
+    or gone.any(other => {
+      is_duplicate(item, other)
+        or links(item, :variant_of, other)
+        or links(item, :component, other)
+        or ends.any(end => links(end, :dialectal, other) or links(other, :dialectal, end))
+        or item.depth == 0 and ([item] + senses).any(own => links(own, :compound, other))
+    })
 }
 
 fn restricted_in(items: [Item]) -> Set<Id> {
@@ -156,4 +168,44 @@ test "whatever is restricted is treated just as if it had a mark" (seed: u64) {
     marked = screen_items(items.map(item => Item { ..item, is_marked: restricted.has(item.id) }))
     expect screened.entries == marked.entries and screened.omissions == marked.omissions
   }
+}
+
+// The ids of the entries that are kept, where each has one relation and "nakur" is restricted.
+fn kept_of(relations: [(Text, Text, Text)]) -> List<Text> {
+  entries = relations.map(((word, kind, target)) => {
+    mark = if word == "nakur" { "<trait name='restricted'/>" } else { "" }
+    relation = "<relation type='{kind}' ref='{target}'/>"
+    "<entry id='{word}'><citation><form>{word}</form></citation>{mark}{relation}</entry>"
+  })
+
+  screened = restriction.screen(Lift.parse("<lift>{entries.join("")}</lift>"), Marks.usual_and([]))
+  screened.entries.map(entry => entry.ids[0])
+}
+
+test "a link restricts both ways if its type has the word variant, wherever and in any case" {
+  word = each("variant", "Variant", "VARIANT", "vaRIant", "Variants")
+  kind = "{each("", "free ", "Free-", "has_", "(")}{word}{each("", " form", "_2", ")")}"
+  expect kept_of([("nakur", kind, "to"), ("to", "see", "lap"), ("from", kind, "nakur")]) == []
+}
+
+test "a link's type is also read as if split before its capitals" {
+  expect kept_of([("nakur", each("DialectalVariant", "variantForm"), "to"), ("to", "", "")]) == []
+}
+
+test "a link of any other type restricts neither end" {
+  kind = each("invariant", "Covariant", "variation", "varianten", "synonym", "")
+  expect kept_of([("nakur", kind, "to"), ("to", "see", "lap"), ("from", kind, "nakur")])
+    == ["to", "from"]
+}
+
+test "a link that says which word comes from which restricts just one way" {
+  kind = each("variant-of", "Variant Of", "VARIANT_OF", "made from", "Made-From")
+  expect kept_of([("nakur", kind, "to"), ("to", "see", "lap"), ("from", kind, "nakur")]) == ["to"]
+}
+
+test "a link passes nothing on through a missing id, or a word that only shows a secret" {
+  kind = each("Dialectal Variant", "made from")
+  expect kept_of([("nakur", kind, "gone"), ("lap", kind, "gone")]) == ["lap"]
+  expect kept_of([("nakur", "", ""), ("nakur lap", kind, "lap"), ("lap", kind, "nakur lap")])
+    == ["lap"]
 }
