@@ -6,11 +6,7 @@
   z unless the community gives that list an alphabet.
 - **Are other forms of a restricted word secret too?** We assume not, since short words are inside
   many others. With nakur restricted, the book still prints `nakurku`, `nákur`, `na-kur`, its phonetic
-  form, and the compound `nakurlap`, even if that's linked to nakur. Mark those, or their examples.
-- **How does the community link variants?** Only the links under Variants below are followed. One
-  that's named `variant` or `Dialectal Variant` is a plain reference, so a restricted word's variant
-  that's linked that way is printed. So is one that's named only by the `<variant ref>` of a
-  restricted entry with no senses, since it's taken for the main entry.
+  form, and a compound `nakurlap` that isn't linked to nakur. Mark those, or their examples.
 - **Does the community use writing systems for dialects?** We assume not. A headword's first form and
   a variant's forms have no label, so a word that's only in `qaa-x-south` seems to be used everywhere.
 - **Does a link's dialect limit a variant's own meanings?** We assume so, if its entry names none. So
@@ -45,6 +41,10 @@
 - An entry that shares an id with a restricted one is restricted.
 - A variant is restricted if any of its main entries is. Restricting a variant leaves its main entry.
 - A meaning is restricted if a relation in it says that it's a variant of something restricted.
+- A relation's type has the word "variant" if it has "variants", or would if it were split before its
+  capitals. A blank sense at either end stands for its word.
+- An entry is made from what's named by a `_component-lexeme` relation with a `complex-form-type`, or
+  by a `made from` relation. The whole entry is restricted even if that relation is in one meaning.
 - A variant is left out if its link is broken and the id has a restricted spelling.
 - A restricted variant is left out wherever it's written as a variant of the same word, even with a
   meaning of its own or a homograph.
@@ -78,7 +78,8 @@
 ### Variants
 - An entry is a variant if it has a `variant-of` or `main` relation, or a `_component-lexeme` one with
   no `complex-form-type`. `<variant ref>` names a variant, or the main entry if its own has no senses.
-  Blank senses count as none, unless the named entry says that it's the variant.
+  Blank senses count as none, unless the named entry says that it's the variant. Any other link, such
+  as `Dialectal Variant`, is printed as a plain reference.
 - Every variant has a line in the dictionary that points to its main entry. A chain is followed until
   it reaches an entry that has meanings or isn't a variant. One that never does is broken.
 - A word is a variant in the dialects that its link names, or else in its entry's, or else in those

@@ -63,7 +63,12 @@ gloss, definition or phrase that spells it out.
 A meaning is also restricted if it shares a translation or a definition, in the same language and in
 any case, with a restricted meaning of another entry that has the same headword. That entry's other
 meanings stay. **So a true homograph with the same translation goes too.** To keep it, reword its
-translation. NOTES.md has the details.
+translation.
+
+If a relation's type has the word "variant", as `Dialectal Variant` does, restricting the entry or
+meaning at either end restricts both. But `variant-of` says which is the main entry, so restricting
+that variant leaves it. An entry that's made from a restricted entry or meaning is restricted, and the
+other words that it's made from stay. NOTES.md has the details.
 
 ## What's proved
 No proof reaches the XML that's read or the HTML that's written. They're about the steps between.

@@ -138,7 +138,8 @@ def read_example(example):
 
 def read_relation(relation):
     kind = attribute(relation, "type")
-    return Relation("made from" if kind == COMPONENT else kind or "see", attribute(relation, "ref"))
+    shown = "made from" if kind == COMPONENT else kind or "see"
+    return Relation(shown, attribute(relation, "ref"), is_main_link(relation))
 
 
 def is_main_link(relation):

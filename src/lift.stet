@@ -11,7 +11,11 @@ pub data Form { language: Text, text: Text }
 pub data Label { name: Text, value: Text, is_trait: Bool = false }
 
 // A cross-reference to the entry or the sense whose id is `target`.
-pub data Relation { kind: Text, target: Text }
+pub data Relation {
+  kind: Text,
+  target: Text,
+  is_main_link: Bool = false,  // its target is one of its sense's main ids
+}
 
 // Says that an entry is a variant of the entry or the sense `target`, in these dialects if any.
 pub data MainLink { target: Text, dialects: List<Text> = [] }

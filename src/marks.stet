@@ -66,24 +66,8 @@ fn Marks.in_name(self, name: Str, value: Str) -> Bool {
 }
 
 fn Marks.in_split_name(self, label: Label) -> Bool {
-  split = split_before_capitals(label.name)
+  split = spelling.split_before_capitals(label.name)
   split != label.name and @in_name(split, label.value)
-}
-
-// A word that's all in capitals stays whole, so "isTABUHere" is "is TABU Here".
-fn split_before_capitals(name: Str) -> Text {
-  chars = name.char_list()
-  var split = ""
-  for at, c in chars {
-    if at > 0 and unicode.is_upper(c) {
-      starts_word = chars.get(at + 1) is some(next) and unicode.is_lower(next)
-      if starts_word or not unicode.is_upper(chars[at - 1]) { split.push(' ') }
-    }
-
-    split.push_char(c)
-  }
-
-  split
 }
 
 // A longer value, such as "no women", is a restriction.

@@ -36,6 +36,22 @@ pub fn pieces(text: Str) -> List<Text> {
   found
 }
 
+// A word that's all in capitals stays whole, so "isTABUHere" is "is TABU Here".
+pub fn split_before_capitals(name: Str) -> Text {
+  chars = name.char_list()
+  var split = ""
+  for at, c in chars {
+    if at > 0 and unicode.is_upper(c) {
+      starts_word = chars.get(at + 1) is some(next) and unicode.is_lower(next)
+      if starts_word or not unicode.is_upper(chars[at - 1]) { split.push(' ') }
+    }
+
+    split.push_char(c)
+  }
+
+  split
+}
+
 type CharKind = letter | digit | apostrophe | other
 
 fn kind_of(c: Char) -> CharKind {

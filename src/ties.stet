@@ -1,6 +1,6 @@
 // Works out what else is restricted along with an entry or a meaning.
 import ./language { Language }
-import ./lift { Entry, Form, Sense }
+import ./lift { Entry, Form, Relation, Sense }
 import ./spelling
 
 // An entry or one of its senses, by its position in the file, since it may have no id.
@@ -12,7 +12,10 @@ pub type Restricted { pub readonly parts: Set<Part>, ties: Map<Part, List<Part>>
 // Nothing is restricted at first.
 pub fn Restricted.new(entries: [Entry]) -> Restricted {
   var ties = Map<Part, List<Part>>()
-  for (from, to) in duplicate_ties(entries) { ties.get_or_insert(from, []).push(to) }
+  for (from, to) in duplicate_ties(entries) + link_ties(entries) {
+    ties.get_or_insert(from, []).push(to)
+  }
+
   Restricted { parts: Set(), ties }
 }
 
@@ -91,4 +94,64 @@ fn meanings_by_text(entries: [Entry], positions: [Size]) -> Map<Form, List<Part>
 fn folded(form: Form) -> Form {
   language = Language.of_tag(form.language)?.tag else form.language.cut('-').0
   Form { language: language.lower_ascii(), text: spelling.fold(form.text) }
+}
+
+// Ties together the ends of a link between variants, and ties a compound to each of its parts.
+fn link_ties(entries: [Entry]) -> List<(Part, Part)> {
+  owners = parts_by_id(entries)
+  var ties = List<(Part, Part)>()
+  for (source, relation) in all_relations(entries) {
+    // restriction.stet follows these, and only from the main entry to its variant.
+    if relation.is_main_link { continue }
+    targets = owners.get(relation.target) else continue
+    if names_a_variant(relation.kind) {
+      for target in targets {
+        ties.extend([(source, printed_at(target, entries)), (target, printed_at(source, entries))])
+      }
+    } else if spelling.pieces(relation.kind) == ["made", "from"] {
+      for target in targets { ties.push((target, Part { entry: source.entry })) }
+    }
+  }
+
+  ties
+}
+
+fn names_a_variant(kind: Str) -> Bool {
+  words = spelling.pieces(kind) + spelling.pieces(spelling.split_before_capitals(kind))
+  words.any(word => word is "variant" | "variants")
+}
+
+// The references to and from a blank sense are its word's.
+fn printed_at(part: Part, entries: [Entry]) -> Part {
+  is_blank = part.sense is some(at) and entries[part.entry].senses[at].is_blank()
+  if is_blank { Part { entry: part.entry } } else { part }
+}
+
+fn parts_by_id(entries: [Entry]) -> Map<Text, List<Part>> {
+  var owners = Map<Text, List<Part>>()
+  for at, entry in entries {
+    for id in entry.ids { owners.get_or_insert(id, []).push(Part { entry: at }) }
+    for index, sense in entry.senses {
+      for id in sense.ids {
+        owners.get_or_insert(id, []).push(Part { entry: at, sense: index })
+      }
+    }
+  }
+
+  owners
+}
+
+// Each relation in the file, and where it's written.
+fn all_relations(entries: [Entry]) -> List<(Part, Relation)> {
+  var relations = List<(Part, Relation)>()
+  for at, entry in entries {
+    for relation in entry.relations { relations.push((Part { entry: at }, relation)) }
+    for index, sense in entry.senses {
+      for relation in sense.relations {
+        relations.push((Part { entry: at, sense: index }, relation))
+      }
+    }
+  }
+
+  relations
 }
