@@ -297,6 +297,7 @@ test "a duplicate's other meanings stay" with scenarios {
     write_inputs([marked("nakur", "mask"), as_copy(entry_xml("nakur", senses))])
     expect_book(["nakur"], restricted: 1)
     expect not book_lines().any(line => line.contains("mask"))
+    expect run_command(command).stderr.contains("check nakur: it may show a restricted word")
   })
 }
 
@@ -332,5 +333,19 @@ test "a restricted word's compound is restricted, but not its other parts" with 
       word_xml("ngailap", "banyan", compound_of(["ngai", "lap"])),
     ])
     expect_book(["lap", "ngai", "ngailap"], restricted: 2)
+  })
+}
+
+test "an example with a near spelling is printed, and the editors are told" with scenarios {
+  with_tool(() => {
+    example = "<example><form><text>Ná-kurku i lap.</text></form></example>"
+    lap = word_xml("lap", "big").replace("</sense>", "{example}</sense>")
+    write_inputs([marked("nakur", "mask"), lap, word_xml("ngai", "tree")])
+    expect_book(["lap", "ngai"], restricted: 1)
+    expect book_lines().has("lap Eng big • Ná-kurku i lap.")
+    expect run_command(command).stderr.lines() == [
+      "reverser: check lap: it may show a restricted word",
+      "reverser: entries left out as restricted: 1",
+    ]
   })
 }
