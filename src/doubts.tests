@@ -1,0 +1,122 @@
+// Which printed entries the editors are asked to check.
+import ./alphabet { Alphabet }
+import ./dictionary
+import ./lift { Entry, Example, Sense, Variant }
+import ./marks { Marks }
+import ./report
+import ./restriction
+import ./samples { english, local, restricted, sense, variant_of, word }
+
+// The headwords that the warnings say to check.
+fn to_check(entries: [Entry], ordinary: [Text] = []) -> List<Text> {
+  screened = restriction.screen(entries, Marks.usual_and([]), ordinary)
+  lines = report.warnings(entries, screened, dictionary.compile(screened, Alphabet.a_to_z()))
+  lines.filter_map(line => {
+    copy try (try line.strip_prefix("check ")).strip_suffix(": it may show a restricted word")
+  })
+}
+
+fn secret(spelling: Str) -> Entry {
+  Entry { ..word(spelling, ["mask"]), ids: ["secret"], labels: restricted() }
+}
+
+fn with_example(example: Example) -> Entry {
+  Entry { ..word("lap"), senses: [Sense { ..sense("big"), examples: [example] }] }
+}
+
+fn saying(text: Str) -> Entry { with_example(Example { forms: local(text) }) }
+
+// What may be done to a letter without hiding it.
+type Disguise = plain | capital | accent | hyphen | typeset_hyphen | soft_hyphen
+
+fn disguised(letters: Str, disguises: [Disguise]) -> Text {
+  var text = ""
+  for at, letter in letters.char_list() {
+    text.add(match disguises.get(at) else Disguise.plain {
+      :plain => "{letter}"
+      :capital => "{letter}".upper_ascii()
+      :accent => "{letter}\u{301}"
+      :hyphen => "{letter}-"
+      :typeset_hyphen => "{letter}\u{2011}"
+      :soft_hyphen => "{letter}\u{ad}"
+    })
+  }
+
+  text
+}
+
+test "an example is to be checked just if it has all of a secret's five or more letters" (
+  in_secret: [Disguise; 6],
+  in_example: [Disguise; 9],
+) {
+  for letters in ["naku", "nakur", "nakuri", "na'ur", "na kur"] {
+    for text in ["{letters}m", "ta{letters}", "ko {letters}m.", "tanakum", "nak urm"] {
+      entries = [secret(disguised(letters, in_secret)), saying(disguised(text, in_example))]
+
+      // A hyphen may leave the secret as a whole word, and then the example is left out.
+      is_printed = restriction.screen(entries, Marks.usual_and([])).omissions.is_empty()
+      is_near = letters != "naku" and text.contains(letters)
+      expect to_check(entries).size == if is_printed and is_near { 1 } else { 0 }
+    }
+  }
+}
+
+test "a near spelling counts in a headword, a variant or an example that's printed" {
+  near = each("nakurku", "nákur", "Na-kur")
+  lap = word("lap", ["big"])
+  expect to_check([secret("nakur"), word(near)]) == [near]
+  for entry in [
+    Entry { ..lap, headwords: local("lap") + local(near) },
+    Entry { ..lap, variants: [Variant { forms: local("lep") + local(near) }] },
+    with_example(Example { forms: local("Ko.") + local("Ko {near}.") }),
+  ] {
+    expect to_check([secret("nakur"), entry]) == ["lap"]
+  }
+
+  for entry in [
+    word("lap", [near]),
+    with_example(Example { forms: local("Ko."), translations: english(near) }),
+    with_example(Example { forms: local(near), labels: restricted() }),
+    saying("{near} nakur"),
+    Entry { ..lap, variants: [Variant { forms: local(near), labels: restricted() }] },
+    Entry { ..word(near), is_deleted: true },
+  ] {
+    expect to_check([secret("nakur"), entry]) == []
+  }
+}
+
+test "every spelling of a restricted word has its near spellings and its look-alikes" {
+  hidden: List<Entry> = each(
+    [Entry { ..secret("ata"), stems: local("nakur") }],
+    [Entry { ..secret("ata"), variants: [Variant { forms: local("nakur") }] }],
+    [secret("ata"), variant_of("secret", "nakur")],
+    [Entry { ..word("ngai"), variants: [Variant { forms: local("nakur"), labels: restricted() }] }],
+  )
+  expect to_check(hidden + [saying("nakurku")]) == ["lap"]
+  expect to_check(hidden + [Entry { ..word("Nakur", ["drum"]), ids: [] }]) == ["Nakur"]
+}
+
+test "a look-alike is to be checked however short it is, but its spelling is then no secret" {
+  spelling = each("a", "nakur", "na-kur")
+  others = [word(spelling, ["drum"]), word("{spelling} lap", ["big drum"]), saying("{spelling}ku")]
+  expect to_check([secret(spelling)] + others) == [spelling]
+}
+
+test "each entry is named once, in the file's order" {
+  twice = Entry { ..saying("nakurku"), variants: [Variant { forms: local("nákur") }] }
+  expect to_check([word("tanakur"), twice, secret("nakur"), word("ngai"), saying("na-kur")])
+    == ["tanakur", "lap", "lap"]
+}
+
+test "an ordinary spelling raises no doubt, whether it's the restricted one or the near one" {
+  entries = [secret("nakur"), word("nakurku", ["yam"]), saying("Ko Nakurku, ko nakurku.")]
+  expect to_check(entries, [each("Nakur", "nakurku")]) == []
+  expect to_check(entries + [word("nakur", ["drum"])], ["nakur"]) == []
+  expect to_check([secret("nakur"), saying("Ko nakurku lap.")], ["nakurku lap"]) == []
+}
+
+test "an ordinary spelling doesn't excuse any other" {
+  text = each("nakurku nakurma", "nakurma nakurku", "nakurkuma", "na-kur", "nákur lap")
+  expect to_check([secret("nakur"), saying(text)], ["nakurku", "na", "lap", "nakur ko"]) == ["lap"]
+  expect to_check([secret("na kur"), saying("ná kur")], ["ná", "kur"]) == ["lap"]
+}
