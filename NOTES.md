@@ -4,9 +4,6 @@
 - **Does the community's alphabet order the Bislama and English headings too?** We assume not, since
   it may lack letters that they need. It orders all local words, and each finder list runs from a to
   z unless the community gives that list an alphabet.
-- **Are other forms of a restricted word secret too?** We assume not, since short words are inside
-  many others. With nakur restricted, the book still prints `nakurku`, `nákur`, `na-kur`, its phonetic
-  form, and a compound `nakurlap` that isn't linked to nakur. Mark those, or their examples.
 - **Does the community use writing systems for dialects?** We assume not. A headword's first form and
   a variant's forms have no label, so a word that's only in `qaa-x-south` seems to be used everywhere.
 - **Does a link's dialect limit a variant's own meanings?** We assume so, if its entry names none. So
@@ -55,6 +52,8 @@
   printed with a gloss or a definition.
 - Restricted spellings are matched as whole words, in any case and any language. One that's inside a
   longer word, as with an affix, isn't found. The title and language tags aren't searched.
+- A `check` line goes by what's printed, and by a headword in any of its writing systems. A secret's
+  five characters are counted without its accents and hyphens, but with its spaces.
 - An entry is left out whole if its headword, a dialect or a word class has a restricted spelling.
 - A meaning whose text all has restricted spellings goes, with the references to and from it.
 - A reference to something restricted isn't listed as broken. A broken id that has a restricted

@@ -24,7 +24,8 @@ The broken cross-references go to standard output, so add `> broken.txt` to save
     Broken cross-references: 1
     nu: see "tasi": no entry or sense has this id
 
-Standard error says what was left out. **Check its count of restricted entries before you print.**
+Standard error says what was left out. **Before you print, check its count of restricted entries,
+and have a speaker read each entry that it says to check.**
 The exit code is 0 if the book was made, even with broken references, 1 if a file was refused or
 couldn't be read or written, and 2 for a wrong command line.
 
@@ -37,7 +38,7 @@ alphabet is required.
 | `alphabet` | The letters in order, with spaces between them, as in `a/ā b m m̃ n ng`. Here ng is one letter, and a and ā share a place. |
 | `title` | The book's title. |
 | `restricted marks` | The community's own marks, with commas between them, as in `tabu, men only, access = 2`. |
-| `ordinary words` | Spellings that may be printed even though a restricted word has them too, with commas. |
+| `ordinary words` | Spellings that may be printed even though a restricted word has them too, or that need no checking, with commas. |
 | `bislama alphabet`, `english alphabet` | The order of that finder list, in place of a to z. |
 | `bislama small words`, `english small words` | Words that phrases aren't filed under, with commas. They replace the usual ones, such as `blong` and `kind of`. |
 
@@ -69,6 +70,17 @@ If a relation's type has the word "variant", as `Dialectal Variant` does, restri
 meaning at either end restricts both. But `variant-of` says which is the main entry, so restricting
 that variant leaves it. An entry that's made from a restricted entry or meaning is restricted, and the
 other words that it's made from stay. NOTES.md has the details.
+
+### Entries to check
+Only a speaker can say whether nakurku, nákur or na-kur gives nakur away. So those are printed, and
+standard error has a line for each entry that has one, in the file's order:
+
+    reverser: check lap: it may show a restricted word
+
+An entry gets that line if its headword is spelled like a restricted word. It also does if its
+headword, a variant written in it or an example sentence contains a secret spelling of five or more
+characters, once case, accents and hyphens are dropped. Mark what has to go. To quiet the line for a
+harmless word such as nakurku, put that word in `ordinary words`.
 
 ## What's proved
 No proof reaches the XML that's read or the HTML that's written. They're about the steps between.

@@ -1,7 +1,7 @@
 // Which printed entries the editors are asked to check.
 import ./alphabet { Alphabet }
 import ./dictionary
-import ./lift { Entry, Example, Sense, Variant }
+import ./lift { Example, Sense, Variant }
 import ./marks { Marks }
 import ./report
 import ./restriction

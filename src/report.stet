@@ -18,8 +18,9 @@ pub fn broken_references(dictionary: Dictionary, screened: Screened) -> Text {
   report
 }
 
-// Says what's missing from the book. The count of restricted entries is given even when it's 0,
-// since that's how an editor would learn that the file's marks weren't recognized.
+// Says what's missing from the book, and what to check. The count of restricted entries is given
+// even when it's 0, since that's how an editor would learn that the file's marks weren't
+// recognized.
 pub fn warnings(entries: [Entry], screened: Screened, dictionary: Dictionary) -> List<Text> {
   var lines = screened.omissions.map(omission => match omission {
     :entry(at) => "entry {at + 1} of the file is left out, since it would show a restricted word"
@@ -39,6 +40,10 @@ pub fn warnings(entries: [Entry], screened: Screened, dictionary: Dictionary) ->
   if unlisted > 0 {
     count = unlisted.with_noun("meaning", "meanings")
     lines.push("the finder lists leave out {count} with no Bislama or English gloss")
+  }
+
+  for headword in screened.doubtful {
+    lines.push("check {headword}: it may show a restricted word")
   }
 
   lines.push("entries left out as restricted: {screened.restricted_count}")

@@ -1,5 +1,6 @@
 // Removes what the community has restricted. The rest of the program sees only what's left.
 import ./copies { Copies }
+import ./doubts { Doubts }
 import ./lift { Entry, Form, Sense, Variant }
 import ./marks { Marks }
 import ./secrets { Secrets, is_exempt }
@@ -13,6 +14,8 @@ pub type Omission = entry(position: Size) | part_of(headword: Text)
 pub type Screened {
   pub readonly entries: List<Entry>,
   pub readonly omissions: List<Omission>,
+  // the headwords of entries that may show a restricted word
+  pub readonly doubtful: List<Text> = [],
   pub readonly restricted_count: Int,  // of whole entries
   hidden: Set<Text>,                   // the ids of what was removed
   secrets: Secrets,
@@ -166,7 +169,10 @@ pub fn screen(entries: [Entry], marks: Marks, ordinary: [Text] = []) -> Screened
         secrets.has(text) or is_exempt(text, ordinary) or is_defined_word(text, screened.entries)
       }
 
-      return screened
+      doubts =
+        Doubts.of(restricted_words, spellings.filter(word => secrets.includes(word)), ordinary)
+      doubtful = doubts.headwords_among(screened.entries)
+      return Screened { ..screened, doubtful }
     }
 
     shared = defined

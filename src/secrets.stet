@@ -29,6 +29,13 @@ pub fn Secrets.of(restricted: [Text], ordinary: [Text]) -> Secrets {
   Secrets { by_first_piece: phrases.group_by(phrase => phrase[0]) }
 }
 
+pub fn Secrets.includes(self, word: Str) -> Bool {
+  claim result == @has(word)
+
+  phrase = spelling.pieces(word)
+  phrase.first() is some(first) and @by_first_piece.get(first) is some(filed) and filed.has(phrase)
+}
+
 // Only whole words count, whatever their case and the punctuation around them.
 pub fn Secrets.found_in(self, text: Str) -> Bool {
   // No secret is missed, wherever it is in the text.

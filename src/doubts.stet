@@ -1,0 +1,77 @@
+// Finds the printed entries that may show a restricted word. Only a speaker can judge those.
+import extra/multi_search { Searcher }
+import ./lift { Entry }
+import ./secrets { Secrets }
+import ./spelling
+
+// A shorter secret would be inside too many other words.
+const min_secret_chars = 5
+
+pub type Doubts {
+  restricted_words: Secrets,
+  bare_secrets: Searcher,
+  ordinary: Set<List<Text>>,  // as their pieces
+  longest_ordinary: Size,
+}
+
+// `secrets` has the restricted words that aren't also the headword of a printed entry.
+pub fn Doubts.of(take restricted_words: Secrets, secrets: [Text], ordinary: [Text]) -> Doubts {
+  long = secrets.map(word => bare(word)).filter(word => word.char_count() >= min_secret_chars)
+  bare_secrets = multi_search.compile(
+    long.map(word => word.bytes),
+    :overlapping,
+    ignore_case: false,
+  ) else panic("the secrets are too many to search for")
+  phrases = ordinary.map(word => spelling.pieces(word))
+  longest_ordinary = phrases.map(phrase => phrase.size).max() else 0
+  Doubts { restricted_words, bare_secrets, ordinary: Set.of(phrases), longest_ordinary }
+}
+
+pub fn Doubts.headwords_among(self, printed: [Entry]) -> List<Text> {
+  printed.filter_map(entry => if @apply_to(entry) { copy entry.headwords[0].text } else { none })
+}
+
+fn Doubts.apply_to(self, entry: Entry) -> Bool {
+  entry.headwords.any(form => @restricted_words.includes(form.text) or @is_near(form.text))
+    or entry.variants.any(variant => variant.forms.any(form => @is_near(form.text)))
+    or entry.senses.any(sense => {
+      sense.examples.any(example => example.forms.any(form => @is_near(form.text)))
+    })
+}
+
+// Whether the text contains a bare secret, other than inside an ordinary spelling.
+fn Doubts.is_near(self, text: Str) -> Bool {
+  searched = bare(text)
+  var is_found = false
+  @bare_secrets.each_end(searched, (end, index) => {
+    if is_found { return }
+    start = end - @bare_secrets.needle_size(index)
+    is_found = not @is_ordinary_at(text, word_at(searched, start), word_at(searched, end))
+  })
+
+  is_found
+}
+
+// Whether an ordinary spelling covers the text's words from `first` to `last`.
+fn Doubts.is_ordinary_at(self, text: Str, first: Size, last: Size) -> Bool {
+  words = text.split(' ').list()
+  for from in max(last + 1 - @longest_ordinary, 0)..=first {
+    for to in last..min(from + @longest_ordinary, words.size) {
+      if @ordinary.has(spelling.pieces(words[from..=to].join(" "))) { return true }
+    }
+  }
+
+  false
+}
+
+fn word_at(text: [u8], offset: Size) -> Size { text[..offset].count(byte => byte == ' ') }
+
+// Drops case, accents and hyphens. The spaces stay, so each word keeps its position.
+fn bare(text: Str) -> Text {
+  var kept = ""
+  for c in spelling.fold(text).chars {
+    if not (spelling.is_accent(c) or c is '-' | '\u{2010}' | '\u{2011}') { kept.push_char(c) }
+  }
+
+  kept
+}
