@@ -182,24 +182,15 @@ pub fn screen(entries: [Entry], marks: Marks, ordinary: [Text] = []) -> Screened
 // Restricts what's marked or has a hidden id, and hides the ids of what's restricted, until neither
 // finds any more.
 fn find_restricted(entries: [Entry], marks: Marks, edit hidden: Set<Text>) -> Restricted {
+  claim hidden.has_all(old hidden)
+  claim every at, entry in entries { result.has_entry(at) or not is_marked_whole(entry, marks) }
+
   var restricted = Restricted.new(entries)
-  for at, entry in entries {
-    if is_marked(entry, marks) { restricted.add(Part { entry: at }, entries) }
-    for index, sense in entry.senses {
-      if marks.found_in(sense.labels) { restricted.add(Part { entry: at, sense: index }, entries) }
-    }
-  }
-
+  restricted.add_senses(entries, sense => marks.found_in(sense.labels))
+  restricted.add_entries(entries, entries.map(entry => is_marked(entry, marks)))
   loop {
-    for at, entry in entries {
-      if is_tied(entry, hidden) { restricted.add(Part { entry: at }, entries) }
-      for index, sense in entry.senses {
-        if is_tied_sense(sense, hidden) {
-          restricted.add(Part { entry: at, sense: index }, entries)
-        }
-      }
-    }
-
+    restricted.add_senses(entries, sense => is_tied_sense(sense, hidden))
+    restricted.add_entries(entries, entries.map(entry => is_tied(entry, hidden)))
     reached = restricted.parts.keys().flat_map(part => ids_of(part, entries))
     if reached.all(id => hidden.has(id)) { return restricted }
     hidden.extend(reached)

@@ -23,10 +23,33 @@ pub fn Restricted.has_entry(self, at: Size) -> Bool { @parts.has(Part { entry: a
 
 pub fn Restricted.entry_count(self) -> Int { @parts.count(part => part.sense is none) }
 
+pub fn Restricted.add_entries(edit self, entries: [Entry], is_chosen: [Bool]) {
+  claim @parts.has_all(old @parts)
+  claim every at in 0..is_chosen.size { @has_entry(at) or not is_chosen[at] }
+
+  for at in 0..is_chosen.size {
+    if is_chosen[at] { @add(Part { entry: at }, entries) }
+  }
+}
+
+pub fn Restricted.add_senses(edit self, entries: [Entry], is_chosen: fn(Sense) -> Bool) {
+  claim @parts.has_all(old @parts)
+
+  for at, entry in entries {
+    for index, sense in entry.senses {
+      if is_chosen(sense) { @add(Part { entry: at, sense: index }, entries) }
+    }
+  }
+}
+
 // Restricts a part, then all that goes with it, and so on.
-pub fn Restricted.add(edit self, start: Part, entries: [Entry]) {
+fn Restricted.add(edit self, start: Part, entries: [Entry]) {
+  claim @parts.has(start) and @parts.has_all(old @parts)
+
   var waiting: List<Part> = [start]
   while waiting.pop() is some(part) {
+    invariant @parts.has(start) or waiting == [start]
+
     if not @parts.add(part) { continue }
     waiting.extend(@within_entry(part, entries[part.entry].senses))
     if @ties.get(part) is some(tied) { waiting.extend(tied) }
