@@ -1,17 +1,8 @@
 # Notes
 
-## Open questions
-- **Does the community's alphabet order the Bislama and English headings too?** We assume not, since
-  it may lack letters that they need. It orders all local words, and each finder list runs from a to
-  z unless the community gives that list an alphabet.
-- **Does the community use writing systems for dialects?** We assume not. A headword's first form and
-  a variant's forms have no label, so a word that's only in `qaa-x-south` seems to be used everywhere.
-- **Does a link's dialect limit a variant's own meanings?** We assume so, if its entry names none. So
-  if nesi is the Southern form of nasi and also means "eel", the finder list has `nesi [South]` there.
-
 ## Rules that must always hold
-1. A restricted entry appears nowhere: not as an entry, a variant, a cross-reference, a finder item
-   or a broken reference.
+1. Nothing restricted appears anywhere: not as an entry, a meaning, a variant, a cross-reference, a
+   finder item or a broken reference.
 2. Every finder item leads to a printed meaning that carries that translation.
 3. Every Bislama or English translation of a printed meaning can be looked up.
 4. Two meanings are never run together, and a word is never offered for a dialect that lacks it.
@@ -51,7 +42,7 @@
 - A restricted word's spelling is secret, unless an unrestricted entry with the same headword is
   printed with a gloss or a definition.
 - Restricted spellings are matched as whole words, in any case and any language. One that's inside a
-  longer word, as with an affix, isn't found. The title and language tags aren't searched.
+  longer word, as with an affix, is printed. The title and language tags aren't searched.
 - A `check` line goes by what's printed, and by a headword in any of its writing systems. A secret's
   five characters are counted without its accents and hyphens, but with its spaces.
 - An entry is left out whole if its headword, a dialect or a word class has a restricted spelling.
@@ -70,6 +61,7 @@
   references to and from it are its word's.
 - Dialects come from `dialect` and `dialect-labels` traits. A meaning with none has its entry's.
   Their names have to match exactly, so South and south are two dialects.
+- A writing system isn't a dialect, so a headword's first form and a variant's forms have no label.
 - A deleted entry, or one with no headword, isn't printed, and a reference to it is broken.
 - A relation inside a `<variant>` is neither printed nor checked.
 - A reference to an id that two entries or senses have is broken.
@@ -86,7 +78,8 @@
   says so, as in `variant [South] of nasi`.
 - A link that still has no dialect has those of the variant's other links to the same word.
 - A variant whose entry names no dialect has those of all its links, unless it's a variant of some
-  word with no dialect named.
+  word with no dialect named. They limit its own meanings too, so if nesi is the Southern form of
+  nasi and also means "eel", the finder list has `nesi [South]` there.
 - At a meaning that names dialects, a variant is offered only for those. An entry's own dialects
   don't limit its variants, since they say where that spelling is used.
 - A variant of a sense that isn't printed points to the word, but isn't offered for its meanings.
@@ -99,6 +92,8 @@
   leaves none, it's filed under those.
 
 ### Sorting
+- The community's alphabet orders local words only, since it may lack letters that the finder lists
+  need. Each of those runs from a to z unless it's given an alphabet.
 - Case, the shape of an apostrophe and accents that the alphabet lacks don't change a letter.
 - An accented character that's declared only in a pair, as in m̃w, sorts last when it's alone.
 - A space sorts first, and letters that the alphabet lacks sort last. Other punctuation is ignored,

@@ -68,8 +68,8 @@ translation.
 
 If a relation's type has the word "variant", as `Dialectal Variant` does, restricting the entry or
 meaning at either end restricts both. But `variant-of` says which is the main entry, so restricting
-that variant leaves it. An entry that's made from a restricted entry or meaning is restricted, and the
-other words that it's made from stay. NOTES.md has the details.
+that variant leaves it. An entry that's made from a restricted entry or meaning is restricted, and
+the other words that it's made from stay. NOTES.md has the details.
 
 ### Entries to check
 Only a speaker can say whether nakurku, nákur or na-kur gives nakur away. So those are printed, and
@@ -81,6 +81,28 @@ An entry gets that line if its headword is spelled like a restricted word. It al
 headword, a variant written in it or an example sentence contains a secret spelling of five or more
 characters, once case, accents and hyphens are dropped. Mark what has to go. To quiet the line for a
 harmless word such as nakurku, put that word in `ordinary words`.
+
+### What isn't caught
+Mark these yourself. Here too nakur is restricted.
+- **Forms.** No line is raised by a near spelling in a gloss, a definition or an example's
+  translation, by one of a secret that's shorter than five characters, or by one with other letters,
+  such as nakor or a phonetic form. The title and language tags aren't searched.
+- **Shared spellings.** If another entry spelled nakur is printed with a meaning of its own, the
+  spelling isn't secret. That entry gets a line, but the examples with nakur in them get none.
+- **Duplicates** whose translations and definitions are all worded differently are taken for
+  homographs, and so are printed.
+- **Links.** A relation with another name, such as `synonym`, `dialect form` or `derived from`, only
+  loses its reference. A compound has to be linked as FieldWorks does it, or by `made from`. A
+  relation inside a `<variant>` isn't followed. A compound or a `Dialectal Variant` stays if its
+  link is broken, or leads to an entry that's left out only because it would show a restricted word.
+  If a restricted entry has no senses, the word that its `<variant ref>` names is taken for its main
+  entry, and stays.
+- **Marks** in passing, such as `highly restricted`, count only in a trait. In a note, a field, an
+  annotation or an attribute, put the mark first.
+
+## Dialects and writing systems
+Dialects come from traits, such as `<trait name="dialect" value="South"/>`, and not from writing
+systems. So a word that's only written in `qaa-x-south` seems to be used everywhere.
 
 ## What's proved
 No proof reaches the XML that's read or the HTML that's written. They're about the steps between.
@@ -95,6 +117,8 @@ No proof reaches the XML that's read or the HTML that's written. They're about t
 - Recognizing a mark or a variant's link, and splitting text into words, are only tested. So are
   finding an unmarked copy of a marked variant, the spellings of a word that's restricted only as a
   variant, and that nothing else is left out.
+- Restricting duplicates, compounds and the ends of a link such as `Dialectal Variant` is only
+  tested, and so is choosing the entries to check.
 
 **Finder lists**
 - Every finder item names a meaning of the dictionary that has that translation, in that language.
@@ -127,8 +151,13 @@ No proof reaches the XML that's read or the HTML that's written. They're about t
   books. Each article, meaning, finder item and broken reference is compared with a plain model, and
   each link has to open the place that its text names on paper.
 - Adding restricted words, and mentions of them, to such a file has to leave the book and the broken
-  list exactly as they were. A second model checks which words the marks restrict.
+  list exactly as they were.
+- A second model says which entries and meanings of a random file are restricted, through marks,
+  duplicates, variants and compounds. Just those have to go, as they would if each had a mark.
+- Marks are tried at each place in a value and in each style of name, and near spellings with random
+  capitals, accents and hyphens.
 - Each way of linking a variant is tried with a restricted main entry, and with a restricted copy.
-- The built program makes a book of 30,000 entries, in about 10 seconds, and its order is checked.
+- The built program makes a book of 30,000 entries, in about 10 seconds, and its order is checked. It
+  also follows a chain of 10,000 restricted links.
 
 How the pages look in a browser or on paper hasn't been checked, and nor has a real LIFT export.
