@@ -14,10 +14,9 @@ pub type Omission = entry(position: Size) | part_of(headword: Text)
 pub type Screened {
   pub readonly entries: List<Entry>,
   pub readonly omissions: List<Omission>,
-  // the headwords of entries that may show a restricted word
-  pub readonly doubtful: List<Text> = [],
-  pub readonly restricted_count: Int,  // of whole entries
-  hidden: Set<Text>,                   // the ids of what was removed
+  pub readonly doubtful: List<Text> = [],  // the headwords of the entries to check
+  pub readonly restricted_count: Int,      // of whole entries
+  hidden: Set<Text>,                       // the ids of what was removed
   secrets: Secrets,
 }
 
