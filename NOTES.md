@@ -1,14 +1,21 @@
 # Notes
 
+## Open questions
+- Should a definition's parts count in finding duplicates, now that they're filed? The ticket adds
+  only reversals. So an unmarked nakur that's defined as "Mask." or "mask; drum" is still taken for a
+  homograph of a restricted nakur that's glossed "mask". It's printed with a `check` line, and is now
+  in the finder too.
+
 ## Rules that must always hold
 1. Nothing restricted appears anywhere: not as an entry, a meaning, a variant, a cross-reference, a
-   finder item or a broken reference.
-2. Every finder item leads to a printed meaning that carries that translation.
+   finder item, a broken reference or a line of the report.
+2. Every finder item leads to a printed meaning that shows its translation.
 3. Every Bislama or English translation of a printed meaning can be looked up.
 4. Two meanings are never run together, and a word is never offered for a dialect that lacks it.
 5. Letters that the community declares to be one letter sort as one.
 6. Every printed cross-reference leads to something that's printed. One that leads nowhere is listed
    as broken.
+7. The report is true of the book: a meaning's line names just the headings that lead to it.
 
 ## Other rules
 ### Restrictions
@@ -21,11 +28,14 @@
 - An attribute or an element that LIFT doesn't define counts as a label on any part, as in
   `<gloss restricted="true">` or `<restricted/>`.
 - `do-not-publish-in` restricts whichever publication it names.
-- A mark on any other part, such as a pronunciation, restricts the entry or meaning that it's in.
+- A mark on any other part, such as a pronunciation or a reversal, restricts the entry or meaning
+  that it's in.
 - A restricted meaning covers its subsenses. An entry is restricted if all of its meanings are.
 - In finding duplicates, a translation also matches a definition with the same words. A headword
   matches in any of its writing systems, whatever its case and punctuation, and a language whatever
   its region or script.
+- In finding duplicates, each form of a reversal counts whole as a translation, in any language and
+  even in a sense that isn't printed. Its mains don't count.
 - An entry that shares an id with a restricted one is restricted.
 - A variant is restricted if any of its main entries is. Restricting a variant leaves its main entry.
 - A meaning is restricted if a relation in it says that it's a variant of something restricted.
@@ -46,7 +56,10 @@
 - A `check` line goes by what's printed, and by a headword in any of its writing systems. A secret's
   five characters are counted without its accents and hyphens, but with its spaces.
 - An entry is left out whole if its headword, a dialect or a word class has a restricted spelling.
-- A meaning whose text all has restricted spellings goes, with the references to and from it.
+- A reversal is left out whole, with a "part of" warning, if any form of it or of any of its mains has
+  a restricted spelling, in whatever language.
+- A meaning goes, with the references to and from it, if its glosses, definitions and examples all
+  have restricted spellings.
 - A reference to something restricted isn't listed as broken. A broken id that has a restricted
   spelling is listed as `(not shown)`.
 - Homographs and meanings are numbered after the restricted ones are removed, so there are no gaps.
@@ -55,10 +68,13 @@
 - The headword is the citation form, or else the lexical unit. Its other writing systems are printed
   as variants, labeled with their tags. Phonetic forms are used only if there's no other.
 - Glosses, definitions and examples are printed in every language. Notes, pronunciations,
-  etymologies, pictures and LIFT's own reversals aren't used.
+  etymologies, pictures and reversals in other languages than Bislama and English aren't used.
+- A reversal is printed after the glosses and before the definitions, unless the meaning already shows
+  it in that language, case aside. It may be shown by glosses, by an earlier reversal, or by a
+  definition or one of its parts, so "pig" isn't printed beside "Pig."
 - Headwords that differ only by an invisible character or the shape of an apostrophe are homographs.
-- A subsense is numbered as a meaning of its own. A sense with no text isn't printed, and the
-  references to and from it are its word's.
+- A subsense is numbered as a meaning of its own. A sense with no text, or with only reversals,
+  isn't printed or filed, and the references to and from it are its word's.
 - Dialects come from `dialect` and `dialect-labels` traits. A meaning with none has its entry's.
   Their names have to match exactly, so South and south are two dialects.
 - A writing system isn't a dialect, so a headword's first form and a variant's forms have no label.
@@ -86,10 +102,31 @@
 - A variant with meanings of its own is in the finder lists under those, and names its main entry.
 
 ### The finder lists
-- Only glosses are translations. A semicolon separates two, except in parentheses.
+- Glosses, reversals and short definitions are translations. In a gloss or a definition, a semicolon
+  separates two, except in parentheses.
 - Bislama is tagged `bi` or `bis`, and English `en` or `eng`. A list with no items isn't printed.
 - A phrase is filed under each of its words but small words and remarks in parentheses. If that
   leaves none, it's filed under those.
+- Each form of a reversal goes by its own language, and not by the reversal's type. It's filed whole,
+  and also under the whole text of the most deeply nested `<main>` that has a form in that language.
+  If there are several such forms at that depth, it's under each.
+- Headings that differ only in case are one. Under a heading, a reversal adds no line that its meaning
+  already has, case aside.
+- If a meaning is printed with no gloss or reversal in a language, each part of its definitions in
+  that language loses one final full stop, and is filed as a gloss is if it's short enough.
+- Spaces separate a definition's words, so mother-in-law is one, and so is a dash that stands alone. A
+  remark in parentheses isn't counted, and nor is the punctuation that's attached to it.
+- `longest definition` is written in digits alone. 0 files nothing, not even a part that's all remark.
+- The warning about meanings that the finder lists leave out counts those that are in neither list.
+
+### The report
+- `--headings` reports on Bislama and then English, even if a list is empty, and doesn't change the book.
+- Each printed meaning has a line, and is named as in the broken list. The missing ones come first and
+  then the rest, each in the dictionary's order.
+- The reason is "definition too long" if the meaning is printed with a definition in that language,
+  and otherwise "no translation".
+- Each heading is given once, spelled as in the book, in that finder's order. A control character is
+  replaced, as it is in the broken list.
 
 ### Sorting
 - The community's alphabet orders local words only, since it may lack letters that the finder lists
