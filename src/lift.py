@@ -3,7 +3,7 @@ import unicodedata
 from xml.etree import ElementTree
 from xml.parsers import expat
 
-from stet import Entry, Example, Form, Label, MainLink, Relation, Sense, Unreadable, Variant
+from stet import Entry, Example, Form, Label, MainLink, Relation, Reversal, Sense, Unreadable, Variant
 
 DIALECT_TRAITS = {"dialect", "dialects", "dialect-label", "dialect-labels"}
 VARIANT_RELATIONS = {"variant-of", "main", "main-entry"}
@@ -120,12 +120,22 @@ def read_sense(sense, parent):
         word_class=parent.word_class if grammar is None else attribute(grammar, "value"),
         dialects=read_dialects(sense) or parent.dialects,
         glosses=read_forms(sense.findall("gloss")),
+        reversals=[read_reversal(reversal) for reversal in sense.findall("reversal")],
         definitions=read_forms(sense.findall("definition/form")),
         examples=[example for example in examples if example.forms or example.translations],
         relations=[read_relation(relation) for relation in relations],
         main_ids=parent.main_ids + [attribute(relation, "ref") for relation in relations if is_main_link(relation)],
         labels=parent.labels + read_labels(sense, apart_from={"subsense", "example"}),
     )
+
+
+def read_reversal(reversal):
+    mains = []
+    level = reversal.findall("main")
+    while level:
+        mains.append(read_forms(form for main in level for form in main.findall("form")))
+        level = [inner for main in level for inner in main.findall("main")]
+    return Reversal(forms=read_forms(reversal.findall("form")), mains=mains)
 
 
 def read_example(example):

@@ -30,6 +30,11 @@ pub data Variant {
 
 pub data Example { forms: List<Form>, translations: List<Form> = [], labels: List<Label> = [] }
 
+// A heading that an editor chose for a sense. `mains` has the forms of its <main>, then those of
+// the
+// <main> inside that one, and so on.
+pub data Reversal { forms: List<Form>, mains: List<List<Form>> = [] }
+
 // A subsense follows its parent as a sense of its own. It has all of its parent's labels and main
 // ids, and its parent's dialects and word class unless it gives its own.
 pub data Sense {
@@ -38,6 +43,7 @@ pub data Sense {
   word_class: Text = "",
   dialects: List<Text> = [],
   glosses: List<Form> = [],
+  reversals: List<Reversal> = [],
   definitions: List<Form> = [],
   examples: List<Example> = [],
   relations: List<Relation> = [],
@@ -48,7 +54,8 @@ pub data Sense {
 
 pub fn Sense.is_defined(self) -> Bool { not (@glosses.is_empty() and @definitions.is_empty()) }
 
-// Editors often leave a blank sense behind, such as on a variant's entry.
+// Editors often leave a blank sense behind, such as on a variant's entry. One that has only
+// reversals is blank too.
 pub fn Sense.is_blank(self) -> Bool { not @is_defined() and @examples.is_empty() }
 
 // A Bislama or English one has its Language's tag.

@@ -107,7 +107,10 @@ const every_part = """
       <grammatical-info value="n" #></grammatical-info>
       <gloss lang="en" #><text>fish</text></gloss>
       <definition #><form lang="en" #><text>a fish</text></form></definition>
-      <reversal type="en" #></reversal>
+      <reversal type="en" #>
+        <form lang="en" #><text>mullet</text></form>
+        <main #><form lang="en" #><text>fish</text></form></main>
+      </reversal>
       <illustration href="a.png" #></illustration>
       <example source="Tom" #>
         <form lang="qaa" #><text>Nasi.</text></form>
@@ -241,3 +244,18 @@ test "every part reads the same with or without its <text> element" {
 
 expect parse_entry("<entry><note>Restricted<by>Tom</by></note></entry>").labels[0].value
   == "Restricted Tom"
+
+test "a reversal is read with its mains, outermost first, and a subsense doesn't inherit it" {
+  senses = parse_entry("""
+    <entry><sense>
+      <reversal type="fr">
+        <main><main>{form("en", "tree")}</main>{form("en", "fig")}</main>
+        {form("en", "banyan")}{form("bi", " ")}
+      </reversal>
+      <subsense/>
+    </sense></entry>
+    """).senses
+  forms = ["banyan", "fig", "tree"].map(text => Form { language: "en", text })
+  expect senses[0].reversals == [Reversal { forms: [forms[0]], mains: [[forms[1]], [forms[2]]] }]
+  expect senses[0].is_blank() and senses[1].reversals == []
+}

@@ -1,4 +1,4 @@
-import ./lift { Example, MainLink }
+import ./lift { Example, MainLink, Reversal }
 import ./samples { english, local, restricted, see, sense, variant_of, word }
 
 fn screened(entries: [Entry]) -> List<Entry> { screen(entries, Marks.usual_and([])).entries }
@@ -194,4 +194,18 @@ test "a meaning that's a variant of a restricted word goes alone, with what lead
   rope = Entry { ..word("nosi"), relations: see("face") }
   expect screened([variant_of("face", "nesi"), both, rope, secret_word()])
     == [word("nasi", ["fish"]), word("nosi")]
+}
+
+test "a reversal goes whole if any form of it or of its mains has a restricted word" {
+  mention = [Form { language: each("en", "bi", "fr"), text: "Nakur house" }]
+  revealing = each(
+    Reversal { forms: english("roof") + mention },
+    Reversal { forms: english("roof"), mains: [mention, english("house")] },
+    Reversal { forms: english("roof"), mains: [english("house"), [], mention] },
+  )
+  large = Reversal { forms: english("large"), mains: [english("size")] }
+  lap = Entry { ..word("lap"), senses: [Sense { ..sense("big"), reversals: [revealing, large] }] }
+  result = screen([lap, secret_word()], Marks.usual_and([]))
+  expect result.entries[0].senses == [Sense { ..sense("big"), reversals: [large] }]
+  expect result.omissions == [:part_of("lap")]
 }

@@ -1,5 +1,5 @@
 // Finds restricted words where other entries spell them out, as an example sentence may.
-import ./lift { Entry, Example, Form, Sense, Variant }
+import ./lift { Entry, Example, Form, Reversal, Sense, Variant }
 import ./spelling
 
 // Each restricted word or phrase is kept as its pieces, and filed under the first of them.
@@ -91,6 +91,7 @@ pub spec fn Secrets.are_absent_from(self, entry: Entry) -> Bool {
     }
     and every sense in entry.senses {
       every form in sense.glosses { not @found_in(form.text) }
+        and every reversal in sense.reversals { @are_absent_from_reversal(reversal) }
         and every form in sense.definitions { not @found_in(form.text) }
         and every relation in sense.relations { not @found_in(relation.kind) }
         and every example in sense.examples {
@@ -98,6 +99,12 @@ pub spec fn Secrets.are_absent_from(self, entry: Entry) -> Bool {
             and every form in example.translations { not @found_in(form.text) }
         }
     }
+}
+
+spec fn Secrets.are_absent_from_reversal(self, reversal: Reversal) -> Bool {
+  every form in reversal.forms { not @found_in(form.text) } and every main in reversal.mains {
+    every form in main { not @found_in(form.text) }
+  }
 }
 
 // Removes every other part that has a secret.
@@ -116,6 +123,7 @@ fn Secrets.removed_from_sense(self, sense: Sense) -> Sense {
   rest = Sense {
     ..sense,
     glosses: sense.glosses.filter(form => not @found_in(form.text)),
+    reversals: sense.reversals.filter(reversal => not @in_reversal(reversal)),
     definitions: sense.definitions.filter(form => not @found_in(form.text)),
     examples: sense.examples.filter(example => not @in_example(example)),
     relations: sense.relations.filter(relation => not @found_in(relation.kind)),
@@ -126,6 +134,10 @@ fn Secrets.removed_from_sense(self, sense: Sense) -> Sense {
 
 fn Secrets.in_variant(self, variant: Variant) -> Bool {
   @in_forms(variant.forms) or @in_texts(variant.dialects)
+}
+
+fn Secrets.in_reversal(self, reversal: Reversal) -> Bool {
+  @in_forms(reversal.forms) or reversal.mains.any(main => @in_forms(main))
 }
 
 fn Secrets.in_example(self, example: Example) -> Bool {
