@@ -349,3 +349,24 @@ test "an example with a near spelling is printed, and the editors are told" with
     ]
   })
 }
+
+fn form_xml(language: Str, text: Str) -> Text {
+  "<form lang='{language}'><text>{text}</text></form>"
+}
+
+// Its type is always English, since only the form's language counts.
+fn reversal_xml(language: Str, text: Str, inside: Str = "") -> Text {
+  "<reversal type='en'>{form_xml(language, text)}{inside}</reversal>"
+}
+
+test "a duplicate is found by its reversal" with scenarios {
+  with_tool(() => {
+    carving = gloss_xml("k.o.carving", reversal_xml("en", "Mask"))
+    write_inputs([
+      marked("nakur", "mask"),
+      as_copy(entry_xml("nakur", relation_xml("see", "gone") + carving)),
+      word_xml("ngai", "tree"),
+    ])
+    expect_book(["ngai"], restricted: 2)
+  })
+}

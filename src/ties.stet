@@ -105,7 +105,8 @@ fn meanings_by_text(entries: [Entry], positions: [Size]) -> Map<Form, List<Part>
   var meanings = Map<Form, List<Part>>()
   for entry in positions {
     for index, sense in entries[entry].senses {
-      for form in sense.translations() + sense.definitions {
+      reversals = sense.reversals.flat_map(reversal => reversal.forms)
+      for form in sense.translations() + reversals + sense.definitions {
         meanings.get_or_insert(folded(form), []).push(Part { entry, sense: index })
       }
     }

@@ -23,7 +23,13 @@ table Saying | xml: Str                                   | texts: Str {
   bislama    | "<gloss lang='bi'>mask</gloss>"            | "bi-mask"
   bilingual  | "<gloss lang='bis'>Mask</gloss><gloss lang='fr'>mask</gloss>" | "bi-mask fr-mask"
   french     | "<gloss lang='FR'>mask</gloss>"            | "fr-mask"
+  reversed   | "<gloss lang='en'>log</gloss><reversal type='en'><form lang='bi'>Mask</form></reversal>" | "en-plain-log bi-mask"
+  unsplit    | "<example><form>ko</form></example><reversal><form lang='en'>drum; mask</form></reversal>" | "en-both"
+  nested     | "<gloss lang='bi'>pes</gloss><reversal><form lang='fr'>mask</form><main><form lang='en'>mask</form></main></reversal>" | "bi-pes fr-mask"
+  unprinted  | "<reversal><form lang='en'>drum</form></reversal>" | "en-drum"
 }
+
+fn Saying.is_blank(self) -> Bool { self is :blank | :unprinted }
 
 table Kind   | xml: Str {
   see        | "<relation type='see' ref='#'/>"
@@ -113,13 +119,13 @@ fn must_go(item: Item, items: [Item], restricted: Set<Id>) -> Bool {
   senses = items.filter(other => other.id.entry == item.id.entry and other.depth > 0)
 
   // The references to and from a blank sense are its word's.
-  ends = [item] + senses.filter(sense => item.depth == 0 and sense.saying is :blank)
+  ends = [item] + senses.filter(sense => item.depth == 0 and sense.saying.is_blank())
   item.is_marked
     or earlier.last_where(other => other.depth < item.depth) is some(outer)
       and restricted.has(outer.id)
     or item.depth == 0
       and senses.any(sense => restricted.has(sense.id))
-      and senses.all(sense => restricted.has(sense.id) or sense.saying is :blank)
+      and senses.all(sense => restricted.has(sense.id) or sense.saying.is_blank())
     or gone.any(other => {
       is_duplicate(item, other)
         or links(item, :variant_of, other)
