@@ -199,8 +199,7 @@ fn word_class_html(meaning: Meaning) -> Html {
 
 fn meaning_html(meaning: Meaning) -> Html {
   var html: Html = "{word_class_html(meaning)}{dialects_html(meaning.dialects)}"
-  forms = meaning.translations + meaning.definitions
-  for label, in_language in forms.group_by(form => language_label(form)) {
+  for label, in_language in meaning.printed_forms().group_by(form => language_label(form)) {
     var texts = List<Text>()
     for form in in_language { texts.push_unique(form.text) }
     html.add(" <small>{label}</small> {texts.join("; ")}")

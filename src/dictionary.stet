@@ -1,11 +1,13 @@
 // The dictionary as it's printed: articles in alphabetical order, with numbered meanings.
+import unicode
 import ./alphabet { Alphabet }
+import ./language { Language }
 import ./lift { Entry, Example, Form, MainLink, Relation, Sense }
 import ./links { Broken, Links, Place }
 import ./restriction { Screened }
 import ./spelling
 
-part variants
+part translations, variants
 
 pub data Reference { kind: Text, place: Place }
 
@@ -18,7 +20,8 @@ pub data Main { place: Place, dialects: List<Text> }
 pub data Meaning {
   word_class: Text,
   dialects: List<Text>,      // empty if it's used wherever its word is
-  translations: List<Form>,  // a Bislama or English one has its Language's tag
+  translations: List<Form>,  // from its glosses. A Bislama or English one has its Language's tag
+  reversals: List<Reversal>,
   definitions: List<Form>,
   examples: List<Example>,
   references: List<Reference> = [],
@@ -186,6 +189,7 @@ fn meaning_for(sense: Sense) -> Meaning {
     word_class: sense.word_class,
     dialects: sense.dialects,
     translations: sense.translations(),
+    reversals: reversals_for(sense),
     definitions: sense.definitions,
     examples: sense.examples,
   }

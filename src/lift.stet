@@ -2,9 +2,17 @@
 // All text arrives in NFC, with each run of whitespace made one space.
 import unicode
 import ./language { Language }
+import ./spelling
 
 // A text in one language or writing system. It's never blank.
 pub data Form { language: Text, text: Text }
+
+// Forms that differ only in case, or in their language's region or script, are the same once
+// folded.
+pub fn Form.folded(self) -> Form {
+  language = Language.of_tag(@language)?.tag else @language.cut('-').0
+  Form { language: language.lower_ascii(), text: spelling.fold(@text) }
+}
 
 // A trait, an annotation, a note, a field, or an extra element or attribute. Any of them may be a
 // mark of restriction.
@@ -58,15 +66,17 @@ pub fn Sense.is_defined(self) -> Bool { not (@glosses.is_empty() and @definition
 // reversals is blank too.
 pub fn Sense.is_blank(self) -> Bool { not @is_defined() and @examples.is_empty() }
 
-// A Bislama or English one has its Language's tag.
-pub fn Sense.translations(self) -> List<Form> {
-  var translations = List<Form>()
-  for gloss in @glosses {
-    tag = Language.of_tag(gloss.language)?.tag else gloss.language
-    for text in split_gloss(gloss.text) { translations.push_unique(Form { language: tag, text }) }
+pub fn Sense.translations(self) -> List<Form> { split_forms(@glosses) }
+
+// Lists each part of the forms once. A Bislama or English one has its Language's tag.
+pub fn split_forms(forms: [Form]) -> List<Form> {
+  var parts = List<Form>()
+  for form in forms {
+    tag = Language.of_tag(form.language)?.tag else form.language
+    for text in split_gloss(form.text) { parts.push_unique(Form { language: tag, text }) }
   }
 
-  translations
+  parts
 }
 
 // A gloss may hold several translations, with semicolons between them. One in parentheses is part

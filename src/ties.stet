@@ -1,5 +1,4 @@
 // Works out what else is restricted along with an entry or a meaning.
-import ./language { Language }
 import ./lift { Entry, Form, Relation, Sense }
 import ./spelling
 
@@ -107,17 +106,12 @@ fn meanings_by_text(entries: [Entry], positions: [Size]) -> Map<Form, List<Part>
     for index, sense in entries[entry].senses {
       reversals = sense.reversals.flat_map(reversal => reversal.forms)
       for form in sense.translations() + reversals + sense.definitions {
-        meanings.get_or_insert(folded(form), []).push(Part { entry, sense: index })
+        meanings.get_or_insert(form.folded(), []).push(Part { entry, sense: index })
       }
     }
   }
 
   meanings
-}
-
-fn folded(form: Form) -> Form {
-  language = Language.of_tag(form.language)?.tag else form.language.cut('-').0
-  Form { language: language.lower_ascii(), text: spelling.fold(form.text) }
 }
 
 // Ties together the ends of a link between variants, and ties a compound to each of its parts.
