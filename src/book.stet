@@ -2,7 +2,7 @@
 import markup
 import ./community { Community }
 import ./dictionary { Article, Dictionary, Meaning, Reference, Variant }
-import ./finder { Alternative, Heading, Item, Rules }
+import ./finder { Alternative, Finder, Heading, Item, Rules }
 import ./language { Language }
 import ./lift { Example, Form }
 import ./links { Place }
@@ -12,19 +12,18 @@ const style: Html = embed "style.html"
 // A paragraph, and the letter that it's filed under.
 data Filed { initial: Text, html: Html }
 
-pub fn render(community: Community, dictionary: Dictionary) -> Html {
+pub fn render(community: Community, dictionary: Dictionary, finders: [Finder]) -> Html {
   var articles = List<Filed>()
   for at, article in dictionary.articles {
     initial = community.alphabet.initial(article.headword)
     articles.push(Filed { initial, html: article_html(dictionary, at) })
   }
 
-  var contents: Html = "<a href='#dictionary'>Dictionary</a>", finders: Html = ""
-  for rules in [community.bislama, community.english] {
-    items = finder.reverse_index(dictionary.articles, rules)
+  var contents: Html = "<a href='#dictionary'>Dictionary</a>", lists: Html = ""
+  for Finder { rules, items } in finders {
     if items.is_empty() { continue }
     contents.add(" · <a href='#{rules.language.name}'>{rules.language.title} finder</a>")
-    finders.add(finder_html(dictionary, items, rules))
+    lists.add(finder_html(dictionary, items, rules))
   }
 
   """
@@ -35,7 +34,7 @@ pub fn render(community: Community, dictionary: Dictionary) -> Html {
     <nav>{contents}</nav>
     <section id="dictionary">
     {under_letters(articles)}</section>
-    {finders}</body></html>
+    {lists}</body></html>
 
     """
 }

@@ -118,7 +118,7 @@ test "the book agrees with a plain model" (generated: List<Draft>) {
   settings = Community.parse("alphabet: a i n ng o t u")
   screened = restriction.screen(Lift.parse(lift_file(drafts)), Marks.usual_and([]))
   compiled = dictionary.compile(screened, settings.alphabet)
-  page = render(settings, compiled).into_text()
+  page = render(settings, compiled, settings.finders(compiled)).into_text()
   broken = report.broken_references(compiled, screened)
   elements = read_page(page)
 

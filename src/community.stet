@@ -1,7 +1,8 @@
 // The community's settings, from a text file with lines such as "alphabet: a b d e".
 import unicode
 import ./alphabet { Alphabet }
-import ./finder { Rules }
+import ./dictionary { Dictionary }
+import ./finder { Finder, Rules }
 import ./key_words { SmallWords }
 
 pub data Community {
@@ -11,6 +12,12 @@ pub data Community {
   english: Rules,
   marks: List<Text> = [],           // its own marks of restriction
   ordinary_words: List<Text> = [],  // printed even if a restricted word is spelled the same
+}
+
+pub fn Community.finders(self, dictionary: Dictionary) -> List<Finder> {
+  [@bislama, @english].map(rules => {
+    Finder { rules, items: finder.reverse_index(dictionary.articles, rules) }
+  })
 }
 
 table Setting         | label: Str {

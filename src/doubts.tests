@@ -10,7 +10,7 @@ import ./samples { english, local, restricted, sense, variant_of, word }
 // The headwords that the warnings say to check.
 fn to_check(entries: [Entry], ordinary: [Text] = []) -> List<Text> {
   screened = restriction.screen(entries, Marks.usual_and([]), ordinary)
-  lines = report.warnings(entries, screened, dictionary.compile(screened, Alphabet.a_to_z()))
+  lines = report.warnings(entries, screened, dictionary.compile(screened, Alphabet.a_to_z()), [])
   lines.filter_map(line => {
     copy try (try line.strip_prefix("check ")).strip_suffix(": it may show a restricted word")
   })

@@ -16,6 +16,9 @@ pub fn Rules.usual(language: Language) -> Rules {
 // One line of the list. Each meaning has its own, so two meanings are never run together.
 pub data Item { key_word: Text, translation: Text, article: Size, meaning: Size }
 
+// One language's list. The book and the reports are made from the same one.
+pub data Finder { rules: Rules, items: List<Item> }
+
 // Whether the item leads to a meaning that has the item's translation, in this language.
 spec fn is_carried(item: Item, articles: [Article], language: Language) -> Bool {
   item.article < articles.size and is_carried_by(item, articles[item.article], language)

@@ -52,9 +52,10 @@ fn run(options: Options) {
 
   screened = restriction.screen(entries, Marks.usual_and(settings.marks), settings.ordinary_words)
   compiled = dictionary.compile(screened, settings.alphabet)
-  io.save(out, book.render(settings, compiled).text())
+  finders = settings.finders(compiled)
+  io.save(out, book.render(settings, compiled, finders).text())
   io.write_stdout(report.broken_references(compiled, screened))
-  for warning in report.warnings(entries, screened, compiled) {
+  for warning in report.warnings(entries, screened, compiled, finders) {
     io.print_error("reverser: {warning}")
   }
 }

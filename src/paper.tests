@@ -17,7 +17,7 @@ fn print(xml: Str) -> Printed {
   community = Community.parse(drafts.settings)
   screened = restriction.screen(Lift.parse(xml), Marks.usual_and([]))
   compiled = dictionary.compile(screened, community.alphabet)
-  page = book.render(community, compiled).into_text()
+  page = book.render(community, compiled, community.finders(compiled)).into_text()
   Printed { page, broken: report.broken_references(compiled, screened) }
 }
 

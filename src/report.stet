@@ -1,7 +1,7 @@
 // What the dictionary's editors are told: its broken cross-references, and what was left out.
 import printf
 import ./dictionary { Dictionary }
-import ./language { Language }
+import ./finder { Finder }
 import ./lift { Entry }
 import ./links { Place }
 import ./restriction { Screened }
@@ -21,7 +21,12 @@ pub fn broken_references(dictionary: Dictionary, screened: Screened) -> Text {
 // Says what's missing from the book, and what to check. The count of restricted entries is given
 // even when it's 0, since that's how an editor would learn that the file's marks weren't
 // recognized.
-pub fn warnings(entries: [Entry], screened: Screened, dictionary: Dictionary) -> List<Text> {
+pub fn warnings(
+  entries: [Entry],
+  screened: Screened,
+  dictionary: Dictionary,
+  finders: [Finder],
+) -> List<Text> {
   var lines = screened.omissions.map(omission => match omission {
     :entry(at) => "entry {at + 1} of the file is left out, since it would show a restricted word"
     :part_of(headword) => "part of {headword} is left out, since it has a restricted word"
@@ -33,10 +38,8 @@ pub fn warnings(entries: [Entry], screened: Screened, dictionary: Dictionary) ->
     }
   }
 
-  unlisted = dictionary.articles.sum(article => article.meanings.count(meaning => {
-    meaning.translations.all(form => Language.of_tag(form.language) is none)
-  }))
-
+  listed = Set.of(finders.flat_map(list => list.items.map(item => (item.article, item.meaning))))
+  unlisted = dictionary.articles.sum(article => article.meanings.size) - listed.size
   if unlisted > 0 {
     count = unlisted.with_noun("meaning", "meanings")
     lines.push("the finder lists leave out {count} with no Bislama or English gloss")
