@@ -14,12 +14,24 @@ pub fn Id.text(self) -> Text {
   if @sense is some(at) { "e{@entry}s{at}" } else { "e{@entry}" }
 }
 
-pub data Gloss { language: Language, words: List<KeyWord> }
+// The text of a gloss, or of any other part of a sense.
+pub data Gloss { language: Language, words: List<KeyWord>, is_upper: Bool = false }
 
-pub fn Gloss.text(self) -> Text { @words.map(word => word.name).join(" ") }
+pub fn Gloss.text(self) -> Text {
+  text = @words.map(word => word.name).join(" ")
+  if @is_upper { text.upper_ascii() } else { text }
+}
+
+// Each main is inside the one before it.
+pub data DraftReversal { forms: List<Gloss>, mains: List<Gloss> }
 
 // It's blank if it has no glosses.
-pub data DraftSense { glosses: List<Gloss>, dialects: List<Text>, see: Id? }
+pub data DraftSense {
+  glosses: List<Gloss>,
+  reversals: List<DraftReversal> = [],
+  dialects: List<Text>,
+  see: Id?,
+}
 
 pub data DraftLink { id: Id, dialects: List<Text> }
 pub data Spelling { word: Word, dialects: List<Text> }
@@ -51,14 +63,26 @@ pub fn random_drafts(edit rng: Rng) -> List<Draft> {
 }
 
 fn random_sense(size: Size, edit rng: Rng) -> DraftSense {
-  var glosses = List<Gloss>()
+  DraftSense {
+    glosses: random_texts(edit rng),
+    reversals: List.filled_by(pick([0, 0, 1, 2], edit rng), _ => {
+      DraftReversal { forms: random_texts(edit rng), mains: random_texts(edit rng) }
+    }),
+    dialects: random_dialects(edit rng),
+    see: maybe_id(size, edit rng),
+  }
+}
+
+fn random_texts(edit rng: Rng) -> List<Gloss> {
+  var texts = List<Gloss>()
   for _ in 0..rng.below(4) {
     count = rng.between(1, 2)
     words = rng.sample(KeyWord.all, count)
-    glosses.push_unique(Gloss { language: pick(Language.all, edit rng), words })
+    language = pick(Language.all, edit rng)
+    texts.push_unique(Gloss { language, words, is_upper: rng.chance(0.3) })
   }
 
-  DraftSense { glosses, dialects: random_dialects(edit rng), see: maybe_id(size, edit rng) }
+  texts
 }
 
 // They're always in alphabetical order.
@@ -151,7 +175,10 @@ pub fn with_restricted(drafts: [Draft], edit rng: Rng) -> Text {
       "<example>{form("ko Ata.")}</example>",
       "<example>{form("ko")}{mark}</example>",
       "<gloss lang='bi'><text>reef ito</text></gloss>",
+      "<reversal><form lang='en'>Ata reef</form></reversal>",
+      "<reversal><form lang='bi'>reef</form><main>{form("ito")}<main>{form("ko")}</main></main></reversal>",
       "<subsense>{gloss}{mark}</subsense>",
+      "<subsense>{gloss}<reversal><form lang='en'>mask</form>{mark}</reversal></subsense>",
     ]
 
     // Adding a restricted word to a blank sense would make it a revealing one, as is done below.
@@ -180,13 +207,14 @@ pub fn with_restricted(drafts: [Draft], edit rng: Rng) -> Text {
   xml + "</lift>"
 }
 
-// An unmarked meaning, all of whose text has a restricted word.
+// An unmarked meaning, all of whose text but a reversal has a restricted word.
 fn revealing_sense(id: Str, edit rng: Rng) -> Text {
   text = pick(
     [
       "<gloss lang='en'><text>crab for ata</text></gloss>",
       "<definition>{form("a small ito")}</definition>",
       "<example>{form("ko ata")}</example>",
+      "<gloss lang='en'><text>ata</text></gloss><reversal><form lang='en'>mask</form></reversal>",
     ],
     edit rng,
   )
@@ -194,11 +222,19 @@ fn revealing_sense(id: Str, edit rng: Rng) -> Text {
 }
 
 fn sense_xml(sense: DraftSense, id: Id) -> Text {
-  glosses = sense.glosses.map(gloss => {
-    "<gloss lang='{gloss.language.tag}'><text>{gloss.text()}</text></gloss>"
-  })
+  texts =
+    texts_xml("gloss", sense.glosses) + sense.reversals.map(each => reversal_xml(each)).join("")
+  "<sense id='{id.text()}'>{texts}{dialects_xml(sense.dialects)}{see_xml(sense.see)}</sense>"
+}
 
-  "<sense id='{id.text()}'>{glosses.join("")}{dialects_xml(sense.dialects)}{see_xml(sense.see)}</sense>"
+fn texts_xml(tag: Str, texts: [Gloss]) -> Text {
+  texts.map(each => "<{tag} lang='{each.language.tag}'><text>{each.text()}</text></{tag}>").join("")
+}
+
+fn reversal_xml(reversal: DraftReversal) -> Text {
+  var mains = ""
+  for main in reverse reversal.mains { mains = "<main>{texts_xml("form", [main])}{mains}</main>" }
+  "<reversal type='en'>{texts_xml("form", reversal.forms)}{mains}</reversal>"
 }
 
 fn dialects_xml(dialects: [Text]) -> Text {

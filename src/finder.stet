@@ -1,6 +1,6 @@
 // The finder list, which leads from a translation back to the meanings that carry it.
 import ./alphabet { Alphabet }
-import ./dictionary { Article, Dictionary }
+import ./dictionary { Article, Dictionary, Meaning }
 import ./key_words { SmallWords }
 import ./language { Language }
 import ./spelling
@@ -81,15 +81,40 @@ fn items_of_article(article: Article, at: Size, rules: Rules) -> List<Item> {
 
   var items = List<Item>()
   for index, meaning in article.meanings {
-    for form in meaning.translations {
-      if form.language != rules.language.tag { continue }
-      for key_word in key_words.choose(form.text, rules.small_words) {
-        items.push(Item { key_word, translation: form.text, article: at, meaning: index })
-      }
+    for Line { key_word, translation } in lines_for(meaning, rules) {
+      items.push(Item { key_word, translation, article: at, meaning: index })
     }
   }
 
   items
+}
+
+// One of a meaning's translations, and a heading that it's filed under.
+data Line { key_word: Text, translation: Text }
+
+fn Line.reads_as(self, other: Line) -> Bool {
+  spelling.fold(@key_word) == spelling.fold(other.key_word)
+    and spelling.fold(@translation) == spelling.fold(other.translation)
+}
+
+fn lines_for(meaning: Meaning, rules: Rules) -> List<Line> {
+  var lines = List<Line>()
+  for form in meaning.translations {
+    if form.language != rules.language.tag { continue }
+    for key_word in key_words.choose(form.text, rules.small_words) {
+      lines.push(Line { key_word, translation: form.text })
+    }
+  }
+
+  for reversal in meaning.reversals {
+    if reversal.form.language != rules.language.tag { continue }
+    for key_word in [reversal.form.text] + reversal.mains {
+      line = Line { key_word, translation: reversal.form.text }
+      if not lines.any(earlier => earlier.reads_as(line)) { lines.push(line) }
+    }
+  }
+
+  lines
 }
 
 pub data Heading { word: Text, items: [Item] }

@@ -1,5 +1,5 @@
-import ./lift { Entry, Form, Sense, Variant }
-import ./samples { compiled, local, restricted, sense, variant_of, word }
+import ./lift { Entry, Form, Reversal, Sense, Variant }
+import ./samples { compiled, english, local, restricted, sense, variant_of, word }
 
 // Writes each heading as "crab: coconut crab>nalau.1".
 fn listed(entries: [Entry], language: Language = :english) -> List<Text> {
@@ -74,4 +74,34 @@ test "a variant of a meaning that was left out isn't offered for the word's othe
   expect dictionary.articles.map(article => article.mains.size) == [0, 1, 1]
   expect alternatives(dictionary, Item { key_word: "", translation: "", article: 0, meaning: 0 })
     == []
+}
+
+fn reversed(gloss: Str, reversals: [Reversal]) -> List<Text> {
+  listed([Entry { ..word("nabang"), senses: [Sense { ..sense(gloss), reversals }] }])
+}
+
+test "a reversal and its main are each one heading, whatever words they have" {
+  reversal = Reversal { forms: english("a fig; banyan"), mains: [english("kind of tree; plant")] }
+  expect reversed("k.o.tree", [reversal]) == [
+    "a fig; banyan: a fig; banyan>nabang.1",
+    "kind of tree; plant: a fig; banyan>nabang.1",
+    "tree: k.o.tree>nabang.1",
+  ]
+}
+
+test "a reversal is under each form of the deepest main that has its language" {
+  fig = [("en-AU", "fig"), ("bi", "nabanga"), ("eng", "ficus")].map(((language, text)) => Form {
+    language,
+    text,
+  })
+
+  mains = [english("tree"), fig, [], [Form { language: "bi", text: "tri" }]]
+  expect reversed("banyan", [Reversal { forms: english("banyan"), mains }])
+    == ["banyan", "ficus", "fig"].map(heading => "{heading}: banyan>nabang.1")
+}
+
+test "a reversal that repeats a gloss adds only the headings that the gloss lacks" {
+  reversal = Reversal { forms: english("Fig tree"), mains: [english("Tree")] }
+  expect reversed("fig tree", [reversal, reversal])
+    == ["fig: fig tree>nabang.1", "Fig tree: Fig tree>nabang.1", "tree: fig tree>nabang.1"]
 }

@@ -4,7 +4,7 @@ import random
 import ./book
 import ./community { Community }
 import ./dictionary
-import ./drafts { Draft, DraftLink, DraftSense, Gloss, Id, KeyWord, Spelling, Word }
+import ./drafts { Draft, DraftLink, DraftSense, Gloss, Id, Spelling, Word }
 import ./language { Language }
 import ./lift { Lift }
 import ./marks { Marks }
@@ -336,13 +336,29 @@ fn Model.meaning(self, spot: Spot) -> DraftSense {
   @articles[spot.article].meanings[spot.meaning else panic("not a meaning")]
 }
 
+fn texts_in(language: Language, texts: [Gloss]) -> List<Text> {
+  texts.filter(each => each.language == language).map(each => each.text())
+}
+
+fn is_same(a: Str, b: Str) -> Bool { a.lower_ascii() == b.lower_ascii() }
+
+fn shown_texts(sense: DraftSense, language: Language) -> List<Text> {
+  var shown = texts_in(language, sense.glosses)
+  for text in texts_in(language, sense.reversals.flat_map(reversal => reversal.forms)) {
+    if not shown.any(other => is_same(other, text)) { shown.push(text) }
+  }
+
+  shown
+}
+
 fn Model.article_lines(self, article: Size) -> List<Text> {
   whole = Spot { article }
   var lines: List<Text> = [line(@labeled(whole), @mains_of(article) + @variants_of(whole))]
   for spot in @spots(article) {
     var facts = @variants_of(spot) + @printed_references(spot)
-    for language, glosses in @meaning(spot).glosses.group_by(gloss => gloss.language) {
-      facts.push("{language.short_title} {glosses.map(gloss => gloss.text()).join("; ")}")
+    for language in Language.all {
+      texts = shown_texts(@meaning(spot), language)
+      if not texts.is_empty() { facts.push("{language.short_title} {texts.join("; ")}") }
     }
 
     lines.push(
@@ -358,24 +374,52 @@ fn Model.article_lines(self, article: Size) -> List<Text> {
   lines
 }
 
-fn Model.finder_lines(self, language: Language) -> List<Text> {
-  var items = List<(Gloss, Spot)>()
-  for article in 0..@articles.size {
-    for spot in @spots(article) {
-      for gloss in @meaning(spot).glosses {
-        if gloss.language == language { items.push((gloss, spot)) }
+data Filed { under: Text, text: Text, spot: Spot }
+
+fn Model.filed(self, spot: Spot, language: Language) -> List<Filed> {
+  sense = @meaning(spot)
+  var filed = texts_in(language, sense.glosses)
+    .flat_map(text => { text.words().map(under => Filed { under, text, spot }) })
+
+  for reversal in sense.reversals {
+    for text in texts_in(language, reversal.forms) {
+      for under in [text] + texts_in(language, reversal.mains).last_items(1) {
+        if not filed.any(other => is_same(other.under, under) and is_same(other.text, text)) {
+          filed.push(Filed { under, text, spot })
+        }
       }
     }
   }
 
-  if items.is_empty() { return [] }
-  items.sort_by(((gloss, _)) => (gloss.words.size, gloss.text()))
+  filed
+}
+
+fn Model.all_spots(self) -> List<Spot> {
+  List.filled_by(@articles.size, at => @spots(at)).flat_map(spots => spots)
+}
+
+// Each heading in order, and what's under it. It's in capitals only if all of its items are.
+fn Model.headings(self, language: Language) -> List<(Text, List<Filed>)> {
+  sorted = @all_spots().flat_map(spot => @filed(spot, language)).sorted_by(each => {
+    (each.under.lower_ascii(), not is_same(each.under, each.text), each.text.lower_ascii())
+  })
+
+  sorted.group_by(each => each.under.lower_ascii()).map((lower, filed) => {
+    (
+      if filed.any(each => each.under == lower) { copy lower } else { lower.upper_ascii() },
+      copy filed,
+    )
+  })
+}
+
+fn Model.finder_lines(self, language: Language) -> List<Text> {
+  headings = @headings(language)
+  if headings.is_empty() { return [] }
   var lines: List<Text> = ["{language.title} finder"]
-  for key_word in KeyWord.all {
-    filed = items.filter(((gloss, _)) => gloss.words.has(key_word))
-    if not filed.is_empty() { lines.push(key_word.name) }
-    for (gloss, spot) in filed {
-      phrase = if gloss.words.size > 1 { "{gloss.text()}:" } else { "" }
+  for (heading, filed) in headings {
+    lines.push(heading)
+    for Filed { text, spot, .. } in filed {
+      phrase = if text == heading { "" } else { "{text}:" }
       lines.push(line("item {phrase} {@labeled(spot)}", @mains_of(spot.article) + @offers(spot)))
     }
   }
