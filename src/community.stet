@@ -2,7 +2,7 @@
 import unicode
 import ./alphabet { Alphabet }
 import ./dictionary { Dictionary }
-import ./finder { Finder, Rules }
+import ./finder { Finder, Rules, WordLimit }
 import ./key_words { SmallWords }
 
 pub data Community {
@@ -29,6 +29,7 @@ table Setting         | label: Str {
   english_alphabet    | "english alphabet"
   bislama_small_words | "bislama small words"
   english_small_words | "english small words"
+  longest_definition  | "longest definition"
 }
 
 pub type BadSettings { pub readonly reason: Text }
@@ -51,6 +52,11 @@ pub fn Community.parse(text: Str) -> Community {
       :english_alphabet => community.english.alphabet = read_alphabet(setting, value)
       :bislama_small_words => community.bislama.small_words = SmallWords.of(read_list(value))
       :english_small_words => community.english.small_words = SmallWords.of(read_list(value))
+      :longest_definition => {
+        limit = read_word_limit(setting, value)
+        community.bislama.longest_definition = limit
+        community.english.longest_definition = limit
+      }
     }
   }
 
@@ -90,6 +96,11 @@ fn split_lines(text: Str) -> List<Text> {
 
 fn read_alphabet(setting: Setting, value: Str) -> Alphabet {
   Alphabet.parse(value) catch e { fail BadSettings { reason: "{setting.label}: {e}" } }
+}
+
+fn read_word_limit(setting: Setting, value: Str) -> WordLimit {
+  if value.parse_digits(10) is some(number) and WordLimit.of(number) is some(limit) { return limit }
+  fail BadSettings { reason: "{setting.label}: expected a whole number from 0 to 20" }
 }
 
 fn read_list(value: Str) -> List<Text> {

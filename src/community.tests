@@ -41,3 +41,16 @@ test "settings mean the same however their lines end, whichever comes first" {
     reason: "line 5: expected a name, a colon and a value",
   }
 }
+
+test "the longest definition is 4 words in both lists, unless it's set" {
+  (line, limit) = each(("", 4), ("longest definition: 0", 0), ("Longest definition:  20 ", 20))
+  community = Community.parse("alphabet: a\n{line}")
+  expect [community.bislama, community.english].all(rules => rules.longest_definition == limit)
+}
+
+test "the longest definition has to be a whole number from 0 to 20" {
+  value = each("21", "-1", "+4", "4.0", "4 words", "four", "", "99999999999999999999")
+  expect Community.parse("alphabet: a\nlongest definition: {value}") fails BadSettings {
+    reason: "longest definition: expected a whole number from 0 to 20",
+  }
+}

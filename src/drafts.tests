@@ -3,7 +3,8 @@ import random { Rng }
 import ./language { Language }
 
 // Words and key words are declared in the order that they should be printed in.
-pub const settings = "alphabet: a i n ng o t u"
+pub const settings = "alphabet: a i n ng o t u\nlongest definition: {longest_definition}"
+pub const longest_definition = 2
 pub type Word = nu | nga | tanu | tangi
 pub type KeyWord = crab | fish | reef
 
@@ -25,12 +26,19 @@ pub fn Gloss.text(self) -> Text {
 // Each main is inside the one before it.
 pub data DraftReversal { forms: List<Gloss>, mains: List<Gloss> }
 
-// It's blank if it has no glosses.
 pub data DraftSense {
   glosses: List<Gloss>,
   reversals: List<DraftReversal> = [],
+  definition_parts: List<Gloss> = [],
   dialects: List<Text>,
   see: Id?,
+}
+
+pub fn DraftSense.is_blank(self) -> Bool { @glosses.is_empty() and @definition_parts.is_empty() }
+
+pub fn DraftSense.definition(self, language: Language) -> Text? {
+  parts = @definition_parts.filter(part => part.language == language)
+  if parts.is_empty() { none } else { parts.map(part => part.text()).join("; ") + "." }
 }
 
 pub data DraftLink { id: Id, dialects: List<Text> }
@@ -68,15 +76,20 @@ fn random_sense(size: Size, edit rng: Rng) -> DraftSense {
     reversals: List.filled_by(pick([0, 0, 1, 2], edit rng), _ => {
       DraftReversal { forms: random_texts(edit rng), mains: random_texts(edit rng) }
     }),
+    definition_parts: if rng.chance(0.5) {
+      random_texts(edit rng, longest_definition + 1)
+    } else {
+      []
+    },
     dialects: random_dialects(edit rng),
     see: maybe_id(size, edit rng),
   }
 }
 
-fn random_texts(edit rng: Rng) -> List<Gloss> {
+fn random_texts(edit rng: Rng, most_words: Size = 2) -> List<Gloss> {
   var texts = List<Gloss>()
   for _ in 0..rng.below(4) {
-    count = rng.between(1, 2)
+    count = rng.between(1, most_words)
     words = rng.sample(KeyWord.all, count)
     language = pick(Language.all, edit rng)
     texts.push_unique(Gloss { language, words, is_upper: rng.chance(0.3) })
@@ -163,7 +176,7 @@ pub fn with_restricted(drafts: [Draft], edit rng: Rng) -> Text {
       "<variant>{form("ito")}</variant>",
       "<variant>{form("ua")}{mark}</variant>",
     ]
-    if draft.senses.any(sense => not sense.glosses.is_empty()) {
+    if draft.senses.any(sense => not sense.is_blank()) {
       extras.extend(["<sense>{gloss}{mark}</sense>", "<variant ref='{id}'/>"])
       if rng.chance(0.5) {
         xml.add("<entry><lexical-unit>{form(draft.word.name)}</lexical-unit>{mark}</entry>")
@@ -175,6 +188,7 @@ pub fn with_restricted(drafts: [Draft], edit rng: Rng) -> Text {
       "<example>{form("ko Ata.")}</example>",
       "<example>{form("ko")}{mark}</example>",
       "<gloss lang='bi'><text>reef ito</text></gloss>",
+      "<definition><form lang='en'>reef; Ata</form></definition>",
       "<reversal><form lang='en'>Ata reef</form></reversal>",
       "<reversal><form lang='bi'>reef</form><main>{form("ito")}<main>{form("ko")}</main></main></reversal>",
       "<subsense>{gloss}{mark}</subsense>",
@@ -224,7 +238,11 @@ fn revealing_sense(id: Str, edit rng: Rng) -> Text {
 fn sense_xml(sense: DraftSense, id: Id) -> Text {
   texts =
     texts_xml("gloss", sense.glosses) + sense.reversals.map(each => reversal_xml(each)).join("")
-  "<sense id='{id.text()}'>{texts}{dialects_xml(sense.dialects)}{see_xml(sense.see)}</sense>"
+  definitions = Language.all.filter_map(language => {
+    "<definition><form lang='{language.long_tag}'>{try sense.definition(language)}</form></definition>"
+  })
+
+  "<sense id='{id.text()}'>{texts}{definitions.join("")}{dialects_xml(sense.dialects)}{see_xml(sense.see)}</sense>"
 }
 
 fn texts_xml(tag: Str, texts: [Gloss]) -> Text {

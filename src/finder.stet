@@ -3,10 +3,18 @@ import ./alphabet { Alphabet }
 import ./dictionary { Article, Dictionary, Meaning }
 import ./key_words { SmallWords }
 import ./language { Language }
+import ./lift { Form }
 import ./spelling
 
+pub type WordLimit = Int where 0 <= it <= 20
+
 // How one language's finder list is arranged.
-pub data Rules { language: Language, alphabet: Alphabet, small_words: SmallWords }
+pub data Rules {
+  language: Language,
+  alphabet: Alphabet,
+  small_words: SmallWords,
+  longest_definition: WordLimit = 4,
+}
 
 pub fn Rules.usual(language: Language) -> Rules {
   small_words = SmallWords.of(language.small_words())
@@ -99,7 +107,7 @@ fn Line.reads_as(self, other: Line) -> Bool {
 
 fn lines_for(meaning: Meaning, rules: Rules) -> List<Line> {
   var lines = List<Line>()
-  for form in meaning.translations {
+  for form in meaning.translations + short_definitions(meaning, rules) {
     if form.language != rules.language.tag { continue }
     for key_word in key_words.choose(form.text, rules.small_words) {
       lines.push(Line { key_word, translation: form.text })
@@ -115,6 +123,20 @@ fn lines_for(meaning: Meaning, rules: Rules) -> List<Line> {
   }
 
   lines
+}
+
+// The parts of a meaning's definitions that stand in for its glosses, if it has no other
+// translation.
+fn short_definitions(meaning: Meaning, rules: Rules) -> List<Form> {
+  tag = rules.language.tag
+  is_translated = meaning.translations.any(form => form.language == tag)
+    or meaning.reversals.any(reversal => reversal.form.language == tag)
+
+  // A part that's all remark has no words, but a limit of 0 doesn't file that either.
+  if is_translated or rules.longest_definition == 0 { return [] }
+  meaning.definition_parts().filter(part => {
+    part.language == tag and key_words.count_words(part.text) <= rules.longest_definition
+  })
 }
 
 pub data Heading { word: Text, items: [Item] }

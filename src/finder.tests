@@ -2,9 +2,13 @@ import ./lift { Entry, Form, Reversal, Sense, Variant }
 import ./samples { compiled, english, local, restricted, sense, variant_of, word }
 
 // Writes each heading as "crab: coconut crab>nalau.1".
-fn listed(entries: [Entry], language: Language = :english) -> List<Text> {
+fn listed(
+  entries: [Entry],
+  language: Language = :english,
+  longest_definition: WordLimit = 4,
+) -> List<Text> {
   articles = compiled(entries).articles
-  items = reverse_index(articles, Rules.usual(language))
+  items = reverse_index(articles, Rules { ..Rules.usual(language), longest_definition })
   headings(items).map(heading => {
     lines = heading.items.map(item => {
       "{item.translation}>{articles[item.article].headword}.{item.meaning + 1}"
@@ -104,4 +108,20 @@ test "a reversal that repeats a gloss adds only the headings that the gloss lack
   reversal = Reversal { forms: english("Fig tree"), mains: [english("Tree")] }
   expect reversed("fig tree", [reversal, reversal])
     == ["fig: fig tree>nabang.1", "Fig tree: Fig tree>nabang.1", "tree: fig tree>nabang.1"]
+}
+
+// What's filed of a meaning that has just this definition.
+fn defined(definition: Str, longest: WordLimit) -> Text {
+  senses = [Sense { definitions: [Form { language: "en-AU", text: definition }] }]
+  listed([Entry { ..word("poe"), senses }], :english, longest).join(" | ").replace(">poe.1", "")
+}
+
+test defined {
+  "Pig.", 4                           => "Pig: Pig"
+  "pig .; pig; .; wait..", 4          => "pig: pig | wait: wait."
+  "a kind of pig; a kind of a sow", 4 => "pig: a kind of pig"
+  "a kind of a sow", 5                => "sow: a kind of a sow"
+  "pig (wild; with tusks).", 1        => "pig: pig (wild; with tusks)"
+  "(plural)", 1                       => "plural: (plural)"
+  "(plural); pig", 0                  => ""
 }

@@ -15,12 +15,19 @@ pub fn SmallWords.of(phrases: [Text]) -> SmallWords {
 pub fn choose(translation: Str, small_words: SmallWords) -> List<Text> {
   claim not result.is_empty()
 
-  words = split_words(without_remarks(translation))
+  words = split_words(with_remarks_as(' ', translation))
   for choice in [small_words.removed_from(words), words, split_words(translation)] {
     if not choice.is_empty() { return without_repeats(choice) }
   }
 
   [translation]
+}
+
+// Spaces separate words. A remark isn't counted, and nor is the comma in "fish (big), small".
+pub fn count_words(text: Str) -> Int {
+  with_remarks_as('(', text)
+    .words()
+    .filter(word => not word.has('(') or word.chars.any(is_word_char)).size
 }
 
 fn SmallWords.removed_from(self, words: [Text]) -> List<Text> {
@@ -48,11 +55,12 @@ fn without_repeats(words: [Text]) -> List<Text> {
   kept
 }
 
-fn without_remarks(text: Str) -> Text {
+// Replaces each character of a remark in parentheses.
+fn with_remarks_as(filler: Char, text: Str) -> Text {
   var outside = "", depth = 0
   for c in text.chars {
     if c == '(' { depth += 1 }
-    outside.push_char(if depth == 0 { c } else { ' ' })
+    outside.push_char(if depth == 0 { c } else { filler })
     if c == ')' and depth > 0 { depth -= 1 }
   }
 

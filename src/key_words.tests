@@ -25,3 +25,12 @@ test "a translation with no key word is still filed" {
 test "a key word is always part of its translation" (translation: Text) {
   expect choose(translation, SmallWords.of(["a"])).all(word => translation.contains(word))
 }
+
+test count_words {
+  "a kind of orange (with a thick (green) skin)" => 4
+  "k.o.tree, mother-in-law"                      => 2
+  "up - down"                                    => 3
+  "fish (big), small"                            => 2
+  "to (re)turn house(s)hold"                     => 3
+  "(a plural)"                                   => 0
+}

@@ -128,7 +128,7 @@ data Model { drafts: List<Draft>, articles: List<Article> }
 fn Model.new(take all: List<Draft>) -> Model {
   var articles = List<Article>(), spellings = List<Article>()
   for entry, draft in all {
-    meanings = draft.senses.filter(sense => not sense.glosses.is_empty())
+    meanings = draft.senses.filter(sense => not sense.is_blank())
     articles.push(Article {
       word: draft.word,
       entry,
@@ -156,8 +156,8 @@ fn Model.find(self, id: Id) -> Spot? {
   article = try @articles.find_where(each => each.is_entry and each.entry == id.entry)
   at = id.sense else return Spot { article }
   senses = @drafts[id.entry].senses
-  if (try senses.get(at)).glosses.is_empty() { return Spot { article } }
-  Spot { article, meaning: senses[..at].count(sense => not sense.glosses.is_empty()) }
+  if (try senses.get(at)).is_blank() { return Spot { article } }
+  Spot { article, meaning: senses[..at].count(sense => not sense.is_blank()) }
 }
 
 fn Model.links(self) -> List<Link> {
@@ -319,7 +319,7 @@ fn Model.references(self, spot: Spot) -> List<Id> {
   if not article.is_entry { return [] }
   if spot.meaning is some(at) { return [article.meanings[at].see].filter_map(id => id) }
   draft = @drafts[article.entry]
-  blank = draft.senses.filter(sense => sense.glosses.is_empty())
+  blank = draft.senses.filter(sense => sense.is_blank())
   [draft.see].filter_map(id => id) + blank.filter_map(sense => sense.see)
 }
 
@@ -342,12 +342,18 @@ fn texts_in(language: Language, texts: [Gloss]) -> List<Text> {
 
 fn is_same(a: Str, b: Str) -> Bool { a.lower_ascii() == b.lower_ascii() }
 
+fn reversed_texts(sense: DraftSense, language: Language) -> List<Text> {
+  texts_in(language, sense.reversals.flat_map(reversal => reversal.forms))
+}
+
 fn shown_texts(sense: DraftSense, language: Language) -> List<Text> {
   var shown = texts_in(language, sense.glosses)
-  for text in texts_in(language, sense.reversals.flat_map(reversal => reversal.forms)) {
-    if not shown.any(other => is_same(other, text)) { shown.push(text) }
+  defined = texts_in(language, sense.definition_parts)
+  for text in reversed_texts(sense, language) {
+    if not (shown + defined).any(other => is_same(other, text)) { shown.push(text) }
   }
 
+  if sense.definition(language) is some(definition) { shown.push(definition) }
   shown
 }
 
@@ -378,9 +384,13 @@ data Filed { under: Text, text: Text, spot: Spot }
 
 fn Model.filed(self, spot: Spot, language: Language) -> List<Filed> {
   sense = @meaning(spot)
-  var filed = texts_in(language, sense.glosses)
-    .flat_map(text => { text.words().map(under => Filed { under, text, spot }) })
+  var phrases = texts_in(language, sense.glosses)
+  if phrases.is_empty() and reversed_texts(sense, language).is_empty() {
+    short = sense.definition_parts.filter(part => part.words.size <= drafts.longest_definition)
+    phrases = texts_in(language, short)
+  }
 
+  var filed = phrases.flat_map(text => text.words().map(under => Filed { under, text, spot }))
   for reversal in sense.reversals {
     for text in texts_in(language, reversal.forms) {
       for under in [text] + texts_in(language, reversal.mains).last_items(1) {
