@@ -105,7 +105,7 @@ fn heading_html(dictionary: Dictionary, heading: Heading) -> Html {
 
 fn item_html(dictionary: Dictionary, item: Item) -> Html {
   article = dictionary.articles[item.article]
-  var html = word_html(dictionary, Place { article: item.article, meaning: item.meaning })
+  var html = word_html(dictionary, item.place())
   html.add(word_class_html(article.meanings[item.meaning]))
   html.add(mains_html(dictionary, article))
   html.add(alternatives_html(dictionary, finder.alternatives(dictionary, item)))

@@ -4,6 +4,7 @@ import ./dictionary { Article, Dictionary, Meaning }
 import ./key_words { SmallWords }
 import ./language { Language }
 import ./lift { Form }
+import ./links { Place }
 import ./spelling
 
 pub type WordLimit = Int where 0 <= it <= 20
@@ -23,6 +24,8 @@ pub fn Rules.usual(language: Language) -> Rules {
 
 // One line of the list. Each meaning has its own, so two meanings are never run together.
 pub data Item { key_word: Text, translation: Text, article: Size, meaning: Size }
+
+pub fn Item.place(self) -> Place { Place { article: @article, meaning: @meaning } }
 
 // One language's list. The book and the reports are made from the same one.
 pub data Finder { rules: Rules, items: List<Item> }
@@ -159,6 +162,18 @@ pub fn headings(items: [Item]) -> List<Heading> {
     word = run.map(item => item.key_word).max() else panic("a run has an item")
     Heading { word, items: run }
   })
+}
+
+// For each meaning that's in the list, the headings that lead to it, in the list's order.
+pub fn words_by_meaning(headings: [Heading]) -> Map<Place, List<Text>> {
+  var words = Map<Place, List<Text>>()
+  for heading in headings {
+    for item in heading.items {
+      words.get_or_insert(item.place(), []).push_unique(heading.word)
+    }
+  }
+
+  words
 }
 
 // Another way to say an item's word, and the dialects that it's offered for.

@@ -1,4 +1,4 @@
-// reverser LIFT --settings FILE --out BOOK
+// reverser LIFT --settings FILE --out BOOK [--headings]
 import cli
 import io
 import system
@@ -16,10 +16,11 @@ data Options {
   lift: cli.File,
   settings: cli.File,  // the community's alphabet and other settings
   out: cli.File,       // where to save the book, as HTML
+  headings: Bool,      // also print the finder headings that each meaning is under
 }
 
 Options is cli.Cli {
-  lift as "LIFT", settings as "-s --settings FILE", out as "-o --out BOOK"
+  lift as "LIFT", settings as "-s --settings FILE", out as "-o --out BOOK", headings as "--headings"
 }
 
 type Failure { message: Text }
@@ -55,6 +56,10 @@ fn run(options: Options) {
   finders = settings.finders(compiled)
   io.save(out, book.render(settings, compiled, finders).text())
   io.write_stdout(report.broken_references(compiled, screened))
+  if options.headings {
+    for list in finders { io.write_stdout(report.headings(compiled, list)) }
+  }
+
   for warning in report.warnings(entries, screened, compiled, finders) {
     io.print_error("reverser: {warning}")
   }

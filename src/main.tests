@@ -370,3 +370,32 @@ test "a duplicate is found by its reversal" with scenarios {
     expect_book(["ngai"], restricted: 2)
   })
 }
+
+// Also checks that the option changes nothing but standard output.
+fn run_with_headings() -> CommandResult {
+  plain = run_command(command)
+  page = read_file("book.html")
+  result = run_command("{command} --headings")
+  expect result.exit_code == 0 and read_file("book.html") == page
+  expect result.stdout.starts_with(plain.stdout) and result.stderr == plain.stderr
+  result
+}
+
+test "the report has both lists even if there are no meanings" with scenarios {
+  with_tool(() => {
+    write_inputs([])
+    expect run_with_headings().stdout.lines() == [
+      "Broken cross-references: 0",
+      "Bislama finder: 0 of 0 meanings",
+      "English finder: 0 of 0 meanings",
+    ]
+  })
+}
+
+test "the report has a finder's own order, and no control characters" with scenarios {
+  with_tool(() => {
+    sense = gloss_xml("nga nu", reversal_xml("en", "o&#x9b;"))
+    write_inputs([entry_xml("ta", sense)], "english alphabet: a n ng o u")
+    expect run_with_headings().stdout.lines().last() == "ta: nu | nga | o\u{fffd}"
+  })
+}

@@ -11,14 +11,18 @@ import ./marks { Marks }
 import ./report
 import ./restriction
 
-data Printed { page: Text, broken: Text }
+data Printed { page: Text, broken: Text, headings: Text }
 
 fn print(xml: Str) -> Printed {
   community = Community.parse(drafts.settings)
   screened = restriction.screen(Lift.parse(xml), Marks.usual_and([]))
   compiled = dictionary.compile(screened, community.alphabet)
-  page = book.render(community, compiled, community.finders(compiled)).into_text()
-  Printed { page, broken: report.broken_references(compiled, screened) }
+  finders = community.finders(compiled)
+  Printed {
+    page: book.render(community, compiled, finders).into_text(),
+    broken: report.broken_references(compiled, screened),
+    headings: finders.map(list => report.headings(compiled, list)).join(""),
+  }
 }
 
 fn body_tokens(page: Str) -> List<html.Token> {
@@ -483,6 +487,23 @@ fn Model.broken(self) -> Set<Text> {
   lines
 }
 
+fn Model.report(self, language: Language) -> List<Text> {
+  headings = @headings(language)
+  var missing = List<Text>(), found = List<Text>()
+  for spot in @all_spots() {
+    under = headings.filter(((_, filed)) => filed.any(each => each.spot == spot))
+    if not under.is_empty() {
+      found.push("{@source(spot)}: {under.map(heading => heading.0).join(" | ")}")
+    } else if @meaning(spot).definition(language) is none {
+      missing.push("{@source(spot)}: missing, no translation")
+    } else {
+      missing.push("{@source(spot)}: missing, definition too long")
+    }
+  }
+
+  ["{language.title} finder: {found.size} of {@all_spots().size} meanings"] + missing + found
+}
+
 test "every line of the book and of the broken list is the model's" (seed: u64) {
   var rng = random.new(seed)
   for _ in 0..5 {
@@ -494,6 +515,15 @@ test "every line of the book and of the broken list is the model's" (seed: u64) 
     broken = printed.broken.lines().map(each => copy each)
     expect broken[0] == "Broken cross-references: {broken.size - 1}"
     expect Set.of(broken[1..]) == model.broken()
+  }
+}
+
+test "every line of the report is the model's" (seed: u64) {
+  var rng = random.new(seed)
+  for _ in 0..5 {
+    model = Model.new(drafts.random_drafts(edit rng))
+    expect print(drafts.lift_file(model.drafts)).headings.lines().map(each => copy each)
+      == Language.all.flat_map(language => model.report(language))
   }
 }
 

@@ -1,7 +1,9 @@
-// What the dictionary's editors are told: its broken cross-references, and what was left out.
+// What the dictionary's editors are told: its broken cross-references, where each meaning is filed,
+// and what was left out.
 import printf
-import ./dictionary { Dictionary }
+import ./dictionary { Dictionary, Meaning }
 import ./finder { Finder }
+import ./language { Language }
 import ./lift { Entry }
 import ./links { Place }
 import ./restriction { Screened }
@@ -16,6 +18,32 @@ pub fn broken_references(dictionary: Dictionary, screened: Screened) -> Text {
   }
 
   report
+}
+
+// Lists the meanings that one finder list lacks, and then the headings of the others.
+pub fn headings(dictionary: Dictionary, list: Finder) -> Text {
+  language = list.rules.language
+  filed = finder.words_by_meaning(finder.headings(list.items))
+  var missing = List<Text>(), found = List<Text>()
+  for at, article in dictionary.articles {
+    for index, meaning in article.meanings {
+      place = Place { article: at, meaning: index }
+      name = describe(dictionary, place)
+      match filed.get(place) {
+        some(words) => found.push("{name}: {words.join(" | ")}")
+        none => missing.push("{name}: missing, {why_missing(meaning, language)}")
+      }
+    }
+  }
+
+  var report = "{language.title} finder: {found.size} of {found.size + missing.size} meanings\n"
+  for line in missing + found { report.add("{printf.replace_control_chars(line)}\n") }
+  report
+}
+
+fn why_missing(meaning: Meaning, language: Language) -> Text {
+  is_defined = meaning.definitions.any(form => Language.of_tag(form.language) == language)
+  if is_defined { "definition too long" } else { "no translation" }
 }
 
 // Says what's missing from the book, and what to check. The count of restricted entries is given
@@ -38,7 +66,7 @@ pub fn warnings(
     }
   }
 
-  listed = Set.of(finders.flat_map(list => list.items.map(item => (item.article, item.meaning))))
+  listed = Set.of(finders.flat_map(list => list.items.map(item => item.place())))
   unlisted = dictionary.articles.sum(article => article.meanings.size) - listed.size
   if unlisted > 0 {
     count = unlisted.with_noun("meaning", "meanings")
