@@ -399,3 +399,189 @@ test "the report has a finder's own order, and no control characters" with scena
     expect run_with_headings().stdout.lines().last() == "ta: nu | nga | o\u{fffd}"
   })
 }
+
+fn main_xml(language: Str, text: Str, inside: Str = "") -> Text {
+  "<main>{form_xml(language, text)}{inside}</main>"
+}
+
+fn definition_xml(language: Str, text: Str) -> Text {
+  "<definition>{form_xml(language, text)}</definition>"
+}
+
+fn defined_xml(headword: Str, english: Str, inside: Str = "") -> Text {
+  entry_xml(headword, "<sense>{definition_xml("en", english)}{inside}</sense>")
+}
+
+test "a reversal is filed whole, in its form's language" with scenarios {
+  with_tool(() => {
+    banyan = "<gloss lang='bi'>nabanga</gloss>" + reversal_xml("en", "banyan")
+    crabs = reversal_xml("en", "coconut crab")
+      + reversal_xml("bi", "krab kokonas")
+      + reversal_xml("fr", "crabe")
+    write_inputs([
+      entry_xml("nabang", gloss_xml("k.o.tree", banyan)),
+      entry_xml("m̃atu", gloss_xml("crab", crabs)),
+      entry_xml("kape", gloss_xml("mud crab", reversal_xml("en", "crab; shellfish"))),
+    ])
+    expect run_with_headings().stdout.lines() == [
+      "Broken cross-references: 0",
+      "Bislama finder: 2 of 3 meanings",
+      "kape: missing, no translation",
+      "m̃atu: krab kokonas",
+      "nabang: nabanga",
+      "English finder: 3 of 3 meanings",
+      "kape: crab | crab; shellfish | mud",
+      "m̃atu: coconut crab | crab",
+      "nabang: banyan | tree",
+    ]
+    expect book_lines().has("nabang Eng k.o.tree; banyan Bis nabanga")
+  })
+}
+
+test "a reversal is also under its deepest main, unless its sense has nothing else" with scenarios {
+  with_tool(() => {
+    banyan = reversal_xml("en", "banyan", main_xml("en", "fig", main_xml("en", "Tree")))
+    canoe = "<sense>{reversal_xml("en", "canoe")}</sense>"
+    write_inputs([
+      entry_xml("nabang", gloss_xml("strangler", banyan)),
+      entry_xml("ngai", gloss_xml("tree", reversal_xml("en", "Tree")) + canoe),
+      entry_xml("nasi", gloss_xml("k.o.fish", reversal_xml("en", "mullet", main_xml("bi", "fis")))),
+    ])
+    expect run_with_headings().stdout.lines() == [
+      "Broken cross-references: 0",
+      "Bislama finder: 0 of 3 meanings",
+      "nabang: missing, no translation",
+      "nasi: missing, no translation",
+      "ngai: missing, no translation",
+      "English finder: 3 of 3 meanings",
+      "nabang: banyan | strangler | tree",
+      "nasi: fish | mullet",
+      "ngai: tree",
+    ]
+    expect book_lines().has("ngai Eng tree")
+    expect book_lines().last_items(3) == ["tree", "ngai", "banyan: nabang"]
+  })
+}
+
+test "a short definition is filed in a language that has no gloss" with scenarios {
+  with_tool(() => {
+    journey = definition_xml("bi", "kambak long ples afta long wan longfala rod")
+    write_inputs([
+      defined_xml("poe", "Pig.", definition_xml("bi", "pig")),
+      defined_xml("muli", "to go back; to come home again after a long journey", journey),
+      as_copy(defined_xml("muli", "a kind of orange (with a thick green skin).")),
+      defined_xml(
+        "nu",
+        "fresh stream",
+        "<gloss lang='en'>water</gloss>" + definition_xml("bi", "wota blong dring"),
+      ),
+      defined_xml("waka", "a canoe with a sail"),
+    ])
+    result = run_with_headings()
+    expect result.stdout.lines() == [
+      "Broken cross-references: 0",
+      "Bislama finder: 2 of 5 meanings",
+      "muli (1): missing, definition too long",
+      "muli (2): missing, no translation",
+      "waka: missing, no translation",
+      "nu: dring | wota",
+      "poe: pig",
+      "English finder: 4 of 5 meanings",
+      "waka: missing, definition too long",
+      "muli (1): back | go",
+      "muli (2): orange",
+      "nu: water",
+      "poe: Pig",
+    ]
+    expect result.stderr.contains("leave out 1 meaning with no Bislama or English gloss")
+    expect book_lines().has("poe Eng Pig. Bis pig")
+  })
+}
+
+test "the report follows the broken list, and has subsenses and meanings with only an example"
+    with scenarios {
+  with_tool(() => {
+    south = "<variant>{form_xml("qaa", "ngei")}{trait_xml("dialect", "South")}</variant>"
+    firewood = "<subsense><gloss lang='en'>firewood</gloss></subsense>"
+    tree = gloss_xml("tree", "<gloss lang='bi'>tri</gloss>{relation_xml("see", "gone")}{firewood}")
+    write_inputs(
+      [
+        defined_xml(
+          "rara",
+          "the month when mangoes ripen",
+          "<gloss lang='bi'>manis blong mango</gloss>",
+        ),
+        entry_xml(
+          "ngai",
+          "{south}{tree}<sense><example>{form_xml("qaa", "Ngai lap.")}</example></sense>",
+        ),
+      ],
+      "longest definition: 5\nbislama alphabet: a b d e f g h i j k l m n ng o p r s t u v w y",
+    )
+    expect run_with_headings().stdout.lines() == [
+      "Broken cross-references: 1",
+      "ngai, meaning 1: see \"gone\": no entry or sense has this id",
+      "Bislama finder: 2 of 4 meanings",
+      "ngai, meaning 2: missing, no translation",
+      "ngai, meaning 3: missing, no translation",
+      "ngai, meaning 1: tri",
+      "rara: manis | mango",
+      "English finder: 3 of 4 meanings",
+      "ngai, meaning 3: missing, no translation",
+      "ngai, meaning 1: tree",
+      "ngai, meaning 2: firewood",
+      "rara: mangoes | month | ripen | when",
+    ]
+  })
+}
+
+test "a longest definition of 0 files none, and 21 is refused" with scenarios {
+  with_tool(() => {
+    poe = defined_xml("poe", "pig", definition_xml("bi", "pig") + reversal_xml("bi", "pigpig"))
+    write_inputs([poe], "longest definition: 21")
+    expect_refusal(
+      "{command} --headings",
+      "settings: longest definition: expected a whole number from 0 to 20",
+    )
+
+    write_inputs([poe], "longest definition: 0")
+    expect run_with_headings().stdout.lines() == [
+      "Broken cross-references: 0",
+      "Bislama finder: 1 of 1 meanings",
+      "poe: pigpig",
+      "English finder: 0 of 1 meanings",
+      "poe: missing, definition too long",
+    ]
+  })
+}
+
+test "nothing restricted reaches the book or the report through a reversal" with scenarios {
+  with_tool(() => {
+    mark = trait_xml("restricted", "true")
+    big = reversal_xml("en", "nakur house")
+      + reversal_xml("en", "roof", main_xml("en", "nakur", main_xml("en", "house")))
+      + reversal_xml("en", "large")
+      + definition_xml("bi", "bigfala; olsem nakur")
+    write_inputs([
+      entry_xml("nakur", mark + gloss_xml("mask", reversal_xml("en", "spirit face"))),
+      entry_xml("lap", gloss_xml("big", big)),
+      entry_xml(
+        "ata",
+        gloss_xml("person") + gloss_xml("ghost", reversal_xml("en", "spirit", mark)),
+      ),
+    ])
+    result = run_with_headings()
+    expect result.stdout.lines() == [
+      "Broken cross-references: 0",
+      "Bislama finder: 0 of 2 meanings",
+      "ata: missing, no translation",
+      "lap: missing, no translation",
+      "English finder: 2 of 2 meanings",
+      "ata: person",
+      "lap: big | large",
+    ]
+    expect result.stderr.contains("part of lap is left out")
+    page = book_lines().join(" ")
+    expect not ["nakur", "spirit", "ghost", "roof", "house"].any(word => page.contains(word))
+  })
+}
