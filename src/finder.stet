@@ -36,9 +36,31 @@ spec fn is_carried(item: Item, articles: [Article], language: Language) -> Bool 
 }
 
 spec fn is_carried_by(item: Item, article: Article, language: Language) -> Bool {
-  item.meaning < article.meanings.size and any form in article.meanings[item.meaning].translations {
-    form.language == language.tag and form.text == item.translation
-  }
+  item.meaning < article.meanings.size
+    and carries(article.meanings[item.meaning], item.translation, language)
+}
+
+spec fn carries(meaning: Meaning, text: Text, language: Language) -> Bool {
+  any form in meaning.translations { form.language == language.tag and form.text == text }
+    or any reversal in meaning.reversals {
+      reversal.form.language == language.tag and reversal.form.text == text
+    }
+    or not is_translated(meaning, language) and any part in meaning.definition_parts() {
+      part.language == language.tag and part.text == text
+    }
+}
+
+spec fn is_translated(meaning: Meaning, language: Language) -> Bool {
+  any form in meaning.translations { form.language == language.tag }
+    or any reversal in meaning.reversals { reversal.form.language == language.tag }
+}
+
+// Whether this part of one of the meaning's definitions has to be filed.
+spec fn is_due(part: Form, meaning: Meaning, rules: Rules) -> Bool {
+  part.language == rules.language.tag
+    and not is_translated(meaning, rules.language)
+    and rules.longest_definition > 0
+    and key_words.count_words(part.text) <= rules.longest_definition
 }
 
 spec fn is_listed(items: [Item], article: Int, meaning: Int, translation: Text) -> Bool {
@@ -47,14 +69,51 @@ spec fn is_listed(items: [Item], article: Int, meaning: Int, translation: Text) 
   }
 }
 
-spec fn lists_every_translation(items: [Item], articles: [Article], language: Language) -> Bool {
-  every at, article in articles { lists_article(items, article, at, language) }
+// Whether the meaning has the translation under this heading, case aside.
+spec fn is_under(
+  items: [Item],
+  article: Int,
+  meaning: Int,
+  translation: Text,
+  heading: Text,
+) -> Bool {
+  any item in items {
+    item.article == article
+      and item.meaning == meaning
+      and spelling.fold(item.key_word) == spelling.fold(heading)
+      and spelling.fold(item.translation) == spelling.fold(translation)
+  }
 }
 
-spec fn lists_article(items: [Item], article: Article, at: Int, language: Language) -> Bool {
-  every index, meaning in article.meanings {
-    every form in meaning.translations {
-      if form.language == language.tag { is_listed(items, at, index, form.text) }
+spec fn lists_every_translation(items: [Item], articles: [Article], rules: Rules) -> Bool {
+  every at, article in articles { lists_article(items, article, at, rules) }
+}
+
+spec fn lists_article(items: [Item], article: Article, at: Int, rules: Rules) -> Bool {
+  every index, meaning in article.meanings { lists_meaning(items, meaning, at, index, rules) }
+}
+
+spec fn lists_meaning(items: [Item], meaning: Meaning, at: Int, index: Int, rules: Rules) -> Bool {
+  every form in meaning.translations {
+    if form.language == rules.language.tag { is_listed(items, at, index, form.text) }
+  }
+    and every part in meaning.definition_parts() {
+      if is_due(part, meaning, rules) { is_listed(items, at, index, part.text) }
+    }
+    and lists_reversals(items, meaning, at, index, rules.language)
+}
+
+spec fn lists_reversals(
+  items: [Item],
+  meaning: Meaning,
+  at: Int,
+  index: Int,
+  language: Language,
+) -> Bool {
+  every reversal in meaning.reversals {
+    if reversal.form.language == language.tag {
+      is_under(items, at, index, reversal.form.text, reversal.form.text)
+        and every main in reversal.mains { is_under(items, at, index, reversal.form.text, main) }
     }
   }
 }
@@ -63,7 +122,7 @@ spec fn lists_article(items: [Item], article: Article, at: Int, language: Langua
 // phrases, and the local words for one translation stay in the dictionary's order.
 pub fn reverse_index(articles: [Article], rules: Rules) -> List<Item> {
   claim every item in result { is_carried(item, articles, rules.language) }
-  claim lists_every_translation(result, articles, rules.language)
+  claim lists_every_translation(result, articles, rules)
 
   collect(articles, rules).sorted_by(item => {
     word = rules.alphabet.sort_key(item.key_word)
@@ -75,7 +134,7 @@ pub fn reverse_index(articles: [Article], rules: Rules) -> List<Item> {
 
 fn collect(articles: [Article], rules: Rules) -> List<Item> {
   claim every item in result { is_carried(item, articles, rules.language) }
-  claim lists_every_translation(result, articles, rules.language)
+  claim lists_every_translation(result, articles, rules)
 
   var items = List<Item>()
   for at, article in articles { items.extend(items_of_article(article, at, rules)) }
@@ -88,55 +147,114 @@ fn items_of_article(article: Article, at: Size, rules: Rules) -> List<Item> {
     item.article == at and is_carried_by(item, article, rules.language)
   }
 
-  claim lists_article(result, article, at, rules.language)
+  claim lists_article(result, article, at, rules)
 
   var items = List<Item>()
   for index, meaning in article.meanings {
-    for Line { key_word, translation } in lines_for(meaning, rules) {
-      items.push(Item { key_word, translation, article: at, meaning: index })
+    items.extend(items_of_meaning(meaning, at, index, rules))
+  }
+
+  items
+}
+
+fn items_of_meaning(meaning: Meaning, at: Size, index: Size, rules: Rules) -> List<Item> {
+  claim every item in result {
+    item.article == at
+      and item.meaning == index
+      and carries(meaning, item.translation, rules.language)
+  }
+
+  claim lists_meaning(result, meaning, at, index, rules)
+
+  var items = under_key_words(meaning.translations, at, index, rules)
+  items.extend(under_key_words(short_definitions(meaning, rules), at, index, rules))
+  add_unless_repeated(edit items, under_reversals(meaning, at, index, rules))
+  items
+}
+
+fn under_reversals(meaning: Meaning, at: Size, index: Size, rules: Rules) -> List<Item> {
+  claim every item in result {
+    item.article == at
+      and item.meaning == index
+      and carries(meaning, item.translation, rules.language)
+  }
+
+  claim lists_reversals(result, meaning, at, index, rules.language)
+
+  var items = List<Item>()
+  for reversal in meaning.reversals {
+    if reversal.form.language != rules.language.tag { continue }
+    item = Item {
+      key_word: reversal.form.text,
+      translation: reversal.form.text,
+      article: at,
+      meaning: index,
+    }
+
+    items.push(item)
+    for key_word in reversal.mains { items.push(Item { ..item, key_word }) }
+  }
+
+  items
+}
+
+fn under_key_words(forms: [Form], at: Size, index: Size, rules: Rules) -> List<Item> {
+  claim every item in result {
+    item.article == at and item.meaning == index and any form in forms {
+      form.language == rules.language.tag and form.text == item.translation
+    }
+  }
+
+  claim every form in forms {
+    if form.language == rules.language.tag { is_listed(result, at, index, form.text) }
+  }
+
+  var items = List<Item>()
+  for form in forms {
+    if form.language != rules.language.tag { continue }
+    for key_word in key_words.choose(form.text, rules.small_words) {
+      items.push(Item { key_word, translation: form.text, article: at, meaning: index })
     }
   }
 
   items
 }
 
-// One of a meaning's translations, and a heading that it's filed under.
-data Line { key_word: Text, translation: Text }
+fn add_unless_repeated(edit items: List<Item>, more: [Item]) {
+  claim (old items).is_prefix_of(items)
+  claim every item in items { (old items).has(item) or more.has(item) }
+  claim every item in more {
+    is_under(items, item.article, item.meaning, item.translation, item.key_word)
+  }
 
-fn Line.reads_as(self, other: Line) -> Bool {
-  spelling.fold(@key_word) == spelling.fold(other.key_word)
-    and spelling.fold(@translation) == spelling.fold(other.translation)
+  for item in more {
+    if not items.any(earlier => earlier.reads_as(item)) { items.push(item) }
+  }
 }
 
-fn lines_for(meaning: Meaning, rules: Rules) -> List<Line> {
-  var lines = List<Line>()
-  for form in meaning.translations + short_definitions(meaning, rules) {
-    if form.language != rules.language.tag { continue }
-    for key_word in key_words.choose(form.text, rules.small_words) {
-      lines.push(Line { key_word, translation: form.text })
-    }
-  }
-
-  for reversal in meaning.reversals {
-    if reversal.form.language != rules.language.tag { continue }
-    for key_word in [reversal.form.text] + reversal.mains {
-      line = Line { key_word, translation: reversal.form.text }
-      if not lines.any(earlier => earlier.reads_as(line)) { lines.push(line) }
-    }
-  }
-
-  lines
+fn Item.reads_as(self, other: Item) -> Bool {
+  @place() == other.place()
+    and spelling.fold(@key_word) == spelling.fold(other.key_word)
+    and spelling.fold(@translation) == spelling.fold(other.translation)
 }
 
 // The parts of a meaning's definitions that stand in for its glosses, if it has no other
 // translation.
 fn short_definitions(meaning: Meaning, rules: Rules) -> List<Form> {
+  claim every part in result {
+    meaning.definition_parts().has(part) and is_due(part, meaning, rules)
+  }
+
+  claim every part in meaning.definition_parts() {
+    if is_due(part, meaning, rules) { result.has(part) }
+  }
+
   tag = rules.language.tag
-  is_translated = meaning.translations.any(form => form.language == tag)
+  has_other = meaning.translations.any(form => form.language == tag)
     or meaning.reversals.any(reversal => reversal.form.language == tag)
 
   // A part that's all remark has no words, but a limit of 0 doesn't file that either.
-  if is_translated or rules.longest_definition == 0 { return [] }
+  if has_other or rules.longest_definition == 0 { return [] }
   meaning.definition_parts().filter(part => {
     part.language == tag and key_words.count_words(part.text) <= rules.longest_definition
   })
@@ -166,6 +284,20 @@ pub fn headings(items: [Item]) -> List<Heading> {
 
 // For each meaning that's in the list, the headings that lead to it, in the list's order.
 pub fn words_by_meaning(headings: [Heading]) -> Map<Place, List<Text>> {
+  claim every place, words in result {
+    not words.is_empty() and every word in words {
+      any heading in headings {
+        heading.word == word and any item in heading.items { item.place() == place }
+      }
+    }
+  }
+
+  claim every heading in headings {
+    every item in heading.items {
+      result.get(item.place()) is some(words) and words.has(heading.word)
+    }
+  }
+
   var words = Map<Place, List<Text>>()
   for heading in headings {
     for item in heading.items {
