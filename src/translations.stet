@@ -35,17 +35,39 @@ pub fn Meaning.definition_parts(self) -> List<Form> {
 
 // The glosses, then the reversals that the meaning doesn't already show, then the definitions.
 pub fn Meaning.printed_forms(self) -> List<Form> {
-  if @reversals.is_empty() { return @translations + @definitions }
+  claim every form in @translations + @definitions { result.has(form) }
 
-  var shown = Set.of((@definitions + @definition_parts()).map(form => form.folded()))
-  var forms = copy @translations
-  for reversal in @reversals {
-    if shown.add(reversal.form.folded()) and not @is_glossed(reversal.form) {
-      forms.push(reversal.form)
-    }
+  // A reversal is never dropped unless the reader can see it there anyway.
+  claim every reversal in @reversals {
+    any form in result { form.folded() == reversal.form.folded() }
+      or any part in @definition_parts() { part.folded() == reversal.form.folded() }
+      or @is_glossed(reversal.form)
   }
 
-  forms + @definitions
+  if @reversals.is_empty() { return @translations + @definitions }
+  unglossed = @reversals.map(reversal => reversal.form).filter(form => not @is_glossed(form))
+  @translations + without_repeats(unglossed, @definitions + @definition_parts()) + @definitions
+}
+
+// Leaves out each form that repeats an earlier one or one of `others`, case aside.
+fn without_repeats(forms: [Form], others: [Form]) -> List<Form> {
+  claim every form in forms {
+    any kept in result { kept.folded() == form.folded() }
+      or any other in others { other.folded() == form.folded() }
+  }
+
+  var seen = Set.of(others.map(form => form.folded())), kept = List<Form>()
+  for at, form in forms {
+    invariant every done in forms[..at] { seen.has(done.folded()) }
+    invariant every folded in seen {
+      any each in kept { each.folded() == folded }
+        or any other in others { other.folded() == folded }
+    }
+
+    if seen.add(form.folded()) { kept.push(form) }
+  }
+
+  kept
 }
 
 // A reversal such as "crab; shellfish" isn't split, so it may repeat several glosses in a row.
