@@ -24,10 +24,30 @@ The broken cross-references go to standard output, so add `> broken.txt` to save
     Broken cross-references: 1
     nu: see "tasi": no entry or sense has this id
 
+Add `--headings` to follow them with a report of where each meaning is filed, and which can't be
+looked up. It has Bislama and then English:
+
+    Bislama finder: 1 of 3 meanings
+    muli (2): missing, no translation
+    ngai, meaning 2: missing, definition too long
+    ngai, meaning 1: tri | wud
+
 Standard error says what was left out. **Before you print, check its count of restricted entries,
 and have a speaker read each entry that it says to check.**
 The exit code is 0 if the book was made, even with broken references, 1 if a file was refused or
 couldn't be read or written, and 2 for a wrong command line.
+
+## Choosing the finder's headings
+A gloss is filed under its key words, so "k.o.tree" is under tree. To choose a heading yourself, give
+the meaning a reversal. This one is filed under banyan, and as "banyan: nabang" under tree:
+
+    <reversal type="en">
+      <form lang="en"><text>banyan</text></form>
+      <main><form lang="en"><text>tree</text></form></main>
+    </reversal>
+
+If a meaning has no gloss or reversal in Bislama, or none in English, its definitions in that language
+are used. Each part between semicolons is filed as a gloss would be, if it has at most four words.
 
 ## Settings
 Each line of the settings file is `name: value`, or a comment that starts with `#`. Only the
@@ -41,6 +61,7 @@ alphabet is required.
 | `ordinary words` | Spellings that may be printed even though a restricted word has them too, or that need no checking, with commas. |
 | `bislama alphabet`, `english alphabet` | The order of that finder list, in place of a to z. |
 | `bislama small words`, `english small words` | Words that phrases aren't filed under, with commas. They replace the usual ones, such as `blong` and `kind of`. |
+| `longest definition` | The most words that a part of a definition can have and be filed, from 0 to 20. It's usually 4, and 0 files none. |
 
 ## Restricted words
 An entry, a meaning, a variant or an example is restricted if it has a trait, note, field or
@@ -59,12 +80,12 @@ mark such as `access = 2` matches a label with that name and that whole value, i
     <note type="restrictions"><form lang="en"><text>Chiefs only</text></form></note>
 
 A restricted entry's variants and the references to it are left out too, and so is any example,
-gloss, definition or phrase that spells it out.
+gloss, reversal, definition or phrase that spells it out.
 
-A meaning is also restricted if it shares a translation or a definition, in the same language and in
-any case, with a restricted meaning of another entry that has the same headword. That entry's other
-meanings stay. **So a true homograph with the same translation goes too.** To keep it, reword its
-translation.
+A meaning is also restricted if it shares a gloss's translation, a reversal or a whole definition, in
+the same language and in any case, with a restricted meaning of another entry that has the same
+headword. That entry's other meanings stay. **So a true homograph with the same translation goes
+too.** To keep it, reword its translation.
 
 If a relation's type has the word "variant", as `Dialectal Variant` does, restricting the entry or
 meaning at either end restricts both. But `variant-of` says which is the main entry, so restricting
@@ -84,13 +105,13 @@ harmless word such as nakurku, put that word in `ordinary words`.
 
 ### What isn't caught
 Mark these yourself. Here too nakur is restricted.
-- **Forms.** No line is raised by a near spelling in a gloss, a definition or an example's
-  translation, by one of a secret that's shorter than five characters, or by one with other letters,
-  such as nakor or a phonetic form. The title and language tags aren't searched.
+- **Forms.** No line is raised by a near spelling in a gloss, a reversal, a definition or an
+  example's translation, by one of a secret that's shorter than five characters, or by one with other
+  letters, such as nakor or a phonetic form. The title and language tags aren't searched.
 - **Shared spellings.** If another entry spelled nakur is printed with a meaning of its own, the
   spelling isn't secret. That entry gets a line, but the examples with nakur in them get none.
 - **Duplicates** whose translations and definitions are all worded differently are taken for
-  homographs, and so are printed.
+  homographs, and so are printed. A definition is compared whole, so "Mask." doesn't match "mask".
 - **Links.** A relation with another name, such as `synonym`, `dialect form` or `derived from`, only
   loses its reference. A compound has to be linked as FieldWorks does it, or by `made from`. A
   relation inside a `<variant>` isn't followed. A compound or a `Dialectal Variant` stays if its
@@ -121,12 +142,20 @@ No proof reaches the XML that's read or the HTML that's written. They're about t
   tested, and so is choosing the entries to check.
 
 **Finder lists**
-- Every finder item names a meaning of the dictionary that has that translation, in that language.
-  Every Bislama or English translation of those meanings has an item, under its key word's heading.
+- Every finder item names a meaning of the dictionary that has that translation, in that language. It
+  has it as a gloss, as a reversal or, only if it has neither there, as a part of a definition.
+- Every Bislama or English gloss of those meanings has an item, under its key word's heading. So does
+  each part of a definition that's short enough, where there's no gloss or reversal. Every reversal is
+  under its own text and under the main that was chosen for it, case aside.
+- The texts that are chosen to print for a meaning have all of its glosses and definitions. They have
+  each reversal too, case aside, unless it was found among those or the definitions' parts.
+- The headings that are looked up for a meaning's line in the report are just those that have an item
+  for that meaning. Their order, and writing the report, are only tested.
 - Headwords that look the same have different homograph numbers, and an article's meanings have
   different numbers too.
-- Turning glosses into translations, choosing key words, and which differences can't be seen on
-  paper are only tested.
+- Splitting glosses and definitions, counting words, choosing key words, a reversal's language and
+  its main, finding it among the glosses, that it adds no repeated line, and which differences can't
+  be seen on paper are only tested.
 
 **Dialects**
 - The dialects that are worked out for a meaning are its own, or else its word's.
@@ -147,17 +176,19 @@ No proof reaches the XML that's read or the HTML that's written. They're about t
   are only tested.
 
 ## How the rest is tested
-- Random LIFT files, with homographs, dialects, both languages and chains of variants, are made into
-  books. Each article, meaning, finder item and broken reference is compared with a plain model, and
-  each link has to open the place that its text names on paper.
-- Adding restricted words, and mentions of them, to such a file has to leave the book and the broken
-  list exactly as they were.
+- Random LIFT files, with homographs, dialects, both languages, reversals, definitions and chains of
+  variants, are made into books. Each article, meaning, finder item, broken reference and line of the
+  report is compared with a plain model, and each link has to open the place that its text names on
+  paper.
+- Adding restricted words, and mentions of them, to such a file has to leave the book, the broken
+  list and the report exactly as they were.
 - A second model says which entries and meanings of a random file are restricted, through marks,
   duplicates, variants and compounds. Just those have to go, as they would if each had a mark.
 - Marks are tried at each place in a value and in each style of name, and near spellings with random
   capitals, accents and hyphens.
 - Each way of linking a variant is tried with a restricted main entry, and with a restricted copy.
-- The built program makes a book of 30,000 entries, in about 10 seconds, and its order is checked. It
-  also follows a chain of 10,000 restricted links.
+- The built program makes a book of 30,000 entries, in about 5 seconds, and its order is checked. It
+  also follows a chain of 10,000 restricted links, and its report on 20,000 entries with only
+  reversals and definitions is checked against its book.
 
 How the pages look in a browser or on paper hasn't been checked, and nor has a real LIFT export.
