@@ -106,7 +106,8 @@
   separates two, except in parentheses.
 - Bislama is tagged `bi` or `bis`, and English `en` or `eng`. A list with no items isn't printed.
 - A phrase is filed under each of its words but small words and remarks in parentheses. If that
-  leaves none, it's filed under those.
+  leaves none, it's filed under those. An invisible character, such as a soft hyphen, doesn't
+  split a word.
 - Each form of a reversal goes by its own language, and not by the reversal's type. It's filed whole,
   and also under the whole text of the most deeply nested `<main>` that has a form in that language.
   If there are several such forms at that depth, it's under each.

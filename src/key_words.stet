@@ -67,13 +67,18 @@ fn with_remarks_as(filler: Char, text: Str) -> Text {
   outside
 }
 
-// A hyphen or an apostrophe inside a word is part of it, but a possessive 's isn't.
+// A hyphen, an apostrophe or an invisible character inside a word is part of it, but a possessive
+// 's isn't.
 fn split_words(text: Str) -> List<Text> {
   unicode
-    .split_where(text, c => not (is_word_char(c) or c == '-' or spelling.is_apostrophe(c)))
+    .split_where(text, c => not (is_word_char(c) or is_joiner(c)))
     .map(word => unicode.trim_where(word, c => not is_word_char(c)))
     .map(word => copy word.trim_suffix("'s").trim_suffix("’s"))
     .filter(word => not word.is_empty())
+}
+
+fn is_joiner(c: Char) -> Bool {
+  c == '-' or spelling.is_apostrophe(c) or unicode.is_default_ignorable(c)
 }
 
 fn is_word_char(c: Char) -> Bool { spelling.is_letter_or_digit(c) or spelling.is_accent(c) }

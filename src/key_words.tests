@@ -34,3 +34,18 @@ test count_words {
   "to (re)turn house(s)hold"                     => 3
   "(a plural)"                                   => 0
 }
+
+// Screening goes by pieces, so a key word that cut one in two could be a secret that it had missed.
+test "no character makes a key word of what screening takes for part of a word" {
+  var cutting = List<Text>()
+  for code in 0..0xd800 {
+    c = Char(u32(code))
+    text = "nakur{c}lap"
+    pieces = spelling.pieces(text)
+    if split_words(text).any(word => word is "nakur" | "lap" and not pieces.has(word)) {
+      cutting.push(code.hex(4))
+    }
+  }
+
+  expect cutting.join(" ") == ""
+}

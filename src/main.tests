@@ -585,3 +585,15 @@ test "nothing restricted reaches the book or the report through a reversal" with
     expect not ["nakur", "spirit", "ghost", "roof", "house"].any(word => page.contains(word))
   })
 }
+
+test "an odd character beside a restricted word doesn't make a heading of it" with scenarios {
+  with_tool(() => {
+    write_inputs([
+      marked("nakur", "mask"),
+      defined_xml("ta", "nakur&#xad;ku"),
+      word_xml("tu", "plain; ≠nakur"),
+    ])
+    expect run_with_headings().stdout.lines().last_items(2)
+      == ["English finder: 1 of 1 meanings", "ta: nakur\u{ad}ku"]
+  })
+}

@@ -21,8 +21,12 @@ pub fn on_paper(text: Str) -> Text {
 
 // Splits folded text into runs of letters, runs of digits and apostrophes, and drops the rest.
 pub fn pieces(text: Str) -> List<Text> {
-  var found = List<Text>(), previous = CharKind.other
+  var found = List<Text>(), previous = CharKind.other, last = ' '
   for c in fold(text).chars {
+    // A symbol such as ≠ folds to another symbol and an accent, which isn't part of the next word.
+    if previous is :other and is_accent(c) and is_symbol(last) { continue }
+    last = c
+
     kind = kind_of(c)
     if kind == previous and kind is :letter | :digit {
       found[found.size - 1].push_char(c)
@@ -67,6 +71,10 @@ pub fn is_apostrophe(c: Char) -> Bool {
 
 pub fn is_accent(c: Char) -> Bool {
   unicode.category(c) is :nonspacing_mark | :spacing_mark | :enclosing_mark
+}
+
+fn is_symbol(c: Char) -> Bool {
+  unicode.category(c) is :math_symbol | :modifier_symbol | :other_symbol
 }
 
 pub fn is_letter_or_digit(c: Char) -> Bool {
