@@ -1,10 +1,13 @@
 # Notes
 
 ## Open questions
-- Should a definition's parts count in finding duplicates, now that they're filed? The ticket adds
-  only reversals. So an unmarked nakur that's defined as "Mask." or "mask; drum" is still taken for a
-  homograph of a restricted nakur that's glossed "mask". It's printed with a `check` line, and is now
-  in the finder too.
+- What should a reference do if a restricted entry is one of several with its headword? The ticket
+  lists it as broken, but "more than one entry has this headword" beside a book with just one would
+  give the other away. Rule 1 wins, so it's left out unlisted unless two of them are printed. A variant
+  or a compound that's linked that way is restricted, though it may be the ordinary word's.
+- Should a restricted entry's id count once it's deleted? The ticket says that no deleted id does. But
+  its variants and compounds would then be printed as those of the entry that has that headword, so
+  they stay restricted.
 
 ## Rules that must always hold
 1. Nothing restricted appears anywhere: not as an entry, a meaning, a variant, a cross-reference, a
@@ -16,6 +19,7 @@
 6. Every printed cross-reference leads to something that's printed. One that leads nowhere is listed
    as broken.
 7. The report is true of the book: a meaning's line names just the headings that lead to it.
+8. An id always wins over a headword.
 
 ## Other rules
 ### Restrictions
@@ -31,9 +35,10 @@
 - A mark on any other part, such as a pronunciation or a reversal, restricts the entry or meaning
   that it's in.
 - A restricted meaning covers its subsenses. An entry is restricted if all of its meanings are.
-- In finding duplicates, a translation also matches a definition with the same words. A headword
-  matches in any of its writing systems, whatever its case and punctuation, and a language whatever
-  its region or script.
+- In finding duplicates, a definition counts as a translation. So does each of its parts, split as for
+  the finder and without its final full stop, whatever its length or language.
+- In finding duplicates, a headword matches in any of its writing systems, whatever its case and
+  punctuation, and a language whatever its region or script.
 - In finding duplicates, each form of a reversal counts whole as a translation, in any language and
   even in a sense that isn't printed. Its mains don't count.
 - An entry that shares an id with a restricted one is restricted.
@@ -44,6 +49,16 @@
 - An entry is made from what's named by a `_component-lexeme` relation with a `complex-form-type`, or
   by a `made from` relation. The whole entry is restricted even if that relation is in one meaning.
 - A variant is left out if its link is broken and the id has a restricted spelling.
+- A link that gives one entry's headword restricts just as it would with that entry's id.
+- If a link gives a headword that several entries have, and any of them is restricted, the variant,
+  compound or meaning that's linked to it is restricted. The others with that headword stay.
+- If something restricted names its variant by such a headword, all the entries that have it are
+  restricted, unless one of them, other than the entry that has the link, already is.
+- A reference to such a headword is listed as broken only if at least two of those entries are printed
+  and no `<variant ref>` that's left out with a mark or with its entry gives it. Otherwise it's left
+  out, and so is a variant that's linked by it.
+- A link that gives the id of something that's deleted and restricted still restricts its variant or
+  compound, even if that id is also a headword.
 - A restricted variant is left out wherever it's written as a variant of the same word, even with a
   meaning of its own or a homograph.
 - If an entry with only blank senses has a `<variant ref>`, restricting either end restricts both.
@@ -78,9 +93,16 @@
 - Dialects come from `dialect` and `dialect-labels` traits. A meaning with none has its entry's.
   Their names have to match exactly, so South and south are two dialects.
 - A writing system isn't a dialect, so a headword's first form and a variant's forms have no label.
-- A deleted entry, or one with no headword, isn't printed, and a reference to it is broken.
+- A deleted entry, or one with no headword, isn't printed, and a reference doesn't lead to it.
 - A relation inside a `<variant>` is neither printed nor checked.
 - A reference to an id that two entries or senses have is broken.
+- A `ref` of any kind that's no entry's or sense's id is tried as a headword. If one entry has exactly
+  that headword, it leads to that entry as a whole. If several do, it's broken.
+- Only an entry's first headword counts for that, and not its other writing systems, a lexical unit
+  that gave way to a citation form, or a variant that's written in it.
+- A deleted entry counts neither by its ids nor by its headword. The id of an entry with no headword
+  does count, so a reference to it is broken even if it's another entry's headword.
+- A `ref` and a headword are compared as all text is read: in NFC, with each run of spaces made one.
 
 ### Variants
 - An entry is a variant if it has a `variant-of` or `main` relation, or a `_component-lexeme` one with
