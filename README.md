@@ -82,10 +82,10 @@ mark such as `access = 2` matches a label with that name and that whole value, i
 A restricted entry's variants and the references to it are left out too, and so is any example,
 gloss, reversal, definition or phrase that spells it out.
 
-A meaning is also restricted if it shares a gloss's translation, a reversal or a whole definition, in
-the same language and in any case, with a restricted meaning of another entry that has the same
-headword. That entry's other meanings stay. **So a true homograph with the same translation goes
-too.** To keep it, reword its translation.
+A meaning is also restricted if it shares a gloss's translation, a reversal, a definition or a part of
+one, in the same language and in any case, with a restricted meaning of another entry that has the
+same headword. So "Mask; drum." matches "drum". That entry's other meanings stay. **A true homograph
+with the same translation goes too.** To keep it, reword its translation.
 
 If a relation's type has the word "variant", as `Dialectal Variant` does, restricting the entry or
 meaning at either end restricts both. But `variant-of` says which is the main entry, so restricting
@@ -111,7 +111,7 @@ Mark these yourself. Here too nakur is restricted.
 - **Shared spellings.** If another entry spelled nakur is printed with a meaning of its own, the
   spelling isn't secret. That entry gets a line, but the examples with nakur in them get none.
 - **Duplicates** whose translations and definitions are all worded differently are taken for
-  homographs, and so are printed. A definition is compared whole, so "Mask." doesn't match "mask".
+  homographs, and so are printed. Even "a mask" doesn't match "mask".
 - **Links.** A relation with another name, such as `synonym`, `dialect form` or `derived from`, only
   loses its reference. A compound has to be linked as FieldWorks does it, or by `made from`. A
   relation inside a `<variant>` isn't followed. A compound or a `Dialectal Variant` stays if its

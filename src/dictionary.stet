@@ -1,5 +1,4 @@
 // The dictionary as it's printed: articles in alphabetical order, with numbered meanings.
-import unicode
 import ./alphabet { Alphabet }
 import ./language { Language }
 import ./lift { Entry, Example, Form, MainLink, Relation, Sense }

@@ -79,6 +79,17 @@ pub fn split_forms(forms: [Form]) -> List<Form> {
   parts
 }
 
+// Splits definitions as glosses are split. Each part loses a final full stop.
+pub fn split_definitions(definitions: [Form]) -> List<Form> {
+  var parts = List<Form>()
+  for part in split_forms(definitions) {
+    text = unicode.trim(part.text.trim_suffix("."))
+    if not text.is_empty() { parts.push_unique(Form { ..part, text }) }
+  }
+
+  parts
+}
+
 // A gloss may hold several translations, with semicolons between them. One in parentheses is part
 // of a remark.
 fn split_gloss(gloss: Str) -> List<Text> {

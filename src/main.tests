@@ -597,3 +597,23 @@ test "an odd character beside a restricted word doesn't make a heading of it" wi
       == ["English finder: 1 of 1 meanings", "ta: nakur\u{ad}ku"]
   })
 }
+
+fn defined_sense(english: Str) -> Text { "<sense>{definition_xml("en", english)}</sense>" }
+
+test "a duplicate is found by a part of a definition, however long" with scenarios {
+  with_tool(() => {
+    post = "carved post that stands in the clearing"
+    senses = [defined_sense("Mask."), defined_sense("a {post}"), gloss_xml("drum")]
+    write_inputs([
+      marked("nakur", "mask", defined_sense("A {post}; drum.")),
+      as_copy(entry_xml("nakur", senses.join("") + defined_sense("Sand; beach."))),
+    ])
+    expect run_with_headings().stdout.lines() == [
+      "Broken cross-references: 0",
+      "Bislama finder: 0 of 1 meanings",
+      "nakur: missing, no translation",
+      "English finder: 1 of 1 meanings",
+      "nakur: beach | Sand",
+    ]
+  })
+}

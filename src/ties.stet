@@ -105,7 +105,8 @@ fn meanings_by_text(entries: [Entry], positions: [Size]) -> Map<Form, List<Part>
   for entry in positions {
     for index, sense in entries[entry].senses {
       reversals = sense.reversals.flat_map(reversal => reversal.forms)
-      for form in sense.translations() + reversals + sense.definitions {
+      definitions = sense.definitions + lift.split_definitions(sense.definitions)
+      for form in sense.translations() + reversals + definitions {
         meanings.get_or_insert(form.folded(), []).push(Part { entry, sense: index })
       }
     }

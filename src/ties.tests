@@ -19,6 +19,11 @@ table Saying | xml: Str                                   | texts: Str {
   mask       | "<gloss lang='en'>mask</gloss>"            | "en-mask"
   two        | "<gloss lang='eng'>Drum; MASK</gloss>"     | "en-drum en-mask"
   defined    | "<definition><form lang='en-AU'>Drum</form></definition>" | "en-drum"
+  sentence   | "<definition><form lang='en'>Mask.</form></definition>" | "en-mask"
+  parts      | "<definition><form lang='en'>drum; mask</form></definition>" | "en-drum en-mask en-both"
+  long       | "<definition><form lang='fr'>Un tambour qui est debout. ; mask.</form></definition>" | "fr-long fr-mask"
+  long_gloss | "<gloss lang='fr'>un tambour qui est debout</gloss>" | "fr-long"
+  aside      | "<definition><form lang='en'>Log (old; mask).</form></definition>" | "en-log"
   remark     | "<gloss lang='en'>log (old; mask)</gloss>" | "en-log"
   bislama    | "<gloss lang='bi'>mask</gloss>"            | "bi-mask"
   bilingual  | "<gloss lang='bis'>Mask</gloss><gloss lang='fr'>mask</gloss>" | "bi-mask fr-mask"

@@ -22,16 +22,7 @@ fn deepest(reversal: lift.Reversal, language: Language) -> List<Text> {
   []
 }
 
-// The definitions, split as glosses are. Each part loses a final full stop.
-pub fn Meaning.definition_parts(self) -> List<Form> {
-  var parts = List<Form>()
-  for part in lift.split_forms(@definitions) {
-    text = unicode.trim(part.text.trim_suffix("."))
-    if not text.is_empty() { parts.push_unique(Form { ..part, text }) }
-  }
-
-  parts
-}
+pub fn Meaning.definition_parts(self) -> List<Form> { lift.split_definitions(@definitions) }
 
 // The glosses, then the reversals that the meaning doesn't already show, then the definitions.
 pub fn Meaning.printed_forms(self) -> List<Form> {
