@@ -103,7 +103,7 @@ fn split_gloss(gloss: Str) -> List<Text> {
 }
 
 pub data Entry {
-  ids: List<Text> = [],  // its id and its guid
+  ids: List<Text> = [],  // its id and its guid. headwords.stet may add its headword
   order: Int = 0,        // its place among the entries that are spelled the same
   is_deleted: Bool = false,
   headwords: List<Form> = [],  // the citation form, or else the lexical unit
@@ -125,7 +125,7 @@ pub fn Entry.main_ids(self) -> List<Text> { @variant_of.map(link => link.target)
 // other may be the main entry.
 pub fn Entry.pointed_ids(self) -> List<Text> {
   if @senses.any(sense => sense.is_emptied or not sense.is_blank()) { return [] }
-  @variants.filter_map(variant => variant.target)
+  @variant_ids()
 }
 
 // All that the entry or one of its senses may be a variant of.
@@ -134,6 +134,19 @@ pub fn Entry.all_main_ids(self) -> List<Text> {
 }
 
 pub fn Entry.is_printable(self) -> Bool { not @is_deleted and not @headwords.is_empty() }
+
+// The headword that it's printed under, if it can be printed.
+pub fn Entry.headword(self) -> Text? {
+  if @is_printable() { @headwords[0].text } else { none }
+}
+
+pub fn Entry.variant_ids(self) -> List<Text> { @variants.filter_map(variant => variant.target) }
+
+// What each of its links names, whatever the kind.
+pub fn Entry.targets(self) -> List<Text> {
+  relations = @relations + @senses.flat_map(sense => sense.relations)
+  @main_ids() + @variant_ids() + relations.map(relation => relation.target)
+}
 
 // The reason never quotes the file, whose words may be restricted.
 pub data Unreadable { reason: Text }

@@ -5,6 +5,7 @@ import system
 import ./book
 import ./community { Community }
 import ./dictionary
+import ./headwords
 import ./lift { Entry, Lift }
 import ./marks { Marks }
 import ./report
@@ -44,7 +45,7 @@ fn run(options: Options) {
   }
 
   settings = read_community(options.settings.path())
-  entries = read_entries(options.lift.path())
+  entries = headwords.as_ids(read_entries(options.lift.path()))
 
   // A misspelled mark would publish the words that it was meant to protect.
   if settings.marks.first_where(mark => not restriction.is_used(mark, entries)) is some(mark) {

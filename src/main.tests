@@ -617,3 +617,117 @@ test "a duplicate is found by a part of a definition, however long" with scenari
     ]
   })
 }
+
+// Its id isn't its headword.
+fn headed(headword: Str, inside: Str) -> Text { as_copy(entry_xml(headword, inside)) }
+
+fn with_id(id: Str, headword: Str, inside: Str) -> Text {
+  entry_xml(headword, inside).replace("<entry id='{headword}'", "<entry id='{id}'")
+}
+
+fn links_xml(kind: Str, targets: [Text]) -> Text {
+  targets.map(target => relation_xml(kind, target)).join("")
+}
+
+fn expect_broken(lines: [Text]) {
+  result = run_command(command)
+  expect result.exit_code == 0
+  expect result.stdout.lines().map(line => copy line)
+    == ["Broken cross-references: {lines.size}"] + lines
+}
+
+fn no_such_id(source: Str, targets: [Text]) -> List<Text> {
+  targets.map(target => "{source}: see \"{target}\": no entry or sense has this id")
+}
+
+test "a headword leads to its entry as a whole, even if that has no id" with scenarios {
+  with_tool(() => {
+    write_inputs([
+      headed("ngai", gloss_xml("tree") + gloss_xml("canoe", relation_xml("synonym", "waka"))),
+      with_id("", "waka", gloss_xml("canoe")),
+      headed("lap", links_xml("see", ["ngai", "lap", "tasi", "ngai lap"]) + gloss_xml("big")),
+      headed("ngai lap", links_xml("made from", ["ngai", "lap"]) + gloss_xml("log")),
+    ])
+    expect_broken(no_such_id("lap", ["tasi"]))
+    expect book_lines().has("lap Eng big see ngai, ngai lap")
+    expect book_lines().has("ngai 1. Eng tree 2. Eng canoe synonym waka")
+    expect book_lines().has("ngai lap Eng log made from ngai, lap")
+  })
+}
+
+test "a headword has to match in its case, accents and punctuation" with scenarios {
+  with_tool(() => {
+    targets: List<Text> = ["M̃atu", "matu", "m̃atu", "tata", "tāta", "ku", "-ku"]
+    write_inputs([
+      headed("m̃atu", gloss_xml("coconut crab")),
+      headed("tāta", gloss_xml("father")),
+      headed("-ku", gloss_xml("my")),
+      headed("lap", links_xml("see", targets) + gloss_xml("big")),
+    ])
+    expect_broken(no_such_id("lap", ["M̃atu", "matu", "tata", "ku"]))
+    expect book_lines().has("lap Eng big see m̃atu, tāta, -ku")
+  })
+}
+
+test "an entry's other spellings aren't its headword" with scenarios {
+  with_tool(() => {
+    targets: List<Text> = ["tama", "tamana", "ngei", "ngae", "ngai", "lap"]
+    ngai = headed("ngai", "<variant>{form_xml("qaa", "ngae")}</variant>{gloss_xml("tree")}")
+    write_inputs([
+      headed("tama", "<citation>{form_xml("qaa", "tamana")}</citation>{gloss_xml("father")}"),
+      ngai.replace("</lexical-unit>", "{form_xml("qaa-x-south", "ngei")}</lexical-unit>"),
+      headed("nu", "<variant>{form_xml("qaa", "lap")}</variant>{gloss_xml("water")}"),
+      headed("lap", gloss_xml("big")),
+      headed("ata", links_xml("see", targets) + gloss_xml("person")),
+    ])
+    expect_broken(no_such_id("ata", ["tama", "ngei", "ngae"]))
+    expect book_lines().has("ata Eng person see tamana, ngai, lap1")
+  })
+}
+
+test "every kind of variant's link may give a headword" with scenarios {
+  with_tool(() => {
+    write_inputs([
+      headed("nasi", "<variant ref='nisi'/>{gloss_xml("fish")}"),
+      headed("nesi", trait_xml("dialect", "South") + relation_xml("variant-of", "nasi")),
+      headed("nes", relation_xml("_component-lexeme", "nesi")),
+      headed("nisi", trait_xml("dialect", "North")),
+      headed("ata", relation_xml("variant-of", "ita")),
+      headed("ita", relation_xml("variant-of", "ata")),
+    ])
+    expect_broken([
+      "ata: variant of \"ita\": following it never reaches a main entry",
+      "ita: variant of \"ata\": following it never reaches a main entry",
+    ])
+    expect book_lines().last() == "nasi also nes [South], nesi [South], nisi [North]"
+  })
+}
+
+test "an id wins over a headword, even if what has the id isn't printed" with scenarios {
+  with_tool(() => {
+    write_inputs([
+      each("<entry id='nu'/>", "<entry><sense id='nu'/></entry>"),
+      with_id("ta", "kape", gloss_xml("crab")),
+      headed("nu", gloss_xml("water")),
+      headed("ta", gloss_xml("one")),
+      headed("lap", links_xml("see", ["nu", "ta"])),
+    ])
+    expect_broken(no_such_id("lap", ["nu"]))
+    expect book_lines().has("lap see kape")
+  })
+}
+
+test "a link that gives a headword restricts what it would with an id" with scenarios {
+  with_tool(() => {
+    links = relation_xml("Dialectal Variant", "nikur") + "<variant ref='nukur'/>"
+    write_inputs([
+      as_copy(marked("nakur", "mask", links)),
+      as_copy(word_xml("nikur", "face")),
+      as_copy(word_xml("nukur", "spirit")),
+      as_copy(word_xml("nokur", "ghost", relation_xml("variant-of", "nakur"))),
+      as_copy(word_xml("bibi", "big mask", compound_of(["nakur", "lap"]))),
+      as_copy(word_xml("lap", "big", links_xml("see", ["nakur", "nikur", "bibi"]))),
+    ])
+    expect_book(["lap"], restricted: 5)
+  })
+}
