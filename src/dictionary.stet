@@ -91,7 +91,7 @@ pub fn compile(screened: Screened, alphabet: Alphabet) -> Dictionary {
   })
 
   var articles = rows.map(row => article_for(row.entry))
-  var links = Links.new()
+  var links = Links.new(Set.of(screened.entries.flat_map(entry => entry.aliases)))
   for at, row in rows {
     for part in parts_of(row.entry, at) { links.define(part.ids, part.place) }
   }

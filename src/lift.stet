@@ -103,8 +103,9 @@ fn split_gloss(gloss: Str) -> List<Text> {
 }
 
 pub data Entry {
-  ids: List<Text> = [],  // its id and its guid. headwords.stet may add its headword
-  order: Int = 0,        // its place among the entries that are spelled the same
+  ids: List<Text> = [],      // its id and its guid. headwords.stet may add its headword
+  aliases: List<Text> = [],  // what links may mean it by, though they don't lead to it
+  order: Int = 0,            // its place among the entries that are spelled the same
   is_deleted: Bool = false,
   headwords: List<Form> = [],  // the citation form, or else the lexical unit
   stems: List<Form> = [],      // the lexical unit, and a citation form that gave way to it

@@ -6,12 +6,17 @@ pub data Place { article: Size, meaning: Size? = none }
 pub table Fault | explanation: Str {
   missing       | "no entry or sense has this id"
   ambiguous     | "more than one entry or sense has this id"
+  homographs    | "more than one entry has this headword"
   dead_end      | "following it never reaches a main entry"
 }
 
 pub data Broken { source: Place, kind: Text, target: Text, fault: Fault }
 
-pub type Links { places: Map<Text, List<Place>>, pub readonly broken: List<Broken> }
+pub type Links {
+  places: Map<Text, List<Place>>,
+  shared_headwords: Set<Text>,
+  pub readonly broken: List<Broken>,
+}
 
 // Whether something at `place` has this id.
 pub spec fn Links.names(self, id: Str, place: Place) -> Bool {
@@ -29,7 +34,9 @@ pub spec fn Links.extends(self, before: Links) -> Bool {
   identical(@places, before.places) and before.broken.is_prefix_of(@broken)
 }
 
-pub fn Links.new() -> Links { Links { places: Map(), broken: [] } }
+pub fn Links.new(take shared_headwords: Set<Text>) -> Links {
+  Links { places: Map(), shared_headwords, broken: [] }
+}
 
 pub fn Links.define(edit self, ids: [Text], place: Place) {
   for id in ids { @places.get_or_insert(id, []).push_unique(place) }
@@ -48,7 +55,7 @@ pub fn Links.resolve(edit self, source: Place, kind: Str, target: Str) -> Place?
   fault: Fault = match @places.get(target) {
     some([place]) => return place
     some(_) => :ambiguous
-    none => :missing
+    none => if @shared_headwords.has(target) { :homographs } else { :missing }
   }
 
   @broken.push(Broken { source, kind, target, fault })

@@ -731,3 +731,47 @@ test "a link that gives a headword restricts what it would with an id" with scen
     expect_book(["lap"], restricted: 5)
   })
 }
+
+test "a reference to a headword that several entries have is broken" with scenarios {
+  with_tool(() => {
+    write_inputs([
+      with_id("m1", "muli", gloss_xml("return")),
+      with_id("m2", "muli", relation_xml("see", "muli") + gloss_xml("orange")),
+      headed("lap", links_xml("see", ["muli", "muli2", "m2"]) + gloss_xml("big")),
+      headed("moli", relation_xml("variant-of", "muli")),
+    ])
+    expect_broken([
+      "lap: see \"muli\": more than one entry has this headword",
+      "lap: see \"muli2\": no entry or sense has this id",
+      "moli: variant of \"muli\": more than one entry has this headword",
+      "muli (2): see \"muli\": more than one entry has this headword",
+    ])
+    expect book_lines().has("lap Eng big see muli2") and book_lines().has("moli")
+  })
+}
+
+test "the broken list doesn't show that a word has a homograph that's left out" with scenarios {
+  with_tool(() => {
+    lap = headed("lap", relation_xml("see", "muli") + gloss_xml("big", relation_xml("cf", "muli")))
+    hidden = each(
+      as_copy(marked("muli", "rite")),
+      headed("muli", trait_xml("dialect", "Nakur")) + marked("nakur", "mask"),
+    )
+    others = each("", with_id("", "muli", gloss_xml("return")), marked("muli", "drum"))
+    write_inputs([lap, hidden, others.replace("id='muli'", "")])
+    expect_broken([])
+    expect book_lines().has("lap Eng big")
+  })
+}
+
+test "a headword that two printed entries have is listed, whatever else has it" with scenarios {
+  with_tool(() => {
+    write_inputs([
+      headed("lap", relation_xml("see", "muli")),
+      as_copy(marked("muli", "rite")),
+      with_id("m1", "muli", gloss_xml("return")),
+      with_id("m2", "muli", gloss_xml("orange")),
+    ])
+    expect_broken(["lap: see \"muli\": more than one entry has this headword"])
+  })
+}

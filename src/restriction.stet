@@ -157,13 +157,15 @@ pub fn screen(entries: [Entry], marks: Marks, ordinary: [Text] = []) -> Screened
   }))
 
   // A restricted spelling is an ordinary word if the book gives it a meaning. Keeping one spelling
-  // secret may take away the meaning of another, so this goes on until none is lost.
+  // secret may take away the meaning of another, or a homograph, so this goes on until none is
+  // lost.
   var shared = look_alikes(entries, restricted, restricted_words)
   loop {
     secrets = Secrets.of(spellings, ordinary + copy shared)
     screened = leave_out(entries, restricted, marks, hidden, secrets, copies)
     defined = defined_among(shared, screened.entries)
-    if defined == shared {
+    unshared = no_longer_shared(entries, screened.entries)
+    if defined == shared and unshared.all(word => hidden.has(word)) {
       prove every text in spellings {
         secrets.has(text) or is_exempt(text, ordinary) or is_defined_word(text, screened.entries)
       }
@@ -175,7 +177,15 @@ pub fn screen(entries: [Entry], marks: Marks, ordinary: [Text] = []) -> Screened
     }
 
     shared = defined
+    hidden.extend(unshared)
   }
+}
+
+// The headwords that several entries have, but no two that are kept. To list a reference to one as
+// broken for that reason would show that another word was left out.
+fn no_longer_shared(entries: [Entry], kept: [Entry]) -> List<Text> {
+  holders = kept.flat_map(entry => entry.aliases).group_by(word => word)
+  entries.flat_map(entry => entry.aliases).filter(word => (holders.get(word)?.size else 0) < 2)
 }
 
 // Restricts what's marked or has a hidden id, and hides the ids of what's restricted, until neither
