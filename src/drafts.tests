@@ -15,6 +15,18 @@ pub fn Id.text(self) -> Text {
   if @sense is some(at) { "e{@entry}s{at}" } else { "e{@entry}" }
 }
 
+// What a link gives as its ref.
+pub type Target = id(Id) | headword(Word)
+
+pub fn Target.text(self) -> Text {
+  match self {
+    :id(id) => id.text()
+    :headword(word) => word.name
+  }
+}
+
+pub fn Target.is_sense(self) -> Bool { self is :id(id) and id.sense is not none }
+
 // The text of a gloss, or of any other part of a sense.
 pub data Gloss { language: Language, words: List<KeyWord>, is_upper: Bool = false }
 
@@ -31,7 +43,7 @@ pub data DraftSense {
   reversals: List<DraftReversal> = [],
   definition_parts: List<Gloss> = [],
   dialects: List<Text>,
-  see: Id?,
+  see: Target?,
 }
 
 pub fn DraftSense.is_blank(self) -> Bool { @glosses.is_empty() and @definition_parts.is_empty() }
@@ -41,14 +53,14 @@ pub fn DraftSense.definition(self, language: Language) -> Text? {
   if parts.is_empty() { none } else { parts.map(part => part.text()).join("; ") + "." }
 }
 
-pub data DraftLink { id: Id, dialects: List<Text> }
+pub data DraftLink { target: Target, dialects: List<Text> }
 pub data Spelling { word: Word, dialects: List<Text> }
 
 pub data Draft {
   word: Word,
   dialects: List<Text>,
   senses: List<DraftSense>,
-  see: Id?,
+  see: Target?,
   mains: List<DraftLink>,
   variant: DraftLink?,  // one that has an entry of its own
   spelling: Spelling?,  // a variant that's written out here
@@ -61,7 +73,7 @@ pub fn random_drafts(edit rng: Rng) -> List<Draft> {
     Draft {
       word: pick(Word.all, edit rng),
       dialects: random_dialects(edit rng),
-      see: maybe_id(size, edit rng),
+      see: maybe_target(size, edit rng),
       mains: [maybe_link(size, edit rng), maybe_link(size, edit rng)].filter_map(link => link),
       variant: if senses.is_empty() { none } else { maybe_link(size, edit rng) },
       spelling: maybe_spelling(edit rng),
@@ -82,7 +94,7 @@ fn random_sense(size: Size, edit rng: Rng) -> DraftSense {
       []
     },
     dialects: random_dialects(edit rng),
-    see: maybe_id(size, edit rng),
+    see: maybe_target(size, edit rng),
   }
 }
 
@@ -110,12 +122,13 @@ fn maybe_spelling(edit rng: Rng) -> Spelling? {
 }
 
 fn maybe_link(size: Size, edit rng: Rng) -> DraftLink? {
-  DraftLink { id: try maybe_id(size, edit rng), dialects: random_dialects(edit rng) }
+  DraftLink { target: try maybe_target(size, edit rng), dialects: random_dialects(edit rng) }
 }
 
-fn maybe_id(size: Size, edit rng: Rng) -> Id? {
-  if rng.chance(0.6) { return none }
-  Id { entry: rng.below(size + 1), sense: if rng.chance(0.4) { rng.below(2) } else { none } }
+fn maybe_target(size: Size, edit rng: Rng) -> Target? {
+  if rng.chance(0.5) { return none }
+  if rng.chance(0.2) { return :headword(pick(Word.all, edit rng)) }
+  :id(Id { entry: rng.below(size + 1), sense: if rng.chance(0.4) { rng.below(2) } else { none } })
 }
 
 fn pick<T: Copy>(choices: [T], edit rng: Rng) -> T { rng.choice(choices) else panic("no choice") }
@@ -129,12 +142,12 @@ pub fn lift_file(drafts: [Draft]) -> Text {
     xml.add(dialects_xml(draft.dialects) + see_xml(draft.see))
     for main in draft.mains {
       xml.add(
-        "<relation type='main' ref='{main.id.text()}'>{dialects_xml(main.dialects)}</relation>"
+        "<relation type='main' ref='{main.target.text()}'>{dialects_xml(main.dialects)}</relation>"
       )
     }
 
     if draft.variant is some(variant) {
-      xml.add("<variant ref='{variant.id.text()}'>{dialects_xml(variant.dialects)}</variant>")
+      xml.add("<variant ref='{variant.target.text()}'>{dialects_xml(variant.dialects)}</variant>")
     }
 
     if draft.spelling is some(spelling) {
@@ -163,13 +176,13 @@ pub fn with_restricted(drafts: [Draft], edit rng: Rng) -> Text {
     edit rng,
   )
   xml.add("<entry id='xv'><lexical-unit>{form("ito")}</lexical-unit>")
-  xml.add("<relation type='main' ref='{pick(["x", "xs"], edit rng)}'/></entry>")
+  xml.add("<relation type='main' ref='{pick(["x", "xs", "ata"], edit rng)}'/></entry>")
 
   lines = lift_file(drafts).lines().map(line => copy line)
-  var left_out: List<Text> = ["x", "xs", "xv"]
+  var left_out: List<Text> = ["x", "xs", "xv", "ata", "ito"]
   for at, draft in drafts {
     var line = copy lines[at + 1]
-    id = pick(["x", "xs", "xv"], edit rng)
+    id = pick(["x", "xs", "xv", "ata", "ito"], edit rng)
     see = "<relation type='see' ref='{pick(left_out, edit rng)}'/>"
     var extras: List<Text> = [
       see,
@@ -178,7 +191,10 @@ pub fn with_restricted(drafts: [Draft], edit rng: Rng) -> Text {
     ]
     if draft.senses.any(sense => not sense.is_blank()) {
       extras.extend(["<sense>{gloss}{mark}</sense>", "<variant ref='{id}'/>"])
-      if rng.chance(0.5) {
+
+      // A link that gives this headword might then mean the restricted entry. ties.tests has those.
+      is_named = lines.any(other => other.contains("ref='{draft.word.name}'"))
+      if not is_named and rng.chance(0.5) {
         xml.add("<entry><lexical-unit>{form(draft.word.name)}</lexical-unit>{mark}</entry>")
       }
     }
@@ -259,8 +275,8 @@ fn dialects_xml(dialects: [Text]) -> Text {
   dialects.map(dialect => "<trait name='dialect' value='{dialect}'/>").join("")
 }
 
-fn see_xml(target: Id?) -> Text {
-  if target is some(id) { "<relation type='see' ref='{id.text()}'/>" } else { "" }
+fn see_xml(see: Target?) -> Text {
+  if see is some(target) { "<relation type='see' ref='{target.text()}'/>" } else { "" }
 }
 
 fn form(text: Str) -> Text { "<form lang='qaa'><text>{text}</text></form>" }

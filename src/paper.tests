@@ -4,7 +4,8 @@ import random
 import ./book
 import ./community { Community }
 import ./dictionary
-import ./drafts { Draft, DraftLink, DraftSense, Gloss, Id, Spelling, Word }
+import ./drafts { Draft, DraftLink, DraftSense, Gloss, Id, Spelling, Target, Word }
+import ./headwords
 import ./language { Language }
 import ./lift { Lift }
 import ./marks { Marks }
@@ -15,7 +16,7 @@ data Printed { page: Text, broken: Text, headings: Text }
 
 fn print(xml: Str) -> Printed {
   community = Community.parse(drafts.settings)
-  screened = restriction.screen(Lift.parse(xml), Marks.usual_and([]))
+  screened = restriction.screen(headwords.as_ids(Lift.parse(xml)), Marks.usual_and([]))
   compiled = dictionary.compile(screened, community.alphabet)
   finders = community.finders(compiled)
   Printed {
@@ -144,7 +145,8 @@ fn Model.new(take all: List<Draft>) -> Model {
     Spelling { word, dialects } = draft.spelling else continue
     has_own_entry = all.any(
       other => other.word == word and other.mains.any(main => {
-        main.id == Id { entry } and either(main.dialects, other.dialects) == dialects
+        id_of(main.target, all) == Id { entry }
+          and either(main.dialects, other.dialects) == dialects
       })
     )
 
@@ -156,7 +158,19 @@ fn Model.new(take all: List<Draft>) -> Model {
   Model { drafts: all, articles: (articles + spellings).sorted_by(article => Int(article.word)) }
 }
 
-fn Model.find(self, id: Id) -> Spot? {
+// No id in these files is spelled like a headword.
+fn id_of(target: Target, all: [Draft]) -> Id? {
+  match target {
+    :id(id) => id
+    :headword(word) => {
+      if all.count(draft => draft.word == word) > 1 { return none }
+      Id { entry: try all.find_where(draft => draft.word == word) }
+    }
+  }
+}
+
+fn Model.find(self, target: Target) -> Spot? {
+  id = try id_of(target, @drafts)
   article = try @articles.find_where(each => each.is_entry and each.entry == id.entry)
   at = id.sense else return Spot { article }
   senses = @drafts[id.entry].senses
@@ -169,28 +183,29 @@ fn Model.links(self) -> List<Link> {
   for at, article in @articles {
     draft = @drafts[article.entry]
     if not article.is_entry {
-      links.push(Link { variant: at, main: @find(Id { entry: article.entry }), dialects: [] })
+      links.push(Link { variant: at, main: @find(:id(Id { entry: article.entry })), dialects: [] })
       continue
     }
 
     for main in draft.mains {
       links.push(Link {
         variant: at,
-        main: @find(main.id),
+        main: @find(main.target),
         dialects: main.dialects,
-        names_a_sense: main.id.sense is not none,
+        names_a_sense: main.target.is_sense(),
       })
     }
 
-    if draft.variant is some(link) and @find(link.id) is some(named) {
-      links_back = @drafts[link.id.entry].mains.any(main => @find(main.id)?.article == at)
+    if draft.variant is some(link) and @find(link.target) is some(named) {
+      other = @drafts[@articles[named.article].entry]
+      links_back = other.mains.any(main => @find(main.target)?.article == at)
       links.push(
         if article.meanings.is_empty() and not links_back {
           Link {
             variant: at,
             main: named,
             dialects: link.dialects,
-            names_a_sense: link.id.sense is not none,
+            names_a_sense: link.target.is_sense(),
           }
         } else {
           Link { variant: named.article, main: Spot { article: at }, dialects: link.dialects }
@@ -318,7 +333,7 @@ fn Model.offer(self, link: Link, spot: Spot) -> Text? {
 }
 
 // The references that are written at a place. Those of a blank sense are its article's.
-fn Model.references(self, spot: Spot) -> List<Id> {
+fn Model.references(self, spot: Spot) -> List<Target> {
   article = @articles[spot.article]
   if not article.is_entry { return [] }
   if spot.meaning is some(at) { return [article.meanings[at].see].filter_map(id => id) }
@@ -461,21 +476,28 @@ fn Model.source(self, spot: Spot) -> Text {
 }
 
 fn Model.broken(self) -> Set<Text> {
-  var written = List<(Spot, Text, Id)>()
+  var written = List<(Spot, Text, Target)>()
   for at, article in @articles {
     if not article.is_entry { continue }
     whole = Spot { article: at }
     draft = @drafts[article.entry]
-    for main in draft.mains { written.push((whole, "variant of", main.id)) }
-    if draft.variant is some(link) { written.push((whole, "variant", link.id)) }
+    for main in draft.mains { written.push((whole, "variant of", main.target)) }
+    if draft.variant is some(link) { written.push((whole, "variant", link.target)) }
     for spot in @spots(at) + [whole] {
       for id in @references(spot) { written.push((spot, "see", id)) }
     }
   }
 
   var lines = Set<Text>()
-  for (spot, kind, id) in written.filter(each => @find(each.2) is none) {
-    lines.add("{@source(spot)}: {kind} \"{id.text()}\": no entry or sense has this id")
+  for (spot, kind, target) in written.filter(each => @find(each.2) is none) {
+    is_shared = target is :headword(word) and @drafts.any(draft => draft.word == word)
+    why = if is_shared {
+      "more than one entry has this headword"
+    } else {
+      "no entry or sense has this id"
+    }
+
+    lines.add("{@source(spot)}: {kind} \"{target.text()}\": {why}")
   }
 
   for link in @links().filter(link => @follow(link).is_empty()) {
@@ -543,7 +565,7 @@ test "a dialect that's named only on a link to one word is never offered for ano
     see: none,
   }
 
-  link = DraftLink { id: Id { entry: all.size }, dialects: ["Islet"] }
+  link = DraftLink { target: :id(Id { entry: all.size }), dialects: ["Islet"] }
   variant = rng.below(all.size)
   all[variant].mains.push(link)
   all.push(Draft {
@@ -556,7 +578,8 @@ test "a dialect that's named only on a link to one word is never offered for ano
     spelling: none,
   })
 
-  screened = restriction.screen(Lift.parse(drafts.lift_file(all)), Marks.usual_and([]))
+  entries = headwords.as_ids(Lift.parse(drafts.lift_file(all)))
+  screened = restriction.screen(entries, Marks.usual_and([]))
   for article in dictionary.compile(screened, Community.parse(drafts.settings).alphabet).articles {
     if article.dialects == ["New"] { continue }
     expect article.variants.all(offered => not offered.dialects.has("Islet"))
