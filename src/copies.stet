@@ -10,9 +10,14 @@ pub type Copies {
   restricted: Set<(Size, List<Text>)>,  // an entry, and the pieces of a restricted variant of it
 }
 
-// `spellings` has the restricted spellings that are written in each entry.
-pub fn Copies.of(entries: [Entry], spellings: [List<Text>]) -> Copies {
-  direct = direct_mains(entries)
+// `spellings` has the restricted spellings that are written in each entry, and
+// `restricted_aliases` the aliases of what's restricted.
+pub fn Copies.of(
+  entries: [Entry],
+  spellings: [List<Text>],
+  restricted_aliases: Set<Text>,
+) -> Copies {
+  direct = direct_mains(entries, restricted_aliases)
   families = List.filled_by(entries.size, at => family(at, direct))
   var restricted = Set<(Size, List<Text>)>()
   for at, words in spellings {
@@ -42,10 +47,10 @@ fn Copies.has(self, main: Size, forms: [Form]) -> Bool {
 }
 
 // For each entry, what it's a variant of, whichever end the link is written at.
-fn direct_mains(entries: [Entry]) -> List<List<Size>> {
+fn direct_mains(entries: [Entry], restricted_aliases: Set<Text>) -> List<List<Size>> {
   var owners = Map<Text, List<Size>>()
   for at, entry in entries {
-    for id in entry.all_ids() { owners.get_or_insert(id, []).push(at) }
+    for id in entry.all_ids() + entry.aliases { owners.get_or_insert(id, []).push(at) }
   }
 
   var mains = List.filled(entries.size, List<Size>())
@@ -53,7 +58,11 @@ fn direct_mains(entries: [Entry]) -> List<List<Size>> {
     for id in entry.all_main_ids() { mains[at].extend(owners.get(id) else continue) }
     for id in entry.variants.filter_map(variant => variant.target) {
       named = owners.get(id) else continue
-      for variant in named { mains[variant].push(at) }
+      for variant in named {
+        // Such a link is taken to mean the restricted word, and not its homographs.
+        if restricted_aliases.has(id) and entries[variant].aliases.has(id) { continue }
+        mains[variant].push(at)
+      }
     }
   }
 

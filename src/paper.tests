@@ -744,3 +744,61 @@ test "a reversal is printed in its form's language, if that's Bislama or English
   expect read_lines(print("<lift>{entry_xml("1", "nu", sense)}</lift>").page)[1]
     == "meaning | Bis crab | Eng crab"
 }
+
+// An entry whose id isn't its headword, with one meaning.
+fn homograph_xml(headword: Str, gloss: Str, inside: Str = "") -> Text {
+  entry_xml(gloss, headword, inside + sense_xml("", gloss))
+}
+
+test "a variant that may be a restricted homograph's stays out, and the other homographs stay" {
+  inside = each(
+    "<relation type='main' ref='ata'/>",
+    "<variant ref='ata'/>",
+    "<variant ref='ata'/><sense/>",
+    "<relation type='Dialectal Variant' ref='ata'/>",
+    "<sense><relation type='made from' ref='ata'/></sense>",
+    sense_xml("", "face", "<relation type='main' ref='ata'/>"),
+  )
+  others = homograph_xml("ata", "reef") + each("", homograph_xml("ata", "crab"))
+  secret = homograph_xml("ata", "mask", mark) + entry_xml("", "ito", inside)
+  mention = entry_xml("", "nu", sense_xml("", "fish", "<example><form>ko ito</form></example>"))
+  expect print("<lift>{others}{secret}{mention}</lift>")
+    == print("<lift>{others}{homograph_xml("nu", "fish")}</lift>")
+}
+
+test "a spelling that's written in a link is secret if the link may be to a restricted homograph" {
+  others = homograph_xml("ata", "reef") + each("", homograph_xml("ata", "crab"))
+  link = "<variant ref='ata'><form>ito</form></variant>"
+  nu = entry_xml("", "nu", link + sense_xml("", "fish", "<example><form>ko ito</form></example>"))
+  expect print("<lift>{others}{homograph_xml("ata", "mask", mark)}{nu}</lift>")
+    == print("<lift>{others}{homograph_xml("nu", "fish")}</lift>")
+}
+
+test "every homograph that may be the restricted variant stays out, unless one is known to be" {
+  (link, is_word_marked) = each(
+    ("<relation type='Dialectal Variant' ref='ito'/>", true),
+    ("<variant ref='ito'/>", true),
+    ("<variant ref='ito'>{mark}</variant>", false),
+  )
+  main = homograph_xml("ata", "mask", if is_word_marked { link + mark } else { link })
+  left = if is_word_marked { "" } else { homograph_xml("ata", "mask") }
+  reef = homograph_xml("ito", "reef")
+  expect print("<lift>{main}{homograph_xml("ito", "face")}{reef}</lift>")
+    == print("<lift>{left}</lift>")
+  expect print("<lift>{main}{homograph_xml("ito", "face", mark)}{reef}</lift>")
+    == print("<lift>{left}{reef}</lift>")
+}
+
+test "a copy of a marked variant stays out if it's linked by a headword that two entries have" {
+  others = homograph_xml("tanu", "crab") + homograph_xml("ota", "reef")
+  main = homograph_xml("tanu", "fish", "<variant><form>ota</form>{mark}</variant>")
+  unmarked = entry_xml("", "ota", "<relation type='main' ref='tanu'/>")
+  expect print("<lift>{others}{main}{unmarked}</lift>") == print("<lift>{others}{main}</lift>")
+}
+
+test "a marked variant stays out if its main entry also names it by a headword that two have" {
+  marked = "<variant><form>ota</form>{mark}</variant>"
+  main = homograph_xml("tanu", "fish", "{marked}<variant ref='ota'/>")
+  expect print("<lift>{main}{entry_xml("", "ota", "")}{homograph_xml("ota", "reef")}</lift>")
+    == print("<lift>{homograph_xml("tanu", "fish")}</lift>")
+}

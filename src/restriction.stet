@@ -149,12 +149,16 @@ pub fn screen(entries: [Entry], marks: Marks, ordinary: [Text] = []) -> Screened
 
   var hidden = all_marked_ids(entries, marks)
   restricted = find_restricted(entries, marks, edit hidden)
-  spellings = secret_spellings(entries, restricted, hidden, marks)
+  aliases = restricted.aliases()
+  withheld = hidden.union(aliases)
+  spellings = secret_spellings(entries, restricted, withheld, marks)
   restricted_words = Secrets.of(spellings, ordinary)
-  copies = Copies.of(entries, List.filled_by(entries.size, at => {
-    spellings_in(entries[at], restricted.has_entry(at), hidden, marks)
+  written = List.filled_by(entries.size, at => {
+    spellings_in(entries[at], restricted.has_entry(at), withheld, marks)
       .filter(word => restricted_words.found_in(word))
-  }))
+  })
+
+  copies = Copies.of(entries, written, aliases)
 
   // A restricted spelling is an ordinary word if the book gives it a meaning. Keeping one spelling
   // secret may take away the meaning of another, or a homograph, so this goes on until none is
@@ -201,8 +205,15 @@ fn find_restricted(entries: [Entry], marks: Marks, edit hidden: Set<Text>) -> Re
     restricted.add_senses(entries, sense => is_tied_sense(sense, hidden))
     restricted.add_entries(entries, entries.map(entry => is_tied(entry, hidden)))
     reached = restricted.parts.keys().flat_map(part => ids_of(part, entries))
-    if reached.all(id => hidden.has(id)) { return restricted }
-    hidden.extend(reached)
+    if not reached.all(id => hidden.has(id)) {
+      hidden.extend(reached)
+      continue
+    }
+
+    // This comes last, since it goes by which homographs are restricted for some other reason.
+    is_possible = restricted.possible_variants(entries, variant => marks.found_in(variant.labels))
+    if not is_possible.has(true) { return restricted }
+    restricted.add_entries(entries, is_possible)
   }
 }
 

@@ -1,26 +1,70 @@
 // Works out what else is restricted along with an entry or a meaning.
-import ./lift { Entry, Form, Relation, Sense }
+import ./lift { Entry, Form, Relation, Sense, Variant }
 import ./spelling
 
 // An entry or one of its senses, by its position in the file, since it may have no id.
 pub data Part { entry: Size, sense: Size? = none }
 
 // `ties` says what each part takes with it, apart from the rest of its own entry.
-pub type Restricted { pub readonly parts: Set<Part>, ties: Map<Part, List<Part>> }
+pub type Restricted {
+  pub readonly parts: Set<Part>,
+  ties: Map<Part, List<Part>>,
+  by_alias: Map<Text, List<Part>>,
+}
 
 // Nothing is restricted at first.
 pub fn Restricted.new(entries: [Entry]) -> Restricted {
+  by_alias = parts_by_alias(entries)
   var ties = Map<Part, List<Part>>()
-  for (from, to) in duplicate_ties(entries) + link_ties(entries) {
+  for (from, to) in duplicate_ties(entries) + link_ties(entries) + alias_ties(entries, by_alias) {
     ties.get_or_insert(from, []).push(to)
   }
 
-  Restricted { parts: Set(), ties }
+  Restricted { parts: Set(), ties, by_alias }
 }
 
 pub fn Restricted.has_entry(self, at: Size) -> Bool { @parts.has(Part { entry: at }) }
 
 pub fn Restricted.entry_count(self) -> Int { @parts.count(part => part.sense is none) }
+
+// The aliases that may mean something restricted.
+pub fn Restricted.aliases(self) -> Set<Text> {
+  Set.of(@by_alias.filter((_, owners) => owners.any(owner => @parts.has(owner))).keys())
+}
+
+// Says of each entry whether it may be a variant that's restricted through a headword that several
+// entries have. If one of those is restricted already, the link is taken to mean that one.
+pub fn Restricted.possible_variants(
+  self,
+  entries: [Entry],
+  is_marked: fn(Variant) -> Bool,
+) -> List<Bool> {
+  var is_possible = List.filled(entries.size, false)
+  if @by_alias.is_empty() { return is_possible }
+
+  var links = List<(Size, Text)>()
+  for (source, relation) in all_relations(entries) {
+    if @parts.has(source) and not relation.is_main_link and names_a_variant(relation.kind) {
+      links.push((source.entry, relation.target))
+    }
+  }
+
+  for at, entry in entries {
+    for variant in entry.variants {
+      target = variant.target else continue
+      if @has_entry(at) or is_marked(variant) { links.push((at, target)) }
+    }
+  }
+
+  for (source, target) in links {
+    owners = @by_alias.get(target) else continue
+    others = owners.filter(owner => owner.entry != source)
+    if others.any(other => @parts.has(other)) { continue }
+    for other in others { is_possible[other.entry] = true }
+  }
+
+  is_possible
+}
 
 pub fn Restricted.add_entries(edit self, entries: [Entry], is_chosen: [Bool]) {
   claim @parts.has_all(old @parts)
@@ -127,13 +171,43 @@ fn link_ties(entries: [Entry]) -> List<(Part, Part)> {
       for target in targets {
         ties.extend([(source, printed_at(target, entries)), (target, printed_at(source, entries))])
       }
-    } else if spelling.pieces(relation.kind) == ["made", "from"] {
+    } else if names_a_component(relation.kind) {
       for target in targets { ties.push((target, Part { entry: source.entry })) }
     }
   }
 
   ties
 }
+
+// Ties a variant or a compound to all that its link may mean by an alias. These go just one way, so
+// that a restricted word doesn't take its homographs with it.
+fn alias_ties(entries: [Entry], by_alias: Map<Text, List<Part>>) -> List<(Part, Part)> {
+  if by_alias.is_empty() { return [] }
+  var links = List<(Part, Text)>()
+  for at, entry in entries {
+    for main in entry.main_ids() + entry.pointed_ids() { links.push((Part { entry: at }, main)) }
+  }
+
+  for (source, relation) in all_relations(entries) {
+    if relation.is_main_link {
+      links.push((source, relation.target))
+    } else if names_a_variant(relation.kind) {
+      links.push((printed_at(source, entries), relation.target))
+    } else if names_a_component(relation.kind) {
+      links.push((Part { entry: source.entry }, relation.target))
+    }
+  }
+
+  var ties = List<(Part, Part)>()
+  for (source, target) in links {
+    owners = by_alias.get(target) else continue
+    for owner in owners { ties.push((owner, source)) }
+  }
+
+  ties
+}
+
+fn names_a_component(kind: Str) -> Bool { spelling.pieces(kind) == ["made", "from"] }
 
 fn names_a_variant(kind: Str) -> Bool {
   words = spelling.pieces(kind) + spelling.pieces(spelling.split_before_capitals(kind))
@@ -155,6 +229,15 @@ fn parts_by_id(entries: [Entry]) -> Map<Text, List<Part>> {
         owners.get_or_insert(id, []).push(Part { entry: at, sense: index })
       }
     }
+  }
+
+  owners
+}
+
+fn parts_by_alias(entries: [Entry]) -> Map<Text, List<Part>> {
+  var owners = Map<Text, List<Part>>()
+  for at, entry in entries {
+    for alias in entry.aliases { owners.get_or_insert(alias, []).push(Part { entry: at }) }
   }
 
   owners

@@ -1,6 +1,7 @@
 // Compares what's restricted in small random files with a plain model of the rules.
 import random { Rng }
 import ./drafts { Id }
+import ./headwords
 import ./lift { Lift }
 import ./marks { Marks }
 import ./restriction { Screened }
@@ -44,13 +45,22 @@ table Kind   | xml: Str {
   compound   | "<relation type='_component-lexeme' ref='#'><trait name='complex-form-type'/></relation>"
 }
 
+type Target = id(Id) | headword(Headword)
+
+fn Target.text(self) -> Text {
+  match self {
+    :id(id) => id.text()
+    :headword(headword) => headword.text
+  }
+}
+
 // An entry or a sense. A sense is inside the last one before it that's less deep.
 data Item {
   id: Id,
   headword: Headword,
   has_id: Bool,
   is_marked: Bool,
-  links: List<(Kind, Id)>,
+  links: List<(Kind, Target)>,
   saying: Saying = :blank,
   depth: Int = 0,  // 0 for an entry
 }
@@ -76,9 +86,14 @@ fn random_items(edit rng: Rng) -> List<Item> {
 }
 
 fn random_item(id: Id, headword: Headword, size: Size, edit rng: Rng) -> Item {
-  var links = List<(Kind, Id)>()
-  while rng.chance(0.25) {
-    target = Id { entry: rng.below(size), sense: if rng.chance(0.4) { rng.below(2) } else { none } }
+  var links = List<(Kind, Target)>()
+  while rng.chance(0.3) {
+    target: Target = if rng.chance(0.3) {
+      :headword(Headword.all[rng.below(Headword.all.size)])
+    } else {
+      :id(Id { entry: rng.below(size), sense: if rng.chance(0.4) { rng.below(2) } else { none } })
+    }
+
     links.push((Kind.all[rng.below(Kind.all.size)], target))
   }
 
@@ -109,7 +124,23 @@ fn to_xml(items: [Item]) -> Text {
   xml + open.reversed().map(tag => "</{tag}>").join("") + "</lift>"
 }
 
-fn links(from: Item, kind: Kind, to: Item) -> Bool { to.has_id and from.links.has((kind, to.id)) }
+fn gives_headword(from: Item, kind: Kind, to: Item) -> Bool {
+  to.depth == 0 and from.links.has((kind, :headword(to.headword)))
+}
+
+// Whether the link may mean `to`.
+fn links(from: Item, kind: Kind, to: Item) -> Bool {
+  to.has_id and from.links.has((kind, :id(to.id))) or gives_headword(from, kind, to)
+}
+
+fn homographs(item: Item, items: [Item]) -> List<Item> {
+  items.filter(other => other.depth == 0 and other.headword == item.headword)
+}
+
+fn surely_links(from: Item, kind: Kind, to: Item, items: [Item]) -> Bool {
+  to.has_id and from.links.has((kind, :id(to.id)))
+    or gives_headword(from, kind, to) and homographs(to, items).size == 1
+}
 
 fn is_duplicate(item: Item, other: Item) -> Bool {
   item.id.entry != other.id.entry
@@ -135,22 +166,41 @@ fn must_go(item: Item, items: [Item], restricted: Set<Id>) -> Bool {
       is_duplicate(item, other)
         or links(item, :variant_of, other)
         or links(item, :component, other)
-        or ends.any(end => links(end, :dialectal, other) or links(other, :dialectal, end))
+        or ends.any(
+          end => links(end, :dialectal, other) or surely_links(other, :dialectal, end, items)
+        )
         or item.depth == 0 and ([item] + senses).any(own => links(own, :compound, other))
     })
+}
+
+// Whether something restricted names its variant by the item's headword, and no other entry with
+// that headword is restricted.
+fn may_be_meant(item: Item, items: [Item], restricted: Set<Id>) -> Bool {
+  items.any(from => {
+    restricted.has(from.id)
+      and gives_headword(from, :dialectal, item)
+      and homographs(item, items)
+        .all(other => other.id.entry == from.id.entry or not restricted.has(other.id))
+      and item.id.entry != from.id.entry
+  })
 }
 
 fn restricted_in(items: [Item]) -> Set<Id> {
   var restricted = Set<Id>()
   loop {
-    next = Set.of(items.filter(item => must_go(item, items, restricted)).map(item => item.id))
-    if next == restricted { return restricted }
-    restricted = next
+    rest = items.filter(item => not restricted.has(item.id))
+    var next = rest.filter(item => must_go(item, items, restricted))
+    if next.is_empty() {
+      next = rest.filter(item => may_be_meant(item, items, restricted))
+    }
+
+    if next.is_empty() { return restricted }
+    restricted.extend(next.map(item => item.id))
   }
 }
 
 fn screen_items(items: [Item], ordinary: [Text] = []) -> Screened {
-  restriction.screen(Lift.parse(to_xml(items)), Marks.usual_and([]), ordinary)
+  restriction.screen(headwords.as_ids(Lift.parse(to_xml(items))), Marks.usual_and([]), ordinary)
 }
 
 test "just what the model restricts is left out, and its entries are counted" (seed: u64) {
