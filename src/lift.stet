@@ -47,7 +47,8 @@ pub data Reversal { forms: List<Form>, mains: List<List<Form>> = [] }
 // ids, and its parent's dialects and word class unless it gives its own.
 pub data Sense {
   ids: List<Text> = [],
-  depth: Int = 0,  // how many senses it's inside
+  aliases: List<Text> = [],  // as for an entry
+  depth: Int = 0,            // how many senses it's inside
   word_class: Text = "",
   dialects: List<Text> = [],
   glosses: List<Form> = [],

@@ -775,3 +775,52 @@ test "a headword that two printed entries have is listed, whatever else has it" 
     expect_broken(["lap: see \"muli\": more than one entry has this headword"])
   })
 }
+
+fn deleted(entry: Str) -> Text { entry.replace("<entry ", "<entry dateDeleted='2020-01-01' ") }
+
+test "an id wins even if it's repeated, and a deleted entry doesn't count" with scenarios {
+  with_tool(() => {
+    write_inputs([
+      entry_xml("muli", gloss_xml("return")),
+      headed("muli", gloss_xml("orange")),
+      headed("kape", gloss_xml("crab").replace("<sense>", "<sense id='nu'>")),
+      headed("poe", gloss_xml("pig").replace("<sense>", "<sense id='nu'>")),
+      headed("nu", gloss_xml("water")),
+      deleted(entry_xml("waka", gloss_xml("canoe"))),
+      headed("waka", gloss_xml("canoe")),
+      deleted(headed("rara", gloss_xml("month"))),
+      headed("lap", links_xml("see", ["muli", "nu", "waka", "rara"]) + gloss_xml("big")),
+    ])
+    expect_broken(
+      ["lap: see \"nu\": more than one entry or sense has this id"] + no_such_id("lap", ["rara"])
+    )
+    expect book_lines().has("lap Eng big see muli1, waka")
+  })
+}
+
+test "a deleted restricted word keeps its variants out, but not the word that has its id as a headword"
+    with scenarios {
+  with_tool(() => {
+    rite =
+      gloss_xml("rite", trait_xml("restricted", "true")).replace("<sense>", "<sense id='waka'>")
+    write_inputs([
+      deleted(each(marked("waka", "rite"), headed("ata", rite))),
+      as_copy(word_xml("waka", "canoe")),
+      word_xml("weka", "dance", each(relation_xml("main", "waka"), compound_of(["waka"]))),
+      word_xml("lap", "big", relation_xml("see", "waka")),
+    ])
+    expect_book(["lap", "waka"], restricted: 2)
+    expect book_lines().has("lap Eng big see waka")
+  })
+}
+
+test "a restricted word's link leads past a deleted id to the headword" with scenarios {
+  with_tool(() => {
+    write_inputs([
+      marked("nakur", "mask", each("<variant ref='nikur'/>", relation_xml("variant", "nikur"))),
+      deleted(entry_xml("nikur", "")),
+      as_copy(word_xml("nikur", "face")),
+    ])
+    expect_book([], restricted: 2)
+  })
+}

@@ -189,7 +189,8 @@ pub fn screen(entries: [Entry], marks: Marks, ordinary: [Text] = []) -> Screened
 // broken for that reason would show that another word was left out.
 fn no_longer_shared(entries: [Entry], kept: [Entry]) -> List<Text> {
   holders = kept.flat_map(entry => entry.aliases).group_by(word => word)
-  entries.flat_map(entry => entry.aliases).filter(word => (holders.get(word)?.size else 0) < 2)
+  shared = entries.flat_map(entry => if entry.is_deleted { [] } else { entry.aliases })
+  shared.filter(word => (holders.get(word)?.size else 0) < 2)
 }
 
 // Restricts what's marked or has a hidden id, and hides the ids of what's restricted, until neither

@@ -58,7 +58,7 @@ pub fn Restricted.possible_variants(
 
   for (source, target) in links {
     owners = @by_alias.get(target) else continue
-    others = owners.filter(owner => owner.entry != source)
+    others = owners.filter(owner => owner.entry != source and not entries[owner.entry].is_deleted)
     if others.any(other => @parts.has(other)) { continue }
     for other in others { is_possible[other.entry] = true }
   }
@@ -238,6 +238,11 @@ fn parts_by_alias(entries: [Entry]) -> Map<Text, List<Part>> {
   var owners = Map<Text, List<Part>>()
   for at, entry in entries {
     for alias in entry.aliases { owners.get_or_insert(alias, []).push(Part { entry: at }) }
+    for index, sense in entry.senses {
+      for alias in sense.aliases {
+        owners.get_or_insert(alias, []).push(Part { entry: at, sense: index })
+      }
+    }
   }
 
   owners
