@@ -63,3 +63,11 @@ def ranks(word):
 
 
 assert re.findall(r"<p id=.a\d+.><b>([^<]+)", book) == sorted(set(words) - restricted, key=ranks)
+
+# So far each id has been its entry's headword. With no ids, every reference gives a headword.
+with open("words.lift", "w", encoding="utf-8") as file:
+    file.write(re.sub('<entry id="[^"]*"', "<entry", f'<lift version="0.13">{"".join(entries)}</lift>'))
+by_headword = subprocess.run(command, capture_output=True, encoding="utf-8", check=True)
+with open("book.html", encoding="utf-8") as file:
+    assert file.read() == book
+assert (by_headword.stdout, by_headword.stderr) == (run.stdout, run.stderr)
