@@ -167,7 +167,10 @@ fn items_of_meaning(meaning: Meaning, at: Size, index: Size, rules: Rules) -> Li
   claim lists_meaning(result, meaning, at, index, rules)
 
   var items = under_key_words(meaning.translations, at, index, rules)
-  items.extend(under_key_words(short_definitions(meaning, rules), at, index, rules))
+  parts = short_definitions(meaning, rules)
+  prove every part in parts { carries(meaning, part.text, rules.language) }
+  items.extend(under_key_words(parts, at, index, rules))
+  prove every item in items { carries(meaning, item.translation, rules.language) }
   add_unless_repeated(edit items, under_reversals(meaning, at, index, rules))
   items
 }

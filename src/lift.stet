@@ -144,12 +144,6 @@ pub fn Entry.headword(self) -> Text? {
 
 pub fn Entry.variant_ids(self) -> List<Text> { @variants.filter_map(variant => variant.target) }
 
-// What each of its links names, whatever the kind.
-pub fn Entry.targets(self) -> List<Text> {
-  relations = @relations + @senses.flat_map(sense => sense.relations)
-  @main_ids() + @variant_ids() + relations.map(relation => relation.target)
-}
-
 // The reason never quotes the file, whose words may be restricted.
 pub data Unreadable { reason: Text }
 
