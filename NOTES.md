@@ -54,9 +54,9 @@
   compound or meaning that's linked to it is restricted. The others with that headword stay.
 - If something restricted names its variant by such a headword, all the entries that have it are
   restricted, unless one of them, other than the entry that has the link, already is.
-- A reference to such a headword is listed as broken only if at least two of those entries are printed
-  and no `<variant ref>` that's left out with a mark or with its entry gives it. Otherwise it's left
-  out, and so is a variant that's linked by it.
+- A reference to such a headword is left out unlisted if fewer than two of those entries are printed,
+  or if a `<variant ref>` that's marked, or is in an entry that's left out, gives it too. A variant
+  that's linked by it is then left out as well.
 - A link that gives the id of something that's deleted and restricted still restricts its variant or
   compound, even if that id is also a headword.
 - A restricted variant is left out wherever it's written as a variant of the same word, even with a

@@ -37,6 +37,14 @@ and have a speaker read each entry that it says to check.**
 The exit code is 0 if the book was made, even with broken references, 1 if a file was refused or
 couldn't be read or written, and 2 for a wrong command line.
 
+## Cross-references
+A `ref` gives an entry's or a sense's id. If nothing has that id, it may give a headword, as in
+`ref="ngai"`, and then leads to that entry as a whole. That goes for a variant's link too. It has to
+match exactly, in case, accents and punctuation, and only the headword itself counts, not the entry's
+other spellings. Deleted entries don't count. To name one of several homographs, use its id:
+
+    lap: see "muli": more than one entry has this headword
+
 ## Choosing the finder's headings
 A gloss is filed under its key words, so "k.o.tree" is under tree. To choose a heading yourself, give
 the meaning a reversal. This one is filed under banyan, and as "banyan: nabang" under tree:
@@ -90,7 +98,13 @@ with the same translation goes too.** To keep it, reword its translation.
 If a relation's type has the word "variant", as `Dialectal Variant` does, restricting the entry or
 meaning at either end restricts both. But `variant-of` says which is the main entry, so restricting
 that variant leaves it. An entry that's made from a restricted entry or meaning is restricted, and
-the other words that it's made from stay. NOTES.md has the details.
+the other words that it's made from stay.
+
+A link that gives a headword restricts what it would with an id. If several entries have that headword
+and one is restricted, a variant or a compound that's linked to it is restricted too, and a reference
+to it is listed as broken only if two of them are printed. If a restricted word names its variant by
+such a headword, **all of those entries go**, unless one is restricted already. Give the link an id to
+keep the others. NOTES.md has the details.
 
 ### Entries to check
 Only a speaker can say whether nakurku, nákur or na-kur gives nakur away. So those are printed, and
@@ -115,7 +129,9 @@ Mark these yourself. Here too nakur is restricted.
 - **Links.** A relation with another name, such as `synonym`, `dialect form` or `derived from`, only
   loses its reference. A compound has to be linked as FieldWorks does it, or by `made from`. A
   relation inside a `<variant>` isn't followed. A compound or a `Dialectal Variant` stays if its
-  link is broken, or leads to an entry that's left out only because it would show a restricted word.
+  link names nothing, or leads to an entry that's left out only because it would show a restricted
+  word. If a restricted word names its variant by a headword that several entries have, and one of
+  those is restricted, the others stay, each with a line.
   If a restricted entry has no senses, the word that its `<variant ref>` names is taken for its main
   entry, and stays.
 - **Marks** in passing, such as `highly restricted`, count only in a trait. In a note, a field, an
@@ -139,7 +155,8 @@ No proof reaches the XML that's read or the HTML that's written. They're about t
   finding an unmarked copy of a marked variant, the spellings of a word that's restricted only as a
   variant, and that nothing else is left out.
 - Restricting duplicates, compounds and the ends of a link such as `Dialectal Variant` is only
-  tested, and so is choosing the entries to check.
+  tested, and so is choosing the entries to check. So is what's restricted or left unlisted through a
+  headword that several entries have, or through a deleted entry's id that's also a headword.
 
 **Finder lists**
 - Every finder item names a meaning of the dictionary that has that translation, in that language. It
@@ -170,25 +187,30 @@ No proof reaches the XML that's read or the HTML that's written. They're about t
 - Reading the alphabet, folding case and accents, and sorting by those keys are only tested.
 
 **Cross-references**
+- A headword is taken as an id of its entry just when a link gives it exactly, no entry or sense that
+  isn't deleted has that id, and no other such entry has that headword. So an id always wins. That's
+  done first, and what's proved here about ids covers those headwords too.
 - A reference of an entry or a sense leads to the one place that's recorded for its id, or is recorded
   as broken, or leads back to where it's written. A sense's place counts only the printed senses.
-- Recording the ids, putting the references in their articles, and printing the list of broken ones
-  are only tested.
+- Recording the ids, setting a deleted entry's aside, putting the references in their articles, the
+  reason that one is broken, and printing the list of broken ones are only tested.
 
 ## How the rest is tested
-- Random LIFT files, with homographs, dialects, both languages, reversals, definitions and chains of
-  variants, are made into books. Each article, meaning, finder item, broken reference and line of the
-  report is compared with a plain model, and each link has to open the place that its text names on
-  paper.
+- Random LIFT files, with homographs, dialects, both languages, reversals, definitions, chains of
+  variants and references by headword, are made into books. Each article, meaning, finder item, broken
+  reference and line of the report is compared with a plain model, and each link has to open the place
+  that its text names on paper.
 - Adding restricted words, and mentions of them, to such a file has to leave the book, the broken
   list and the report exactly as they were.
 - A second model says which entries and meanings of a random file are restricted, through marks,
-  duplicates, variants and compounds. Just those have to go, as they would if each had a mark.
+  duplicates, variants and compounds, linked by id or by headword. Just those have to go, as they would
+  if each had a mark.
 - Marks are tried at each place in a value and in each style of name, and near spellings with random
   capitals, accents and hyphens.
 - Each way of linking a variant is tried with a restricted main entry, and with a restricted copy.
-- The built program makes a book of 30,000 entries, in about 5 seconds, and its order is checked. It
-  also follows a chain of 10,000 restricted links, and its report on 20,000 entries with only
-  reversals and definitions is checked against its book.
+- The built program makes a book of 30,000 entries, in about 5 seconds, and its order is checked. The
+  book has to be the same when every reference gives a headword. The program also follows a chain of
+  10,000 restricted links, and its report on 20,000 entries with only reversals and definitions is
+  checked against its book.
 
 How the pages look in a browser or on paper hasn't been checked, and nor has a real LIFT export.
