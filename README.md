@@ -142,58 +142,69 @@ Dialects come from traits, such as `<trait name="dialect" value="South"/>`, and 
 systems. So a word that's only written in `qaa-x-south` seems to be used everywhere.
 
 ## What's proved
-No proof reaches the XML that's read or the HTML that's written. They're about the steps between.
+The proofs are about single steps between reading the XML and writing the HTML. Reading and writing
+are only tested. So is joining the steps up: that every word, meaning and gloss that may be printed
+reaches the book unchanged, and that nothing else does.
 
 **Restricted words**
-- The entries that the book is made from have no part that was recognized as marked. None of them, or
-  of their meanings, is a variant of a marked entry or meaning, even through other variants. None
-  refers by its id to one, to a marked variant, or to an entry whose senses are all marked.
+- The entries that are kept for the book have no part that was recognized as marked. No kept entry or
+  meaning is linked as a variant of a marked entry or meaning, even through other variants.
+- None refers by id to a marked entry, meaning or variant, or to an entry whose senses are all marked.
 - Every spelling of a marked entry or variant is a secret, unless it's in `ordinary words`, is all
-  punctuation, or is also the headword of an entry that's kept with a gloss or a definition. None of
-  the remaining text has a secret as whole words, apart from language tags and ids.
-- Recognizing a mark or a variant's link, and splitting text into words, are only tested. So are
-  finding an unmarked copy of a marked variant, the spellings of a word that's restricted only as a
-  variant, and that nothing else is left out.
-- Restricting duplicates, compounds and the ends of a link such as `Dialectal Variant` is only
-  tested, and so is choosing the entries to check. So is what's restricted or left unlisted through a
-  headword that several entries have, or through a deleted entry's id that's also a headword.
+  punctuation, or is also the headword of an entry that's kept with a gloss or a definition. A
+  spelling is a form's whole text, so marking "nakur(a)" doesn't make a secret of nakur.
+- No text in the kept entries has a secret as whole words, apart from language tags and ids. Hiding
+  such an id in the broken list is only tested.
+- These are only tested too:
+  - recognizing a mark or a variant's link, and splitting text into words
+  - that a restricted part goes whole, and doesn't just lose its mark or its link
+  - restricting duplicates, compounds, the ends of a link such as `Dialectal Variant`, and an unmarked
+    copy of a marked variant
+  - keeping a word's spellings secret if it has no mark of its own, as with a variant or a compound
+  - what's restricted or left unlisted through a headword that several entries have, or through a
+    deleted entry's id that's also a headword
+  - choosing the entries to check
 
 **Finder lists**
-- Every finder item names a meaning of the dictionary that has that translation, in that language. It
-  has it as a gloss, as a reversal or, only if it has neither there, as a part of a definition.
-- Every Bislama or English gloss of those meanings has an item, under its key word's heading. So does
-  each part of a definition that's short enough, where there's no gloss or reversal. Every reversal is
-  under its own text and under the main that was chosen for it, case aside.
-- The texts that are chosen to print for a meaning have all of its glosses and definitions. They have
-  each reversal too, case aside, unless it was found among those or the definitions' parts.
-- The headings that are looked up for a meaning's line in the report are just those that have an item
+- Every finder item names a meaning of the dictionary that has that translation, in that language. The
+  translation is a gloss or a reversal, or a part of a definition if the meaning has neither there.
+- Every Bislama or English gloss in the dictionary has an item, under its key word's heading. So does
+  each part of a definition that's short enough, where there's no gloss or reversal. Every Bislama or
+  English reversal is under its own text and under the main that was chosen for it, case aside.
+- All of a meaning's glosses and definitions are chosen for printing. So is each of those reversals,
+  unless it repeats a gloss, a definition, a part of one or another reversal, case aside.
+- The headings that are found for a meaning's line in the report are just those that have an item
   for that meaning. Their order, and writing the report, are only tested.
-- Headwords that look the same have different homograph numbers, and an article's meanings have
+- Headwords that look the same have different homograph numbers, and a word's meanings have
   different numbers too.
-- Splitting glosses and definitions, counting words, choosing key words, a reversal's language and
-  its main, finding it among the glosses, that it adds no repeated line, and which differences can't
-  be seen on paper are only tested.
+- These are only tested: splitting glosses and definitions, counting words, choosing key words, and
+  which headwords look the same. So are a reversal's language and main, whether it repeats a gloss,
+  and that it adds no repeated line.
 
 **Dialects**
-- The dialects that are worked out for a meaning are its own, or else its word's.
-- A variant that's chosen for an item is one of that word or that meaning. It has only dialects that
-  its link has and, if the meaning names dialects, that the meaning has too. It never loses them all.
-- Following variants, working out each link's dialects, and that no variant is missed are only tested.
+- A meaning has its own dialects, or else its word's.
+- A variant that a finder item offers belongs to that word or that meaning. It's offered only for
+  dialects that its link has and, if the meaning names dialects, that the meaning has too. If its link
+  names dialects, it's never offered with none.
+- Following variants, working out the dialects of each link and of a variant's own entry, and that no
+  variant is missed are only tested.
 
 **Sorting**
 - A word's sort key reads it from left to right, taking the longest declared letter that fits each
   time, and never reading a character twice. So a declared ng is one letter, even in "ngh" where gh
-  is declared too. No other character is taken for a declared letter.
-- Reading the alphabet, folding case and accents, and sorting by those keys are only tested.
+  is declared too. Case and accents aside, no other character is taken for a declared letter.
+- Reading the alphabet, ignoring case and accents, and sorting by those keys are only tested.
 
 **Cross-references**
-- A headword is taken as an id of its entry just when a link gives it exactly, no entry or sense that
-  isn't deleted has that id, and no other such entry has that headword. So an id always wins. That's
-  done first, and what's proved here about ids covers those headwords too.
-- A reference of an entry or a sense leads to the one place that's recorded for its id, or is recorded
-  as broken, or leads back to where it's written. A sense's place counts only the printed senses.
-- Recording the ids, setting a deleted entry's aside, putting the references in their articles, the
-  reason that one is broken, and printing the list of broken ones are only tested.
+- A headword counts as its entry's id just when a link gives it exactly, no entry or sense has that
+  id, and no other entry has that headword. Deleted entries don't count. So an id always wins, and
+  what's proved here about ids covers those headwords too.
+- A reference that isn't left out as restricted leads to the one place that's recorded for its id, or
+  is recorded as broken, or leads back to where it's written. This doesn't cover the link between a
+  variant and its main entry. A sense's place counts only the printed senses.
+- That a good reference is never called broken is only tested. So are recording the ids, setting a
+  deleted entry's aside, putting the references in their articles, the reason that one is broken, and
+  printing the list of broken ones.
 
 ## How the rest is tested
 - Random LIFT files, with homographs, dialects, both languages, reversals, definitions, chains of
