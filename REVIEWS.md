@@ -100,3 +100,111 @@ Nothing wrong was found in these.
   entries take 9 s, and 3,000 restricted phrases that begin with one common word take 20 s.
 
 No real LIFT export was at hand, and the pages weren't opened in a browser.
+
+## 2027-01-07, at 54d1786
+Four more bugs. The first two print a restricted word, and the others mislabel a variant. The code is
+as it was at the review above, so its four are still open.
+
+### Bugs
+Each input is the whole of a `<lift>`. The settings are just an alphabet, unless they're given.
+
+**1. A "no" cancels a trait's mark across a dash or a bracket.**
+
+    <entry><lexical-unit><form lang="qaa"><text>nakur</text></form></lexical-unit>
+      <trait name="public" value="No - restricted to chiefs"/>
+      <sense><gloss lang="en"><text>mask</text></gloss></sense></entry>
+
+- Right: nakur is left out. NOTES.md says that a no "doesn't deny a mark across punctuation, as in
+  `no; restricted to chiefs`", and that value does restrict it.
+- Seen: nakur is in the dictionary and the English finder, with exit code 0 and `entries left out as
+  restricted: 0`. So it is with `no — restricted`, `no [restricted]`, `no | restricted` and
+  `No - do not publish`, and with the name `publish`. With `restricted marks: tabu`, `No - tabu` is
+  missed too, and nothing stops the run if another entry has a plain `tabu`.
+
+**2. A restricted word stops being secret if an ordinary word lacks only its length mark.** With
+`alphabet: a a: l m p t`:
+
+    <entry><lexical-unit><form lang="qaa"><text>ta:</text></form></lexical-unit>
+      <trait name="status" value="restricted"/>
+      <sense><gloss lang="en"><text>mask</text></gloss></sense></entry>
+    <entry><lexical-unit><form lang="qaa"><text>ta</text></form></lexical-unit>
+      <sense><gloss lang="en"><text>cut</text></gloss></sense></entry>
+    <entry><lexical-unit><form lang="qaa"><text>ta: lap</text></form></lexical-unit>
+      <sense><gloss lang="en"><text>big mask</text></gloss></sense></entry>
+
+- Right: "ta: lap" is left out, as it is without the entry ta. NOTES.md keeps a spelling secret unless
+  an entry "with the same headword" is printed. The community has declared a: a letter, so ta is
+  another word. If the long vowel is written ā, the secret is kept.
+- Seen: "ta: lap" is in the dictionary, and in the finder as `big mask: ta: lap`. Examples with ta: are
+  printed too. The only line to check names ta, which is harmless, and not the entries that show the
+  word. The same happens with ta? beside ta, where `?` is the declared glottal stop.
+
+**3. A Southern variant is offered for a Northern meaning.**
+
+    <entry id="nasi"><lexical-unit><form lang="qaa"><text>nasi</text></form></lexical-unit>
+      <variant><form lang="qaa"><text>nesi</text></form><trait name="dialect" value="South"/></variant>
+      <sense><gloss lang="en"><text>meat</text></gloss><trait name="dialect" value="North"/></sense></entry>
+    <entry><lexical-unit><form lang="qaa"><text>nesi</text></form></lexical-unit>
+      <relation type="variant-of" ref="nasi"/></entry>
+
+- Right: there's one nesi, labeled South, and it isn't offered under meat. That's rule 4 in NOTES.md,
+  and "A link that still has no dialect has those of the variant's other links to the same word". It's
+  what's printed if the variant is given as `<variant ref="nesi">`.
+- Seen: `nasi also nesi₁, nesi₂ [South]`, two articles for the one variant, and the finder line
+  `meat nasi [North] also nesi₁`, with no warning. It also happens if South is on nesi's entry and not
+  on the `<variant>`. With no dialect on either, they're printed as one word.
+
+**4. A meaning that's a variant of a word is printed as made from it.**
+
+    <entry id="nasi"><lexical-unit><form lang="qaa"><text>nasi</text></form></lexical-unit>
+      <sense><gloss lang="en"><text>fish</text></gloss></sense></entry>
+    <entry><lexical-unit><form lang="qaa"><text>nesi</text></form></lexical-unit>
+      <sense><gloss lang="en"><text>fish</text></gloss>
+        <relation type="_component-lexeme" ref="nasi"><trait name="variant-type" value="Dialectal Variant"/></relation>
+      </sense></entry>
+
+- Right: the book calls nesi a variant of nasi, as it does when that relation is outside the sense.
+  NOTES.md keeps "made from" for a `_component-lexeme` with a `complex-form-type`, and this has none.
+- Seen: `nesi Eng fish made from nasi`, which tells the reader that it's a compound.
+
+### For the owner to decide
+Each of these was seen, with no warning, and may be deliberate.
+
+A restricted word is printed:
+- **Other apostrophes.** With na'kur restricted, an example with na´kur, na`kur, na′kur or naʽkur is
+  printed, with no line to check.
+- **Spaces and punctuation in a secret.** With "na kur" restricted, an example with nakur gets no line.
+  Nor does one with tamatku if "tamat!" is restricted.
+- **Marks typed another way:** the trait value `DoNotPublish`, `publish` with the value `no; chiefs only`,
+  `<trait name="status">restricted</trait>`, `<publish value="no"/>` and `<field type="publish" value="no"/>`.
+- **`--settings` given twice.** Only the last file is read, so the first one's marks are dropped.
+- **A marked `<variant ref>` in an entry with no senses.** That entry goes, but a form that's written
+  in the variant isn't kept out of examples.
+
+A dialect is lost, so the word seems to be used everywhere:
+- A dialect on a variant's blank sense. The variant is then offered for other dialects' meanings.
+- A dialect on a `Dialectal Variant` relation, on a variant's link inside a sense, or on an example.
+- A Southern variant's second writing system is offered with its tag alone. And no word's second
+  writing system is offered in the finder at a meaning that names a dialect.
+
+Text is lost or hard to find:
+- If senses are numbered `id="1"`, `id="2"` in every entry, marking one sense 2 drops every sense 2 in
+  the file. The count stays 0, since restricted meanings are never counted.
+- A `<definition>` with no `<form>`, or a `<gloss>` with one, is dropped, and leaves a bare headword.
+- A sense's `order` and `dateDeleted` are ignored.
+- "wan, fas" is filed only under fas, and "in, inside" only under inside. "colo(u)r" is under colo and
+  r, "1,000" under 1 and 000, and "wash s.o.'s hair" makes a heading of s.
+
+### What else was tried
+Nothing wrong was found in these.
+- 1,500 random files of stray accents, invisible characters, emoji and punctuation, with odd alphabets.
+  None panicked, every link had its place, and each phrase in a finder was in the meaning that it named.
+  Markup in a headword, gloss, dialect, language tag, relation or title is escaped.
+- A release that was moved, and run through a link and with an empty environment. Settings that aren't
+  UTF-8, `--out` as a folder, a link or a hard link to the input, and six runs at once to one book.
+- Each of these takes under 6 s: 20,000 entries written twice, 4,000 with one headword, 5,000 ordinary
+  words with 30 marks, synonym sets of 100, a chain of 1,000 variants, and 3,000 nested subsenses.
+  Only a huge gloss is slow, as it's printed under each of its words. One of 2,000 words takes 10 s,
+  and one of 20,000 was stopped after minutes, but no real gloss is that long.
+
+There was still no real LIFT export or browser at hand.
