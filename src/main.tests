@@ -824,3 +824,53 @@ test "a restricted word's link leads past a deleted id to the headword" with sce
     expect_book([], restricted: 2)
   })
 }
+
+fn note_xml(text: Str) -> Text { "<note>{form_xml("en", text)}</note>" }
+
+fn annotation_xml(text: Str) -> Text {
+  "<annotation name='comment'>{form_xml("en", text)}</annotation>"
+}
+
+test "a mark restricts after a dash, a bracket or a bar, and in quotation marks" with scenarios {
+  with_tool(() => {
+    write_inputs(
+      [
+        word_xml("ata", "one", trait_xml("public", "No - restricted to chiefs")),
+        word_xml("ita", "two", trait_xml("public", "no [restricted]")),
+        word_xml("kape", "crab", trait_xml("public", "No—tabu")),
+        word_xml("lap", "big", trait_xml("status", "non-restricted")),
+        word_xml("muli", "orange", note_xml("Sacred | restricted")),
+        word_xml("nakur", "mask", note_xml("‘Restricted’")),
+        word_xml("nasi", "fish", note_xml("Sacred, 'restricted'")),
+        word_xml("ngai", "tree", trait_xml("status", "not restricted - anyone may hear it")),
+        word_xml("waka", "canoe", note_xml("It's restricted to the north - see the map")),
+      ],
+      "restricted marks: tabu",
+    )
+    expect_book(["lap", "ngai", "waka"], restricted: 6)
+  })
+}
+
+test "a mark restricts in an annotation's text" with scenarios {
+  with_tool(() => {
+    write_inputs([
+      word_xml("nakur", "mask", annotation_xml("Restricted: men only")),
+      word_xml("ngai", "tree", gloss_xml("rite", annotation_xml("Restricted"))),
+      word_xml("waka", "canoe", annotation_xml("Its use is restricted to the north")),
+    ])
+    expect_book(["ngai", "waka"], restricted: 1)
+    expect book_lines().has("ngai Eng tree")
+  })
+}
+
+test "a note or a trait's value restricts if it says not to publish" with scenarios {
+  with_tool(() => {
+    write_inputs([
+      word_xml("ata", "one", note_xml("publish = no")),
+      word_xml("ita", "two", note_xml("publish=false")),
+      word_xml("kape", "crab", trait_xml("status", "publish = 0")),
+      word_xml("lap", "big", note_xml("publish = yes")),
+    ])
+    expect_book(["lap"], restricted: 3)
+  })
+}
