@@ -1,3 +1,4 @@
+import random { Rng }
 import ./lift { Lift }
 
 fn restricts(name: Str, value: Str) -> Bool {
@@ -32,12 +33,15 @@ test "a later part of a value that only uses the word doesn't restrict" {
   expect not restricts("usage", each("Rare; restricted to the coast", "open, not restricted"))
 }
 
-type Holder = in_trait | in_annotation | in_note | in_field
+type Holder = in_trait | in_annotation | in_annotation_text | in_note | in_field
 
-fn xml_restricts(holder: Holder, name: Str, value: Str, own: [Text] = ["men only"]) -> Bool {
+fn xml_restricts(holder: Holder, name: Str, text: Str, own: [Text] = ["men only"]) -> Bool {
+  value = text.replace("'", "&apos;").replace("<", "&lt;")
   label = match holder {
     :in_trait => "<trait name='{name}' value='{value}'/>"
     :in_annotation => "<annotation name='{name}' value='{value}'/>"
+    :in_annotation_text =>
+      "<annotation name='{name}'><form><text>{value}</text></form></annotation>"
     :in_note => "<note type='{name}'><form><text>{value}</text></form></note>"
     :in_field => "<field type='{name}'><form><text>{value}</text></form></field>"
   }
@@ -82,7 +86,10 @@ test "a mark in a name restricts however its words are joined, unless the value 
   if joint == "" and words.starts_with("SIL RESTRICTED") { return }
   for holder in Holder.all {
     expect xml_restricts(holder, words.replace(" ", joint), "true")
-    expect not xml_restricts(holder, words.replace(" ", joint), "False")
+
+    // An annotation's text isn't its value.
+    expect xml_restricts(holder, words.replace(" ", joint), "False")
+      == (holder is :in_annotation_text)
   }
 }
 
@@ -122,4 +129,117 @@ test "publish is a mark just when its value says no" {
 
 test "a mark with an equals sign also restricts what spells it out" {
   expect xml_restricts(each(Holder.all), "status", "Access = 2", ["access = 2"])
+}
+
+const marks_as_typed: List<Text> = [
+  "Restricted", "men only", "men - only", "do-not-publish", "publish = no", "Publish=FALSE",
+  "publish = 0", "ta’bu",
+]
+
+const between_items: List<Text> = [
+  ", ",
+  ";",
+  ". ",
+  ": ",
+  "/",
+  " - ",
+  "- ",
+  " -",
+  "--",
+  " \u{2010} ",
+  "–",
+  "—",
+  " ― ",
+  " − ",
+  " (",
+  ") ",
+  "[",
+  "] ",
+  " \{",
+  "} ",
+  " <",
+  "> ",
+  "|",
+  " ¦ ",
+]
+
+const quotation_marks: List<(Text, Text)> = [
+  ("'", "'"),
+  ("‘", "’"),
+  ("\"", "\""),
+  ("“", "”"),
+  ("‚", "‘"),
+  ("„", "“"),
+  ("« ", " »"),
+  ("‹", "›"),
+  ("`", "´"),
+  ("''", "''"),
+  ("\u{2bb}", "\u{2bc}"),
+  ("\u{2bd}", "\u{2bc}"),
+  ("\u{2ee}", "\u{2ee}"),
+]
+
+// An item of a value, with a mark at its #. The columns say where that restricts.
+table Usage  | text: Str     | in_trait: Bool | when_first: Bool | when_later: Bool {
+  alone      | "#"           | true           | true             | true
+  leading    | "# to chiefs" | true           | true             | false
+  in_passing | "use is #"    | true           | false            | false
+  denied     | "not #"       | false          | false            | false
+  hyphenated | "non-#"       | false          | false            | false
+  refusal    | "No"          | false          | false            | false
+  other      | "sacred"      | false          | false            | false
+}
+
+fn pick<T: Copy>(choices: [T], edit rng: Rng) -> T { rng.choice(choices) else panic("no choice") }
+
+test "a value restricts by what its items say, however they're separated and quoted" (seed: u64) {
+  var rng = random.new(seed)
+  for _ in 0..10 {
+    usages = List.filled_by(rng.between(1, 3), _ => pick(Usage.all, edit rng))
+    var value = ""
+    for at, usage in usages {
+      if at > 0 { value.add(pick(between_items, edit rng)) }
+      (opening, closing) = pick(quotation_marks, edit rng)
+      mark = pick(marks_as_typed, edit rng)
+      is_quoted = usage.in_trait and rng.chance(0.5)
+      value.add(usage.text.replace("#", if is_quoted { opening + mark + closing } else { mark }))
+    }
+
+    for holder in Holder.all {
+      expected = if holder is :in_trait {
+        usages.any(usage => usage.in_trait)
+      } else {
+        usages[0].when_first or usages.any(usage => usage.when_later)
+      }
+
+      expect (value, xml_restricts(holder, "status", value, ["men only", "ta'bu"]))
+        == (value, expected)
+    }
+  }
+}
+
+test "quotation marks hide no part of a mark, in the file or in the settings" {
+  (opening, closing) = quotation_marks[each(0..quotation_marks.size)]
+  for holder in Holder.all {
+    expect xml_restricts(holder, "status", "publish = {opening}no{closing}")
+    expect xml_restricts(holder, "publish", "{opening}no{closing}")
+    expect xml_restricts(holder, "status", "tabu", ["{opening}tabu{closing}"])
+    expect not xml_restricts(holder, "publish", "{opening}yes{closing}")
+  }
+}
+
+test "a glottal stop in a mark isn't taken for a quotation mark" {
+  expect not xml_restricts(each(Holder.all), "status", each("ai", "ta bu"), ["'ai", "ta'bu"])
+}
+
+test "an annotation's text doesn't undo its value, or take the place of it" {
+  labels = Lift.parse("""
+    <lift>
+      <entry><annotation name='restricted' value='no'><form>Asked the chief</form></annotation></entry>
+      <entry><annotation name='status' value='restricted'><form>no</form></annotation></entry>
+      <entry><annotation name='status' value='checked'>Restricted</annotation></entry>
+    </lift>
+    """)
+    .map(entry => entry.labels)
+  expect labels.map(each => Marks.usual_and([]).found_in(each)) == [false, true, true]
 }
