@@ -25,7 +25,8 @@
 ### Restrictions
 - LIFT has no one way to mark an entry, so where a mark is doubtful, the entry is left out.
 - A `not`, `no` or `non` doesn't deny a mark across punctuation, as in `no; restricted to chiefs`.
-- An annotation, an attribute or an added element has the same rule for its value as a note.
+- An annotation, an attribute or an added element has the same rule for its value as a note, and so
+  does an annotation's text. Its name is read with that text only if it has no value.
 - A name isn't split inside a word that's all in capitals, so `isRESTRICTED` has a mark.
 - A mark such as `access = 2` also matches as the phrase "access 2", as in a note that says so.
 - A label that's named with a mark doesn't restrict if its whole value is `no`, `false` or `0`.

@@ -179,14 +179,23 @@ def read_labels(owner, apart_from=()):
             continue
         for element in child.iter():
             labels.extend(added_attributes(element))
-            if element.tag in ("trait", "annotation"):
-                labels.append(Label(attribute(element, "name"), attribute(element, "value"), element.tag == "trait"))
+            if element.tag == "trait":
+                labels.append(Label(attribute(element, "name"), attribute(element, "value"), True))
+            elif element.tag == "annotation":
+                labels.extend(labels_of_annotation(element))
             elif element.tag in ("note", "field"):
                 name = attribute(element, "type") or attribute(element, "name")
                 labels.extend(labels_of_text(name, element))
             elif element.tag not in LIFT_ELEMENTS:
                 labels.extend(labels_of_text(element.tag, element))
     return labels
+
+
+def labels_of_annotation(annotation):
+    """Its text counts as a note's does. Its name goes with its value, if it has one."""
+    name, value = attribute(annotation, "name"), attribute(annotation, "value")
+    texts = labels_of_text("" if value else name, annotation)
+    return [Label(name, value)] + [label for label in texts if label.value]
 
 
 def labels_of_text(name, element):
