@@ -28,7 +28,8 @@
 - An annotation, an attribute or an added element has the same rule for its value as a note, and so
   does an annotation's text. Its name is read with that text only if it has no value.
 - A name isn't split inside a word that's all in capitals, so `isRESTRICTED` has a mark.
-- A mark such as `access = 2` also matches as the phrase "access 2", as in a note that says so.
+- A mark such as `access = 2` or `publish = no` also matches as the phrase "access 2" or "publish no",
+  as in a note that says so.
 - A label that's named with a mark doesn't restrict if its whole value is `no`, `false` or `0`.
 - An attribute or an element that LIFT doesn't define counts as a label on any part, as in
   `<gloss restricted="true">` or `<restricted/>`.

@@ -9,12 +9,10 @@ pub type Marks { phrases: List<List<Text>>, pairs: List<Pair> }
 // The name is kept as its pieces, and the value is folded.
 data Pair { name: List<Text>, value: Text }
 
-// The last two are how FieldWorks keeps an entry out of a publication.
 const usual_marks: List<Text> = [
-  "restricted", "restriction", "restrictions", "do-not-publish", "DoNotPublishIn",
+  "restricted", "restriction", "restrictions", "publish = no", "publish = false", "publish = 0",
+  "do-not-publish", "DoNotPublishIn",  // how FieldWorks keeps an entry out of a publication
 ]
-
-const usual_pairs: List<Text> = ["publish = no", "publish = false", "publish = 0"]
 
 // One that's written as "access = 2" is also a phrase, since a note may say just that.
 pub fn Marks.only(names: [Text]) -> Marks {
@@ -24,9 +22,7 @@ pub fn Marks.only(names: [Text]) -> Marks {
   }
 }
 
-pub fn Marks.usual_and(names: [Text]) -> Marks {
-  Marks { ..Marks.only(usual_marks + names), pairs: read_pairs(usual_pairs + names) }
-}
+pub fn Marks.usual_and(names: [Text]) -> Marks { Marks.only(usual_marks + names) }
 
 fn read_pairs(marks: [Text]) -> List<Pair> {
   marks.filter_map(mark => {
