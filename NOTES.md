@@ -24,7 +24,13 @@
 ## Other rules
 ### Restrictions
 - LIFT has no one way to mark an entry, so where a mark is doubtful, the entry is left out.
-- A `not`, `no` or `non` doesn't deny a mark across punctuation, as in `no; restricted to chiefs`.
+- A `not`, `no` or `non` doesn't deny a mark in the next item, as in `no; restricted to chiefs`, or
+  one in single quotation marks.
+- Two hyphens are a dash, and `<` and `>` are brackets. A mark of several words counts even if
+  there's punctuation between them, as in `men - only`.
+- Quotation marks are ignored in a whole value too, so `publish` with the value `'no'` is a mark, and
+  so are those around a mark in the settings. Any other apostrophe in such a mark is a glottal stop,
+  and has to be there.
 - An annotation, an attribute or an added element has the same rule for its value as a note, and so
   does an annotation's text. Its name is read with that text only if it has no value.
 - A name isn't split inside a word that's all in capitals, so `isRESTRICTED` has a mark.

@@ -73,19 +73,23 @@ alphabet is required.
 
 ## Restricted words
 An entry, a meaning, a variant or an example is restricted if it has a trait, note, field or
-annotation that's named with a mark, or whose value begins with one, or has one by itself as an item
-or a sentence. In a trait's value, a mark counts wherever it stands as whole words, unless it's
-straight after `not`, `no` or `non`. A name is also read as if it were split before its capitals. A
-mark such as `access = 2` matches a label with that name and that whole value, in any case.
+annotation that's named with a mark, or whose value or text begins with one, or has one by itself as
+an item or a sentence. A dash, a bracket or a bar separates items as a semicolon does, but a hyphen
+with no space beside it doesn't. Quotation marks don't hide a mark. In a trait's value, a mark counts
+wherever it stands as whole words, unless it's straight after `not`, `no` or `non` in the same item. A
+name is also read as if it were split before its capitals. A mark such as `access = 2` matches a label
+with that name and that whole value, in any case, and also a value that spells it out.
 
 `restricted`, `restriction`, `restrictions`, `do-not-publish`, `publish = no`, `publish = false` and
 `publish = 0` are always marks. So each of these works:
 
     <trait name="isRestricted" value="true"/>
     <trait name="status" value="highly restricted"/>
+    <trait name="public" value="No - restricted to chiefs"/>
     <trait name="publish" value="false"/>
     <trait name="do-not-publish-in" value="Main Dictionary"/>
     <note type="restrictions"><form lang="en"><text>Chiefs only</text></form></note>
+    <note><form lang="en"><text>publish = no</text></form></note>
 
 A restricted entry's variants and the references to it are left out too, and so is any example,
 gloss, reversal, definition or phrase that spells it out.

@@ -6,8 +6,22 @@ import ./spelling
 // A mark is a word or a phrase, kept as its pieces, or a label's name and whole value.
 pub type Marks { phrases: List<List<Text>>, pairs: List<Pair> }
 
-// The name is kept as its pieces, and the value is folded.
+// The name is kept as its pieces, and the value is folded. Neither has quotation marks.
 data Pair { name: List<Text>, value: Text }
+
+fn Pair.of(name: Str, value: Str) -> Pair {
+  unquoted = unicode.split_where(spelling.fold(value), is_quotation_mark).join("")
+  Pair {
+    name: pieces(name).filter(piece => piece != quote),
+    value: unicode.words(unquoted).join(" "),
+  }
+}
+
+// The piece for a single quotation mark, which may be a glottal stop instead.
+const quote = "'"
+
+// The piece that stands between a value's items.
+const separator = ";"
 
 const usual_marks: List<Text> = [
   "restricted", "restriction", "restrictions", "publish = no", "publish = false", "publish = 0",
@@ -17,18 +31,20 @@ const usual_marks: List<Text> = [
 // One that's written as "access = 2" is also a phrase, since a note may say just that.
 pub fn Marks.only(names: [Text]) -> Marks {
   Marks {
-    phrases: names.map(name => spelling.pieces(name)).filter(phrase => not phrase.is_empty()),
-    pairs: read_pairs(names),
+    phrases: names.map(name => read_phrase(name)).filter(phrase => not phrase.is_empty()),
+    pairs: names.filter_map(name => {
+      (before, after) = name.cut('=')
+      Pair.of(before, try after)
+    }),
   }
 }
 
 pub fn Marks.usual_and(names: [Text]) -> Marks { Marks.only(usual_marks + names) }
 
-fn read_pairs(marks: [Text]) -> List<Pair> {
-  marks.filter_map(mark => {
-    (name, value) = mark.cut('=')
-    Pair { name: spelling.pieces(name), value: spelling.fold(unicode.words(try value).join(" ")) }
-  })
+fn read_phrase(mark: Str) -> List<Text> {
+  chars = spelling.fold(mark).char_list()
+  is_quoted = chars is [first, .., last] and is_quotation_mark(first) and is_quotation_mark(last)
+  pieces(if is_quoted { unicode.trim_where(spelling.fold(mark), is_quotation_mark) } else { mark })
 }
 
 pub fn Marks.found_in(self, labels: [Label]) -> Bool {
@@ -37,28 +53,24 @@ pub fn Marks.found_in(self, labels: [Label]) -> Bool {
   )
 }
 
-// What separates a value's items or sentences.
-const separators = ascii_set(",;:.!?/()")
-
 // A note can use a mark's word in passing, so in any value but a trait's the mark has to come
 // first, or to stand alone as it does in "sacred, restricted".
 fn Marks.in_value(self, label: Label) -> Bool {
-  value = spelling.pieces(label.value)
-  @phrases.any(phrase => {
-    if not contains(value, phrase) { return false }
-    items = label.value.split_in(separators).map(item => spelling.pieces(item))
-    if label.is_trait {
-      affirms(value, phrase) or items.any(item => begins_with(item, phrase))
-    } else {
-      begins_with(value, phrase) or items.has(phrase)
-    }
+  value = split_items(label.value).map(item => pieces(item)).join([separator])
+  @occurrences(value).any(((start, end)) => {
+    before = value[..start]
+    if label.is_trait { return not (before.last() is some("not" | "no" | "non")) }
+    before.all(piece => piece == quote or piece == separator)
+      or is_edge(before.last_where(piece => piece != quote))
+        and is_edge(value[end..].first_where(piece => piece != quote))
   })
 }
 
+fn is_edge(piece: read Text?) -> Bool { piece is none or piece == separator }
+
 fn Marks.in_name(self, name: Str, value: Str) -> Bool {
-  words = spelling.pieces(name)
-  @phrases.any(phrase => contains(words, phrase)) and not is_no(spelling.pieces(value))
-    or @pairs.any(pair => pair.name == words and pair.value == spelling.fold(value))
+  not @occurrences(pieces(name)).is_empty() and not is_no(pieces(value))
+    or @pairs.has(Pair.of(name, value))
 }
 
 fn Marks.in_split_name(self, label: Label) -> Bool {
@@ -69,22 +81,73 @@ fn Marks.in_split_name(self, label: Label) -> Bool {
 // A longer value, such as "no women", is a restriction.
 fn is_no(value: [Text]) -> Bool { value is [word] and word is "no" | "false" | "0" }
 
-// Whether the phrase is anywhere but straight after a word that denies it.
-fn affirms(pieces: [Text], phrase: [Text]) -> Bool {
-  for at in 0..pieces.size {
-    is_denied = at > 0 and pieces[at - 1] is "not" | "no" | "non"
-    if not is_denied and begins_with(pieces[at..], phrase) { return true }
+// Where each phrase starts and ends among the pieces.
+fn Marks.occurrences(self, text: [Text]) -> List<(Size, Size)> {
+  var found = List<(Size, Size)>()
+  for start, piece in text {
+    for phrase in @phrases {
+      if piece == phrase[0] and end_of(phrase, text, start) is some(end) {
+        found.push((start, end))
+      }
+    }
   }
 
-  false
+  found
 }
 
-fn begins_with(pieces: [Text], phrase: [Text]) -> Bool { pieces.first_items(phrase.size) == phrase }
-
-fn contains(pieces: [Text], phrase: [Text]) -> Bool {
-  for at in 0..pieces.size {
-    if begins_with(pieces[at..], phrase) { return true }
+// Punctuation inside a phrase doesn't hide it, as in "men - only" or "publish = 'no'".
+fn end_of(phrase: [Text], text: [Text], start: Size) -> Size? {
+  var at = start
+  for wanted in phrase {
+    at += try text[at..].find_where(
+      piece => piece == wanted or piece != quote and piece != separator
+    )
+    if text[at] != wanted { return none }
+    at += 1
   }
 
-  false
+  at
+}
+
+// Splits a value into its items or sentences. Each keeps the punctuation that comes before it.
+fn split_items(value: Str) -> List<Text> {
+  chars = spelling.on_paper(value).char_list()
+  var items: List<Text> = [""]
+  for at, c in chars {
+    // A hyphen is typed for a dash if it's doubled, or has a space beside it.
+    is_dash = is_hyphen(c)
+      and [chars.get(at - 1), chars.get(at + 1)].any(
+        beside => beside is some(other) and (other == ' ' or is_hyphen(other))
+      )
+    if is_dash or is_separator(c) { items.push("") }
+    items[items.size - 1].push_char(c)
+  }
+
+  items
+}
+
+fn is_hyphen(c: Char) -> Bool { c is '-' | '\u{2010}' | '\u{2011}' }
+
+fn is_separator(c: Char) -> Bool {
+  match unicode.category(c) {
+    :dash_punctuation => not is_hyphen(c)
+    :open_punctuation | :close_punctuation => not (c is '‚' | '„')
+    else => c is ',' | ';' | ':' | '.' | '!' | '?' | '/' | '−' | '<' | '>' | '|' | '¦' | '‖' | '｜'
+  }
+}
+
+// As spelling.pieces, but no quotation mark is part of a word.
+fn pieces(text: Str) -> List<Text> {
+  spelling.pieces(unicode.split_where(text, is_quoting_letter).join(quote))
+}
+
+// Unicode calls these letters, but they look like quotation marks.
+fn is_quoting_letter(c: Char) -> Bool {
+  c is '\u{2b9}'..='\u{2bf}' | '\u{2ca}' | '\u{2cb}' | '\u{2ee}'
+}
+
+fn is_quotation_mark(c: Char) -> Bool {
+  c is '\'' | '"' | '`' | '´' | '‚' | '„' | '\u{2032}' | '\u{2033}'
+    or unicode.category(c) is :initial_punctuation | :final_punctuation
+    or is_quoting_letter(c)
 }

@@ -124,7 +124,8 @@ test "publish is a mark just when its value says no" {
   holder = each(Holder.all)
   expect xml_restricts(holder, each("publish", "Publish"), each("no", "FALSE", "0"))
   expect not xml_restricts(holder, "publish", each("yes", "true", "1", "no doubt", ""))
-  expect not xml_restricts(holder, each("published", "do-not-publish"), "no")
+  expect not xml_restricts(holder, "published", "no")
+  expect xml_restricts(holder, "do-not-publish", "no") == (holder is :in_annotation_text)
 }
 
 test "a mark with an equals sign also restricts what spells it out" {
