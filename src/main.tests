@@ -874,3 +874,41 @@ test "a note or a trait's value restricts if it says not to publish" with scenar
     expect_book(["lap"], restricted: 3)
   })
 }
+
+fn example_xml(text: Str) -> Text { "<example>{form_xml("qaa", text)}</example>" }
+
+test "a word that lacks a restricted word's length mark doesn't free its spelling" with scenarios {
+  with_tool(() => {
+    more = "<gloss lang='en'>like ta:</gloss>" + example_xml("Ko ta: lap.") + example_xml("Ko ta.")
+    write_inputs([
+      marked("ta:", "mask"),
+      entry_xml("ta", gloss_xml("cut")),
+      entry_xml("ta: lap", gloss_xml("headdress")),
+      entry_xml("ta mat", gloss_xml("kill")),
+      entry_xml("lap", gloss_xml("big", more)),
+    ])
+    write_file("settings", "alphabet: a a: i l m p t")
+    result = run_with_headings()
+    expect result.stdout.lines().last_items(4)
+      == ["English finder: 3 of 3 meanings", "lap: big", "ta: cut", "ta mat: kill"]
+    expect result.stderr.contains("entry 3 of the file is left out")
+    expect book_lines().has("lap Eng big • Ko ta.")
+  })
+}
+
+test "a word that adds a glottal stop to a restricted one stays, and frees nothing" with scenarios {
+  with_tool(() => {
+    write_inputs([
+      marked("ta", "mask"),
+      marked("nakur", "drum"),
+      entry_xml("ta?", gloss_xml("cut")),
+      entry_xml("ta lap", gloss_xml("headdress")),
+      entry_xml("lap", gloss_xml("big", "<gloss lang='en'>as big as nakur?</gloss>")),
+    ])
+    write_file("settings", "alphabet: a i k l m n p r t u ?")
+    result = run_with_headings()
+    expect result.stdout.lines().last_items(3)
+      == ["English finder: 2 of 2 meanings", "lap: big", "ta?: cut"]
+    expect result.stderr.contains("entry 4 of the file is left out")
+  })
+}
