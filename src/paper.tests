@@ -14,9 +14,10 @@ import ./restriction
 
 data Printed { page: Text, broken: Text, headings: Text }
 
-fn print(xml: Str) -> Printed {
-  community = Community.parse(drafts.settings)
-  screened = restriction.screen(headwords.as_ids(Lift.parse(xml)), Marks.usual_and([]))
+fn print(xml: Str, settings: Str = drafts.settings) -> Printed {
+  community = Community.parse(settings)
+  entries = headwords.as_ids(Lift.parse(xml))
+  screened = restriction.screen(entries, Marks.usual_and([]), community.ordinary_words)
   compiled = dictionary.compile(screened, community.alphabet)
   finders = community.finders(compiled)
   Printed {
@@ -801,4 +802,61 @@ test "a marked variant stays out if its main entry also names it by a headword t
   main = homograph_xml("tanu", "fish", "{marked}<variant ref='ota'/>")
   expect print("<lift>{main}{entry_xml("", "ota", "")}{homograph_xml("ota", "reef")}</lift>")
     == print("<lift>{homograph_xml("tanu", "fish")}</lift>")
+}
+
+// Four of its letters are written with something else.
+const odd_alphabet = "alphabet: a a: k l m o p s t ? ' 7\n"
+
+const odd_words: List<Text> = ["ta", "ta:", "ta?", "?ta", "ta:?", "?ta?", "ta'", "'ta", "ta7"]
+
+// A phrase, a gloss and an example that have the text.
+fn mentions(text: Str) -> Text {
+  inside = "<gloss lang='bi'>{text}</gloss><example><form>ko {text}</form></example>"
+  entry_xml("", "{text} lap", sense_xml("", "reef"))
+    + entry_xml("", "mo", sense_xml("", "fish", inside))
+}
+
+// The ways to say that a spelling is an ordinary word's.
+type Excuse = by_entry | by_setting
+
+fn print_beside(secret: Str, other: Str, excuse: Excuse, more: Str) -> Printed {
+  file = homograph_xml(secret, "mask", mark) + more
+  match excuse {
+    :by_entry => print("<lift>{file}{homograph_xml(other, "crab")}</lift>", odd_alphabet)
+    :by_setting => print("<lift>{file}</lift>", "{odd_alphabet}ordinary words: {other}")
+  }
+}
+
+test "only the same word frees a restricted spelling, whatever its letters are written with" {
+  secret = odd_words[each(0..odd_words.size)]
+  excuse = each(Excuse.all)
+  for other in odd_words {
+    texts = [secret, secret.upper_ascii() + "?", "ko?{secret}:", "‘{secret}’", "≠{secret}"]
+    lines = read_lines(print_beside(secret, other, excuse, texts.map(mentions).join("")).page)
+    expect (other, lines.any(line => line.contains("lap") or line.contains("ko")))
+      == (other, other == secret)
+  }
+}
+
+test "a word that differs from a restricted one in a declared letter keeps its entry" {
+  secret = odd_words[each(0..odd_words.size)]
+  for other in odd_words.filter(word => word != secret) {
+    for inside in [sense_xml("", "crab"), "<relation type='main' ref='mo'/>"] {
+      file = homograph_xml("mo", "fish") + entry_xml("", other, inside)
+      expect print("<lift>{homograph_xml(secret, "mask", mark)}{file}</lift>", odd_alphabet)
+        == print("<lift>{file}</lift>", odd_alphabet)
+    }
+  }
+}
+
+test "such a word's phrases and examples stay, unless its own letters could be punctuation" {
+  words = odd_words.filter(word => not (word.has('\'') or word.has('7')))
+  secret = words[each(0..words.size)]
+  excuse = each(Excuse.all)
+  for other in words.filter(word => word != secret) {
+    lines = read_lines(print_beside(secret, other, excuse, mentions(other)).page)
+    for shown in ["{other} lap", "ko {other}", "Bis {other}"] {
+      expect (shown, lines.any(line => line.contains(shown))) == (shown, not other.contains(secret))
+    }
+  }
 }
