@@ -1,13 +1,9 @@
 # Notes
 
 ## Open questions
-- What should a reference do if a restricted entry is one of several with its headword? The ticket
-  lists it as broken, but "more than one entry has this headword" beside a book with just one would
-  give the other away. Rule 1 wins, so it's left out unlisted unless two of them are printed. A variant
-  or a compound that's linked that way is restricted, though it may be the ordinary word's.
-- Should a restricted entry's id count once it's deleted? The ticket says that no deleted id does. But
-  its variants and compounds would then be printed as those of the entry that has that headword, so
-  they stay restricted.
+- Should ta stay if it has the same translation as a restricted ta:, or if both are variants of one
+  word? The ticket says that the other word's own entry stays, but also that whatever was restricted
+  still is. It may be the same word typed without its length mark, so it's still left out.
 
 ## Rules that must always hold
 1. Nothing restricted appears anywhere: not as an entry, a meaning, a variant, a cross-reference, a
@@ -73,7 +69,13 @@
 - If a restricted entry's `<variant ref>` names one sense of another entry, only that sense goes.
 - A mark in the settings that nothing in the file has stops the run, since it may be misspelled.
 - A restricted word's spelling is secret, unless an unrestricted entry with the same headword is
-  printed with a gloss or a definition.
+  printed with a gloss or a definition. One that differs in a declared letter doesn't count, and nor
+  does such a spelling in `ordinary words`.
+- If ta: is restricted and ta is an ordinary word in one of those two ways, just ta: is secret, and
+  ta:m is a longer word. Otherwise ta is secret too.
+- An entry whose whole headword differs from a restricted word just in declared letters that are
+  written with punctuation or digits, as ta? or taʼ does from ta, stays even if it has no meaning. It
+  gets a `check` line. A phrase such as "ta? lap", or a longer word such as taʼai, goes.
 - Restricted spellings are matched as whole words, in any case and any language. One that's inside a
   longer word, as with an affix, is printed. The title and language tags aren't searched.
 - A `check` line goes by what's printed, and by a headword in any of its writing systems. A secret's

@@ -94,6 +94,11 @@ with that name and that whole value, in any case, and also a value that spells i
 A restricted entry's variants and the references to it are left out too, and so is any example,
 gloss, reversal, definition or phrase that spells it out.
 
+If the alphabet has a letter such as `a:` or `?`, then ta, ta: and ta? are different words. Whichever
+is restricted, the others keep their entries, and don't stop it from being secret. With ta: restricted,
+the phrases and examples of an ordinary word ta stay too. **But in a text, such a character could be
+just punctuation.** So with ta restricted, any phrase, gloss or example that has ta: or ta? goes.
+
 A meaning is also restricted if it shares a gloss's translation, a reversal, a definition or a part of
 one, in the same language and in any case, with a restricted meaning of another entry that has the
 same headword. So "Mask; drum." matches "drum". That entry's other meanings stay. **A true homograph
@@ -116,10 +121,11 @@ standard error has a line for each entry that has one, in the file's order:
 
     reverser: check lap: it may show a restricted word
 
-An entry gets that line if its headword is spelled like a restricted word. It also does if its
-headword, a variant written in it or an example sentence contains a secret spelling of five or more
-characters, once case, accents and hyphens are dropped. Mark what has to go. To quiet the line for a
-harmless word such as nakurku, put that word in `ordinary words`.
+An entry gets that line if its headword is spelled like a restricted word, or differs just in a letter
+such as `a:` or `?`. It also does if its headword, a variant written in it or an example sentence
+contains a secret spelling of five or more characters, once case, accents and hyphens are dropped. Mark
+what has to go. To quiet the line for a harmless word such as nakurku, put that word in
+`ordinary words`.
 
 ### What isn't caught
 Mark these yourself. Here too nakur is restricted.

@@ -2,20 +2,24 @@
 // its own. This finds the copies of a restricted one, even if an ordinary word has the same
 // spelling.
 import ./lift { Entry, Form }
+import ./secrets { Secrets }
 import ./spelling
 
 // Entries are named by their positions in the file.
 pub type Copies {
   families: List<Set<Size>>,            // each entry, and all that it's a variant of
   restricted: Set<(Size, List<Text>)>,  // an entry, and the pieces of a restricted variant of it
+  restricted_words: Secrets,
 }
 
 // `spellings` has the restricted spellings that are written in each entry, and
-// `restricted_aliases` the aliases of what's restricted.
+// `restricted_aliases` the aliases of what's restricted. A copy stays unless it has one of
+// `restricted_words`, which lacks those that are listed as ordinary.
 pub fn Copies.of(
   entries: [Entry],
   spellings: [List<Text>],
   restricted_aliases: Set<Text>,
+  take restricted_words: Secrets,
 ) -> Copies {
   direct = direct_mains(entries, restricted_aliases)
   families = List.filled_by(entries.size, at => family(at, direct))
@@ -26,7 +30,7 @@ pub fn Copies.of(
     }
   }
 
-  Copies { families, restricted }
+  Copies { families, restricted, restricted_words }
 }
 
 // Whether the entry at `at` is a restricted variant of one of its main entries.
@@ -43,7 +47,10 @@ pub fn Copies.removed_from(self, at: Size, entry: Entry) -> Entry {
 }
 
 fn Copies.has(self, main: Size, forms: [Form]) -> Bool {
-  forms.any(form => @restricted.has((main, spelling.pieces(form.text))))
+  forms.any(
+    form => @restricted.has((main, spelling.pieces(form.text)))
+      and @restricted_words.found_in(form.text)
+  )
 }
 
 // For each entry, what it's a variant of, whichever end the link is written at.

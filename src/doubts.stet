@@ -32,7 +32,7 @@ pub fn Doubts.headwords_among(self, printed: [Entry]) -> List<Text> {
 }
 
 fn Doubts.apply_to(self, entry: Entry) -> Bool {
-  entry.headwords.any(form => @restricted_words.includes(form.text) or @is_near(form.text))
+  entry.headwords.any(form => @restricted_words.resemble(form.text) or @is_near(form.text))
     or entry.variants.any(variant => variant.forms.any(form => @is_near(form.text)))
     or entry.senses.any(sense => {
       sense.examples.any(example => example.forms.any(form => @is_near(form.text)))

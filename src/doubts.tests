@@ -9,8 +9,9 @@ import ./samples { english, local, restricted, sense, variant_of, word }
 
 // The headwords that the warnings say to check.
 fn to_check(entries: [Entry], ordinary: [Text] = []) -> List<Text> {
-  screened = restriction.screen(entries, Marks.usual_and([]), ordinary)
-  lines = report.warnings(entries, screened, dictionary.compile(screened, Alphabet.a_to_z()), [])
+  alphabet = Alphabet.parse("a a: k n r t u ? ʼ")
+  screened = restriction.screen(entries, Marks.usual_and([]), ordinary, alphabet)
+  lines = report.warnings(entries, screened, dictionary.compile(screened, alphabet), [])
   lines.filter_map(line => {
     copy try (try line.strip_prefix("check ")).strip_suffix(": it may show a restricted word")
   })
@@ -119,4 +120,10 @@ test "an ordinary spelling doesn't excuse any other" {
   text = each("nakurku nakurma", "nakurma nakurku", "nakurkuma", "na-kur", "nákur lap")
   expect to_check([secret("nakur"), saying(text)], ["nakurku", "na", "lap", "nakur ko"]) == ["lap"]
   expect to_check([secret("na kur"), saying("ná kur")], ["ná", "kur"]) == ["lap"]
+}
+
+test "a word that differs just in a declared letter is to be checked, unless it's listed" {
+  (restricted_word, other) = each(("ta:", "ta"), ("ta", "ta:"), ("ta", "ta?"), ("ta", "ta’"))
+  entries = [secret(restricted_word), word(other, ["cut"])]
+  expect to_check(entries) == [other] and to_check(entries, [other]) == []
 }

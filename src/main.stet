@@ -52,7 +52,8 @@ fn run(options: Options) {
     fail Failure { message: "nothing is marked \"{mark}\", so correct that mark or remove it" }
   }
 
-  screened = restriction.screen(entries, Marks.usual_and(settings.marks), settings.ordinary_words)
+  marks = Marks.usual_and(settings.marks)
+  screened = restriction.screen(entries, marks, settings.ordinary_words, settings.alphabet)
   compiled = dictionary.compile(screened, settings.alphabet)
   finders = settings.finders(compiled)
   io.save(out, book.render(settings, compiled, finders).text())

@@ -17,7 +17,8 @@ data Printed { page: Text, broken: Text, headings: Text }
 fn print(xml: Str, settings: Str = drafts.settings) -> Printed {
   community = Community.parse(settings)
   entries = headwords.as_ids(Lift.parse(xml))
-  screened = restriction.screen(entries, Marks.usual_and([]), community.ordinary_words)
+  screened =
+    restriction.screen(entries, Marks.usual_and([]), community.ordinary_words, community.alphabet)
   compiled = dictionary.compile(screened, community.alphabet)
   finders = community.finders(compiled)
   Printed {
@@ -859,4 +860,23 @@ test "such a word's phrases and examples stay, unless its own letters could be p
       expect (shown, lines.any(line => line.contains(shown))) == (shown, not other.contains(secret))
     }
   }
+}
+
+test "a restricted word's declared letters are matched as a whole word" {
+  page = print_beside("ta:", "ta", :by_entry, mentions("ta:m") + mentions("ta mata:")).page
+  expect page.contains("ko ta:m") and page.contains("ko ta mata:")
+}
+
+test "with no ordinary word to take it for, a restricted word is secret without its length mark" {
+  expect not print_beside("ta:", "mo", :by_entry, mentions("ta")).page.contains("ta lap")
+}
+
+test "a duplicate or a copy of a restricted word stays out, even if it lacks a declared letter" {
+  duplicate = homograph_xml("ta:", "mask", mark) + entry_xml("", "ta", sense_xml("", "mask"))
+  expect print("<lift>{duplicate}</lift>", odd_alphabet) == print("<lift/>", odd_alphabet)
+
+  main = homograph_xml("mo", "fish", "<variant><form>ta:</form>{mark}</variant>")
+  file = "<lift>{main}{entry_xml("", "ta", "<relation type='main' ref='mo'/>")}</lift>"
+  expect not read_lines(print(file, odd_alphabet).page).has("ta | variant of mo")
+  expect read_lines(print(file, "{odd_alphabet}ordinary words: ta").page).has("ta | variant of mo")
 }

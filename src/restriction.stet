@@ -1,4 +1,5 @@
 // Removes what the community has restricted. The rest of the program sees only what's left.
+import ./alphabet { Alphabet }
 import ./copies { Copies }
 import ./doubts { Doubts }
 import ./lift { Entry, Form, Sense, Variant }
@@ -112,39 +113,59 @@ spec fn is_marked_spelling(text: Text, entry: Entry, marks: Marks) -> Bool {
     }
 }
 
-// Whether the text is spelled like the headword of a kept entry that has a gloss or a definition.
+// Whether the text is the headword of a kept entry that has a gloss or a definition.
 spec fn is_defined_word(text: Text, kept: [Entry]) -> Bool {
   any entry in kept {
     any sense in entry.senses {
       not (sense.glosses.is_empty() and sense.definitions.is_empty())
-    } and any form in entry.headwords { spelling.pieces(form.text) == spelling.pieces(text) }
+    } and any form in entry.headwords { form.text == text }
   }
 }
 
-// A marked spelling may be shown only if it's listed as ordinary, or the book gives it a meaning.
+// Only a word that's listed as ordinary, or that the book gives a meaning, can free a spelling. It
+// has to be the same word, and one that differs in a declared letter frees just its own.
+spec fn is_kept_secret(
+  text: Text,
+  screened: Screened,
+  ordinary: [Text],
+  alphabet: Alphabet,
+) -> Bool {
+  (screened.secrets.has(text) or is_exempt(text, ordinary, alphabet) or any word: Text {
+    is_defined_word(word, screened.entries) and alphabet.spell(word) == alphabet.spell(text)
+  })
+    and (not screened.secrets.has_look_alike(text) or any word: Text {
+      (ordinary.has(word) or is_defined_word(word, screened.entries))
+        and spelling.pieces(word) == spelling.pieces(text)
+    })
+}
+
 spec fn keeps_marked_spellings(
   screened: Screened,
   entries: [Entry],
   marks: Marks,
   ordinary: [Text],
+  alphabet: Alphabet,
 ) -> Bool {
   every text: Text {
     if any entry in entries { is_marked_spelling(text, entry, marks) } {
-      screened.secrets.has(text)
-        or is_exempt(text, ordinary)
-        or is_defined_word(text, screened.entries)
+      is_kept_secret(text, screened, ordinary, alphabet)
     }
   }
 }
 
 // `ordinary` lists the spellings that may be printed even though a restricted entry has them too.
-pub fn screen(entries: [Entry], marks: Marks, ordinary: [Text] = []) -> Screened {
+pub fn screen(
+  entries: [Entry],
+  marks: Marks,
+  ordinary: [Text] = [],
+  alphabet: Alphabet = Alphabet.a_to_z(),
+) -> Screened {
   claim every kept in result.entries { has_no_mark(kept, marks) }
 
   claim every kept in result.entries { avoids(kept, result.hidden) }
   claim has_every_marked_id(result.hidden, entries, marks)
   claim has_every_variant(result.hidden, entries)
-  claim keeps_marked_spellings(result, entries, marks, ordinary)
+  claim keeps_marked_spellings(result, entries, marks, ordinary, alphabet)
   claim every kept in result.entries { result.secrets.are_absent_from(kept) }
 
   var hidden = all_marked_ids(entries, marks)
@@ -152,27 +173,24 @@ pub fn screen(entries: [Entry], marks: Marks, ordinary: [Text] = []) -> Screened
   aliases = restricted.aliases()
   withheld = hidden.union(aliases)
   spellings = secret_spellings(entries, restricted, withheld, marks)
-  restricted_words = Secrets.of(spellings, ordinary)
+  restricted_words = Secrets.of(spellings, ordinary, alphabet)
   written = List.filled_by(entries.size, at => {
     spellings_in(entries[at], restricted.has_entry(at), withheld, marks)
-      .filter(word => restricted_words.found_in(word))
   })
 
-  copies = Copies.of(entries, written, aliases)
+  copies = Copies.of(entries, written, aliases, restricted_words)
 
   // A restricted spelling is an ordinary word if the book gives it a meaning. Keeping one spelling
   // secret may take away the meaning of another, or a homograph, so this goes on until none is
   // lost.
   var shared = look_alikes(entries, restricted, restricted_words)
   loop {
-    secrets = Secrets.of(spellings, ordinary + copy shared)
+    secrets = Secrets.of(spellings, ordinary + copy shared, alphabet)
     screened = leave_out(entries, restricted, marks, hidden, secrets, copies)
     defined = defined_among(shared, screened.entries)
     unshared = no_longer_shared(entries, screened.entries)
     if defined == shared and unshared.all(word => hidden.has(word)) {
-      prove every text in spellings {
-        secrets.has(text) or is_exempt(text, ordinary) or is_defined_word(text, screened.entries)
-      }
+      prove every text in spellings { is_kept_secret(text, screened, ordinary, alphabet) }
 
       doubts =
         Doubts.of(restricted_words, spellings.filter(word => secrets.includes(word)), ordinary)

@@ -1,58 +1,128 @@
 // Finds restricted words where other entries spell them out, as an example sentence may.
+import ./alphabet { Alphabet, Spelling }
 import ./lift { Entry, Example, Form, Reversal, Sense, Variant }
 import ./spelling
 
-// Each restricted word or phrase is kept as its pieces, and filed under the first of them.
-pub type Secrets { by_first_piece: Map<Text, List<List<Text>>> }
+// Each restricted word or phrase is filed under the first of its pieces.
+pub type Secrets {
+  alphabet: Alphabet,
+  by_first_piece: Map<Text, List<Spelling>>,
+  ordinary: Set<Spelling>,
+  ordinary_pieces: Set<List<Text>>,
+}
 
 // Whether `word` is one of the secrets.
-pub spec fn Secrets.has(self, word: Str) -> Bool { @has_phrase(spelling.pieces(word)) }
+pub spec fn Secrets.has(self, word: Str) -> Bool { @has_spelling(@alphabet.spell(word)) }
 
-spec fn Secrets.has_phrase(self, phrase: List<Text>) -> Bool {
-  not phrase.is_empty() and @by_first_piece.get(phrase[0]) is some(filed) and filed.has(phrase)
+spec fn Secrets.has_spelling(self, secret: Spelling) -> Bool {
+  not secret.pieces.is_empty()
+    and @by_first_piece.get(secret.pieces[0]) is some(filed)
+    and filed.has(secret)
+}
+
+// Whether an ordinary word has the same pieces, so that only its declared letters tell this one
+// apart.
+pub spec fn Secrets.has_look_alike(self, word: Str) -> Bool {
+  @ordinary_pieces.has(spelling.pieces(word))
 }
 
 // Whether `word` is spelled like one of `ordinary`, or is all punctuation.
-pub spec fn is_exempt(word: Str, ordinary: [Text]) -> Bool {
+pub spec fn is_exempt(word: Str, ordinary: [Text], alphabet: Alphabet) -> Bool {
   spelling.pieces(word).is_empty()
-    or any other in ordinary { spelling.pieces(other) == spelling.pieces(word) }
+    or any other in ordinary { alphabet.spell(other) == alphabet.spell(word) }
 }
 
 // A spelling that's also an ordinary word isn't secret, since nobody could tell which was meant.
-pub fn Secrets.of(restricted: [Text], ordinary: [Text]) -> Secrets {
-  claim every word in restricted { result.has(word) or is_exempt(word, ordinary) }
+pub fn Secrets.of(restricted: [Text], ordinary: [Text], alphabet: Alphabet) -> Secrets {
+  claim every word in restricted { result.has(word) or is_exempt(word, ordinary, alphabet) }
+  claim every word in restricted {
+    if result.has_look_alike(word) {
+      any other in ordinary { spelling.pieces(other) == spelling.pieces(word) }
+    }
+  }
 
-  exempt = Set.of(ordinary.map(word => spelling.pieces(word)))
-  phrases = restricted
-    .map(word => spelling.pieces(word))
-    .filter(phrase => not phrase.is_empty() and not exempt.has(phrase))
-  Secrets { by_first_piece: phrases.group_by(phrase => phrase[0]) }
+  exempt = Set.of(ordinary.map(word => alphabet.spell(word)))
+  secrets = restricted
+    .map(word => alphabet.spell(word))
+    .filter(secret => not secret.pieces.is_empty() and not exempt.has(secret))
+  Secrets {
+    alphabet,
+    by_first_piece: secrets.group_by(secret => secret.pieces[0]),
+    ordinary: exempt,
+    ordinary_pieces: Set.of(ordinary.map(word => spelling.pieces(word))),
+  }
 }
 
 pub fn Secrets.includes(self, word: Str) -> Bool {
   claim result == @has(word)
 
-  phrase = spelling.pieces(word)
-  phrase.first() is some(first) and @by_first_piece.get(first) is some(filed) and filed.has(phrase)
+  secret = @alphabet.spell(word)
+  secret.pieces.first() is some(first)
+    and @by_first_piece.get(first) is some(filed)
+    and filed.has(secret)
 }
 
-// Only whole words count, whatever their case and the punctuation around them.
-pub fn Secrets.found_in(self, text: Str) -> Bool {
-  // No secret is missed, wherever it is in the text.
-  claim result or every from in 0..spelling.pieces(text).size {
-    every phrase: List<Text> {
-      not (@has_phrase(phrase) and spelling.pieces(text)[from..].first_items(phrase.size) == phrase)
+// Whether the text has the secret's pieces in a row. If an ordinary word has those too, the text
+// also needs the secret's own letters, such as the colon of ta:.
+spec fn Secrets.shows(self, text: Str, secret: Spelling) -> Bool {
+  @has_spelling(secret)
+    and any from in 0..spelling.pieces(text).size {
+      spelling.pieces(text)[from..].first_items(secret.pieces.size) == secret.pieces
     }
+    and (not @ordinary_pieces.has(secret.pieces)
+      or every word in secret.words { spelling.has_word(text, word) })
+}
+
+// Only whole words count, whatever their case and the punctuation around them. That includes
+// what could be a declared letter, as in "nakur?".
+fn Secrets.all_in(self, text: Str) -> List<Spelling> {
+  claim every secret: Spelling {
+    if @shows(text, secret) { result.has(secret) }
   }
 
-  if @by_first_piece.is_empty() { return false }
+  var found = List<Spelling>()
+  if @by_first_piece.is_empty() { return found }
   pieces = spelling.pieces(text)
   for at, piece in pieces {
-    phrases = @by_first_piece.get(piece) else continue
-    if phrases.any(phrase => pieces[at..].first_items(phrase.size) == phrase) { return true }
+    filed = @by_first_piece.get(piece) else continue
+    found.extend(
+      filed.filter(secret => pieces[at..].first_items(secret.pieces.size) == secret.pieces)
+    )
   }
 
-  false
+  found.filter(secret => {
+    not @ordinary_pieces.has(secret.pieces)
+      or secret.words.all(word => spelling.has_word(text, word))
+  })
+}
+
+pub fn Secrets.found_in(self, text: Str) -> Bool {
+  // No secret is missed, wherever it is in the text.
+  claim result or every secret: Spelling { not @shows(text, secret) }
+
+  not @all_in(text).is_empty()
+}
+
+// A headword isn't a sentence, so if ? is a letter, the headword ta? is another word than ta.
+fn Secrets.in_headword(self, headword: Str) -> Bool {
+  claim result or every secret: Spelling {
+    if @shows(headword, secret) { @is_another_word(headword, secret) }
+  }
+
+  @all_in(headword).any(secret => not @is_another_word(headword, secret))
+}
+
+// Whether the two differ just in declared letters that are written with punctuation or digits.
+fn Secrets.is_another_word(self, headword: Str, secret: Spelling) -> Bool {
+  @alphabet.spell(headword).words.join("") != secret.words.join("")
+    and spelling.letter_runs(headword) == spelling.letter_runs(secret.pieces.join(" "))
+}
+
+// Whether the whole headword could be taken for a secret, and isn't listed as ordinary.
+pub fn Secrets.resemble(self, headword: Str) -> Bool {
+  @all_in(headword).any(secret => {
+    secret.pieces == spelling.pieces(headword) or @is_another_word(headword, secret)
+  }) and not @ordinary.has(@alphabet.spell(headword))
 }
 
 fn Secrets.in_texts(self, texts: [Text]) -> Bool { texts.any(text => @found_in(text)) }
@@ -60,7 +130,7 @@ fn Secrets.in_texts(self, texts: [Text]) -> Bool { texts.any(text => @found_in(t
 fn Secrets.in_forms(self, forms: [Form]) -> Bool { forms.any(form => @found_in(form.text)) }
 
 pub spec fn Secrets.are_absent_from_frame(self, entry: Entry) -> Bool {
-  every form in entry.headwords { not @found_in(form.text) }
+  every form in entry.headwords { not @in_headword(form.text) }
     and every dialect in entry.dialects { not @found_in(dialect) }
     and every link in entry.variant_of {
       every dialect in link.dialects { not @found_in(dialect) }
@@ -75,7 +145,7 @@ pub spec fn Secrets.are_absent_from_frame(self, entry: Entry) -> Bool {
 pub fn Secrets.in_frame_of(self, entry: Entry) -> Bool {
   claim result or @are_absent_from_frame(entry)
 
-  @in_forms(entry.headwords)
+  entry.headwords.any(form => @in_headword(form.text))
     or @in_texts(entry.dialects)
     or entry.variant_of.any(link => @in_texts(link.dialects))
     or entry.senses.any(sense => @found_in(sense.word_class) or @in_texts(sense.dialects))

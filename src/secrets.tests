@@ -1,5 +1,6 @@
 fn gives_away(text: Str) -> Bool {
-  Secrets.of(["nakūr", "'ai lap", "nasi", "--"], ordinary: ["Nasi"]).found_in(text)
+  Secrets.of(["nakūr", "'ai lap", "nasi", "--"], ordinary: ["Nasi"], alphabet: Alphabet.a_to_z())
+    .found_in(text)
 }
 
 test "a secret is found however it's typed" {

@@ -40,6 +40,22 @@ pub fn pieces(text: Str) -> List<Text> {
   found
 }
 
+// Whether the text has this folded word, with no letter straight before or after it.
+pub fn has_word(text: Str, word: Str) -> Bool {
+  chars = fold(text).char_list()
+  wanted = word.char_list()
+  any at in 0..chars.size {
+    chars[at..].first_items(wanted.size) == wanted
+      and not is_letter(chars[..at].last_where(c => not is_accent(c)) else ' ')
+      and not is_letter(chars.get(at + wanted.size) else ' ')
+  }
+}
+
+// The pieces that are made of letters.
+pub fn letter_runs(text: Str) -> List<Text> {
+  pieces(text).filter(piece => piece.chars.all(is_letter))
+}
+
 // A word that's all in capitals stays whole, so "isTABUHere" is "is TABU Here".
 pub fn split_before_capitals(name: Str) -> Text {
   chars = name.char_list()
@@ -55,6 +71,8 @@ pub fn split_before_capitals(name: Str) -> Text {
 
   split
 }
+
+pub fn is_letter(c: Char) -> Bool { kind_of(c) is :letter }
 
 type CharKind = letter | digit | apostrophe | other
 
