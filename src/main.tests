@@ -912,3 +912,26 @@ test "a word that adds a glottal stop to a restricted one stays, and frees nothi
     expect result.stderr.contains("entry 4 of the file is left out")
   })
 }
+
+test "a variant or a compound goes if its broken link spells a restricted word" with scenarios {
+  with_tool(() => {
+    write_inputs([
+      marked("nakur", "mask", "<variant>{form_xml("qaa", "nekur")}</variant>"),
+      word_xml("tamat", "ghost", relation_xml("Dialectal Variant", "nekur")),
+      word_xml("im", "house", relation_xml("made from", "Nakur")),
+      word_xml("ata", "dancer", compound_of(["nekur"])),
+      entry_xml("lap", relation_xml("see", "nekur") + gloss_xml("big")),
+      entry_xml("waka", relation_xml("made from", "gone") + gloss_xml("canoe")),
+    ])
+    expect_broken([
+      "lap: see (not shown): no entry or sense has this id",
+      "waka: made from \"gone\": no entry or sense has this id",
+    ])
+    expect run_command(command).stderr.lines() == [
+      "reverser: entry 2 of the file is left out, since it would show a restricted word",
+      "reverser: entry 3 of the file is left out, since it would show a restricted word",
+      "reverser: entry 4 of the file is left out, since it would show a restricted word",
+      "reverser: entries left out as restricted: 1",
+    ]
+  })
+}
