@@ -4,7 +4,7 @@ import ./drafts { Id }
 import ./headwords
 import ./lift { Lift }
 import ./marks { Marks }
-import ./restriction { Screened }
+import ./restriction { Omission, Screened }
 
 table Headword | text: Str | spelling: Str {
   nakur        | "nakur"   | "nakur"
@@ -269,4 +269,45 @@ test "a link passes nothing on through a missing id, or a word that only shows a
   expect kept_of([("nakur", kind, "gone"), ("lap", kind, "gone")]) == ["lap"]
   expect kept_of([("nakur", "", ""), ("nakur lap", kind, "lap"), ("lap", kind, "nakur lap")])
     == ["lap"]
+}
+
+// What's kept of tamat, which has this link at the # of `place`, and the warnings.
+fn tamat_with(link: Str, place: Str, target: Str) -> (List<Entry>, List<Omission>) {
+  secret = """
+    <entry id='1'>
+      <citation><form>nakur</form></citation><variant><form>nekur</form></variant>
+      <trait name='restricted'/>
+    </entry>
+    <entry id='nakur_2' dateDeleted='2020-01-01'/>
+    """
+  inside = place.replace("#", link.replace("#", target))
+  tamat = "<entry><citation><form>tamat</form></citation>{inside}</entry>"
+  entries = headwords.as_ids(Lift.parse("<lift>{tamat}{secret}</lift>"))
+  screened = restriction.screen(entries, Marks.usual_and([]))
+  (copy screened.entries, copy screened.omissions)
+}
+
+test "a broken link that spells a secret takes its entry just if a good one would restrict" {
+  kinds = ["DialectalVariant", "variants", "Made-From", "main", "synonym", "derived from"]
+  links = Kind.all.map(kind => copy kind.xml)
+    + kinds.map(kind => "<relation type='{kind}' ref='#'/>")
+    + ["<variant ref='#'/>"]
+  ghost = "<gloss lang='en'>ghost</gloss>"
+  place = each(
+    "#",
+    "#<sense/>",
+    "#<sense>{ghost}</sense>",
+    "<sense>#</sense>",
+    "<sense>{ghost}#</sense><sense>{ghost}</sense>",
+    "<sense>{ghost}<subsense>{ghost}#</subsense></sense>",
+  )
+  for link in links {
+    whole = tamat_with(link, place, "gone").0[0]
+    restricts = tamat_with(link, place, "1").0.all(kept => kept.senses.size < whole.senses.size)
+    for target in ["nekur", "Nakur", "nakur_2"] {
+      (kept, omissions) = tamat_with(link, place, target)
+      expect (link, kept.is_empty()) == (link, restricts)
+      expect omissions == if restricts { [:entry(0)] } else { [] }
+    }
+  }
 }
