@@ -52,7 +52,8 @@
   capitals. A blank sense at either end stands for its word.
 - An entry is made from what's named by a `_component-lexeme` relation with a `complex-form-type`, or
   by a `made from` relation. The whole entry is restricted even if that relation is in one meaning.
-- A variant is left out if its link is broken and the id has a restricted spelling.
+- An entry is left out whole if it has a broken link with a restricted spelling, of a kind that would
+  restrict the entry or one of its meanings. Its own spelling doesn't become secret.
 - A link that gives one entry's headword restricts just as it would with that entry's id.
 - If a link gives a headword that several entries have, and any of them is restricted, the variant,
   compound or meaning that's linked to it is restricted. The others with that headword stay.

@@ -107,7 +107,8 @@ with the same translation goes too.** To keep it, reword its translation.
 If a relation's type has the word "variant", as `Dialectal Variant` does, restricting the entry or
 meaning at either end restricts both. But `variant-of` says which is the main entry, so restricting
 that variant leaves it. An entry that's made from a restricted entry or meaning is restricted, and
-the other words that it's made from stay.
+the other words that it's made from stay. If any of those links is broken, but spells a restricted
+word, its whole entry is left out with a warning.
 
 A link that gives a headword restricts what it would with an id. If several entries have that headword
 and one is restricted, a variant or a compound that's linked to it is restricted too, and a reference
@@ -139,8 +140,9 @@ Mark these yourself. Here too nakur is restricted.
 - **Links.** A relation with another name, such as `synonym`, `dialect form` or `derived from`, only
   loses its reference. A compound has to be linked as FieldWorks does it, or by `made from`. A
   relation inside a `<variant>` isn't followed. A compound or a `Dialectal Variant` stays if its
-  link names nothing, or leads to an entry that's left out only because it would show a restricted
-  word. If a restricted word names its variant by a headword that several entries have, and one of
+  link is broken and has no restricted spelling, or leads to an entry that's left out only because it
+  would show a restricted word.
+  If a restricted word names its variant by a headword that several entries have, and one of
   those is restricted, the others stay, each with a line.
   If a restricted entry has no senses, the word that its `<variant ref>` names is taken for its main
   entry, and stays.

@@ -392,7 +392,7 @@ fn texts_of(forms: [Form]) -> List<Text> {
 }
 
 // Says of each entry whether printing it would give a restricted word away. An id usually spells
-// its headword, so even a variant's broken link can show whose variant it is.
+// its headword, so even a broken link can show whose variant or compound it is.
 fn find_revealing(entries: [Entry], secrets: Secrets, copies: Copies) -> List<Bool> {
   claim result.size == entries.size
   claim every at, entry in entries { result[at] or secrets.are_absent_from_frame(entry) }
@@ -402,7 +402,7 @@ fn find_revealing(entries: [Entry], secrets: Secrets, copies: Copies) -> List<Bo
     entry = entries[at]
     secrets.in_frame_of(entry)
       or copies.has_entry(at, entry)
-      or entry.all_main_ids().any(id => not known.has(id) and secrets.found_in(id))
+      or ties.depends_on(entry, id => not known.has(id) and secrets.found_in(id))
   })
 }
 

@@ -207,6 +207,16 @@ fn alias_ties(entries: [Entry], by_alias: Map<Text, List<Part>>) -> List<(Part, 
   ties
 }
 
+// Whether the entry has a link to a chosen id, of a kind that would pass a restriction on to the
+// entry or one of its senses.
+pub fn depends_on(entry: Entry, is_chosen: fn(Text) -> Bool) -> Bool {
+  relations = entry.relations + entry.senses.flat_map(sense => sense.relations)
+  entry.all_main_ids().any(is_chosen) or relations.any(relation => {
+    is_chosen(relation.target)
+      and (names_a_variant(relation.kind) or names_a_component(relation.kind))
+  })
+}
+
 fn names_a_component(kind: Str) -> Bool { spelling.pieces(kind) == ["made", "from"] }
 
 fn names_a_variant(kind: Str) -> Bool {
