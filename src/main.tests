@@ -935,3 +935,40 @@ test "a variant or a compound goes if its broken link spells a restricted word" 
     ]
   })
 }
+
+fn dialects_xml(dialects: [Text]) -> Text {
+  dialects.map(dialect => trait_xml("dialect", dialect)).join("")
+}
+
+fn variant_xml(spelling: Str, dialects: [Text]) -> Text {
+  "<variant>{form_xml("qaa", spelling)}{dialects_xml(dialects)}</variant>"
+}
+
+test "a variant that's written down twice is one word" with scenarios {
+  with_tool(() => {
+    ngei = variant_xml("ngei", ["North"]) + variant_xml("ngei", ["South"])
+    woka = variant_xml("waka", ["North"]) + variant_xml("woka", ["South"])
+    write_inputs([
+      entry_xml("ngai", ngei + gloss_xml("tree")),
+      entry_xml("waka", woka + gloss_xml("canoe")),
+      entry_xml(
+        "nasi",
+        variant_xml("nesi", ["South"]) + gloss_xml("meat", dialects_xml(["North"])),
+      ),
+      entry_xml("nesi", relation_xml("variant-of", "nasi") + gloss_xml("eel")),
+    ])
+    expect run_with_headings().stdout.lines().last_items(4)
+      == ["nasi: meat", "nesi: eel", "ngai: tree", "waka: canoe"]
+    expect book_lines()[2..11] == [
+      "n",
+      "nasi also nesi [South] [North] Eng meat",
+      "nesi [South] variant of nasi Eng eel",
+      "ng",
+      "ngai also ngei [North, South] Eng tree",
+      "ngei [North, South] variant of ngai",
+      "w",
+      "waka [North] also woka [South] Eng canoe",
+      "woka [South] variant of waka [North]",
+    ]
+  })
+}
