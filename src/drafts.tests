@@ -63,7 +63,7 @@ pub data Draft {
   see: Target?,
   mains: List<DraftLink>,
   variant: DraftLink?,  // one that has an entry of its own
-  spelling: Spelling?,  // a variant that's written out here
+  spellings: List<Spelling>,  // the variants that are written out here
 }
 
 pub fn random_drafts(edit rng: Rng) -> List<Draft> {
@@ -76,7 +76,7 @@ pub fn random_drafts(edit rng: Rng) -> List<Draft> {
       see: maybe_target(size, edit rng),
       mains: [maybe_link(size, edit rng), maybe_link(size, edit rng)].filter_map(link => link),
       variant: if senses.is_empty() { none } else { maybe_link(size, edit rng) },
-      spelling: maybe_spelling(edit rng),
+      spellings: List.filled_by(pick([0, 0, 0, 1, 2, 3], edit rng), _ => random_spelling(edit rng)),
       senses,
     }
   })
@@ -116,8 +116,7 @@ fn random_dialects(edit rng: Rng) -> List<Text> {
   rng.sample<Text>(["Hills", "North", "South"], count).sorted()
 }
 
-fn maybe_spelling(edit rng: Rng) -> Spelling? {
-  if rng.chance(0.7) { return none }
+fn random_spelling(edit rng: Rng) -> Spelling {
   Spelling { word: pick(Word.all, edit rng), dialects: random_dialects(edit rng) }
 }
 
@@ -150,7 +149,7 @@ pub fn lift_file(drafts: [Draft]) -> Text {
       xml.add("<variant ref='{variant.target.text()}'>{dialects_xml(variant.dialects)}</variant>")
     }
 
-    if draft.spelling is some(spelling) {
+    for spelling in draft.spellings {
       xml.add("<variant>{form(spelling.word.name)}{dialects_xml(spelling.dialects)}</variant>")
     }
 

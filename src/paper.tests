@@ -111,6 +111,8 @@ data Article {
   is_entry: Bool,
   dialects: List<Text>,
   meanings: List<DraftSense>,
+  // the entries that write it out, and for which dialects
+  written_in: List<(Size, List<Text>)> = [],
 }
 
 data Spot { article: Size, meaning: Size? = none }
@@ -126,6 +128,8 @@ fn all_dialects(links: [Link]) -> List<Text> {
   Set.of(links.flat_map(link => link.dialects)).keys().sorted()
 }
 
+fn both(dialects: [Text], more: [Text]) -> List<Text> { Set.of(dialects + more).keys().sorted() }
+
 fn label(dialects: [Text]) -> Text {
   if dialects.is_empty() { "" } else { " [{dialects.join(", ")}]" }
 }
@@ -133,31 +137,58 @@ fn label(dialects: [Text]) -> Text {
 data Model { drafts: List<Draft>, articles: List<Article> }
 
 fn Model.new(take all: List<Draft>) -> Model {
-  var articles = List<Article>(), spellings = List<Article>()
-  for entry, draft in all {
+  var articles = List.filled_by(all.size, entry => {
+    draft = all[entry]
     meanings = draft.senses.filter(sense => not sense.is_blank())
-    articles.push(Article {
-      word: draft.word,
-      entry,
-      is_entry: true,
-      dialects: draft.dialects,
-      meanings,
-    })
+    Article { word: draft.word, entry, is_entry: true, dialects: draft.dialects, meanings }
+  })
 
-    Spelling { word, dialects } = draft.spelling else continue
-    has_own_entry = all.any(
-      other => other.word == word and other.mains.any(main => {
-        id_of(main.target, all) == Id { entry }
-          and either(main.dialects, other.dialects) == dialects
-      })
-    )
-
-    if not (has_own_entry or word == draft.word and dialects.is_empty()) {
-      spellings.push(Article { word, entry, is_entry: false, dialects, meanings: [] })
+  entries = Model { drafts: all, articles }
+  for entry, draft in all {
+    for Spelling { word, dialects } in draft.spellings {
+      if dialects.is_empty() { entries.write_in(edit articles, entry, word, []) }
+      for dialect in dialects { entries.write_in(edit articles, entry, word, [dialect]) }
     }
   }
 
-  Model { drafts: all, articles: (articles + spellings).sorted_by(article => Int(article.word)) }
+  Model { drafts: all, articles: articles.sorted_by(article => Int(article.word)) }
+}
+
+// Adds a variant that's written in an entry. This model has just the entries, in the file's order.
+fn Model.write_in(self, edit articles: List<Article>, entry: Size, word: Word, dialects: [Text]) {
+  ways = @ways_from(entry)
+  if ways.first_where(
+    way => not way.names_a_sense and @articles[way.main?.article else entry].word == word
+  ) is some(own) {
+    edit article = articles[own.main?.article else entry]
+    article.dialects = both(article.dialects, dialects)
+    return
+  }
+
+  var same = List<Size>()
+  for at, article in articles {
+    if article.word != word { continue }
+    its_ways = @links().filter(link => link.variant == at).flat_map(link => @walk(link))
+      + article.written_in.flat_map(((other, _)) => @ways_from(other))
+    if its_ways.any(its => ways.any(way => way.main?.article == its.main?.article)) {
+      same.push(at)
+    }
+  }
+
+  if same.is_empty() {
+    same.push(articles.size)
+    articles.push(Article { word, entry, is_entry: false, dialects: [], meanings: [] })
+  }
+
+  chosen = same.first_where(
+    at => @links().any(link => link.variant == at and link.dialects.any(each => dialects.has(each)))
+  )
+  articles[chosen else same[0]].written_in.push((entry, dialects))
+}
+
+// The links from a variant that's written in the entry, to it and to all that it points on to.
+fn Model.ways_from(self, entry: Size) -> List<Link> {
+  @walk(Link { variant: @articles.size, main: Spot { article: entry }, dialects: [] })
 }
 
 // No id in these files is spelled like a headword.
@@ -184,11 +215,7 @@ fn Model.links(self) -> List<Link> {
   var links = List<Link>()
   for at, article in @articles {
     draft = @drafts[article.entry]
-    if not article.is_entry {
-      links.push(Link { variant: at, main: @find(:id(Id { entry: article.entry })), dialects: [] })
-      continue
-    }
-
+    if not article.is_entry { continue }
     for main in draft.mains {
       links.push(Link {
         variant: at,
@@ -216,10 +243,29 @@ fn Model.links(self) -> List<Link> {
     }
   }
 
-  links.map(link => Link {
-    ..link,
-    dialects: either(link.dialects, @articles[link.variant].dialects),
-  })
+  for edit link in links {
+    link.dialects = either(link.dialects, @articles[link.variant].dialects)
+  }
+
+  // A variant that's written in an entry has one link to it, with the dialects of all its copies.
+  for variant, article in @articles {
+    for (entry, dialects) in article.written_in {
+      main = @find(:id(Id { entry }))
+      if not links.any(link => link.joins(variant, main)) {
+        links.push(Link { variant, main, dialects })
+      }
+
+      for edit link in links {
+        if link.joins(variant, main) { link.dialects = both(link.dialects, dialects) }
+      }
+    }
+  }
+
+  links
+}
+
+fn Link.joins(self, variant: Size, main: Spot?) -> Bool {
+  @variant == variant and @main == main and not @names_a_sense
 }
 
 fn Model.only_points_on(self, article: Size) -> Bool {
@@ -277,6 +323,10 @@ fn Model.dialects(self, spot: Spot) -> List<Text> {
   article = @articles[spot.article]
   if spot.meaning is some(at) {
     return either(article.meanings[at].dialects, @dialects(Spot { article: spot.article }))
+  }
+
+  if article.meanings.is_empty() and not article.dialects.is_empty() {
+    return both(article.dialects, article.written_in.flat_map(each => each.1))
   }
 
   ways = @ways().filter(link => link.variant == spot.article)
@@ -577,7 +627,7 @@ test "a dialect that's named only on a link to one word is never offered for ano
     see: none,
     mains: [],
     variant: none,
-    spelling: none,
+    spellings: [],
   })
 
   entries = headwords.as_ids(Lift.parse(drafts.lift_file(all)))
@@ -879,4 +929,50 @@ test "a duplicate or a copy of a restricted word stays out, even if it lacks a d
   file = "<lift>{main}{entry_xml("", "ta", "<relation type='main' ref='mo'/>")}</lift>"
   expect not read_lines(print(file, odd_alphabet).page).has("ta | variant of mo")
   expect read_lines(print(file, "{odd_alphabet}ordinary words: ta").page).has("ta | variant of mo")
+}
+
+fn headwords_in(all: [Draft]) -> List<Text> {
+  screened =
+    restriction.screen(headwords.as_ids(Lift.parse(drafts.lift_file(all))), Marks.usual_and([]))
+  dictionary.compile(screened, Community.parse(drafts.settings).alphabet).articles
+    .map(article => article.headword)
+}
+
+test "writing a word down again, in its own entry or its main one, never makes a homograph" (
+  seed: u64,
+) {
+  var rng = random.new(seed)
+  once = drafts.random_drafts(edit rng)
+  var twice = copy once
+  for at, draft in once {
+    dialects: List<Text> = if rng.chance(0.5) { ["Islet"] } else { [] }
+    for word in [draft.word] + draft.spellings.map(spelling => spelling.word) {
+      twice[at].spellings.push(Spelling { word, dialects })
+    }
+
+    for main in draft.mains {
+      :id(Id { entry, sense: none }) = main.target else continue
+      if entry < once.size {
+        twice[entry].spellings.push(Spelling { word: draft.word, dialects })
+      }
+    }
+  }
+
+  expect headwords_in(twice) == headwords_in(once)
+}
+
+test "a variant that's written down twice is one word, in any two ways but as two entries" {
+  south = "<trait name='dialect' value='South'/>"
+  inside = each(Way.in_main, Way.in_middle)
+  way = each(Way.all)
+
+  // A link that's inside a sense is printed as a plain reference.
+  if way is :in_meaning | :with_subsense | :in_blank_sense { return }
+  for (first, second) in [(south, ""), ("", south), (south, south)] {
+    copies = [write_variant(inside, "1", "o'ta", first), write_variant(way, "2", "o’ta", second)]
+    page = print(family_file(copies, "")).page
+    expect not page.contains("<sub>")
+    expect read_lines(page)[0].replace("’", "'") == "o'ta [South] | variant of tanu"
+      or way is :naming_sense | :of_sense
+  }
 }
