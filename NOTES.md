@@ -16,6 +16,7 @@
    as broken.
 7. The report is true of the book: a meaning's line names just the headings that lead to it.
 8. An id always wins over a headword.
+9. Only different words get homograph numbers.
 
 ## Other rules
 ### Restrictions
@@ -122,6 +123,16 @@
   as `Dialectal Variant`, is printed as a plain reference.
 - Every variant has a line in the dictionary that points to its main entry. A chain is followed until
   it reaches an entry that has meanings or isn't a variant. One that never does is broken.
+- A variant that's written in an entry is one word with that entry's other variants that look the same
+  on paper, even through a chain, and with its other writing systems. It has the dialects of all its
+  copies. An entry that only points on shares its written variants with what it points to.
+- A written variant that looks like its own headword isn't printed, and adds its dialects to that
+  entry's, even if the entry named none. So does one that looks like the word that its entry only
+  points on to.
+- Two entries stay two. A written copy goes with the first in the file that's that word's variant in
+  its dialect, or else with the first.
+- If a variant's entry names dialects, a copy's don't reach its own meanings or its other links. So it
+  may read `nesi [North] variant [North, South] of nasi`, with "eel" for the North alone.
 - A word is a variant in the dialects that its link names, or else in its entry's, or else in those
   of the variant that it's reached through. Where those aren't the ones after its headword, its line
   says so, as in `variant [South] of nasi`.

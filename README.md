@@ -153,6 +153,11 @@ Mark these yourself. Here too nakur is restricted.
 Dialects come from traits, such as `<trait name="dialect" value="South"/>`, and not from writing
 systems. So a word that's only written in `qaa-x-south` seems to be used everywhere.
 
+A variant that's written in an entry is one word with that entry's other variants that are spelled the
+same, even one that has an entry of its own. So ngei for North and ngei for South are printed as
+`ngei [North, South]`. Two entries stay two. To say where the headword itself is used, you can write it
+as a variant too, which adds its dialects to the entry's.
+
 ## What's proved
 The proofs are about single steps between reading the XML and writing the HTML. Reading and writing
 are only tested. So is joining the steps up: that every word, meaning and gloss that may be printed

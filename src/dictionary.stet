@@ -91,11 +91,7 @@ pub fn compile(screened: Screened, alphabet: Alphabet) -> Dictionary {
   })
 
   var articles = rows.map(row => article_for(row.entry))
-  var links = Links.new(Set.of(screened.entries.flat_map(entry => entry.aliases)))
-  for at, row in rows {
-    for part in parts_of(row.entry, at) { links.define(part.ids, part.place) }
-  }
-
+  var links = links_to(rows)
   for at, row in rows {
     for part in parts_of(row.entry, at) { add_references(edit articles[at], part, edit links) }
   }
@@ -103,6 +99,15 @@ pub fn compile(screened: Screened, alphabet: Alphabet) -> Dictionary {
   join_variants(rows, edit articles, edit links)
   number_homographs(edit articles)
   Dictionary { articles, broken: links.broken.sorted_by(broken => broken.source.article) }
+}
+
+fn links_to(rows: [Row]) -> Links {
+  var links = Links.new(Set.of(rows.flat_map(row => row.entry.aliases)))
+  for at, row in rows {
+    for part in parts_of(row.entry, at) { links.define(part.ids, part.place) }
+  }
+
+  links
 }
 
 // An entry or one of its senses, and where it's printed.

@@ -204,3 +204,40 @@ test "an entry comes before a variant's line with the same headword, whatever it
   expect pointers(compiled([main, Entry { ..word("nesi", ["rope"]), order: 2 }]))
     == "nesi2[South]>nasi"
 }
+
+test "a copy adds its dialects to a variant's entry, but not to that entry's meanings or other links" {
+  main = Entry { ..word("nasi", ["fish"]), variants: [southern("nesi")] }
+  northern = Entry { ..variant_of("nasi", "nesi"), dialects: ["North"] }
+  bare = Entry { ..northern, variant_of: northern.variant_of + [MainLink { target: "nosi" }] }
+  dictionary = compiled([main, bare, word("nosi", ["rope"])])
+  expect pointers(dictionary) == "nesi[North,South]>nasi nesi[North]>nosi"
+  expect dictionary.articles[1].dialects == ["North", "South"]
+
+  with_meaning = compiled([main, Entry { ..northern, senses: [sense("eel")] }])
+  expect pointers(with_meaning) == "nesi[North,South]>nasi"
+  expect with_meaning.dialects_at(Place { article: 1, meaning: 0 }) == ["North"]
+}
+
+test "two entries stay two, and each has the copies in its own dialect" {
+  copies = [southern("nesi"), lift.Variant { forms: local("nesi"), dialects: ["Hills"] }]
+  entries = ["North", "South"].map(dialect => {
+    Entry { ..variant_of("nasi", "nesi"), ids: [], dialects: [dialect] }
+  })
+
+  expect pointers(compiled([Entry { ..word("nasi", ["fish"]), variants: copies }] + entries))
+    == "nesi1[North,Hills]>nasi nesi2[South]>nasi"
+}
+
+test "variants of different words, or with different capitals, are different words" {
+  nasi = Entry { ..word("nasi", ["fish"]), variants: [southern("nesi"), southern("Nesi")] }
+  nosi = Entry { ..word("nosi", ["rope"]), variants: [southern("nesi")] }
+  expect pointers(compiled([nasi, nosi])) == "Nesi[South]>nasi nesi1[South]>nasi nesi2[South]>nosi"
+}
+
+test "a writing system is one word with a variant, but gives its own headword no dialect" {
+  others = ["nesi", "na\u{ad}si"].map(text => Form { language: "qaa-x-old", text })
+  main = Entry { ..word("nasi", ["fish"]), variants: [southern("nesi")] }
+  dictionary = compiled([Entry { ..main, headwords: local("nasi") + others }])
+  expect pointers(dictionary) == "nesi[qaa-x-old,South]>nasi"
+  expect dictionary.articles[0].dialects == []
+}

@@ -62,7 +62,7 @@ pub data Draft {
   senses: List<DraftSense>,
   see: Target?,
   mains: List<DraftLink>,
-  variant: DraftLink?,  // one that has an entry of its own
+  variant: DraftLink?,        // one that has an entry of its own
   spellings: List<Spelling>,  // the variants that are written out here
 }
 

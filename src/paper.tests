@@ -165,14 +165,15 @@ fn Model.write_in(self, edit articles: List<Article>, entry: Size, word: Word, d
     return
   }
 
-  var same = List<Size>()
+  var same = List<Size>(), in_dialect = List<Size>()
   for at, article in articles {
     if article.word != word { continue }
     its_ways = @links().filter(link => link.variant == at).flat_map(link => @walk(link))
-      + article.written_in.flat_map(((other, _)) => @ways_from(other))
-    if its_ways.any(its => ways.any(way => way.main?.article == its.main?.article)) {
-      same.push(at)
-    }
+      + article.written_in.flat_map(((other, _)) => @ways_from(other)
+        .map(way => Link { ..way, dialects: [] }))
+    shared = its_ways.filter(its => ways.any(way => way.main?.article == its.main?.article))
+    if not shared.is_empty() { same.push(at) }
+    if all_dialects(shared).any(each => dialects.has(each)) { in_dialect.push(at) }
   }
 
   if same.is_empty() {
@@ -180,10 +181,7 @@ fn Model.write_in(self, edit articles: List<Article>, entry: Size, word: Word, d
     articles.push(Article { word, entry, is_entry: false, dialects: [], meanings: [] })
   }
 
-  chosen = same.first_where(
-    at => @links().any(link => link.variant == at and link.dialects.any(each => dialects.has(each)))
-  )
-  articles[chosen else same[0]].written_in.push((entry, dialects))
+  articles[(in_dialect + same)[0]].written_in.push((entry, dialects))
 }
 
 // The links from a variant that's written in the entry, to it and to all that it points on to.
@@ -633,7 +631,7 @@ test "a dialect that's named only on a link to one word is never offered for ano
   entries = headwords.as_ids(Lift.parse(drafts.lift_file(all)))
   screened = restriction.screen(entries, Marks.usual_and([]))
   for article in dictionary.compile(screened, Community.parse(drafts.settings).alphabet).articles {
-    if article.dialects == ["New"] { continue }
+    if article.dialects.has("New") { continue }
     expect article.variants.all(offered => not offered.dialects.has("Islet"))
   }
 }
