@@ -314,15 +314,22 @@ pub fn words_by_meaning(headings: [Heading]) -> Map<Place, List<Text>> {
 // Another way to say an item's word, and the dialects that it's offered for.
 pub data Alternative { article: Size, dialects: List<Text> }
 
+spec fn is_linked(variant: dictionary.Variant, other: Alternative, item: Item) -> Bool {
+  variant.article == other.article and (variant.meaning is none or variant.meaning == item.meaning)
+}
+
 // A variant that has meanings of its own is left out, since it's listed under those.
 pub fn alternatives(dictionary: Dictionary, item: Item) -> List<Alternative> {
   claim every other in result {
-    any variant in dictionary.articles[item.article].variants {
-      variant.article == other.article
-        and (variant.meaning is none or variant.meaning == item.meaning)
-        and other.dialects.is_empty() == variant.dialects.is_empty()
-        and every dialect in other.dialects { variant.dialects.has(dialect) }
+    variants = dictionary.articles[item.article].variants
+    any variant in variants {
+      is_linked(variant, other, item) and other.dialects.is_empty() == variant.dialects.is_empty()
     }
+      and every dialect in other.dialects {
+        any variant in variants {
+          is_linked(variant, other, item) and variant.dialects.has(dialect)
+        }
+      }
   }
 
   claim every other in result {
@@ -333,12 +340,31 @@ pub fn alternatives(dictionary: Dictionary, item: Item) -> List<Alternative> {
   }
 
   main = dictionary.articles[item.article]
-  main.variants.filter_map(variant => {
+  offered = main.variants.filter_map(variant => {
     article = dictionary.articles[variant.article]
     if variant.meaning is some(only) and only != item.meaning { return none }
     if not article.meanings.is_empty() { return none }
     dialects = try offered_for(variant.dialects, main.meanings[item.meaning].dialects)
     Alternative { article: variant.article, dialects }
+  })
+
+  once_each(offered)
+}
+
+// A variant may be linked both to a word and to one of its meanings.
+fn once_each(offered: [Alternative]) -> List<Alternative> {
+  claim every other in result {
+    any each in offered {
+      each.article == other.article and each.dialects.is_empty() == other.dialects.is_empty()
+    }
+      and every dialect in other.dialects {
+        any each in offered { each.article == other.article and each.dialects.has(dialect) }
+      }
+  }
+
+  Set.of(offered.map(each => each.article)).keys().map(article => {
+    same = offered.filter(each => each.article == article)
+    Alternative { article, dialects: Set.of(same.flat_map(each => each.dialects)).keys() }
   })
 }
 

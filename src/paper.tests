@@ -508,10 +508,13 @@ fn Model.finder_lines(self, language: Language) -> List<Text> {
 
 // The variants beside a finder item.
 fn Model.offers(self, spot: Spot) -> List<Text> {
-  @shown().filter_map(link => {
-    if link.main != spot and link.main != Spot { article: spot.article } { return none }
-    if not @articles[link.variant].meanings.is_empty() { return none }
-    @offer(link, spot)
+  links = @shown().filter(link => {
+    (link.main == spot or link.main == Spot { article: spot.article })
+      and @articles[link.variant].meanings.is_empty()
+  })
+
+  links.group_by(link => link.variant).values().filter_map(same => {
+    @offer(Link { ..same[0], dialects: all_dialects(same) }, spot)
   })
 }
 
@@ -970,7 +973,8 @@ test "a variant that's written down twice is one word, in any two ways but as tw
     copies = [write_variant(inside, "1", "o'ta", first), write_variant(way, "2", "o’ta", second)]
     page = print(family_file(copies, "")).page
     expect not page.contains("<sub>")
-    expect read_lines(page)[0].replace("’", "'") == "o'ta [South] | variant of tanu"
-      or way is :naming_sense | :of_sense
+    lines = read_lines(page).map(each => each.replace("’", "'"))
+    expect lines[0].starts_with("o'ta [South] | variant of tanu")
+    expect lines.has("item tanu | also o'ta [South] | also tinu") == (way is not :with_meaning)
   }
 }
