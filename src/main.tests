@@ -972,3 +972,37 @@ test "a variant that's written down twice is one word" with scenarios {
     ]
   })
 }
+
+test "a finder line doesn't give a headword the dialect that only its variant has" with scenarios {
+  with_tool(() => {
+    senses = gloss_xml("tree")
+      + gloss_xml("canoe", dialects_xml(["South"]) + "<grammatical-info value='n'/>")
+      + gloss_xml("stick", dialects_xml(["North", "South"]))
+      + gloss_xml("post", dialects_xml(["East"]))
+    write_inputs([
+      entry_xml("ngai", dialects_xml(["North"]) + variant_xml("ngei", ["South"]) + senses),
+    ])
+    expect run_with_headings().stdout.lines().last_items(4) == [
+      "ngai, meaning 1: tree",
+      "ngai, meaning 2: canoe",
+      "ngai, meaning 3: stick",
+      "ngai, meaning 4: post",
+    ]
+    expect book_lines()[3]
+      == "ngai [North] also ngei [South] 1. Eng tree 2. n [South] Eng canoe 3. [North, South] Eng stick 4. [East] Eng post"
+    expect book_lines().last_items(12) == [
+      "c",
+      "canoe",
+      "ngei [South] see ngai 2 n",
+      "p",
+      "post",
+      "ngai 4 [East]",
+      "s",
+      "stick",
+      "ngai 3 [North] also ngei [South]",
+      "t",
+      "tree",
+      "ngai 1 [North] also ngei [South]",
+    ]
+  })
+}
