@@ -371,15 +371,20 @@ fn Model.mains_of(self, article: Size) -> List<Text> {
 }
 
 fn Model.variants_of(self, spot: Spot) -> List<Text> {
-  @shown().filter(link => link.main == spot).filter_map(link => @offer(link, spot))
+  links = @shown().filter(link => link.main == spot)
+  links.filter_map(link => "also {@offered_word(try @offer(link, spot))}")
 }
 
 // A variant is offered at a meaning only for the dialects that both have.
-fn Model.offer(self, link: Link, spot: Spot) -> Text? {
+fn Model.offer(self, link: Link, spot: Spot) -> Link? {
   allowed: List<Text> = if spot.meaning is none { [] } else { @meaning(spot).dialects }
   shared = link.dialects.filter(dialect => allowed.is_empty() or allowed.has(dialect))
   if shared.is_empty() and not link.dialects.is_empty() { return none }
-  "also {@name(Spot { article: link.variant })}{label(shared)}"
+  Link { ..link, dialects: shared }
+}
+
+fn Model.offered_word(self, link: Link) -> Text {
+  @name(Spot { article: link.variant }) + label(link.dialects)
 }
 
 // The references that are written at a place. Those of a blank sense are its article's.
@@ -499,23 +504,39 @@ fn Model.finder_lines(self, language: Language) -> List<Text> {
     lines.push(heading)
     for Filed { text, spot, .. } in filed {
       phrase = if text == heading { "" } else { "{text}:" }
-      lines.push(line("item {phrase} {@labeled(spot)}", @mains_of(spot.article) + @offers(spot)))
+      lines.push(@item_line(phrase, spot))
     }
   }
 
   lines
 }
 
-// The variants beside a finder item.
-fn Model.offers(self, spot: Spot) -> List<Text> {
+// The variants beside a finder item, each with the dialects that it's offered for there.
+fn Model.offers(self, spot: Spot) -> List<Link> {
   links = @shown().filter(link => {
     (link.main == spot or link.main == Spot { article: spot.article })
       and @articles[link.variant].meanings.is_empty()
   })
 
-  links.group_by(link => link.variant).values().filter_map(same => {
+  links.sorted_by(link => link.variant).group_by(link => link.variant).values().filter_map(same => {
     @offer(Link { ..same[0], dialects: all_dialects(same) }, spot)
   })
+}
+
+fn Model.item_line(self, phrase: Str, spot: Spot) -> Text {
+  own = @dialects(Spot { article: spot.article })
+  offers = @offers(spot)
+  dropped = all_dialects(offers).filter(dialect => not (own.is_empty() or own.has(dialect)))
+  left = @dialects(spot).filter(dialect => not dropped.has(dialect))
+  words = offers.map(link => @offered_word(link))
+  if left.is_empty() and not @dialects(spot).is_empty() {
+    return line("item {phrase} {words.join(", ")}", @mains_of(spot.article) + ["see {@name(spot)}"])
+  }
+
+  line(
+    "item {phrase} {@name(spot)}{label(left)}",
+    @mains_of(spot.article) + words.map(word => "also {word}"),
+  )
 }
 
 fn Model.lines(self) -> List<Text> {
@@ -976,5 +997,35 @@ test "a variant that's written down twice is one word, in any two ways but as tw
     lines = read_lines(page).map(each => each.replace("’", "'"))
     expect lines[0].starts_with("o'ta [South] | variant of tanu")
     expect lines.has("item tanu | also o'ta [South] | also tinu") == (way is not :with_meaning)
+  }
+}
+
+fn dialects_xml(dialects: [Text]) -> Text {
+  dialects.map(dialect => "<trait name='dialect' value='{dialect}'/>").join("")
+}
+
+// The dialects in brackets straight after a word, or none if the line doesn't have the word.
+fn label_after(word: Str, text: Str) -> List<Text>? {
+  rest = (try text.cut_text(word).1).strip_prefix(" [") else return List<Text>()
+  rest.cut(']').0.split_text(", ").map(dialect => copy dialect)
+}
+
+test "a reader of any dialect that has a meaning is given that dialect's word for it" {
+  choices: List<List<Text>> = [[], ["North"], ["South"], ["North", "South"], ["Hills", "South"]]
+  of_word = choices[each(0..choices.size)]
+  of_meaning = choices[each(0..choices.size)]
+  for of_variant in choices[1..] {
+    variant = "<variant><form>ota</form>{dialects_xml(of_variant)}</variant>"
+    inside = dialects_xml(of_word) + variant + sense_xml("", "fish", dialects_xml(of_meaning))
+    item = read_lines(print("<lift>{entry_xml("", "nu", inside)}</lift>").page).last() else ""
+    headword = label_after(" nu", item) else panic("the line has to lead to its meaning")
+    other = label_after(" ota", item) else []
+    expect not headword.is_empty() or item.contains("see nu") or (of_word + of_meaning).is_empty()
+    for dialect in of_meaning {
+      says_variant = of_variant.has(dialect)
+      lacks_word = not (of_word.is_empty() or of_word.has(dialect))
+      expect other.has(dialect) == says_variant
+      expect headword.has(dialect) == not (says_variant and lacks_word)
+    }
   }
 }
