@@ -149,6 +149,8 @@
 - Glosses, reversals and short definitions are translations. In a gloss or a definition, a semicolon
   separates two, except in parentheses.
 - Bislama is tagged `bi` or `bis`, and English `en` or `eng`. A list with no items isn't printed.
+- A headword's label loses a dialect only to a variant that names it, and not to one with no label. An
+  entry's dialects are those after its headword in the dictionary, even if they come from its links.
 - A phrase is filed under each of its words but small words and remarks in parentheses. If that
   leaves none, it's filed under those. An invisible character, such as a soft hyphen, doesn't
   split a word.

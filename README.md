@@ -158,6 +158,12 @@ same, even one that has an entry of its own. So ngei for North and ngei for Sout
 `ngei [North, South]`. Two entries stay two. To say where the headword itself is used, you can write it
 as a variant too, which adds its dialects to the entry's.
 
+A finder line doesn't give a headword a dialect that its entry lacks, if it offers a variant for that
+dialect. So for ngai [North] with the variant ngei [South], a Southern meaning and one for both are:
+
+    canoe  ngei [South] see ngai 2
+    stick  ngai 3 [North] also ngei [South]
+
 ## What's proved
 The proofs are about single steps between reading the XML and writing the HTML. Reading and writing
 are only tested. So is joining the steps up: that every word, meaning and gloss that may be printed

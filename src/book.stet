@@ -105,11 +105,17 @@ fn heading_html(dictionary: Dictionary, heading: Heading) -> Html {
 
 fn item_html(dictionary: Dictionary, item: Item) -> Html {
   article = dictionary.articles[item.article]
-  var html = word_html(dictionary, item.place())
-  html.add(word_class_html(article.meanings[item.meaning]))
-  html.add(mains_html(dictionary, article))
-  html.add(alternatives_html(dictionary, finder.alternatives(dictionary, item)))
-  html
+  link = link_html(dictionary, item.place())
+  details: Html =
+    "{word_class_html(article.meanings[item.meaning])}{mains_html(dictionary, article)}"
+  others = finder.alternatives(dictionary, item)
+  match finder.headword_label(article.dialects, dictionary.dialects_at(item.place()), others) {
+    some(label) => "{link}{dialects_html(label)}{details}{alternatives_html(dictionary, others)}"
+    none => {
+      words = others.map(other => alternative_html(dictionary, other))
+      "{with_commas(words)}{labeled("see", [link])}{details}"
+    }
+  }
 }
 
 fn alternatives_html(dictionary: Dictionary, others: [Alternative]) -> Html {
@@ -168,10 +174,14 @@ fn words_html(dictionary: Dictionary, label: Str, places: [Place]) -> Html {
 }
 
 fn labeled(label: Str, words: [Html]) -> Html {
+  if words.is_empty() { "" } else { " <small>{label}</small> {with_commas(words)}" }
+}
+
+fn with_commas(words: [Html]) -> Html {
   var html: Html = ""
   for index, word in words {
-    before: Html = if index == 0 { " <small>{label}</small> " } else { ", " }
-    html.add("{before}{word}")
+    if index > 0 { html.add(", ") }
+    html.add(word)
   }
 
   html

@@ -368,6 +368,30 @@ fn once_each(offered: [Alternative]) -> List<Alternative> {
   })
 }
 
+// The dialects to print after a headword in a finder line that offers `others`. `word` has its
+// article's, and `meaning` those that have the meaning. It's none if they all say a variant
+// instead.
+pub fn headword_label(word: [Text], meaning: [Text], others: [Alternative]) -> List<Text>? {
+  claim every dialect: Text {
+    is_replaced = not (word.is_empty() or word.has(dialect))
+      and any other in others { other.dialects.has(dialect) }
+    (result is some(label) and label.has(dialect)) == (meaning.has(dialect) and not is_replaced)
+  }
+
+  // A headword with no label would be offered for every dialect.
+  claim if result is some(label) {
+    label.is_empty() == meaning.is_empty()
+  } else {
+    not others.is_empty()
+  }
+
+  label = meaning.filter(dialect => {
+    word.is_empty() or word.has(dialect) or not others.any(other => other.dialects.has(dialect))
+  })
+
+  if label.is_empty() and not meaning.is_empty() { none } else { label }
+}
+
 // The dialects that have both a variant and a meaning, or none if they have no dialect in common.
 // An empty list means that no dialect was named.
 pub fn offered_for(variant: [Text], meaning: [Text]) -> List<Text>? {
