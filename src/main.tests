@@ -1006,3 +1006,24 @@ test "a finder line doesn't give a headword the dialect that only its variant ha
     ]
   })
 }
+
+test "a placeholder in a definition is printed, but isn't filed or reported as one" with scenarios {
+  with_tool(() => {
+    write_inputs([
+      entry_xml("a", gloss_xml("?")),
+      defined_xml("lap", "big; ???"),
+      defined_xml("muli", "?; a kind of orange with a thick green skin"),
+      defined_xml("waka", "..."),
+    ])
+    result = run_with_headings()
+    expect result.stdout.lines().last_items(5) == [
+      "English finder: 2 of 4 meanings",
+      "muli: missing, definition too long",
+      "waka: missing, no translation",
+      "a: ?",
+      "lap: big",
+    ]
+    expect result.stderr.contains("leave out 2 meanings")
+    expect book_lines().has("lap Eng big; ???") and book_lines().has("waka Eng ...")
+  })
+}
