@@ -27,10 +27,11 @@ pub fn Target.text(self) -> Text {
 
 pub fn Target.is_sense(self) -> Bool { self is :id(id) and id.sense is not none }
 
-// The text of a gloss, or of any other part of a sense.
+// The text of a gloss, or of any other part of a sense. One with no words is a placeholder.
 pub data Gloss { language: Language, words: List<KeyWord>, is_upper: Bool = false }
 
 pub fn Gloss.text(self) -> Text {
+  if @words.is_empty() { return if @is_upper { "(?)" } else { ".." } }
   text = @words.map(word => word.name).join(" ")
   if @is_upper { text.upper_ascii() } else { text }
 }
@@ -89,7 +90,7 @@ fn random_sense(size: Size, edit rng: Rng) -> DraftSense {
       DraftReversal { forms: random_texts(edit rng), mains: random_texts(edit rng) }
     }),
     definition_parts: if rng.chance(0.5) {
-      random_texts(edit rng, longest_definition + 1)
+      random_texts(edit rng, 0, longest_definition + 1)
     } else {
       []
     },
@@ -98,10 +99,10 @@ fn random_sense(size: Size, edit rng: Rng) -> DraftSense {
   }
 }
 
-fn random_texts(edit rng: Rng, most_words: Size = 2) -> List<Gloss> {
+fn random_texts(edit rng: Rng, fewest_words: Size = 1, most_words: Size = 2) -> List<Gloss> {
   var texts = List<Gloss>()
   for _ in 0..rng.below(4) {
-    count = rng.between(1, most_words)
+    count = rng.between(fewest_words, most_words)
     words = rng.sample(KeyWord.all, count)
     language = pick(Language.all, edit rng)
     texts.push_unique(Gloss { language, words, is_upper: rng.chance(0.3) })

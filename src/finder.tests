@@ -1,4 +1,6 @@
+import unicode
 import ./lift { Entry, Form, Reversal, Sense, Variant }
+import ./report
 import ./samples { compiled, english, local, restricted, sense, variant_of, word }
 
 // Writes each heading as "crab: coconut crab>nalau.1".
@@ -124,4 +126,23 @@ test defined {
   "pig (wild; with tusks).", 1        => "pig: pig (wild; with tusks)"
   "(plural)", 1                       => "plural: (plural)"
   "(plural); pig", 0                  => ""
+}
+
+test "a definition with no letter or digit is filed and reported as none" (
+  chars: List<Char>,
+  longest: WordLimit,
+) {
+  text =
+    chars.filter(c => not (unicode.is_letter(c) or unicode.is_digit(c))).map(c => "{c}").join("")
+  dictionary =
+    compiled([Entry { ..word("poe"), senses: [Sense { definitions: english("?{text}") }] }])
+  rules = Rules { ..Rules.usual(:english), longest_definition: longest }
+  list = Finder { rules, items: reverse_index(dictionary.articles, rules) }
+  expect report.headings(dictionary, list)
+    == "English finder: 0 of 1 meanings\npoe: missing, no translation\n"
+}
+
+test "one letter or digit, in any script, makes a part worth filing" {
+  text = each("3", "ŋ", "٣", "豚")
+  expect defined("...; {text}?; (?)", 1) == "{text}: {text}?"
 }

@@ -460,7 +460,7 @@ fn Model.filed(self, spot: Spot, language: Language) -> List<Filed> {
   sense = @meaning(spot)
   var phrases = texts_in(language, sense.glosses)
   if phrases.is_empty() and reversed_texts(sense, language).is_empty() {
-    short = sense.definition_parts.filter(part => part.words.size <= drafts.longest_definition)
+    short = sense.definition_parts.filter(part => 1 <= part.words.size <= drafts.longest_definition)
     phrases = texts_in(language, short)
   }
 
@@ -590,7 +590,8 @@ fn Model.report(self, language: Language) -> List<Text> {
     under = headings.filter(((_, filed)) => filed.any(each => each.spot == spot))
     if not under.is_empty() {
       found.push("{@source(spot)}: {under.map(heading => heading.0).join(" | ")}")
-    } else if @meaning(spot).definition(language) is none {
+    } else if @meaning(spot).definition_parts
+        .all(part => part.language != language or part.words.is_empty()) {
       missing.push("{@source(spot)}: missing, no translation")
     } else {
       missing.push("{@source(spot)}: missing, definition too long")

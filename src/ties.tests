@@ -26,6 +26,7 @@ table Saying | xml: Str                                   | texts: Str {
   long_gloss | "<gloss lang='fr'>un tambour qui est debout</gloss>" | "fr-long"
   aside      | "<definition><form lang='en'>Log (old; mask).</form></definition>" | "en-log"
   remark     | "<gloss lang='en'>log (old; mask)</gloss>" | "en-log"
+  unknown    | "<definition><form lang='en'>???</form></definition>" | "en-unknown"
   bislama    | "<gloss lang='bi'>mask</gloss>"            | "bi-mask"
   bilingual  | "<gloss lang='bis'>Mask</gloss><gloss lang='fr'>mask</gloss>" | "bi-mask fr-mask"
   french     | "<gloss lang='FR'>mask</gloss>"            | "fr-mask"
