@@ -41,7 +41,8 @@
   that it's in.
 - A restricted meaning covers its subsenses. An entry is restricted if all of its meanings are.
 - In finding duplicates, a definition counts as a translation. So does each of its parts, split as for
-  the finder and without its final full stop, whatever its length or language.
+  the finder and without its final full stop, whatever its length or language, and even if it's a
+  placeholder such as "???".
 - In finding duplicates, a headword matches in any of its writing systems, whatever its case and
   punctuation, and a language whatever its region or script.
 - In finding duplicates, each form of a reversal counts whole as a translation, in any language and
@@ -170,8 +171,8 @@
 - `--headings` reports on Bislama and then English, even if a list is empty, and doesn't change the book.
 - Each printed meaning has a line, and is named as in the broken list. The missing ones come first and
   then the rest, each in the dictionary's order.
-- The reason is "definition too long" if the meaning is printed with a definition in that language,
-  and otherwise "no translation".
+- The reason is "definition too long" if the meaning is printed with a definition in that language
+  that has a letter or a digit, and otherwise "no translation".
 - Each heading is given once, spelled as in the book, in that finder's order. A control character is
   replaced, as it is in the broken list.
 

@@ -55,7 +55,9 @@ the meaning a reversal. This one is filed under banyan, and as "banyan: nabang" 
     </reversal>
 
 If a meaning has no gloss or reversal in Bislama, or none in English, its definitions in that language
-are used. Each part between semicolons is filed as a gloss would be, if it has at most four words.
+are used. Each part between semicolons is filed as a gloss would be, if it has at most four words. A
+part with no letter or digit, such as "...", is printed but not filed, and the report takes it for no
+definition.
 
 ## Settings
 Each line of the settings file is `name: value`, or a comment that starts with `#`. Only the

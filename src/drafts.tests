@@ -31,7 +31,10 @@ pub fn Target.is_sense(self) -> Bool { self is :id(id) and id.sense is not none 
 pub data Gloss { language: Language, words: List<KeyWord>, is_upper: Bool = false }
 
 pub fn Gloss.text(self) -> Text {
-  if @words.is_empty() { return if @is_upper { "(?)" } else { ".." } }
+  if @words.is_empty() {
+    return if @is_upper { "(?)" } else { ".." }
+  }
+
   text = @words.map(word => word.name).join(" ")
   if @is_upper { text.upper_ascii() } else { text }
 }

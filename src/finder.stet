@@ -46,7 +46,7 @@ spec fn carries(meaning: Meaning, text: Text, language: Language) -> Bool {
       reversal.form.language == language.tag and reversal.form.text == text
     }
     or not is_translated(meaning, language) and any part in meaning.definition_parts() {
-      part.language == language.tag and part.text == text
+      part.language == language.tag and part.text == text and not key_words.is_placeholder(text)
     }
 }
 
@@ -59,6 +59,7 @@ spec fn is_translated(meaning: Meaning, language: Language) -> Bool {
 spec fn is_due(part: Form, meaning: Meaning, rules: Rules) -> Bool {
   part.language == rules.language.tag
     and not is_translated(meaning, rules.language)
+    and not key_words.is_placeholder(part.text)
     and rules.longest_definition > 0
     and key_words.count_words(part.text) <= rules.longest_definition
 }
@@ -259,7 +260,9 @@ fn short_definitions(meaning: Meaning, rules: Rules) -> List<Form> {
   // A part that's all remark has no words, but a limit of 0 doesn't file that either.
   if has_other or rules.longest_definition == 0 { return [] }
   meaning.definition_parts().filter(part => {
-    part.language == tag and key_words.count_words(part.text) <= rules.longest_definition
+    part.language == tag
+      and not key_words.is_placeholder(part.text)
+      and key_words.count_words(part.text) <= rules.longest_definition
   })
 }
 

@@ -23,6 +23,9 @@ pub fn choose(translation: Str, small_words: SmallWords) -> List<Text> {
   [translation]
 }
 
+// Whether the text only holds a place, as "..." does.
+pub fn is_placeholder(text: Str) -> Bool { not text.chars.any(spelling.is_letter_or_digit) }
+
 // Spaces separate words. A remark isn't counted, and nor is the comma in "fish (big), small".
 pub fn count_words(text: Str) -> Int {
   with_remarks_as('(', text)

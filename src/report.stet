@@ -3,6 +3,7 @@
 import printf
 import ./dictionary { Dictionary, Meaning }
 import ./finder { Finder }
+import ./key_words
 import ./language { Language }
 import ./lift { Entry }
 import ./links { Place }
@@ -42,7 +43,8 @@ pub fn headings(dictionary: Dictionary, list: Finder) -> Text {
 }
 
 fn why_missing(meaning: Meaning, language: Language) -> Text {
-  is_defined = meaning.definitions.any(form => Language.of_tag(form.language) == language)
+  is_defined = meaning.definition_parts()
+    .any(part => part.language == language.tag and not key_words.is_placeholder(part.text))
   if is_defined { "definition too long" } else { "no translation" }
 }
 
