@@ -9,14 +9,6 @@ pub type Marks { phrases: List<List<Text>>, pairs: List<Pair> }
 // The name is kept as its pieces, and the value is folded. Neither has quotation marks.
 data Pair { name: List<Text>, value: Text }
 
-fn Pair.of(name: Str, value: Str) -> Pair {
-  unquoted = unicode.split_where(spelling.fold(value), is_quotation_mark).join("")
-  Pair {
-    name: pieces(name).filter(piece => piece != quote),
-    value: unicode.words(unquoted).join(" "),
-  }
-}
-
 // The piece for a single quotation mark, which may be a glottal stop instead.
 const quote = "'"
 
@@ -34,7 +26,7 @@ pub fn Marks.only(names: [Text]) -> Marks {
     phrases: names.map(name => read_phrase(name)).filter(phrase => not phrase.is_empty()),
     pairs: names.filter_map(name => {
       (before, after) = name.cut('=')
-      Pair.of(before, try after)
+      Pair { name: without_quotes(pieces(before)), value: whole_value(try after) }
     }),
   }
 }
@@ -45,6 +37,12 @@ fn read_phrase(mark: Str) -> List<Text> {
   chars = spelling.fold(mark).char_list()
   is_quoted = chars is [first, .., last] and is_quotation_mark(first) and is_quotation_mark(last)
   pieces(if is_quoted { unicode.trim_where(spelling.fold(mark), is_quotation_mark) } else { mark })
+}
+
+fn without_quotes(words: [Text]) -> List<Text> { words.filter(piece => piece != quote) }
+
+fn whole_value(value: Str) -> Text {
+  unicode.words(unicode.split_where(spelling.fold(value), is_quotation_mark).join("")).join(" ")
 }
 
 pub fn Marks.found_in(self, labels: [Label]) -> Bool {
@@ -69,8 +67,10 @@ fn Marks.in_value(self, label: Label) -> Bool {
 fn is_edge(piece: read Text?) -> Bool { piece is none or piece == separator }
 
 fn Marks.in_name(self, name: Str, value: Str) -> Bool {
-  not @occurrences(pieces(name)).is_empty() and not is_no(pieces(value))
-    or @pairs.has(Pair.of(name, value))
+  words = pieces(name)
+  unquoted = without_quotes(words)
+  not @occurrences(words).is_empty() and not is_no(pieces(value))
+    or @pairs.any(pair => pair.name == unquoted and pair.value == whole_value(value))
 }
 
 fn Marks.in_split_name(self, label: Label) -> Bool {

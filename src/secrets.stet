@@ -75,32 +75,34 @@ spec fn Secrets.shows(self, text: Str, secret: Spelling) -> Bool {
 
 // Only whole words count, whatever their case and the punctuation around them. That includes
 // what could be a declared letter, as in "nakur?".
-fn Secrets.all_in(self, text: Str) -> List<Spelling> {
-  claim every secret: Spelling {
-    if @shows(text, secret) { result.has(secret) }
-  }
+fn Secrets.any_in(self, text: Str, counts: fn(Spelling) -> Bool) -> Bool {
+  claim result or every secret: Spelling { not (@shows(text, secret) and counts(secret)) }
 
-  var found = List<Spelling>()
-  if @by_first_piece.is_empty() { return found }
+  if @by_first_piece.is_empty() { return false }
   pieces = spelling.pieces(text)
   for at, piece in pieces {
     filed = @by_first_piece.get(piece) else continue
-    found.extend(
-      filed.filter(secret => pieces[at..].first_items(secret.pieces.size) == secret.pieces)
-    )
+    is_found = filed.any(secret => {
+      pieces[at..].first_items(secret.pieces.size) == secret.pieces
+        and @has_needed_letters(text, secret)
+        and counts(secret)
+    })
+
+    if is_found { return true }
   }
 
-  found.filter(secret => {
-    not @ordinary_pieces.has(secret.pieces)
-      or secret.words.all(word => spelling.has_word(text, word))
-  })
+  false
+}
+
+fn Secrets.has_needed_letters(self, text: Str, secret: Spelling) -> Bool {
+  not @ordinary_pieces.has(secret.pieces) or secret.words.all(word => spelling.has_word(text, word))
 }
 
 pub fn Secrets.found_in(self, text: Str) -> Bool {
   // No secret is missed, wherever it is in the text.
   claim result or every secret: Spelling { not @shows(text, secret) }
 
-  not @all_in(text).is_empty()
+  @any_in(text, _ => true)
 }
 
 // A headword isn't a sentence, so if ? is a letter, the headword ta? is another word than ta.
@@ -109,7 +111,7 @@ fn Secrets.in_headword(self, headword: Str) -> Bool {
     if @shows(headword, secret) { @is_another_word(headword, secret) }
   }
 
-  @all_in(headword).any(secret => not @is_another_word(headword, secret))
+  @any_in(headword, secret => not @is_another_word(headword, secret))
 }
 
 // Whether the two differ just in declared letters that are written with punctuation or digits.
@@ -120,7 +122,7 @@ fn Secrets.is_another_word(self, headword: Str, secret: Spelling) -> Bool {
 
 // Whether the whole headword could be taken for a secret, and isn't listed as ordinary.
 pub fn Secrets.resemble(self, headword: Str) -> Bool {
-  @all_in(headword).any(secret => {
+  @any_in(headword, secret => {
     secret.pieces == spelling.pieces(headword) or @is_another_word(headword, secret)
   }) and not @ordinary.has(@alphabet.spell(headword))
 }
