@@ -170,6 +170,8 @@ pub fn Alphabet.initial(self, text: Str) -> Text {
 pub data Spelling { pieces: List<Text>, words: List<Text> }
 
 pub fn Alphabet.spell(self, text: Str) -> Spelling {
+  claim result.pieces == spelling.pieces(text)
+
   Spelling { pieces: spelling.pieces(text), words: @words(text) }
 }
 

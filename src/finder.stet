@@ -365,10 +365,25 @@ fn once_each(offered: [Alternative]) -> List<Alternative> {
       }
   }
 
-  Set.of(offered.map(each => each.article)).keys().map(article => {
-    same = offered.filter(each => each.article == article)
-    Alternative { article, dialects: Set.of(same.flat_map(each => each.dialects)).keys() }
-  })
+  Set.of(offered.map(each => each.article)).keys().map(article => joined(article, offered))
+}
+
+fn joined(article: Size, offered: [Alternative]) -> Alternative {
+  claim result.article == article
+  claim result.dialects.is_empty()
+    == every each in offered { each.article != article or each.dialects.is_empty() }
+  claim every dialect: Text {
+    result.dialects.has(dialect)
+      == any each in offered { each.article == article and each.dialects.has(dialect) }
+  }
+
+  var dialects = List<Text>()
+  for each in offered {
+    if each.article != article { continue }
+    for dialect in each.dialects { dialects.push_unique(dialect) }
+  }
+
+  Alternative { article, dialects }
 }
 
 // The dialects to print after a headword in a finder line that offers `others`. `word` has its

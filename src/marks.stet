@@ -86,7 +86,7 @@ fn Marks.occurrences(self, text: [Text]) -> List<(Size, Size)> {
   var found = List<(Size, Size)>()
   for start, piece in text {
     for phrase in @phrases {
-      if piece == phrase[0] and end_of(phrase, text, start) is some(end) {
+      if phrase.first() == piece and end_of(phrase, text, start) is some(end) {
         found.push((start, end))
       }
     }
