@@ -51,13 +51,21 @@ pub fn Marks.found_in(self, labels: [Label]) -> Bool {
   )
 }
 
+// A letter that looks like a quotation mark may be either, so the value is read both ways.
+fn Marks.in_value(self, label: Label) -> Bool {
+  items = split_items(label.value)
+  @in_items(items.map(item => pieces(item)), label.is_trait)
+    or label.value.chars.any(is_quoting_letter)
+      and @in_items(items.map(item => spelling.pieces(item)), label.is_trait)
+}
+
 // A note can use a mark's word in passing, so in any value but a trait's the mark has to come
 // first, or to stand alone as it does in "sacred, restricted".
-fn Marks.in_value(self, label: Label) -> Bool {
-  value = split_items(label.value).map(item => pieces(item)).join([separator])
+fn Marks.in_items(self, items: [List<Text>], is_trait: Bool) -> Bool {
+  value = items.join([separator])
   @occurrences(value).any(((start, end)) => {
     before = value[..start]
-    if label.is_trait { return not (before.last() is some("not" | "no" | "non")) }
+    if is_trait { return not (before.last() is some("not" | "no" | "non")) }
     before.all(piece => piece == quote or piece == separator)
       or is_edge(before.last_where(piece => piece != quote))
         and is_edge(value[end..].first_where(piece => piece != quote))

@@ -244,3 +244,7 @@ test "an annotation's text doesn't undo its value, or take the place of it" {
     .map(entry => entry.labels)
   expect labels.map(each => Marks.usual_and([]).found_in(each)) == [false, true, true]
 }
+
+test "a word that ends in no doesn't deny a mark, even with a letter like a quotation mark" {
+  expect xml_restricts(:in_trait, "status", "ta\u{2bd}no restricted")
+}
