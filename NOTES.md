@@ -4,6 +4,9 @@
 - Should ta stay if it has the same translation as a restricted ta:, or if both are variants of one
   word? The ticket says that the other word's own entry stays, but also that whatever was restricted
   still is. It may be the same word typed without its length mark, so it's still left out.
+- If the entry nesi [North] means "eel", and nasi has nesi written in it as a Southern variant, does the
+  South say nesi for "eel"? The ticket gives the one word all of its copies' dialects. Rule 4 wins, so
+  it reads `nesi [North] variant [North, South] of nasi`, and "eel" stays Northern.
 
 ## Rules that must always hold
 1. Nothing restricted appears anywhere: not as an entry, a meaning, a variant, a cross-reference, a
@@ -132,8 +135,7 @@
   points on to.
 - Two entries stay two. A written copy goes with the first in the file that's that word's variant in
   its dialect, or else with the first.
-- If a variant's entry names dialects, a copy's don't reach its own meanings or its other links. So it
-  may read `nesi [North] variant [North, South] of nasi`, with "eel" for the North alone.
+- If a variant's entry names dialects, a copy's don't reach its own meanings or its other links.
 - A word is a variant in the dialects that its link names, or else in its entry's, or else in those
   of the variant that it's reached through. Where those aren't the ones after its headword, its line
   says so, as in `variant [South] of nasi`.

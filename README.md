@@ -143,9 +143,8 @@ Mark these yourself. Here too nakur is restricted.
   loses its reference. A compound has to be linked as FieldWorks does it, or by `made from`. A
   relation inside a `<variant>` isn't followed. A compound or a `Dialectal Variant` stays if its
   link is broken and has no restricted spelling, or leads to an entry that's left out only because it
-  would show a restricted word.
-  If a restricted word names its variant by a headword that several entries have, and one of
-  those is restricted, the others stay, each with a line.
+  would show a restricted word. If a restricted word names its variant by a headword that several
+  entries have, and one of those is restricted, the others stay, each with a line.
   If a restricted entry has no senses, the word that its `<variant ref>` names is taken for its main
   entry, and stays.
 - **Marks** in passing, such as `highly restricted`, count only in a trait. In a note, a field, an
@@ -176,12 +175,16 @@ reaches the book unchanged, and that nothing else does.
   meaning is linked as a variant of a marked entry or meaning, even through other variants.
 - None refers by id to a marked entry, meaning or variant, or to an entry whose senses are all marked.
 - Every spelling of a marked entry or variant is a secret, unless it's in `ordinary words`, is all
-  punctuation, or is also the headword of an entry that's kept with a gloss or a definition. A
-  spelling is a form's whole text, so marking "nakur(a)" doesn't make a secret of nakur.
-- No text in the kept entries has a secret as whole words, apart from language tags and ids. Hiding
-  such an id in the broken list is only tested.
+  punctuation, or is also the headword of an entry that's kept with a gloss or a definition. That
+  word has to have the same declared letters, so ta doesn't free ta:. A spelling is a form's whole
+  text, so marking "nakur(a)" doesn't make a secret of nakur.
+- No text in the kept entries has a secret as whole words, apart from language tags, ids and a headword
+  that differs from the secret just in declared letters. A secret such as ta: is also kept out without
+  its colon, unless ta is such an ordinary word. Hiding an id in the broken list is only tested.
 - These are only tested too:
-  - recognizing a mark or a variant's link, and splitting text into words
+  - recognizing a mark or a variant's link, splitting text into words, and telling words apart by
+    their declared letters
+  - leaving out an entry whose broken link spells a secret
   - that a restricted part goes whole, and doesn't just lose its mark or its link
   - restricting duplicates, compounds, the ends of a link such as `Dialectal Variant`, and an unmarked
     copy of a marked variant
@@ -193,24 +196,29 @@ reaches the book unchanged, and that nothing else does.
 **Finder lists**
 - Every finder item names a meaning of the dictionary that has that translation, in that language. The
   translation is a gloss or a reversal, or a part of a definition if the meaning has neither there.
+  Such a part is never a placeholder.
 - Every Bislama or English gloss in the dictionary has an item, under its key word's heading. So does
-  each part of a definition that's short enough, where there's no gloss or reversal. Every Bislama or
-  English reversal is under its own text and under the main that was chosen for it, case aside.
+  each part of a definition that's short enough and isn't a placeholder, where there's no gloss or
+  reversal. Every Bislama or English reversal is under its own text and under the main that was chosen
+  for it, case aside.
 - All of a meaning's glosses and definitions are chosen for printing. So is each of those reversals,
   unless it repeats a gloss, a definition, a part of one or another reversal, case aside.
 - The headings that are found for a meaning's line in the report are just those that have an item
   for that meaning. Their order, and writing the report, are only tested.
 - Headwords that look the same have different homograph numbers, and a word's meanings have
   different numbers too.
-- These are only tested: splitting glosses and definitions, counting words, choosing key words, and
-  which headwords look the same. So are a reversal's language and main, whether it repeats a gloss,
-  and that it adds no repeated line.
+- These are only tested: splitting glosses and definitions, recognizing a placeholder, counting words,
+  choosing key words, which headwords look the same, and that a variant's copies are one word. So are
+  a reversal's language and main, whether it repeats a gloss, and that it adds no repeated line.
 
 **Dialects**
 - A meaning has its own dialects, or else its word's.
 - A variant that a finder item offers belongs to that word or that meaning. It's offered only for
-  dialects that its link has and, if the meaning names dialects, that the meaning has too. If its link
-  names dialects, it's never offered with none.
+  dialects that its links there have and, if the meaning names dialects, that the meaning has too. If
+  those links all name dialects, it's never offered with none.
+- The label that's chosen for a finder line's headword has just the meaning's dialects, less those that
+  the word lacks and that a variant is offered for. It's never left empty if the meaning has any.
+  Putting the variants first in that case is only tested.
 - Following variants, working out the dialects of each link and of a variant's own entry, and that no
   variant is missed are only tested.
 
@@ -241,9 +249,11 @@ reaches the book unchanged, and that nothing else does.
 - A second model says which entries and meanings of a random file are restricted, through marks,
   duplicates, variants and compounds, linked by id or by headword. Just those have to go, as they would
   if each had a mark.
-- Marks are tried at each place in a value and in each style of name, and near spellings with random
-  capitals, accents and hyphens.
-- Each way of linking a variant is tried with a restricted main entry, and with a restricted copy.
+- Marks are tried at each place in a value, in each style of name, and among random separators and
+  quotation marks. Near spellings are tried with random capitals, accents and hyphens.
+- Each pair of nine words that differ just in letters such as `a:` and `?` is tried with one restricted.
+- Each way of linking a variant is tried with a restricted main entry, and with a restricted copy. Each
+  kind of link is also tried broken, and writing a variant down again has to add no homograph.
 - The built program makes a book of 30,000 entries, in about 5 seconds, and its order is checked. The
   book has to be the same when every reference gives a headword. The program also follows a chain of
   10,000 restricted links, and its report on 20,000 entries with only reversals and definitions is
