@@ -1,13 +1,5 @@
 # Notes
 
-## Open questions
-- Should ta stay if it has the same translation as a restricted ta:, or if both are variants of one
-  word? The ticket says that the other word's own entry stays, but also that whatever was restricted
-  still is. It may be the same word typed without its length mark, so it's still left out.
-- If the entry nesi [North] means "eel", and nasi has nesi written in it as a Southern variant, does the
-  South say nesi for "eel"? The ticket gives the one word all of its copies' dialects. Rule 4 wins, so
-  it reads `nesi [North] variant [North, South] of nasi`, and "eel" stays Northern.
-
 ## Rules that must always hold
 1. Nothing restricted appears anywhere: not as an entry, a meaning, a variant, a cross-reference, a
    finder item, a broken reference or a line of the report.
@@ -77,6 +69,8 @@
 - A restricted word's spelling is secret, unless an unrestricted entry with the same headword is
   printed with a gloss or a definition. One that differs in a declared letter doesn't count, and nor
   does such a spelling in `ordinary words`.
+- With ta: restricted, ta is left out if it has the same translation, or if both are variants of one
+  word. It may be the same word typed without its length mark.
 - If ta: is restricted and ta is an ordinary word in one of those two ways, just ta: is secret, and
   ta:m is a longer word. Otherwise ta is secret too.
 - An entry whose whole headword differs from a restricted word just in declared letters that are
@@ -135,7 +129,9 @@
   points on to.
 - Two entries stay two. A written copy goes with the first in the file that's that word's variant in
   its dialect, or else with the first.
-- If a variant's entry names dialects, a copy's don't reach its own meanings or its other links.
+- If a variant's entry names dialects, a copy's don't reach its own meanings or its other links. So if
+  nesi [North] means "eel", and nasi has nesi written in it for the South, it reads
+  `nesi [North] variant [North, South] of nasi`, and "eel" stays Northern.
 - A word is a variant in the dialects that its link names, or else in its entry's, or else in those
   of the variant that it's reached through. Where those aren't the ones after its headword, its line
   says so, as in `variant [South] of nasi`.
