@@ -57,7 +57,7 @@ fn Copies.has(self, main: Size, forms: [Form]) -> Bool {
 fn direct_mains(entries: [Entry], restricted_aliases: Set<Text>) -> List<List<Size>> {
   var owners = Map<Text, List<Size>>()
   for at, entry in entries {
-    for id in entry.all_ids() + entry.aliases { owners.get_or_insert(id, []).push(at) }
+    for id in entry.all_ids() + entry.aliases() { owners.get_or_insert(id, []).push(at) }
   }
 
   var mains = List.filled(entries.size, List<Size>())
@@ -67,7 +67,7 @@ fn direct_mains(entries: [Entry], restricted_aliases: Set<Text>) -> List<List<Si
       named = owners.get(id) else continue
       for variant in named {
         // Such a link is taken to mean the restricted word, and not its homographs.
-        if restricted_aliases.has(id) and entries[variant].aliases.has(id) { continue }
+        if restricted_aliases.has(id) and entries[variant].aliases().has(id) { continue }
         mains[variant].push(at)
       }
     }

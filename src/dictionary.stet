@@ -102,7 +102,7 @@ pub fn compile(screened: Screened, alphabet: Alphabet) -> Dictionary {
 }
 
 fn links_to(rows: [Row]) -> Links {
-  var links = Links.new(Set.of(rows.flat_map(row => row.entry.aliases)))
+  var links = Links.new(Set.of(rows.filter_map(row => row.entry.shared_headword)))
   for at, row in rows {
     for part in parts_of(row.entry, at) { links.define(part.ids, part.place) }
   }

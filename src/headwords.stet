@@ -41,7 +41,7 @@ spec fn is_shared(name: Text, entries: [Entry]) -> Bool {
 }
 
 // Where a reference gives a headword that's nobody's id, it becomes an id of the entry that has it.
-// If several have it, it becomes an alias of each. A deleted entry's ids don't count.
+// If several have it, it's each one's shared headword. A deleted entry's ids don't count.
 pub fn as_ids(take entries: List<Entry>) -> List<Entry> {
   claim result.size == (old entries).size
   claim every at, before in old entries {
@@ -50,8 +50,7 @@ pub fn as_ids(take entries: List<Entry>) -> List<Entry> {
       before.is_deleted
         or result[at].ids.has(name)
             == (before.ids.has(name) or is_new and not is_shared(name, old entries))
-          and result[at].aliases.has(name)
-            == (before.aliases.has(name) or is_new and is_shared(name, old entries))
+          and (result[at].shared_headword == name) == (is_new and is_shared(name, old entries))
     }
   }
 
@@ -61,7 +60,7 @@ pub fn as_ids(take entries: List<Entry>) -> List<Entry> {
     if before.is_deleted {
       after.is_deleted
     } else {
-      after == Entry { ..before, ids: after.ids, aliases: after.aliases }
+      after == Entry { ..before, ids: after.ids, shared_headword: after.shared_headword }
     }
   }
 
@@ -108,18 +107,19 @@ fn targets_in(entry: Entry) -> List<Text> {
 
 fn add_name(edit entry: Entry, given: Set<Text>, holders: Map<Text, Int>) {
   if entry.is_deleted { give_up_ids(edit entry, given) }
+  entry.shared_headword = none
   word = entry.headword() else return
   if not given.has(word) { return }
-  if holders[word] > 1 { entry.aliases.push(word) } else { entry.ids.push(word) }
+  if holders[word] > 1 { entry.shared_headword = word } else { entry.ids.push(word) }
 }
 
-// They stay as aliases, since what was linked to a restricted word mustn't be printed just because
+// They're remembered, since what was linked to a restricted word mustn't be printed just because
 // that word was deleted.
 fn give_up_ids(edit entry: Entry, given: Set<Text>) {
-  entry.aliases = entry.ids.filter(id => given.has(id))
+  entry.former_ids = entry.ids.filter(id => given.has(id))
   entry.ids.retain(id => not given.has(id))
   for edit sense in entry.senses {
-    sense.aliases = sense.ids.filter(id => given.has(id))
+    sense.former_ids = sense.ids.filter(id => given.has(id))
     sense.ids.retain(id => not given.has(id))
   }
 }

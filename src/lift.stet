@@ -18,14 +18,14 @@ pub fn Form.folded(self) -> Form {
 // mark of restriction.
 pub data Label { name: Text, value: Text, is_trait: Bool = false }
 
-// A cross-reference to the entry or the sense whose id is `target`.
+// A cross-reference. `target` is its ref, which may be an id, a headword or the name of nothing.
 pub data Relation {
   kind: Text,
   target: Text,
   is_main_link: Bool = false,  // its target is one of its sense's main ids
 }
 
-// Says that an entry is a variant of the entry or the sense `target`, in these dialects if any.
+// Says that an entry is a variant of what `target` names, in these dialects if any.
 pub data MainLink { target: Text, dialects: List<Text> = [] }
 
 // Another way to say or spell an entry's word. It's written out, or is the entry named by `target`.
@@ -39,16 +39,15 @@ pub data Variant {
 pub data Example { forms: List<Form>, translations: List<Form> = [], labels: List<Label> = [] }
 
 // A heading that an editor chose for a sense. `mains` has the forms of its <main>, then those of
-// the
-// <main> inside that one, and so on.
+// the <main> inside that one, and so on.
 pub data Reversal { forms: List<Form>, mains: List<List<Form>> = [] }
 
 // A subsense follows its parent as a sense of its own. It has all of its parent's labels and main
 // ids, and its parent's dialects and word class unless it gives its own.
 pub data Sense {
   ids: List<Text> = [],
-  aliases: List<Text> = [],  // as for an entry
-  depth: Int = 0,            // how many senses it's inside
+  former_ids: List<Text> = [],  // as for an entry
+  depth: Int = 0,               // how many senses it's inside
   word_class: Text = "",
   dialects: List<Text> = [],
   glosses: List<Form> = [],
@@ -103,10 +102,12 @@ fn split_gloss(gloss: Str) -> List<Text> {
   parts.map(part => copy unicode.trim(part)).filter(part => not part.is_empty())
 }
 
+// Only headwords.stet sets `shared_headword` and `former_ids`, and it may add a headword to `ids`.
 pub data Entry {
-  ids: List<Text> = [],      // its id and its guid. headwords.stet may add its headword
-  aliases: List<Text> = [],  // what links may mean it by, though they don't lead to it
-  order: Int = 0,            // its place among the entries that are spelled the same
+  ids: List<Text> = [],           // its id and its guid
+  shared_headword: Text? = none,  // its headword, if a link gives it and another entry has it too
+  former_ids: List<Text> = [],    // if it's deleted, its ids that links now give as headwords
+  order: Int = 0,                 // its place among the entries that are spelled the same
   is_deleted: Bool = false,
   headwords: List<Form> = [],  // the citation form, or else the lexical unit
   stems: List<Form> = [],      // the lexical unit, and a citation form that gave way to it
@@ -120,6 +121,11 @@ pub data Entry {
 
 // Its own ids and its senses'.
 pub fn Entry.all_ids(self) -> List<Text> { @ids + @senses.flat_map(sense => sense.ids) }
+
+// The names that a link may mean the entry by, though it doesn't lead to the entry.
+pub fn Entry.aliases(self) -> List<Text> {
+  if @shared_headword is some(word) { @former_ids + [word] } else { @former_ids }
+}
 
 pub fn Entry.main_ids(self) -> List<Text> { @variant_of.map(link => link.target) }
 

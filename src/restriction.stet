@@ -206,8 +206,8 @@ pub fn screen(
 // The headwords that several entries have, but no two that are kept. To list a reference to one as
 // broken for that reason would show that another word was left out.
 fn no_longer_shared(entries: [Entry], kept: [Entry]) -> List<Text> {
-  holders = kept.flat_map(entry => entry.aliases).group_by(word => word)
-  shared = entries.flat_map(entry => if entry.is_deleted { [] } else { entry.aliases })
+  holders = kept.filter_map(entry => entry.shared_headword).group_by(word => word)
+  shared = entries.filter_map(entry => entry.shared_headword)
   shared.filter(word => (holders.get(word)?.size else 0) < 2)
 }
 

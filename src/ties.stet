@@ -247,9 +247,9 @@ fn parts_by_id(entries: [Entry]) -> Map<Text, List<Part>> {
 fn parts_by_alias(entries: [Entry]) -> Map<Text, List<Part>> {
   var owners = Map<Text, List<Part>>()
   for at, entry in entries {
-    for alias in entry.aliases { owners.get_or_insert(alias, []).push(Part { entry: at }) }
+    for alias in entry.aliases() { owners.get_or_insert(alias, []).push(Part { entry: at }) }
     for index, sense in entry.senses {
-      for alias in sense.aliases {
+      for alias in sense.former_ids {
         owners.get_or_insert(alias, []).push(Part { entry: at, sense: index })
       }
     }
