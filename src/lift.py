@@ -153,7 +153,8 @@ def read_example(example):
 def read_relation(relation):
     kind = attribute(relation, "type")
     shown = "made from" if kind == COMPONENT else kind or "see"
-    return Relation(shown, attribute(relation, "ref"), is_main_link(relation))
+    is_main = is_main_link(relation)
+    return Relation(shown, attribute(relation, "ref"), is_main, is_component=kind == COMPONENT and not is_main)
 
 
 def is_main_link(relation):

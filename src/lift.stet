@@ -20,9 +20,10 @@ pub data Label { name: Text, value: Text, is_trait: Bool = false }
 
 // A cross-reference. `target` is its ref, which may be an id, a headword or the name of nothing.
 pub data Relation {
-  kind: Text,
+  kind: Text,  // as it's printed
   target: Text,
   is_main_link: Bool = false,  // its target is one of its sense's main ids
+  is_component: Bool = false,  // it's FieldWorks' link from a compound to one of its parts
 }
 
 // Says that an entry is a variant of what `target` names, in these dialects if any.

@@ -163,6 +163,7 @@ test "a variant's link to its main entry is told from a compound's link to its p
     == [MainLink { target: "a" }, MainLink { target: "b", dialects: ["South"] }]
   expect entry.dialects.is_empty()
   expect entry.relations.map(relation => relation.kind) == ["made from", "synonym"]
+  expect entry.relations.map(relation => relation.is_component) == [true, false]
 }
 
 test "each name for a dialect and for a variant's link is read" {

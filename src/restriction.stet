@@ -6,7 +6,8 @@ import ./lift { Entry, Form, Sense, Variant }
 import ./marks { Marks }
 import ./secrets { Secrets, is_exempt }
 import ./spelling
-import ./ties { Part, Restricted }
+import ./parts { Part }
+import ./ties { Restricted }
 
 // Something that wasn't marked, but was left out because it has a restricted word.
 pub type Omission = entry(position: Size) | part_of(headword: Text)

@@ -1,9 +1,8 @@
 // Works out what else is restricted along with an entry or a meaning.
-import ./lift { Entry, Form, Relation, Sense, Variant }
+import ./duplicates
+import ./lift { Entry, Relation, Sense, Variant }
+import ./parts { Part }
 import ./spelling
-
-// An entry or one of its senses, by its position in the file, since it may have no id.
-pub data Part { entry: Size, sense: Size? = none }
 
 // `ties` says what each part takes with it, apart from the rest of its own entry.
 pub type Restricted {
@@ -14,9 +13,9 @@ pub type Restricted {
 
 // Nothing is restricted at first.
 pub fn Restricted.new(entries: [Entry]) -> Restricted {
-  by_alias = parts_by_alias(entries)
+  by_alias = parts.by_name(entries, part => part.aliases(entries))
   var ties = Map<Part, List<Part>>()
-  for (from, to) in duplicate_ties(entries) + link_ties(entries) + alias_ties(entries, by_alias) {
+  for (from, to) in duplicates.ties(entries) + link_ties(entries) + alias_ties(entries, by_alias) {
     ties.get_or_insert(from, []).push(to)
   }
 
@@ -121,47 +120,9 @@ pub fn Restricted.removed_from(self, at: Size, entry: Entry) -> Entry {
   Entry { ..entry, senses }
 }
 
-// Ties together the meanings of entries with one headword that share a translation or a definition.
-fn duplicate_ties(entries: [Entry]) -> List<(Part, Part)> {
-  var homographs = Map<List<Text>, List<Size>>()
-  for at, entry in entries {
-    for form in entry.headwords {
-      homographs.get_or_insert(spelling.pieces(form.text), []).push(at)
-    }
-  }
-
-  var ties = List<(Part, Part)>()
-  for _, positions in homographs {
-    if positions.size == 1 { continue }
-    for _, same in meanings_by_text(entries, positions) {
-      if same.all(part => part.entry == same[0].entry) { continue }
-
-      // In a ring, each one reaches all the others.
-      for at, part in same { ties.push((part, same[(at + 1) % same.size])) }
-    }
-  }
-
-  ties
-}
-
-fn meanings_by_text(entries: [Entry], positions: [Size]) -> Map<Form, List<Part>> {
-  var meanings = Map<Form, List<Part>>()
-  for entry in positions {
-    for index, sense in entries[entry].senses {
-      reversals = sense.reversals.flat_map(reversal => reversal.forms)
-      definitions = sense.definitions + lift.split_definitions(sense.definitions)
-      for form in sense.translations() + reversals + definitions {
-        meanings.get_or_insert(form.folded(), []).push(Part { entry, sense: index })
-      }
-    }
-  }
-
-  meanings
-}
-
 // Ties together the ends of a link between variants, and ties a compound to each of its parts.
 fn link_ties(entries: [Entry]) -> List<(Part, Part)> {
-  owners = parts_by_id(entries)
+  owners = parts.by_name(entries, part => copy part.ids(entries))
   var ties = List<(Part, Part)>()
   for (source, relation) in all_relations(entries) {
     // restriction.stet follows these, and only from the main entry to its variant.
@@ -169,9 +130,9 @@ fn link_ties(entries: [Entry]) -> List<(Part, Part)> {
     targets = owners.get(relation.target) else continue
     if names_a_variant(relation.kind) {
       for target in targets {
-        ties.extend([(source, printed_at(target, entries)), (target, printed_at(source, entries))])
+        ties.extend([(source, target.printed_at(entries)), (target, source.printed_at(entries))])
       }
-    } else if names_a_component(relation.kind) {
+    } else if names_a_component(relation) {
       for target in targets { ties.push((target, Part { entry: source.entry })) }
     }
   }
@@ -192,8 +153,8 @@ fn alias_ties(entries: [Entry], by_alias: Map<Text, List<Part>>) -> List<(Part, 
     if relation.is_main_link {
       links.push((source, relation.target))
     } else if names_a_variant(relation.kind) {
-      links.push((printed_at(source, entries), relation.target))
-    } else if names_a_component(relation.kind) {
+      links.push((source.printed_at(entries), relation.target))
+    } else if names_a_component(relation) {
       links.push((Part { entry: source.entry }, relation.target))
     }
   }
@@ -212,50 +173,17 @@ fn alias_ties(entries: [Entry], by_alias: Map<Text, List<Part>>) -> List<(Part, 
 pub fn depends_on(entry: Entry, is_chosen: fn(Text) -> Bool) -> Bool {
   relations = entry.relations + entry.senses.flat_map(sense => sense.relations)
   entry.all_main_ids().any(is_chosen) or relations.any(relation => {
-    is_chosen(relation.target)
-      and (names_a_variant(relation.kind) or names_a_component(relation.kind))
+    is_chosen(relation.target) and (names_a_variant(relation.kind) or names_a_component(relation))
   })
 }
 
-fn names_a_component(kind: Str) -> Bool { spelling.pieces(kind) == ["made", "from"] }
+fn names_a_component(relation: Relation) -> Bool {
+  relation.is_component or spelling.pieces(relation.kind) == ["made", "from"]
+}
 
 fn names_a_variant(kind: Str) -> Bool {
   words = spelling.pieces(kind) + spelling.pieces(spelling.split_before_capitals(kind))
   words.any(word => word is "variant" | "variants")
-}
-
-// The references to and from a blank sense are its word's.
-fn printed_at(part: Part, entries: [Entry]) -> Part {
-  is_blank = part.sense is some(at) and entries[part.entry].senses[at].is_blank()
-  if is_blank { Part { entry: part.entry } } else { part }
-}
-
-fn parts_by_id(entries: [Entry]) -> Map<Text, List<Part>> {
-  var owners = Map<Text, List<Part>>()
-  for at, entry in entries {
-    for id in entry.ids { owners.get_or_insert(id, []).push(Part { entry: at }) }
-    for index, sense in entry.senses {
-      for id in sense.ids {
-        owners.get_or_insert(id, []).push(Part { entry: at, sense: index })
-      }
-    }
-  }
-
-  owners
-}
-
-fn parts_by_alias(entries: [Entry]) -> Map<Text, List<Part>> {
-  var owners = Map<Text, List<Part>>()
-  for at, entry in entries {
-    for alias in entry.aliases() { owners.get_or_insert(alias, []).push(Part { entry: at }) }
-    for index, sense in entry.senses {
-      for alias in sense.former_ids {
-        owners.get_or_insert(alias, []).push(Part { entry: at, sense: index })
-      }
-    }
-  }
-
-  owners
 }
 
 // Each relation in the file, and where it's written.
