@@ -142,6 +142,14 @@ pub fn Entry.all_main_ids(self) -> List<Text> {
   @main_ids() + @pointed_ids() + @senses.flat_map(sense => sense.main_ids)
 }
 
+// The ids that go if the entry does: its own, its senses' and those of the variants that it names.
+pub fn Entry.owned_ids(self) -> List<Text> { @all_ids() + @variant_ids() }
+
+// Whether some of its senses go, and leave it none but blank ones.
+pub fn Entry.loses_every_meaning(self, goes: fn(Sense) -> Bool) -> Bool {
+  @senses.any(goes) and @senses.all(sense => goes(sense) or sense.is_blank())
+}
+
 pub fn Entry.is_printable(self) -> Bool { not @is_deleted and not @headwords.is_empty() }
 
 // The headword that it's printed under, if it can be printed.

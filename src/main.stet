@@ -7,6 +7,7 @@ import ./community { Community }
 import ./dictionary
 import ./headwords
 import ./lift { Entry, Lift }
+import ./marked
 import ./marks { Marks }
 import ./report
 import ./restriction
@@ -48,7 +49,7 @@ fn run(options: Options) {
   entries = headwords.as_ids(read_entries(options.lift.path()))
 
   // A misspelled mark would publish the words that it was meant to protect.
-  if settings.marks.first_where(mark => not restriction.is_used(mark, entries)) is some(mark) {
+  if settings.marks.first_where(mark => not marked.is_used(mark, entries)) is some(mark) {
     fail Failure { message: "nothing is marked \"{mark}\", so correct that mark or remove it" }
   }
 

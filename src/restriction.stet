@@ -3,7 +3,12 @@ import ./alphabet { Alphabet }
 import ./copies { Copies }
 import ./doubts { Doubts }
 import ./lift { Entry, Form, Sense, Variant }
+import ./marked { all_marked_ids, is_marked }
 import ./marks { Marks }
+import ./promises {
+  avoids, has_every_marked_id, has_every_variant, has_no_mark, has_variants_in, is_defined_word,
+  is_marked_spelling, is_marked_whole,
+}
 import ./secrets { Secrets, is_exempt }
 import ./spelling
 import ./parts { Part }
@@ -24,104 +29,6 @@ pub type Screened {
 
 // The entries' ids aren't screened, so ask this before printing one.
 pub fn Screened.is_secret(self, text: Str) -> Bool { @secrets.found_in(text) }
-
-spec fn has_no_mark(entry: Entry, marks: Marks) -> Bool {
-  not marks.found_in(entry.labels)
-    and every variant in entry.variants { not marks.found_in(variant.labels) }
-    and every sense in entry.senses {
-      not marks.found_in(sense.labels)
-        and every example in sense.examples { not marks.found_in(example.labels) }
-    }
-}
-
-// Whether the entry uses none of these ids as its own, as its main entry's or in a reference.
-spec fn avoids(entry: Entry, ids: Set<Text>) -> Bool {
-  every id in entry.ids { not ids.has(id) }
-    and every link in entry.variant_of { not ids.has(link.target) }
-    and every variant in entry.variants {
-      if variant.target is some(id) { not ids.has(id) }
-    }
-    and every relation in entry.relations { not ids.has(relation.target) }
-    and every sense in entry.senses {
-      every id in sense.ids { not ids.has(id) }
-        and every id in sense.main_ids { not ids.has(id) }
-        and every relation in sense.relations { not ids.has(relation.target) }
-    }
-}
-
-// Whether `ids` has the entry's ids, those of its senses, and those of the variants that it names.
-spec fn covers(ids: Set<Text>, entry: Entry) -> Bool {
-  every id in entry.ids { ids.has(id) }
-    and every sense in entry.senses {
-      every id in sense.ids { ids.has(id) }
-    }
-    and every variant in entry.variants {
-      if variant.target is some(id) { ids.has(id) }
-    }
-}
-
-spec fn has_every_marked_id(ids: Set<Text>, entries: [Entry], marks: Marks) -> Bool {
-  every entry in entries {
-    every id: Text {
-      if is_marked_id(id, entry, marks) { ids.has(id) }
-    }
-  }
-}
-
-// Whether the id is that of a marked entry, sense or variant, or of a part of a marked entry.
-spec fn is_marked_id(id: Text, entry: Entry, marks: Marks) -> Bool {
-  is_whole = is_marked_whole(entry, marks)
-  is_whole and entry.ids.has(id)
-    or any sense in entry.senses {
-      (is_whole or marks.found_in(sense.labels)) and sense.ids.has(id)
-    }
-    or any variant in entry.variants {
-      (is_whole or marks.found_in(variant.labels)) and variant.target == id
-    }
-}
-
-// Whether the entry has a mark itself, or on each of its senses.
-spec fn is_marked_whole(entry: Entry, marks: Marks) -> Bool {
-  marks.found_in(entry.labels)
-    or not entry.senses.is_empty() and every sense in entry.senses { marks.found_in(sense.labels) }
-}
-
-// Whether `ids` has the variants of all that it has, whichever end the link is written at.
-spec fn has_every_variant(ids: Set<Text>, entries: [Entry]) -> Bool {
-  every entry in entries { has_variants_in(ids, entry) }
-}
-
-spec fn has_variants_in(ids: Set<Text>, entry: Entry) -> Bool {
-  if any link in entry.variant_of { ids.has(link.target) } or any id in entry.ids { ids.has(id) } {
-    covers(ids, entry)
-  } else {
-    every sense in entry.senses {
-      if any main in sense.main_ids { ids.has(main) } {
-        every id in sense.ids { ids.has(id) }
-      }
-    }
-  }
-}
-
-// Whether the text is one of the spellings of a marked entry or of a marked variant.
-spec fn is_marked_spelling(text: Text, entry: Entry, marks: Marks) -> Bool {
-  is_marked_whole(entry, marks)
-      and (any form in entry.headwords { form.text == text }
-        or any form in entry.stems { form.text == text })
-    or any variant in entry.variants {
-      (is_marked_whole(entry, marks) or marks.found_in(variant.labels))
-        and any form in variant.forms { form.text == text }
-    }
-}
-
-// Whether the text is the headword of a kept entry that has a gloss or a definition.
-spec fn is_defined_word(text: Text, kept: [Entry]) -> Bool {
-  any entry in kept {
-    any sense in entry.senses {
-      not (sense.glosses.is_empty() and sense.definitions.is_empty())
-    } and any form in entry.headwords { form.text == text }
-  }
-}
 
 // Only a word that's listed as ordinary, or that the book gives a meaning, can free a spelling. It
 // has to be the same word, and one that differs in a declared letter frees just its own.
@@ -412,7 +319,7 @@ fn hide_chosen(entries: [Entry], is_chosen: [Bool], edit hidden: Set<Text>) {
   claim has_every_variant(hidden, entries)
 
   for at, entry in entries {
-    if is_chosen[at] { hidden.extend(owned_ids(entry)) }
+    if is_chosen[at] { hidden.extend(entry.owned_ids()) }
   }
 
   spread(entries, edit hidden)
@@ -452,64 +359,16 @@ fn without_secrets(entry: Entry, secrets: Secrets) -> Entry {
   secrets.removed_from(entry)
 }
 
-// Whether anything in the file has this mark.
-pub fn is_used(mark: Text, entries: [Entry]) -> Bool {
-  marks = Marks.only([mark])
-  entries.any(entry => {
-    marks.found_in(entry.labels)
-      or entry.variants.any(variant => marks.found_in(variant.labels))
-      or entry.senses.any(sense => {
-        marks.found_in(sense.labels)
-          or sense.examples.any(example => marks.found_in(example.labels))
-      })
-  })
-}
-
-// Marking all of an entry's meanings restricts the word itself.
-fn is_marked(entry: Entry, marks: Marks) -> Bool {
-  claim result or not is_marked_whole(entry, marks)
-
-  marks.found_in(entry.labels) or loses_every_meaning(entry, sense => marks.found_in(sense.labels))
-}
-
-fn loses_every_meaning(entry: Entry, is_hidden: fn(Sense) -> Bool) -> Bool {
-  entry.senses.any(is_hidden) and entry.senses.all(sense => is_hidden(sense) or sense.is_blank())
-}
-
-fn all_marked_ids(entries: [Entry], marks: Marks) -> Set<Text> {
-  claim has_every_marked_id(result, entries, marks)
-
-  Set.of(entries.flat_map(entry => marked_ids(entry, marks)))
-}
-
-// The ids that this entry's own marks hide.
-fn marked_ids(entry: Entry, marks: Marks) -> List<Text> {
-  claim every id: Text {
-    if is_marked_id(id, entry, marks) { result.has(id) }
-  }
-
-  if is_marked(entry, marks) { return owned_ids(entry) }
-  entry.senses.filter(sense => marks.found_in(sense.labels)).flat_map(sense => sense.ids)
-    + variant_targets(entry.variants.filter(variant => marks.found_in(variant.labels)))
-}
-
-// The ids that are hidden along with this entry.
-fn owned_ids(entry: Entry) -> List<Text> { entry.all_ids() + variant_targets(entry.variants) }
-
 fn ids_of(part: Part, entries: [Entry]) -> List<Text> {
   entry = entries[part.entry]
-  if part.sense is some(at) { entry.senses[at].ids } else { owned_ids(entry) }
-}
-
-fn variant_targets(variants: [Variant]) -> List<Text> {
-  variants.filter_map(variant => variant.target)
+  if part.sense is some(at) { entry.senses[at].ids } else { entry.owned_ids() }
 }
 
 // Whether this is the same word as something hidden: a copy with the same id, or a variant of it.
 fn is_tied(entry: Entry, hidden: Set<Text>) -> Bool {
   has_any(hidden, entry.ids)
     or has_any(hidden, entry.main_ids())
-    or loses_every_meaning(entry, sense => is_tied_sense(sense, hidden))
+    or entry.loses_every_meaning(sense => is_tied_sense(sense, hidden))
     or has_any(hidden, entry.pointed_ids())
 }
 
@@ -534,7 +393,7 @@ fn spread(entries: [Entry], edit hidden: Set<Text>) {
 fn tied_ids(entry: Entry, hidden: Set<Text>) -> List<Text> {
   claim if every id in result { hidden.has(id) } { has_variants_in(hidden, entry) }
 
-  if is_tied(entry, hidden) { return owned_ids(entry) }
+  if is_tied(entry, hidden) { return entry.owned_ids() }
   entry.senses.filter(sense => is_tied_sense(sense, hidden)).flat_map(sense => sense.ids)
 }
 

@@ -134,17 +134,6 @@ test "a reference to a meaning of an entry that's left out goes too" {
   expect screened([fish, revealing, secret_word()]) == [word("nasi")]
 }
 
-test "a mark counts as used on any part of an entry" {
-  example = Example { forms: local("lap"), labels: restricted() }
-  entry = each(
-    secret_word(),
-    Entry { variants: [Variant { labels: restricted() }] },
-    Entry { senses: [secret_sense()] },
-    Entry { senses: [Sense { examples: [example] }] },
-  )
-  expect is_used("restricted", [word("nasi"), entry]) and not is_used("tabu", [entry])
-}
-
 test "an entry that only says to see a restricted word doesn't make its spelling ordinary" {
   secret = Entry { ..secret_word(), variants: [Variant { forms: local("nikur") }] }
   fish = Entry {
