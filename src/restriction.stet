@@ -3,7 +3,7 @@ import ./alphabet { Alphabet }
 import ./copies { Copies }
 import ./doubts { Doubts }
 import ./lift { Entry, Form, Sense, Variant }
-import ./marked { all_marked_ids, is_marked }
+import ./link_kinds { Link }
 import ./marks { Marks }
 import ./promises {
   avoids, has_every_marked_id, has_every_variant, has_no_mark, has_variants_in, is_defined_word,
@@ -11,7 +11,6 @@ import ./promises {
 }
 import ./secrets { Secrets, is_exempt }
 import ./spelling
-import ./parts { Part }
 import ./ties { Restricted }
 
 // Something that wasn't marked, but was left out because it has a restricted word.
@@ -76,9 +75,10 @@ pub fn screen(
   claim keeps_marked_spellings(result, entries, marks, ordinary, alphabet)
   claim every kept in result.entries { result.secrets.are_absent_from(kept) }
 
-  var hidden = all_marked_ids(entries, marks)
-  restricted = find_restricted(entries, marks, edit hidden)
-  aliases = restricted.aliases()
+  links = List.filled_by(entries.size, at => link_kinds.links_in(entries[at], at, marks))
+  restricted = Restricted.find(entries, links, marks)
+  var hidden = restricted.ids()
+  aliases = restricted.aliases(entries)
   withheld = hidden.union(aliases)
   spellings = secret_spellings(entries, restricted, withheld, marks)
   restricted_words = Secrets.of(spellings, ordinary, alphabet)
@@ -94,7 +94,7 @@ pub fn screen(
   var shared = look_alikes(entries, restricted, restricted_words)
   loop {
     secrets = Secrets.of(spellings, ordinary + copy shared, alphabet)
-    screened = leave_out(entries, restricted, marks, hidden, secrets, copies)
+    screened = leave_out(entries, links, restricted, marks, hidden, secrets, copies)
     defined = defined_among(shared, screened.entries)
     unshared = no_longer_shared(entries, screened.entries)
     if defined == shared and unshared.all(word => hidden.has(word)) {
@@ -117,31 +117,6 @@ fn no_longer_shared(entries: [Entry], kept: [Entry]) -> List<Text> {
   holders = kept.filter_map(entry => entry.shared_headword).group_by(word => word)
   shared = entries.filter_map(entry => entry.shared_headword)
   shared.filter(word => (holders.get(word)?.size else 0) < 2)
-}
-
-// Restricts what's marked or has a hidden id, and hides the ids of what's restricted, until neither
-// finds any more.
-fn find_restricted(entries: [Entry], marks: Marks, edit hidden: Set<Text>) -> Restricted {
-  claim hidden.has_all(old hidden)
-  claim every at, entry in entries { result.has_entry(at) or not is_marked_whole(entry, marks) }
-
-  var restricted = Restricted.new(entries)
-  restricted.add_senses(entries, sense => marks.found_in(sense.labels))
-  restricted.add_entries(entries, entries.map(entry => is_marked(entry, marks)))
-  loop {
-    restricted.add_senses(entries, sense => is_tied_sense(sense, hidden))
-    restricted.add_entries(entries, entries.map(entry => is_tied(entry, hidden)))
-    reached = restricted.parts.keys().flat_map(part => ids_of(part, entries))
-    if not reached.all(id => hidden.has(id)) {
-      hidden.extend(reached)
-      continue
-    }
-
-    // This comes last, since it goes by which homographs are restricted for some other reason.
-    is_possible = restricted.possible_variants(entries, variant => marks.found_in(variant.labels))
-    if not is_possible.has(true) { return restricted }
-    restricted.add_entries(entries, is_possible)
-  }
 }
 
 fn defined_among(words: [Text], kept: [Entry]) -> List<Text> {
@@ -174,6 +149,7 @@ fn defined_words(entry: Entry) -> List<Text> {
 // Leaves out the restricted entries, and all that would show a mark, a hidden id or a secret.
 fn leave_out(
   entries: [Entry],
+  links: [List<Link>],
   restricted: Restricted,
   marks: Marks,
   restricted_ids: Set<Text>,
@@ -191,7 +167,7 @@ fn leave_out(
   claim every kept in result.entries { secrets.are_absent_from(kept) }
 
   var hidden = restricted_ids
-  is_revealing = find_revealing(entries, secrets, copies)
+  is_revealing = find_revealing(entries, links, secrets, copies)
   hide_chosen(entries, is_revealing, edit hidden)
 
   var kept = List<Entry>(), omissions = List<Omission>()
@@ -301,16 +277,21 @@ fn texts_of(forms: [Form]) -> List<Text> {
 
 // Says of each entry whether printing it would give a restricted word away. An id usually spells
 // its headword, so even a broken link can show whose variant or compound it is.
-fn find_revealing(entries: [Entry], secrets: Secrets, copies: Copies) -> List<Bool> {
+fn find_revealing(
+  entries: [Entry],
+  links: [List<Link>],
+  secrets: Secrets,
+  copies: Copies,
+) -> List<Bool> {
   claim result.size == entries.size
   claim every at, entry in entries { result[at] or secrets.are_absent_from_frame(entry) }
 
   known = Set.of(entries.flat_map(entry => if entry.is_printable() { entry.all_ids() } else { [] }))
   List.filled_by(entries.size, at => {
     entry = entries[at]
-    secrets.in_frame_of(entry)
-      or copies.has_entry(at, entry)
-      or ties.depends_on(entry, id => not known.has(id) and secrets.found_in(id))
+    secrets.in_frame_of(entry) or copies.has_entry(at, entry) or links[at].any(link => {
+      link.depends_on_target() and not known.has(link.target) and secrets.found_in(link.target)
+    })
   })
 }
 
@@ -357,11 +338,6 @@ fn without_secrets(entry: Entry, secrets: Secrets) -> Entry {
   }
 
   secrets.removed_from(entry)
-}
-
-fn ids_of(part: Part, entries: [Entry]) -> List<Text> {
-  entry = entries[part.entry]
-  if part.sense is some(at) { entry.senses[at].ids } else { entry.owned_ids() }
 }
 
 // Whether this is the same word as something hidden: a copy with the same id, or a variant of it.

@@ -1,108 +1,121 @@
-// Works out what else is restricted along with an entry or a meaning.
+// Works out all that's restricted, by following ties from what's marked.
 import ./duplicates
-import ./lift { Entry, Relation, Sense, Variant }
+import ./lift { Entry, Sense }
+import ./link_kinds { Link }
+import ./marked
+import ./marks { Marks }
 import ./parts { Part }
-import ./spelling
+import ./promises { has_every_marked_id, is_marked_whole }
 
-// `ties` says what each part takes with it, apart from the rest of its own entry.
-pub type Restricted {
-  pub readonly parts: Set<Part>,
-  ties: Map<Part, List<Part>>,
-  by_alias: Map<Text, List<Part>>,
+// Something that can be restricted. Neither case can stand for the other, since a part may have no
+// id, and a link may give an id that no part has.
+type Node = part(Part) | id(Text)
+
+// A restricted part's ids are restricted too, and so is every part that has a restricted id.
+pub type Restricted { nodes: Set<Node> }
+
+// `links` has the links that are written in each entry.
+pub fn Restricted.find(entries: [Entry], links: [List<Link>], marks: Marks) -> Restricted {
+  claim every at, entry in entries { result.has_entry(at) or not is_marked_whole(entry, marks) }
+  claim has_every_marked_id(result.ids(), entries, marks)
+
+  ties = Ties.of(entries, links)
+  var restricted = Restricted { nodes: Set() }
+  restricted.add(marked_nodes(entries, marks), ties, entries)
+
+  // These come last, since they go by which homographs are restricted for some other reason.
+  loop {
+    possible = restricted.possible_variants(ties, entries)
+    if possible.is_empty() { return restricted }
+    restricted.add(possible, ties, entries)
+  }
 }
 
-// Nothing is restricted at first.
-pub fn Restricted.new(entries: [Entry]) -> Restricted {
-  by_alias = parts.by_name(entries, part => part.aliases(entries))
-  var ties = Map<Part, List<Part>>()
-  for (from, to) in duplicates.ties(entries) + link_ties(entries) + alias_ties(entries, by_alias) {
-    ties.get_or_insert(from, []).push(to)
+fn marked_nodes(entries: [Entry], marks: Marks) -> List<Node> {
+  claim every id in marked.all_marked_ids(entries, marks) { result.has(:id(id)) }
+  claim every at, entry in entries {
+    result.has(:part(Part { entry: at })) or not is_marked_whole(entry, marks)
   }
 
-  Restricted { parts: Set(), ties, by_alias }
+  var nodes = marked.all_marked_ids(entries, marks).keys().map(id => Node.id(id))
+  for at, entry in entries {
+    if marked.is_marked(entry, marks) { nodes.push(:part(Part { entry: at })) }
+    for index, sense in entry.senses {
+      if marks.found_in(sense.labels) { nodes.push(:part(Part { entry: at, sense: index })) }
+    }
+  }
+
+  nodes
 }
 
-pub fn Restricted.has_entry(self, at: Size) -> Bool { @parts.has(Part { entry: at }) }
+fn Restricted.has(self, part: Part) -> Bool { @nodes.has(:part(part)) }
 
-pub fn Restricted.entry_count(self) -> Int { @parts.count(part => part.sense is none) }
+pub fn Restricted.has_entry(self, at: Size) -> Bool { @has(Part { entry: at }) }
+
+pub fn Restricted.entry_count(self) -> Int {
+  @nodes.count(node => node is :part(part) and part.sense is none)
+}
+
+pub fn Restricted.ids(self) -> Set<Text> {
+  claim every id: Text { result.has(id) == @nodes.has(:id(id)) }
+
+  var ids = Set<Text>()
+  for node in @nodes {
+    if node is :id(id) { ids.add(id) }
+  }
+
+  ids
+}
 
 // The aliases that may mean something restricted.
-pub fn Restricted.aliases(self) -> Set<Text> {
-  Set.of(@by_alias.filter((_, owners) => owners.any(owner => @parts.has(owner))).keys())
+pub fn Restricted.aliases(self, entries: [Entry]) -> Set<Text> {
+  var aliases = Set<Text>()
+  for node in @nodes {
+    if node is :part(part) { aliases.extend(part.aliases(entries)) }
+  }
+
+  aliases
 }
 
-// Says of each entry whether it may be a variant that's restricted through a headword that several
-// entries have. If one of those is restricted already, the link is taken to mean that one.
-pub fn Restricted.possible_variants(
-  self,
-  entries: [Entry],
-  is_marked: fn(Variant) -> Bool,
-) -> List<Bool> {
-  var is_possible = List.filled(entries.size, false)
-  if @by_alias.is_empty() { return is_possible }
-
-  var links = List<(Size, Text)>()
-  for (source, relation) in all_relations(entries) {
-    if @parts.has(source) and not relation.is_main_link and names_a_variant(relation.kind) {
-      links.push((source.entry, relation.target))
-    }
+// Removes the restricted senses of the entry at `at`.
+pub fn Restricted.removed_from(self, at: Size, entry: Entry) -> Entry {
+  var senses = List<Sense>()
+  for index, sense in entry.senses {
+    if not @has(Part { entry: at, sense: index }) { senses.push(sense) }
   }
 
-  for at, entry in entries {
-    for variant in entry.variants {
-      target = variant.target else continue
-      if @has_entry(at) or is_marked(variant) { links.push((at, target)) }
-    }
-  }
-
-  for (source, target) in links {
-    owners = @by_alias.get(target) else continue
-    others = owners.filter(owner => owner.entry != source and not entries[owner.entry].is_deleted)
-    if others.any(other => @parts.has(other)) { continue }
-    for other in others { is_possible[other.entry] = true }
-  }
-
-  is_possible
+  Entry { ..entry, senses }
 }
 
-pub fn Restricted.add_entries(edit self, entries: [Entry], is_chosen: [Bool]) {
-  claim @parts.has_all(old @parts)
-  claim every at in 0..is_chosen.size { @has_entry(at) or not is_chosen[at] }
+// Restricts the nodes, then all that goes with them, and so on.
+fn Restricted.add(edit self, start: [Node], ties: Ties, entries: [Entry]) {
+  claim @nodes.has_all(old @nodes)
+  claim every node in start { @nodes.has(node) }
 
-  for at in 0..is_chosen.size {
-    if is_chosen[at] { @add(Part { entry: at }, entries) }
-  }
-}
-
-pub fn Restricted.add_senses(edit self, entries: [Entry], is_chosen: fn(Sense) -> Bool) {
-  claim @parts.has_all(old @parts)
-
-  for at, entry in entries {
-    for index, sense in entry.senses {
-      if is_chosen(sense) { @add(Part { entry: at, sense: index }, entries) }
+  var waiting = start.filter(node => not @nodes.has(node))
+  @nodes.extend(start)
+  while waiting.pop() is some(node) {
+    for next in @taken_with(node, ties, entries) {
+      if @nodes.add(next) { waiting.push(next) }
     }
   }
 }
 
-// Restricts a part, then all that goes with it, and so on.
-fn Restricted.add(edit self, start: Part, entries: [Entry]) {
-  claim @parts.has(start) and @parts.has_all(old @parts)
-
-  var waiting: List<Part> = [start]
-  while waiting.pop() is some(part) {
-    invariant @parts.has(start) or waiting == [start]
-
-    if not @parts.add(part) { continue }
-    waiting.extend(@within_entry(part, entries[part.entry].senses))
-    if @ties.get(part) is some(tied) { waiting.extend(tied) }
+fn Restricted.taken_with(self, node: Node, ties: Ties, entries: [Entry]) -> List<Node> {
+  own = match node {
+    :id(id) => ties.owners(id).map(owner => Node.part(owner))
+    :part(part) => part.ids(entries).map(id => Node.id(id))
+      + @within_entry(part, entries[part.entry].senses).map(other => Node.part(other))
   }
+
+  if ties.takes.get(node) is some(tied) { own + tied } else { own }
 }
 
 // An entry takes its senses with it, and a sense its subsenses. The last meaning takes its entry.
 fn Restricted.within_entry(self, part: Part, senses: [Sense]) -> List<Part> {
   all = List.filled_by(senses.size, sense => Part { ..part, sense })
   at = part.sense else return all
-  if every index, sense in senses { sense.is_blank() or @parts.has(all[index]) } {
+  if every index, sense in senses { sense.is_blank() or @has(all[index]) } {
     return [Part { entry: part.entry }]
   }
 
@@ -110,93 +123,66 @@ fn Restricted.within_entry(self, part: Part, senses: [Sense]) -> List<Part> {
   all[at + 1..].first_items(next else senses.size)
 }
 
-// Removes the restricted senses of the entry at `at`.
-pub fn Restricted.removed_from(self, at: Size, entry: Entry) -> Entry {
-  var senses = List<Sense>()
-  for index, sense in entry.senses {
-    if not @parts.has(Part { entry: at, sense: index }) { senses.push(sense) }
+// The entries that may be a variant that's restricted through a headword that several entries have.
+// If one of those is restricted already, the link is taken to mean that one.
+fn Restricted.possible_variants(self, ties: Ties, entries: [Entry]) -> List<Node> {
+  var possible = Set<Node>()
+  for link in ties.unsure {
+    if not (link.is_marked or @has(link.source)) { continue }
+    others = ties.by_alias[link.target].filter(owner => {
+      owner.entry != link.source.entry and not entries[owner.entry].is_deleted
+    })
+
+    if others.any(other => @has(other)) { continue }
+    for other in others { possible.add(:part(other)) }
   }
 
-  Entry { ..entry, senses }
+  possible.keys()
 }
 
-// Ties together the ends of a link between variants, and ties a compound to each of its parts.
-fn link_ties(entries: [Entry]) -> List<(Part, Part)> {
-  owners = parts.by_name(entries, part => copy part.ids(entries))
-  var ties = List<(Part, Part)>()
-  for (source, relation) in all_relations(entries) {
-    // restriction.stet follows these, and only from the main entry to its variant.
-    if relation.is_main_link { continue }
-    targets = owners.get(relation.target) else continue
-    if names_a_variant(relation.kind) {
-      for target in targets {
-        ties.extend([(source, target.printed_at(entries)), (target, source.printed_at(entries))])
-      }
-    } else if names_a_component(relation) {
-      for target in targets { ties.push((target, Part { entry: source.entry })) }
+// What passes from one entry to another, through duplicates and links.
+data Ties {
+  by_id: Map<Text, List<Part>>,
+  by_alias: Map<Text, List<Part>>,
+  takes: Map<Node, List<Node>> = Map(),  // what goes with each node
+  unsure: List<Link> = [],               // those that would take their target, but give an alias
+}
+
+fn Ties.of(entries: [Entry], links: [List<Link>]) -> Ties {
+  var ties = Ties {
+    by_id: parts.by_name(entries, part => copy part.ids(entries)),
+    by_alias: parts.by_name(entries, part => part.aliases(entries)),
+  }
+
+  for (from, to) in duplicates.ties(entries) { ties.tie(:part(from), :part(to)) }
+  for written in links {
+    for link in written {
+      ties.tie_source_to_target(link, entries)
+      ties.tie_target_to_source(link, entries)
     }
   }
 
   ties
 }
 
-// Ties a variant or a compound to all that its link may mean by an alias. These go just one way, so
-// that a restricted word doesn't take its homographs with it.
-fn alias_ties(entries: [Entry], by_alias: Map<Text, List<Part>>) -> List<(Part, Part)> {
-  if by_alias.is_empty() { return [] }
-  var links = List<(Part, Text)>()
-  for at, entry in entries {
-    for main in entry.main_ids() + entry.pointed_ids() { links.push((Part { entry: at }, main)) }
-  }
+fn Ties.owners(self, id: Str) -> List<Part> { @by_id.get(id) else [] }
 
-  for (source, relation) in all_relations(entries) {
-    if relation.is_main_link {
-      links.push((source, relation.target))
-    } else if names_a_variant(relation.kind) {
-      links.push((source.printed_at(entries), relation.target))
-    } else if names_a_component(relation) {
-      links.push((Part { entry: source.entry }, relation.target))
-    }
-  }
+fn Ties.tie(edit self, from: Node, take to: Node) { @takes.get_or_insert(from, []).push(to) }
 
-  var ties = List<(Part, Part)>()
-  for (source, target) in links {
-    owners = by_alias.get(target) else continue
-    for owner in owners { ties.push((owner, source)) }
-  }
-
-  ties
+// Makes the link's source go with its target, and with all that it may mean by an alias.
+fn Ties.tie_source_to_target(edit self, link: Link, entries: [Entry]) {
+  lost = link.kind.at_source.at(link.source, entries) else return
+  if link.kind.joins_by_name or @by_id.has(link.target) { @tie(:id(link.target), :part(lost)) }
+  for owner in copy (@by_alias.get(link.target) else return) { @tie(:part(owner), :part(lost)) }
 }
 
-// Whether the entry has a link to a chosen id, of a kind that would pass a restriction on to the
-// entry or one of its senses.
-pub fn depends_on(entry: Entry, is_chosen: fn(Text) -> Bool) -> Bool {
-  relations = entry.relations + entry.senses.flat_map(sense => sense.relations)
-  entry.all_main_ids().any(is_chosen) or relations.any(relation => {
-    is_chosen(relation.target) and (names_a_variant(relation.kind) or names_a_component(relation))
-  })
-}
-
-fn names_a_component(relation: Relation) -> Bool {
-  relation.is_component or spelling.pieces(relation.kind) == ["made", "from"]
-}
-
-fn names_a_variant(kind: Str) -> Bool {
-  words = spelling.pieces(kind) + spelling.pieces(spelling.split_before_capitals(kind))
-  words.any(word => word is "variant" | "variants")
-}
-
-// Each relation in the file, and where it's written.
-fn all_relations(entries: [Entry]) -> List<(Part, Relation)> {
-  var relations = List<(Part, Relation)>()
-  for at, entry in entries {
-    for relation in entry.relations { relations.push((Part { entry: at }, relation)) }
-    for index, sense in entry.senses {
-      for relation in sense.relations {
-        relations.push((Part { entry: at, sense: index }, relation))
-      }
-    }
+// Makes the link's target go with its source. An alias is left to `possible_variants`, so that a
+// restricted word doesn't take its homographs with it.
+fn Ties.tie_target_to_source(edit self, link: Link, entries: [Entry]) {
+  if link.kind.at_target is :nothing { return }
+  if link.kind.joins_by_name { @tie(:part(link.source), :id(link.target)) }
+  if @by_alias.has(link.target) { @unsure.push(link) }
+  for lost in @owners(link.target).filter_map(owner => link.kind.at_target.at(owner, entries)) {
+    @tie(:part(link.source), :part(lost))
   }
-
-  relations
 }
