@@ -1,6 +1,8 @@
 // Finds restricted words where other entries spell them out, as an example sentence may.
 import ./alphabet { Alphabet, Spelling }
 import ./lift { Entry, Example, Form, Reversal, Sense, Variant }
+import ./marks { Marks }
+import ./promises { avoids, has_no_mark }
 import ./spelling
 
 // Each restricted word or phrase is filed under the first of its pieces.
@@ -182,6 +184,15 @@ spec fn Secrets.are_absent_from_reversal(self, reversal: Reversal) -> Bool {
 // Removes every other part that has a secret.
 pub fn Secrets.removed_from(self, entry: Entry) -> Entry {
   claim if @are_absent_from_frame(entry) { @are_absent_from(result) }
+
+  // It brings back nothing that was taken out for another reason.
+  claim every marks: Marks {
+    if has_no_mark(entry, marks) { has_no_mark(result, marks) }
+  }
+
+  claim every ids: Set<Text> {
+    if avoids(entry, ids) { avoids(result, ids) }
+  }
 
   Entry {
     ..entry,
