@@ -9,7 +9,7 @@ fn leave_out(
   marks: Marks,
   already_hidden: Set<Text>,
   secrets: Secrets,
-  copies: Copies,
+  variants: RestrictedVariants,
 ) -> Screened {
   proved require every at, entry in entries {
     restricted.has_entry(at) or not is_marked_whole(entry, marks)
@@ -22,7 +22,7 @@ fn leave_out(
   claim every kept in result.entries { secrets.are_absent_from(kept) }
 
   var hidden = already_hidden
-  is_revealing = find_revealing(entries, links, secrets, copies)
+  is_revealing = find_revealing(entries, links, secrets, variants)
   for at, entry in entries {
     if is_revealing[at] { hidden.extend(entry.owned_ids()) }
   }
@@ -38,7 +38,7 @@ fn leave_out(
     }
 
     (cleaned, had_secret) =
-      clean(at, restricted.removed_from(at, entry), marks, hidden, secrets, copies)
+      clean(at, restricted.removed_from(at, entry), marks, hidden, secrets, variants)
     if had_secret { omissions.push(:part_of(entry.headwords[0].text)) }
     kept.push(cleaned)
   }
@@ -60,7 +60,7 @@ fn find_revealing(
   entries: [Entry],
   links: [List<Link>],
   secrets: Secrets,
-  copies: Copies,
+  variants: RestrictedVariants,
 ) -> List<Bool> {
   claim result.size == entries.size
   claim every at, entry in entries { result[at] or secrets.are_absent_from_frame(entry) }
@@ -68,7 +68,7 @@ fn find_revealing(
   known = Set.of(entries.flat_map(entry => if entry.is_printable() { entry.all_ids() } else { [] }))
   List.filled_by(entries.size, at => {
     entry = entries[at]
-    secrets.in_frame_of(entry) or copies.has_entry(at, entry) or links[at].any(link => {
+    secrets.in_frame_of(entry) or variants.has_entry(at, entry) or links[at].any(link => {
       link.depends_on_target() and not known.has(link.target) and secrets.found_in(link.target)
     })
   })
@@ -116,7 +116,7 @@ fn clean(
   marks: Marks,
   hidden: Set<Text>,
   secrets: Secrets,
-  copies: Copies,
+  variants: RestrictedVariants,
 ) -> (Entry, Bool) {
   proved require not marks.found_in(entry.labels), secrets.are_absent_from_frame(entry)
   proved require not has_any(hidden, entry.ids), not has_any(hidden, entry.main_ids())
@@ -125,7 +125,7 @@ fn clean(
   claim secrets.are_absent_from(result.0)
 
   unmarked = public_part(entry, marks, hidden)
-  cleaned = secrets.removed_from(copies.removed_from(at, unmarked))
+  cleaned = secrets.removed_from(variants.removed_from(at, unmarked))
   has_changed = cleaned != unmarked
   (cleaned, has_changed)
 }

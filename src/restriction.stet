@@ -1,6 +1,6 @@
 // Removes what the community has restricted. The rest of the program sees only what's left.
 import ./alphabet { Alphabet }
-import ./copies { Copies }
+import ./restricted_variants { RestrictedVariants }
 import ./doubts { Doubts }
 import ./lift { Entry, Form, Sense, Variant }
 import ./link_kinds { Link }
@@ -79,27 +79,20 @@ pub fn screen(
 
   links = List.filled_by(entries.size, at => link_kinds.links_in(entries[at], at, marks))
   restricted = Restricted.find(entries, links, marks)
-  var hidden = restricted.ids()
-  aliases = restricted.aliases(entries)
-  withheld = hidden.union(aliases)
-  spellings = secret_spellings(entries, restricted, withheld, marks)
+  written = restricted_spellings(entries, restricted, marks)
+  spellings = written.flat_map(words => words)
   restricted_words = Secrets.of(spellings, ordinary, alphabet)
-  written = List.filled_by(entries.size, at => {
-    spellings_in(entries[at], restricted.has_entry(at), withheld, marks)
-  })
+  variants = RestrictedVariants.of(entries, written, restricted.aliases(entries), restricted_words)
 
-  copies = Copies.of(entries, written, aliases, restricted_words)
-
-  // A restricted spelling is an ordinary word if the book gives it a meaning. Keeping one spelling
-  // secret may take away the meaning of another, or a homograph, so this goes on until none is
-  // lost.
-  var shared = look_alikes(entries, restricted, restricted_words)
+  // A restricted spelling is freed if the book gives it a meaning. Keeping one spelling secret may
+  // take away the meaning of another, or a homograph, so this goes on until none is lost.
+  var freed = look_alikes(entries, restricted, restricted_words), hidden = restricted.ids()
   loop {
-    secrets = Secrets.of(spellings, ordinary + copy shared, alphabet)
-    screened = leave_out(entries, links, restricted, marks, hidden, secrets, copies)
-    defined = defined_among(shared, screened.entries)
-    unshared = no_longer_shared(entries, screened.entries)
-    if defined == shared and unshared.all(word => hidden.has(word)) {
+    secrets = Secrets.of(spellings, ordinary + copy freed, alphabet)
+    screened = leave_out(entries, links, restricted, marks, hidden, secrets, variants)
+    still_freed = defined_among(freed, screened.entries)
+    telltales = telltale_headwords(entries, screened.entries)
+    if still_freed == freed and telltales.all(word => hidden.has(word)) {
       prove every text in spellings { is_kept_secret(text, screened, ordinary, alphabet) }
 
       doubts =
@@ -108,14 +101,14 @@ pub fn screen(
       return Screened { ..screened, doubtful }
     }
 
-    shared = defined
-    hidden.extend(unshared)
+    freed = still_freed
+    hidden.extend(telltales)
   }
 }
 
 // The headwords that several entries have, but no two that are kept. To list a reference to one as
 // broken for that reason would show that another word was left out.
-fn no_longer_shared(entries: [Entry], kept: [Entry]) -> List<Text> {
+fn telltale_headwords(entries: [Entry], kept: [Entry]) -> List<Text> {
   holders = kept.filter_map(entry => entry.shared_headword).group_by(word => word)
   shared = entries.filter_map(entry => entry.shared_headword)
   shared.filter(word => (holders.get(word)?.size else 0) < 2)
@@ -148,28 +141,28 @@ fn defined_words(entry: Entry) -> List<Text> {
   if entry.senses.any(sense => sense.is_defined()) { texts_of(entry.headwords) } else { [] }
 }
 
-fn secret_spellings(
+// For each entry, the restricted spellings that are written in it.
+fn restricted_spellings(
   entries: [Entry],
   restricted: Restricted,
-  hidden: Set<Text>,
   marks: Marks,
-) -> List<Text> {
+) -> List<List<Text>> {
   proved require every at, entry in entries {
     restricted.has_entry(at) or not is_marked_whole(entry, marks)
   }
 
-  claim every entry in entries {
+  claim result.size == entries.size
+  claim every at, entry in entries {
     every text: Text {
-      if is_marked_spelling(text, entry, marks) { result.has(text) }
+      if is_marked_spelling(text, entry, marks) { result[at].has(text) }
     }
   }
 
-  var spellings = List<Text>()
-  for at, entry in entries {
-    spellings.extend(spellings_in(entry, restricted.has_entry(at), hidden, marks))
-  }
-
-  spellings
+  names = restricted.ids().union(restricted.aliases(entries))
+  List.filled_by(
+    entries.size,
+    at => spellings_in(entries[at], restricted.has_entry(at), names, marks),
+  )
 }
 
 fn spellings_in(entry: Entry, is_restricted: Bool, hidden: Set<Text>, marks: Marks) -> List<Text> {
