@@ -116,7 +116,8 @@ test "the book agrees with a plain model" (generated: List<Draft>) {
   public = drafts.filter(draft => not restricted.has(draft.word))
 
   settings = Community.parse("alphabet: a i n ng o t u")
-  screened = restriction.screen(Lift.parse(lift_file(drafts)), Marks.usual_and([]))
+  screened =
+    restriction.screen(Lift.parse(lift_file(drafts)), Marks.usual_and([]), [], settings.alphabet)
   compiled = dictionary.compile(screened, settings.alphabet)
   page = render(settings, compiled, settings.finders(compiled)).into_text()
   broken = report.broken_references(compiled, screened)

@@ -4,14 +4,19 @@ import ./dictionary
 import ./lift { Example, Sense, Variant }
 import ./marks { Marks }
 import ./report
-import ./restriction
+import ./restriction { Screened }
 import ./samples { english, local, restricted, sense, variant_of, word }
+
+fn odd_alphabet() -> Alphabet { Alphabet.parse("a a: k n r t u ? ʼ") }
+
+fn screen(entries: [Entry], ordinary: [Text] = []) -> Screened {
+  restriction.screen(entries, Marks.usual_and([]), ordinary, odd_alphabet())
+}
 
 // The headwords that the warnings say to check.
 fn to_check(entries: [Entry], ordinary: [Text] = []) -> List<Text> {
-  alphabet = Alphabet.parse("a a: k n r t u ? ʼ")
-  screened = restriction.screen(entries, Marks.usual_and([]), ordinary, alphabet)
-  lines = report.warnings(entries, screened, dictionary.compile(screened, alphabet), [])
+  screened = screen(entries, ordinary)
+  lines = report.warnings(entries, screened, dictionary.compile(screened, odd_alphabet()), [])
   lines.filter_map(line => {
     copy try (try line.strip_prefix("check ")).strip_suffix(": it may show a restricted word")
   })
@@ -55,7 +60,7 @@ test "an example is to be checked just if it has all of a secret's five or more 
       entries = [secret(disguised(letters, in_secret)), saying(disguised(text, in_example))]
 
       // A hyphen may leave the secret as a whole word, and then the example is left out.
-      is_printed = restriction.screen(entries, Marks.usual_and([])).omissions.is_empty()
+      is_printed = screen(entries).omissions.is_empty()
       is_near = letters != "naku" and text.contains(letters)
       expect to_check(entries).size == if is_printed and is_near { 1 } else { 0 }
     }

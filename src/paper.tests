@@ -10,15 +10,23 @@ import ./language { Language }
 import ./lift { Lift }
 import ./marks { Marks }
 import ./report
-import ./restriction
+import ./restriction { Screened }
 
 data Printed { page: Text, broken: Text, headings: Text }
 
+fn screen_file(xml: Str, community: Community) -> Screened {
+  entries = headwords.as_ids(Lift.parse(xml))
+  restriction.screen(entries, Marks.usual_and([]), community.ordinary_words, community.alphabet)
+}
+
+fn articles_of(all: [Draft]) -> List<dictionary.Article> {
+  community = Community.parse(drafts.settings)
+  dictionary.compile(screen_file(drafts.lift_file(all), community), community.alphabet).articles
+}
+
 fn print(xml: Str, settings: Str = drafts.settings) -> Printed {
   community = Community.parse(settings)
-  entries = headwords.as_ids(Lift.parse(xml))
-  screened =
-    restriction.screen(entries, Marks.usual_and([]), community.ordinary_words, community.alphabet)
+  screened = screen_file(xml, community)
   compiled = dictionary.compile(screened, community.alphabet)
   finders = community.finders(compiled)
   Printed {
@@ -653,9 +661,7 @@ test "a dialect that's named only on a link to one word is never offered for ano
     spellings: [],
   })
 
-  entries = headwords.as_ids(Lift.parse(drafts.lift_file(all)))
-  screened = restriction.screen(entries, Marks.usual_and([]))
-  for article in dictionary.compile(screened, Community.parse(drafts.settings).alphabet).articles {
+  for article in articles_of(all) {
     if article.dialects.has("New") { continue }
     expect article.variants.all(offered => not offered.dialects.has("Islet"))
   }
@@ -954,12 +960,7 @@ test "a duplicate or a copy of a restricted word stays out, even if it lacks a d
   expect read_lines(print(file, "{odd_alphabet}ordinary words: ta").page).has("ta | variant of mo")
 }
 
-fn headwords_in(all: [Draft]) -> List<Text> {
-  screened =
-    restriction.screen(headwords.as_ids(Lift.parse(drafts.lift_file(all))), Marks.usual_and([]))
-  dictionary.compile(screened, Community.parse(drafts.settings).alphabet).articles
-    .map(article => article.headword)
-}
+fn headwords_in(all: [Draft]) -> List<Text> { articles_of(all).map(article => article.headword) }
 
 test "writing a word down again, in its own entry or its main one, never makes a homograph" (
   seed: u64,

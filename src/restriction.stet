@@ -1,6 +1,5 @@
 // Removes what the community has restricted. The rest of the program sees only what's left.
 import ./alphabet { Alphabet }
-import ./restricted_variants { RestrictedVariants }
 import ./doubts { Doubts }
 import ./lift { Entry, Form, Sense, Variant }
 import ./link_kinds { Link }
@@ -9,6 +8,7 @@ import ./promises {
   avoids, has_every_marked_id, has_every_variant, has_no_mark, has_variants_in, is_defined_word,
   is_marked_spelling, is_marked_whole,
 }
+import ./restricted_variants { RestrictedVariants }
 import ./secrets { Secrets, is_exempt }
 import ./spelling
 import ./ties { Restricted }
@@ -63,12 +63,7 @@ spec fn keeps_marked_spellings(
 }
 
 // `ordinary` lists the spellings that may be printed even though a restricted entry has them too.
-pub fn screen(
-  entries: [Entry],
-  marks: Marks,
-  ordinary: [Text] = [],
-  alphabet: Alphabet = Alphabet.a_to_z(),
-) -> Screened {
+pub fn screen(entries: [Entry], marks: Marks, ordinary: [Text], alphabet: Alphabet) -> Screened {
   claim every kept in result.entries { has_no_mark(kept, marks) }
 
   claim every kept in result.entries { avoids(kept, result.hidden) }

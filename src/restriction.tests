@@ -1,15 +1,15 @@
 import ./lift { Example, MainLink, Reversal }
-import ./samples { english, local, restricted, see, sense, variant_of, word }
+import ./samples { english, local, restricted, screened, see, sense, variant_of, word }
 
-fn screened(entries: [Entry]) -> List<Entry> { screen(entries, Marks.usual_and([])).entries }
+fn kept(entries: [Entry]) -> List<Entry> { screened(entries).entries }
 
 fn secret_word() -> Entry { Entry { ..word("nakur", ["mask"]), labels: restricted() } }
 
 fn secret_sense() -> Sense { Sense { ..sense("mask"), labels: restricted() } }
 
 test "a marked entry goes, even if it has no id" {
-  expect screened([secret_word(), word("nasi")]) == [word("nasi")]
-  expect screened([Entry { ..secret_word(), ids: [], senses: [] }]).is_empty()
+  expect kept([secret_word(), word("nasi")]) == [word("nasi")]
+  expect kept([Entry { ..secret_word(), ids: [], senses: [] }]).is_empty()
 }
 
 test "references to a marked entry or its senses go" {
@@ -21,11 +21,11 @@ test "references to a marked entry or its senses go" {
     senses: [Sense { ..sense("fish"), relations: see(target) }],
   }
 
-  expect screened([fish, secret_word()]) == [word("nasi", ["fish"])]
+  expect kept([fish, secret_word()]) == [word("nasi", ["fish"])]
 }
 
 test "its variants go, however they're linked and in whatever order" {
-  expect screened([
+  expect kept([
     variant_of("c", "d"),
     Entry { ..variant_of("a", "b"), variants: [Variant { target: "c" }] },
     word("c", ["face"]),
@@ -37,7 +37,7 @@ test "its variants go, however they're linked and in whatever order" {
 
 test "an entry with no meanings goes if it names a marked entry as a variant" {
   pointer = Entry { ..word("nikur"), senses: [Sense {}], variants: [Variant { target: "nakur" }] }
-  expect screened([pointer, secret_word(), word("nasi")]) == [word("nasi")]
+  expect kept([pointer, secret_word(), word("nasi")]) == [word("nasi")]
 }
 
 test "the spelling in a link to a marked entry is restricted too" {
@@ -47,16 +47,16 @@ test "the spelling in a link to a marked entry is restricted too" {
     senses: [Sense { ..sense("fish"), examples: [Example { forms: local("ko nikur") }] }],
   }
 
-  expect screened([fish, secret_word()]) == [word("nasi", ["fish"])]
+  expect kept([fish, secret_word()]) == [word("nasi", ["fish"])]
 }
 
 test "a marked variant doesn't take its main entry with it" {
-  expect screened([word("nasi"), Entry { ..variant_of("nasi", "nesi"), labels: restricted() }])
+  expect kept([word("nasi"), Entry { ..variant_of("nasi", "nesi"), labels: restricted() }])
     == [word("nasi")]
 }
 
 test "an unmarked copy of a marked entry goes" {
-  expect screened([word("nakur", ["face"]), secret_word()]).is_empty()
+  expect kept([word("nakur", ["face"]), secret_word()]).is_empty()
 }
 
 test "a marked sense, variant or example goes alone" {
@@ -67,11 +67,11 @@ test "a marked sense, variant or example goes alone" {
     senses: [secret_sense(), Sense { ..sense("fish"), examples: [example] }],
   }
 
-  expect screened([fish, variant_of("mask", "nosi")]) == [word("nasi", ["fish"])]
+  expect kept([fish, variant_of("mask", "nosi")]) == [word("nasi", ["fish"])]
 }
 
 test "an entry goes if all of its meanings are marked" {
-  expect screened([Entry { ..word("nakur"), senses: [secret_sense(), Sense {}] }]).is_empty()
+  expect kept([Entry { ..word("nakur"), senses: [secret_sense(), Sense {}] }]).is_empty()
 }
 
 test "text that has any spelling of a restricted word goes" {
@@ -93,7 +93,7 @@ test "text that has any spelling of a restricted word goes" {
   }
 
   fish = Entry { ..word("nasi"), senses: [mentions], variants: [Variant { forms: local(text) }] }
-  result = screen([fish, secret, variant_of("nakur", "nokur")], Marks.usual_and([]))
+  result = screened([fish, secret, variant_of("nakur", "nokur")])
   expect result.entries == [word("nasi", ["fish"])] and result.omissions == [:part_of("nasi")]
 }
 
@@ -106,32 +106,29 @@ test "an entry that would give a restricted word away goes, with what leads to i
     variant_of("nakur_old", "lap"),
   )
   fish = Entry { ..word("nasi"), relations: see("lap") }
-  result = screen([fish, revealing, variant_of("lap", "lep"), secret_word()], Marks.usual_and([]))
+  result = screened([fish, revealing, variant_of("lap", "lep"), secret_word()])
   expect result.entries == [word("nasi")] and result.omissions == [:entry(1), :entry(2)]
 }
 
 test "an ordinary word that's spelled like a restricted one stays" {
   homograph = Entry { ..word("nakur", ["a nakur tree"]), ids: ["2"] }
-  expect screened([secret_word(), homograph]) == [homograph]
+  expect kept([secret_word(), homograph]) == [homograph]
 }
 
 test "a deleted entry doesn't make a restricted spelling ordinary" {
   deleted = Entry { ..word("nakur", ["tree"]), ids: ["2"], is_deleted: true }
-  expect screened([secret_word(), deleted, word("nasi", ["a nakur"])])[0].senses[0].is_blank()
+  expect kept([secret_word(), deleted, word("nasi", ["a nakur"])])[0].senses[0].is_blank()
 }
 
 test "an entry goes if each of its meanings is a copy of a marked one" {
-  result = screen(
-    [word("nikur", ["mask"]), variant_of("nakur", "nokur"), secret_word()],
-    Marks.usual_and([]),
-  )
+  result = screened([word("nikur", ["mask"]), variant_of("nakur", "nokur"), secret_word()])
   expect result.entries == [] and result.restricted_count == 3
 }
 
 test "a reference to a meaning of an entry that's left out goes too" {
   fish = Entry { ..word("nasi"), relations: see("big") }
   revealing = Entry { ..word("nakur lap", ["big"]), ids: [] }
-  expect screened([fish, revealing, secret_word()]) == [word("nasi")]
+  expect kept([fish, revealing, secret_word()]) == [word("nasi")]
 }
 
 test "an entry that only says to see a restricted word doesn't make its spelling ordinary" {
@@ -141,23 +138,20 @@ test "an entry that only says to see a restricted word doesn't make its spelling
     senses: [Sense { ..sense("fish"), examples: [Example { forms: local("ko nikur") }] }],
   }
 
-  expect screened([secret, word("nikur", ["see nakur"]), fish]) == [word("nasi", ["fish"])]
+  expect kept([secret, word("nikur", ["see nakur"]), fish]) == [word("nasi", ["fish"])]
 }
 
 test "a look-alike that's explained only by another one goes with it" {
   spellings = ["nikur", "nokur"].map(text => Variant { forms: local(text) })
   secret = Entry { ..secret_word(), variants: spellings }
-  result = screen(
-    [word("nokur", ["see nikur"]), word("nikur", ["see nakur"]), secret],
-    Marks.usual_and([]),
-  )
+  result = screened([word("nokur", ["see nikur"]), word("nikur", ["see nakur"]), secret])
   expect result.entries == [] and result.omissions == [:entry(0), :entry(1)]
 }
 
 test "a variant that's marked in its main entry goes, even if its own entry has a meaning" {
   marked = Variant { forms: local("nesi"), labels: restricted() }
   own = Entry { ..variant_of("nasi", "nesi"), senses: [sense("eel")] }
-  expect screened([Entry { ..word("nasi", ["fish"]), variants: [marked] }, own])
+  expect kept([Entry { ..word("nasi", ["fish"]), variants: [marked] }, own])
     == [word("nasi", ["fish"])]
 }
 
@@ -165,13 +159,13 @@ test "a variant whose own entry is marked isn't shown in its main entry, even if
   main = Entry { ..word("nasi", ["fish"]), variants: [Variant { forms: local("nesi") }] }
   own = Entry { ..variant_of("nasi", "nesi"), labels: restricted() }
   rope = Entry { ..word("nesi", ["rope"]), ids: ["2"] }
-  expect screened([main, own, rope]) == [word("nasi", ["fish"]), rope]
+  expect kept([main, own, rope]) == [word("nasi", ["fish"]), rope]
 }
 
 test "a copy of a restricted variant stays if its spelling is listed as ordinary" {
   main = Entry { ..word("nasi", ["fish"]), variants: [Variant { forms: local("nesi") }] }
   own = Entry { ..variant_of("nasi", "nesi"), labels: restricted() }
-  expect screen([main, own], Marks.usual_and([]), ordinary: ["nesi"]).entries == [main]
+  expect screened([main, own], ordinary: ["nesi"]).entries == [main]
 }
 
 test "a meaning that's a variant of a restricted word goes alone, with what leads to it" {
@@ -181,7 +175,7 @@ test "a meaning that's a variant of a restricted word goes alone, with what lead
   }
 
   rope = Entry { ..word("nosi"), relations: see("face") }
-  expect screened([variant_of("face", "nesi"), both, rope, secret_word()])
+  expect kept([variant_of("face", "nesi"), both, rope, secret_word()])
     == [word("nasi", ["fish"]), word("nosi")]
 }
 
@@ -194,7 +188,7 @@ test "a reversal goes whole if any form of it or of its mains has a restricted w
   )
   large = Reversal { forms: english("large"), mains: [english("size")] }
   lap = Entry { ..word("lap"), senses: [Sense { ..sense("big"), reversals: [revealing, large] }] }
-  result = screen([lap, secret_word()], Marks.usual_and([]))
+  result = screened([lap, secret_word()])
   expect result.entries[0].senses == [Sense { ..sense("big"), reversals: [large] }]
   expect result.omissions == [:part_of("lap")]
 }

@@ -4,7 +4,7 @@ import ./alphabet { Alphabet }
 import ./dictionary { Dictionary }
 import ./lift { Entry, Form, Label, MainLink, Relation, Sense }
 import ./marks { Marks }
-import ./restriction
+import ./restriction { Screened }
 
 pub fn local(text: Str) -> List<Form> { [Form { language: "qaa", text }] }
 
@@ -26,9 +26,14 @@ pub fn variant_of(main: Str, headword: Str) -> Entry {
   Entry { ..word(headword), variant_of: [MainLink { target: main }] }
 }
 
+fn sample_alphabet() -> Alphabet { Alphabet.parse("a e i k n ng o s u") }
+
+pub fn screened(entries: [Entry], ordinary: [Text] = []) -> Screened {
+  restriction.screen(entries, Marks.usual_and([]), ordinary, sample_alphabet())
+}
+
 pub fn compiled(entries: [Entry]) -> Dictionary {
-  screened = restriction.screen(entries, Marks.usual_and([]))
-  dictionary.compile(screened, Alphabet.parse("a e i k n ng o s u"))
+  dictionary.compile(screened(entries), sample_alphabet())
 }
 
 // The lines that a reader sees on a page.

@@ -3,8 +3,8 @@ import random { Rng }
 import ./drafts { Id }
 import ./headwords
 import ./lift { Lift }
-import ./marks { Marks }
 import ./restriction { Omission, Screened }
+import ./samples
 
 table Headword | text: Str | spelling: Str {
   nakur        | "nakur"   | "nakur"
@@ -201,7 +201,7 @@ fn restricted_in(items: [Item]) -> Set<Id> {
 }
 
 fn screen_items(items: [Item], ordinary: [Text] = []) -> Screened {
-  restriction.screen(headwords.as_ids(Lift.parse(to_xml(items))), Marks.usual_and([]), ordinary)
+  samples.screened(headwords.as_ids(Lift.parse(to_xml(items))), ordinary)
 }
 
 test "just what the model restricts is left out, and its entries are counted" (seed: u64) {
@@ -240,7 +240,7 @@ fn kept_of(relations: [(Text, Text, Text)]) -> List<Text> {
     "<entry id='{word}'><citation><form>{word}</form></citation>{mark}{relation}</entry>"
   })
 
-  screened = restriction.screen(Lift.parse("<lift>{entries.join("")}</lift>"), Marks.usual_and([]))
+  screened = samples.screened(Lift.parse("<lift>{entries.join("")}</lift>"))
   screened.entries.map(entry => entry.ids[0])
 }
 
@@ -284,7 +284,7 @@ fn tamat_with(link: Str, place: Str, target: Str) -> (List<Entry>, List<Omission
   inside = place.replace("#", link.replace("#", target))
   tamat = "<entry><citation><form>tamat</form></citation>{inside}</entry>"
   entries = headwords.as_ids(Lift.parse("<lift>{tamat}{secret}</lift>"))
-  screened = restriction.screen(entries, Marks.usual_and([]))
+  screened = samples.screened(entries)
   (copy screened.entries, copy screened.omissions)
 }
 
