@@ -2,6 +2,8 @@
 import unicode
 import ./spelling
 
+part declared_letters
+
 // One character with its accents, folded.
 type Symbol = Text
 
@@ -163,30 +165,4 @@ pub fn Alphabet.sort_key(self, text: Str) -> SortKey {
 pub fn Alphabet.initial(self, text: Str) -> Text {
   rank = @ranks(text).first() else return ""
   if rank < @names.size { @names[rank] } else { "{Char(u32(rank - @names.size))}" }
-}
-
-// Two texts are the same word or phrase if this is equal. Only `words` has the punctuation that's
-// part of a declared letter, so ta and ta: have the same pieces.
-pub data Spelling { pieces: List<Text>, words: List<Text> }
-
-pub fn Alphabet.spell(self, text: Str) -> Spelling {
-  claim result.pieces == spelling.pieces(text)
-
-  Spelling { pieces: spelling.pieces(text), words: @words(text) }
-}
-
-// Splits folded text at all that's neither a letter nor part of a declared one.
-fn Alphabet.words(self, text: Str) -> List<Text> {
-  symbols = @symbols(text)
-  var words: List<Text> = [""], declared_until = 0
-  for at, written in split_symbols(text, _ => true) {
-    if @first_letter(symbols[at..]) is some(letter) {
-      declared_until = max(declared_until, at + letter.symbols.size)
-    }
-
-    is_in_word = at < declared_until or written.chars.all(spelling.is_letter)
-    if is_in_word { words[words.size - 1].add(written) } else { words.push("") }
-  }
-
-  words.filter(word => not word.is_empty())
 }

@@ -16,7 +16,8 @@ pub type Doubts {
 
 // `secrets` has the restricted words that aren't also the headword of a printed entry.
 pub fn Doubts.of(take restricted_words: Secrets, secrets: [Text], ordinary: [Text]) -> Doubts {
-  long = secrets.map(word => bare(word)).filter(word => word.char_count() >= min_secret_chars)
+  long =
+    secrets.map(word => spelling.bare(word)).filter(word => word.char_count() >= min_secret_chars)
   bare_secrets = multi_search.compile(
     long.map(word => word.bytes),
     :overlapping,
@@ -41,7 +42,7 @@ fn Doubts.apply_to(self, entry: Entry) -> Bool {
 
 // Whether the text contains a bare secret, other than inside an ordinary spelling.
 fn Doubts.is_near(self, text: Str) -> Bool {
-  searched = bare(text)
+  searched = spelling.bare(text)
   var is_found = false
   @bare_secrets.each_end(searched, (end, index) => {
     if is_found { return }
@@ -65,13 +66,3 @@ fn Doubts.is_ordinary_at(self, text: Str, first: Size, last: Size) -> Bool {
 }
 
 fn word_at(text: [u8], offset: Size) -> Size { text[..offset].count(byte => byte == ' ') }
-
-// Drops case, accents and hyphens. The spaces stay, so each word keeps its position.
-fn bare(text: Str) -> Text {
-  var kept = ""
-  for c in spelling.fold(text).chars {
-    if not (spelling.is_accent(c) or c is '-' | '\u{2010}' | '\u{2011}') { kept.push_char(c) }
-  }
-
-  kept
-}

@@ -26,7 +26,7 @@ pub fn Marks.only(names: [Text]) -> Marks {
     phrases: names.map(name => read_phrase(name)).filter(phrase => not phrase.is_empty()),
     pairs: names.filter_map(name => {
       (before, after) = name.cut('=')
-      Pair { name: without_quotes(pieces(before)), value: whole_value(try after) }
+      Pair { name: without_quotes(label_pieces(before)), value: whole_value(try after) }
     }),
   }
 }
@@ -36,7 +36,9 @@ pub fn Marks.usual_and(names: [Text]) -> Marks { Marks.only(usual_marks + names)
 fn read_phrase(mark: Str) -> List<Text> {
   chars = spelling.fold(mark).char_list()
   is_quoted = chars is [first, .., last] and is_quotation_mark(first) and is_quotation_mark(last)
-  pieces(if is_quoted { unicode.trim_where(spelling.fold(mark), is_quotation_mark) } else { mark })
+  label_pieces(
+    if is_quoted { unicode.trim_where(spelling.fold(mark), is_quotation_mark) } else { mark }
+  )
 }
 
 fn without_quotes(words: [Text]) -> List<Text> { words.filter(piece => piece != quote) }
@@ -54,7 +56,7 @@ pub fn Marks.found_in(self, labels: [Label]) -> Bool {
 // A letter that looks like a quotation mark may be either, so the value is read both ways.
 fn Marks.in_value(self, label: Label) -> Bool {
   items = split_items(label.value)
-  @in_items(items.map(item => pieces(item)), label.is_trait)
+  @in_items(items.map(item => label_pieces(item)), label.is_trait)
     or label.value.chars.any(is_quoting_letter)
       and @in_items(items.map(item => spelling.pieces(item)), label.is_trait)
 }
@@ -75,9 +77,9 @@ fn Marks.in_items(self, items: [List<Text>], is_trait: Bool) -> Bool {
 fn is_edge(piece: read Text?) -> Bool { piece is none or piece == separator }
 
 fn Marks.in_name(self, name: Str, value: Str) -> Bool {
-  words = pieces(name)
+  words = label_pieces(name)
   unquoted = without_quotes(words)
-  not @occurrences(words).is_empty() and not is_no(pieces(value))
+  not @occurrences(words).is_empty() and not is_no(label_pieces(value))
     or @pairs.any(pair => pair.name == unquoted and pair.value == whole_value(value))
 }
 
@@ -123,9 +125,9 @@ fn split_items(value: Str) -> List<Text> {
   var items: List<Text> = [""]
   for at, c in chars {
     // A hyphen is typed for a dash if it's doubled, or has a space beside it.
-    is_dash = is_hyphen(c)
+    is_dash = spelling.is_hyphen(c)
       and [chars.get(at - 1), chars.get(at + 1)].any(
-        beside => beside is some(other) and (other == ' ' or is_hyphen(other))
+        beside => beside is some(other) and (other == ' ' or spelling.is_hyphen(other))
       )
     if is_dash or is_separator(c) { items.push("") }
     items[items.size - 1].push_char(c)
@@ -134,18 +136,17 @@ fn split_items(value: Str) -> List<Text> {
   items
 }
 
-fn is_hyphen(c: Char) -> Bool { c is '-' | '\u{2010}' | '\u{2011}' }
-
 fn is_separator(c: Char) -> Bool {
   match unicode.category(c) {
-    :dash_punctuation => not is_hyphen(c)
+    :dash_punctuation => not spelling.is_hyphen(c)
     :open_punctuation | :close_punctuation => not (c is '‚' | '„')
     else => c is ',' | ';' | ':' | '.' | '!' | '?' | '/' | '−' | '<' | '>' | '|' | '¦' | '‖' | '｜'
   }
 }
 
-// As spelling.pieces, but no quotation mark is part of a word.
-fn pieces(text: Str) -> List<Text> {
+// As spelling.pieces, but a letter that looks like a quotation mark is read as one, so that it
+// can't hide a mark.
+fn label_pieces(text: Str) -> List<Text> {
   spelling.pieces(unicode.split_where(text, is_quoting_letter).join(quote))
 }
 

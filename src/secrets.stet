@@ -1,5 +1,5 @@
 // Finds restricted words where other entries spell them out, as an example sentence may.
-import ./alphabet { Alphabet, Spelling }
+import ./alphabet { Alphabet, Spelling, has_word }
 import ./lift { Entry, Example, Form, Reversal, Sense, Variant }
 import ./marks { Marks }
 import ./promises { avoids, has_no_mark }
@@ -72,7 +72,7 @@ spec fn Secrets.shows(self, text: Str, secret: Spelling) -> Bool {
       spelling.pieces(text)[from..].first_items(secret.pieces.size) == secret.pieces
     }
     and (not @ordinary_pieces.has(secret.pieces)
-      or every word in secret.words { spelling.has_word(text, word) })
+      or every word in secret.words { has_word(text, word) })
 }
 
 // Only whole words count, whatever their case and the punctuation around them. That includes
@@ -97,7 +97,7 @@ fn Secrets.any_in(self, text: Str, counts: fn(Spelling) -> Bool) -> Bool {
 }
 
 fn Secrets.has_needed_letters(self, text: Str, secret: Spelling) -> Bool {
-  not @ordinary_pieces.has(secret.pieces) or secret.words.all(word => spelling.has_word(text, word))
+  not @ordinary_pieces.has(secret.pieces) or secret.words.all(word => has_word(text, word))
 }
 
 pub fn Secrets.found_in(self, text: Str) -> Bool {
@@ -107,26 +107,19 @@ pub fn Secrets.found_in(self, text: Str) -> Bool {
   @any_in(text, _ => true)
 }
 
-// A headword isn't a sentence, so if ? is a letter, the headword ta? is another word than ta.
+// As `found_in`, but a headword that differs just in declared letters has no secret.
 fn Secrets.in_headword(self, headword: Str) -> Bool {
   claim result or every secret: Spelling {
-    if @shows(headword, secret) { @is_another_word(headword, secret) }
+    if @shows(headword, secret) { @alphabet.likeness(headword, secret) is :another_word }
   }
 
-  @any_in(headword, secret => not @is_another_word(headword, secret))
-}
-
-// Whether the two differ just in declared letters that are written with punctuation or digits.
-fn Secrets.is_another_word(self, headword: Str, secret: Spelling) -> Bool {
-  @alphabet.spell(headword).words.join("") != secret.words.join("")
-    and spelling.letter_runs(headword) == spelling.letter_runs(secret.pieces.join(" "))
+  @any_in(headword, secret => @alphabet.likeness(headword, secret) is not :another_word)
 }
 
 // Whether the whole headword could be taken for a secret, and isn't listed as ordinary.
 pub fn Secrets.resemble(self, headword: Str) -> Bool {
-  @any_in(headword, secret => {
-    secret.pieces == spelling.pieces(headword) or @is_another_word(headword, secret)
-  }) and not @ordinary.has(@alphabet.spell(headword))
+  @any_in(headword, secret => @alphabet.likeness(headword, secret) is not :longer)
+    and not @ordinary.has(@alphabet.spell(headword))
 }
 
 fn Secrets.in_texts(self, texts: [Text]) -> Bool { texts.any(text => @found_in(text)) }

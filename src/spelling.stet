@@ -1,4 +1,15 @@
-// When two pieces of text count as the same spelling.
+// When two texts count as the same spelling. That depends on what's being asked:
+//
+// - `on_paper`: could a reader tell them apart? It's for homographs and a variant's copies.
+// - `fold`: are they the same but for case? It's for headings, translations and sorting.
+// - `pieces`: does one have the other's words, whatever the punctuation? It finds secrets in a
+//   text, duplicates and the names of links. marks.stet's `label_pieces` also splits at quotation
+//   marks.
+// - `Alphabet.spell`: are they the same word, counting a declared letter such as a: or ?. Only that
+//   frees a restricted spelling. It's in declared_letters.stet, with `has_word` and `likeness`.
+// - `bare`: might a speaker recognize one inside the other? It only raises a line to check.
+//
+// A ref is matched with an id or a headword exactly, by none of these.
 import unicode
 
 // Removes the differences that come from typing: case, how an accent was entered, the shape of an
@@ -40,20 +51,14 @@ pub fn pieces(text: Str) -> List<Text> {
   found
 }
 
-// Whether the text has this folded word, with no letter straight before or after it.
-pub fn has_word(text: Str, word: Str) -> Bool {
-  chars = fold(text).char_list()
-  wanted = word.char_list()
-  any at in 0..chars.size {
-    chars[at..].first_items(wanted.size) == wanted
-      and not is_letter(chars[..at].last_where(c => not is_accent(c)) else ' ')
-      and not is_letter(chars.get(at + wanted.size) else ' ')
+// Drops case, accents and hyphens. The spaces stay, so each word keeps its position.
+pub fn bare(text: Str) -> Text {
+  var kept = ""
+  for c in fold(text).chars {
+    if not (is_accent(c) or is_hyphen(c)) { kept.push_char(c) }
   }
-}
 
-// The pieces that are made of letters.
-pub fn letter_runs(text: Str) -> List<Text> {
-  pieces(text).filter(piece => piece.chars.all(is_letter))
+  kept
 }
 
 // A word that's all in capitals stays whole, so "isTABUHere" is "is TABU Here".
@@ -86,6 +91,8 @@ fn kind_of(c: Char) -> CharKind {
 pub fn is_apostrophe(c: Char) -> Bool {
   c is '\'' | '‘' | '’' | '\u{2bb}' | '\u{2bc}' | '\u{a78b}' | '\u{a78c}'
 }
+
+pub fn is_hyphen(c: Char) -> Bool { c is '-' | '\u{2010}' | '\u{2011}' }
 
 pub fn is_accent(c: Char) -> Bool {
   unicode.category(c) is :nonspacing_mark | :spacing_mark | :enclosing_mark
