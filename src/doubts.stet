@@ -1,5 +1,6 @@
 // Finds the printed entries that may show a restricted word. Only a speaker can judge those.
 import extra/multi_search { Searcher }
+import ./alphabet { Alphabet, Spelling }
 import ./lift { Entry }
 import ./secrets { Secrets }
 import ./spelling
@@ -10,12 +11,19 @@ const min_secret_chars = 5
 pub type Doubts {
   restricted_words: Secrets,
   bare_secrets: Searcher,
-  ordinary: Set<List<Text>>,  // as their pieces
+  alphabet: Alphabet,
+  ordinary_words: Set<Spelling>,  // each excuses a headword that's just that word
+  ordinary: Set<List<Text>>,  // the same as their pieces, which excuse a near spelling in a text
   longest_ordinary: Size,
 }
 
 // `secrets` has the restricted words that aren't also the headword of a printed entry.
-pub fn Doubts.of(take restricted_words: Secrets, secrets: [Text], ordinary: [Text]) -> Doubts {
+pub fn Doubts.of(
+  take restricted_words: Secrets,
+  secrets: [Text],
+  ordinary: [Text],
+  alphabet: Alphabet,
+) -> Doubts {
   long =
     secrets.map(word => spelling.bare(word)).filter(word => word.char_count() >= min_secret_chars)
   bare_secrets = multi_search.compile(
@@ -25,7 +33,15 @@ pub fn Doubts.of(take restricted_words: Secrets, secrets: [Text], ordinary: [Tex
   ) else panic("the secrets are too many to search for")
   phrases = ordinary.map(word => spelling.pieces(word))
   longest_ordinary = phrases.map(phrase => phrase.size).max() else 0
-  Doubts { restricted_words, bare_secrets, ordinary: Set.of(phrases), longest_ordinary }
+  ordinary_words = Set.of(ordinary.map(word => alphabet.spell(word)))
+  Doubts {
+    restricted_words,
+    bare_secrets,
+    alphabet,
+    ordinary_words,
+    ordinary: Set.of(phrases),
+    longest_ordinary,
+  }
 }
 
 pub fn Doubts.headwords_among(self, printed: [Entry]) -> List<Text> {
@@ -33,11 +49,15 @@ pub fn Doubts.headwords_among(self, printed: [Entry]) -> List<Text> {
 }
 
 fn Doubts.apply_to(self, entry: Entry) -> Bool {
-  entry.headwords.any(form => @restricted_words.resemble(form.text) or @is_near(form.text))
+  entry.headwords.any(form => @is_look_alike(form.text) or @is_near(form.text))
     or entry.variants.any(variant => variant.forms.any(form => @is_near(form.text)))
     or entry.senses.any(sense => {
       sense.examples.any(example => example.forms.any(form => @is_near(form.text)))
     })
+}
+
+fn Doubts.is_look_alike(self, headword: Str) -> Bool {
+  @restricted_words.could_be(headword) and not @ordinary_words.has(@alphabet.spell(headword))
 }
 
 // Whether the text contains a bare secret, other than inside an ordinary spelling.

@@ -1,5 +1,4 @@
 // Which printed entries the editors are asked to check.
-import ./alphabet { Alphabet }
 import ./dictionary
 import ./lift { Example, Sense, Variant }
 import ./marks { Marks }

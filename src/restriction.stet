@@ -90,8 +90,8 @@ pub fn screen(entries: [Entry], marks: Marks, ordinary: [Text], alphabet: Alphab
     if still_freed == freed and telltales.all(word => hidden.has(word)) {
       prove every text in spellings { is_kept_secret(text, screened, ordinary, alphabet) }
 
-      doubts =
-        Doubts.of(restricted_words, spellings.filter(word => secrets.includes(word)), ordinary)
+      still_secret = spellings.filter(word => secrets.includes(word))
+      doubts = Doubts.of(restricted_words, still_secret, ordinary, alphabet)
       doubtful = doubts.headwords_among(screened.entries)
       return Screened { ..screened, doubtful }
     }

@@ -5,27 +5,28 @@ import ./marks { Marks }
 import ./promises { avoids, has_no_mark }
 import ./spelling
 
-// Each restricted word or phrase is filed under the first of its pieces.
-pub type Secrets {
-  alphabet: Alphabet,
-  by_first_piece: Map<Text, List<Spelling>>,
-  ordinary: Set<Spelling>,
-  ordinary_pieces: Set<List<Text>>,
-}
+// A restricted word or phrase. It's usually found by its pieces alone, so ta gives ta: away. But if
+// an ordinary word has those pieces too, a text also needs this one's declared letters.
+data Secret { spelling: Spelling, needs_letters: Bool }
+
+// Each secret is filed under the first of its pieces.
+pub type Secrets { alphabet: Alphabet, by_first_piece: Map<Text, List<Secret>> }
 
 // Whether `word` is one of the secrets.
-pub spec fn Secrets.has(self, word: Str) -> Bool { @has_spelling(@alphabet.spell(word)) }
-
-spec fn Secrets.has_spelling(self, secret: Spelling) -> Bool {
-  not secret.pieces.is_empty()
-    and @by_first_piece.get(secret.pieces[0]) is some(filed)
-    and filed.has(secret)
+pub spec fn Secrets.has(self, word: Str) -> Bool {
+  @has_secret(Secret { spelling: @alphabet.spell(word), needs_letters: false })
+    or @has_look_alike(word)
 }
 
-// Whether an ordinary word has the same pieces, so that only its declared letters tell this one
-// apart.
+// Whether `word` is a secret that only its declared letters tell from an ordinary word.
 pub spec fn Secrets.has_look_alike(self, word: Str) -> Bool {
-  @ordinary_pieces.has(spelling.pieces(word))
+  @has_secret(Secret { spelling: @alphabet.spell(word), needs_letters: true })
+}
+
+spec fn Secrets.has_secret(self, secret: Secret) -> Bool {
+  not secret.spelling.pieces.is_empty()
+    and @by_first_piece.get(secret.spelling.pieces[0]) is some(filed)
+    and filed.has(secret)
 }
 
 // Whether `word` is spelled like one of `ordinary`, or is all punctuation.
@@ -44,50 +45,46 @@ pub fn Secrets.of(restricted: [Text], ordinary: [Text], alphabet: Alphabet) -> S
   }
 
   exempt = Set.of(ordinary.map(word => alphabet.spell(word)))
+  look_alikes = Set.of(ordinary.map(word => spelling.pieces(word)))
   secrets = restricted
     .map(word => alphabet.spell(word))
-    .filter(secret => not secret.pieces.is_empty() and not exempt.has(secret))
-  Secrets {
-    alphabet,
-    by_first_piece: secrets.group_by(secret => secret.pieces[0]),
-    ordinary: exempt,
-    ordinary_pieces: Set.of(ordinary.map(word => spelling.pieces(word))),
-  }
+    .filter(spelled => not spelled.pieces.is_empty() and not exempt.has(spelled))
+    .map(spelled => Secret { spelling: spelled, needs_letters: look_alikes.has(spelled.pieces) })
+  Secrets { alphabet, by_first_piece: secrets.group_by(secret => secret.spelling.pieces[0]) }
 }
 
 pub fn Secrets.includes(self, word: Str) -> Bool {
   claim result == @has(word)
 
-  secret = @alphabet.spell(word)
-  secret.pieces.first() is some(first)
+  spelled = @alphabet.spell(word)
+  spelled.pieces.first() is some(first)
     and @by_first_piece.get(first) is some(filed)
-    and filed.has(secret)
+    and filed.any(secret => secret.spelling == spelled)
 }
 
-// Whether the text has the secret's pieces in a row. If an ordinary word has those too, the text
-// also needs the secret's own letters, such as the colon of ta:.
-spec fn Secrets.shows(self, text: Str, secret: Spelling) -> Bool {
-  @has_spelling(secret)
+// Whether the text has the secret's pieces in a row, and its declared letters if it needs them.
+spec fn Secrets.shows(self, text: Str, secret: Secret) -> Bool {
+  wanted = secret.spelling.pieces
+  @has_secret(secret)
     and any from in 0..spelling.pieces(text).size {
-      spelling.pieces(text)[from..].first_items(secret.pieces.size) == secret.pieces
+      spelling.pieces(text)[from..].first_items(wanted.size) == wanted
     }
-    and (not @ordinary_pieces.has(secret.pieces)
-      or every word in secret.words { has_word(text, word) })
+    and (not secret.needs_letters or every word in secret.spelling.words { has_word(text, word) })
 }
 
 // Only whole words count, whatever their case and the punctuation around them. That includes
 // what could be a declared letter, as in "nakur?".
 fn Secrets.any_in(self, text: Str, counts: fn(Spelling) -> Bool) -> Bool {
-  claim result or every secret: Spelling { not (@shows(text, secret) and counts(secret)) }
+  claim result or every secret: Secret { not (@shows(text, secret) and counts(secret.spelling)) }
 
   if @by_first_piece.is_empty() { return false }
   pieces = spelling.pieces(text)
   for at, piece in pieces {
     filed = @by_first_piece.get(piece) else continue
     is_found = filed.any(secret => {
-      pieces[at..].first_items(secret.pieces.size) == secret.pieces
-        and @has_needed_letters(text, secret)
-        and counts(secret)
+      pieces[at..].first_items(secret.spelling.pieces.size) == secret.spelling.pieces
+        and secret.has_needed_letters_in(text)
+        and counts(secret.spelling)
     })
 
     if is_found { return true }
@@ -96,30 +93,32 @@ fn Secrets.any_in(self, text: Str, counts: fn(Spelling) -> Bool) -> Bool {
   false
 }
 
-fn Secrets.has_needed_letters(self, text: Str, secret: Spelling) -> Bool {
-  not @ordinary_pieces.has(secret.pieces) or secret.words.all(word => has_word(text, word))
+fn Secret.has_needed_letters_in(self, text: Str) -> Bool {
+  not @needs_letters or @spelling.words.all(word => has_word(text, word))
 }
 
 pub fn Secrets.found_in(self, text: Str) -> Bool {
   // No secret is missed, wherever it is in the text.
-  claim result or every secret: Spelling { not @shows(text, secret) }
+  claim result or every secret: Secret { not @shows(text, secret) }
 
   @any_in(text, _ => true)
 }
 
-// As `found_in`, but a headword that differs just in declared letters has no secret.
+// As `found_in`, but a headword that differs from a secret just in declared letters doesn't have
+// it.
 fn Secrets.in_headword(self, headword: Str) -> Bool {
-  claim result or every secret: Spelling {
-    if @shows(headword, secret) { @alphabet.likeness(headword, secret) is :another_word }
+  claim result or every secret: Secret {
+    if @shows(headword, secret) {
+      @alphabet.likeness(headword, secret.spelling) is :another_word
+    }
   }
 
   @any_in(headword, secret => @alphabet.likeness(headword, secret) is not :another_word)
 }
 
-// Whether the whole headword could be taken for a secret, and isn't listed as ordinary.
-pub fn Secrets.resemble(self, headword: Str) -> Bool {
+// Whether the whole headword could be taken for a secret.
+pub fn Secrets.could_be(self, headword: Str) -> Bool {
   @any_in(headword, secret => @alphabet.likeness(headword, secret) is not :longer)
-    and not @ordinary.has(@alphabet.spell(headword))
 }
 
 fn Secrets.in_texts(self, texts: [Text]) -> Bool { texts.any(text => @found_in(text)) }
