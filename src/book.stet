@@ -1,8 +1,9 @@
 // Lays the book out as one HTML page, to print from a browser.
 import markup
 import ./community { Community }
+import ./dialects { Alternative }
 import ./dictionary { Article, Dictionary, Meaning, Reference, Variant }
-import ./finder { Alternative, Finder, Heading, Item, Rules }
+import ./finder { Finder, Heading, Item, Rules }
 import ./language { Language }
 import ./lift { Example, Form }
 import ./links { Place }
@@ -108,8 +109,8 @@ fn item_html(dictionary: Dictionary, item: Item) -> Html {
   link = link_html(dictionary, item.place())
   details: Html =
     "{word_class_html(article.meanings[item.meaning])}{mains_html(dictionary, article)}"
-  others = finder.alternatives(dictionary, item)
-  match finder.headword_label(article.dialects, dictionary.dialects_at(item.place()), others) {
+  others = dialects.alternatives(dictionary, item.article, item.meaning)
+  match dialects.headword_label(article.dialects, dictionary.dialects_at(item.place()), others) {
     some(label) => "{link}{dialects_html(label)}{details}{alternatives_html(dictionary, others)}"
     none => {
       words = others.map(other => alternative_html(dictionary, other))
@@ -159,14 +160,8 @@ fn mains_html(dictionary: Dictionary, article: Article) -> Html {
   html
 }
 
-// `allowed` has the dialects of the meaning that they're printed under, if it names any.
 fn variants_html(dictionary: Dictionary, variants: [Variant], allowed: [Text] = []) -> Html {
-  others = variants.filter_map(variant => {
-    dialects = try finder.offered_for(variant.dialects, allowed)
-    Alternative { article: variant.article, dialects }
-  })
-
-  alternatives_html(dictionary, others)
+  alternatives_html(dictionary, dialects.offered_among(variants, allowed))
 }
 
 fn words_html(dictionary: Dictionary, label: Str, places: [Place]) -> Html {

@@ -1,7 +1,7 @@
 import unicode
-import ./lift { Entry, Form, Reversal, Sense, Variant }
+import ./lift { Entry, Form, Reversal, Sense }
 import ./report
-import ./samples { compiled, english, local, restricted, sense, variant_of, word }
+import ./samples { compiled, english, sense, word }
 
 // Writes each heading as "crab: coconut crab>nalau.1".
 fn listed(
@@ -46,40 +46,6 @@ test "a phrase is under every key word, and its own language says which words ar
   glosses = [Form { language: "bi", text: "smol fis blong rif" }]
   expect listed([Entry { ..word("nasi"), senses: [Sense { glosses }] }], :bislama)
     == ["fis", "rif", "smol"].map(key_word => "{key_word}: smol fis blong rif>nasi.1")
-}
-
-test "a variant is offered only for the meanings and dialects that have it" {
-  dictionary = compiled([
-    Entry {
-      ..word("nasi"),
-      senses: [sense("fish"), Sense { ..sense("meat"), dialects: ["North", "Hills"] }],
-      variants: [
-        Variant { forms: local("nesi"), dialects: ["South"] },
-        Variant { forms: local("nisi"), dialects: ["South", "Hills"] },
-      ],
-    },
-    variant_of("meat", "nosi"),
-    Entry { ..variant_of("nasi", "nusi"), senses: [sense("eel")] },
-  ])
-  offered = [0, 1].map(meaning => {
-    alternatives(dictionary, Item { key_word: "", translation: "", article: 0, meaning })
-      .map(other => "{dictionary.articles[other.article].headword}[{other.dialects.join(",")}]")
-      .join(" ")
-  })
-
-  expect offered == ["nesi[South] nisi[South,Hills]", "nisi[Hills] nosi[]"]
-}
-
-test "a variant of a meaning that was left out isn't offered for the word's other meanings" {
-  dictionary = compiled([
-    word("nasi", ["fish", "nakur mask"]),
-    variant_of("nakur mask", "nesi"),
-    variant_of("nesi", "nisi"),
-    Entry { ..word("nakur"), labels: restricted() },
-  ])
-  expect dictionary.articles.map(article => article.mains.size) == [0, 1, 1]
-  expect alternatives(dictionary, Item { key_word: "", translation: "", article: 0, meaning: 0 })
-    == []
 }
 
 fn reversed(gloss: Str, reversals: [Reversal]) -> List<Text> {
