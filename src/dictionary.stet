@@ -6,7 +6,7 @@ import ./links { Broken, Links, Place }
 import ./restriction { Screened }
 import ./spelling
 
-part translations, variants
+part translations, variant_links, variants
 
 pub data Reference { kind: Text, place: Place }
 
@@ -85,9 +85,13 @@ spec fn are_rising(first: Int?, second: Int?) -> Bool {
 pub fn compile(screened: Screened, alphabet: Alphabet) -> Dictionary {
   claim can_be_told_apart(result.articles)
 
-  rows = rows_for(screened.entries).sorted_by(row => {
+  entries = screened.entries
+  var rows = List.filled_by(entries.size, source => Row { entry: entries[source], source })
+  variant_links = VariantLinks.of(rows)
+  add_written_variants(edit rows, variant_links)
+  rows.sort_by(row => {
     word = headword(row.entry)
-    (alphabet.sort_key(word), spelling.on_paper(word), row.is_pointer, row.entry.order)
+    (alphabet.sort_key(word), spelling.on_paper(word), row.source is none, row.entry.order)
   })
 
   var articles = rows.map(row => article_for(row.entry))
@@ -96,9 +100,9 @@ pub fn compile(screened: Screened, alphabet: Alphabet) -> Dictionary {
     for part in parts_of(row.entry, at) { add_references(edit articles[at], part, edit links) }
   }
 
-  join_variants(rows, edit articles, edit links)
+  broken = links.broken + join_variants(rows, variant_links, edit articles)
   number_homographs(edit articles)
-  Dictionary { articles, broken: links.broken.sorted_by(broken => broken.source.article) }
+  Dictionary { articles, broken: broken.sorted_by(each => each.source.article) }
 }
 
 fn links_to(rows: [Row]) -> Links {

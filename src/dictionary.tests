@@ -241,3 +241,8 @@ test "a writing system is one word with a variant, but gives its own headword no
   expect pointers(dictionary) == "nesi[qaa-x-old,South]>nasi"
   expect dictionary.articles[0].dialects == []
 }
+
+test "a link that names no dialect has those that its variant's own headword is written with" {
+  eel = Entry { ..variant_of("nasi", "nesi"), senses: [sense("eel")], variants: [southern("nesi")] }
+  expect pointers(compiled([word("nasi", ["fish"]), eel])) == "nesi[South]>nasi"
+}

@@ -12,6 +12,11 @@ pub table Fault | explanation: Str {
 
 pub data Broken { source: Place, kind: Text, target: Text, fault: Fault }
 
+// A variant whose link leads only to other variants. `through` is the first of those.
+pub fn Broken.dead_end(source: Place, through: Str) -> Broken {
+  Broken { source, kind: "variant of", target: through, fault: :dead_end }
+}
+
 pub type Links {
   places: Map<Text, List<Place>>,
   shared_headwords: Set<Text>,
@@ -60,9 +65,4 @@ pub fn Links.resolve(edit self, source: Place, kind: Str, target: Str) -> Place?
 
   @broken.push(Broken { source, kind, target, fault })
   none
-}
-
-// Records a variant whose link leads only to other variants. `through` is the first of those.
-pub fn Links.add_dead_end(edit self, source: Place, through: Str) {
-  @broken.push(Broken { source, kind: "variant of", target: through, fault: :dead_end })
 }
