@@ -6,7 +6,7 @@ import ./links { Broken, Links, Place }
 import ./restriction { Screened }
 import ./spelling
 
-part translations, variant_links, variants
+part rows, translations, variant_links, variants
 
 pub data Reference { kind: Text, place: Place }
 

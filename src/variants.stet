@@ -1,108 +1,6 @@
 // Joins each variant's article to the main articles that have its meanings.
 part of dictionary
 
-// An article to be printed. `source` is its entry's position in the file, or none for a variant
-// that's only written out in other entries.
-data Row { entry: Entry, source: Size?, copies: List<Written> = [] }
-
-// A variant as it's written out in the entry at `source`, for one dialect or for none.
-data Written { source: Size, form: Form, dialects: List<Text>, is_writing_system: Bool = false }
-
-// `rows` has just the entries, in the file's order. Each word gets one row, however often it's
-// written.
-fn add_written_variants(edit rows: List<Row>, links: VariantLinks) {
-  var families = Families.of(rows, links)
-  for source in 0..rows.size {
-    for written in written_in(rows[source].entry, source) { families.add(written, edit rows) }
-  }
-}
-
-// Which rows are variants of which entries, before the rows are sorted.
-data Families {
-  chains: Chains,
-  variants: Map<(Size, Text), List<Member>>,  // by their main entry and their spelling
-}
-
-// A variant's row, and the dialects that its own entry's link has.
-data Member { row: Size, dialects: List<Text> = [] }
-
-fn Families.of(rows: [Row], links: VariantLinks) -> Families {
-  chains = Chains.of(rows, links)
-  var variants = Map<(Size, Text), List<Member>>()
-  for at, starts in chains.steps {
-    for step in starts.flat_map(start => chains.follow(start)) {
-      if step.place.article == at { continue }
-      member = Member { row: at, dialects: step.dialects }
-      variants.get_or_insert((step.place.article, spelled(rows[at])), []).push(member)
-    }
-  }
-
-  Families { chains, variants }
-}
-
-// Gives a written variant to the row of the same word, or else to a new one.
-fn Families.add(edit self, written: Written, edit rows: List<Row>) {
-  word = spelling.on_paper(written.form.text)
-
-  // An entry that only points on shares its variants with what it points to.
-  start = Step { place: Place { article: written.source }, dialects: [] }
-  mains = @chains.follow(start)
-  own = mains.first_where(main => main.is_to_word() and spelled(rows[main.place.article]) == word)
-  if own is some(main) {
-    edit entry = rows[main.place.article].entry
-    if not written.is_writing_system { add_dialects(edit entry.dialects, written.dialects) }
-    return
-  }
-
-  keys = mains.map(main => (main.place.article, word))
-  at = @row_among(keys, written.dialects) else rows.size
-  if at == rows.size {
-    pointer = Entry { headwords: [written.form] }
-    rows.push(Row { entry: pointer, source: none })
-  }
-
-  rows[at].copies.push(written)
-  for key in keys {
-    @variants.get_or_insert(key, []).push_unique(Member { row: at })
-  }
-}
-
-// Two entries stay two, so a copy is of the first that's a variant in its dialect, or else the
-// first.
-fn Families.row_among(self, keys: [(Size, Text)], dialects: [Text]) -> Size? {
-  var same = List<Member>()
-  for key in keys { same.extend(@variants.get(key) else continue) }
-  in_dialect = same.filter(member => member.dialects.any(each => dialects.has(each)))
-  in_dialect.map(member => member.row).min() else same.map(member => member.row).min()
-}
-
-fn spelled(row: Row) -> Text { spelling.on_paper(headword(row.entry)) }
-
-fn written_in(entry: Entry, source: Size) -> List<Written> {
-  // Some dictionaries give each dialect a writing system, so its tag is shown as a dialect is.
-  var all = entry.headwords[1..].map(form => {
-    Written { source, form, dialects: [form.language], is_writing_system: true }
-  })
-
-  for variant in entry.variants {
-    if variant.target is not none { continue }
-    for form in variant.forms {
-      if variant.dialects.is_empty() { all.push(Written { source, form, dialects: [] }) }
-      for dialect in variant.dialects { all.push(Written { source, form, dialects: [dialect] }) }
-    }
-  }
-
-  all
-}
-
-fn add_dialects(edit dialects: List<Text>, more: [Text]) {
-  for dialect in more { dialects.push_unique(dialect) }
-}
-
-fn named_or(dialects: [Text], otherwise: [Text]) -> List<Text> {
-  if dialects.is_empty() { otherwise } else { dialects }
-}
-
 // Returns the links that are broken, or that never reach a main entry.
 fn join_variants(rows: [Row], links: VariantLinks, edit articles: List<Article>) -> List<Broken> {
   chains = Chains.of(rows, links)
@@ -124,20 +22,26 @@ fn join_variants(rows: [Row], links: VariantLinks, edit articles: List<Article>)
       join(edit articles, at, place, ways, usual)
     }
 
-    // A copy in another entry says nothing of where the variant's own meanings are used.
-    edit article = articles[at]
-    if article.meanings.is_empty() and not article.dialects.is_empty() {
-      add_dialects(edit article.dialects, rows[at].copies.flat_map(written => written.dialects))
-    }
-
-    // Even a broken link says where its variant is used, but one with no dialect leaves that open.
-    if article.dialects.is_empty() and article.mains.all(main => not main.dialects.is_empty()) {
-      written = rows[at].entry.variant_of.flat_map(link => link.dialects)
-      article.dialects = Set.of(written + dialects_of(reached)).keys()
-    }
+    articles[at].dialects = dialects_after_headword(articles[at], rows[at], reached)
   }
 
   broken
+}
+
+// Where a word is used. `reached` has every step from it to its main articles, if it's a variant.
+fn dialects_after_headword(article: Article, row: Row, reached: [Step]) -> List<Text> {
+  var dialects = row.entry.dialects
+  if dialects.is_empty() {
+    // Its links say where, even the broken ones, unless one with no dialect leaves that open.
+    if article.mains.any(main => main.dialects.is_empty()) { return [] }
+    add_dialects(edit dialects, row.entry.variant_of.flat_map(link => link.dialects))
+    add_dialects(edit dialects, dialects_of(reached))
+  } else if article.meanings.is_empty() {
+    // A copy in another entry says where the variant is used, but not where its own meanings are.
+    add_dialects(edit dialects, row.copies.flat_map(written => written.dialects))
+  }
+
+  dialects
 }
 
 // Ways that name no dialect have the `usual` ones, which are those of all the links to that word.
@@ -153,3 +57,11 @@ fn join(edit articles: List<Article>, variant: Size, place: Place, ways: [Step],
 }
 
 fn dialects_of(steps: [Step]) -> List<Text> { Set.of(steps.flat_map(step => step.dialects)).keys() }
+
+fn add_dialects(edit dialects: List<Text>, more: [Text]) {
+  for dialect in more { dialects.push_unique(dialect) }
+}
+
+fn named_or(dialects: [Text], otherwise: [Text]) -> List<Text> {
+  if dialects.is_empty() { otherwise } else { dialects }
+}
