@@ -74,14 +74,20 @@ pub fn screen(entries: [Entry], marks: Marks, ordinary: [Text], alphabet: Alphab
 
   links = List.filled_by(entries.size, at => link_kinds.links_in(entries[at], at, marks))
   restricted = Restricted.find(entries, links, marks)
-  written = restricted_spellings(entries, restricted, marks)
+  var hidden = restricted.ids()
+  aliases = restricted.aliases(entries)
+  written = restricted_spellings(entries, restricted, hidden.union(aliases), marks)
   spellings = written.flat_map(words => words)
+  prove every text: Text {
+    if any entry in entries { is_marked_spelling(text, entry, marks) } { spellings.has(text) }
+  }
+
   restricted_words = Secrets.of(spellings, ordinary, alphabet)
-  variants = RestrictedVariants.of(entries, written, restricted.aliases(entries), restricted_words)
+  variants = RestrictedVariants.of(entries, written, aliases, restricted_words)
 
   // A restricted spelling is freed if the book gives it a meaning. Keeping one spelling secret may
   // take away the meaning of another, or a homograph, so this goes on until none is lost.
-  var freed = look_alikes(entries, restricted, restricted_words), hidden = restricted.ids()
+  var freed = look_alikes(entries, restricted, restricted_words)
   loop {
     secrets = Secrets.of(spellings, ordinary + copy freed, alphabet)
     screened = leave_out(entries, links, restricted, marks, hidden, secrets, variants)
@@ -136,10 +142,12 @@ fn defined_words(entry: Entry) -> List<Text> {
   if entry.senses.any(sense => sense.is_defined()) { texts_of(entry.headwords) } else { [] }
 }
 
-// For each entry, the restricted spellings that are written in it.
+// For each entry, the restricted spellings that are written in it. `names` has the ids and the
+// aliases of what's restricted.
 fn restricted_spellings(
   entries: [Entry],
   restricted: Restricted,
+  names: Set<Text>,
   marks: Marks,
 ) -> List<List<Text>> {
   proved require every at, entry in entries {
@@ -153,7 +161,6 @@ fn restricted_spellings(
     }
   }
 
-  names = restricted.ids().union(restricted.aliases(entries))
   List.filled_by(
     entries.size,
     at => spellings_in(entries[at], restricted.has_entry(at), names, marks),

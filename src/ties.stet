@@ -5,7 +5,7 @@ import ./link_kinds { Link }
 import ./marked
 import ./marks { Marks }
 import ./parts { Part }
-import ./promises { has_every_marked_id, is_marked_whole }
+import ./promises { has_every_marked_id, is_marked_id, is_marked_whole }
 
 // Something that can be restricted. Neither case can stand for the other, since a part may have no
 // id, and a link may give an id that no part has.
@@ -13,6 +13,14 @@ type Node = part(Part) | id(Text)
 
 // A restricted part's ids are restricted too, and so is every part that has a restricted id.
 pub type Restricted { nodes: Set<Node> }
+
+spec fn Restricted.has_marked_ids(self, entries: [Entry], marks: Marks) -> Bool {
+  every entry in entries {
+    every id: Text {
+      if is_marked_id(id, entry, marks) { @nodes.has(:id(id)) }
+    }
+  }
+}
 
 // `links` has the links that are written in each entry.
 pub fn Restricted.find(entries: [Entry], links: [List<Link>], marks: Marks) -> Restricted {
@@ -25,6 +33,8 @@ pub fn Restricted.find(entries: [Entry], links: [List<Link>], marks: Marks) -> R
 
   // These come last, since they go by which homographs are restricted for some other reason.
   loop {
+    invariant restricted.has_marked_ids(entries, marks)
+
     possible = restricted.possible_variants(ties, entries)
     if possible.is_empty() { return restricted }
     restricted.add(possible, ties, entries)
@@ -32,7 +42,12 @@ pub fn Restricted.find(entries: [Entry], links: [List<Link>], marks: Marks) -> R
 }
 
 fn marked_nodes(entries: [Entry], marks: Marks) -> List<Node> {
-  claim every id in marked.all_marked_ids(entries, marks) { result.has(:id(id)) }
+  claim every entry in entries {
+    every id: Text {
+      if is_marked_id(id, entry, marks) { result.has(:id(id)) }
+    }
+  }
+
   claim every at, entry in entries {
     result.has(:part(Part { entry: at })) or not is_marked_whole(entry, marks)
   }
@@ -57,14 +72,11 @@ pub fn Restricted.entry_count(self) -> Int {
 }
 
 pub fn Restricted.ids(self) -> Set<Text> {
-  claim every id: Text { result.has(id) == @nodes.has(:id(id)) }
-
-  var ids = Set<Text>()
-  for node in @nodes {
-    if node is :id(id) { ids.add(id) }
+  claim every id: Text {
+    if @nodes.has(:id(id)) { result.has(id) }
   }
 
-  ids
+  Set.of(@nodes.keys().filter_map(node => if node is :id(id) { copy id } else { none }))
 }
 
 // The aliases that may mean something restricted.
