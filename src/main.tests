@@ -1,5 +1,10 @@
 // These tests run the real main, and the real Python, on a simulated machine.
 import server/scenarios { CommandResult, check_all_or_nothing, read_file, run_command, write_file }
+import ./lift_xml {
+  components_xml, defined_entry_xml, defined_sense_xml, definition_xml, dialects_xml, entry_xml,
+  example_xml, form_xml, main_xml, mark_xml, marked_entry_xml, relation_xml, reversal_xml,
+  sense_xml, trait_xml, variant_xml,
+}
 import ./samples { visible_lines }
 
 const command = "words.lift --settings settings --out book.html"
@@ -129,19 +134,12 @@ test "the usual marks restrict, whether or not the community has its own" with s
   })
 }
 
-fn entry_xml(headword: Str, inside: Str) -> Text {
-  "<entry id='{headword}'><lexical-unit><form><text>{headword}</text></form></lexical-unit>{inside}</entry>"
-}
-
-fn sense_xml(word_class: Str, language: Str, gloss: Str) -> Text {
-  "<sense><grammatical-info value='{word_class}'/><gloss lang='{language}'><text>{gloss}</text></gloss></sense>"
-}
-
 test "each finder list sorts a pair of its own as one letter, and has its own small words"
     with scenarios {
   (language, tag) = each(("bislama", "bi"), ("english", "en"))
   with_tool(() => {
-    senses = sense_xml("n", tag, "nga; a nga; a nu ko") + sense_xml("v", tag, "Nga; nu")
+    senses = sense_xml("nga; a nga; a nu ko", "<grammatical-info value='n'/>", language: tag)
+      + sense_xml("Nga; nu", "<grammatical-info value='v'/>", language: tag)
     write_file("words.lift", "<lift>{entry_xml("ta", senses)}</lift>")
     write_file(
       "settings",
@@ -161,7 +159,7 @@ test "each reference keeps its kind, and each broken one has a line of its own" 
     relations = [("synonym", "nu"), ("antonym", "ta"), ("see", "u"), ("see", "x&#x9b;")].map(
       ((kind, id)) => "<relation type='{kind}' ref='{id}'/>"
     )
-    others = ["nu", "ta", "u", "u"].map(headword => entry_xml(headword, ""))
+    others = ["nu", "ta", "u", "u"].map(headword => entry_xml(headword))
     write_file("words.lift", "<lift>{entry_xml("a", relations.join(""))}{others.join("")}</lift>")
     write_file("settings", "alphabet: a n t u")
     expect run_command(command).stdout.lines() == [
@@ -201,15 +199,9 @@ test "whatever fails, the book is the old one or the new one" with scenarios {
   })
 }
 
-fn gloss_xml(gloss: Str, inside: Str = "") -> Text {
-  "<sense><gloss lang='en'><text>{gloss}</text></gloss>{inside}</sense>"
-}
-
-fn trait_xml(name: Str, value: Str) -> Text { "<trait name='{name}' value='{value}'/>" }
-
 // It has a broken reference, so the broken list shows whether it's printed.
-fn word_xml(headword: Str, gloss: Str, inside: Str = "") -> Text {
-  entry_xml(headword, "{inside}<relation type='see' ref='gone'/>{gloss_xml(gloss)}")
+fn word_xml(headword: Str, gloss: Str, inside: Str = "", id: Str? = none) -> Text {
+  entry_xml(headword, inside + relation_xml("see", "gone") + sense_xml(gloss), id)
 }
 
 fn write_inputs(entries: [Text], more_settings: Str = "") {
@@ -271,18 +263,11 @@ test "a name and a value that no label has stop the book" with scenarios {
   })
 }
 
-fn marked(headword: Str, gloss: Str, inside: Str = "") -> Text {
-  entry_xml(headword, trait_xml("restricted", "true") + inside + gloss_xml(gloss))
-}
-
-// Gives an entry an id that isn't its headword.
-fn as_copy(entry: Str) -> Text { entry.replace("<entry id='", "<entry id='copy of ") }
-
 test "an unmarked duplicate is restricted, and so its spelling is secret" with scenarios {
   with_tool(() => {
     write_inputs([
-      marked("nakur", "mask; spirit"),
-      as_copy(word_xml("nakur", "Mask")),
+      marked_entry_xml("nakur", "mask; spirit"),
+      word_xml("nakur", "Mask", id: "copy of nakur"),
       word_xml("nakur lap", "big mask"),
       word_xml("ngai", "tree"),
     ])
@@ -292,22 +277,23 @@ test "an unmarked duplicate is restricted, and so its spelling is secret" with s
 
 test "a duplicate's other meanings stay" with scenarios {
   with_tool(() => {
-    senses = gloss_xml("mask", "<relation type='see' ref='lost'/>")
-      + gloss_xml("drum", "<relation type='see' ref='gone'/>")
-    write_inputs([marked("nakur", "mask"), as_copy(entry_xml("nakur", senses))])
+    senses = sense_xml("mask", "<relation type='see' ref='lost'/>")
+      + sense_xml("drum", "<relation type='see' ref='gone'/>")
+    write_inputs([
+      marked_entry_xml("nakur", "mask"),
+      entry_xml("nakur", senses, id: "copy of nakur"),
+    ])
     expect_book(["nakur"], restricted: 1)
     expect not book_lines().any(line => line.contains("mask"))
     expect run_command(command).stderr.contains("check nakur: it may show a restricted word")
   })
 }
 
-fn relation_xml(kind: Str, target: Str) -> Text { "<relation type='{kind}' ref='{target}'/>" }
-
 test "a link that's named as a variant's restricts both of its ends" with scenarios {
   with_tool(() => {
     south = trait_xml("dialect", "South")
     write_inputs([
-      marked("nakur", "mask", relation_xml("Dialectal Variant", "nikur")),
+      marked_entry_xml("nakur", "mask", relation_xml("Dialectal Variant", "nikur")),
       word_xml("nikur", "mask", south),
       word_xml("nokur", "mask", relation_xml("variant", "nakur")),
       word_xml("ngai", "tree", relation_xml("Dialectal Variant", "ngei")),
@@ -318,19 +304,14 @@ test "a link that's named as a variant's restricts both of its ends" with scenar
   })
 }
 
-fn compound_of(parts: [Text]) -> Text {
-  kind = trait_xml("complex-form-type", "Compound")
-  parts.map(part => "<relation type='_component-lexeme' ref='{part}'>{kind}</relation>").join("")
-}
-
 test "a restricted word's compound is restricted, but not its other parts" with scenarios {
   with_tool(() => {
     write_inputs([
-      marked("nakur", "mask"),
-      word_xml("nakurlap", "big mask", compound_of(["nakur", "lap"])),
+      marked_entry_xml("nakur", "mask"),
+      word_xml("nakurlap", "big mask", components_xml(["nakur", "lap"])),
       word_xml("lap", "big"),
       word_xml("ngai", "tree"),
-      word_xml("ngailap", "banyan", compound_of(["ngai", "lap"])),
+      word_xml("ngailap", "banyan", components_xml(["ngai", "lap"])),
     ])
     expect_book(["lap", "ngai", "ngailap"], restricted: 2)
   })
@@ -339,8 +320,8 @@ test "a restricted word's compound is restricted, but not its other parts" with 
 test "an example with a near spelling is printed, and the editors are told" with scenarios {
   with_tool(() => {
     example = "<example><form><text>Ná-kurku i lap.</text></form></example>"
-    lap = word_xml("lap", "big").replace("</sense>", "{example}</sense>")
-    write_inputs([marked("nakur", "mask"), lap, word_xml("ngai", "tree")])
+    lap = entry_xml("lap", relation_xml("see", "gone") + sense_xml("big", example))
+    write_inputs([marked_entry_xml("nakur", "mask"), lap, word_xml("ngai", "tree")])
     expect_book(["lap", "ngai"], restricted: 1)
     expect book_lines().has("lap Eng big • Ná-kurku i lap.")
     expect run_command(command).stderr.lines() == [
@@ -350,21 +331,12 @@ test "an example with a near spelling is printed, and the editors are told" with
   })
 }
 
-fn form_xml(language: Str, text: Str) -> Text {
-  "<form lang='{language}'><text>{text}</text></form>"
-}
-
-// Its type is always English, since only the form's language counts.
-fn reversal_xml(language: Str, text: Str, inside: Str = "") -> Text {
-  "<reversal type='en'>{form_xml(language, text)}{inside}</reversal>"
-}
-
 test "a duplicate is found by its reversal" with scenarios {
   with_tool(() => {
-    carving = gloss_xml("k.o.carving", reversal_xml("en", "Mask"))
+    carving = sense_xml("k.o.carving", reversal_xml("en", "Mask"))
     write_inputs([
-      marked("nakur", "mask"),
-      as_copy(entry_xml("nakur", relation_xml("see", "gone") + carving)),
+      marked_entry_xml("nakur", "mask"),
+      entry_xml("nakur", relation_xml("see", "gone") + carving, id: "copy of nakur"),
       word_xml("ngai", "tree"),
     ])
     expect_book(["ngai"], restricted: 2)
@@ -394,22 +366,10 @@ test "the report has both lists even if there are no meanings" with scenarios {
 
 test "the report has a finder's own order, and no control characters" with scenarios {
   with_tool(() => {
-    sense = gloss_xml("nga nu", reversal_xml("en", "o&#x9b;"))
+    sense = sense_xml("nga nu", reversal_xml("en", "o&#x9b;"))
     write_inputs([entry_xml("ta", sense)], "english alphabet: a n ng o u")
     expect run_with_headings().stdout.lines().last() == "ta: nu | nga | o\u{fffd}"
   })
-}
-
-fn main_xml(language: Str, text: Str, inside: Str = "") -> Text {
-  "<main>{form_xml(language, text)}{inside}</main>"
-}
-
-fn definition_xml(language: Str, text: Str) -> Text {
-  "<definition>{form_xml(language, text)}</definition>"
-}
-
-fn defined_xml(headword: Str, english: Str, inside: Str = "") -> Text {
-  entry_xml(headword, "<sense>{definition_xml("en", english)}{inside}</sense>")
 }
 
 test "a reversal is filed whole, in its form's language" with scenarios {
@@ -419,9 +379,9 @@ test "a reversal is filed whole, in its form's language" with scenarios {
       + reversal_xml("bi", "krab kokonas")
       + reversal_xml("fr", "crabe")
     write_inputs([
-      entry_xml("nabang", gloss_xml("k.o.tree", banyan)),
-      entry_xml("m̃atu", gloss_xml("crab", crabs)),
-      entry_xml("kape", gloss_xml("mud crab", reversal_xml("en", "crab; shellfish"))),
+      entry_xml("nabang", sense_xml("k.o.tree", banyan)),
+      entry_xml("m̃atu", sense_xml("crab", crabs)),
+      entry_xml("kape", sense_xml("mud crab", reversal_xml("en", "crab; shellfish"))),
     ])
     expect run_with_headings().stdout.lines() == [
       "Broken cross-references: 0",
@@ -443,9 +403,9 @@ test "a reversal is also under its deepest main, unless its sense has nothing el
     banyan = reversal_xml("en", "banyan", main_xml("en", "fig", main_xml("en", "Tree")))
     canoe = "<sense>{reversal_xml("en", "canoe")}</sense>"
     write_inputs([
-      entry_xml("nabang", gloss_xml("strangler", banyan)),
-      entry_xml("ngai", gloss_xml("tree", reversal_xml("en", "Tree")) + canoe),
-      entry_xml("nasi", gloss_xml("k.o.fish", reversal_xml("en", "mullet", main_xml("bi", "fis")))),
+      entry_xml("nabang", sense_xml("strangler", banyan)),
+      entry_xml("ngai", sense_xml("tree", reversal_xml("en", "Tree")) + canoe),
+      entry_xml("nasi", sense_xml("k.o.fish", reversal_xml("en", "mullet", main_xml("bi", "fis")))),
     ])
     expect run_with_headings().stdout.lines() == [
       "Broken cross-references: 0",
@@ -467,15 +427,15 @@ test "a short definition is filed in a language that has no gloss" with scenario
   with_tool(() => {
     journey = definition_xml("bi", "kambak long ples afta long wan longfala rod")
     write_inputs([
-      defined_xml("poe", "Pig.", definition_xml("bi", "pig")),
-      defined_xml("muli", "to go back; to come home again after a long journey", journey),
-      as_copy(defined_xml("muli", "a kind of orange (with a thick green skin).")),
-      defined_xml(
+      defined_entry_xml("poe", "Pig.", definition_xml("bi", "pig")),
+      defined_entry_xml("muli", "to go back; to come home again after a long journey", journey),
+      defined_entry_xml("muli", "a kind of orange (with a thick green skin).", id: "copy of muli"),
+      defined_entry_xml(
         "nu",
         "fresh stream",
         "<gloss lang='en'>water</gloss>" + definition_xml("bi", "wota blong dring"),
       ),
-      defined_xml("waka", "a canoe with a sail"),
+      defined_entry_xml("waka", "a canoe with a sail"),
     ])
     result = run_with_headings()
     expect result.stdout.lines() == [
@@ -501,12 +461,12 @@ test "a short definition is filed in a language that has no gloss" with scenario
 test "the report follows the broken list, and has subsenses and meanings with only an example"
     with scenarios {
   with_tool(() => {
-    south = "<variant>{form_xml("qaa", "ngei")}{trait_xml("dialect", "South")}</variant>"
+    south = variant_xml("ngei", ["South"])
     firewood = "<subsense><gloss lang='en'>firewood</gloss></subsense>"
-    tree = gloss_xml("tree", "<gloss lang='bi'>tri</gloss>{relation_xml("see", "gone")}{firewood}")
+    tree = sense_xml("tree", "<gloss lang='bi'>tri</gloss>{relation_xml("see", "gone")}{firewood}")
     write_inputs(
       [
-        defined_xml(
+        defined_entry_xml(
           "rara",
           "the month when mangoes ripen",
           "<gloss lang='bi'>manis blong mango</gloss>",
@@ -537,7 +497,11 @@ test "the report follows the broken list, and has subsenses and meanings with on
 
 test "a longest definition of 0 files none, and 21 is refused" with scenarios {
   with_tool(() => {
-    poe = defined_xml("poe", "pig", definition_xml("bi", "pig") + reversal_xml("bi", "pigpig"))
+    poe = defined_entry_xml(
+      "poe",
+      "pig",
+      definition_xml("bi", "pig") + reversal_xml("bi", "pigpig"),
+    )
     write_inputs([poe], "longest definition: 21")
     expect_refusal(
       "{command} --headings",
@@ -557,17 +521,16 @@ test "a longest definition of 0 files none, and 21 is refused" with scenarios {
 
 test "nothing restricted reaches the book or the report through a reversal" with scenarios {
   with_tool(() => {
-    mark = trait_xml("restricted", "true")
     big = reversal_xml("en", "nakur house")
       + reversal_xml("en", "roof", main_xml("en", "nakur", main_xml("en", "house")))
       + reversal_xml("en", "large")
       + definition_xml("bi", "bigfala; olsem nakur")
     write_inputs([
-      entry_xml("nakur", mark + gloss_xml("mask", reversal_xml("en", "spirit face"))),
-      entry_xml("lap", gloss_xml("big", big)),
+      entry_xml("nakur", mark_xml + sense_xml("mask", reversal_xml("en", "spirit face"))),
+      entry_xml("lap", sense_xml("big", big)),
       entry_xml(
         "ata",
-        gloss_xml("person") + gloss_xml("ghost", reversal_xml("en", "spirit", mark)),
+        sense_xml("person") + sense_xml("ghost", reversal_xml("en", "spirit", mark_xml)),
       ),
     ])
     result = run_with_headings()
@@ -589,8 +552,8 @@ test "nothing restricted reaches the book or the report through a reversal" with
 test "an odd character beside a restricted word doesn't make a heading of it" with scenarios {
   with_tool(() => {
     write_inputs([
-      marked("nakur", "mask"),
-      defined_xml("ta", "nakur&#xad;ku"),
+      marked_entry_xml("nakur", "mask"),
+      defined_entry_xml("ta", "nakur&#xad;ku"),
       word_xml("tu", "plain; ≠nakur"),
     ])
     expect run_with_headings().stdout.lines().last_items(2)
@@ -598,15 +561,13 @@ test "an odd character beside a restricted word doesn't make a heading of it" wi
   })
 }
 
-fn defined_sense(english: Str) -> Text { "<sense>{definition_xml("en", english)}</sense>" }
-
 test "a duplicate is found by a part of a definition, however long" with scenarios {
   with_tool(() => {
     post = "carved post that stands in the clearing"
-    senses = [defined_sense("Mask."), defined_sense("a {post}"), gloss_xml("drum")]
+    senses = [defined_sense_xml("Mask."), defined_sense_xml("a {post}"), sense_xml("drum")]
     write_inputs([
-      marked("nakur", "mask", defined_sense("A {post}; drum.")),
-      as_copy(entry_xml("nakur", senses.join("") + defined_sense("Sand; beach."))),
+      marked_entry_xml("nakur", "mask", defined_sense_xml("A {post}; drum.")),
+      entry_xml("nakur", senses.join("") + defined_sense_xml("Sand; beach."), id: "copy of nakur"),
     ])
     expect run_with_headings().stdout.lines() == [
       "Broken cross-references: 0",
@@ -619,10 +580,8 @@ test "a duplicate is found by a part of a definition, however long" with scenari
 }
 
 // Its id isn't its headword.
-fn headed(headword: Str, inside: Str) -> Text { as_copy(entry_xml(headword, inside)) }
-
-fn with_id(id: Str, headword: Str, inside: Str) -> Text {
-  entry_xml(headword, inside).replace("<entry id='{headword}'", "<entry id='{id}'")
+fn headed_xml(headword: Str, inside: Str) -> Text {
+  entry_xml(headword, inside, id: "id of {headword}")
 }
 
 fn links_xml(kind: Str, targets: [Text]) -> Text {
@@ -643,10 +602,10 @@ fn no_such_id(source: Str, targets: [Text]) -> List<Text> {
 test "a headword leads to its entry as a whole, even if that has no id" with scenarios {
   with_tool(() => {
     write_inputs([
-      headed("ngai", gloss_xml("tree") + gloss_xml("canoe", relation_xml("synonym", "waka"))),
-      with_id("", "waka", gloss_xml("canoe")),
-      headed("lap", links_xml("see", ["ngai", "lap", "tasi", "ngai lap"]) + gloss_xml("big")),
-      headed("ngai lap", links_xml("made from", ["ngai", "lap"]) + gloss_xml("log")),
+      headed_xml("ngai", sense_xml("tree") + sense_xml("canoe", relation_xml("synonym", "waka"))),
+      entry_xml("waka", sense_xml("canoe"), id: ""),
+      headed_xml("lap", links_xml("see", ["ngai", "lap", "tasi", "ngai lap"]) + sense_xml("big")),
+      headed_xml("ngai lap", links_xml("made from", ["ngai", "lap"]) + sense_xml("log")),
     ])
     expect_broken(no_such_id("lap", ["tasi"]))
     expect book_lines().has("lap Eng big see ngai, ngai lap")
@@ -659,10 +618,10 @@ test "a headword has to match in its case, accents and punctuation" with scenari
   with_tool(() => {
     targets: List<Text> = ["M̃atu", "matu", "m̃atu", "tata", "tāta", "ku", "-ku"]
     write_inputs([
-      headed("m̃atu", gloss_xml("coconut crab")),
-      headed("tāta", gloss_xml("father")),
-      headed("-ku", gloss_xml("my")),
-      headed("lap", links_xml("see", targets) + gloss_xml("big")),
+      headed_xml("m̃atu", sense_xml("coconut crab")),
+      headed_xml("tāta", sense_xml("father")),
+      headed_xml("-ku", sense_xml("my")),
+      headed_xml("lap", links_xml("see", targets) + sense_xml("big")),
     ])
     expect_broken(no_such_id("lap", ["M̃atu", "matu", "tata", "ku"]))
     expect book_lines().has("lap Eng big see m̃atu, tāta, -ku")
@@ -672,13 +631,13 @@ test "a headword has to match in its case, accents and punctuation" with scenari
 test "an entry's other spellings aren't its headword" with scenarios {
   with_tool(() => {
     targets: List<Text> = ["tama", "tamana", "ngei", "ngae", "ngai", "lap"]
-    ngai = headed("ngai", "<variant>{form_xml("qaa", "ngae")}</variant>{gloss_xml("tree")}")
+    ngai = headed_xml("ngai", "{variant_xml("ngae")}{sense_xml("tree")}")
     write_inputs([
-      headed("tama", "<citation>{form_xml("qaa", "tamana")}</citation>{gloss_xml("father")}"),
+      headed_xml("tama", "<citation>{form_xml("qaa", "tamana")}</citation>{sense_xml("father")}"),
       ngai.replace("</lexical-unit>", "{form_xml("qaa-x-south", "ngei")}</lexical-unit>"),
-      headed("nu", "<variant>{form_xml("qaa", "lap")}</variant>{gloss_xml("water")}"),
-      headed("lap", gloss_xml("big")),
-      headed("ata", links_xml("see", targets) + gloss_xml("person")),
+      headed_xml("nu", "{variant_xml("lap")}{sense_xml("water")}"),
+      headed_xml("lap", sense_xml("big")),
+      headed_xml("ata", links_xml("see", targets) + sense_xml("person")),
     ])
     expect_broken(no_such_id("ata", ["tama", "ngei", "ngae"]))
     expect book_lines().has("ata Eng person see tamana, ngai, lap1")
@@ -688,12 +647,12 @@ test "an entry's other spellings aren't its headword" with scenarios {
 test "every kind of variant's link may give a headword" with scenarios {
   with_tool(() => {
     write_inputs([
-      headed("nasi", "<variant ref='nisi'/>{gloss_xml("fish")}"),
-      headed("nesi", trait_xml("dialect", "South") + relation_xml("variant-of", "nasi")),
-      headed("nes", relation_xml("_component-lexeme", "nesi")),
-      headed("nisi", trait_xml("dialect", "North")),
-      headed("ata", relation_xml("variant-of", "ita")),
-      headed("ita", relation_xml("variant-of", "ata")),
+      headed_xml("nasi", "<variant ref='nisi'/>{sense_xml("fish")}"),
+      headed_xml("nesi", trait_xml("dialect", "South") + relation_xml("variant-of", "nasi")),
+      headed_xml("nes", relation_xml("_component-lexeme", "nesi")),
+      headed_xml("nisi", trait_xml("dialect", "North")),
+      headed_xml("ata", relation_xml("variant-of", "ita")),
+      headed_xml("ita", relation_xml("variant-of", "ata")),
     ])
     expect_broken([
       "ata: variant of \"ita\": following it never reaches a main entry",
@@ -707,10 +666,10 @@ test "an id wins over a headword, even if what has the id isn't printed" with sc
   with_tool(() => {
     write_inputs([
       each("<entry id='nu'/>", "<entry><sense id='nu'/></entry>"),
-      with_id("ta", "kape", gloss_xml("crab")),
-      headed("nu", gloss_xml("water")),
-      headed("ta", gloss_xml("one")),
-      headed("lap", links_xml("see", ["nu", "ta"])),
+      entry_xml("kape", sense_xml("crab"), id: "ta"),
+      headed_xml("nu", sense_xml("water")),
+      headed_xml("ta", sense_xml("one")),
+      headed_xml("lap", links_xml("see", ["nu", "ta"])),
     ])
     expect_broken(no_such_id("lap", ["nu"]))
     expect book_lines().has("lap see kape")
@@ -721,12 +680,12 @@ test "a link that gives a headword restricts what it would with an id" with scen
   with_tool(() => {
     links = relation_xml("Dialectal Variant", "nikur") + "<variant ref='nukur'/>"
     write_inputs([
-      as_copy(marked("nakur", "mask", links)),
-      as_copy(word_xml("nikur", "face")),
-      as_copy(word_xml("nukur", "spirit")),
-      as_copy(word_xml("nokur", "ghost", relation_xml("variant-of", "nakur"))),
-      as_copy(word_xml("bibi", "big mask", compound_of(["nakur", "lap"]))),
-      as_copy(word_xml("lap", "big", links_xml("see", ["nakur", "nikur", "bibi"]))),
+      marked_entry_xml("nakur", "mask", links, id: "id of nakur"),
+      word_xml("nikur", "face", id: "id of nikur"),
+      word_xml("nukur", "spirit", id: "id of nukur"),
+      word_xml("nokur", "ghost", relation_xml("variant-of", "nakur"), id: "id of nokur"),
+      word_xml("bibi", "big mask", components_xml(["nakur", "lap"]), id: "id of bibi"),
+      word_xml("lap", "big", links_xml("see", ["nakur", "nikur", "bibi"]), id: "id of lap"),
     ])
     expect_book(["lap"], restricted: 5)
   })
@@ -735,10 +694,10 @@ test "a link that gives a headword restricts what it would with an id" with scen
 test "a reference to a headword that several entries have is broken" with scenarios {
   with_tool(() => {
     write_inputs([
-      with_id("m1", "muli", gloss_xml("return")),
-      with_id("m2", "muli", relation_xml("see", "muli") + gloss_xml("orange")),
-      headed("lap", links_xml("see", ["muli", "muli2", "m2"]) + gloss_xml("big")),
-      headed("moli", relation_xml("variant-of", "muli")),
+      entry_xml("muli", sense_xml("return"), id: "m1"),
+      entry_xml("muli", relation_xml("see", "muli") + sense_xml("orange"), id: "m2"),
+      headed_xml("lap", links_xml("see", ["muli", "muli2", "m2"]) + sense_xml("big")),
+      headed_xml("moli", relation_xml("variant-of", "muli")),
     ])
     expect_broken([
       "lap: see \"muli\": more than one entry has this headword",
@@ -752,13 +711,20 @@ test "a reference to a headword that several entries have is broken" with scenar
 
 test "the broken list doesn't show that a word has a homograph that's left out" with scenarios {
   with_tool(() => {
-    lap = headed("lap", relation_xml("see", "muli") + gloss_xml("big", relation_xml("cf", "muli")))
-    hidden = each(
-      as_copy(marked("muli", "rite")),
-      headed("muli", trait_xml("dialect", "Nakur")) + marked("nakur", "mask"),
+    lap = headed_xml(
+      "lap",
+      relation_xml("see", "muli") + sense_xml("big", relation_xml("cf", "muli")),
     )
-    others = each("", with_id("", "muli", gloss_xml("return")), marked("muli", "drum"))
-    write_inputs([lap, hidden, others.replace("id='muli'", "")])
+    hidden = each(
+      marked_entry_xml("muli", "rite", id: "id of muli"),
+      headed_xml("muli", trait_xml("dialect", "Nakur")) + marked_entry_xml("nakur", "mask"),
+    )
+    others = each(
+      "",
+      entry_xml("muli", sense_xml("return"), id: ""),
+      marked_entry_xml("muli", "drum", id: ""),
+    )
+    write_inputs([lap, hidden, others])
     expect_broken([])
     expect book_lines().has("lap Eng big")
   })
@@ -767,29 +733,27 @@ test "the broken list doesn't show that a word has a homograph that's left out" 
 test "a headword that two printed entries have is listed, whatever else has it" with scenarios {
   with_tool(() => {
     write_inputs([
-      headed("lap", relation_xml("see", "muli")),
-      as_copy(marked("muli", "rite")),
-      with_id("m1", "muli", gloss_xml("return")),
-      with_id("m2", "muli", gloss_xml("orange")),
+      headed_xml("lap", relation_xml("see", "muli")),
+      marked_entry_xml("muli", "rite", id: "id of muli"),
+      entry_xml("muli", sense_xml("return"), id: "m1"),
+      entry_xml("muli", sense_xml("orange"), id: "m2"),
     ])
     expect_broken(["lap: see \"muli\": more than one entry has this headword"])
   })
 }
 
-fn deleted(entry: Str) -> Text { entry.replace("<entry ", "<entry dateDeleted='2020-01-01' ") }
-
 test "an id wins even if it's repeated, and a deleted entry doesn't count" with scenarios {
   with_tool(() => {
     write_inputs([
-      entry_xml("muli", gloss_xml("return")),
-      headed("muli", gloss_xml("orange")),
-      headed("kape", gloss_xml("crab").replace("<sense>", "<sense id='nu'>")),
-      headed("poe", gloss_xml("pig").replace("<sense>", "<sense id='nu'>")),
-      headed("nu", gloss_xml("water")),
-      deleted(entry_xml("waka", gloss_xml("canoe"))),
-      headed("waka", gloss_xml("canoe")),
-      deleted(headed("rara", gloss_xml("month"))),
-      headed("lap", links_xml("see", ["muli", "nu", "waka", "rara"]) + gloss_xml("big")),
+      entry_xml("muli", sense_xml("return")),
+      headed_xml("muli", sense_xml("orange")),
+      headed_xml("kape", sense_xml("crab", id: "nu")),
+      headed_xml("poe", sense_xml("pig", id: "nu")),
+      headed_xml("nu", sense_xml("water")),
+      entry_xml("waka", sense_xml("canoe"), is_deleted: true),
+      headed_xml("waka", sense_xml("canoe")),
+      entry_xml("rara", sense_xml("month"), id: "id of rara", is_deleted: true),
+      headed_xml("lap", links_xml("see", ["muli", "nu", "waka", "rara"]) + sense_xml("big")),
     ])
     expect_broken(
       ["lap: see \"nu\": more than one entry or sense has this id"] + no_such_id("lap", ["rara"])
@@ -801,12 +765,14 @@ test "an id wins even if it's repeated, and a deleted entry doesn't count" with 
 test "a deleted restricted word keeps its variants out, but not the word that has its id as a headword"
     with scenarios {
   with_tool(() => {
-    rite =
-      gloss_xml("rite", trait_xml("restricted", "true")).replace("<sense>", "<sense id='waka'>")
+    rite = sense_xml("rite", mark_xml, id: "waka")
     write_inputs([
-      deleted(each(marked("waka", "rite"), headed("ata", rite))),
-      as_copy(word_xml("waka", "canoe")),
-      word_xml("weka", "dance", each(relation_xml("main", "waka"), compound_of(["waka"]))),
+      each(
+        entry_xml("waka", mark_xml + sense_xml("rite"), is_deleted: true),
+        entry_xml("ata", rite, id: "id of ata", is_deleted: true),
+      ),
+      word_xml("waka", "canoe", id: "id of waka"),
+      word_xml("weka", "dance", each(relation_xml("main", "waka"), components_xml(["waka"]))),
       word_xml("lap", "big", relation_xml("see", "waka")),
     ])
     expect_book(["lap", "waka"], restricted: 2)
@@ -817,9 +783,13 @@ test "a deleted restricted word keeps its variants out, but not the word that ha
 test "a restricted word's link leads past a deleted id to the headword" with scenarios {
   with_tool(() => {
     write_inputs([
-      marked("nakur", "mask", each("<variant ref='nikur'/>", relation_xml("variant", "nikur"))),
-      deleted(entry_xml("nikur", "")),
-      as_copy(word_xml("nikur", "face")),
+      marked_entry_xml(
+        "nakur",
+        "mask",
+        each("<variant ref='nikur'/>", relation_xml("variant", "nikur")),
+      ),
+      entry_xml("nikur", is_deleted: true),
+      word_xml("nikur", "face", id: "id of nikur"),
     ])
     expect_book([], restricted: 2)
   })
@@ -855,7 +825,7 @@ test "a mark restricts in an annotation's text" with scenarios {
   with_tool(() => {
     write_inputs([
       word_xml("nakur", "mask", annotation_xml("Restricted: men only")),
-      word_xml("ngai", "tree", gloss_xml("rite", annotation_xml("Restricted"))),
+      word_xml("ngai", "tree", sense_xml("rite", annotation_xml("Restricted"))),
       word_xml("waka", "canoe", annotation_xml("Its use is restricted to the north")),
     ])
     expect_book(["ngai", "waka"], restricted: 1)
@@ -875,17 +845,15 @@ test "a note or a trait's value restricts if it says not to publish" with scenar
   })
 }
 
-fn example_xml(text: Str) -> Text { "<example>{form_xml("qaa", text)}</example>" }
-
 test "a word that lacks a restricted word's length mark doesn't free its spelling" with scenarios {
   with_tool(() => {
     more = "<gloss lang='en'>like ta:</gloss>" + example_xml("Ko ta: lap.") + example_xml("Ko ta.")
     write_inputs([
-      marked("ta:", "mask"),
-      entry_xml("ta", gloss_xml("cut")),
-      entry_xml("ta: lap", gloss_xml("headdress")),
-      entry_xml("ta mat", gloss_xml("kill")),
-      entry_xml("lap", gloss_xml("big", more)),
+      marked_entry_xml("ta:", "mask"),
+      entry_xml("ta", sense_xml("cut")),
+      entry_xml("ta: lap", sense_xml("headdress")),
+      entry_xml("ta mat", sense_xml("kill")),
+      entry_xml("lap", sense_xml("big", more)),
     ])
     write_file("settings", "alphabet: a a: i l m p t")
     result = run_with_headings()
@@ -899,11 +867,11 @@ test "a word that lacks a restricted word's length mark doesn't free its spellin
 test "a word that adds a glottal stop to a restricted one stays, and frees nothing" with scenarios {
   with_tool(() => {
     write_inputs([
-      marked("ta", "mask"),
-      marked("nakur", "drum"),
-      entry_xml("ta?", gloss_xml("cut")),
-      entry_xml("ta lap", gloss_xml("headdress")),
-      entry_xml("lap", gloss_xml("big", "<gloss lang='en'>as big as nakur?</gloss>")),
+      marked_entry_xml("ta", "mask"),
+      marked_entry_xml("nakur", "drum"),
+      entry_xml("ta?", sense_xml("cut")),
+      entry_xml("ta lap", sense_xml("headdress")),
+      entry_xml("lap", sense_xml("big", "<gloss lang='en'>as big as nakur?</gloss>")),
     ])
     write_file("settings", "alphabet: a i k l m n p r t u ?")
     result = run_with_headings()
@@ -916,12 +884,12 @@ test "a word that adds a glottal stop to a restricted one stays, and frees nothi
 test "a variant or a compound goes if its broken link spells a restricted word" with scenarios {
   with_tool(() => {
     write_inputs([
-      marked("nakur", "mask", "<variant>{form_xml("qaa", "nekur")}</variant>"),
+      marked_entry_xml("nakur", "mask", variant_xml("nekur")),
       word_xml("tamat", "ghost", relation_xml("Dialectal Variant", "nekur")),
       word_xml("im", "house", relation_xml("made from", "Nakur")),
-      word_xml("ata", "dancer", compound_of(["nekur"])),
-      entry_xml("lap", relation_xml("see", "nekur") + gloss_xml("big")),
-      entry_xml("waka", relation_xml("made from", "gone") + gloss_xml("canoe")),
+      word_xml("ata", "dancer", components_xml(["nekur"])),
+      entry_xml("lap", relation_xml("see", "nekur") + sense_xml("big")),
+      entry_xml("waka", relation_xml("made from", "gone") + sense_xml("canoe")),
     ])
     expect_broken([
       "lap: see (not shown): no entry or sense has this id",
@@ -936,26 +904,18 @@ test "a variant or a compound goes if its broken link spells a restricted word" 
   })
 }
 
-fn dialects_xml(dialects: [Text]) -> Text {
-  dialects.map(dialect => trait_xml("dialect", dialect)).join("")
-}
-
-fn variant_xml(spelling: Str, dialects: [Text]) -> Text {
-  "<variant>{form_xml("qaa", spelling)}{dialects_xml(dialects)}</variant>"
-}
-
 test "a variant that's written down twice is one word" with scenarios {
   with_tool(() => {
     ngei = variant_xml("ngei", ["North"]) + variant_xml("ngei", ["South"])
     woka = variant_xml("waka", ["North"]) + variant_xml("woka", ["South"])
     write_inputs([
-      entry_xml("ngai", ngei + gloss_xml("tree")),
-      entry_xml("waka", woka + gloss_xml("canoe")),
+      entry_xml("ngai", ngei + sense_xml("tree")),
+      entry_xml("waka", woka + sense_xml("canoe")),
       entry_xml(
         "nasi",
-        variant_xml("nesi", ["South"]) + gloss_xml("meat", dialects_xml(["North"])),
+        variant_xml("nesi", ["South"]) + sense_xml("meat", dialects_xml(["North"])),
       ),
-      entry_xml("nesi", relation_xml("variant-of", "nasi") + gloss_xml("eel")),
+      entry_xml("nesi", relation_xml("variant-of", "nasi") + sense_xml("eel")),
     ])
     expect run_with_headings().stdout.lines().last_items(4)
       == ["nasi: meat", "nesi: eel", "ngai: tree", "waka: canoe"]
@@ -975,10 +935,10 @@ test "a variant that's written down twice is one word" with scenarios {
 
 test "a finder line doesn't give a headword the dialect that only its variant has" with scenarios {
   with_tool(() => {
-    senses = gloss_xml("tree")
-      + gloss_xml("canoe", dialects_xml(["South"]) + "<grammatical-info value='n'/>")
-      + gloss_xml("stick", dialects_xml(["North", "South"]))
-      + gloss_xml("post", dialects_xml(["East"]))
+    senses = sense_xml("tree")
+      + sense_xml("canoe", dialects_xml(["South"]) + "<grammatical-info value='n'/>")
+      + sense_xml("stick", dialects_xml(["North", "South"]))
+      + sense_xml("post", dialects_xml(["East"]))
     write_inputs([
       entry_xml("ngai", dialects_xml(["North"]) + variant_xml("ngei", ["South"]) + senses),
     ])
@@ -1010,10 +970,10 @@ test "a finder line doesn't give a headword the dialect that only its variant ha
 test "a placeholder in a definition is printed, but isn't filed or reported as one" with scenarios {
   with_tool(() => {
     write_inputs([
-      entry_xml("a", gloss_xml("?")),
-      defined_xml("lap", "big; ???"),
-      defined_xml("muli", "?; a kind of orange with a thick green skin"),
-      defined_xml("waka", "..."),
+      entry_xml("a", sense_xml("?")),
+      defined_entry_xml("lap", "big; ???"),
+      defined_entry_xml("muli", "?; a kind of orange with a thick green skin"),
+      defined_entry_xml("waka", "..."),
     ])
     result = run_with_headings()
     expect result.stdout.lines().last_items(5) == [

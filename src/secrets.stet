@@ -50,7 +50,10 @@ pub fn Secrets.of(restricted: [Text], ordinary: [Text], alphabet: Alphabet) -> S
     .map(word => alphabet.spell(word))
     .filter(spelled => not spelled.pieces.is_empty() and not exempt.has(spelled))
     .map(spelled => Secret { spelling: spelled, needs_letters: look_alikes.has(spelled.pieces) })
-  prove every secret in secrets { secret.needs_letters == look_alikes.has(secret.spelling.pieces) }
+  prove every secret in secrets {
+    secret.needs_letters == look_alikes.has(secret.spelling.pieces)
+  }
+
   Secrets { alphabet, by_first_piece: secrets.group_by(secret => secret.spelling.pieces[0]) }
 }
 
