@@ -1,6 +1,11 @@
 // Small random LIFT files. They have so few words that homographs, chains and circles are common.
 import random { Rng }
 import ./language { Language }
+import ./lift_xml {
+  definition_xml, dialects_xml, entry_xml, example_xml, form_xml, gloss_xml, main_xml, relation_xml,
+  variant_xml,
+}
+import ./samples { pick }
 
 // Words and key words are declared in the order that they should be printed in.
 pub const settings = "alphabet: a i n ng o t u\nlongest definition: {longest_definition}"
@@ -134,13 +139,11 @@ fn maybe_target(size: Size, edit rng: Rng) -> Target? {
   :id(Id { entry: rng.below(size + 1), sense: if rng.chance(0.4) { rng.below(2) } else { none } })
 }
 
-fn pick<T: Copy>(choices: [T], edit rng: Rng) -> T { rng.choice(choices) else panic("no choice") }
-
 pub fn lift_file(drafts: [Draft]) -> Text {
   var xml = "<lift>\n"
   for entry, draft in drafts {
     xml.add(
-      "<entry id='{Id { entry }.text()}'><lexical-unit>{form(draft.word.name)}</lexical-unit>"
+      "<entry id='{Id { entry }.text()}'><lexical-unit>{form_xml("qaa", draft.word.name)}</lexical-unit>"
     )
     xml.add(dialects_xml(draft.dialects) + see_xml(draft.see))
     for main in draft.mains {
@@ -153,11 +156,9 @@ pub fn lift_file(drafts: [Draft]) -> Text {
       xml.add("<variant ref='{variant.target.text()}'>{dialects_xml(variant.dialects)}</variant>")
     }
 
-    for spelling in draft.spellings {
-      xml.add("<variant>{form(spelling.word.name)}{dialects_xml(spelling.dialects)}</variant>")
-    }
+    for spelling in draft.spellings { xml.add(variant_xml(spelling.word.name, spelling.dialects)) }
 
-    for at, sense in draft.senses { xml.add(sense_xml(sense, Id { entry, sense: at })) }
+    for at, sense in draft.senses { xml.add(sense.xml(Id { entry, sense: at })) }
     xml.add("</entry>\n")
   }
 
@@ -170,7 +171,7 @@ pub fn with_restricted(drafts: [Draft], edit rng: Rng) -> Text {
 
   // It shares a key word with the file's own glosses, but would restrict them if it were the same.
   gloss = "<gloss lang='en'><text>crab mask</text></gloss>"
-  entry = "<entry id='x'><lexical-unit>{form("ata")}</lexical-unit>"
+  entry = "<entry id='x'><lexical-unit>{form_xml("qaa", "ata")}</lexical-unit>"
   var xml = pick(
     [
       "<lift>{entry}{mark}<sense id='xs'>{gloss}</sense><relation type='main' ref='e0'/></entry>",
@@ -178,7 +179,7 @@ pub fn with_restricted(drafts: [Draft], edit rng: Rng) -> Text {
     ],
     edit rng,
   )
-  xml.add("<entry id='xv'><lexical-unit>{form("ito")}</lexical-unit>")
+  xml.add("<entry id='xv'><lexical-unit>{form_xml("qaa", "ito")}</lexical-unit>")
   xml.add("<relation type='main' ref='{pick(["x", "xs", "ata"], edit rng)}'/></entry>")
 
   lines = lift_file(drafts).lines().map(line => copy line)
@@ -189,27 +190,25 @@ pub fn with_restricted(drafts: [Draft], edit rng: Rng) -> Text {
     see = "<relation type='see' ref='{pick(left_out, edit rng)}'/>"
     var extras: List<Text> = [
       see,
-      "<variant>{form("ito")}</variant>",
-      "<variant>{form("ua")}{mark}</variant>",
+      variant_xml("ito"),
+      "<variant>{form_xml("qaa", "ua")}{mark}</variant>",
     ]
     if draft.senses.any(sense => not sense.is_blank()) {
       extras.extend(["<sense>{gloss}{mark}</sense>", "<variant ref='{id}'/>"])
 
       // A link that gives this headword might then mean the restricted entry. ties.tests has those.
       is_named = lines.any(other => other.contains("ref='{draft.word.name}'"))
-      if not is_named and rng.chance(0.5) {
-        xml.add("<entry><lexical-unit>{form(draft.word.name)}</lexical-unit>{mark}</entry>")
-      }
+      if not is_named and rng.chance(0.5) { xml.add(entry_xml(draft.word.name, mark, id: "")) }
     }
 
     in_sense = [
       see,
-      "<example>{form("ko Ata.")}</example>",
-      "<example>{form("ko")}{mark}</example>",
+      example_xml("ko Ata."),
+      "<example>{form_xml("qaa", "ko")}{mark}</example>",
       "<gloss lang='bi'><text>reef ito</text></gloss>",
       "<definition><form lang='en'>reef; Ata</form></definition>",
       "<reversal><form lang='en'>Ata reef</form></reversal>",
-      "<reversal><form lang='bi'>reef</form><main>{form("ito")}<main>{form("ko")}</main></main></reversal>",
+      "<reversal><form lang='bi'>reef</form><main>{form_xml("qaa", "ito")}<main>{form_xml("qaa", "ko")}</main></main></reversal>",
       "<subsense>{gloss}{mark}</subsense>",
       "<subsense>{gloss}<reversal><form lang='en'>mask</form>{mark}</reversal></subsense>",
     ]
@@ -245,8 +244,8 @@ fn revealing_sense(id: Str, edit rng: Rng) -> Text {
   text = pick(
     [
       "<gloss lang='en'><text>crab for ata</text></gloss>",
-      "<definition>{form("a small ito")}</definition>",
-      "<example>{form("ko ata")}</example>",
+      definition_xml("qaa", "a small ito"),
+      example_xml("ko ata"),
       "<gloss lang='en'><text>ata</text></gloss><reversal><form lang='en'>mask</form></reversal>",
     ],
     edit rng,
@@ -254,32 +253,23 @@ fn revealing_sense(id: Str, edit rng: Rng) -> Text {
   "<sense id='{id}'>{text}<relation type='see' ref='e{rng.below(3)}'/></sense>"
 }
 
-fn sense_xml(sense: DraftSense, id: Id) -> Text {
-  texts =
-    texts_xml("gloss", sense.glosses) + sense.reversals.map(each => reversal_xml(each)).join("")
+fn DraftSense.xml(self, id: Id) -> Text {
+  glosses = @glosses.map(gloss => gloss_xml(gloss.language.tag, gloss.text()))
   definitions = Language.all.filter_map(language => {
-    "<definition><form lang='{language.long_tag}'>{try sense.definition(language)}</form></definition>"
+    "<definition><form lang='{language.long_tag}'>{try @definition(language)}</form></definition>"
   })
 
-  "<sense id='{id.text()}'>{texts}{definitions.join("")}{dialects_xml(sense.dialects)}{see_xml(sense.see)}</sense>"
+  texts = glosses + @reversals.map(reversal => reversal.xml()) + definitions
+  "<sense id='{id.text()}'>{texts.join("")}{dialects_xml(@dialects)}{see_xml(@see)}</sense>"
 }
 
-fn texts_xml(tag: Str, texts: [Gloss]) -> Text {
-  texts.map(each => "<{tag} lang='{each.language.tag}'><text>{each.text()}</text></{tag}>").join("")
-}
-
-fn reversal_xml(reversal: DraftReversal) -> Text {
+fn DraftReversal.xml(self) -> Text {
+  forms = @forms.map(form => form_xml(form.language.tag, form.text()))
   var mains = ""
-  for main in reverse reversal.mains { mains = "<main>{texts_xml("form", [main])}{mains}</main>" }
-  "<reversal type='en'>{texts_xml("form", reversal.forms)}{mains}</reversal>"
-}
-
-fn dialects_xml(dialects: [Text]) -> Text {
-  dialects.map(dialect => "<trait name='dialect' value='{dialect}'/>").join("")
+  for main in reverse @mains { mains = main_xml(main.language.tag, main.text(), mains) }
+  "<reversal type='en'>{forms.join("")}{mains}</reversal>"
 }
 
 fn see_xml(see: Target?) -> Text {
-  if see is some(target) { "<relation type='see' ref='{target.text()}'/>" } else { "" }
+  if see is some(target) { relation_xml("see", target.text()) } else { "" }
 }
-
-fn form(text: Str) -> Text { "<form lang='qaa'><text>{text}</text></form>" }

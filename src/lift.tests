@@ -1,15 +1,15 @@
-fn parse_entry(xml: Str) -> Entry { Lift.parse("<lift version='0.13'>{xml}</lift>")[0] }
+import ./lift_xml { form_xml }
 
-fn form(language: Str, text: Str) -> Text { "<form lang='{language}'><text>{text}</text></form>" }
+fn parse_entry(xml: Str) -> Entry { Lift.parse("<lift version='0.13'>{xml}</lift>")[0] }
 
 test "an entry is read with its ids, its order and its sense" {
   entry = parse_entry("""
     <entry id="nasi_1" guid="1" order="2">
-      <lexical-unit>{form("qaa", "nasi")}</lexical-unit>
+      <lexical-unit>{form_xml("qaa", "nasi")}</lexical-unit>
       <sense id="s1">
         <grammatical-info value="Noun"/>
         <gloss lang="en"><text>fish</text></gloss>
-        <definition>{form("en", " any <span lang='la'>reef</span>\n fish ")}</definition>
+        <definition>{form_xml("en", " any <span lang='la'>reef</span>\n fish ")}</definition>
         <relation type="synonym" ref="ika_2"/>
       </sense>
     </entry>
@@ -30,9 +30,9 @@ test "an entry is read with its ids, its order and its sense" {
 test "the citation form is the headword, without recordings or phonetics" {
   entry = parse_entry("""
     <entry>
-      <lexical-unit>{form("qaa-fonipa", "mata")}</lexical-unit>
+      <lexical-unit>{form_xml("qaa-fonipa", "mata")}</lexical-unit>
       <citation>
-        {form("qaa-Zxxx-x-audio", "1.wav")}{form("qaa-fonipa", "ma:tan")}{form("qaa", "ma\u{304}tan")}
+        {form_xml("qaa-Zxxx-x-audio", "1.wav")}{form_xml("qaa-fonipa", "ma:tan")}{form_xml("qaa", "ma\u{304}tan")}
       </citation>
     </entry>
     """)
@@ -71,11 +71,11 @@ expect parse_entry("<entry dateDeleted='2020-01-01'/>").is_deleted
 test "a label belongs to the nearest entry, sense, variant or example" {
   entry = parse_entry("""
     <entry>
-      <etymology><field type="a">{form("en", "1")}</field></etymology>
+      <etymology><field type="a">{form_xml("en", "1")}</field></etymology>
       <variant><trait name="b" value="2"/></variant>
       <sense>
         <gloss lang="en"><text>fish</text><annotation name="c" value="3"/></gloss>
-        <example>{form("qaa", "Nasi.")}<note type="d"/></example>
+        <example>{form_xml("qaa", "Nasi.")}<note type="d"/></example>
       </sense>
     </entry>
     """)
@@ -85,8 +85,9 @@ test "a label belongs to the nearest entry, sense, variant or example" {
   expect entry.senses[0].examples[0].labels == [Label { name: "d", value: "" }]
 }
 
-expect parse_entry("<entry><sense><example>{form("qaa", " ")}</example></sense></entry>").senses[0]
-  .is_blank()
+expect parse_entry(
+  "<entry><sense><example>{form_xml("qaa", " ")}</example></sense></entry>"
+).senses[0].is_blank()
 
 test "an attribute that LIFT doesn't have is a label" {
   expect parse_entry("<entry id='a' restricted='true'/>").labels
@@ -136,11 +137,11 @@ test "a mark is read on any part of an entry" {
     "tabu='yes'>",
     "><trait name='tabu' value='yes'/>",
     "><annotation name='tabu' value='yes'/>",
-    "><note type='tabu'>{form("en", "yes")}</note>",
+    "><note type='tabu'>{form_xml("en", "yes")}</note>",
     "><field name='tabu'>yes</field>",
     "><note type='usage' tabu='yes'/>",
     "><tabu>yes</tabu>",
-    "><tabu>{form("en", "yes")}</tabu>",
+    "><tabu>{form_xml("en", "yes")}</tabu>",
   )
   pieces = every_part.split_text("#>").list()
   for at in 1..pieces.size {
@@ -201,8 +202,8 @@ test "a damaged file is refused with a reason that doesn't quote it" {
 test "a phonetic citation form doesn't replace the word's spelling" {
   entry = parse_entry("""
     <entry>
-      <lexical-unit>{form("qaa", "nasi")}</lexical-unit>
-      <citation>{form("qaa-fonipa", "ˈnaʃi")}</citation>
+      <lexical-unit>{form_xml("qaa", "nasi")}</lexical-unit>
+      <citation>{form_xml("qaa-fonipa", "ˈnaʃi")}</citation>
     </entry>
     """)
   expect entry.headwords == [Form { language: "qaa", text: "nasi" }]
@@ -218,7 +219,7 @@ test "the headword is the best form that there is, and a citation form is never 
   ]
   bits = each(1..16)
   present = [3, 2, 1, 0].filter(at => (bits >> at) & 1 == 1)
-  xml = present.map(at => "<{choices[at].0}>{form(choices[at].1, "{at}")}</{choices[at].0}>")
+  xml = present.map(at => "<{choices[at].0}>{form_xml(choices[at].1, "{at}")}</{choices[at].0}>")
   entry = parse_entry("<entry>{xml.join("")}</entry>")
   expect entry.headwords.map(each => each.text) == ["{present[present.size - 1]}"]
 
@@ -236,7 +237,7 @@ test "a gloss with no <text> element isn't cut off at a span" {
 
 test "every part reads the same with or without its <text> element" {
   words = each("a b", "<span>a</span> b", "a <span>b <span>c</span></span> d <i>e</i>")
-  beside = each("", "<annotation name='checked'>{form("en", "by Tom")}</annotation>")
+  beside = each("", "<annotation name='checked'>{form_xml("en", "by Tom")}</annotation>")
   xml = every_part.replace("#", "").replace("<span lang=\"bi\" >si</span>", "")
   expect parse_entry(
     xml.replace("<text>", "").replace("<text >", "").replace("</text>", " {words}{beside}")
@@ -250,8 +251,8 @@ test "a reversal is read with its mains, outermost first, and a subsense doesn't
   senses = parse_entry("""
     <entry><sense>
       <reversal type="fr">
-        <main><main>{form("en", "tree")}</main>{form("en", "fig")}</main>
-        {form("en", "banyan")}{form("bi", " ")}
+        <main><main>{form_xml("en", "tree")}</main>{form_xml("en", "fig")}</main>
+        {form_xml("en", "banyan")}{form_xml("bi", " ")}
       </reversal>
       <subsense/>
     </sense></entry>

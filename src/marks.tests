@@ -1,5 +1,6 @@
 import random { Rng }
 import ./lift { Lift }
+import ./samples { pick }
 
 fn restricts(name: Str, value: Str) -> Bool {
   Marks.usual_and(["tabu", "men only"]).found_in([Label { name, value }])
@@ -190,8 +191,6 @@ table Usage  | text: Str     | in_trait: Bool | when_first: Bool | when_later: B
   refusal    | "No"          | false          | false            | false
   other      | "sacred"      | false          | false            | false
 }
-
-fn pick<T: Copy>(choices: [T], edit rng: Rng) -> T { rng.choice(choices) else panic("no choice") }
 
 test "a value restricts by what its items say, however they're separated and quoted" (seed: u64) {
   var rng = random.new(seed)

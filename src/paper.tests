@@ -8,6 +8,7 @@ import ./drafts { Draft, DraftLink, DraftSense, Gloss, Id, Spelling, Target, Wor
 import ./headwords
 import ./language { Language }
 import ./lift { Lift }
+import ./lift_xml { dialects_xml, entry_xml, homograph_xml, mark_xml, sense_xml }
 import ./marks { Marks }
 import ./report
 import ./restriction { Screened }
@@ -667,16 +668,6 @@ test "a dialect that's named only on a link to one word is never offered for ano
   }
 }
 
-fn entry_xml(id: Str, headword: Str, inside: Str) -> Text {
-  "<entry id='{id}'><lexical-unit><form><text>{headword}</text></form></lexical-unit>{inside}</entry>"
-}
-
-fn sense_xml(id: Str, gloss: Str, inside: Str = "") -> Text {
-  "<sense id='{id}'><gloss lang='en'><text>{gloss}</text></gloss>{inside}</sense>"
-}
-
-const mark = "<trait name='restricted' value='true'/>"
-
 // The ways to write down a variant of the entry "main", which has a sense "fish" and a variant
 // "middle".
 type Way =
@@ -709,43 +700,43 @@ fn write_variant(way: Way, id: Str, spelling: Str, extra: Str) -> Written {
     :of_main => "<relation type='_component-lexeme' ref='main'/>"
     :of_sense => "<relation type='variant-of' ref='fish'/>"
     :of_middle => "<relation type='main' ref='middle'/>"
-    :with_meaning => "<relation type='main' ref='main'/>{sense_xml("{id}s", "crab {id}")}"
-    :in_meaning => sense_xml("{id}s", "crab {id}", "<relation type='main' ref='fish'/>")
+    :with_meaning => "<relation type='main' ref='main'/>{sense_xml("crab {id}", id: "{id}s")}"
+    :in_meaning => sense_xml("crab {id}", "<relation type='main' ref='fish'/>", id: "{id}s")
     :with_subsense => sense_xml(
-      "{id}s",
       "crab {id}",
       "<relation type='main' ref='main'/><subsense id='{id}t'><gloss lang='en'><text>reef {id}</text></gloss></subsense>",
+      id: "{id}s",
     )
     :in_blank_sense => "<sense><relation type='main' ref='middle'/></sense>"
   }
 
   main = if way is :named_by_main { "<variant ref='{id}'/>" } else { "" }
-  Written { main, file: entry_xml(id, spelling, inside + extra) }
+  Written { main, file: entry_xml(spelling, inside + extra, id) }
 }
 
 fn family_file(variants: [Written], others: Str) -> Text {
-  in_main = variants.map(each => each.main).join("") + sense_xml("fish", "fish")
+  in_main = variants.map(each => each.main).join("") + sense_xml("fish", id: "fish")
   in_middle = variants.map(each => each.middle).join("") + "<relation type='main' ref='main'/>"
-  family = entry_xml("main", "tanu", in_main) + entry_xml("middle", "tinu", in_middle)
+  family = entry_xml("tanu", in_main, id: "main") + entry_xml("tinu", in_middle, id: "middle")
   "<lift>{family}{variants.map(each => each.file).join("")}{others}</lift>"
 }
 
 test "a variant that's written down twice stays out, whichever is marked" {
-  marked = write_variant(each(Way.all), "1", "ota", mark)
+  marked = write_variant(each(Way.all), "1", "ota", mark_xml)
   way = each(Way.all)
   blank = each("", "<sense/>")
   unmarked = write_variant(way, "2", "Ota", blank)
 
   // An unrelated word with that spelling is printed, and so is its variant.
-  homograph = entry_xml("3", "ota", sense_xml("3s", "reef"))
-    + entry_xml("4", "OTA", "<relation type='main' ref='3'/>")
+  homograph = entry_xml("ota", sense_xml("reef", id: "3s"), id: "3")
+    + entry_xml("OTA", "<relation type='main' ref='3'/>", id: "4")
   others = each("", homograph)
 
   // With a blank sense, a <variant ref> also takes out what it names, as it would if it were
   // marked.
   is_doubtful = blank != "" and way is :naming_main | :naming_sense | :naming_middle
   expected: List<Written> = if is_doubtful {
-    [write_variant(way, "2", "Ota", blank + mark)]
+    [write_variant(way, "2", "Ota", blank + mark_xml)]
   } else {
     []
   }
@@ -754,10 +745,14 @@ test "a variant that's written down twice stays out, whichever is marked" {
 }
 
 test "a variant of a restricted word stays out if its link is in a sense, or to a deleted copy" {
-  secret = entry_xml("ata_2", "ata", mark + sense_xml("mask", "mask"))
+  secret = entry_xml("ata", mark_xml + sense_xml("mask", id: "mask"), id: "ata_2")
   variant = each(
-    entry_xml("1", "ito", sense_xml("1s", "mask", "<relation type='variant-of' ref='ata_2'/>")),
-    entry_xml("1", "ito", "<relation type='main' ref='ata_1'/>")
+    entry_xml(
+      "ito",
+      sense_xml("mask", "<relation type='variant-of' ref='ata_2'/>", id: "1s"),
+      id: "1",
+    ),
+    entry_xml("ito", "<relation type='main' ref='ata_1'/>", id: "1")
       + "<entry id='ata_1' dateDeleted='2020-01-01'/>",
   )
   expect print("<lift>{secret}{variant}</lift>") == print("<lift/>")
@@ -766,16 +761,20 @@ test "a variant of a restricted word stays out if its link is in a sense, or to 
 test "however a restricted word's variant is linked, neither it nor a mention of it is printed" {
   variant = write_variant(each(Way.all), "1", "ota", "")
   mention = "<example><form><text>ko ota</text></form></example><relation type='see' ref='1'/>"
-  file = family_file([variant], entry_xml("2", "nu", sense_xml("2s", "reef", mention)))
-  printed = print(file.replace("<entry id='main'>", "<entry id='main'>{mark}"))
-  expect printed.page == print("<lift>{entry_xml("2", "nu", sense_xml("2s", "reef"))}</lift>").page
+  file = family_file(
+    [variant, Written { main: mark_xml }],
+    entry_xml("nu", sense_xml("reef", mention, id: "2s"), id: "2"),
+  )
+  printed = print(file)
+  expect printed.page
+    == print("<lift>{entry_xml("nu", sense_xml("reef", id: "2s"), id: "2")}</lift>").page
 }
 
 test "a broken link that spells a restricted word takes its variant out, whatever broke it" {
   variant = write_variant(each(Way.all), "1", "ota", each("", "<sense/>"))
   if not variant.file.contains("ref='main'") { return }
 
-  secret = entry_xml("ata_2", "ata", mark)
+  secret = entry_xml("ata", mark_xml, id: "ata_2")
   stale = each("", "<entry id='ata_1'/>", "<entry id='ata_1' dateDeleted='2020-01-01'/>")
   file = variant.file.replace("ref='main'", "ref='ata_1'")
   expect print("<lift>{secret}{stale}{file}</lift>") == print("<lift/>")
@@ -783,7 +782,8 @@ test "a broken link that spells a restricted word takes its variant out, whateve
 
 test "a variant with a blank sense isn't taken for the main entry that it names" {
   link = "<variant ref='1'><trait name='dialect' value='South'/></variant>"
-  file = entry_xml("1", "nu", sense_xml("1s", "fish")) + entry_xml("2", "nga", "{link}<sense/>")
+  file = entry_xml("nu", sense_xml("fish", id: "1s"), id: "1")
+    + entry_xml("nga", "{link}<sense/>", id: "2")
   expect read_lines(print("<lift>{file}</lift>").page).last() == "item nu | also nga [South]"
 }
 
@@ -798,7 +798,7 @@ test "an example is printed in each of its writing systems, with every translati
   translations = "<form lang='bi'><text>Fis.</text></form><form lang='en'><text>Fish.</text></form>"
   example = "<example>{forms}<translation>{translations}</translation></example>"
   expect read_lines(
-    print("<lift>{entry_xml("1", "nu", sense_xml("1s", "fish", example))}</lift>").page
+    print("<lift>{entry_xml("nu", sense_xml("fish", example, id: "1s"), id: "1")}</lift>").page
   )[1] == "meaning | Eng fish • Nu. / Nuu. ‘Fis.’ ‘Fish.’"
 }
 
@@ -806,7 +806,9 @@ test "an example is printed in each of its writing systems, with every translati
 fn meaning_line(gloss: Str, reversals: [Text], definition: Str) -> Text {
   inside = reversals.map(text => "<reversal><form lang='en-AU'>{text}</form></reversal>").join("")
     + "<definition><form lang='eng'>{definition}</form></definition>"
-  read_lines(print("<lift>{entry_xml("1", "nu", sense_xml("1s", gloss, inside))}</lift>").page)[1]
+  read_lines(
+    print("<lift>{entry_xml("nu", sense_xml(gloss, inside, id: "1s"), id: "1")}</lift>").page
+  )[1]
 }
 
 test meaning_line {
@@ -821,14 +823,9 @@ test meaning_line {
 
 test "a reversal is printed in its form's language, if that's Bislama or English" {
   forms = "<form lang='bis'>crab</form><form lang='fr'>crabe</form><form lang='en'>crab</form>"
-  sense = sense_xml("1s", "crab", "<reversal type='fr'>{forms}</reversal>")
-  expect read_lines(print("<lift>{entry_xml("1", "nu", sense)}</lift>").page)[1]
+  sense = sense_xml("crab", "<reversal type='fr'>{forms}</reversal>", id: "1s")
+  expect read_lines(print("<lift>{entry_xml("nu", sense, id: "1")}</lift>").page)[1]
     == "meaning | Bis crab | Eng crab"
-}
-
-// An entry whose id isn't its headword, with one meaning.
-fn homograph_xml(headword: Str, gloss: Str, inside: Str = "") -> Text {
-  entry_xml(gloss, headword, inside + sense_xml("", gloss))
 }
 
 test "a variant that may be a restricted homograph's stays out, and the other homographs stay" {
@@ -838,11 +835,11 @@ test "a variant that may be a restricted homograph's stays out, and the other ho
     "<variant ref='ata'/><sense/>",
     "<relation type='Dialectal Variant' ref='ata'/>",
     "<sense><relation type='made from' ref='ata'/></sense>",
-    sense_xml("", "face", "<relation type='main' ref='ata'/>"),
+    sense_xml("face", "<relation type='main' ref='ata'/>"),
   )
   others = homograph_xml("ata", "reef") + each("", homograph_xml("ata", "crab"))
-  secret = homograph_xml("ata", "mask", mark) + entry_xml("", "ito", inside)
-  mention = entry_xml("", "nu", sense_xml("", "fish", "<example><form>ko ito</form></example>"))
+  secret = homograph_xml("ata", "mask", mark_xml) + entry_xml("ito", inside, id: "")
+  mention = entry_xml("nu", sense_xml("fish", "<example><form>ko ito</form></example>"), id: "")
   expect print("<lift>{others}{secret}{mention}</lift>")
     == print("<lift>{others}{homograph_xml("nu", "fish")}</lift>")
 }
@@ -850,8 +847,8 @@ test "a variant that may be a restricted homograph's stays out, and the other ho
 test "a spelling that's written in a link is secret if the link may be to a restricted homograph" {
   others = homograph_xml("ata", "reef") + each("", homograph_xml("ata", "crab"))
   link = "<variant ref='ata'><form>ito</form></variant>"
-  nu = entry_xml("", "nu", link + sense_xml("", "fish", "<example><form>ko ito</form></example>"))
-  expect print("<lift>{others}{homograph_xml("ata", "mask", mark)}{nu}</lift>")
+  nu = entry_xml("nu", link + sense_xml("fish", "<example><form>ko ito</form></example>"), id: "")
+  expect print("<lift>{others}{homograph_xml("ata", "mask", mark_xml)}{nu}</lift>")
     == print("<lift>{others}{homograph_xml("nu", "fish")}</lift>")
 }
 
@@ -859,28 +856,28 @@ test "every homograph that may be the restricted variant stays out, unless one i
   (link, is_word_marked) = each(
     ("<relation type='Dialectal Variant' ref='ito'/>", true),
     ("<variant ref='ito'/>", true),
-    ("<variant ref='ito'>{mark}</variant>", false),
+    ("<variant ref='ito'>{mark_xml}</variant>", false),
   )
-  main = homograph_xml("ata", "mask", if is_word_marked { link + mark } else { link })
+  main = homograph_xml("ata", "mask", if is_word_marked { link + mark_xml } else { link })
   left = if is_word_marked { "" } else { homograph_xml("ata", "mask") }
   reef = homograph_xml("ito", "reef")
   expect print("<lift>{main}{homograph_xml("ito", "face")}{reef}</lift>")
     == print("<lift>{left}</lift>")
-  expect print("<lift>{main}{homograph_xml("ito", "face", mark)}{reef}</lift>")
+  expect print("<lift>{main}{homograph_xml("ito", "face", mark_xml)}{reef}</lift>")
     == print("<lift>{left}{reef}</lift>")
 }
 
 test "a copy of a marked variant stays out if it's linked by a headword that two entries have" {
   others = homograph_xml("tanu", "crab") + homograph_xml("ota", "reef")
-  main = homograph_xml("tanu", "fish", "<variant><form>ota</form>{mark}</variant>")
-  unmarked = entry_xml("", "ota", "<relation type='main' ref='tanu'/>")
+  main = homograph_xml("tanu", "fish", "<variant><form>ota</form>{mark_xml}</variant>")
+  unmarked = entry_xml("ota", "<relation type='main' ref='tanu'/>", id: "")
   expect print("<lift>{others}{main}{unmarked}</lift>") == print("<lift>{others}{main}</lift>")
 }
 
 test "a marked variant stays out if its main entry also names it by a headword that two have" {
-  marked = "<variant><form>ota</form>{mark}</variant>"
+  marked = "<variant><form>ota</form>{mark_xml}</variant>"
   main = homograph_xml("tanu", "fish", "{marked}<variant ref='ota'/>")
-  expect print("<lift>{main}{entry_xml("", "ota", "")}{homograph_xml("ota", "reef")}</lift>")
+  expect print("<lift>{main}{entry_xml("ota", id: "")}{homograph_xml("ota", "reef")}</lift>")
     == print("<lift>{homograph_xml("tanu", "fish")}</lift>")
 }
 
@@ -892,15 +889,15 @@ const odd_words: List<Text> = ["ta", "ta:", "ta?", "?ta", "ta:?", "?ta?", "ta'",
 // A phrase, a gloss and an example that have the text.
 fn mentions(text: Str) -> Text {
   inside = "<gloss lang='bi'>{text}</gloss><example><form>ko {text}</form></example>"
-  entry_xml("", "{text} lap", sense_xml("", "reef"))
-    + entry_xml("", "mo", sense_xml("", "fish", inside))
+  entry_xml("{text} lap", sense_xml("reef"), id: "")
+    + entry_xml("mo", sense_xml("fish", inside), id: "")
 }
 
 // The ways to say that a spelling is an ordinary word's.
 type Excuse = by_entry | by_setting
 
 fn print_beside(secret: Str, other: Str, excuse: Excuse, more: Str) -> Printed {
-  file = homograph_xml(secret, "mask", mark) + more
+  file = homograph_xml(secret, "mask", mark_xml) + more
   match excuse {
     :by_entry => print("<lift>{file}{homograph_xml(other, "crab")}</lift>", odd_alphabet)
     :by_setting => print("<lift>{file}</lift>", "{odd_alphabet}ordinary words: {other}")
@@ -921,9 +918,9 @@ test "only the same word frees a restricted spelling, whatever its letters are w
 test "a word that differs from a restricted one in a declared letter keeps its entry" {
   secret = odd_words[each(0..odd_words.size)]
   for other in odd_words.filter(word => word != secret) {
-    for inside in [sense_xml("", "crab"), "<relation type='main' ref='mo'/>"] {
-      file = homograph_xml("mo", "fish") + entry_xml("", other, inside)
-      expect print("<lift>{homograph_xml(secret, "mask", mark)}{file}</lift>", odd_alphabet)
+    for inside in [sense_xml("crab"), "<relation type='main' ref='mo'/>"] {
+      file = homograph_xml("mo", "fish") + entry_xml(other, inside, id: "")
+      expect print("<lift>{homograph_xml(secret, "mask", mark_xml)}{file}</lift>", odd_alphabet)
         == print("<lift>{file}</lift>", odd_alphabet)
     }
   }
@@ -951,11 +948,11 @@ test "with no ordinary word to take it for, a restricted word is secret without 
 }
 
 test "a duplicate or a copy of a restricted word stays out, even if it lacks a declared letter" {
-  duplicate = homograph_xml("ta:", "mask", mark) + entry_xml("", "ta", sense_xml("", "mask"))
+  duplicate = homograph_xml("ta:", "mask", mark_xml) + entry_xml("ta", sense_xml("mask"), id: "")
   expect print("<lift>{duplicate}</lift>", odd_alphabet) == print("<lift/>", odd_alphabet)
 
-  main = homograph_xml("mo", "fish", "<variant><form>ta:</form>{mark}</variant>")
-  file = "<lift>{main}{entry_xml("", "ta", "<relation type='main' ref='mo'/>")}</lift>"
+  main = homograph_xml("mo", "fish", "<variant><form>ta:</form>{mark_xml}</variant>")
+  file = "<lift>{main}{entry_xml("ta", "<relation type='main' ref='mo'/>", id: "")}</lift>"
   expect not read_lines(print(file, odd_alphabet).page).has("ta | variant of mo")
   expect read_lines(print(file, "{odd_alphabet}ordinary words: ta").page).has("ta | variant of mo")
 }
@@ -1002,10 +999,6 @@ test "a variant that's written down twice is one word, in any two ways but as tw
   }
 }
 
-fn dialects_xml(dialects: [Text]) -> Text {
-  dialects.map(dialect => "<trait name='dialect' value='{dialect}'/>").join("")
-}
-
 // The dialects in brackets straight after a word, or none if the line doesn't have the word.
 fn label_after(word: Str, text: Str) -> List<Text>? {
   rest = (try text.cut_text(word).1).strip_prefix(" [") else return List<Text>()
@@ -1018,8 +1011,8 @@ test "a reader of any dialect that has a meaning is given that dialect's word fo
   of_meaning = choices[each(0..choices.size)]
   for of_variant in choices[1..] {
     variant = "<variant><form>ota</form>{dialects_xml(of_variant)}</variant>"
-    inside = dialects_xml(of_word) + variant + sense_xml("", "fish", dialects_xml(of_meaning))
-    item = read_lines(print("<lift>{entry_xml("", "nu", inside)}</lift>").page).last() else ""
+    inside = dialects_xml(of_word) + variant + sense_xml("fish", dialects_xml(of_meaning))
+    item = read_lines(print("<lift>{entry_xml("nu", inside, id: "")}</lift>").page).last() else ""
     headword = label_after(" nu", item) else panic("the line has to lead to its meaning")
     other = label_after(" ota", item) else []
     expect not headword.is_empty() or item.contains("see nu") or (of_word + of_meaning).is_empty()

@@ -1,5 +1,6 @@
-// Short ways to write LIFT records in tests, and to read the book.
+// Short ways to write LIFT records in tests, to choose among them and to read the book.
 import html
+import random { Rng }
 import ./alphabet { Alphabet }
 import ./dictionary { Dictionary }
 import ./lift { Entry, Form, Label, MainLink, Relation, Sense }
@@ -34,6 +35,10 @@ pub fn screened(entries: [Entry], ordinary: [Text] = []) -> Screened {
 
 pub fn compiled(entries: [Entry]) -> Dictionary {
   dictionary.compile(screened(entries), sample_alphabet())
+}
+
+pub fn pick<T: Copy>(choices: [T], edit rng: Rng) -> T {
+  rng.choice(choices) else panic("no choice")
 }
 
 // The lines that a reader sees on a page.
