@@ -1,15 +1,16 @@
-// These tests run the real main, and the real Python, on a simulated machine.
+// The command as a whole. Each rule's own tests are beside the module that has the rule.
 import server/scenarios { CommandResult, check_all_or_nothing, read_file, run_command, write_file }
+import ./commands {
+  book_lines, command, expect_book, expect_broken, expect_refusal, run_with_headings, word_xml,
+  write_inputs,
+}
 import ./lift_xml {
   components_xml, defined_entry_xml, defined_sense_xml, definition_xml, dialects_xml, entry_xml,
   example_xml, form_xml, main_xml, mark_xml, marked_entry_xml, relation_xml, reversal_xml,
   sense_xml, trait_xml, variant_xml,
 }
-import ./samples { visible_lines }
 
-const command = "words.lift --settings settings --out book.html"
-
-const words = """
+pub const sample_lift = """
   <lift version="0.13">
     <entry id="ngai">
       <lexical-unit><form lang="qaa"><text>ngai</text></form></lexical-unit>
@@ -41,18 +42,12 @@ const words = """
   </lift>
   """
 
-const settings = "title: Our words\nalphabet: a i k n ng r u\nrestricted marks: tabu\n"
+pub const sample_settings = "title: Our words\nalphabet: a i k n ng r u\nrestricted marks: tabu\n"
 
-fn with_tool(scene: fn()) {
-  files = [("words.lift", words), ("settings", settings)]
+// Runs the real main, and the real Python, on a simulated machine that has the two samples.
+pub fn with_tool(scene: fn()) {
+  files = [("words.lift", sample_lift), ("settings", sample_settings)]
   scenarios.run(main, autostart: false, files: files.map(x => (x.0, x.1.bytes)), scene)
-}
-
-fn book_lines() -> List<Text> { visible_lines(read_file("book.html") else panic("no book")) }
-
-fn expect_refusal(arguments: Str, message: Str) {
-  expect run_command(arguments) == CommandResult { exit_code: 1, stderr: "reverser: {message}\n" }
-  expect read_file("book.html") is none
 }
 
 test "the book has what isn't restricted, in the community's order" with scenarios {
@@ -93,7 +88,7 @@ test "a restricted word isn't shown in an example, a phrase or a broken referenc
     phrase = "<entry><lexical-unit><form><text>nu nakur</text></form></lexical-unit></entry>"
     write_file(
       "words.lift",
-      words
+      sample_lift
         .replace("Ngai lap", "Ngai Nakur")
         .replace("gone", "nakur2_9f")
         .replace("</lift>", "{phrase}<entry/></lift>"),
@@ -107,7 +102,7 @@ test "a restricted word isn't shown in an example, a phrase or a broken referenc
     ]
     expect read_file("book.html") is some(page) and not page.lower_ascii().contains("nakur")
 
-    write_file("settings", "{settings}ordinary words: nakur")
+    write_file("settings", "{sample_settings}ordinary words: nakur")
     expect run_command(command).exit_code == 0 and book_lines().has("nu nakur")
     expect not book_lines().any(line => line.contains("mask"))
   })
@@ -125,8 +120,8 @@ test "the usual marks restrict, whether or not the community has its own" with s
     `<restricted>true</restricted>`,
   )
   with_tool(() => {
-    write_file("words.lift", words.replace(`<entry id="nu">`, `<entry id="nu">` + mark))
-    for (text, count) in [(settings, 2), ("alphabet: a n", 1)] {
+    write_file("words.lift", sample_lift.replace(`<entry id="nu">`, `<entry id="nu">` + mark))
+    for (text, count) in [(sample_settings, 2), ("alphabet: a n", 1)] {
       write_file("settings", text)
       expect run_command(command).stderr.ends_with("left out as restricted: {count}\n")
       expect not book_lines().any(line => line.contains("water") or line.contains("niu"))
@@ -187,7 +182,7 @@ test "bad input is refused, and no book is saved" with scenarios {
 
 test "a misspelled mark stops the book" with scenarios {
   with_tool(() => {
-    write_file("settings", settings.replace("tabu", "tabuu"))
+    write_file("settings", sample_settings.replace("tabu", "tabuu"))
     expect_refusal(command, "nothing is marked \"tabuu\", so correct that mark or remove it")
   })
 }
@@ -197,29 +192,6 @@ test "whatever fails, the book is the old one or the new one" with scenarios {
     write_file("book.html", "the old book")
     check_all_or_nothing(command)
   })
-}
-
-// It has a broken reference, so the broken list shows whether it's printed.
-fn word_xml(headword: Str, gloss: Str, inside: Str = "", id: Str? = none) -> Text {
-  entry_xml(headword, inside + relation_xml("see", "gone") + sense_xml(gloss), id)
-}
-
-fn write_inputs(entries: [Text], more_settings: Str = "") {
-  write_file("words.lift", "<lift>{entries.join("")}</lift>")
-  write_file("settings", "alphabet: a b d e i k l m n ng o p r s t u v w\n{more_settings}")
-}
-
-// The book has just these headwords, each with its broken reference.
-fn expect_book(headwords: [Text], restricted: Int) {
-  broken = headwords.map(word => "{word}: see \"gone\": no entry or sense has this id\n")
-  result = run_command(command)
-  expect result.exit_code == 0
-  expect result.stdout == "Broken cross-references: {headwords.size}\n{broken.join("")}"
-  expect result.stderr.ends_with("reverser: entries left out as restricted: {restricted}\n")
-
-  page = read_file("book.html") else panic("no book")
-  articles = page.split_text("<p id=").list()[1..]
-  expect articles.map(text => copy (text.cut_text("<b>").1 else "").cut('<').0) == headwords
 }
 
 test "a mark restricts later in a trait, after a capital, and as publish = false" with scenarios {
@@ -341,16 +313,6 @@ test "a duplicate is found by its reversal" with scenarios {
     ])
     expect_book(["ngai"], restricted: 2)
   })
-}
-
-// Also checks that the option changes nothing but standard output.
-fn run_with_headings() -> CommandResult {
-  plain = run_command(command)
-  page = read_file("book.html")
-  result = run_command("{command} --headings")
-  expect result.exit_code == 0 and read_file("book.html") == page
-  expect result.stdout.starts_with(plain.stdout) and result.stderr == plain.stderr
-  result
 }
 
 test "the report has both lists even if there are no meanings" with scenarios {
@@ -586,13 +548,6 @@ fn headed_xml(headword: Str, inside: Str) -> Text {
 
 fn links_xml(kind: Str, targets: [Text]) -> Text {
   targets.map(target => relation_xml(kind, target)).join("")
-}
-
-fn expect_broken(lines: [Text]) {
-  result = run_command(command)
-  expect result.exit_code == 0
-  expect result.stdout.lines().map(line => copy line)
-    == ["Broken cross-references: {lines.size}"] + lines
 }
 
 fn no_such_id(source: Str, targets: [Text]) -> List<Text> {

@@ -1,87 +1,10 @@
 // Reads a book as it's seen on paper, and compares every line with a plain model of its LIFT file.
-import html
 import random
-import ./book
-import ./community { Community }
-import ./dictionary
 import ./drafts { Draft, DraftLink, DraftSense, Gloss, Id, Spelling, Target, Word }
-import ./headwords
+import ./families { Way, Written, family_file, write_variant }
 import ./language { Language }
-import ./lift { Lift }
 import ./lift_xml { dialects_xml, entry_xml, homograph_xml, mark_xml, sense_xml }
-import ./marks { Marks }
-import ./report
-import ./restriction { Screened }
-
-data Printed { page: Text, broken: Text, headings: Text }
-
-fn screen_file(xml: Str, community: Community) -> Screened {
-  entries = headwords.as_ids(Lift.parse(xml))
-  restriction.screen(entries, Marks.usual_and([]), community.ordinary_words, community.alphabet)
-}
-
-fn articles_of(all: [Draft]) -> List<dictionary.Article> {
-  community = Community.parse(drafts.settings)
-  dictionary.compile(screen_file(drafts.lift_file(all), community), community.alphabet).articles
-}
-
-fn print(xml: Str, settings: Str = drafts.settings) -> Printed {
-  community = Community.parse(settings)
-  screened = screen_file(xml, community)
-  compiled = dictionary.compile(screened, community.alphabet)
-  finders = community.finders(compiled)
-  Printed {
-    page: book.render(community, compiled, finders).into_text(),
-    broken: report.broken_references(compiled, screened),
-    headings: finders.map(list => report.headings(compiled, list)).join(""),
-  }
-}
-
-fn body_tokens(page: Str) -> List<html.Token> {
-  html.tokens(page.cut_text("</nav>").1 else panic("no contents"))
-}
-
-// The order of the labeled facts in a line isn't compared, as in "nu2 | also nga | also tanu".
-fn line(head: Str, facts: [Text] = []) -> Text {
-  ([head.words().list().join(" ")] + facts.sorted()).join(" | ")
-}
-
-// There's a line for each article, meaning, finder heading and item.
-fn read_lines(page: Str) -> List<Text> {
-  var text = ""
-  for token in body_tokens(page) {
-    match token {
-      :start(tag) => match (tag.name[..], tag.get("class") else "") {
-        ("p" | "h2", _) => text.add("\n")
-        ("h3", _) => text.add("\n#")
-        ("span", "dialects") => {}
-        ("span", class) => text.add("\n{class.cut(' ').0} ")
-        ("small", _) => text.add("|")
-        ("a", _) => text.add("@")
-        else => {}
-      }
-      :text(words) => text.add(with_sorted_dialects(words))
-      else => {}
-    }
-  }
-
-  text.lines().filter(each => not each.is_blank() and not each.starts_with("#")).map(each => {
-    fields = each.split('|').list()
-    line(fields[0].replace("@", ""), fields[1..].flat_map(field => read_facts(field)))
-  })
-}
-
-fn with_sorted_dialects(text: Str) -> Text {
-  (before, some(rest)) = text.cut('[') else return text
-  (dialects, some(after)) = rest.cut(']') else return text
-  "{before}[{dialects.split_text(", ").list().sorted().join(", ")}]{after}"
-}
-
-// Reads "also @nga, @tanu" as two facts.
-fn read_facts(field: Str) -> List<Text> {
-  (kind, some(words)) = field.cut('@') else return [field.trim()]
-  words.split('@').map(word => "{kind}{word.trim().trim_suffix(",")}")
-}
+import ./printing { Printed, articles_of, body_tokens, line, print, read_lines }
 
 // A link has to open the place that its text would lead to on paper.
 fn expect_links_to_agree(page: Str) {
@@ -666,59 +589,6 @@ test "a dialect that's named only on a link to one word is never offered for ano
     if article.dialects.has("New") { continue }
     expect article.variants.all(offered => not offered.dialects.has("Islet"))
   }
-}
-
-// The ways to write down a variant of the entry "main", which has a sense "fish" and a variant
-// "middle".
-type Way =
-  | in_main
-  | in_middle
-  | named_by_main
-  | naming_main
-  | naming_sense
-  | naming_middle
-  | of_main
-  | of_sense
-  | of_middle
-  | with_meaning
-  | in_meaning
-  | with_subsense
-  | in_blank_sense
-
-// What a variant adds to the main entry, to the middle one and to the file.
-data Written { main: Text = "", middle: Text = "", file: Text = "" }
-
-fn write_variant(way: Way, id: Str, spelling: Str, extra: Str) -> Written {
-  inline = "<variant><form><text>{spelling}</text></form>{extra}</variant>"
-  inside = match way {
-    :in_main => return Written { main: inline }
-    :in_middle => return Written { middle: inline }
-    :named_by_main => ""
-    :naming_main => "<variant ref='main'/>"
-    :naming_sense => "<variant ref='fish'/>"
-    :naming_middle => "<variant ref='middle'><trait name='dialect' value='South'/></variant>"
-    :of_main => "<relation type='_component-lexeme' ref='main'/>"
-    :of_sense => "<relation type='variant-of' ref='fish'/>"
-    :of_middle => "<relation type='main' ref='middle'/>"
-    :with_meaning => "<relation type='main' ref='main'/>{sense_xml("crab {id}", id: "{id}s")}"
-    :in_meaning => sense_xml("crab {id}", "<relation type='main' ref='fish'/>", id: "{id}s")
-    :with_subsense => sense_xml(
-      "crab {id}",
-      "<relation type='main' ref='main'/><subsense id='{id}t'><gloss lang='en'><text>reef {id}</text></gloss></subsense>",
-      id: "{id}s",
-    )
-    :in_blank_sense => "<sense><relation type='main' ref='middle'/></sense>"
-  }
-
-  main = if way is :named_by_main { "<variant ref='{id}'/>" } else { "" }
-  Written { main, file: entry_xml(spelling, inside + extra, id) }
-}
-
-fn family_file(variants: [Written], others: Str) -> Text {
-  in_main = variants.map(each => each.main).join("") + sense_xml("fish", id: "fish")
-  in_middle = variants.map(each => each.middle).join("") + "<relation type='main' ref='main'/>"
-  family = entry_xml("tanu", in_main, id: "main") + entry_xml("tinu", in_middle, id: "middle")
-  "<lift>{family}{variants.map(each => each.file).join("")}{others}</lift>"
 }
 
 test "a variant that's written down twice stays out, whichever is marked" {
