@@ -1,6 +1,10 @@
 // Which printed entries the editors are asked to check.
+import server/scenarios { run_command }
+import ./commands { book_lines, command, expect_book, word_xml, write_inputs }
 import ./dictionary
 import ./lift { Example, Sense, Variant }
+import ./lift_xml { entry_xml, marked_entry_xml, relation_xml, sense_xml }
+import ./main { with_tool }
 import ./marks { Marks }
 import ./report
 import ./restriction { Screened }
@@ -130,4 +134,18 @@ test "a word that differs just in a declared letter is to be checked, unless it'
   (restricted_word, other) = each(("ta:", "ta"), ("ta", "ta:"), ("ta", "ta?"), ("ta", "ta’"))
   entries = [secret(restricted_word), word(other, ["cut"])]
   expect to_check(entries) == [other] and to_check(entries, [other]) == []
+}
+
+test "an example with a near spelling is printed, and the editors are told" with scenarios {
+  with_tool(() => {
+    example = "<example><form><text>Ná-kurku i lap.</text></form></example>"
+    lap = entry_xml("lap", relation_xml("see", "gone") + sense_xml("big", example))
+    write_inputs([marked_entry_xml("nakur", "mask"), lap, word_xml("ngai", "tree")])
+    expect_book(["lap", "ngai"], restricted: 1)
+    expect book_lines().has("lap Eng big • Ná-kurku i lap.")
+    expect run_command(command).stderr.lines() == [
+      "reverser: check lap: it may show a restricted word",
+      "reverser: entries left out as restricted: 1",
+    ]
+  })
 }

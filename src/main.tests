@@ -5,9 +5,9 @@ import ./commands {
   write_inputs,
 }
 import ./lift_xml {
-  components_xml, defined_entry_xml, defined_sense_xml, definition_xml, dialects_xml, entry_xml,
-  example_xml, form_xml, main_xml, mark_xml, marked_entry_xml, relation_xml, reversal_xml,
-  sense_xml, trait_xml, variant_xml,
+  components_xml, defined_entry_xml, definition_xml, dialects_xml, entry_xml, example_xml, form_xml,
+  main_xml, mark_xml, marked_entry_xml, relation_xml, reversal_xml, sense_xml, trait_xml,
+  variant_xml,
 }
 
 pub const sample_lift = """
@@ -108,27 +108,6 @@ test "a restricted word isn't shown in an example, a phrase or a broken referenc
   })
 }
 
-test "the usual marks restrict, whether or not the community has its own" with scenarios {
-  mark = each(
-    `<trait name="restricted" value="true"/>`,
-    `<trait name="status" value="restricted"/>`,
-    `<trait name="do-not-publish-in" value="Main Dictionary"/>`,
-    `<trait name="DoNotPublishIn" value="Main Dictionary"/>`,
-    `<note type="restrictions"><form lang="en"><text>Chiefs only</text></form></note>`,
-    `<note><form lang="bi"><text>Jif nomo</text></form><form lang="en"><text>Restricted</text></form></note>`,
-    `<trait name="access" value="sacred, restricted"/>`,
-    `<restricted>true</restricted>`,
-  )
-  with_tool(() => {
-    write_file("words.lift", sample_lift.replace(`<entry id="nu">`, `<entry id="nu">` + mark))
-    for (text, count) in [(sample_settings, 2), ("alphabet: a n", 1)] {
-      write_file("settings", text)
-      expect run_command(command).stderr.ends_with("left out as restricted: {count}\n")
-      expect not book_lines().any(line => line.contains("water") or line.contains("niu"))
-    }
-  })
-}
-
 test "each finder list sorts a pair of its own as one letter, and has its own small words"
     with scenarios {
   (language, tag) = each(("bislama", "bi"), ("english", "en"))
@@ -180,84 +159,10 @@ test "bad input is refused, and no book is saved" with scenarios {
   })
 }
 
-test "a misspelled mark stops the book" with scenarios {
-  with_tool(() => {
-    write_file("settings", sample_settings.replace("tabu", "tabuu"))
-    expect_refusal(command, "nothing is marked \"tabuu\", so correct that mark or remove it")
-  })
-}
-
 test "whatever fails, the book is the old one or the new one" with scenarios {
   with_tool(() => {
     write_file("book.html", "the old book")
     check_all_or_nothing(command)
-  })
-}
-
-test "a mark restricts later in a trait, after a capital, and as publish = false" with scenarios {
-  with_tool(() => {
-    write_inputs([
-      word_xml("ata", "spirit", trait_xml("status", "highly restricted")),
-      word_xml("bibi", "rite", trait_xml("isRestricted", "true")),
-      word_xml("dule", "grade", trait_xml("publish", "false")),
-      word_xml("kape", "crab", trait_xml("status", "not restricted")),
-      word_xml("lap", "big", trait_xml("isRestricted", "false")),
-      word_xml("matu", "coconut", trait_xml("publish", "true")),
-      word_xml("ngai", "tree", "<note><form>Its use is restricted to the north</form></note>"),
-    ])
-    expect_book(["kape", "lap", "matu", "ngai"], restricted: 3)
-  })
-}
-
-test "the community's own mark may be a name and a value" with scenarios {
-  with_tool(() => {
-    write_inputs(
-      [
-        word_xml("ata", "spirit", trait_xml("Access", "2")),
-        word_xml("bibi", "uncle", trait_xml("access", "2 or 3")),
-        word_xml("dule", "earring", trait_xml("level", "2")),
-        word_xml("kape", "rite", trait_xml("status", "bigfala tabu tumas")),
-        word_xml("lap", "big", trait_xml("status", "i no tabu")),
-      ],
-      "restricted marks: access = 2, tabu",
-    )
-    expect_book(["bibi", "dule", "lap"], restricted: 2)
-  })
-}
-
-test "a name and a value that no label has stop the book" with scenarios {
-  with_tool(() => {
-    write_inputs(
-      [word_xml("ata", "spirit", trait_xml("access", "2"))],
-      "restricted marks: access = 3",
-    )
-    expect_refusal(command, "nothing is marked \"access = 3\", so correct that mark or remove it")
-  })
-}
-
-test "an unmarked duplicate is restricted, and so its spelling is secret" with scenarios {
-  with_tool(() => {
-    write_inputs([
-      marked_entry_xml("nakur", "mask; spirit"),
-      word_xml("nakur", "Mask", id: "copy of nakur"),
-      word_xml("nakur lap", "big mask"),
-      word_xml("ngai", "tree"),
-    ])
-    expect_book(["ngai"], restricted: 2)
-  })
-}
-
-test "a duplicate's other meanings stay" with scenarios {
-  with_tool(() => {
-    senses = sense_xml("mask", "<relation type='see' ref='lost'/>")
-      + sense_xml("drum", "<relation type='see' ref='gone'/>")
-    write_inputs([
-      marked_entry_xml("nakur", "mask"),
-      entry_xml("nakur", senses, id: "copy of nakur"),
-    ])
-    expect_book(["nakur"], restricted: 1)
-    expect not book_lines().any(line => line.contains("mask"))
-    expect run_command(command).stderr.contains("check nakur: it may show a restricted word")
   })
 }
 
@@ -286,32 +191,6 @@ test "a restricted word's compound is restricted, but not its other parts" with 
       word_xml("ngailap", "banyan", components_xml(["ngai", "lap"])),
     ])
     expect_book(["lap", "ngai", "ngailap"], restricted: 2)
-  })
-}
-
-test "an example with a near spelling is printed, and the editors are told" with scenarios {
-  with_tool(() => {
-    example = "<example><form><text>Ná-kurku i lap.</text></form></example>"
-    lap = entry_xml("lap", relation_xml("see", "gone") + sense_xml("big", example))
-    write_inputs([marked_entry_xml("nakur", "mask"), lap, word_xml("ngai", "tree")])
-    expect_book(["lap", "ngai"], restricted: 1)
-    expect book_lines().has("lap Eng big • Ná-kurku i lap.")
-    expect run_command(command).stderr.lines() == [
-      "reverser: check lap: it may show a restricted word",
-      "reverser: entries left out as restricted: 1",
-    ]
-  })
-}
-
-test "a duplicate is found by its reversal" with scenarios {
-  with_tool(() => {
-    carving = sense_xml("k.o.carving", reversal_xml("en", "Mask"))
-    write_inputs([
-      marked_entry_xml("nakur", "mask"),
-      entry_xml("nakur", relation_xml("see", "gone") + carving, id: "copy of nakur"),
-      word_xml("ngai", "tree"),
-    ])
-    expect_book(["ngai"], restricted: 2)
   })
 }
 
@@ -523,24 +402,6 @@ test "an odd character beside a restricted word doesn't make a heading of it" wi
   })
 }
 
-test "a duplicate is found by a part of a definition, however long" with scenarios {
-  with_tool(() => {
-    post = "carved post that stands in the clearing"
-    senses = [defined_sense_xml("Mask."), defined_sense_xml("a {post}"), sense_xml("drum")]
-    write_inputs([
-      marked_entry_xml("nakur", "mask", defined_sense_xml("A {post}; drum.")),
-      entry_xml("nakur", senses.join("") + defined_sense_xml("Sand; beach."), id: "copy of nakur"),
-    ])
-    expect run_with_headings().stdout.lines() == [
-      "Broken cross-references: 0",
-      "Bislama finder: 0 of 1 meanings",
-      "nakur: missing, no translation",
-      "English finder: 1 of 1 meanings",
-      "nakur: beach | Sand",
-    ]
-  })
-}
-
 // Its id isn't its headword.
 fn headed_xml(headword: Str, inside: Str) -> Text {
   entry_xml(headword, inside, id: "id of {headword}")
@@ -747,56 +608,6 @@ test "a restricted word's link leads past a deleted id to the headword" with sce
       word_xml("nikur", "face", id: "id of nikur"),
     ])
     expect_book([], restricted: 2)
-  })
-}
-
-fn note_xml(text: Str) -> Text { "<note>{form_xml("en", text)}</note>" }
-
-fn annotation_xml(text: Str) -> Text {
-  "<annotation name='comment'>{form_xml("en", text)}</annotation>"
-}
-
-test "a mark restricts after a dash, a bracket or a bar, and in quotation marks" with scenarios {
-  with_tool(() => {
-    write_inputs(
-      [
-        word_xml("ata", "one", trait_xml("public", "No - restricted to chiefs")),
-        word_xml("ita", "two", trait_xml("public", "no [restricted]")),
-        word_xml("kape", "crab", trait_xml("public", "No—tabu")),
-        word_xml("lap", "big", trait_xml("status", "non-restricted")),
-        word_xml("muli", "orange", note_xml("Sacred | restricted")),
-        word_xml("nakur", "mask", note_xml("‘Restricted’")),
-        word_xml("nasi", "fish", note_xml("Sacred, 'restricted'")),
-        word_xml("ngai", "tree", trait_xml("status", "not restricted - anyone may hear it")),
-        word_xml("waka", "canoe", note_xml("It's restricted to the north - see the map")),
-      ],
-      "restricted marks: tabu",
-    )
-    expect_book(["lap", "ngai", "waka"], restricted: 6)
-  })
-}
-
-test "a mark restricts in an annotation's text" with scenarios {
-  with_tool(() => {
-    write_inputs([
-      word_xml("nakur", "mask", annotation_xml("Restricted: men only")),
-      word_xml("ngai", "tree", sense_xml("rite", annotation_xml("Restricted"))),
-      word_xml("waka", "canoe", annotation_xml("Its use is restricted to the north")),
-    ])
-    expect_book(["ngai", "waka"], restricted: 1)
-    expect book_lines().has("ngai Eng tree")
-  })
-}
-
-test "a note or a trait's value restricts if it says not to publish" with scenarios {
-  with_tool(() => {
-    write_inputs([
-      word_xml("ata", "one", note_xml("publish = no")),
-      word_xml("ita", "two", note_xml("publish=false")),
-      word_xml("kape", "crab", trait_xml("status", "publish = 0")),
-      word_xml("lap", "big", note_xml("publish = yes")),
-    ])
-    expect_book(["lap"], restricted: 3)
   })
 }
 

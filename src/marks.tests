@@ -1,5 +1,9 @@
 import random { Rng }
+import server/scenarios { run_command, write_file }
+import ./commands { book_lines, command, expect_book, word_xml, write_inputs }
 import ./lift { Lift }
+import ./lift_xml { form_xml, sense_xml, trait_xml }
+import ./main { sample_lift, sample_settings, with_tool }
 import ./samples { pick }
 
 fn restricts(name: Str, value: Str) -> Bool {
@@ -246,4 +250,106 @@ test "an annotation's text doesn't undo its value, or take the place of it" {
 
 test "a word that ends in no doesn't deny a mark, even with a letter like a quotation mark" {
   expect xml_restricts(:in_trait, "status", "ta\u{2bd}no restricted")
+}
+
+test "the usual marks restrict, whether or not the community has its own" with scenarios {
+  mark = each(
+    `<trait name="restricted" value="true"/>`,
+    `<trait name="status" value="restricted"/>`,
+    `<trait name="do-not-publish-in" value="Main Dictionary"/>`,
+    `<trait name="DoNotPublishIn" value="Main Dictionary"/>`,
+    `<note type="restrictions"><form lang="en"><text>Chiefs only</text></form></note>`,
+    `<note><form lang="bi"><text>Jif nomo</text></form><form lang="en"><text>Restricted</text></form></note>`,
+    `<trait name="access" value="sacred, restricted"/>`,
+    `<restricted>true</restricted>`,
+  )
+  with_tool(() => {
+    write_file("words.lift", sample_lift.replace(`<entry id="nu">`, `<entry id="nu">` + mark))
+    for (text, count) in [(sample_settings, 2), ("alphabet: a n", 1)] {
+      write_file("settings", text)
+      expect run_command(command).stderr.ends_with("left out as restricted: {count}\n")
+      expect not book_lines().any(line => line.contains("water") or line.contains("niu"))
+    }
+  })
+}
+
+test "a mark restricts later in a trait, after a capital, and as publish = false" with scenarios {
+  with_tool(() => {
+    write_inputs([
+      word_xml("ata", "spirit", trait_xml("status", "highly restricted")),
+      word_xml("bibi", "rite", trait_xml("isRestricted", "true")),
+      word_xml("dule", "grade", trait_xml("publish", "false")),
+      word_xml("kape", "crab", trait_xml("status", "not restricted")),
+      word_xml("lap", "big", trait_xml("isRestricted", "false")),
+      word_xml("matu", "coconut", trait_xml("publish", "true")),
+      word_xml("ngai", "tree", "<note><form>Its use is restricted to the north</form></note>"),
+    ])
+    expect_book(["kape", "lap", "matu", "ngai"], restricted: 3)
+  })
+}
+
+fn note_xml(text: Str) -> Text { "<note>{form_xml("en", text)}</note>" }
+
+test "a mark restricts after a dash, a bracket or a bar, and in quotation marks" with scenarios {
+  with_tool(() => {
+    write_inputs(
+      [
+        word_xml("ata", "one", trait_xml("public", "No - restricted to chiefs")),
+        word_xml("ita", "two", trait_xml("public", "no [restricted]")),
+        word_xml("kape", "crab", trait_xml("public", "No—tabu")),
+        word_xml("lap", "big", trait_xml("status", "non-restricted")),
+        word_xml("muli", "orange", note_xml("Sacred | restricted")),
+        word_xml("nakur", "mask", note_xml("‘Restricted’")),
+        word_xml("nasi", "fish", note_xml("Sacred, 'restricted'")),
+        word_xml("ngai", "tree", trait_xml("status", "not restricted - anyone may hear it")),
+        word_xml("waka", "canoe", note_xml("It's restricted to the north - see the map")),
+      ],
+      "restricted marks: tabu",
+    )
+    expect_book(["lap", "ngai", "waka"], restricted: 6)
+  })
+}
+
+test "a note or a trait's value restricts if it says not to publish" with scenarios {
+  with_tool(() => {
+    write_inputs([
+      word_xml("ata", "one", note_xml("publish = no")),
+      word_xml("ita", "two", note_xml("publish=false")),
+      word_xml("kape", "crab", trait_xml("status", "publish = 0")),
+      word_xml("lap", "big", note_xml("publish = yes")),
+    ])
+    expect_book(["lap"], restricted: 3)
+  })
+}
+
+fn annotation_xml(text: Str) -> Text {
+  "<annotation name='comment'>{form_xml("en", text)}</annotation>"
+}
+
+test "a mark restricts in an annotation's text" with scenarios {
+  with_tool(() => {
+    write_inputs([
+      word_xml("nakur", "mask", annotation_xml("Restricted: men only")),
+      word_xml("ngai", "tree", sense_xml("rite", annotation_xml("Restricted"))),
+      word_xml("waka", "canoe", annotation_xml("Its use is restricted to the north")),
+    ])
+    expect_book(["ngai", "waka"], restricted: 1)
+    expect book_lines().has("ngai Eng tree")
+  })
+}
+
+test "the community's own mark may be a name and a value" with scenarios {
+  with_tool(() => {
+    write_inputs(
+      [
+        word_xml("ata", "spirit", trait_xml("Access", "2")),
+        word_xml("bibi", "uncle", trait_xml("access", "2 or 3")),
+        word_xml("dule", "earring", trait_xml("level", "2")),
+        word_xml("kape", "rite", trait_xml("status", "bigfala tabu tumas")),
+        word_xml("lap", "big", trait_xml("status", "i no tabu")),
+      ],
+      "restricted marks: access = 2, tabu",
+    )
+    expect_book(["bibi", "dule", "lap"], restricted: 2)
+  })
 }
