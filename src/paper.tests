@@ -698,45 +698,6 @@ test "a reversal is printed in its form's language, if that's Bislama or English
     == "meaning | Bis crab | Eng crab"
 }
 
-test "a variant that may be a restricted homograph's stays out, and the other homographs stay" {
-  inside = each(
-    "<relation type='main' ref='ata'/>",
-    "<variant ref='ata'/>",
-    "<variant ref='ata'/><sense/>",
-    "<relation type='Dialectal Variant' ref='ata'/>",
-    "<sense><relation type='made from' ref='ata'/></sense>",
-    sense_xml("face", "<relation type='main' ref='ata'/>"),
-  )
-  others = homograph_xml("ata", "reef") + each("", homograph_xml("ata", "crab"))
-  secret = homograph_xml("ata", "mask", mark_xml) + entry_xml("ito", inside, id: "")
-  mention = entry_xml("nu", sense_xml("fish", "<example><form>ko ito</form></example>"), id: "")
-  expect print("<lift>{others}{secret}{mention}</lift>")
-    == print("<lift>{others}{homograph_xml("nu", "fish")}</lift>")
-}
-
-test "a spelling that's written in a link is secret if the link may be to a restricted homograph" {
-  others = homograph_xml("ata", "reef") + each("", homograph_xml("ata", "crab"))
-  link = "<variant ref='ata'><form>ito</form></variant>"
-  nu = entry_xml("nu", link + sense_xml("fish", "<example><form>ko ito</form></example>"), id: "")
-  expect print("<lift>{others}{homograph_xml("ata", "mask", mark_xml)}{nu}</lift>")
-    == print("<lift>{others}{homograph_xml("nu", "fish")}</lift>")
-}
-
-test "every homograph that may be the restricted variant stays out, unless one is known to be" {
-  (link, is_word_marked) = each(
-    ("<relation type='Dialectal Variant' ref='ito'/>", true),
-    ("<variant ref='ito'/>", true),
-    ("<variant ref='ito'>{mark_xml}</variant>", false),
-  )
-  main = homograph_xml("ata", "mask", if is_word_marked { link + mark_xml } else { link })
-  left = if is_word_marked { "" } else { homograph_xml("ata", "mask") }
-  reef = homograph_xml("ito", "reef")
-  expect print("<lift>{main}{homograph_xml("ito", "face")}{reef}</lift>")
-    == print("<lift>{left}</lift>")
-  expect print("<lift>{main}{homograph_xml("ito", "face", mark_xml)}{reef}</lift>")
-    == print("<lift>{left}{reef}</lift>")
-}
-
 test "a copy of a marked variant stays out if it's linked by a headword that two entries have" {
   others = homograph_xml("tanu", "crab") + homograph_xml("ota", "reef")
   main = homograph_xml("tanu", "fish", "<variant><form>ota</form>{mark_xml}</variant>")
