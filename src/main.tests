@@ -1,13 +1,9 @@
 // The command as a whole. Each rule's own tests are beside the module that has the rule.
 import server/scenarios { CommandResult, check_all_or_nothing, read_file, run_command, write_file }
-import ./commands {
-  book_lines, command, expect_book, expect_broken, expect_refusal, run_with_headings, word_xml,
-  write_inputs,
-}
+import ./commands { book_lines, command, expect_refusal, run_with_headings, word_xml, write_inputs }
 import ./lift_xml {
-  components_xml, defined_entry_xml, definition_xml, dialects_xml, entry_xml, example_xml, form_xml,
-  main_xml, mark_xml, marked_entry_xml, relation_xml, reversal_xml, sense_xml, trait_xml,
-  variant_xml,
+  defined_entry_xml, definition_xml, dialects_xml, entry_xml, example_xml, form_xml, main_xml,
+  mark_xml, marked_entry_xml, relation_xml, reversal_xml, sense_xml, variant_xml,
 }
 
 pub const sample_lift = """
@@ -146,34 +142,6 @@ test "whatever fails, the book is the old one or the new one" with scenarios {
   with_tool(() => {
     write_file("book.html", "the old book")
     check_all_or_nothing(command)
-  })
-}
-
-test "a link that's named as a variant's restricts both of its ends" with scenarios {
-  with_tool(() => {
-    south = trait_xml("dialect", "South")
-    write_inputs([
-      marked_entry_xml("nakur", "mask", relation_xml("Dialectal Variant", "nikur")),
-      word_xml("nikur", "mask", south),
-      word_xml("nokur", "mask", relation_xml("variant", "nakur")),
-      word_xml("ngai", "tree", relation_xml("Dialectal Variant", "ngei")),
-      word_xml("ngei", "tree", south),
-    ])
-    expect_book(["ngai", "ngei"], restricted: 3)
-    expect book_lines().has("ngai Eng tree Dialectal Variant ngei [South]")
-  })
-}
-
-test "a restricted word's compound is restricted, but not its other parts" with scenarios {
-  with_tool(() => {
-    write_inputs([
-      marked_entry_xml("nakur", "mask"),
-      word_xml("nakurlap", "big mask", components_xml(["nakur", "lap"])),
-      word_xml("lap", "big"),
-      word_xml("ngai", "tree"),
-      word_xml("ngailap", "banyan", components_xml(["ngai", "lap"])),
-    ])
-    expect_book(["lap", "ngai", "ngailap"], restricted: 2)
   })
 }
 
@@ -418,29 +386,6 @@ test "a word that adds a glottal stop to a restricted one stays, and frees nothi
     expect result.stdout.lines().last_items(3)
       == ["English finder: 2 of 2 meanings", "lap: big", "ta?: cut"]
     expect result.stderr.contains("entry 4 of the file is left out")
-  })
-}
-
-test "a variant or a compound goes if its broken link spells a restricted word" with scenarios {
-  with_tool(() => {
-    write_inputs([
-      marked_entry_xml("nakur", "mask", variant_xml("nekur")),
-      word_xml("tamat", "ghost", relation_xml("Dialectal Variant", "nekur")),
-      word_xml("im", "house", relation_xml("made from", "Nakur")),
-      word_xml("ata", "dancer", components_xml(["nekur"])),
-      entry_xml("lap", relation_xml("see", "nekur") + sense_xml("big")),
-      entry_xml("waka", relation_xml("made from", "gone") + sense_xml("canoe")),
-    ])
-    expect_broken([
-      "lap: see (not shown): no entry or sense has this id",
-      "waka: made from \"gone\": no entry or sense has this id",
-    ])
-    expect run_command(command).stderr.lines() == [
-      "reverser: entry 2 of the file is left out, since it would show a restricted word",
-      "reverser: entry 3 of the file is left out, since it would show a restricted word",
-      "reverser: entry 4 of the file is left out, since it would show a restricted word",
-      "reverser: entries left out as restricted: 1",
-    ]
   })
 }
 

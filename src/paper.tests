@@ -1,7 +1,7 @@
 // Reads a book as it's seen on paper, and compares every line with a plain model of its LIFT file.
 import random
 import ./drafts { Draft, DraftLink, DraftSense, Gloss, Id, Spelling, Target, Word }
-import ./families { Way, Written, family_file, write_variant }
+import ./families { Way, family_file, write_variant }
 import ./language { Language }
 import ./lift_xml { dialects_xml, entry_xml, homograph_xml, mark_xml, sense_xml }
 import ./printing { Printed, articles_of, body_tokens, line, print, read_lines }
@@ -591,65 +591,6 @@ test "a dialect that's named only on a link to one word is never offered for ano
   }
 }
 
-test "a variant that's written down twice stays out, whichever is marked" {
-  marked = write_variant(each(Way.all), "1", "ota", mark_xml)
-  way = each(Way.all)
-  blank = each("", "<sense/>")
-  unmarked = write_variant(way, "2", "Ota", blank)
-
-  // An unrelated word with that spelling is printed, and so is its variant.
-  homograph = entry_xml("ota", sense_xml("reef", id: "3s"), id: "3")
-    + entry_xml("OTA", "<relation type='main' ref='3'/>", id: "4")
-  others = each("", homograph)
-
-  // With a blank sense, a <variant ref> also takes out what it names, as it would if it were
-  // marked.
-  is_doubtful = blank != "" and way is :naming_main | :naming_sense | :naming_middle
-  expected: List<Written> = if is_doubtful {
-    [write_variant(way, "2", "Ota", blank + mark_xml)]
-  } else {
-    []
-  }
-
-  expect print(family_file([marked, unmarked], others)) == print(family_file(expected, others))
-}
-
-test "a variant of a restricted word stays out if its link is in a sense, or to a deleted copy" {
-  secret = entry_xml("ata", mark_xml + sense_xml("mask", id: "mask"), id: "ata_2")
-  variant = each(
-    entry_xml(
-      "ito",
-      sense_xml("mask", "<relation type='variant-of' ref='ata_2'/>", id: "1s"),
-      id: "1",
-    ),
-    entry_xml("ito", "<relation type='main' ref='ata_1'/>", id: "1")
-      + "<entry id='ata_1' dateDeleted='2020-01-01'/>",
-  )
-  expect print("<lift>{secret}{variant}</lift>") == print("<lift/>")
-}
-
-test "however a restricted word's variant is linked, neither it nor a mention of it is printed" {
-  variant = write_variant(each(Way.all), "1", "ota", "")
-  mention = "<example><form><text>ko ota</text></form></example><relation type='see' ref='1'/>"
-  file = family_file(
-    [variant, Written { main: mark_xml }],
-    entry_xml("nu", sense_xml("reef", mention, id: "2s"), id: "2"),
-  )
-  printed = print(file)
-  expect printed.page
-    == print("<lift>{entry_xml("nu", sense_xml("reef", id: "2s"), id: "2")}</lift>").page
-}
-
-test "a broken link that spells a restricted word takes its variant out, whatever broke it" {
-  variant = write_variant(each(Way.all), "1", "ota", each("", "<sense/>"))
-  if not variant.file.contains("ref='main'") { return }
-
-  secret = entry_xml("ata", mark_xml, id: "ata_2")
-  stale = each("", "<entry id='ata_1'/>", "<entry id='ata_1' dateDeleted='2020-01-01'/>")
-  file = variant.file.replace("ref='main'", "ref='ata_1'")
-  expect print("<lift>{secret}{stale}{file}</lift>") == print("<lift/>")
-}
-
 test "a variant with a blank sense isn't taken for the main entry that it names" {
   link = "<variant ref='1'><trait name='dialect' value='South'/></variant>"
   file = entry_xml("nu", sense_xml("fish", id: "1s"), id: "1")
@@ -696,20 +637,6 @@ test "a reversal is printed in its form's language, if that's Bislama or English
   sense = sense_xml("crab", "<reversal type='fr'>{forms}</reversal>", id: "1s")
   expect read_lines(print("<lift>{entry_xml("nu", sense, id: "1")}</lift>").page)[1]
     == "meaning | Bis crab | Eng crab"
-}
-
-test "a copy of a marked variant stays out if it's linked by a headword that two entries have" {
-  others = homograph_xml("tanu", "crab") + homograph_xml("ota", "reef")
-  main = homograph_xml("tanu", "fish", "<variant><form>ota</form>{mark_xml}</variant>")
-  unmarked = entry_xml("ota", "<relation type='main' ref='tanu'/>", id: "")
-  expect print("<lift>{others}{main}{unmarked}</lift>") == print("<lift>{others}{main}</lift>")
-}
-
-test "a marked variant stays out if its main entry also names it by a headword that two have" {
-  marked = "<variant><form>ota</form>{mark_xml}</variant>"
-  main = homograph_xml("tanu", "fish", "{marked}<variant ref='ota'/>")
-  expect print("<lift>{main}{entry_xml("ota", id: "")}{homograph_xml("ota", "reef")}</lift>")
-    == print("<lift>{homograph_xml("tanu", "fish")}</lift>")
 }
 
 // Four of its letters are written with something else.

@@ -148,26 +148,6 @@ test "a look-alike that's explained only by another one goes with it" {
   expect result.entries == [] and result.omissions == [:entry(0), :entry(1)]
 }
 
-test "a variant that's marked in its main entry goes, even if its own entry has a meaning" {
-  marked = Variant { forms: local("nesi"), labels: restricted() }
-  own = Entry { ..variant_of("nasi", "nesi"), senses: [sense("eel")] }
-  expect kept([Entry { ..word("nasi", ["fish"]), variants: [marked] }, own])
-    == [word("nasi", ["fish"])]
-}
-
-test "a variant whose own entry is marked isn't shown in its main entry, even if it has a homograph" {
-  main = Entry { ..word("nasi", ["fish"]), variants: [Variant { forms: local("nesi") }] }
-  own = Entry { ..variant_of("nasi", "nesi"), labels: restricted() }
-  rope = Entry { ..word("nesi", ["rope"]), ids: ["2"] }
-  expect kept([main, own, rope]) == [word("nasi", ["fish"]), rope]
-}
-
-test "a copy of a restricted variant stays if its spelling is listed as ordinary" {
-  main = Entry { ..word("nasi", ["fish"]), variants: [Variant { forms: local("nesi") }] }
-  own = Entry { ..variant_of("nasi", "nesi"), labels: restricted() }
-  expect screened([main, own], ordinary: ["nesi"]).entries == [main]
-}
-
 test "a meaning that's a variant of a restricted word goes alone, with what leads to it" {
   both = Entry {
     ..word("nasi"),

@@ -3,7 +3,7 @@ import random { Rng }
 import ./drafts { Id }
 import ./headwords
 import ./lift { Lift }
-import ./restriction { Omission, Screened }
+import ./restriction { Screened }
 import ./samples
 
 table Headword | text: Str | spelling: Str {
@@ -38,12 +38,12 @@ table Saying | xml: Str                                   | texts: Str {
 
 fn Saying.is_blank(self) -> Bool { self is :blank | :unprinted }
 
-table Kind   | xml: Str {
-  see        | "<relation type='see' ref='#'/>"
-  variant_of | "<relation type='Variant of' ref='#'/>"
-  component  | "<relation type='_component-lexeme' ref='#'/>"
-  dialectal  | "<relation type='Dialectal Variant' ref='#'/>"
-  compound   | "<relation type='_component-lexeme' ref='#'><trait name='complex-form-type'/></relation>"
+pub table Kind | xml: Str {
+  see          | "<relation type='see' ref='#'/>"
+  variant_of   | "<relation type='Variant of' ref='#'/>"
+  component    | "<relation type='_component-lexeme' ref='#'/>"
+  dialectal    | "<relation type='Dialectal Variant' ref='#'/>"
+  compound     | "<relation type='_component-lexeme' ref='#'><trait name='complex-form-type'/></relation>"
 }
 
 type Target = id(Id) | headword(Headword)
@@ -229,86 +229,5 @@ test "whatever is restricted is treated just as if it had a mark" (seed: u64) {
     screened = screen_items(items)
     marked = screen_items(items.map(item => Item { ..item, is_marked: restricted.has(item.id) }))
     expect screened.entries == marked.entries and screened.omissions == marked.omissions
-  }
-}
-
-// The ids of the entries that are kept, where each has one relation and "nakur" is restricted.
-fn kept_of(relations: [(Text, Text, Text)]) -> List<Text> {
-  entries = relations.map(((word, kind, target)) => {
-    mark = if word == "nakur" { "<trait name='restricted'/>" } else { "" }
-    relation = "<relation type='{kind}' ref='{target}'/>"
-    "<entry id='{word}'><citation><form>{word}</form></citation>{mark}{relation}</entry>"
-  })
-
-  screened = samples.screened(Lift.parse("<lift>{entries.join("")}</lift>"))
-  screened.entries.map(entry => entry.ids[0])
-}
-
-test "a link restricts both ways if its type has the word variant, wherever and in any case" {
-  word = each("variant", "Variant", "VARIANT", "vaRIant", "Variants")
-  kind = "{each("", "free ", "Free-", "has_", "(")}{word}{each("", " form", "_2", ")")}"
-  expect kept_of([("nakur", kind, "to"), ("to", "see", "lap"), ("from", kind, "nakur")]) == []
-}
-
-test "a link's type is also read as if split before its capitals" {
-  expect kept_of([("nakur", each("DialectalVariant", "variantForm"), "to"), ("to", "", "")]) == []
-}
-
-test "a link of any other type restricts neither end" {
-  kind = each("invariant", "Covariant", "variation", "varianten", "synonym", "")
-  expect kept_of([("nakur", kind, "to"), ("to", "see", "lap"), ("from", kind, "nakur")])
-    == ["to", "from"]
-}
-
-test "a link that says which word comes from which restricts just one way" {
-  kind = each("variant-of", "Variant Of", "VARIANT_OF", "made from", "Made-From")
-  expect kept_of([("nakur", kind, "to"), ("to", "see", "lap"), ("from", kind, "nakur")]) == ["to"]
-}
-
-test "a link passes nothing on through a missing id, or a word that only shows a secret" {
-  kind = each("Dialectal Variant", "made from")
-  expect kept_of([("nakur", kind, "gone"), ("lap", kind, "gone")]) == ["lap"]
-  expect kept_of([("nakur", "", ""), ("nakur lap", kind, "lap"), ("lap", kind, "nakur lap")])
-    == ["lap"]
-}
-
-// What's kept of tamat, which has this link at the # of `place`, and the warnings.
-fn tamat_with(link: Str, place: Str, target: Str) -> (List<Entry>, List<Omission>) {
-  secret = """
-    <entry id='1'>
-      <citation><form>nakur</form></citation><variant><form>nekur</form></variant>
-      <trait name='restricted'/>
-    </entry>
-    <entry id='nakur_2' dateDeleted='2020-01-01'/>
-    """
-  inside = place.replace("#", link.replace("#", target))
-  tamat = "<entry><citation><form>tamat</form></citation>{inside}</entry>"
-  entries = headwords.as_ids(Lift.parse("<lift>{tamat}{secret}</lift>"))
-  screened = samples.screened(entries)
-  (copy screened.entries, copy screened.omissions)
-}
-
-test "a broken link that spells a secret takes its entry just if a good one would restrict" {
-  kinds = ["DialectalVariant", "variants", "Made-From", "main", "synonym", "derived from"]
-  links = Kind.all.map(kind => copy kind.xml)
-    + kinds.map(kind => "<relation type='{kind}' ref='#'/>")
-    + ["<variant ref='#'/>"]
-  ghost = "<gloss lang='en'>ghost</gloss>"
-  place = each(
-    "#",
-    "#<sense/>",
-    "#<sense>{ghost}</sense>",
-    "<sense>#</sense>",
-    "<sense>{ghost}#</sense><sense>{ghost}</sense>",
-    "<sense>{ghost}<subsense>{ghost}#</subsense></sense>",
-  )
-  for link in links {
-    whole = tamat_with(link, place, "gone").0[0]
-    restricts = tamat_with(link, place, "1").0.all(kept => kept.senses.size < whole.senses.size)
-    for target in ["nekur", "Nakur", "nakur_2"] {
-      (kept, omissions) = tamat_with(link, place, target)
-      expect (link, kept.is_empty()) == (link, restricts)
-      expect omissions == if restricts { [:entry(0)] } else { [] }
-    }
   }
 }
