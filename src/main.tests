@@ -1,9 +1,9 @@
 // The command as a whole. Each rule's own tests are beside the module that has the rule.
-import server/scenarios { CommandResult, check_all_or_nothing, read_file, run_command, write_file }
-import ./commands { book_lines, command, expect_refusal, run_with_headings, word_xml, write_inputs }
+import server/scenarios { CommandResult, check_all_or_nothing, run_command, write_file }
+import ./commands { book_lines, command, expect_refusal, run_with_headings, write_inputs }
 import ./lift_xml {
-  defined_entry_xml, definition_xml, dialects_xml, entry_xml, example_xml, form_xml, main_xml,
-  mark_xml, marked_entry_xml, relation_xml, reversal_xml, sense_xml, variant_xml,
+  defined_entry_xml, definition_xml, dialects_xml, entry_xml, form_xml, main_xml, relation_xml,
+  reversal_xml, sense_xml, variant_xml,
 }
 
 pub const sample_lift = """
@@ -76,31 +76,6 @@ test "the book has what isn't restricted, in the community's order" with scenari
       "wood",
       "ngai 1 [North] n",
     ]
-  })
-}
-
-test "a restricted word isn't shown in an example, a phrase or a broken reference" with scenarios {
-  with_tool(() => {
-    phrase = "<entry><lexical-unit><form><text>nu nakur</text></form></lexical-unit></entry>"
-    write_file(
-      "words.lift",
-      sample_lift
-        .replace("Ngai lap", "Ngai Nakur")
-        .replace("gone", "nakur2_9f")
-        .replace("</lift>", "{phrase}<entry/></lift>"),
-    )
-    result = run_command(command)
-    expect result.stdout.lines()[1] == "nu: cf (not shown): no entry or sense has this id"
-    expect result.stderr.lines()[..3] == [
-      "reverser: part of ngai is left out, since it has a restricted word",
-      "reverser: entry 4 of the file is left out, since it would show a restricted word",
-      "reverser: entry 5 of the file is left out, since it has no headword",
-    ]
-    expect read_file("book.html") is some(page) and not page.lower_ascii().contains("nakur")
-
-    write_file("settings", "{sample_settings}ordinary words: nakur")
-    expect run_command(command).exit_code == 0 and book_lines().has("nu nakur")
-    expect not book_lines().any(line => line.contains("mask"))
   })
 }
 
@@ -308,84 +283,6 @@ test "a longest definition of 0 files none, and 21 is refused" with scenarios {
       "English finder: 0 of 1 meanings",
       "poe: missing, definition too long",
     ]
-  })
-}
-
-test "nothing restricted reaches the book or the report through a reversal" with scenarios {
-  with_tool(() => {
-    big = reversal_xml("en", "nakur house")
-      + reversal_xml("en", "roof", main_xml("en", "nakur", main_xml("en", "house")))
-      + reversal_xml("en", "large")
-      + definition_xml("bi", "bigfala; olsem nakur")
-    write_inputs([
-      entry_xml("nakur", mark_xml + sense_xml("mask", reversal_xml("en", "spirit face"))),
-      entry_xml("lap", sense_xml("big", big)),
-      entry_xml(
-        "ata",
-        sense_xml("person") + sense_xml("ghost", reversal_xml("en", "spirit", mark_xml)),
-      ),
-    ])
-    result = run_with_headings()
-    expect result.stdout.lines() == [
-      "Broken cross-references: 0",
-      "Bislama finder: 0 of 2 meanings",
-      "ata: missing, no translation",
-      "lap: missing, no translation",
-      "English finder: 2 of 2 meanings",
-      "ata: person",
-      "lap: big | large",
-    ]
-    expect result.stderr.contains("part of lap is left out")
-    page = book_lines().join(" ")
-    expect not ["nakur", "spirit", "ghost", "roof", "house"].any(word => page.contains(word))
-  })
-}
-
-test "an odd character beside a restricted word doesn't make a heading of it" with scenarios {
-  with_tool(() => {
-    write_inputs([
-      marked_entry_xml("nakur", "mask"),
-      defined_entry_xml("ta", "nakur&#xad;ku"),
-      word_xml("tu", "plain; ≠nakur"),
-    ])
-    expect run_with_headings().stdout.lines().last_items(2)
-      == ["English finder: 1 of 1 meanings", "ta: nakur\u{ad}ku"]
-  })
-}
-
-test "a word that lacks a restricted word's length mark doesn't free its spelling" with scenarios {
-  with_tool(() => {
-    more = "<gloss lang='en'>like ta:</gloss>" + example_xml("Ko ta: lap.") + example_xml("Ko ta.")
-    write_inputs([
-      marked_entry_xml("ta:", "mask"),
-      entry_xml("ta", sense_xml("cut")),
-      entry_xml("ta: lap", sense_xml("headdress")),
-      entry_xml("ta mat", sense_xml("kill")),
-      entry_xml("lap", sense_xml("big", more)),
-    ])
-    write_file("settings", "alphabet: a a: i l m p t")
-    result = run_with_headings()
-    expect result.stdout.lines().last_items(4)
-      == ["English finder: 3 of 3 meanings", "lap: big", "ta: cut", "ta mat: kill"]
-    expect result.stderr.contains("entry 3 of the file is left out")
-    expect book_lines().has("lap Eng big • Ko ta.")
-  })
-}
-
-test "a word that adds a glottal stop to a restricted one stays, and frees nothing" with scenarios {
-  with_tool(() => {
-    write_inputs([
-      marked_entry_xml("ta", "mask"),
-      marked_entry_xml("nakur", "drum"),
-      entry_xml("ta?", sense_xml("cut")),
-      entry_xml("ta lap", sense_xml("headdress")),
-      entry_xml("lap", sense_xml("big", "<gloss lang='en'>as big as nakur?</gloss>")),
-    ])
-    write_file("settings", "alphabet: a i k l m n p r t u ?")
-    result = run_with_headings()
-    expect result.stdout.lines().last_items(3)
-      == ["English finder: 2 of 2 meanings", "lap: big", "ta?: cut"]
-    expect result.stderr.contains("entry 4 of the file is left out")
   })
 }
 

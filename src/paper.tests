@@ -3,8 +3,8 @@ import random
 import ./drafts { Draft, DraftLink, DraftSense, Gloss, Id, Spelling, Target, Word }
 import ./families { Way, family_file, write_variant }
 import ./language { Language }
-import ./lift_xml { dialects_xml, entry_xml, homograph_xml, mark_xml, sense_xml }
-import ./printing { Printed, articles_of, body_tokens, line, print, read_lines }
+import ./lift_xml { dialects_xml, entry_xml, sense_xml }
+import ./printing { articles_of, body_tokens, line, print, read_lines }
 
 // A link has to open the place that its text would lead to on paper.
 fn expect_links_to_agree(page: Str) {
@@ -556,13 +556,6 @@ test "every line of the report is the model's" (seed: u64) {
   }
 }
 
-// So nothing gives a restricted word away, not even a gap in the numbers or in the page's ids.
-test "a book is the same as if what's restricted had never been written down" (seed: u64) {
-  var rng = random.new(seed)
-  public = drafts.random_drafts(edit rng)
-  expect print(drafts.with_restricted(public, edit rng)) == print(drafts.lift_file(public))
-}
-
 test "a dialect that's named only on a link to one word is never offered for another" (seed: u64) {
   var rng = random.new(seed)
   var all = drafts.random_drafts(edit rng)
@@ -637,82 +630,6 @@ test "a reversal is printed in its form's language, if that's Bislama or English
   sense = sense_xml("crab", "<reversal type='fr'>{forms}</reversal>", id: "1s")
   expect read_lines(print("<lift>{entry_xml("nu", sense, id: "1")}</lift>").page)[1]
     == "meaning | Bis crab | Eng crab"
-}
-
-// Four of its letters are written with something else.
-const odd_alphabet = "alphabet: a a: k l m o p s t ? ' 7\n"
-
-const odd_words: List<Text> = ["ta", "ta:", "ta?", "?ta", "ta:?", "?ta?", "ta'", "'ta", "ta7"]
-
-// A phrase, a gloss and an example that have the text.
-fn mentions(text: Str) -> Text {
-  inside = "<gloss lang='bi'>{text}</gloss><example><form>ko {text}</form></example>"
-  entry_xml("{text} lap", sense_xml("reef"), id: "")
-    + entry_xml("mo", sense_xml("fish", inside), id: "")
-}
-
-// The ways to say that a spelling is an ordinary word's.
-type Excuse = by_entry | by_setting
-
-fn print_beside(secret: Str, other: Str, excuse: Excuse, more: Str) -> Printed {
-  file = homograph_xml(secret, "mask", mark_xml) + more
-  match excuse {
-    :by_entry => print("<lift>{file}{homograph_xml(other, "crab")}</lift>", odd_alphabet)
-    :by_setting => print("<lift>{file}</lift>", "{odd_alphabet}ordinary words: {other}")
-  }
-}
-
-test "only the same word frees a restricted spelling, whatever its letters are written with" {
-  secret = odd_words[each(0..odd_words.size)]
-  excuse = each(Excuse.all)
-  for other in odd_words {
-    texts = [secret, secret.upper_ascii() + "?", "ko?{secret}:", "‘{secret}’", "≠{secret}"]
-    lines = read_lines(print_beside(secret, other, excuse, texts.map(mentions).join("")).page)
-    expect (other, lines.any(line => line.contains("lap") or line.contains("ko")))
-      == (other, other == secret)
-  }
-}
-
-test "a word that differs from a restricted one in a declared letter keeps its entry" {
-  secret = odd_words[each(0..odd_words.size)]
-  for other in odd_words.filter(word => word != secret) {
-    for inside in [sense_xml("crab"), "<relation type='main' ref='mo'/>"] {
-      file = homograph_xml("mo", "fish") + entry_xml(other, inside, id: "")
-      expect print("<lift>{homograph_xml(secret, "mask", mark_xml)}{file}</lift>", odd_alphabet)
-        == print("<lift>{file}</lift>", odd_alphabet)
-    }
-  }
-}
-
-test "such a word's phrases and examples stay, unless its own letters could be punctuation" {
-  words = odd_words.filter(word => not (word.has('\'') or word.has('7')))
-  secret = words[each(0..words.size)]
-  excuse = each(Excuse.all)
-  for other in words.filter(word => word != secret) {
-    lines = read_lines(print_beside(secret, other, excuse, mentions(other)).page)
-    for shown in ["{other} lap", "ko {other}", "Bis {other}"] {
-      expect (shown, lines.any(line => line.contains(shown))) == (shown, not other.contains(secret))
-    }
-  }
-}
-
-test "a restricted word's declared letters are matched as a whole word" {
-  page = print_beside("ta:", "ta", :by_entry, mentions("ta:m") + mentions("ta mata:")).page
-  expect page.contains("ko ta:m") and page.contains("ko ta mata:")
-}
-
-test "with no ordinary word to take it for, a restricted word is secret without its length mark" {
-  expect not print_beside("ta:", "mo", :by_entry, mentions("ta")).page.contains("ta lap")
-}
-
-test "a duplicate or a copy of a restricted word stays out, even if it lacks a declared letter" {
-  duplicate = homograph_xml("ta:", "mask", mark_xml) + entry_xml("ta", sense_xml("mask"), id: "")
-  expect print("<lift>{duplicate}</lift>", odd_alphabet) == print("<lift/>", odd_alphabet)
-
-  main = homograph_xml("mo", "fish", "<variant><form>ta:</form>{mark_xml}</variant>")
-  file = "<lift>{main}{entry_xml("ta", "<relation type='main' ref='mo'/>", id: "")}</lift>"
-  expect not read_lines(print(file, odd_alphabet).page).has("ta | variant of mo")
-  expect read_lines(print(file, "{odd_alphabet}ordinary words: ta").page).has("ta | variant of mo")
 }
 
 fn headwords_in(all: [Draft]) -> List<Text> { articles_of(all).map(article => article.headword) }

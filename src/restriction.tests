@@ -1,4 +1,7 @@
+import random
+import ./drafts
 import ./lift { Example, MainLink, Reversal }
+import ./printing { print }
 import ./samples { english, local, restricted, screened, see, sense, variant_of, word }
 
 fn kept(entries: [Entry]) -> List<Entry> { screened(entries).entries }
@@ -171,4 +174,11 @@ test "a reversal goes whole if any form of it or of its mains has a restricted w
   result = screened([lap, secret_word()])
   expect result.entries[0].senses == [Sense { ..sense("big"), reversals: [large] }]
   expect result.omissions == [:part_of("lap")]
+}
+
+// So nothing gives a restricted word away, not even a gap in the numbers or in the page's ids.
+test "a book is the same as if what's restricted had never been written down" (seed: u64) {
+  var rng = random.new(seed)
+  public = drafts.random_drafts(edit rng)
+  expect print(drafts.with_restricted(public, edit rng)) == print(drafts.lift_file(public))
 }
