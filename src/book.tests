@@ -1,8 +1,9 @@
-// Makes books from generated LIFT files, reads the pages back, and compares them with a plain
-// model.
+// Reads the pages back. The model here is small, and has marks. paper.tests has one of every line.
 import html
 import ./lift { Lift }
+import ./lift_xml { entry_xml, sense_xml }
 import ./marks { Marks }
+import ./printing { print, read_lines }
 import ./report
 import ./restriction
 import ./spelling
@@ -149,4 +150,13 @@ test "the book agrees with a plain model" (generated: List<Draft>) {
 
   expect follow_items(elements).sorted() == items.sorted()
   expect broken.count(": see ") == dangling
+}
+
+test "an example is printed in each of its writing systems, with every translation" {
+  forms = "<form lang='qaa'><text>Nu.</text></form><form lang='qaa-x-old'><text>Nuu.</text></form>"
+  translations = "<form lang='bi'><text>Fis.</text></form><form lang='en'><text>Fish.</text></form>"
+  example = "<example>{forms}<translation>{translations}</translation></example>"
+  expect read_lines(
+    print("<lift>{entry_xml("nu", sense_xml("fish", example, id: "1s"), id: "1")}</lift>").page
+  )[1] == "meaning | Eng fish • Nu. / Nuu. ‘Fis.’ ‘Fish.’"
 }
