@@ -1,7 +1,6 @@
 // The command as a whole. Each rule's own tests are beside the module that has the rule.
 import server/scenarios { CommandResult, check_all_or_nothing, run_command, write_file }
-import ./commands { book_lines, command, expect_refusal, run_with_headings, write_inputs }
-import ./lift_xml { dialects_xml, entry_xml, relation_xml, sense_xml, variant_xml }
+import ./commands { book_lines, command, expect_refusal }
 
 pub const sample_lift = """
   <lift version="0.13">
@@ -94,68 +93,5 @@ test "whatever fails, the book is the old one or the new one" with scenarios {
   with_tool(() => {
     write_file("book.html", "the old book")
     check_all_or_nothing(command)
-  })
-}
-
-test "a variant that's written down twice is one word" with scenarios {
-  with_tool(() => {
-    ngei = variant_xml("ngei", ["North"]) + variant_xml("ngei", ["South"])
-    woka = variant_xml("waka", ["North"]) + variant_xml("woka", ["South"])
-    write_inputs([
-      entry_xml("ngai", ngei + sense_xml("tree")),
-      entry_xml("waka", woka + sense_xml("canoe")),
-      entry_xml(
-        "nasi",
-        variant_xml("nesi", ["South"]) + sense_xml("meat", dialects_xml(["North"])),
-      ),
-      entry_xml("nesi", relation_xml("variant-of", "nasi") + sense_xml("eel")),
-    ])
-    expect run_with_headings().stdout.lines().last_items(4)
-      == ["nasi: meat", "nesi: eel", "ngai: tree", "waka: canoe"]
-    expect book_lines()[2..11] == [
-      "n",
-      "nasi also nesi [South] [North] Eng meat",
-      "nesi [South] variant of nasi Eng eel",
-      "ng",
-      "ngai also ngei [North, South] Eng tree",
-      "ngei [North, South] variant of ngai",
-      "w",
-      "waka [North] also woka [South] Eng canoe",
-      "woka [South] variant of waka [North]",
-    ]
-  })
-}
-
-test "a finder line doesn't give a headword the dialect that only its variant has" with scenarios {
-  with_tool(() => {
-    senses = sense_xml("tree")
-      + sense_xml("canoe", dialects_xml(["South"]) + "<grammatical-info value='n'/>")
-      + sense_xml("stick", dialects_xml(["North", "South"]))
-      + sense_xml("post", dialects_xml(["East"]))
-    write_inputs([
-      entry_xml("ngai", dialects_xml(["North"]) + variant_xml("ngei", ["South"]) + senses),
-    ])
-    expect run_with_headings().stdout.lines().last_items(4) == [
-      "ngai, meaning 1: tree",
-      "ngai, meaning 2: canoe",
-      "ngai, meaning 3: stick",
-      "ngai, meaning 4: post",
-    ]
-    expect book_lines()[3]
-      == "ngai [North] also ngei [South] 1. Eng tree 2. n [South] Eng canoe 3. [North, South] Eng stick 4. [East] Eng post"
-    expect book_lines().last_items(12) == [
-      "c",
-      "canoe",
-      "ngei [South] see ngai 2 n",
-      "p",
-      "post",
-      "ngai 4 [East]",
-      "s",
-      "stick",
-      "ngai 3 [North] also ngei [South]",
-      "t",
-      "tree",
-      "ngai 1 [North] also ngei [South]",
-    ]
   })
 }

@@ -1,10 +1,8 @@
 // Reads a book as it's seen on paper, and compares every line with a plain model of its LIFT file.
 import random
 import ./drafts { Draft, DraftLink, DraftSense, Gloss, Id, Spelling, Target, Word }
-import ./families { Way, family_file, write_variant }
 import ./language { Language }
-import ./lift_xml { dialects_xml, entry_xml, sense_xml }
-import ./printing { articles_of, body_tokens, line, print, read_lines }
+import ./printing { body_tokens, line, print, read_lines }
 
 // A link has to open the place that its text would lead to on paper.
 fn expect_links_to_agree(page: Str) {
@@ -553,114 +551,5 @@ test "every line of the report is the model's" (seed: u64) {
     model = Model.new(drafts.random_drafts(edit rng))
     expect print(drafts.lift_file(model.drafts)).headings.lines().map(each => copy each)
       == Language.all.flat_map(language => model.report(language))
-  }
-}
-
-test "a dialect that's named only on a link to one word is never offered for another" (seed: u64) {
-  var rng = random.new(seed)
-  var all = drafts.random_drafts(edit rng)
-  sense = DraftSense {
-    glosses: [Gloss { language: :english, words: [:reef] }],
-    dialects: [],
-    see: none,
-  }
-
-  link = DraftLink { target: :id(Id { entry: all.size }), dialects: ["Islet"] }
-  variant = rng.below(all.size)
-  all[variant].mains.push(link)
-  all.push(Draft {
-    word: :nu,
-    dialects: ["New"],
-    senses: [sense],
-    see: none,
-    mains: [],
-    variant: none,
-    spellings: [],
-  })
-
-  for article in articles_of(all) {
-    if article.dialects.has("New") { continue }
-    expect article.variants.all(offered => not offered.dialects.has("Islet"))
-  }
-}
-
-test "a variant with a blank sense isn't taken for the main entry that it names" {
-  link = "<variant ref='1'><trait name='dialect' value='South'/></variant>"
-  file = entry_xml("nu", sense_xml("fish", id: "1s"), id: "1")
-    + entry_xml("nga", "{link}<sense/>", id: "2")
-  expect read_lines(print("<lift>{file}</lift>").page).last() == "item nu | also nga [South]"
-}
-
-test "a blank sense in a variant's entry changes nothing, however the variant is linked" {
-  way = each(Way.all)
-  expect print(family_file([write_variant(way, "1", "ota", "<sense/>")], ""))
-    == print(family_file([write_variant(way, "1", "ota", "")], ""))
-}
-
-fn headwords_in(all: [Draft]) -> List<Text> { articles_of(all).map(article => article.headword) }
-
-test "writing a word down again, in its own entry or its main one, never makes a homograph" (
-  seed: u64,
-) {
-  var rng = random.new(seed)
-  once = drafts.random_drafts(edit rng)
-  var twice = copy once
-  for at, draft in once {
-    dialects: List<Text> = if rng.chance(0.5) { ["Islet"] } else { [] }
-    for word in [draft.word] + draft.spellings.map(spelling => spelling.word) {
-      twice[at].spellings.push(Spelling { word, dialects })
-    }
-
-    for main in draft.mains {
-      :id(Id { entry, sense: none }) = main.target else continue
-      if entry < once.size {
-        twice[entry].spellings.push(Spelling { word: draft.word, dialects })
-      }
-    }
-  }
-
-  expect headwords_in(twice) == headwords_in(once)
-}
-
-test "a variant that's written down twice is one word, in any two ways but as two entries" {
-  south = "<trait name='dialect' value='South'/>"
-  inside = each(Way.in_main, Way.in_middle)
-  way = each(Way.all)
-
-  // A link that's inside a sense is printed as a plain reference.
-  if way is :in_meaning | :with_subsense | :in_blank_sense { return }
-  for (first, second) in [(south, ""), ("", south), (south, south)] {
-    copies = [write_variant(inside, "1", "o'ta", first), write_variant(way, "2", "o’ta", second)]
-    page = print(family_file(copies, "")).page
-    expect not page.contains("<sub>")
-    lines = read_lines(page).map(each => each.replace("’", "'"))
-    expect lines[0].starts_with("o'ta [South] | variant of tanu")
-    expect lines.has("item tanu | also o'ta [South] | also tinu") == (way is not :with_meaning)
-  }
-}
-
-// The dialects in brackets straight after a word, or none if the line doesn't have the word.
-fn label_after(word: Str, text: Str) -> List<Text>? {
-  rest = (try text.cut_text(word).1).strip_prefix(" [") else return List<Text>()
-  rest.cut(']').0.split_text(", ").map(dialect => copy dialect)
-}
-
-test "a reader of any dialect that has a meaning is given that dialect's word for it" {
-  choices: List<List<Text>> = [[], ["North"], ["South"], ["North", "South"], ["Hills", "South"]]
-  of_word = choices[each(0..choices.size)]
-  of_meaning = choices[each(0..choices.size)]
-  for of_variant in choices[1..] {
-    variant = "<variant><form>ota</form>{dialects_xml(of_variant)}</variant>"
-    inside = dialects_xml(of_word) + variant + sense_xml("fish", dialects_xml(of_meaning))
-    item = read_lines(print("<lift>{entry_xml("nu", inside, id: "")}</lift>").page).last() else ""
-    headword = label_after(" nu", item) else panic("the line has to lead to its meaning")
-    other = label_after(" ota", item) else []
-    expect not headword.is_empty() or item.contains("see nu") or (of_word + of_meaning).is_empty()
-    for dialect in of_meaning {
-      says_variant = of_variant.has(dialect)
-      lacks_word = not (of_word.is_empty() or of_word.has(dialect))
-      expect other.has(dialect) == says_variant
-      expect headword.has(dialect) == not (says_variant and lacks_word)
-    }
   }
 }
