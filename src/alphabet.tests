@@ -1,3 +1,8 @@
+import server/scenarios { write_file }
+import ./commands { expect_book, write_inputs }
+import ./lift_xml { entry_xml, relation_xml }
+import ./main { with_tool }
+
 const island = "a/ā e g i k m m̃ n ng ngg o t u '"
 
 fn sorted(words: Str) -> Text {
@@ -97,4 +102,13 @@ test "a word is read from the left, by the longest letter each time" (keys: List
 test "any text has a key and an initial" (text: Text) {
   alphabet = Alphabet.parse(island)
   expect alphabet.initial(text).is_empty() == alphabet.sort_key(text).0.is_empty()
+}
+
+test "the book and the broken list are in the community's order" with scenarios {
+  with_tool(() => {
+    in_order: List<Text> = ["Ab", "ām", "at", "mu", "m̃a", "n-ga", "nu", "nu ta", "nua", "nga", "za"]
+    write_inputs(in_order.reversed().map(word => entry_xml(word, relation_xml("see", "gone"))))
+    write_file("settings", "alphabet: a/ā b g m m̃ n ng o t u")
+    expect_book(in_order, restricted: 0)
+  })
 }

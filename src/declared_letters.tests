@@ -116,3 +116,23 @@ test "a duplicate or a copy of a restricted word stays out, even if it lacks a d
   expect not read_lines(print(file, odd_alphabet).page).has("ta | variant of mo")
   expect read_lines(print(file, "{odd_alphabet}ordinary words: ta").page).has("ta | variant of mo")
 }
+
+test "a word that lacks a restricted word's length mark loses just the meaning that they share"
+    with scenarios {
+  with_tool(() => {
+    write_inputs([
+      marked_entry_xml("ta:", "mask"),
+      entry_xml("ta", sense_xml("mask") + sense_xml("cut")),
+    ])
+    write_file("settings", "alphabet: a a: l m p t")
+    result = run_with_headings()
+    expect result.stdout.lines() == [
+      "Broken cross-references: 0",
+      "Bislama finder: 0 of 1 meanings",
+      "ta: missing, no translation",
+      "English finder: 1 of 1 meanings",
+      "ta: cut",
+    ]
+    expect result.stderr.contains("check ta: it may show a restricted word")
+  })
+}

@@ -3,7 +3,7 @@ import server/scenarios { run_command, write_file }
 import ./commands { book_lines, command, expect_refusal, run_with_headings, write_inputs }
 import ./lift { Entry, Form, Reversal, Sense }
 import ./lift_xml {
-  defined_entry_xml, definition_xml, entry_xml, main_xml, reversal_xml, sense_xml,
+  defined_entry_xml, definition_xml, entry_xml, gloss_xml, main_xml, reversal_xml, sense_xml,
 }
 import ./main { with_tool }
 import ./report
@@ -267,5 +267,21 @@ test "a placeholder in a definition is printed, but isn't filed or reported as o
     ]
     expect result.stderr.contains("leave out 2 meanings")
     expect book_lines().has("lap Eng big; ???") and book_lines().has("waka Eng ...")
+  })
+}
+
+test "the community's small words replace the usual ones" with scenarios {
+  with_tool(() => {
+    write_inputs(
+      [entry_xml("kuli", sense_xml("the big dog", gloss_xml("bi", "smol dog blong bus")))],
+      "english small words: big\nbislama small words: smol",
+    )
+    expect run_with_headings().stdout.lines() == [
+      "Broken cross-references: 0",
+      "Bislama finder: 1 of 1 meanings",
+      "kuli: blong | bus | dog",
+      "English finder: 1 of 1 meanings",
+      "kuli: dog | the",
+    ]
   })
 }

@@ -1,6 +1,7 @@
 // The command as a whole. Each rule's own tests are beside the module that has the rule.
 import server/scenarios { CommandResult, check_all_or_nothing, run_command, write_file }
-import ./commands { book_lines, command, expect_refusal }
+import ./commands { book_lines, command, expect_refusal, word_xml, write_inputs }
+import ./lift_xml { trait_xml }
 
 pub const sample_lift = """
   <lift version="0.13">
@@ -93,5 +94,15 @@ test "whatever fails, the book is the old one or the new one" with scenarios {
   with_tool(() => {
     write_file("book.html", "the old book")
     check_all_or_nothing(command)
+  })
+}
+
+test "a damaged file or a misspelled setting saves no book" with scenarios {
+  with_tool(() => {
+    write_file("words.lift", "<lift>\n<entry></lift>")
+    expect_refusal(command, "words.lift: line 2, column 10: mismatched tag")
+
+    write_inputs([word_xml("nakur", "mask", trait_xml("access", "tabu"))], "restricted mark: tabu")
+    expect_refusal(command, "settings: line 2: there's no setting named \"restricted mark\"")
   })
 }

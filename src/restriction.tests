@@ -1,6 +1,10 @@
 import random
+import server/scenarios
+import ./commands { book_lines, run_with_headings, write_inputs }
 import ./drafts
 import ./lift { Example, MainLink, Reversal }
+import ./lift_xml { entry_xml, form_xml, gloss_xml, mark_xml, relation_xml, sense_xml }
+import ./main { with_tool }
 import ./printing { print }
 import ./samples { english, local, restricted, screened, see, sense, variant_of, word }
 
@@ -181,4 +185,35 @@ test "a book is the same as if what's restricted had never been written down" (s
   var rng = random.new(seed)
   public = drafts.random_drafts(edit rng)
   expect print(drafts.with_restricted(public, edit rng)) == print(drafts.lift_file(public))
+}
+
+test "a marked meaning and a marked variant go with all that's theirs, and leave no gap"
+    with scenarios {
+  with_tool(() => {
+    ngoi = "<variant>{form_xml("qaa", "ngoi")}{mark_xml}</variant>"
+    rite = sense_xml("rite", "{mark_xml}<subsense>{gloss_xml("en", "drum")}</subsense>", id: "rite")
+    broken = relation_xml("see", "gone")
+    write_inputs([
+      entry_xml("ngai", ngoi + rite + sense_xml("tree") + sense_xml("canoe", broken)),
+      entry_xml("ngei", relation_xml("variant-of", "rite") + broken),
+      entry_xml("ngoi lap", sense_xml("log")),
+      entry_xml("lap", relation_xml("see", "rite") + sense_xml("big")),
+    ])
+    result = run_with_headings()
+    expect result.stdout.lines() == [
+      "Broken cross-references: 1",
+      "ngai, meaning 2: see \"gone\": no entry or sense has this id",
+      "Bislama finder: 0 of 3 meanings",
+      "lap: missing, no translation",
+      "ngai, meaning 1: missing, no translation",
+      "ngai, meaning 2: missing, no translation",
+      "English finder: 3 of 3 meanings",
+      "lap: big",
+      "ngai, meaning 1: tree",
+      "ngai, meaning 2: canoe",
+    ]
+    expect result.stderr.contains("entry 3 of the file is left out")
+    page = book_lines().join(" ")
+    expect not ["rite", "drum", "ngei", "ngoi"].any(gone => page.contains(gone))
+  })
 }

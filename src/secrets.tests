@@ -1,5 +1,5 @@
 import server/scenarios { read_file, run_command, write_file }
-import ./commands { book_lines, command, run_with_headings, word_xml, write_inputs }
+import ./commands { book_lines, command, expect_book, run_with_headings, word_xml, write_inputs }
 import ./lift_xml {
   defined_entry_xml, definition_xml, entry_xml, main_xml, mark_xml, marked_entry_xml, reversal_xml,
   sense_xml,
@@ -86,5 +86,20 @@ test "an odd character beside a restricted word doesn't make a heading of it" wi
     ])
     expect run_with_headings().stdout.lines().last_items(2)
       == ["English finder: 1 of 1 meanings", "ta: nakur\u{ad}ku"]
+  })
+}
+
+test "an ordinary word frees just its own spelling, and not the restricted entry" with scenarios {
+  with_tool(() => {
+    write_inputs(
+      [
+        word_xml("nakur", "mask", mark_xml),
+        word_xml("nakur lap", "big tree"),
+        marked_entry_xml("tamat", "ghost"),
+        word_xml("tamat lap", "big ghost"),
+      ],
+      "ordinary words: nakur",
+    )
+    expect_book(["nakur lap"], restricted: 2)
   })
 }

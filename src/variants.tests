@@ -292,3 +292,26 @@ test "writing a word down again, in its own entry or its main one, never makes a
 
   expect headwords_in(twice) == headwords_in(once)
 }
+
+test "a copy's dialect is on a variant's link, and not on its own meaning" with scenarios {
+  with_tool(() => {
+    write_inputs([
+      entry_xml("nasi", variant_xml("nesi", ["South"]) + sense_xml("fish")),
+      entry_xml(
+        "nesi",
+        dialects_xml(["North"]) + relation_xml("variant-of", "nasi") + sense_xml("eel"),
+      ),
+    ])
+    expect run_with_headings().stdout.lines() == [
+      "Broken cross-references: 0",
+      "Bislama finder: 0 of 2 meanings",
+      "nasi: missing, no translation",
+      "nesi: missing, no translation",
+      "English finder: 2 of 2 meanings",
+      "nasi: fish",
+      "nesi: eel",
+    ]
+    expect book_lines().has("nesi [North] variant [North, South] of nasi Eng eel")
+    expect book_lines().has("nesi [North] variant [North, South] of nasi")
+  })
+}
