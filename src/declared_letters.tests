@@ -41,7 +41,7 @@ test "a word that adds a glottal stop to a restricted one stays, and frees nothi
   })
 }
 
-// Four of its letters are written with something else.
+// Four of its letters are written with punctuation or a digit.
 const odd_alphabet = "alphabet: a a: k l m o p s t ? ' 7\n"
 
 const odd_words: List<Text> = ["ta", "ta:", "ta?", "?ta", "ta:?", "?ta?", "ta'", "'ta", "ta7"]

@@ -196,7 +196,8 @@ pub fn with_restricted(drafts: [Draft], edit rng: Rng) -> Text {
     if draft.senses.any(sense => not sense.is_blank()) {
       extras.extend(["<sense>{gloss}{mark}</sense>", "<variant ref='{id}'/>"])
 
-      // A link that gives this headword might then mean the restricted entry. ties.tests has those.
+      // A link that gives this headword might then mean the restricted entry. headwords.tests has
+      // those.
       is_named = lines.any(other => other.contains("ref='{draft.word.name}'"))
       if not is_named and rng.chance(0.5) { xml.add(entry_xml(draft.word.name, mark, id: "")) }
     }

@@ -1,7 +1,5 @@
+// Files in which one word has variants, written down in each of the ways that LIFT has.
 import ./lift_xml { entry_xml, sense_xml }
-
-// Writes files in which one word has a variant that's written down in each of the ways that LIFT
-// has.
 
 // The ways to write down a variant of the entry "main", which has a sense "fish" and a variant
 // "middle".

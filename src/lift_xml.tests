@@ -1,5 +1,4 @@
-// Short ways to write LIFT in tests. Each writes the element that it's named for, with `inside` in
-// it.
+// Short ways to write LIFT in tests. Each writes the element that it's named for.
 
 pub const mark_xml = "<trait name='restricted' value='true'/>"
 

@@ -108,6 +108,15 @@ test "a link passes nothing on through a missing id, or a word that only shows a
     == ["lap"]
 }
 
+test "two links to one missing id pass a restriction on only if they say which is the variant" {
+  nakur = marked_entry_xml("nakur", "mask", "<variant ref='gone'/>")
+  for (kind, is_kept) in [("variant-of", false), ("Dialectal Variant", true), ("made from", true)] {
+    lap = entry_xml("lap", relation_xml(kind, "gone") + sense_xml("big"))
+    screened = samples.screened(Lift.parse("<lift>{nakur}{lap}</lift>"))
+    expect (kind, screened.entries.size) == (kind, if is_kept { 1 } else { 0 })
+  }
+}
+
 // What's kept of tamat, which has this link at the # of `place`, and the warnings.
 fn tamat_with(link: Str, place: Str, target: Str) -> (List<Entry>, List<Omission>) {
   secret = """

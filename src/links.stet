@@ -1,4 +1,5 @@
-// Turns the ids that references name into places in the printed dictionary.
+// Turns the ids that references give into places in the printed dictionary. By now a headword that
+// a reference gives, and only one entry has, is one of that entry's ids.
 
 // An article, or one of its meanings. Both count from 0.
 pub data Place { article: Size, meaning: Size? = none }

@@ -1,6 +1,6 @@
 // The command as a whole. Each rule's own tests are beside the module that has the rule.
 import server/scenarios { CommandResult, check_all_or_nothing, run_command, write_file }
-import ./commands { book_lines, command, expect_refusal, word_xml, write_inputs }
+import ./commands { book_lines, command, expect_refusal, run_with_headings, word_xml, write_inputs }
 import ./lift_xml { trait_xml }
 
 pub const sample_lift = """
@@ -104,5 +104,37 @@ test "a damaged file or a misspelled setting saves no book" with scenarios {
 
     write_inputs([word_xml("nakur", "mask", trait_xml("access", "tabu"))], "restricted mark: tabu")
     expect_refusal(command, "settings: line 2: there's no setting named \"restricted mark\"")
+  })
+}
+
+const example_lift: [u8] = embed "../example/words.lift"
+const example_settings: [u8] = embed "../example/settings.txt"
+
+test "the example gives what README.md shows" with scenarios {
+  with_tool(() => {
+    write_file("words.lift", example_lift)
+    write_file("settings", example_settings)
+    result = run_with_headings()
+    expect result.stderr == "reverser: entries left out as restricted: 1\n"
+    expect result.stdout.lines()[..12] == [
+      "Broken cross-references: 1",
+      "nu: see \"tasi\": no entry or sense has this id",
+      "Bislama finder: 8 of 8 meanings",
+      "kape: krab",
+      "muli (1): kambak",
+      "muli (2): aranis",
+      "m̃atu: kokonas | krab",
+      "nu: wota",
+      "ngai, meaning 1: tri | wud",
+      "ngai, meaning 2: kenu",
+      "waka: kenu",
+      "English finder: 8 of 8 meanings",
+    ]
+
+    page = book_lines().join("\n")
+    crab = "coconut crab: m̃atu n also m̃etu [South]"
+    expect page.contains(
+      "canoe\nngai 2 [North] n\nwaka [South] n\ncoconut\n{crab}\ncrab\nkape n\n{crab}"
+    )
   })
 }

@@ -1,6 +1,6 @@
 // Reads a book as it's seen on paper, and compares every line with a plain model of its LIFT file.
 import random
-import ./drafts { Draft, DraftLink, DraftSense, Gloss, Id, Spelling, Target, Word }
+import ./drafts { Draft, DraftSense, Gloss, Id, Spelling, Target, Word }
 import ./language { Language }
 import ./printing { body_tokens, line, print, read_lines }
 
