@@ -12,8 +12,8 @@ pub type Doubts {
   restricted_words: Secrets,
   bare_secrets: Searcher,
   alphabet: Alphabet,
-  ordinary_words: Set<Spelling>,  // each excuses a headword that's just that word
-  ordinary: Set<List<Text>>,  // the same as their pieces, which excuse a near spelling in a text
+  ordinary_words: Set<Spelling>,      // each excuses a headword that's just that word
+  ordinary_phrases: Set<List<Text>>,  // their pieces, which excuse a near spelling in a text
   longest_ordinary: Size,
 }
 
@@ -39,7 +39,7 @@ pub fn Doubts.of(
     bare_secrets,
     alphabet,
     ordinary_words,
-    ordinary: Set.of(phrases),
+    ordinary_phrases: Set.of(phrases),
     longest_ordinary,
   }
 }
@@ -78,7 +78,7 @@ fn Doubts.is_ordinary_at(self, text: Str, first: Size, last: Size) -> Bool {
   words = text.split(' ').list()
   for from in max(last + 1 - @longest_ordinary, 0)..=first {
     for to in last..min(from + @longest_ordinary, words.size) {
-      if @ordinary.has(spelling.pieces(words[from..=to].join(" "))) { return true }
+      if @ordinary_phrases.has(spelling.pieces(words[from..=to].join(" "))) { return true }
     }
   }
 

@@ -1,5 +1,6 @@
 // Decides what each kind of link passes on when one of its ends is restricted. A new kind needs a
-// row in LinkKind, and has to be recognized in `links_in`.
+// row in LinkKind, and has to be recognized in `links_in`. A new name for variant-of belongs in
+// lift.py instead, since the dictionary and omissions.stet follow those links too.
 import ./lift { Entry, Relation }
 import ./marks { Marks }
 import ./parts { Part }

@@ -43,7 +43,7 @@ fn leave_out(
     kept.push(cleaned)
   }
 
-  emptied = Set.of(kept.flat_map(entry => empids_to_hide(entry)))
+  emptied = Set.of(kept.flat_map(entry => emptied_ids(entry)))
   var unlinked = List<Entry>()
   for entry in kept {
     prove has_no_mark(entry, marks) and avoids(entry, hidden) and secrets.are_absent_from(entry)
@@ -153,7 +153,7 @@ fn is_withheld(variant: Variant, marks: Marks, hidden: Set<Text>) -> Bool {
   marks.found_in(variant.labels) or variant.target is some(id) and hidden.has(id)
 }
 
-fn empids_to_hide(entry: Entry) -> List<Text> {
+fn emptied_ids(entry: Entry) -> List<Text> {
   entry.senses.filter(sense => sense.is_emptied).flat_map(sense => sense.ids)
 }
 

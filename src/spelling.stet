@@ -5,7 +5,7 @@
 // - `pieces`: does one have the other's words, whatever the punctuation? It finds secrets in a
 //   text, duplicates and the names of links. marks.stet's `label_pieces` also splits at quotation
 //   marks.
-// - `Alphabet.spell`: are they the same word, counting a declared letter such as a: or ?. Only that
+// - `Alphabet.spell`: are they the same word, if a declared letter such as a: counts? Only that
 //   frees a restricted spelling. It's in declared_letters.stet, with `has_word` and `likeness`.
 // - `bare`: might a speaker recognize one inside the other? It only raises a line to check.
 //
